@@ -1,0 +1,31 @@
+# Notes
+
+## Open questions
+The brief is silent on these, so each has the answer that the app gives today.
+- **When has a runner left a checkpoint?** When a marshal says so, or when they're recorded at any later one. Arriving isn't leaving, or no note could be read to them.
+- **What about a runner who drops out?** No checkpoint remains for them, so their unread notes are returned. If the organizer puts them back in, the notes wait again.
+- **Can a delivery be undone?** No, since the note could then be delivered twice. A marshal who presses too soon can still see the note and read it out.
+- **Does anyone vet the notes?** No. A marshal sees a note before reading it out, and one that they pass over moves on like any other. The organizer can disable an account, but can't delete its notes.
+
+## Rules that always hold
+Who may see and do what:
+- **A visitor** can join or sign in, and sees nothing of the race.
+- **A supporter** is anyone who joins. They see the course and where every runner is. They write notes, and can change or take back their own until they're delivered.
+- **A marshal** is also a supporter. At the checkpoints that they're posted to, they record and correct times, see the notes that are waiting or were delivered there, and mark notes as delivered.
+- **An organizer** lists the race, its checkpoints and its runners, gives out roles and posts the marshals. They can work the desk at any checkpoint.
+
+Notes:
+1. A note waits at the first checkpoint that meets its distance and that its runner hasn't left. If none remains, it's shown as returned.
+2. No note is delivered before the distance that its writer asked for.
+3. A note is delivered only once, even if two marshals act together.
+4. A note is only delivered where it's waiting, while its runner is there, by someone who works that desk.
+5. Supporters see only their own notes.
+6. Only its writer can change a note or take it back, and nobody can once it's delivered.
+
+The race:
+
+7. Only an organizer changes the race, the course, the start list or the marshals' posts.
+8. Only someone who works a checkpoint's desk records or corrects its times.
+9. No time is recorded in the future, and a runner's times run in the order of the course.
+10. No two runners share a bib, and no two checkpoints share a distance.
+11. A runner or a checkpoint isn't removed while a note, a time or a delivery depends on it.
