@@ -1,0 +1,34 @@
+// The organizer lays out the course.
+import calls
+import server/backend { Staff, Tx }
+import ../share/course { Distance, Name, km_text }
+import ./state { Checkpoint, State }
+
+pub data Details { name: Name, distance: Distance, is_camp: Bool = false }
+
+pub data ListedCheckpoint { key id: Text, details: Details }
+
+fn details_of(saved: Checkpoint) -> Details {
+  Details { name: saved.name, distance: saved.distance, is_camp: saved.is_camp }
+}
+
+export query list(_: Staff, db: State) -> List<ListedCheckpoint> {
+  in_order = db.checkpoints.all_by(it => it.distance)
+  in_order.map(row => ListedCheckpoint { id: row.key(), details: details_of(row.value()) })
+}
+
+export mutation add(_: Staff, edit db: State, edit tx: Tx, details: Details) -> Text {
+  id = tx.new_id()
+  save(edit db, id, details)
+  id
+}
+
+fn save(edit db: State, id: Str, details: Details) {
+  Details { name, distance, is_camp } = details
+  if db.checkpoints.find(it => it.distance, distance.units) is some((other_id, other))
+      and other_id != id {
+    fail calls.invalid("{other.name} is already at {km_text(distance)}.", field: "distance")
+  }
+
+  db.checkpoints.put(id, Checkpoint { name, distance, is_camp })
+}
