@@ -1,0 +1,56 @@
+// One runner's way along the course, as the marshals have recorded it.
+import ./course { Distance }
+
+pub data Visit { arrived: Moment, left: Moment? = none }
+  where left is none or (left is some(moment) and arrived <= moment),
+    "They can't leave before they arrive."
+
+// The last time that the runner is known to have been at the checkpoint.
+pub fn Visit.latest(self) -> Moment { @left else @arrived }
+
+// A checkpoint, and the runner's visit to it if one was recorded.
+pub data Stop {
+  key id: Text,
+  name: Text,
+  distance: Distance,
+  is_camp: Bool = false,
+  visit: Visit? = none,
+}
+
+// There's a stop for every checkpoint on the course.
+pub data Journey { stops: List<Stop>, is_withdrawn: Bool = false }
+
+// The furthest checkpoint at which the runner has been recorded.
+pub fn Journey.furthest(self) -> read Stop? {
+  from self
+
+  var furthest: read Stop? = none
+  for stop in @stops {
+    if stop.visit is none { continue }
+    if furthest is some(known) and known.distance >= stop.distance { continue }
+    furthest = stop
+  }
+
+  furthest
+}
+
+// Whether the runner has arrived at this stop, and is still there.
+pub fn Journey.is_at(self, stop: Stop) -> Bool {
+  claim result == (not @is_withdrawn and stop.visit is not none and not has_left(self, stop))
+
+  stop.visit is not none and @remains(stop)
+}
+
+// Whether the runner is at this stop, or has yet to reach it.
+pub fn Journey.remains(self, stop: Stop) -> Bool {
+  claim result == (not @is_withdrawn and not has_left(self, stop))
+
+  if @is_withdrawn or stop.visit?.left is not none { return false }
+  (@furthest()?.distance else stop.distance) <= stop.distance
+}
+
+// A marshal can miss a runner, so being recorded further on counts as having left.
+pub spec fn has_left(journey: Journey, stop: Stop) -> Bool {
+  (stop.visit is some(visit) and visit.left is not none)
+    or any other in journey.stops { other.distance > stop.distance and other.visit is not none }
+}

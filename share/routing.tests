@@ -1,0 +1,36 @@
+import ./journey { arrived, journey_with, stayed }
+
+fn place(journey: Journey, hold: Distance? = none) -> Text {
+  waiting_stop(journey, hold)?.id else "returned"
+}
+
+test "a note waits where its runner is, and moves on when they leave" {
+  expect place(journey_with()) == "well"
+  expect place(journey_with(well: arrived(60))) == "well"
+  expect place(journey_with(well: stayed(60, 70))) == "camp"
+}
+
+test "a note catches up with a runner whom the marshals missed" {
+  expect place(journey_with(ridge: arrived(900))) == "ridge"
+  expect place(journey_with(well: arrived(60), ridge: stayed(900, 905)), hold: 10.0) == "finish"
+}
+
+test "a checkpoint at exactly a note's distance meets it" {
+  expect place(journey_with(), hold: 24.9) == "camp"
+  expect place(journey_with(), hold: 25.0) == "camp"
+  expect place(journey_with(), hold: 25.1) == "ridge"
+}
+
+test "a note is returned when no checkpoint remains" {
+  expect place(journey_with(finish: arrived(2000))) == "finish"
+  expect place(journey_with(finish: stayed(2000, 2010))) == "returned"
+  expect place(journey_with(), hold: 60.1) == "returned"
+  expect place(Journey { ..journey_with(), is_withdrawn: true }) == "returned"
+  expect place(Journey { stops: [] }) == "returned"
+}
+
+test "the order in which the checkpoints are listed makes no difference" (hold: Distance?) {
+  journey = journey_with(well: stayed(60, 70))
+  expect place(Journey { stops: journey.stops.reversed() }, hold: hold)
+    == place(journey, hold: hold)
+}
