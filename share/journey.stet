@@ -17,12 +17,16 @@ pub data Stop {
   visit: Visit? = none,
 }
 
-// There's a stop for every checkpoint on the course.
+// There's a stop for every checkpoint, in the order of the course.
 pub data Journey { stops: List<Stop>, is_withdrawn: Bool = false }
 
 // The furthest checkpoint at which the runner has been recorded.
 pub fn Journey.furthest(self) -> read Stop? {
   from self
+  claim if result is some(found) { @stops.has(found) and found.visit is not none }
+  claim every stop in @stops {
+    if stop.visit is not none { result is some(found) and stop.distance <= found.distance }
+  }
 
   var furthest: read Stop? = none
   for stop in @stops {
