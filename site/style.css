@@ -7,6 +7,18 @@
 
 .account-link { display: flex; align-items: center; gap: 0.5rem; color: inherit; text-decoration: none }
 
+.office-nav { display: flex; gap: 1.5rem; border-bottom: 1px solid var(--border) }
+.office-nav a { padding-block: 0.5rem; margin-bottom: -1px; border-bottom: 2px solid transparent; color: var(--muted-foreground); font-weight: 500; text-decoration: none }
+.office-nav a[aria-current] { border-color: var(--primary); color: var(--foreground) }
+
+/* A form whose fields and button share a line, if there's room. */
+.inline-form { display: flex; flex-flow: row wrap; align-items: start; gap: 0.75rem 1rem; max-width: none }
+.inline-form > div { flex: 1 1 10rem }
+.inline-form > button { margin-top: 1.6rem }
+.inline-form > label { margin-top: 2rem }
+.inline-form > .form-error { flex-basis: 100% }
+.row-buttons { display: flex; justify-content: end; gap: 0.25rem }
+
 .sign-in { width: 100%; max-width: 24rem; margin-inline: auto }
 .signed-out { visibility: hidden }
 .sign-in-again { width: 26rem; border: 0; background: none; box-shadow: none }

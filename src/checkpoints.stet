@@ -1,5 +1,6 @@
 // The organizer lays out the course.
-import calls
+import calls { Edit, Seen }
+import fields
 import server/backend { Staff, Tx }
 import ../share/course { Distance, Name, km_text }
 import ./state { Checkpoint, State }
@@ -7,6 +8,9 @@ import ./state { Checkpoint, State }
 pub data Details { name: Name, distance: Distance, is_camp: Bool = false }
 
 pub data ListedCheckpoint { key id: Text, details: Details }
+
+pub Details is fields.Fields
+pub ListedCheckpoint is fields.Fields
 
 fn details_of(saved: Checkpoint) -> Details {
   Details { name: saved.name, distance: saved.distance, is_camp: saved.is_camp }
@@ -21,6 +25,19 @@ export mutation add(_: Staff, edit db: State, edit tx: Tx, details: Details) -> 
   id = tx.new_id()
   save(edit db, id, details)
   id
+}
+
+export mutation update(_: Staff, edit db: State, id: Text, change: Edit<Details>) -> Details {
+  details = change.over(details_of(db.checkpoint(id)))
+  save(edit db, id, details)
+  details
+}
+
+// Any notes that were waiting there move on to the next checkpoint.
+export mutation remove(_: Staff, edit db: State, id: Text, seen: Seen<Details>) {
+  saved = db.checkpoints.get(id) else return
+  seen.check_unchanged(details_of(saved))
+  db.checkpoints.remove(id)
 }
 
 fn save(edit db: State, id: Str, details: Details) {

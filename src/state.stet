@@ -1,10 +1,13 @@
 // What the server saves. Rows are held in memory, and each change is synced to a log on disk before
 // the reply is sent. Every change has to pass the rules at the end of this file.
+import calls
 import server/members
 import server/saved_state
 import server/store
 import ../share/course { Distance, Name }
 import ./roles { Role }
+
+pub data Race { name: Name = "Desert race", start: Moment? = none }
 
 // Runners sleep at a camp, so the time that they spend there says nothing about their pace.
 pub data Checkpoint { name: Name, distance: Distance, is_camp: Bool = false }
@@ -20,10 +23,15 @@ pub CheckpointIndexes is store.Indexes<Text, Checkpoint> {
 pub type State {
   // By user id. Show these to others, and not email addresses.
   pub names: store.Table<Text, Name> = store.Table(),
+  pub race: Race = Race {},
   pub checkpoints: store.Table<Text, Checkpoint, store.InMemory, CheckpointIndexes> = store.Table(),
 }
 
 pub State is store.Tables
+
+pub fn State.checkpoint(self, id: Str) -> Checkpoint {
+  @checkpoints.get(id) else fail calls.not_found("That checkpoint isn't on the course.")
+}
 
 pub const database = saved_state.Database<State>.new()
 
@@ -45,13 +53,14 @@ pub State is saved_state.Stored {
   // saved.
   fn rules(before: State, after: State, edit tx: saved_state.Tx) {
     // A new table won't compile until it's listed here.
-    State { names, checkpoints } = after
+    State { names, race, checkpoints } = after
     is_organizer = tx.role >= Role.organizer.rank()
 
     only_own_name = names.all_changes(before.names, (member_id, _, _) => member_id == tx.user_id)
     tx.guard_rule("only an organizer can set someone else's name", only_own_name or is_organizer)
 
-    is_same_race = checkpoints.all_changes(before.checkpoints, (_, _, _) => false)
+    is_same_race =
+      race == before.race and checkpoints.all_changes(before.checkpoints, (_, _, _) => false)
     kept_race = tx.keeps_rule("only an organizer sets up the race", is_same_race or is_organizer)
     proved require kept_race
   }

@@ -26,4 +26,5 @@ test "only an organizer sets up the race" (role: Role) {
   may = role is :organizer
   ridge = Checkpoint { name: "Ridge", distance: 15.0 }
   expect is_allowed("mo", role, state => state.checkpoints.put("ridge", ridge)) == may
+  expect is_allowed("mo", role, state => { state.race.start = Moment.epoch() }) == may
 }

@@ -4,8 +4,9 @@ import calls { CallError }
 import site
 import ./layout { Narrow }
 import ./account_screen
-import ./race_screen
+import ./course_screen
 import ./people_screen
+import ./race_screen
 import ./reset_screens
 import ./sign_in { SignInForm }
 

@@ -37,7 +37,7 @@ pub view Shell(children: view()) in Layout {
           <Icon name={icons.footprints}/>"Runners"
         </a>
         if @me.role is :organizer {
-          <a href="/organize/people" aria-current={if @section == "organize" { "page" }}>
+          <a href="/organize" aria-current={if @section == "organize" { "page" }}>
             <Icon name={icons.clipboard_list}/>"Organize"
           </a>
         }
@@ -54,9 +54,32 @@ pub view Shell(children: view()) in Layout {
   </div>
 }
 
+// Goes around the organizer's screens.
+pub view Office(children: view()) in Shell {
+  live page = router.segments().get(1) else ""
+
+  <nav class="office-nav" aria-label="Organize">
+    <a href="/organize" aria-current={if @page == "" { "page" }}>
+      "Race and course"
+    </a>
+    <a href="/organize/people" aria-current={if @page == "people" { "page" }}>
+      "People"
+    </a>
+  </nav>
+  children()
+}
+
 // Goes around the screens that need no account.
 pub view Narrow(children: view()) in Layout { <main class="flow narrow">children()</main> }
 
 // An input and its label. If what's typed is refused, Stet puts the reason after the label, inside
 // the div.
 pub view Field(label: Str, ...input) {<div><label>{label} <input .../></label></div>}
+
+// The buttons at the foot of a form in a dialog.
+pub view SaveOrCancel(save: Str = "Save", on.cancel) {
+  <footer>
+    <button class="primary">{save}</button>
+    <button type="button" on.click={on.cancel()}>"Cancel"</button>
+  </footer>
+}

@@ -2,9 +2,9 @@
 // page.
 import ../../src/people { Person }
 import ../../src/roles { Role }
-import ./layout { Field, Shell }
+import ./layout { Field, Office }
 
-view PeopleScreen() at "/organize/people" in Shell {
+view PeopleScreen() at "/organize/people" in Office {
   live everyone = await Server.people.list()
 
   <title>"People"</title>

@@ -1,0 +1,139 @@
+// Where the organizer names the race and lays out its course.
+import calls
+import editing { Draft }
+import icons { Icon }
+import extra/data_table
+import widgets/dialog
+import widgets/toasts
+import ../../share/course { km_text }
+import ../../src/checkpoints { ListedCheckpoint }
+import ../../src/race
+import ./layout { Field, Office, SaveOrCancel }
+
+view CourseScreen() at "/organize" in Office {
+  live details = await Server.race.details()
+  live course = await Server.checkpoints.list()
+
+  <title>"Race and course"</title>
+  <h1>"Race and course"</h1>
+  <RaceForm details={@details}/>
+  <section>
+    <hgroup>
+      <h2>"Checkpoints"</h2>
+      <p>
+        "The furthest one is the finish. A night in a camp doesn't count toward a runner's pace."
+      </p>
+    </hgroup>
+    <CheckpointTable course={@course}/>
+    <NewCheckpointForm/>
+  </section>
+}
+
+view RaceForm(details: race.Details) {
+  var draft = Draft.of(details)
+
+  <form
+    class="inline-form"
+    edits={edit @draft}
+    key={1}
+    on.submit={
+      await Server.race.update(form)
+      toasts.show("The race has been saved.", kind: :success)
+    }
+  >
+    <Field label="Race name" value={edit @draft.name} required/>
+    <Field label="Start" type="datetime-local" value={edit @draft.start}/>
+    <button>"Save race"</button>
+  </form>
+}
+
+view CheckpointTable(course: List<ListedCheckpoint>) {
+  live columns = [
+    data_table.column("details.name", "Checkpoint", sortable: false),
+    data_table.column("details.distance", "Distance", sortable: false),
+    data_table.actions_column("Changes", width: 96),
+  ]
+  live table = data_table.table(course, listed => listed.id, @columns, is_paged: false)
+
+  <data_table.Table table={@table} label="Checkpoints" empty="There are no checkpoints yet.">
+    view cell(listed, field) {
+      match field {
+        "details.name" => {
+          {listed.details.name}
+          if listed.details.is_camp { " " <span class="badge hue-1">"Camp"</span> }
+        }
+        "details.distance" => "{km_text(listed.details.distance)}"
+        else => <CheckpointButtons listed={listed}/>
+      }
+    }
+  </data_table.Table>
+}
+
+view CheckpointButtons(listed: ListedCheckpoint) {
+  live name = listed.details.name
+  live decision = calls.deciding_on(listed.details)
+  var is_editing = false
+
+  <div class="row-buttons">
+    <button class="ghost icon small" aria-label="Edit {@name}" on.click={@is_editing = true}>
+      <Icon name={icons.pencil}/>
+    </button>
+    <button
+      class="ghost icon small"
+      aria-label="Remove {@name}"
+      on.click={
+        detail = "Notes that are waiting there will move on, or be returned if it's the last."
+        if await dialog.confirm(
+          "Remove {@name}?",
+          detail: detail,
+          accept: "Remove",
+          is_destructive: true,
+        ) {
+          await Server.checkpoints.remove(listed.id, @decision.seen)
+        }
+      }
+    >
+      <Icon name={icons.trash_2}/>
+    </button>
+  </div>
+  if @is_editing {
+    <CheckpointEditor listed={listed} on.close={@is_editing = false}/>
+  }
+}
+
+view CheckpointEditor(listed: ListedCheckpoint, on.close) {
+  var draft = Draft.of(listed.details)
+
+  <dialog.Dialog aria-label="Edit a checkpoint" on.close={on.close()}>
+    <form
+      edits={edit @draft}
+      key={listed.id}
+      on.submit={
+        await Server.checkpoints.update(listed.id, form)
+        on.close()
+      }
+    >
+      <h2>"Edit {listed.details.name}"</h2>
+      <Field label="Name" value={edit @draft.name} required/>
+      <Field label="Distance (km)" inputmode="decimal" value={edit @draft.distance} required/>
+      <label><input type="checkbox" checked={edit @draft.is_camp}/>"Overnight camp"</label>
+      <SaveOrCancel on.cancel={on.close()}/>
+    </form>
+  </dialog.Dialog>
+}
+
+view NewCheckpointForm() {
+  <form
+    class="card inline-form"
+    on.submit={
+      _ = await Server.checkpoints.add(form)
+      form.reset()
+      Window.focus("new-checkpoint")
+    }
+  >
+    <Field label="Checkpoint name" id="new-checkpoint" name="name" required autocomplete="off"/>
+    <Field label="Distance from the start (km)" name="distance" inputmode="decimal" required/>
+    <label><input type="checkbox" name="is_camp"/>"Overnight camp"</label>
+    <button class="primary">"Add checkpoint"</button>
+  </form>
+}

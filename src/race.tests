@@ -1,0 +1,20 @@
+import test_tabs { open_blank_tab }
+import time
+import server/scenarios
+import ./account { sign_in_by_form, signed_in }
+import ./main { play }
+
+test "an organizer names the race, and types its start in their own time zone"
+    with scenarios, test_tabs {
+  play(() => {
+    tab = open_blank_tab()
+    tab.set_time_zone("Africa/Windhoek")
+    tab.visit("/organize")
+    sign_in_by_form(tab, "admin", "a-password")
+    tab.type("Race name", "Namib Crossing")
+    tab.type("Start", "2027-03-02T07:00")
+    tab.click("Save race")
+    expect signed_in("admin").send(Server.race.details())
+      == Details { name: "Namib Crossing", start: time.parse("2027-03-02T05:00:00Z") }
+  })
+}
