@@ -46,7 +46,9 @@ fn set_up_users(name: Str) -> Customer {
   Customer {
     people: [user],
     staff: [copy organizer, copy marshal],
-    staff_only: ["/_calls/people/*", "/_calls/checkpoints/*", "/_calls/race/update"],
+    staff_only: [
+      "/_calls/people/*", "/_calls/checkpoints/*", "/_calls/race/update", "/_calls/runners/*",
+    ],
     refused: [(signed_out, "/_calls/account/me"), (marshal, not_for_marshals)],
     leavers: [(leaver, organizer.new_call(Server.people.set_disabled(leaver_id, true)))],
   }

@@ -7,6 +7,7 @@ import ./checkpoints
 import ./people
 import ./race
 import ./reset
+import ./runners
 import ./state { database }
 
 pub fn config() -> http.Config {
@@ -22,6 +23,7 @@ pub fn add(edit router: backend.Router) {
   people.add_routes(edit router)
   race.add_routes(edit router)
   reset.add_routes(edit router)
+  runners.add_routes(edit router)
   backend.add_sign_out(edit router, database)
   router.background(() => account_mail.send_codes(database))
   router.background(() => account_mail.send_links(database))

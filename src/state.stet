@@ -20,17 +20,33 @@ pub CheckpointIndexes is store.Indexes<Text, Checkpoint> {
   }
 }
 
+pub type Bib = Int where 1 <= it <= 999_999, "Enter a bib number from 1 to 999999."
+pub type Country = Text where it.char_count() <= 60, "Keep the country to 60 characters."
+
+pub data Runner { bib: Bib, name: Name, country: Country = "", is_withdrawn: Bool = false }
+
+pub data RunnerIndexes { bib: store.Index<Int> }
+
+pub RunnerIndexes is store.Indexes<Text, Runner> {
+  fn add_keys(edit self, _id: Text, runner: Runner) { @bib.add_unique(runner.bib) }
+}
+
 pub type State {
   // By user id. Show these to others, and not email addresses.
   pub names: store.Table<Text, Name> = store.Table(),
   pub race: Race = Race {},
   pub checkpoints: store.Table<Text, Checkpoint, store.InMemory, CheckpointIndexes> = store.Table(),
+  pub runners: store.Table<Text, Runner, store.InMemory, RunnerIndexes> = store.Table(),
 }
 
 pub State is store.Tables
 
 pub fn State.checkpoint(self, id: Str) -> Checkpoint {
   @checkpoints.get(id) else fail calls.not_found("That checkpoint isn't on the course.")
+}
+
+pub fn State.runner(self, id: Str) -> Runner {
+  @runners.get(id) else fail calls.not_found("That runner isn't on the start list.")
 }
 
 pub const database = saved_state.Database<State>.new()
@@ -53,14 +69,15 @@ pub State is saved_state.Stored {
   // saved.
   fn rules(before: State, after: State, edit tx: saved_state.Tx) {
     // A new table won't compile until it's listed here.
-    State { names, race, checkpoints } = after
+    State { names, race, checkpoints, runners } = after
     is_organizer = tx.role >= Role.organizer.rank()
 
     only_own_name = names.all_changes(before.names, (member_id, _, _) => member_id == tx.user_id)
     tx.guard_rule("only an organizer can set someone else's name", only_own_name or is_organizer)
 
-    is_same_race =
-      race == before.race and checkpoints.all_changes(before.checkpoints, (_, _, _) => false)
+    is_same_race = race == before.race
+      and checkpoints.all_changes(before.checkpoints, (_, _, _) => false)
+      and runners.all_changes(before.runners, (_, _, _) => false)
     kept_race = tx.keeps_rule("only an organizer sets up the race", is_same_race or is_organizer)
     proved require kept_race
   }

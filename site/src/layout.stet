@@ -62,6 +62,9 @@ pub view Office(children: view()) in Shell {
     <a href="/organize" aria-current={if @page == "" { "page" }}>
       "Race and course"
     </a>
+    <a href="/organize/runners" aria-current={if @page == "runners" { "page" }}>
+      "Start list"
+    </a>
     <a href="/organize/people" aria-current={if @page == "people" { "page" }}>
       "People"
     </a>

@@ -1,0 +1,57 @@
+// The organizer keeps the start list.
+import calls { Edit, Seen }
+import fields
+import server/backend { Staff, Tx }
+import ../share/course { Name }
+import ./state { Bib, Country, Runner, State }
+
+pub data Details { bib: Bib, name: Name, country: Country = "" }
+
+pub data ListedRunner { key id: Text, details: Details, is_withdrawn: Bool }
+
+pub Details is fields.Fields
+pub ListedRunner is fields.Fields
+
+fn details_of(saved: Runner) -> Details {
+  Details { bib: saved.bib, name: saved.name, country: saved.country }
+}
+
+export query list(_: Staff, db: State) -> List<ListedRunner> {
+  db.runners.all_by(it => it.bib).map(row => {
+    (id, runner) = (row.key(), row.value())
+    ListedRunner { id, details: details_of(runner), is_withdrawn: runner.is_withdrawn }
+  })
+}
+
+export mutation add(_: Staff, edit db: State, edit tx: Tx, details: Details) -> Text {
+  id = tx.new_id()
+  save(edit db, id, details, is_withdrawn: false)
+  id
+}
+
+export mutation update(_: Staff, edit db: State, id: Text, change: Edit<Details>) -> Details {
+  saved = db.runner(id)
+  details = change.over(details_of(saved))
+  save(edit db, id, details, is_withdrawn: saved.is_withdrawn)
+  details
+}
+
+// No checkpoint remains for a runner who has withdrawn, so their unread notes show as returned.
+export mutation set_withdrawn(_: Staff, edit db: State, id: Text, is_withdrawn: Bool) {
+  db.runners.put(id, Runner { ..db.runner(id), is_withdrawn })
+}
+
+export mutation remove(_: Staff, edit db: State, id: Text, seen: Seen<Details>) {
+  saved = db.runners.get(id) else return
+  seen.check_unchanged(details_of(saved))
+  db.runners.remove(id)
+}
+
+fn save(edit db: State, id: Str, details: Details, is_withdrawn: Bool) {
+  Details { bib, name, country } = details
+  if db.runners.find(it => it.bib, bib) is some((other_id, other)) and other_id != id {
+    fail calls.invalid("{other.name} already has bib {bib}.", field: "bib")
+  }
+
+  db.runners.put(id, Runner { bib, name, country, is_withdrawn })
+}

@@ -1,0 +1,50 @@
+import test_tabs { css }
+import server/scenarios { TestClient }
+import ./account { signed_in }
+import ./main { play }
+
+fn start_list(organizer: TestClient) -> List<Text> {
+  organizer.send(Server.runners.list()).map(it => "{it.details.bib} {it.details.name}")
+}
+
+test "runners are listed by bib, and no two share one" with scenarios {
+  play(() => {
+    (organizer, kofi) = (signed_in("admin"), Details { bib: 21, name: "Kofi" })
+    id = organizer.send(Server.runners.add(kofi))
+    _ = organizer.send(Server.runners.add(Details { bib: 7, name: "Rosa" }))
+    expect organizer.send(Server.runners.add(Details { bib: 7, name: "Yuki" })) fails e
+      and e.message == "Rosa already has bib 7."
+    expect organizer.send(Server.runners.update(id, Edit.of(kofi, Details {
+      ..kofi,
+      bib: 7,
+    }))) fails e and e.message == "Rosa already has bib 7."
+
+    expect start_list(organizer) == ["7 Rosa", "21 Kofi"]
+  })
+}
+
+test "an organizer adds a runner, withdraws them, renames them and removes them"
+    with scenarios, test_tabs {
+  play(() => {
+    tab = signed_in("admin").open_tab("/organize/runners")
+    tab.type("Bib number", "7")
+    tab.type("Runner's name", "Rosa")
+    tab.type("Country (optional)", "Peru")
+    tab.click("Add runner")
+    expect tab.texts(css("tbody td"))[..3] == ["7", "Rosa", "Peru"]
+
+    tab.click("Change Rosa")
+    tab.click("Mark as withdrawn")
+    tab.click("Withdraw")
+    tab.click("Change Rosa")
+    tab.click("Edit")
+    tab.type("Name", "Rosa Quispe")
+    tab.click("Save")
+    expect tab.texts(css("tbody td"))[..3] == ["7", "Rosa Quispe Withdrawn", "Peru"]
+
+    tab.click("Change Rosa Quispe")
+    tab.click("Remove from the list")
+    tab.click("Remove")
+    expect start_list(signed_in("admin")).is_empty()
+  })
+}
