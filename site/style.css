@@ -17,6 +17,7 @@
 .inline-form > button { margin-top: 1.6rem }
 .inline-form > label { margin-top: 2rem }
 .inline-form > .form-error { flex-basis: 100% }
+.pasted-list { min-height: 10rem; max-height: 50dvh }
 .row-buttons { display: flex; justify-content: end; gap: 0.25rem }
 
 .sign-in { width: 100%; max-width: 24rem; margin-inline: auto }

@@ -3,6 +3,7 @@ import calls { Edit, Seen }
 import fields
 import server/backend { Staff, Tx }
 import ../share/course { Name }
+import ./pasted_runners { PastedList, read_runners }
 import ./state { Bib, Country, Runner, State }
 
 pub data Details { bib: Bib, name: Name, country: Country = "" }
@@ -27,6 +28,18 @@ export mutation add(_: Staff, edit db: State, edit tx: Tx, details: Details) -> 
   id = tx.new_id()
   save(edit db, id, details, is_withdrawn: false)
   id
+}
+
+// Adds all of the runners or none of them, and returns how many there were.
+export mutation add_pasted(_: Staff, edit db: State, edit tx: Tx, text: PastedList) -> Int {
+  pasted = read_runners(text)
+  for details in pasted {
+    save(edit db, tx.new_id(), details, is_withdrawn: false) catch refusal {
+      fail calls.invalid("{refusal.message} Nobody was added.", field: "text")
+    }
+  }
+
+  pasted.size
 }
 
 export mutation update(_: Staff, edit db: State, id: Text, change: Edit<Details>) -> Details {

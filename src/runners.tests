@@ -48,3 +48,19 @@ test "an organizer adds a runner, withdraws them, renames them and removes them"
     expect start_list(signed_in("admin")).is_empty()
   })
 }
+
+test "a pasted list is added whole or not at all" with scenarios, test_tabs {
+  play(() => {
+    organizer = signed_in("admin")
+    tab = organizer.open_tab("/organize/runners")
+    tab.click("Paste a list")
+    tab.type("One runner on each line", "7, Rosa\n21, Kofi\n7, Yuki")
+    tab.click("Add them")
+    expect tab.is_visible("Rosa already has bib 7. Nobody was added.")
+    expect start_list(organizer).is_empty()
+    tab.type("One runner on each line", "7, Rosa\n21, Kofi\n8, Yuki")
+    tab.click("Add them")
+    expect tab.is_visible("Added 3 runners.")
+    expect start_list(organizer) == ["7 Rosa", "8 Yuki", "21 Kofi"]
+  })
+}

@@ -5,6 +5,7 @@ import icons { Icon }
 import extra/data_table { DataTable }
 import widgets/dialog
 import widgets/menus { Menu, MenuItem }
+import widgets/toasts
 import ../../src/runners { ListedRunner }
 import ./layout { Field, Office, SaveOrCancel }
 
@@ -17,11 +18,16 @@ view StartListScreen() at "/organize/runners" in Office {
     data_table.actions_column("Changes"),
   ]
   live table = data_table.table(@start_list, listed => listed.id, @columns)
+  var is_pasting = false
 
   <title>"Start list"</title>
   <header>
     <h1>"Start list"</h1>
+    <button on.click={@is_pasting = true}>
+      <Icon name={icons.clipboard_paste}/>"Paste a list"
+    </button>
   </header>
+  if @is_pasting { <PasteDialog on.close={@is_pasting = false}/> }
   <NewRunnerForm/>
   <DataTable table={@table} label="Start list" empty="There are no runners yet.">
     view cell(listed, field) {
@@ -59,6 +65,33 @@ view NewRunnerForm() {
     <Field label="Country (optional)" name="country"/>
     <button class="primary">"Add runner"</button>
   </form>
+}
+
+view PasteDialog(on.close) {
+  <dialog.Dialog aria-label="Paste a list" on.close={on.close()}>
+    <form
+      on.submit={
+        count = await Server.runners.add_pasted(form)
+        toasts.show("Added {count.with_noun("runner", "runners")}.", kind: :success)
+        on.close()
+      }
+    >
+      <h2>"Paste a list"</h2>
+      <p class="muted">
+        "Copy the bib, name and country columns from a spreadsheet, or type them with commas."
+      </p>
+      <label>
+        "One runner on each line"
+        <textarea
+          class="pasted-list"
+          name="text"
+          placeholder="7, Rosa Quispe, Peru"
+          required
+        ></textarea>
+      </label>
+      <SaveOrCancel save="Add them" on.cancel={on.close()}/>
+    </form>
+  </dialog.Dialog>
 }
 
 view RunnerMenu(listed: ListedRunner) {

@@ -1,0 +1,26 @@
+test "a list can have commas or tabs, headings, quotes and blank lines" {
+  expected: List<Details> = [
+    Details { bib: 7, name: "Quispe, Rosa", country: "Peru" },
+    Details { bib: 21, name: "Kofi" },
+  ]
+  expect read_runners("Bib,Name,Country\r\n7,\"Quispe, Rosa\", Peru\r\n\r\n021,Kofi\r\n")
+    == expected
+  expect read_runners("7\tQuispe, Rosa\tPeru\n\t\t\n21\tKofi\t") == expected
+}
+
+test "a mistake is reported with its line" {
+  expect read_runners("7,Rosa\n\nKofi,21") fails e and e.message.starts_with("Line 3 has to begin")
+  expect read_runners("7,Rosa\n21, ") fails e and e.message.starts_with("Line 2 needs a name")
+  expect read_runners("7,Rosa,Quispe,Peru") fails e and e.message.starts_with("Line 1 has more")
+  expect read_runners("7,\"Rosa") fails e and e.message.starts_with("Line 1 has a stray")
+  expect read_runners(" \n") fails e and e.message == "Paste at least one runner."
+}
+
+test "any text is either read or refused" (text: PastedList) {
+  found = read_runners(text) catch refusal {
+    expect refusal.kind is :invalid
+    return
+  }
+
+  expect not found.is_empty()
+}
