@@ -34,7 +34,7 @@ test "only an organizer can tell what someone's email address is" with scenarios
 // What a marshal may use comes after `except`, so a route that's added later is refused too.
 const not_for_marshals = """
   /_calls/* except /_calls/account/* /_calls/reset/* /_calls/session /_calls/sign_out
-  /_calls/race/details
+  /_calls/race/details /_calls/posts/mine
   """
 
 // This is called for each of two supporters, on one server.
@@ -47,7 +47,8 @@ fn set_up_users(name: Str) -> Customer {
     people: [user],
     staff: [copy organizer, copy marshal],
     staff_only: [
-      "/_calls/people/*", "/_calls/checkpoints/*", "/_calls/race/update", "/_calls/runners/*",
+      "/_calls/people/*", "/_calls/checkpoints/*", "/_calls/posts/add", "/_calls/posts/remove",
+      "/_calls/race/update", "/_calls/runners/*",
     ],
     refused: [(signed_out, "/_calls/account/me"), (marshal, not_for_marshals)],
     leavers: [(leaver, organizer.new_call(Server.people.set_disabled(leaver_id, true)))],

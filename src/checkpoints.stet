@@ -3,11 +3,12 @@ import calls { Edit, Seen }
 import fields
 import server/backend { Staff, Tx }
 import ../share/course { Distance, Name, km_text }
+import ./posts
 import ./state { Checkpoint, State }
 
 pub data Details { name: Name, distance: Distance, is_camp: Bool = false }
 
-pub data ListedCheckpoint { key id: Text, details: Details }
+pub data ListedCheckpoint { key id: Text, details: Details, marshal_ids: List<Text> }
 
 pub Details is fields.Fields
 pub ListedCheckpoint is fields.Fields
@@ -17,8 +18,11 @@ fn details_of(saved: Checkpoint) -> Details {
 }
 
 export query list(_: Staff, db: State) -> List<ListedCheckpoint> {
-  in_order = db.checkpoints.all_by(it => it.distance)
-  in_order.map(row => ListedCheckpoint { id: row.key(), details: details_of(row.value()) })
+  db.course().map(((id, checkpoint)) => ListedCheckpoint {
+    id,
+    details: details_of(checkpoint),
+    marshal_ids: posts.marshals_at(db, id),
+  })
 }
 
 export mutation add(_: Staff, edit db: State, edit tx: Tx, details: Details) -> Text {
@@ -37,6 +41,7 @@ export mutation update(_: Staff, edit db: State, id: Text, change: Edit<Details>
 export mutation remove(_: Staff, edit db: State, id: Text, seen: Seen<Details>) {
   saved = db.checkpoints.get(id) else return
   seen.check_unchanged(details_of(saved))
+  for marshal_id in posts.marshals_at(db, id) { db.posts.remove((id, marshal_id)) }
   db.checkpoints.remove(id)
 }
 

@@ -16,7 +16,8 @@ test "a mistake is reported with its line" {
   expect read_runners(" \n") fails e and e.message == "Paste at least one runner."
 }
 
-test "any text is either read or refused" (text: PastedList) {
+test "whatever follows a good line, the list is either read or refused" (rest: Text) {
+  text = PastedList.of("7,Rosa,Peru\n{rest}") else return
   found = read_runners(text) catch refusal {
     expect refusal.kind is :invalid
     return

@@ -9,6 +9,7 @@ import server/password_reset
 import ../share/course { Name }
 import ./account
 import ./account_mail
+import ./posts
 import ./roles
 import ./roles { Role }
 import ./state { database, State }
@@ -62,6 +63,7 @@ Invitation is backend.Change {
     member = password_reset.invite(edit tx, @email, members.as_staff(staff), database)
     members.set_role(edit tx, member.id, @role.rank(), members.as_staff(staff), database)
     db.names.put(member.id, @name)
+    if @role is not :marshal { posts.relieve(edit db, member.id) }
   }
 }
 
@@ -69,22 +71,25 @@ Invitation is backend.Change {
 export mutation withdraw(staff: Staff, edit db: State, edit tx: Tx, id: Text) {
   members.withdraw_invitation(edit tx, id, members.as_staff(staff), database)
   db.names.remove(id)
+  posts.relieve(edit db, id)
 }
 
-export mutation set_role(staff: Staff, edit _db: State, edit tx: Tx, id: Text, role: Role) {
+export mutation set_role(staff: Staff, edit db: State, edit tx: Tx, id: Text, role: Role) {
   members.set_role(edit tx, id, role.rank(), members.as_staff(staff), database)
+  if role is not :marshal { posts.relieve(edit db, id) }
 }
 
-// For someone who has left. They're signed out and can't sign in, and their rows stay.
+// For someone who has left. They're signed out and can't sign in, and their notes stay.
 export mutation set_disabled(
   staff: Staff,
-  edit _db: State,
+  edit db: State,
   edit tx: Tx,
   id: Text,
   is_disabled: Bool,
 ) {
   if is_disabled {
     members.disable(edit tx, id, members.as_staff(staff), database)
+    posts.relieve(edit db, id)
   } else {
     members.enable(edit tx, id, members.as_staff(staff), database)
   }

@@ -5,6 +5,7 @@ import ./account
 import ./account_mail
 import ./checkpoints
 import ./people
+import ./posts
 import ./race
 import ./reset
 import ./runners
@@ -21,6 +22,7 @@ pub fn add(edit router: backend.Router) {
   account.add_routes(edit router)
   checkpoints.add_routes(edit router)
   people.add_routes(edit router)
+  posts.add_routes(edit router)
   race.add_routes(edit router)
   reset.add_routes(edit router)
   runners.add_routes(edit router)

@@ -31,18 +31,27 @@ pub RunnerIndexes is store.Indexes<Text, Runner> {
   fn add_keys(edit self, _id: Text, runner: Runner) { @bib.add_unique(runner.bib) }
 }
 
+// A marshal's place at a checkpoint. Its key says all that there is to say.
+pub data Post {}
+
 pub type State {
   // By user id. Show these to others, and not email addresses.
   pub names: store.Table<Text, Name> = store.Table(),
   pub race: Race = Race {},
   pub checkpoints: store.Table<Text, Checkpoint, store.InMemory, CheckpointIndexes> = store.Table(),
   pub runners: store.Table<Text, Runner, store.InMemory, RunnerIndexes> = store.Table(),
+  pub posts: store.Table<(Text, Text), Post> = store.Table(),  // by checkpoint and marshal
 }
 
 pub State is store.Tables
 
 pub fn State.checkpoint(self, id: Str) -> Checkpoint {
   @checkpoints.get(id) else fail calls.not_found("That checkpoint isn't on the course.")
+}
+
+// The checkpoints and their ids, from the nearest to the finish.
+pub fn State.course(self) -> List<(Text, Checkpoint)> {
+  @checkpoints.all().to_list().sorted_by(((_, checkpoint)) => checkpoint.distance)
 }
 
 pub fn State.runner(self, id: Str) -> Runner {
@@ -69,7 +78,7 @@ pub State is saved_state.Stored {
   // saved.
   fn rules(before: State, after: State, edit tx: saved_state.Tx) {
     // A new table won't compile until it's listed here.
-    State { names, race, checkpoints, runners } = after
+    State { names, race, checkpoints, runners, posts } = after
     is_organizer = tx.role >= Role.organizer.rank()
 
     only_own_name = names.all_changes(before.names, (member_id, _, _) => member_id == tx.user_id)
@@ -78,6 +87,7 @@ pub State is saved_state.Stored {
     is_same_race = race == before.race
       and checkpoints.all_changes(before.checkpoints, (_, _, _) => false)
       and runners.all_changes(before.runners, (_, _, _) => false)
+      and posts.all_changes(before.posts, (_, _, _) => false)
     kept_race = tx.keeps_rule("only an organizer sets up the race", is_same_race or is_organizer)
     proved require kept_race
   }

@@ -26,6 +26,7 @@ test "only an organizer sets up the race" (role: Role) {
   may = role is :organizer
   ridge = Checkpoint { name: "Ridge", distance: 15.0 }
   expect is_allowed("mo", role, state => state.checkpoints.put("ridge", ridge)) == may
+  expect is_allowed("mo", role, state => state.posts.put(("well", "bo"), Post {})) == may
   expect is_allowed("mo", role, state => state.runners.put("kofi", Runner {
     bib: 21,
     name: "Kofi",

@@ -2,17 +2,25 @@
 import calls
 import editing { Draft }
 import icons { Icon }
+import text_search
 import extra/data_table
+import widgets/combobox { MultiSelect, Option }
 import widgets/dialog
 import widgets/toasts
 import ../../share/course { km_text }
 import ../../src/checkpoints { ListedCheckpoint }
+import ../../src/people
+import ../../src/posts
 import ../../src/race
 import ./layout { Field, Office, SaveOrCancel }
 
 view CourseScreen() at "/organize" in Office {
   live details = await Server.race.details()
   live course = await Server.checkpoints.list()
+  live everyone = await Server.people.list()
+  live marshals = @everyone
+    .filter(person => person.role is :marshal and not person.is_disabled)
+    .map(person => Option { value: person.id, label: person.name })
 
   <title>"Race and course"</title>
   <h1>"Race and course"</h1>
@@ -24,7 +32,7 @@ view CourseScreen() at "/organize" in Office {
         "The furthest one is the finish. A night in a camp doesn't count toward a runner's pace."
       </p>
     </hgroup>
-    <CheckpointTable course={@course}/>
+    <CheckpointTable course={@course} marshals={@marshals}/>
     <NewCheckpointForm/>
   </section>
 }
@@ -47,10 +55,11 @@ view RaceForm(details: race.Details) {
   </form>
 }
 
-view CheckpointTable(course: List<ListedCheckpoint>) {
+view CheckpointTable(course: List<ListedCheckpoint>, marshals: List<Option>) {
   live columns = [
     data_table.column("details.name", "Checkpoint", sortable: false),
     data_table.column("details.distance", "Distance", sortable: false),
+    data_table.column("marshals", "Marshals", cell_class: "wrap", has_data: false),
     data_table.actions_column("Changes", width: 96),
   ]
   live table = data_table.table(course, listed => listed.id, @columns, is_paged: false)
@@ -63,10 +72,39 @@ view CheckpointTable(course: List<ListedCheckpoint>) {
           if listed.details.is_camp { " " <span class="badge hue-1">"Camp"</span> }
         }
         "details.distance" => "{km_text(listed.details.distance)}"
+        "marshals" => <MarshalPicker listed={listed} marshals={marshals}/>
         else => <CheckpointButtons listed={listed}/>
       }
     }
   </data_table.Table>
+}
+
+view MarshalPicker(listed: ListedCheckpoint, marshals: List<Option>) {
+  var search = ""
+  live posted = marshals.filter(marshal => listed.marshal_ids.has(marshal.value))
+
+  // Only the difference is sent, so that it can't undo what another organizer has just done.
+  fn save(chosen: List<Option>) {
+    for marshal in marshals {
+      if chosen.has(marshal) and not @posted.has(marshal) {
+        Server.posts.add(listed.id, marshal.value)
+      }
+
+      if @posted.has(marshal) and not chosen.has(marshal) {
+        Server.posts.remove(listed.id, marshal.value)
+      }
+    }
+  }
+
+  <MultiSelect
+    aria-label="Marshals at {listed.details.name}"
+    placeholder={if @posted.is_empty() { "Nobody yet" } else { "" }}
+    chosen={@posted}
+    options={marshals.filter(marshal => text_search.contains(marshal.label, @search))}
+    no_options="No other marshal matches. Add one under People."
+    on.search={@search = value}
+    on.change={save(value)}
+  />
 }
 
 view CheckpointButtons(listed: ListedCheckpoint) {

@@ -1,0 +1,42 @@
+// A small race for scenes to start from.
+import server/scenarios { TestClient }
+import ./account { signed_in }
+import ./checkpoints
+import ./people { invited }
+import ./posts
+import ./runners
+
+// Well is at 10 km, Camp at 25, Ridge at 42.5 and Finish at 60. Rosa has bib 7, and Kofi 21.
+pub data Example {
+  organizer: TestClient,
+  well: Text,
+  camp: Text,
+  ridge: Text,
+  finish: Text,
+  rosa: Text,
+  kofi: Text,
+}
+
+pub fn example_race() -> Example {
+  organizer = signed_in("admin")
+  course: List<checkpoints.Details> = [
+    checkpoints.Details { name: "Well", distance: 10.0 },
+    checkpoints.Details { name: "Camp", distance: 25.0, is_camp: true },
+    checkpoints.Details { name: "Ridge", distance: 42.5 },
+    checkpoints.Details { name: "Finish", distance: 60.0 },
+  ]
+
+  // They're added backward, so that nothing can rely on the order of their ids.
+  ids = course.reversed().map(details => organizer.send(Server.checkpoints.add(details))).reversed()
+  kofi = organizer.send(Server.runners.add(runners.Details { bib: 21, name: "Kofi" }))
+  rosa =
+    organizer.send(Server.runners.add(runners.Details { bib: 7, name: "Rosa", country: "Peru" }))
+  Example { organizer, well: ids[0], camp: ids[1], ridge: ids[2], finish: ids[3], rosa, kofi }
+}
+
+// Returns a new marshal, who's posted to this checkpoint.
+pub fn Example.marshal(self, name: Str, checkpoint_id: Str) -> TestClient {
+  (marshal, id) = invited(name, :marshal)
+  @organizer.send(Server.posts.add(checkpoint_id, id))
+  marshal
+}
