@@ -2,8 +2,7 @@
 import ./course { Distance }
 
 pub data Visit { arrived: Moment, left: Moment? = none }
-  where left is none or (left is some(moment) and arrived <= moment),
-    "They can't leave before they arrive."
+  where arrived <= (left else arrived), "They can't leave before they arrive."
 
 // The last time that the runner is known to have been at the checkpoint.
 pub fn Visit.latest(self) -> Moment { @left else @arrived }
@@ -45,12 +44,27 @@ pub fn Journey.is_at(self, stop: Stop) -> Bool {
   stop.visit is not none and @remains(stop)
 }
 
+pub fn Journey.is_at_checkpoint(self, id: Str) -> Bool {
+  @stops.any(stop => stop.id == id and @is_at(stop))
+}
+
 // Whether the runner is at this stop, or has yet to reach it.
 pub fn Journey.remains(self, stop: Stop) -> Bool {
   claim result == (not @is_withdrawn and not has_left(self, stop))
 
   if @is_withdrawn or stop.visit?.left is not none { return false }
   (@furthest()?.distance else stop.distance) <= stop.distance
+}
+
+// Returns a stop whose times rule out this visit to the checkpoint at `distance`.
+pub fn Journey.clash_with(self, distance: Distance, visit: Visit) -> read Stop? {
+  from self
+
+  @stops.first_where(stop => {
+    other = stop.visit else return false
+    (stop.distance < distance and other.latest() > visit.arrived)
+      or (stop.distance > distance and other.arrived < visit.latest())
+  })
 }
 
 // A marshal can miss a runner, so being recorded further on counts as having left.

@@ -1,5 +1,6 @@
 // Who may see and do what. Queries and mutations ask these functions, and don't test the user
 // themselves. What's only for organizers takes `Staff` instead.
+import calls
 import ./roles { Role }
 import ./state { State }
 
@@ -14,4 +15,10 @@ pub fn works_desk(db: State, user_id: Str, rank: Int, checkpoint_id: Str) -> Boo
 
   rank >= Role.organizer.rank()
     or (rank >= Role.marshal.rank() and db.posts.has((checkpoint_id, user_id)))
+}
+
+pub fn check_desk(db: State, user_id: Str, rank: Int, checkpoint_id: Str) {
+  if not works_desk(db, user_id, rank, checkpoint_id) {
+    fail calls.forbidden("You aren't posted to that checkpoint. The organizer can post you there.")
+  }
 }

@@ -34,7 +34,7 @@ test "only an organizer can tell what someone's email address is" with scenarios
 // What a marshal may use comes after `except`, so a route that's added later is refused too.
 const not_for_marshals = """
   /_calls/* except /_calls/account/* /_calls/reset/* /_calls/session /_calls/sign_out
-  /_calls/race/details /_calls/posts/mine
+  /_calls/race/details /_calls/posts/mine /_calls/visits/*
   """
 
 // This is called for each of two supporters, on one server.
@@ -48,7 +48,7 @@ fn set_up_users(name: Str) -> Customer {
     staff: [copy organizer, copy marshal],
     staff_only: [
       "/_calls/people/*", "/_calls/checkpoints/*", "/_calls/posts/add", "/_calls/posts/remove",
-      "/_calls/race/update", "/_calls/runners/*",
+      "/_calls/race/update", "/_calls/runners/*", "/_calls/visits/*",
     ],
     refused: [(signed_out, "/_calls/account/me"), (marshal, not_for_marshals)],
     leavers: [(leaver, organizer.new_call(Server.people.set_disabled(leaver_id, true)))],

@@ -41,6 +41,10 @@ export mutation update(_: Staff, edit db: State, id: Text, change: Edit<Details>
 export mutation remove(_: Staff, edit db: State, id: Text, seen: Seen<Details>) {
   saved = db.checkpoints.get(id) else return
   seen.check_unchanged(details_of(saved))
+  if db.depends_on_checkpoint(id) {
+    fail calls.invalid("{saved.name} can't be removed, since runners have been recorded there.")
+  }
+
   for marshal_id in posts.marshals_at(db, id) { db.posts.remove((id, marshal_id)) }
   db.checkpoints.remove(id)
 }

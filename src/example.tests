@@ -1,10 +1,16 @@
 // A small race for scenes to start from.
+import time
 import server/scenarios { TestClient }
 import ./account { signed_in }
 import ./checkpoints
 import ./people { invited }
 import ./posts
 import ./runners
+
+// A scene begins just after 09:00 on this day, so `today("08:00")` is an hour ago.
+pub fn today(clock: Str) -> Moment {
+  time.parse("2027-03-01T{clock}:00Z") else panic("that isn't a time of day")
+}
 
 // Well is at 10 km, Camp at 25, Ridge at 42.5 and Finish at 60. Rosa has bib 7, and Kofi 21.
 pub data Example {

@@ -57,6 +57,10 @@ export mutation set_withdrawn(_: Staff, edit db: State, id: Text, is_withdrawn: 
 export mutation remove(_: Staff, edit db: State, id: Text, seen: Seen<Details>) {
   saved = db.runners.get(id) else return
   seen.check_unchanged(details_of(saved))
+  if db.depends_on_runner(id) {
+    fail calls.invalid("{saved.name} has times or notes, so mark them as withdrawn instead.")
+  }
+
   db.runners.remove(id)
 }
 

@@ -1,10 +1,14 @@
 // What the server saves. Rows are held in memory, and each change is synced to a log on disk before
-// the reply is sent. Every change has to pass the rules at the end of this file.
+// the reply is sent. Every change has to pass the rules in rules.stet.
+part rules
+
 import calls
 import server/members
 import server/saved_state
 import server/store
 import ../share/course { Distance, Name }
+import ../share/journey { Journey, Stop, Visit }
+import ./access
 import ./roles { Role }
 
 pub data Race { name: Name = "Desert race", start: Moment? = none }
@@ -34,6 +38,16 @@ pub RunnerIndexes is store.Indexes<Text, Runner> {
 // A marshal's place at a checkpoint. Its key says all that there is to say.
 pub data Post {}
 
+pub data Times { arrived: Moment, left: Moment? = none } where arrived <= (left else arrived)
+
+pub fn Times.visit(self) -> Visit { Visit { arrived: @arrived, left: @left } }
+
+pub data VisitIndexes { checkpoint: store.Index<Text> }
+
+pub VisitIndexes is store.Indexes<(Text, Text), Times> {
+  fn add_keys(edit self, key: (Text, Text), _times: Times) { @checkpoint.add(key.1) }
+}
+
 pub type State {
   // By user id. Show these to others, and not email addresses.
   pub names: store.Table<Text, Name> = store.Table(),
@@ -41,6 +55,8 @@ pub type State {
   pub checkpoints: store.Table<Text, Checkpoint, store.InMemory, CheckpointIndexes> = store.Table(),
   pub runners: store.Table<Text, Runner, store.InMemory, RunnerIndexes> = store.Table(),
   pub posts: store.Table<(Text, Text), Post> = store.Table(),  // by checkpoint and marshal
+  // By runner and checkpoint.
+  pub visits: store.Table<(Text, Text), Times, store.InMemory, VisitIndexes> = store.Table(),
 }
 
 pub State is store.Tables
@@ -58,6 +74,18 @@ pub fn State.runner(self, id: Str) -> Runner {
   @runners.get(id) else fail calls.not_found("That runner isn't on the start list.")
 }
 
+pub fn State.journey(self, runner_id: Str) -> Journey {
+  stops = @course().map(((id, checkpoint)) => Stop {
+    id,
+    name: checkpoint.name,
+    distance: checkpoint.distance,
+    is_camp: checkpoint.is_camp,
+    visit: @visits.get((runner_id, id))?.visit(),
+  })
+
+  Journey { stops, is_withdrawn: @runners.get(runner_id)?.is_withdrawn == true }
+}
+
 pub const database = saved_state.Database<State>.new()
 
 // Users sign in with an email address that they've shown is theirs. Their session is in a cookie.
@@ -67,28 +95,4 @@ pub const store_options: saved_state.Options = saved_state.Options {
     names: :confirmed_emails,
     top_role: Role.organizer.rank(),  // so that an organizer who leaves can be removed by another
   },
-}
-
-pub State is saved_state.Stored {
-  keeps_members = true
-  keeps_jobs = true
-  staff_role = Role.organizer.rank()
-
-  // This runs after every change, whichever mutation made it. If a rule is broken, nothing is
-  // saved.
-  fn rules(before: State, after: State, edit tx: saved_state.Tx) {
-    // A new table won't compile until it's listed here.
-    State { names, race, checkpoints, runners, posts } = after
-    is_organizer = tx.role >= Role.organizer.rank()
-
-    only_own_name = names.all_changes(before.names, (member_id, _, _) => member_id == tx.user_id)
-    tx.guard_rule("only an organizer can set someone else's name", only_own_name or is_organizer)
-
-    is_same_race = race == before.race
-      and checkpoints.all_changes(before.checkpoints, (_, _, _) => false)
-      and runners.all_changes(before.runners, (_, _, _) => false)
-      and posts.all_changes(before.posts, (_, _, _) => false)
-    kept_race = tx.keeps_rule("only an organizer sets up the race", is_same_race or is_organizer)
-    proved require kept_race
-  }
 }

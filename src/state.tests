@@ -1,16 +1,25 @@
 // These tests break each rule in `State.rules` on purpose. The mutations never do, so nothing else
 // would notice if a rule were weakened or removed.
 
+fn hour(count: Int) -> Moment { Moment.epoch() + 1h * count }
+
+// It's hour 5. Rosa has been at Well since hour 2, and Mo is posted there and at Ridge.
 fn example_state() -> State {
   var state = State {}
   state.checkpoints.insert("well", Checkpoint { name: "Well", distance: 10.0 })
+  state.checkpoints.insert("ridge", Checkpoint { name: "Ridge", distance: 20.0 })
+  state.checkpoints.insert("finish", Checkpoint { name: "Finish", distance: 30.0 })
+  state.runners.insert("rosa", Runner { bib: 7, name: "Rosa" })
+  state.posts.insert(("well", "mo"), Post {})
+  state.posts.insert(("ridge", "mo"), Post {})
+  state.visits.insert(("rosa", "well"), Times { arrived: hour(2) })
   state
 }
 
 // Returns whether the rules let this person make an edit to the example.
 fn is_allowed(user_id: Str, role: Role, make_edit: fn(edit State)) -> Bool {
   before = example_state()
-  var after = copy before, tx = saved_state.fake_tx(user_id, Moment.epoch(), role.rank())
+  var after = copy before, tx = saved_state.fake_tx(user_id, hour(5), role.rank())
   make_edit(edit after)
   saved_state.run_rules(before, after, edit tx)
   tx.broken_rule is none
@@ -33,4 +42,32 @@ test "only an organizer sets up the race" (role: Role) {
   })) == may
 
   expect is_allowed("mo", role, state => { state.race.start = Moment.epoch() }) == may
+}
+
+test "only those who work a desk record its times" {
+  times = Times { arrived: hour(4) }
+  expect is_allowed("mo", :marshal, state => state.visits.put(("rosa", "ridge"), times))
+  expect is_allowed("olga", :organizer, state => state.visits.put(("rosa", "finish"), times))
+  expect not is_allowed("mo", :marshal, state => state.visits.put(("rosa", "finish"), times))
+  expect not is_allowed("mo", :supporter, state => state.visits.put(("rosa", "ridge"), times))
+  expect not is_allowed("bo", :marshal, state => state.visits.remove(("rosa", "well")))
+}
+
+test "no time is recorded in the future" {
+  times = each(Times { arrived: hour(6) }, Times { arrived: hour(4), left: hour(6) })
+  expect not is_allowed("mo", :marshal, state => state.visits.put(("rosa", "ridge"), times))
+}
+
+test "a runner's times run in the order of the course" {
+  too_early = Times { arrived: hour(1) }
+  expect not is_allowed("mo", :marshal, state => state.visits.put(("rosa", "ridge"), too_early))
+  expect not is_allowed("olga", :organizer, state => { state.race.start = hour(3) })
+}
+
+test "a runner or a checkpoint isn't removed while anything depends on it" {
+  expect is_allowed("olga", :organizer, state => state.checkpoints.remove("finish"))
+  expect not is_allowed("olga", :organizer, state => state.checkpoints.remove("well"))
+  expect not is_allowed("olga", :organizer, state => state.runners.remove("rosa"))
+  times = Times { arrived: hour(4) }
+  expect not is_allowed("mo", :marshal, state => state.visits.put(("nobody", "well"), times))
 }

@@ -1,0 +1,94 @@
+// Marshals record when runners arrive and leave, and correct their mistakes.
+import calls { Edit, Seen }
+import server/backend { Tx }
+import ../share/journey { Visit }
+import ./access
+import ./state { State, Times }
+
+// `at` is for an arrival that's entered late, as from a paper sheet.
+export mutation arrive(
+  edit db: State,
+  edit tx: Tx,
+  checkpoint_id: Text,
+  runner_id: Text,
+  at: Moment? = none,
+) {
+  access.check_desk(db, tx.user_id, tx.role, checkpoint_id)
+  runner = db.runner(runner_id)
+  if runner.is_withdrawn {
+    fail calls.invalid("{runner.name} has withdrawn. The organizer can put them back in the race.")
+  }
+
+  if db.visits.has((runner_id, checkpoint_id)) {
+    fail calls.invalid("{runner.name}'s arrival here has already been recorded.")
+  }
+
+  save(edit db, tx, checkpoint_id, runner_id, Visit { arrived: at else this_minute(tx) })
+}
+
+// Takes a list, since a whole camp sets off together. Any who have already left keep their times.
+export mutation leave(edit db: State, edit tx: Tx, checkpoint_id: Text, runner_ids: List<Text>) {
+  access.check_desk(db, tx.user_id, tx.role, checkpoint_id)
+  for runner_id in runner_ids {
+    arrived = visit_of(db, checkpoint_id, runner_id).arrived
+    if not db.journey(runner_id).is_at_checkpoint(checkpoint_id) { continue }
+    save(edit db, tx, checkpoint_id, runner_id, Visit {
+      arrived,
+      left: max(arrived, this_minute(tx)),
+    })
+  }
+}
+
+// Clearing the departure brings the runner back, along with the notes that had moved on.
+export mutation correct(
+  edit db: State,
+  edit tx: Tx,
+  checkpoint_id: Text,
+  runner_id: Text,
+  change: Edit<Visit>,
+) -> Visit {
+  access.check_desk(db, tx.user_id, tx.role, checkpoint_id)
+  visit = change.over(visit_of(db, checkpoint_id, runner_id))
+  save(edit db, tx, checkpoint_id, runner_id, visit)
+  visit
+}
+
+// For an arrival that was recorded against the wrong runner.
+export mutation remove(
+  edit db: State,
+  edit tx: Tx,
+  checkpoint_id: Text,
+  runner_id: Text,
+  seen: Seen<Visit>,
+) {
+  access.check_desk(db, tx.user_id, tx.role, checkpoint_id)
+  saved = db.visits.get((runner_id, checkpoint_id)) else return
+  seen.check_unchanged(saved.visit())
+  db.visits.remove((runner_id, checkpoint_id))
+}
+
+// A time that's typed has no seconds, so one that's taken from the clock drops them too. Otherwise
+// a runner couldn't be said to have left in the minute that they arrived.
+fn this_minute(tx: Tx) -> Moment { tx.now.round_down(1m) }
+
+fn visit_of(db: State, checkpoint_id: Str, runner_id: Str) -> Visit {
+  db.visits.get((runner_id, checkpoint_id))?.visit()
+    else fail calls.invalid("{db.runner(runner_id).name} hasn't been recorded as arriving here.")
+}
+
+fn save(edit db: State, tx: Tx, checkpoint_id: Str, runner_id: Str, visit: Visit) {
+  if visit.latest() > tx.now { fail calls.invalid("That time is in the future.") }
+  if db.race.start is some(start) and visit.arrived < start {
+    fail calls.invalid("That's before the race starts.")
+  }
+
+  distance = db.checkpoint(checkpoint_id).distance
+  if db.journey(runner_id).clash_with(distance, visit) is some(other) {
+    side = if other.distance < distance { "after" } else { "before" }
+    fail calls.invalid(
+      "{db.runner(runner_id).name} has been recorded at {other.name}, so their time here has to be {side} that."
+    )
+  }
+
+  db.visits.put((runner_id, checkpoint_id), Times { arrived: visit.arrived, left: visit.left })
+}

@@ -1,0 +1,110 @@
+import tasks
+import server/scenarios { wait }
+import ./checkpoints
+import ./example { example_race, today }
+import ./main { play }
+import ./race
+import ./runners
+
+test "two marshals who record the same arrival together save it once" with scenarios {
+  play(() => {
+    example = example_race()
+    marshals = [example.marshal("mo", example.well), example.marshal("nia", example.well)]
+    arriving = Server.visits.arrive(example.well, example.rosa)
+    replies = tasks.map_index(2, i => marshals[i].post_call(arriving))
+    expect replies.count(reply => reply.status() == 200) == 1
+    expect replies.count(reply => reply.contains("has already been recorded")) == 1
+  })
+}
+
+test "a marshal can't touch the times at another checkpoint" with scenarios {
+  play(() => {
+    example = example_race()
+    (mo, camp, rosa) = (example.marshal("mo", example.well), example.camp, example.rosa)
+    example.organizer.send(Server.visits.arrive(camp, rosa, today("08:00")))
+    seen = Visit { arrived: today("08:00") }
+    expect mo.send(Server.visits.arrive(camp, example.kofi)) fails e and e.kind is :forbidden
+    expect mo.send(Server.visits.leave(camp, [copy rosa])) fails e and e.kind is :forbidden
+    expect mo.send(Server.visits.remove(camp, rosa, Seen.of(seen))) fails e and e.kind is :forbidden
+    correcting = Server.visits.correct(camp, rosa, Edit.of(seen, Visit { arrived: today("08:30") }))
+    expect mo.send(correcting) fails e and e.kind is :forbidden
+  })
+}
+
+test "an arrival can be entered late, but only at a time that's possible" with scenarios {
+  play(() => {
+    example = example_race()
+    (office, well, rosa) = (example.organizer, example.well, example.rosa)
+    unset = office.send(Server.race.details())
+    _ = office.send(Server.race.update(Edit.of(unset, race.Details {
+      ..unset,
+      start: today("06:00"),
+    })))
+
+    office.send(Server.visits.arrive(example.camp, rosa, today("08:30")))
+
+    expect office.send(Server.visits.arrive(well, rosa, today("09:05"))) fails e
+      and e.message == "That time is in the future."
+    expect office.send(Server.visits.arrive(well, rosa, today("05:59"))) fails e
+      and e.message == "That's before the race starts."
+    expect office.send(Server.visits.arrive(well, rosa)) fails e
+      and e.message == "Rosa has been recorded at Camp, so their time here has to be before that."
+    expect office.send(Server.visits.arrive(example.ridge, rosa, today("08:29"))) fails e
+      and e.message == "Rosa has been recorded at Camp, so their time here has to be after that."
+    office.send(Server.visits.arrive(well, rosa, today("07:00")))
+  })
+}
+
+test "a runner has to arrive before leaving, and leaving twice keeps the first time"
+    with scenarios {
+  play(() => {
+    example = example_race()
+    (office, well, rosa) = (example.organizer, example.well, example.rosa)
+    leaving = Server.visits.leave(well, [copy rosa])
+    expect office.send(leaving) fails e
+      and e.message == "Rosa hasn't been recorded as arriving here."
+    office.send(Server.visits.arrive(well, rosa, today("08:00")))
+    office.send(leaving)
+    wait(5m)
+    office.send(leaving)
+
+    // A removal only goes through if it has seen the times as they're saved.
+    stale = Visit { arrived: today("08:00") }
+    expect office.send(Server.visits.remove(well, rosa, Seen.of(stale))) fails e
+      and e.message.contains("changed")
+    office.send(Server.visits.remove(well, rosa, Seen.of(Visit { ..stale, left: today("09:00") })))
+  })
+}
+
+test "a runner who has withdrawn can't arrive anywhere" with scenarios {
+  play(() => {
+    example = example_race()
+    example.organizer.send(Server.runners.set_withdrawn(example.rosa, true))
+    expect example.organizer.send(Server.visits.arrive(example.well, example.rosa)) fails e
+      and e.message.starts_with("Rosa has withdrawn.")
+  })
+}
+
+test "the organizer can't change the race in a way that contradicts its times" with scenarios {
+  play(() => {
+    example = example_race()
+    office = example.organizer
+    office.send(Server.visits.arrive(example.well, example.rosa, today("07:00")))
+    office.send(Server.visits.arrive(example.camp, example.rosa, today("08:30")))
+
+    well = checkpoints.Details { name: "Well", distance: 10.0 }
+    moving = Server.checkpoints.update(example.well, Edit.of(well, checkpoints.Details {
+      ..well,
+      distance: 30.0,
+    }))
+
+    expect office.send(moving) fails e
+      and e.message == "That doesn't fit the times that have already been recorded."
+    expect office.send(Server.checkpoints.remove(example.well, Seen.of(well))) fails e
+      and e.message.starts_with("Well can't be removed")
+
+    rosa = runners.Details { bib: 7, name: "Rosa", country: "Peru" }
+    expect office.send(Server.runners.remove(example.rosa, Seen.of(rosa))) fails e
+      and e.message.contains("mark them as withdrawn instead")
+  })
+}
