@@ -1,24 +1,25 @@
 // Estimates a runner's next arrival from their pace so far.
+import time
 import ./course { Km }
 import ./journey { Journey, Stop }
 
 // How far a runner went on the legs that were timed, and how long those took in all.
-pub data Pace { distance: Km, time: Duration } where distance > 0 and time > 0s
+pub data Pace { distance: Km, took: Duration } where distance > 0 and took > 0s
 
 // What's assumed of a runner who hasn't been timed yet.
-pub const walking_pace = Pace { distance: 5.0, time: 1h }
+pub const walking_pace = Pace { distance: 5.0, took: 1h }
 
 pub fn Pace.km_per_hour(self) -> F64 {
-  F64(@distance.units) / 10.0 / (@time.float_seconds() / 3600.0)
+  F64(@distance.units) / 10.0 / (@took.float_seconds() / 3600.0)
 }
 
 // To the nearest minute.
 fn Pace.time_for(self, distance: Km) -> Duration {
-  (@time * distance.units / @distance.units + 30s).round_down(1m)
+  (@took * distance.units / @distance.units + 30s).round_down(1m)
 }
 
 // `expected` is none until it's known when the runner set off, as while they're asleep in a camp.
-pub data Forecast { next: Stop, travel: Duration, expected: Moment? }
+pub data Forecast { next: Stop, travel: time.Seconds, expected: Moment? }
 
 // Returns none if the runner has finished or withdrawn. `start` is when the race starts.
 pub fn forecast(journey: Journey, start: Moment?) -> Forecast? {
@@ -41,20 +42,20 @@ pub fn forecast(journey: Journey, start: Moment?) -> Forecast? {
 // Rests don't count, so a leg runs from setting off to the next recorded arrival. Returns none if
 // no leg has been timed.
 pub fn measured_pace(journey: Journey, start: Moment?) -> Pace? {
-  var distance: Km = 0.0, time = 0s
+  var distance: Km = 0.0, took = 0s
   var leg_began = start, leg_from: Km = 0.0
   for stop in journey.stops {
     // A leg goes on past a checkpoint that missed the runner, unless they slept there.
     if stop.visit is none and not stop.is_camp { continue }
     if stop.visit is some(visit) and leg_began is some(began) and began < visit.arrived {
       distance += stop.distance - leg_from
-      time += visit.arrived - began
+      took += visit.arrived - began
     }
 
     (leg_began, leg_from) = (set_off_from(stop), stop.distance)
   }
 
-  if distance > 0 and time > 0s { Pace { distance, time } } else { none }
+  if distance > 0 and took > 0s { Pace { distance, took } } else { none }
 }
 
 // With no departure recorded, a runner is taken to have gone straight on, except from a camp.

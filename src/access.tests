@@ -13,6 +13,7 @@ test "each route keeps users apart" with scenarios {
     :shared("/_calls/account/join"),
     :shared("/_calls/reset/*"),
     :shared("/_calls/race/details"),
+    :shared("/_calls/tracking/*"),
   ])
 }
 
@@ -34,7 +35,7 @@ test "only an organizer can tell what someone's email address is" with scenarios
 // What a marshal may use comes after `except`, so a route that's added later is refused too.
 const not_for_marshals = """
   /_calls/* except /_calls/account/* /_calls/reset/* /_calls/session /_calls/sign_out
-  /_calls/race/details /_calls/posts/mine /_calls/visits/*
+  /_calls/race/details /_calls/posts/mine /_calls/visits/* /_calls/tracking/*
   """
 
 // This is called for each of two supporters, on one server.

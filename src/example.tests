@@ -1,11 +1,14 @@
 // A small race for scenes to start from.
+import calls { Edit }
 import time
 import server/scenarios { TestClient }
 import ./account { signed_in }
 import ./checkpoints
 import ./people { invited }
 import ./posts
+import ./race
 import ./runners
+import ./visits
 
 // A scene begins just after 09:00 on this day, so `today("08:00")` is an hour ago.
 pub fn today(clock: Str) -> Moment {
@@ -45,4 +48,16 @@ pub fn Example.marshal(self, name: Str, checkpoint_id: Str) -> TestClient {
   (marshal, id) = invited(name, :marshal)
   @organizer.send(Server.posts.add(checkpoint_id, id))
   marshal
+}
+
+pub fn Example.start_at(self, clock: Str) {
+  details = @organizer.send(Server.race.details())
+  _ = @organizer.send(Server.race.update(Edit.of(details, race.Details {
+    ..details,
+    start: today(clock),
+  })))
+}
+
+pub fn Example.arrive(self, runner_id: Str, checkpoint_id: Str, clock: Str) {
+  @organizer.send(Server.visits.arrive(checkpoint_id, runner_id, today(clock)))
 }

@@ -10,6 +10,7 @@ import ./race
 import ./reset
 import ./runners
 import ./state { database }
+import ./tracking
 import ./visits
 
 pub fn config() -> http.Config {
@@ -27,6 +28,7 @@ pub fn add(edit router: backend.Router) {
   race.add_routes(edit router)
   reset.add_routes(edit router)
   runners.add_routes(edit router)
+  tracking.add_routes(edit router)
   visits.add_routes(edit router)
   backend.add_sign_out(edit router, database)
   router.background(() => account_mail.send_codes(database))

@@ -16,6 +16,10 @@ pub data Race { name: Name = "Desert race", start: Moment? = none }
 // Runners sleep at a camp, so the time that they spend there says nothing about their pace.
 pub data Checkpoint { name: Name, distance: Distance, is_camp: Bool = false }
 
+pub fn Checkpoint.stop(self, id: Str, visit: Visit?) -> Stop {
+  Stop { id, name: @name, distance: @distance, is_camp: @is_camp, visit }
+}
+
 pub data CheckpointIndexes { distance: store.Index<Int> }
 
 pub CheckpointIndexes is store.Indexes<Text, Checkpoint> {
@@ -75,14 +79,8 @@ pub fn State.runner(self, id: Str) -> Runner {
 }
 
 pub fn State.journey(self, runner_id: Str) -> Journey {
-  stops = @course().map(((id, checkpoint)) => Stop {
-    id,
-    name: checkpoint.name,
-    distance: checkpoint.distance,
-    is_camp: checkpoint.is_camp,
-    visit: @visits.get((runner_id, id))?.visit(),
-  })
-
+  stops =
+    @course().map(((id, checkpoint)) => checkpoint.stop(id, @visits.get((runner_id, id))?.visit()))
   Journey { stops, is_withdrawn: @runners.get(runner_id)?.is_withdrawn == true }
 }
 

@@ -3,7 +3,6 @@ import server/scenarios { wait }
 import ./checkpoints
 import ./example { example_race, today }
 import ./main { play }
-import ./race
 import ./runners
 
 test "two marshals who record the same arrival together save it once" with scenarios {
@@ -35,12 +34,7 @@ test "an arrival can be entered late, but only at a time that's possible" with s
   play(() => {
     example = example_race()
     (office, well, rosa) = (example.organizer, example.well, example.rosa)
-    unset = office.send(Server.race.details())
-    _ = office.send(Server.race.update(Edit.of(unset, race.Details {
-      ..unset,
-      start: today("06:00"),
-    })))
-
+    example.start_at("06:00")
     office.send(Server.visits.arrive(example.camp, rosa, today("08:30")))
 
     expect office.send(Server.visits.arrive(well, rosa, today("09:05"))) fails e

@@ -1,0 +1,53 @@
+import test_tabs { BrowserTab, css }
+import server/scenarios { anonymous, becomes_true }
+import ./account { joined }
+import ./example { example_race, today }
+import ./main { play }
+import ./runners
+import ./visits
+
+fn column(tab: BrowserTab, number: Int) -> List<Text> {
+  tab.texts(css("tbody td:nth-child({number})"))
+}
+
+test "the board shows where each runner is, and when they're next expected"
+    with scenarios, test_tabs {
+  play(() => {
+    example = example_race()
+    example.start_at("06:00")
+    example.arrive(example.rosa, example.well, "07:00")
+    example.arrive(example.kofi, example.well, "08:00")
+    tab = joined("ann").open_tab("/")
+    expect tab.is_visible("2 runners · 60 km · 4 checkpoints · started Mon 6:00 AM")
+    expect column(tab, 2) == ["Rosa", "Kofi"] and column(tab, 4) == ["At Well", "At Well"]
+
+    // Kofi takes 12 minutes a kilometer, so the next 15 take him three hours from when he leaves.
+    example.organizer.send(Server.visits.leave(example.well, [copy example.kofi]))
+    expect becomes_true(2s, () => column(tab, 4) == ["At Well", "Left Well"])
+    expect column(tab, 5) == ["Camp, Mon 8:30 AM at the earliest", "Camp, about Mon 12:00 PM"]
+
+    // Rosa has run 25 km in 150 minutes, so the next 17.5 will take her 105.
+    example.arrive(example.rosa, example.camp, "08:30")
+    example.organizer.send(Server.runners.set_withdrawn(example.kofi, true))
+    expect becomes_true(2s, () => column(tab, 4) == ["At Camp", "Withdrawn"])
+    expect column(tab, 5) == ["Ridge, 1h 45m after setting off", ""]
+  })
+}
+
+test "the board says when an estimate has passed, and who has finished" with scenarios, test_tabs {
+  play(() => {
+    example = example_race()
+    example.start_at("06:00")
+    example.arrive(example.rosa, example.finish, "09:00")
+    tab = joined("ann").open_tab("/")
+    expect column(tab, 4) == ["Finished", "Not seen yet"]
+    expect column(tab, 5) == ["", "Well, expected since Mon 8:00 AM"]
+  })
+}
+
+test "a visitor can't see the board, and a new server's is empty" with scenarios, test_tabs {
+  play(() => {
+    expect anonymous().send(Server.tracking.board()) fails e and e.kind is :signed_out
+    expect joined("ann").open_tab("/").is_visible("The organizer hasn't listed any runners yet.")
+  })
+}
