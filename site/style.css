@@ -18,9 +18,7 @@
 .inline-form > label { margin-top: 2rem }
 .inline-form > .form-error { flex-basis: 100% }
 .bib { display: inline-block; min-width: 2.6em; padding: 0.1em 0.4em; border: 1px solid var(--input); border-radius: 0.25em; background: var(--card); font-family: var(--font-sans); font-weight: 700; font-variant-numeric: tabular-nums; text-align: center }
-.standing-at_checkpoint::before { background: var(--warning-mark) }
-.standing-on_trail::before { background: var(--primary) }
-.standing-finished::before { background: var(--success-mark) }
+td > .badge { margin-inline-start: 0.5rem }
 
 .pasted-list { min-height: 10rem; max-height: 50dvh }
 .row-buttons { display: flex; justify-content: end; gap: 0.25rem }

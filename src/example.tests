@@ -1,5 +1,6 @@
 // A small race for scenes to start from.
 import calls { Edit }
+import test_tabs { BrowserTab, css }
 import time
 import server/scenarios { TestClient }
 import ./account { signed_in }
@@ -60,4 +61,10 @@ pub fn Example.start_at(self, clock: Str) {
 
 pub fn Example.arrive(self, runner_id: Str, checkpoint_id: Str, clock: Str) {
   @organizer.send(Server.visits.arrive(checkpoint_id, runner_id, today(clock)))
+}
+
+// Returns how far across the drawing of the course the marker with this meaning is.
+pub fn position_of(tab: BrowserTab, meaning: Str) -> Text {
+  style = tab.attribute(css("[role=img][aria-label='{meaning}']"), "style") else ""
+  Text((style.cut_text("left:").1 else "").cut(';').0.trim())
 }

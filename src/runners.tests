@@ -31,7 +31,7 @@ test "an organizer adds a runner, withdraws them, renames them and removes them"
     tab.type("Runner's name", "Rosa")
     tab.type("Country (optional)", "Peru")
     tab.click("Add runner")
-    expect tab.texts(css("tbody td"))[..3] == ["7", "Rosa", "Peru"]
+    expect tab.texts(css("tbody td"))[..3] == ["Rosa", "7", "Peru"]
 
     tab.click("Change Rosa")
     tab.click("Mark as withdrawn")
@@ -40,7 +40,7 @@ test "an organizer adds a runner, withdraws them, renames them and removes them"
     tab.click("Edit")
     tab.type("Name", "Rosa Quispe")
     tab.click("Save")
-    expect tab.texts(css("tbody td"))[..3] == ["7", "Rosa Quispe Withdrawn", "Peru"]
+    expect tab.texts(css("tbody td"))[..3] == ["Rosa Quispe Withdrawn", "7", "Peru"]
 
     tab.click("Change Rosa Quispe")
     tab.click("Remove from the list")

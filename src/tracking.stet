@@ -22,3 +22,9 @@ export query board(_: User, db: State) -> Board {
 
   Board { course: db.course().map(((id, checkpoint)) => checkpoint.stop(id, none)), runners }
 }
+
+pub data RunnerPage { runner: Entrant, journey: Journey, start: Moment? }
+
+export query runner(_: User, db: State, id: Text) -> RunnerPage {
+  RunnerPage { runner: entrant(id, db.runner(id)), journey: db.journey(id), start: db.race.start }
+}

@@ -1,7 +1,7 @@
 import test_tabs { BrowserTab, css }
 import server/scenarios { anonymous, becomes_true }
 import ./account { joined }
-import ./example { example_race, today }
+import ./example { example_race, position_of }
 import ./main { play }
 import ./runners
 import ./visits
@@ -19,7 +19,7 @@ test "the board shows where each runner is, and when they're next expected"
     example.arrive(example.kofi, example.well, "08:00")
     tab = joined("ann").open_tab("/")
     expect tab.is_visible("2 runners · 60 km · 4 checkpoints · started Mon 6:00 AM")
-    expect column(tab, 2) == ["Rosa", "Kofi"] and column(tab, 4) == ["At Well", "At Well"]
+    expect column(tab, 1) == ["Rosa", "Kofi"] and column(tab, 4) == ["At Well", "At Well"]
 
     // Kofi takes 12 minutes a kilometer, so the next 15 take him three hours from when he leaves.
     example.organizer.send(Server.visits.leave(example.well, [copy example.kofi]))
@@ -49,5 +49,46 @@ test "a visitor can't see the board, and a new server's is empty" with scenarios
   play(() => {
     expect anonymous().send(Server.tracking.board()) fails e and e.kind is :signed_out
     expect joined("ann").open_tab("/").is_visible("The organizer hasn't listed any runners yet.")
+  })
+}
+
+test "the map draws the field to scale" with scenarios, test_tabs {
+  play(() => {
+    example = example_race()
+    for runner in [copy example.rosa, copy example.kofi] {
+      example.arrive(runner, example.well, "08:00")
+    }
+
+    tab = joined("ann").open_tab("/")
+
+    // The 60 km of the course run from 6% to 94%.
+    expect position_of(tab, "Finish, 60 km") == "94%"
+    expect position_of(tab, "At Well: 2 runners") == "20.7%"
+    example.organizer.send(Server.visits.leave(example.well, [copy example.kofi]))
+    expect becomes_true(2s, () => tab.texts(css(".pin")) == ["1", "1"])
+    expect position_of(tab, "Left Well: 1 runner") == "31.7%"
+  })
+}
+
+test "a runner's page has their pace, their next arrival and their times"
+    with scenarios, test_tabs {
+  play(() => {
+    example = example_race()
+    example.start_at("05:00")
+    example.arrive(example.rosa, example.camp, "08:20")
+    example.organizer.send(Server.visits.leave(example.camp, [copy example.rosa]))
+    tab = joined("ann").open_tab("/")
+    tab.click("Rosa")
+
+    // 25 km in 200 minutes makes the next 17.5 km 140 minutes.
+    expect tab.texts(css(".stats dd")) == [
+      "Left Camp", "Seen at 25 km, Mon 9:00 AM",
+      "Ridge", "about Mon 11:20 AM",
+      "7.5 km/h", "Timed over 25 km",
+    ]
+    expect tab.texts(css(".splits small"))
+      == ["Passed, with no time recorded", "Arrived Mon 8:20 AM, left Mon 9:00 AM"]
+    tab.visit("/runners/nobody")
+    expect tab.is_visible("That runner isn't on the start list.")
   })
 }

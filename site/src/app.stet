@@ -8,6 +8,7 @@ import ./course_screen
 import ./people_screen
 import ./race_screen
 import ./reset_screens
+import ./runner_screen
 import ./sign_in { SignInForm }
 import ./start_list_screen
 

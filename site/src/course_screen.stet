@@ -59,7 +59,7 @@ view CheckpointTable(course: List<ListedCheckpoint>, marshals: List<Option>) {
   live columns = [
     data_table.column("details.name", "Checkpoint", sortable: false),
     data_table.column("details.distance", "Distance", sortable: false),
-    data_table.column("marshals", "Marshals", cell_class: "wrap", has_data: false),
+    data_table.column("marshals", "Marshals", width: 480, cell_class: "wrap", has_data: false),
     data_table.actions_column("Changes", width: 96),
   ]
   live table = data_table.table(course, listed => listed.id, @columns, is_paged: false)

@@ -1,6 +1,6 @@
 // How a runner's progress is put into words, which is the same on every screen.
 import locale
-import ../../share/progress { Progress }
+import ../../share/progress { Progress, Standing }
 import ./clock { when }
 
 pub fn whereabouts(progress: Progress) -> Text {
@@ -10,6 +10,13 @@ pub fn whereabouts(progress: Progress) -> Text {
     :on_trail => "Left {place}"
     else => progress.standing.label
   }
+}
+
+pub table tone_of(standing: Standing) -> Literal {
+  :at_checkpoint          => "warning"
+  :on_trail               => "primary"
+  :finished               => "success"
+  :not_seen or :withdrawn => "muted"
 }
 
 // Returns none if they aren't expected anywhere.

@@ -1,23 +1,24 @@
 // The first screen, which shows where everyone is.
 import fields
 import extra/data_table { DataTable, FilterOption }
-import ../../share/course { km_text }
-import ../../share/progress { Standing }
+import ../../share/course { Km, km_text }
+import ../../share/progress { Progress, Standing }
 import ../../src/race
 import ../../src/tracking { Board, Tracked }
 import ./clock { when }
+import ./course_map { CourseMap, Pin, drawn_distance }
 import ./layout { Shell }
-import ./progress_words { arrival_estimate, whereabouts }
+import ./progress_words { arrival_estimate, tone_of, whereabouts }
 
 view RaceScreen() at "/" in Shell {
   live details = await Server.race.details()
   live board = await Server.tracking.board()
 
   <title>{@details.name}</title>
-  <hgroup>
+  <CourseMap stops={@board.course} pins={field_pins(@board.runners)}>
     <h1>{@details.name}</h1>
     <p>{summary(@board, @details.start)}</p>
-  </hgroup>
+  </CourseMap>
   <RunnerTable runners={@board.runners}/>
 }
 
@@ -33,6 +34,22 @@ fn summary(board: Board, start: Moment?) -> Text {
   }
 
   parts.join(" · ")
+}
+
+// One pin for each place where there are runners, with their number on it.
+fn field_pins(runners: [Tracked]) -> List<Pin> {
+  var groups = Map<Km, (Progress, Int)>()
+  for tracked in runners {
+    distance = drawn_distance(tracked.progress) else continue
+    groups.get_or_insert(distance, (tracked.progress, 0)).1 += 1
+  }
+
+  groups.map((distance, (progress, count)) => Pin {
+    kind: if progress.standing is :at_checkpoint | :finished { :resting } else { :runners },
+    distance,
+    text: "{count}",
+    meaning: "{whereabouts(progress)}: {count.with_noun("runner", "runners")}",
+  })
 }
 
 data RunnerRow {
@@ -65,8 +82,8 @@ fn row_of(tracked: Tracked) -> RunnerRow {
 view RunnerTable(runners: List<Tracked>) {
   live standings = Standing.all.map(it => FilterOption { value: it.name, label: it.label })
   live columns = [
+    data_table.column("name", "Runner"),
     data_table.column("bib", "Bib", width: 80, cell_class: "card-top"),
-    data_table.column("name", "Runner", cell_class: "card-top"),
     data_table.column("country", "Country", cell_class: "wide-only"),
     data_table.column("standing", "Where", options: @standings, also_shows: ["place"]),
     data_table.column(
@@ -83,7 +100,8 @@ view RunnerTable(runners: List<Tracked>) {
     view cell(row, field) {
       match field {
         "bib" => <span class="bib">"{row.bib}"</span>
-        "standing" => <span class="status standing-{row.standing.name}">{row.place}</span>
+        "name" => <a class="row-link" href="/runners/{row.id}">{row.name}</a>
+        "standing" => <span class="status {tone_of(row.standing)}">{row.place}</span>
         "next" => if not row.next.is_empty() {
           <span>{row.next} <span class="muted">", {row.estimate}"</span></span>
         }

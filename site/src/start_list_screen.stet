@@ -12,8 +12,8 @@ import ./layout { Field, Office, SaveOrCancel }
 view StartListScreen() at "/organize/runners" in Office {
   live start_list = await Server.runners.list()
   live columns = [
-    data_table.column("details.bib", "Bib", width: 80, cell_class: "card-top"),
-    data_table.column("details.name", "Runner", cell_class: "card-top"),
+    data_table.column("details.name", "Runner"),
+    data_table.column("details.bib", "Bib", width: 80),
     data_table.column("details.country", "Country"),
     data_table.actions_column("Changes"),
   ]
