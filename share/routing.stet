@@ -27,6 +27,15 @@ pub fn waiting_stop(journey: Journey, hold: Distance?) -> read Stop? {
   first
 }
 
+pub type ReturnReason = withdrawn | no_course | beyond_finish | left_finish
+
+// Says why no checkpoint remains, for a note that has no `waiting_stop`.
+pub fn return_reason(journey: Journey, hold: Distance?) -> ReturnReason {
+  if journey.is_withdrawn { return :withdrawn }
+  finish = journey.stops.last() else return :no_course
+  if hold is some(least) and least > finish.distance { :beyond_finish } else { :left_finish }
+}
+
 spec fn could_wait(journey: Journey, stop: Stop, hold: Distance?) -> Bool {
   not journey.is_withdrawn
     and not has_left(journey, stop)

@@ -34,3 +34,11 @@ test "the order in which the checkpoints are listed makes no difference" (hold: 
   expect place(Journey { stops: journey.stops.reversed() }, hold: hold)
     == place(journey, hold: hold)
 }
+
+test "a returned note says why" {
+  finished = journey_with(finish: stayed(2000, 2010))
+  expect return_reason(finished, 60.0) is :left_finish
+  expect return_reason(finished, 60.1) is :beyond_finish
+  expect return_reason(Journey { ..finished, is_withdrawn: true }, none) is :withdrawn
+  expect return_reason(Journey { stops: [] }, none) is :no_course
+}

@@ -2,8 +2,11 @@ import server/access_test { Customer }
 import server/scenarios { anonymous }
 import server/two_worlds
 import ./account { joined, signed_in }
+import ./example { example_race, write }
 import ./main { play }
+import ./notes { Letter }
 import ./people { invited }
+import ./runners
 
 // This fails if a user can see or change what's another's, or use what's only for a higher role. It
 // finds each export by itself.
@@ -14,6 +17,7 @@ test "each route keeps users apart" with scenarios {
     :shared("/_calls/reset/*"),
     :shared("/_calls/race/details"),
     :shared("/_calls/tracking/*"),
+    :shared_input("/_calls/notes/write", "runner_id"),  // Anyone may write to any runner.
   ])
 }
 
@@ -32,10 +36,26 @@ test "only an organizer can tell what someone's email address is" with scenarios
   })
 }
 
+test "a supporter can't tell what another wrote, to whom, or where it waits" with scenarios {
+  set_time_limit(5m)
+  two_worlds.run(play, worlds => {
+    (example, ann, bo) = (example_race(), joined("ann"), joined("bo"))
+    _ = write(bo, example.rosa, "Go on, Rosa")
+    first = Letter { text: "Marry me", signature: "Ann", hold: 60.0 }
+    second = Letter { text: "The cat is fine", signature: "Mum" }
+    _ = worlds.secretly_either(
+      owner: ann,
+      outsiders: [bo, anonymous()],
+      () => ann.post_call(Server.notes.write(example.rosa, first)),
+      () => ann.post_call(Server.notes.write(example.kofi, second)),
+    )
+  })
+}
+
 // What a marshal may use comes after `except`, so a route that's added later is refused too.
 const not_for_marshals = """
   /_calls/* except /_calls/account/* /_calls/reset/* /_calls/session /_calls/sign_out
-  /_calls/race/details /_calls/posts/mine /_calls/visits/* /_calls/tracking/*
+  /_calls/race/details /_calls/posts/mine /_calls/visits/* /_calls/tracking/* /_calls/notes/*
   """
 
 // This is called for each of two supporters, on one server.
@@ -44,6 +64,9 @@ fn set_up_users(name: Str) -> Customer {
   expect signed_out.post("/_calls/sign_out", "").status() == 204
   ((marshal, _), (leaver, leaver_id)) =
     (invited("marshal-{name}", :marshal), invited("left-{name}", :organizer))
+  number = if name == access_test.names[0] { 1 } else { 2 }
+  runner_id = organizer.send(Server.runners.add(runners.Details { bib: number, name: "Rosa" }))
+  _ = write(user, runner_id, "Love from {name}")
   Customer {
     people: [user],
     staff: [copy organizer, copy marshal],

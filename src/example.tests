@@ -3,8 +3,10 @@ import calls { Edit }
 import test_tabs { BrowserTab, css }
 import time
 import server/scenarios { TestClient }
+import ../share/course { Distance }
 import ./account { signed_in }
 import ./checkpoints
+import ./notes { Letter }
 import ./people { invited }
 import ./posts
 import ./race
@@ -61,6 +63,23 @@ pub fn Example.start_at(self, clock: Str) {
 
 pub fn Example.arrive(self, runner_id: Str, checkpoint_id: Str, clock: Str) {
   @organizer.send(Server.visits.arrive(checkpoint_id, runner_id, today(clock)))
+}
+
+// Returns the new note's id.
+pub fn write(writer: TestClient, runner_id: Str, text: Str, hold: Distance? = none) -> Text {
+  writer.send(Server.notes.write(runner_id, Letter { text, signature: "Mum", hold }))
+}
+
+// Says where each of a writer's notes is, newest first for each runner.
+pub fn places(writer: TestClient) -> List<Text> {
+  writer.send(Server.notes.mine()).flat_map(thread => thread.notes).map(note => {
+    place: Text = match note.status {
+      :waiting(stop) => stop.name
+      :returned(_) => "returned"
+    }
+
+    if note.missed is some(name) { "{place}, missed {name}" } else { place }
+  })
 }
 
 // Returns how far across the drawing of the course the marker with this meaning is.

@@ -9,7 +9,7 @@ pub State is saved_state.Stored {
 
   fn rules(before: State, after: State, edit tx: saved_state.Tx) {
     // A new table won't compile until it's listed here.
-    State { names, race, checkpoints, runners, posts, visits } = after
+    State { names, race, checkpoints, runners, posts, visits, notes } = after
     is_organizer = tx.role >= Role.organizer.rank()
 
     only_own_name = names.all_changes(before.names, (member_id, _, _) => member_id == tx.user_id)
@@ -48,6 +48,12 @@ pub State is saved_state.Stored {
       is_in_order,
       message: "That doesn't fit the times that have already been recorded.",
     )
+
+    only_own_notes = notes.all_old_rows(before.notes, note => note.owner == tx.user_id)
+      and notes.all_new_values(before.notes, note => note.owner, id => id == tx.user_id)
+    kept_own_notes =
+      tx.keeps_rule("only its writer can write, change or take back a note", only_own_notes)
+    proved require kept_own_notes
   }
 
   fn invariants(before: State, after: State, edit checks: saved_state.Checks) {
@@ -83,7 +89,9 @@ fn State.has_times_in_order(self, runner_id: Str) -> Bool {
   moments == moments.sorted()
 }
 
-pub fn State.depends_on_runner(self, id: Str) -> Bool { @visits.count_under(id) > 0 }
+pub fn State.depends_on_runner(self, id: Str) -> Bool {
+  @visits.count_under(id) > 0 or @notes.count_by(it => it.runner, id) > 0
+}
 
 pub fn State.depends_on_checkpoint(self, id: Str) -> Bool {
   @visits.count_by(it => it.checkpoint, id) > 0

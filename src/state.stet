@@ -4,10 +4,12 @@ part rules
 
 import calls
 import server/members
+import server/private_rows { Private }
 import server/saved_state
 import server/store
 import ../share/course { Distance, Name }
 import ../share/journey { Journey, Stop, Visit }
+import ../share/note_text { NoteText }
 import ./access
 import ./roles { Role }
 
@@ -52,6 +54,32 @@ pub VisitIndexes is store.Indexes<(Text, Text), Times> {
   fn add_keys(edit self, key: (Text, Text), _times: Times) { @checkpoint.add(key.1) }
 }
 
+// Where a note waits isn't saved (share/routing.stet). `sent_to` is only there to tell its writer
+// that it has been rerouted, and is the id of the checkpoint where it first waited.
+pub data Note {
+  runner_id: Text,
+  text: NoteText,
+  signature: Name,
+  hold: Distance?,
+  written: Moment,
+  sent_to: Text?,
+}
+
+pub data NoteIndexes {
+  writer: store.Index<Text>,
+  runner: store.Index<Text>,
+  writer_and_runner: store.Index<(Text, Text)>,
+}
+
+pub NoteIndexes is store.Indexes<Text, Private<Note>> {
+  fn add_keys(edit self, _id: Text, stored: Private<Note>) {
+    runner_id = stored.read_for_index(@runner).runner_id
+    @writer.add(stored.owner)
+    @runner.add(runner_id)
+    @writer_and_runner.add((stored.owner, runner_id))
+  }
+}
+
 pub type State {
   // By user id. Show these to others, and not email addresses.
   pub names: store.Table<Text, Name> = store.Table(),
@@ -61,6 +89,8 @@ pub type State {
   pub posts: store.Table<(Text, Text), Post> = store.Table(),  // by checkpoint and marshal
   // By runner and checkpoint.
   pub visits: store.Table<(Text, Text), Times, store.InMemory, VisitIndexes> = store.Table(),
+  // Each is its writer's, and only access.stet can look inside one.
+  pub notes: store.Table<Text, Private<Note>, store.InMemory, NoteIndexes> = store.Table(),
 }
 
 pub State is store.Tables

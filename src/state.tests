@@ -3,7 +3,19 @@
 
 fn hour(count: Int) -> Moment { Moment.epoch() + 1h * count }
 
-// It's hour 5. Rosa has been at Well since hour 2, and Mo is posted there and at Ridge.
+fn note_by(writer: Str, text: NoteText = "Go on!", hold: Distance? = none) -> Private<Note> {
+  Private(writer, Note {
+    runner_id: "rosa",
+    text,
+    signature: "Mum",
+    hold,
+    written: hour(1),
+    sent_to: none,
+  })
+}
+
+// It's hour 5, and Ann has written to Rosa. Rosa has been at Well since hour 2, and Mo is posted
+// there and at Ridge.
 fn example_state() -> State {
   var state = State {}
   state.checkpoints.insert("well", Checkpoint { name: "Well", distance: 10.0 })
@@ -13,6 +25,7 @@ fn example_state() -> State {
   state.posts.insert(("well", "mo"), Post {})
   state.posts.insert(("ridge", "mo"), Post {})
   state.visits.insert(("rosa", "well"), Times { arrived: hour(2) })
+  state.notes.insert("1", note_by("ann"))
   state
 }
 
@@ -70,4 +83,12 @@ test "a runner or a checkpoint isn't removed while anything depends on it" {
   expect not is_allowed("olga", :organizer, state => state.runners.remove("rosa"))
   times = Times { arrived: hour(4) }
   expect not is_allowed("mo", :marshal, state => state.visits.put(("nobody", "well"), times))
+}
+
+test "only its writer can write, change or take back a note" (role: Role) {
+  expect is_allowed("ann", role, state => state.notes.put("1", note_by("ann", text: "Hello")))
+  expect is_allowed("ann", role, state => state.notes.remove("1"))
+  expect not is_allowed("bo", role, state => state.notes.put("2", note_by("ann")))
+  expect not is_allowed("bo", role, state => state.notes.put("1", note_by("bo")))
+  expect not is_allowed("bo", role, state => state.notes.remove("1"))
 }

@@ -13,7 +13,7 @@ export mutation arrive(
   runner_id: Text,
   at: Moment? = none,
 ) {
-  access.check_desk(db, tx.user_id, tx.role, checkpoint_id)
+  access.check_desk(db, access.acting(tx), checkpoint_id)
   runner = db.runner(runner_id)
   if runner.is_withdrawn {
     fail calls.invalid("{runner.name} has withdrawn. The organizer can put them back in the race.")
@@ -28,7 +28,7 @@ export mutation arrive(
 
 // Takes a list, since a whole camp sets off together. Any who have already left keep their times.
 export mutation leave(edit db: State, edit tx: Tx, checkpoint_id: Text, runner_ids: List<Text>) {
-  access.check_desk(db, tx.user_id, tx.role, checkpoint_id)
+  access.check_desk(db, access.acting(tx), checkpoint_id)
   for runner_id in runner_ids {
     arrived = visit_of(db, checkpoint_id, runner_id).arrived
     if not db.journey(runner_id).is_at_checkpoint(checkpoint_id) { continue }
@@ -47,7 +47,7 @@ export mutation correct(
   runner_id: Text,
   change: Edit<Visit>,
 ) -> Visit {
-  access.check_desk(db, tx.user_id, tx.role, checkpoint_id)
+  access.check_desk(db, access.acting(tx), checkpoint_id)
   visit = change.over(visit_of(db, checkpoint_id, runner_id))
   save(edit db, tx, checkpoint_id, runner_id, visit)
   visit
@@ -61,7 +61,7 @@ export mutation remove(
   runner_id: Text,
   seen: Seen<Visit>,
 ) {
-  access.check_desk(db, tx.user_id, tx.role, checkpoint_id)
+  access.check_desk(db, access.acting(tx), checkpoint_id)
   saved = db.visits.get((runner_id, checkpoint_id)) else return
   seen.check_unchanged(saved.visit())
   db.visits.remove((runner_id, checkpoint_id))

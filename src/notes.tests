@@ -1,0 +1,92 @@
+import server/scenarios { anonymous, kill, start }
+import ./account { joined }
+import ./checkpoints
+import ./example { example_race, places, write }
+import ./main { play }
+import ./runners
+import ./visits
+
+test "notes follow their runner down the course, and come back after the finish" with scenarios {
+  play(() => {
+    (example, ann) = (example_race(), joined("ann"))
+    (office, rosa) = (example.organizer, example.rosa)
+    _ = write(ann, rosa, "Past the marathon!", hold: 42.2)
+    _ = write(ann, rosa, "Good luck")
+    example.arrive(rosa, example.well, "07:00")
+    example.arrive(example.kofi, example.finish, "07:00")
+    expect places(ann) == ["Well", "Ridge"]
+
+    office.send(Server.visits.leave(example.well, [copy rosa]))
+    _ = write(ann, rosa, "Keep going")
+    expect places(ann) == ["Camp", "Camp, missed Well", "Ridge"]
+
+    office.send(Server.visits.arrive(example.finish, rosa))
+    expect places(ann) == ["Finish, missed Camp", "Finish, missed Well", "Finish, missed Ridge"]
+    office.send(Server.visits.leave(example.finish, [copy rosa]))
+    expect places(ann) == ["returned", "returned", "returned"]
+  })
+}
+
+test "a note follows changes to the course, and a withdrawal that's taken back" with scenarios {
+  play(() => {
+    (example, ann) = (example_race(), joined("ann"))
+    office = example.organizer
+    _ = write(ann, example.rosa, "Halfway", hold: 30.0)
+    oasis = checkpoints.Details { name: "Oasis", distance: 30.0 }
+    oasis_id = office.send(Server.checkpoints.add(oasis))
+    expect places(ann) == ["Oasis"]
+    office.send(Server.checkpoints.remove(oasis_id, Seen.of(oasis)))
+    expect places(ann) == ["Ridge"]
+    office.send(Server.runners.set_withdrawn(example.rosa, true))
+    expect places(ann) == ["returned"]
+    office.send(Server.runners.set_withdrawn(example.rosa, false))
+    expect places(ann) == ["Ridge"]
+
+    rosa = runners.Details { bib: 7, name: "Rosa", country: "Peru" }
+    expect office.send(Server.runners.remove(example.rosa, Seen.of(rosa))) fails e
+      and e.message.contains("has times or notes")
+  })
+}
+
+test "nobody else can see, change or take back a note, even the organizer" with scenarios {
+  play(() => {
+    (example, ann) = (example_race(), joined("ann"))
+    (id, letter) = (write(ann, example.rosa, "Hello"), Letter { text: "Hello", signature: "Mum" })
+    for other in [joined("bo"), copy example.organizer] {
+      expect places(other).is_empty()
+      expect other.send(Server.notes.take_back(id, Seen.of(letter))) fails e
+        and e.kind is :not_found
+      expect other.send(Server.notes.rewrite(id, Edit.of(letter, Letter {
+        ..letter,
+        text: "Give up",
+      }))) fails e and e.kind is :not_found
+    }
+
+    expect anonymous().send(Server.notes.write(example.rosa, letter)) fails e
+      and e.kind is :signed_out
+    expect ann.send(Server.notes.mine())[0].notes[0].letter == letter
+  })
+}
+
+test "a note is saved once, even if it's sent again after the server is killed" with scenarios {
+  play(() => {
+    (example, ann) = (example_race(), joined("ann"))
+    same_call = ann.with_header("idempotency-key", "k1")
+    _ = write(same_call, example.rosa, "Hello")
+    kill()
+    start([])
+    _ = write(same_call, example.rosa, "Hello")
+    expect places(ann) == ["Well"]
+  })
+}
+
+test "one person can't write more than 100 notes to a runner" with scenarios {
+  play(() => {
+    (example, ann) = (example_race(), joined("ann"))
+    for number in 1..=100 { _ = write(ann, example.rosa, "Note {number}") }
+    expect write(ann, example.rosa, "One more") fails e
+      and e.message == "You can't write more than 100 notes to Rosa."
+    _ = write(ann, example.kofi, "Hello")
+    _ = write(joined("bo"), example.rosa, "Hello")
+  })
+}
