@@ -3,6 +3,7 @@
 import calls
 import server/backend { Tx, User }
 import server/private_rows { Private }
+import ../share/routing { waiting_stop }
 import ./roles { Role }
 import ./state { Note, State }
 
@@ -32,8 +33,14 @@ pub fn own_notes(db: State, caller: Caller) -> List<(Text, Note)> {
 
 // Someone else's note gets the same answer as one that's gone.
 pub fn note_to_change(db: State, caller: Caller, id: Str) -> Note {
-  if db.notes.get(id) is some(stored) and own_note(caller, stored) is some(note) { return note }
-  fail calls.not_found("That note has been taken back.")
+  gone = calls.not_found("That note has been taken back.")
+  stored = db.notes.get(id) else fail gone
+  note = own_note(caller, stored) else fail gone
+  if db.deliveries.has(id) {
+    fail calls.invalid("That note has already been read out, so it stays as it is.")
+  }
+
+  note
 }
 
 // ## Desks
@@ -55,4 +62,50 @@ pub fn check_desk(db: State, caller: Caller, checkpoint_id: Str) {
   if not works_desk(db, caller.id, caller.rank, checkpoint_id) {
     fail calls.forbidden("You aren't posted to that checkpoint. The organizer can post you there.")
   }
+}
+
+// Returns a runner's notes that are at this checkpoint, with their ids, oldest first.
+pub fn notes_at_desk(
+  db: State,
+  caller: Caller,
+  checkpoint_id: Str,
+  runner_id: Str,
+) -> List<(Text, Note)> {
+  claim succeeds == works_desk(db, caller.id, caller.rank, checkpoint_id)
+
+  claim if succeeds {
+    every (id, note) in result { is_at_desk(db, checkpoint_id, runner_id, id, note) }
+  }
+
+  check_desk(db, caller, checkpoint_id)
+  journey = db.journey(runner_id)
+  var found = List<(Text, Note)>()
+  for row in db.notes.all_with_key(it => it.runner, runner_id) {
+    invariant every (earlier_id, earlier) in found {
+      is_at_desk(db, checkpoint_id, runner_id, earlier_id, earlier)
+    }
+
+    (id, stored) = (row.key(), row.value())
+    note = stored.read(private_rows.read_as(stored.owner)) else panic("its owner can read it")
+    is_here = match db.deliveries.get(id) {
+      some(delivery) => delivery.checkpoint_id == checkpoint_id
+      none => waiting_stop(journey, note.hold)?.id == checkpoint_id
+    }
+
+    if is_here { found.push((id, note)) }
+  }
+
+  found
+}
+
+// The note is saved under this id and is to this runner, and was delivered here or is waiting here.
+spec fn is_at_desk(db: State, checkpoint_id: Str, runner_id: Str, id: Str, note: Note) -> Bool {
+  db.notes.row(id) is some(saved)
+    and saved.read(private_rows.read_as(saved.owner)) == note
+    and note.runner_id == runner_id
+    and if db.deliveries.row(id) is some(delivered) {
+      delivered.checkpoint_id == checkpoint_id
+    } else {
+      waiting_stop(db.journey(runner_id), note.hold)?.id == checkpoint_id
+    }
 }

@@ -1,12 +1,18 @@
+import calls { Seen }
 import server/access_test { Customer }
 import server/scenarios { anonymous }
 import server/two_worlds
 import ./account { joined, signed_in }
+import ../share/course { Km }
+import ./checkpoints
+import ./desk
 import ./example { example_race, write }
 import ./main { play }
 import ./notes { Letter }
 import ./people { invited }
+import ./posts
 import ./runners
+import ./visits
 
 // This fails if a user can see or change what's another's, or use what's only for a higher role. It
 // finds each export by itself.
@@ -55,24 +61,34 @@ test "a supporter can't tell what another wrote, to whom, or where it waits" wit
 // What a marshal may use comes after `except`, so a route that's added later is refused too.
 const not_for_marshals = """
   /_calls/* except /_calls/account/* /_calls/reset/* /_calls/session /_calls/sign_out
-  /_calls/race/details /_calls/posts/mine /_calls/visits/* /_calls/tracking/* /_calls/notes/*
+  /_calls/race/details /_calls/posts/mine /_calls/visits/* /_calls/tracking/* /_calls/notes/* /_calls/desk/*
   """
 
 // This is called for each of two supporters, on one server.
 fn set_up_users(name: Str) -> Customer {
   (user, signed_out, organizer) = (joined(name), joined("old-{name}"), signed_in("admin"))
   expect signed_out.post("/_calls/sign_out", "").status() == 204
-  ((marshal, _), (leaver, leaver_id)) =
+  ((marshal, marshal_id), (leaver, leaver_id)) =
     (invited("marshal-{name}", :marshal), invited("left-{name}", :organizer))
   number = if name == access_test.names[0] { 1 } else { 2 }
   runner_id = organizer.send(Server.runners.add(runners.Details { bib: number, name: "Rosa" }))
-  _ = write(user, runner_id, "Love from {name}")
+  well = organizer.send(Server.checkpoints.add(checkpoints.Details {
+    name: "Well",
+    distance: Km.units(number),
+  }))
+
+  organizer.send(Server.posts.add(well, marshal_id))
+  for text in ["Love from {name}", "More from {name}"] { _ = write(user, runner_id, text) }
+  _ = write(leaver, runner_id, "Goodbye from {name}")
+  marshal.send(Server.visits.arrive(well, runner_id))
+  slip = copy marshal.send(Server.desk.notes_for(well, runner_id))[0].slip
+  marshal.send(Server.desk.deliver(well, runner_id, Seen.of(slip)))
   Customer {
     people: [user],
     staff: [copy organizer, copy marshal],
     staff_only: [
       "/_calls/people/*", "/_calls/checkpoints/*", "/_calls/posts/add", "/_calls/posts/remove",
-      "/_calls/race/update", "/_calls/runners/*", "/_calls/visits/*",
+      "/_calls/race/update", "/_calls/runners/*", "/_calls/visits/*", "/_calls/desk/*",
     ],
     refused: [(signed_out, "/_calls/account/me"), (marshal, not_for_marshals)],
     leavers: [(leaver, organizer.new_call(Server.people.set_disabled(leaver_id, true)))],

@@ -75,6 +75,7 @@ pub fn places(writer: TestClient) -> List<Text> {
   writer.send(Server.notes.mine()).flat_map(thread => thread.notes).map(note => {
     place: Text = match note.status {
       :waiting(stop) => stop.name
+      :delivered(receipt) => "delivered at {receipt.place}"
       :returned(_) => "returned"
     }
 

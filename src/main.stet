@@ -17,8 +17,13 @@ import ./people
 import ./routes
 import ./state { database }
 
-// Only these can look inside a saved note, and each has a claim about whom it does that for.
-claim never uses private_rows.read_as except [access.own_note]
+// Only these can look inside a saved note. The first two have claims about whom they show it to,
+// and the rules show it to nobody.
+claim never uses private_rows.read_as except [
+  access.own_note,
+  access.notes_at_desk,
+  state.State.rules,
+]
 
 fn main() {
   system.private_file_modes()  // so that this machine's other users can't read what it saves

@@ -1,11 +1,41 @@
 // What a writer is told about where their note is.
+import ../share/course { Distance }
 import ../share/journey { Journey, Stop }
 import ../share/routing { ReturnReason, return_reason, waiting_stop }
-import ./state { Note }
+import ./account
+import ./state { Note, State }
 
-pub type Status = waiting(Stop) | returned(ReturnReason)
+pub data Receipt { place: Text, distance: Distance, at: Moment, marshal: Text }
 
-pub fn status_of(journey: Journey, note: Note) -> Status {
+pub type Status = waiting(Stop) | delivered(Receipt) | returned(ReturnReason)
+
+// Returns none if the note hasn't been delivered.
+pub fn receipt_for(db: State, note_id: Str) -> Receipt? {
+  claim (result is none) == (db.deliveries.row(note_id) is none)
+
+  delivery = try db.deliveries.get(note_id)
+  checkpoint =
+    db.checkpoints.get(delivery.checkpoint_id) else panic("a delivery keeps its checkpoint")
+  Receipt {
+    place: checkpoint.name,
+    distance: checkpoint.distance,
+    at: delivery.at,
+    marshal: account.name_of(db, delivery.marshal_id),
+  }
+}
+
+pub fn status_of(journey: Journey, note: Note, receipt: Receipt?) -> Status {
+  // A delivered note never shows as waiting or returned, whatever its runner does afterward.
+  claim (result is :delivered(_)) == (receipt is not none)
+  claim if receipt is none {
+    if waiting_stop(journey, note.hold) is some(stop) {
+      result == :waiting(stop)
+    } else {
+      result is :returned(_)
+    }
+  }
+
+  if receipt is some(delivered) { return :delivered(delivered) }
   stop = waiting_stop(journey, note.hold) else return :returned(return_reason(journey, note.hold))
   :waiting(stop)
 }
@@ -13,6 +43,11 @@ pub fn status_of(journey: Journey, note: Note) -> Status {
 // Returns the name of the checkpoint that the note was first sent to, if it has had to move on.
 pub fn missed_checkpoint(journey: Journey, note: Note, status: Status) -> Text? {
   first = try journey.stops.first_where(stop => stop.id == note.sent_to)
-  :waiting(stop) = status else return none
-  if stop.distance > first.distance and not journey.remains(first) { first.name } else { none }
+  distance = match status {
+    :waiting(stop) => stop.distance
+    :delivered(receipt) => receipt.distance
+    :returned(_) => return none
+  }
+
+  if distance > first.distance { first.name } else { none }
 }

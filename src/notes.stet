@@ -7,7 +7,7 @@ import ../share/note_text { NoteText }
 import ../share/progress { Progress, progress_of }
 import ../share/routing { waiting_stop }
 import ./access
-import ./note_status { Status, missed_checkpoint, status_of }
+import ./note_status { Status, missed_checkpoint, receipt_for, status_of }
 import ./state { Note, State }
 import ./tracking { Entrant, entrant }
 
@@ -33,7 +33,7 @@ export query mine(user: User, db: State) -> List<Thread> {
     journey = db.journey(note.runner_id)
     runner = entrant(note.runner_id, db.runner(note.runner_id))
     progress = progress_of(journey, db.race.start)
-    status = status_of(journey, note)
+    status = status_of(journey, note, receipt_for(db, id))
     missed = missed_checkpoint(journey, note, status)
     edit thread = threads.get_or_insert(note.runner_id, Thread { runner, progress, notes: [] })
     thread.notes.push(OwnNote {

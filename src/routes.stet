@@ -4,6 +4,7 @@ import server/http
 import ./account
 import ./account_mail
 import ./checkpoints
+import ./desk
 import ./notes
 import ./people
 import ./posts
@@ -24,6 +25,7 @@ pub fn config() -> http.Config {
 pub fn add(edit router: backend.Router) {
   account.add_routes(edit router)
   checkpoints.add_routes(edit router)
+  desk.add_routes(edit router)
   notes.add_routes(edit router)
   people.add_routes(edit router)
   posts.add_routes(edit router)

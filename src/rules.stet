@@ -9,7 +9,7 @@ pub State is saved_state.Stored {
 
   fn rules(before: State, after: State, edit tx: saved_state.Tx) {
     // A new table won't compile until it's listed here.
-    State { names, race, checkpoints, runners, posts, visits, notes } = after
+    State { names, race, checkpoints, runners, posts, visits, notes, deliveries } = after
     is_organizer = tx.role >= Role.organizer.rank()
 
     only_own_name = names.all_changes(before.names, (member_id, _, _) => member_id == tx.user_id)
@@ -54,6 +54,52 @@ pub State is saved_state.Stored {
     kept_own_notes =
       tx.keeps_rule("only its writer can write, change or take back a note", only_own_notes)
     proved require kept_own_notes
+
+    is_final = deliveries.all_old_rows(before.deliveries, _ => false)
+      and notes.all_changes(
+        before.notes,
+        (id, old_note, _) => old_note is none or not deliveries.has(id),
+      )
+    kept_final =
+      tx.keeps_rule("a note is delivered only once, and never changes afterward", is_final)
+    proved require kept_final
+
+    is_met = deliveries.all_changes(before.deliveries, (id, _, new_delivery) => {
+      delivery = new_delivery else return true
+      stored = before.notes.get(id) else return false
+      note = stored.read(private_rows.read_as(stored.owner)) else return false
+      journey = before.journey(note.runner_id)
+      waiting_stop(journey, note.hold)?.id == delivery.checkpoint_id
+        and journey.is_at_checkpoint(delivery.checkpoint_id)
+    })
+
+    kept_met =
+      tx.keeps_rule("a note is only delivered where it waits, while its runner is there", is_met)
+    proved require kept_met
+
+    // This follows from the rule above, but goes by the saved distance and not by the routing.
+    is_due = deliveries.all_changes(before.deliveries, (id, _, new_delivery) => {
+      delivery = new_delivery else return true
+      stored = before.notes.get(id) else return false
+      hold = stored.read(private_rows.read_as(stored.owner))?.hold else return true
+      before.checkpoints.get(delivery.checkpoint_id) is some(place) and place.distance >= hold
+    })
+
+    kept_due = tx.keeps_rule("no note is delivered before its distance", is_due)
+    proved require kept_due
+
+    is_signed = deliveries.all_new_values(
+      before.deliveries,
+      delivery => delivery,
+      delivery => {
+        delivery.marshal_id == tx.user_id
+          and delivery.at == tx.now
+          and access.works_desk(before, tx.user_id, tx.role, delivery.checkpoint_id)
+      },
+    )
+    kept_signed =
+      tx.keeps_rule("only those who work a desk deliver there, in their own name", is_signed)
+    proved require kept_signed
   }
 
   fn invariants(before: State, after: State, edit checks: saved_state.Checks) {
@@ -94,5 +140,5 @@ pub fn State.depends_on_runner(self, id: Str) -> Bool {
 }
 
 pub fn State.depends_on_checkpoint(self, id: Str) -> Bool {
-  @visits.count_by(it => it.checkpoint, id) > 0
+  @visits.count_by(it => it.checkpoint, id) > 0 or @deliveries.count_by(it => it.checkpoint, id) > 0
 }

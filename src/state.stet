@@ -10,6 +10,7 @@ import server/store
 import ../share/course { Distance, Name }
 import ../share/journey { Journey, Stop, Visit }
 import ../share/note_text { NoteText }
+import ../share/routing { waiting_stop }
 import ./access
 import ./roles { Role }
 
@@ -80,6 +81,16 @@ pub NoteIndexes is store.Indexes<Text, Private<Note>> {
   }
 }
 
+pub data Delivery { checkpoint_id: Text, marshal_id: Text, at: Moment }
+
+pub data DeliveryIndexes { checkpoint: store.Index<Text> }
+
+pub DeliveryIndexes is store.Indexes<Text, Delivery> {
+  fn add_keys(edit self, _note_id: Text, delivery: Delivery) {
+    @checkpoint.add(delivery.checkpoint_id)
+  }
+}
+
 pub type State {
   // By user id. Show these to others, and not email addresses.
   pub names: store.Table<Text, Name> = store.Table(),
@@ -91,6 +102,8 @@ pub type State {
   pub visits: store.Table<(Text, Text), Times, store.InMemory, VisitIndexes> = store.Table(),
   // Each is its writer's, and only access.stet can look inside one.
   pub notes: store.Table<Text, Private<Note>, store.InMemory, NoteIndexes> = store.Table(),
+  // By note id, so a note has room for only one.
+  pub deliveries: store.Table<Text, Delivery, store.InMemory, DeliveryIndexes> = store.Table(),
 }
 
 pub State is store.Tables
@@ -101,6 +114,13 @@ pub fn State.checkpoint(self, id: Str) -> Checkpoint {
 
 // The checkpoints and their ids, from the nearest to the finish.
 pub fn State.course(self) -> List<(Text, Checkpoint)> {
+  claim every (id, checkpoint) in result { @checkpoints.row(id) == checkpoint }
+  claim every id: Text {
+    if @checkpoints.row(id) is not none {
+      any entry in result { entry.0 == id }
+    }
+  }
+
   @checkpoints.all().to_list().sorted_by(((_, checkpoint)) => checkpoint.distance)
 }
 
@@ -109,6 +129,21 @@ pub fn State.runner(self, id: Str) -> Runner {
 }
 
 pub fn State.journey(self, runner_id: Str) -> Journey {
+  // Routing is only as right as what it's given: every checkpoint, with this runner's saved times.
+  claim every stop in result.stops {
+    @checkpoints.row(stop.id)?.distance == stop.distance
+      and stop.visit?.arrived == @visits.row((runner_id, stop.id))?.arrived
+      and stop.visit?.left == @visits.row((runner_id, stop.id))?.left
+  }
+
+  claim every id: Text {
+    if @checkpoints.row(id) is not none {
+      any stop in result.stops { stop.id == id }
+    }
+  }
+
+  claim result.is_withdrawn == (@runners.row(runner_id) is some(runner) and runner.is_withdrawn)
+
   stops =
     @course().map(((id, checkpoint)) => checkpoint.stop(id, @visits.get((runner_id, id))?.visit()))
   Journey { stops, is_withdrawn: @runners.get(runner_id)?.is_withdrawn == true }

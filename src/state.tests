@@ -14,8 +14,8 @@ fn note_by(writer: Str, text: NoteText = "Go on!", hold: Distance? = none) -> Pr
   })
 }
 
-// It's hour 5, and Ann has written to Rosa. Rosa has been at Well since hour 2, and Mo is posted
-// there and at Ridge.
+// It's hour 5, and Ann has written three notes to Rosa. Rosa has been at Well since hour 2, and Mo
+// is posted there and at Ridge.
 fn example_state() -> State {
   var state = State {}
   state.checkpoints.insert("well", Checkpoint { name: "Well", distance: 10.0 })
@@ -26,6 +26,9 @@ fn example_state() -> State {
   state.posts.insert(("ridge", "mo"), Post {})
   state.visits.insert(("rosa", "well"), Times { arrived: hour(2) })
   state.notes.insert("1", note_by("ann"))
+  state.notes.insert("held", note_by("ann", hold: 10.1))
+  state.notes.insert("read", note_by("ann"))
+  state.deliveries.insert("read", Delivery { checkpoint_id: "well", marshal_id: "mo", at: hour(3) })
   state
 }
 
@@ -91,4 +94,31 @@ test "only its writer can write, change or take back a note" (role: Role) {
   expect not is_allowed("bo", role, state => state.notes.put("2", note_by("ann")))
   expect not is_allowed("bo", role, state => state.notes.put("1", note_by("bo")))
   expect not is_allowed("bo", role, state => state.notes.remove("1"))
+}
+
+fn may_deliver(user_id: Str, note_id: Str, checkpoint_id: Str, signed: Str = "mo") -> Bool {
+  delivery = Delivery { checkpoint_id, marshal_id: signed, at: hour(5) }
+  is_allowed(user_id, :marshal, state => state.deliveries.put(note_id, delivery))
+}
+
+test "a note is delivered only once, and never changes afterward" {
+  expect may_deliver("mo", "1", "well") and not may_deliver("mo", "read", "well")
+  expect not is_allowed("olga", :organizer, state => state.deliveries.remove("read"))
+  expect not is_allowed("ann", :supporter, state => state.notes.remove("read"))
+  expect not is_allowed(
+    "ann",
+    :supporter,
+    state => state.notes.put("read", note_by("ann", text: "Hi")),
+  )
+}
+
+test "a note is only delivered where it waits, while its runner is there" {
+  expect not may_deliver("mo", "1", "ridge")
+  expect not may_deliver("mo", "held", each("well", "ridge"))
+  expect not may_deliver("mo", "no such note", "well")
+}
+
+test "only those who work a desk deliver there, in their own name" {
+  expect not may_deliver("bo", "1", "well", signed: "bo")
+  expect not may_deliver("mo", "1", "well", signed: "bo")
 }

@@ -1,0 +1,130 @@
+import calls { Edit }
+import tasks
+import server/scenarios { TestClient, power_loss, start }
+import ./account { joined }
+import ./example { Example, example_race, places, write }
+import ./main { play }
+import ./notes { Letter }
+import ./visits
+
+fn slips(marshal: TestClient, checkpoint_id: Str, runner_id: Str) -> List<Slip> {
+  marshal.send(Server.desk.notes_for(checkpoint_id, runner_id)).map(note => note.slip)
+}
+
+data Meeting { example: Example, ann: TestClient, mo: TestClient, slip: Slip }
+
+// Rosa is at Well, where Mo is looking at Ann's note to her.
+fn meeting() -> Meeting {
+  (example, ann) = (example_race(), joined("ann"))
+  mo = example.marshal("mo", example.well)
+  _ = write(ann, example.rosa, "Hello")
+  example.arrive(example.rosa, example.well, "08:00")
+  slip = slips(mo, example.well, example.rosa)[0]
+  Meeting { example, ann, mo, slip }
+}
+
+fn Meeting.delivery(self) -> calls.ExportCall<()> {
+  Server.desk.deliver(@example.well, @example.rosa, Seen.of(@slip))
+}
+
+test "a marshal sees just the notes that are at their own checkpoint" with scenarios {
+  play(() => {
+    Meeting { example, ann, mo, .. } = meeting()
+    _ = write(ann, example.rosa, "For later", hold: 10.1)
+    _ = write(ann, example.kofi, "Not here yet")
+    expect slips(mo, example.well, example.rosa).map(slip => slip.text) == ["Hello"]
+    expect slips(mo, example.well, example.kofi).map(slip => slip.text) == ["Not here yet"]
+    expect slips(mo, example.camp, example.rosa) fails e and e.kind is :forbidden
+    expect slips(ann, example.well, example.rosa) fails e and e.kind is :forbidden
+    mo.send(Server.visits.leave(example.well, [copy example.rosa]))
+    expect slips(mo, example.well, example.rosa).is_empty()
+  })
+}
+
+test "of two marshals who deliver a note together, one is told that the other has" with scenarios {
+  set_time_limit(5m)
+  simulate(only: [], () => play(() => {
+    scene = meeting()
+    marshals = [copy scene.mo, scene.example.marshal("nia", scene.example.well)]
+    replies = tasks.map_index(2, i => marshals[i].post_call(scene.delivery()))
+    (winner, refusal) = if replies[0].status() == 200 {
+      ("mo", copy replies[1])
+    } else {
+      ("nia", copy replies[0])
+    }
+
+    expect replies.count(reply => reply.status() == 200) == 1
+    expect refusal.text_at("message") == "{winner} has already delivered that note, at Well."
+  }))
+}
+
+test "a note that's taken back as it's delivered is one or the other" with scenarios {
+  set_time_limit(5m)
+  simulate(only: [], () => play(() => {
+    scene = meeting()
+    taking_back =
+      Server.notes.take_back(scene.slip.id, Seen.of(Letter { text: "Hello", signature: "Mum" }))
+    (delivered, taken) = tasks.all(
+      () => scene.mo.post_call(scene.delivery()).status() == 200,
+      () => scene.ann.post_call(taking_back).status() == 200,
+    )
+    expect delivered != taken
+    expect places(scene.ann).join("") == if delivered { "delivered at Well" } else { "" }
+  }))
+}
+
+test "a delivered note stays as it is, and doesn't travel on, even after a power cut"
+    with scenarios {
+  play(() => {
+    scene = meeting()
+    Meeting { example, ann, mo, slip } = scene
+    mo.send(scene.delivery())
+    power_loss()
+    start([])
+    example.arrive(example.rosa, example.camp, "09:00")
+    expect places(ann) == ["delivered at Well"]
+    expect slips(example.organizer, example.camp, example.rosa).is_empty()
+    expect example.organizer.send(
+      Server.desk.deliver(example.camp, example.rosa, Seen.of(slip))
+    ) fails e and e.message == "mo has already delivered that note, at Well."
+
+    letter = Letter { text: "Hello", signature: "Mum" }
+    expect ann.send(Server.notes.rewrite(slip.id, Edit.of(letter, Letter {
+      ..letter,
+      text: "Hi",
+    }))) fails e and e.message.contains("already been read out")
+  })
+}
+
+test "a note isn't delivered once its runner has left, or before they arrive" with scenarios {
+  play(() => {
+    scene = meeting()
+    Meeting { example, ann, mo, slip } = scene
+    mo.send(Server.visits.leave(example.well, [copy example.rosa]))
+    expect mo.send(scene.delivery()) fails e and e.message.starts_with("Rosa isn't here")
+    at_camp = Server.desk.deliver(example.camp, example.rosa, Seen.of(slip))
+    expect example.organizer.send(at_camp) fails e and e.message.starts_with("Rosa isn't here")
+    example.arrive(example.rosa, example.camp, "09:00")
+    expect mo.send(at_camp) fails e and e.kind is :forbidden
+    example.organizer.send(at_camp)
+    expect places(ann) == ["delivered at Camp, missed Well"]
+  })
+}
+
+test "a note isn't delivered if its writer has changed it or held it meanwhile" with scenarios {
+  play(() => {
+    scene = meeting()
+    (first, second) =
+      (Letter { text: "Hello", signature: "Mum" }, Letter { text: "Hi", signature: "Mum" })
+    _ = scene.ann.send(Server.notes.rewrite(scene.slip.id, Edit.of(first, second)))
+    expect scene.mo.send(scene.delivery()) fails e
+      and e.message.contains("has just changed that note")
+    _ = scene.ann.send(Server.notes.rewrite(scene.slip.id, Edit.of(second, Letter {
+      ..first,
+      hold: 25.0,
+    })))
+
+    expect scene.mo.send(scene.delivery()) fails e and e.message.contains("held it for later")
+    expect places(scene.ann) == ["Camp"]
+  })
+}
