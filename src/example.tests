@@ -1,11 +1,12 @@
 // A small race for scenes to start from.
-import calls { Edit }
+import calls { Edit, Seen }
 import test_tabs { BrowserTab, css }
 import time
 import server/scenarios { TestClient }
 import ../share/course { Distance }
 import ./account { signed_in }
 import ./checkpoints
+import ./desk
 import ./notes { Letter }
 import ./people { invited }
 import ./posts
@@ -68,6 +69,13 @@ pub fn Example.arrive(self, runner_id: Str, checkpoint_id: Str, clock: Str) {
 // Returns the new note's id.
 pub fn write(writer: TestClient, runner_id: Str, text: Str, hold: Distance? = none) -> Text {
   writer.send(Server.notes.write(runner_id, Letter { text, signature: "Mum", hold }))
+}
+
+// Delivers the oldest of a runner's unread notes at a checkpoint.
+pub fn deliver_next(marshal: TestClient, checkpoint_id: Str, runner_id: Str) {
+  at_desk = marshal.send(Server.desk.notes_for(checkpoint_id, runner_id))
+  note = at_desk.first_where(it => it.receipt is none) else panic("no note is waiting")
+  marshal.send(Server.desk.deliver(checkpoint_id, runner_id, Seen.of(note.slip)))
 }
 
 // Says where each of a writer's notes is, newest first for each runner.

@@ -37,11 +37,11 @@
 
 .pin { gap: 0.2rem; min-width: 1.6rem; height: 1.6rem; padding-inline: 0.35rem; font-size: 0.8rem; font-weight: 700; box-shadow: 0 1px 3px #0005 }
 .runners, .resting { background: var(--primary); color: var(--primary-foreground) }
-.notes { background: var(--paper) }
+.mail { background: var(--paper) }
 
 /* These stand above a checkpoint, on a stalk. */
-.resting, .notes { translate: -50% -2.9rem }
-.resting::after, .notes::after { content: ""; position: absolute; top: 100%; height: 0.55rem; border-left: 2px solid var(--ink) }
+.resting, .mail { translate: -50% -2.9rem }
+.resting::after, .mail::after { content: ""; position: absolute; top: 100%; height: 0.55rem; border-left: 2px solid var(--ink) }
 
 @container (width < 44rem) {
   .name { display: none }
@@ -49,7 +49,7 @@
   .checkpoint:has(:global(svg)) { width: 1.15rem; height: 1.15rem; border-width: 1px }
   .checkpoint :global(svg) { width: 0.7rem; height: 0.7rem }
   .pin { min-width: 1.3rem; height: 1.3rem; padding-inline: 0.25rem; font-size: 0.7rem }
-  .resting, .notes { translate: -50% -2.6rem }
+  .resting, .mail { translate: -50% -2.6rem }
 }
 
 @media (width < 44rem) {

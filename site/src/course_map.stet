@@ -4,7 +4,7 @@ import ../../share/course { Km, km_text }
 import ../../share/journey { Stop }
 import ../../share/progress { Progress }
 
-pub type PinKind = runners | resting | notes
+pub type PinKind = runners | resting | mail
 
 // `text` is what fits on the pin, and `meaning` says what it stands for.
 pub data Pin { kind: PinKind, distance: Km, text: Text, meaning: Text }
@@ -53,7 +53,7 @@ pub view CourseMap(stops: List<Stop>, pins: List<Pin>, children: view()) {
       }
       for pin in pins key (pin.kind.name, pin.distance.units) {
         <Marker x={across(pin.distance, @length)} class="pin {pin.kind.name}" meaning={pin.meaning}>
-          if pin.kind is :notes { <Icon name={icons.mail}/> }
+          if pin.kind is :mail { <Icon name={icons.mail}/> }
           if pin.text.is_empty() { <Icon name={icons.footprints}/> } else { {pin.text} }
         </Marker>
       }

@@ -1,37 +1,67 @@
-// One runner's page.
+// One runner's page, where a supporter follows them and writes to them.
 import locale
 import ../../share/course { km_text }
 import ../../share/journey { Journey, Stop }
 import ../../share/pace { measured_pace, walking_pace }
 import ../../share/progress { Progress, progress_of }
+import ../../src/account
+import ../../src/notes { Thread }
 import ../../src/tracking { RunnerPage }
 import ./clock { when }
 import ./course_map { CourseMap, Pin, drawn_distance }
 import ./layout { Shell }
+import ./note_card { NoteCard }
+import ./note_forms { NewNoteForm }
 import ./progress_words { arrival_estimate, whereabouts }
 
 view RunnerScreen(id: Text) at "/runners/{id}" in Shell {
   live page = await Server.tracking.runner(id)
+  live me = await Server.account.me()
+  live threads = await Server.notes.mine()
+  live thread = @threads.first_where(it => it.runner.id == id)
   live progress = progress_of(@page.journey, @page.start)
 
   <title>{@page.runner.name}</title>
-  <CourseMap stops={@page.journey.stops} pins={runner_pin(@progress)}>
+  <CourseMap stops={@page.journey.stops} pins={runner_pin(@progress) + note_pins(@page.journey, @thread)}>
     <h1>{@page.runner.name}</h1>
     <p class="row"><span class="bib">"{@page.runner.bib}"</span> {@page.runner.country}</p>
   </CourseMap>
   <Figures page={@page} progress={@progress}/>
-  <section>
-    <h2>"Along the course"</h2>
-    <ol class="splits">
-      for stop in @page.journey.stops { <Split journey={@page.journey} stop={stop}/> }
-    </ol>
-    <p class="muted"><small>"Times are in your own time zone."</small></p>
-  </section>
+  <div class="columns">
+    <section class="wide">
+      <h2>"Write to {@page.runner.name}"</h2>
+      <NewNoteForm page={@page} writer={@me.name}/>
+      if @thread is some(mine) {
+        <h3>"Your notes"</h3>
+        <ul class="notes" tabindex="-1">
+          for note in mine.notes { <NoteCard note={note} thread={mine}/> }
+        </ul>
+      }
+    </section>
+    <section>
+      <h2>"Along the course"</h2>
+      <ol class="splits">
+        for stop in @page.journey.stops { <Split journey={@page.journey} stop={stop}/> }
+      </ol>
+      <p class="muted"><small>"Times are in your own time zone."</small></p>
+    </section>
+  </div>
 }
 
 fn runner_pin(progress: Progress) -> List<Pin> {
   distance = drawn_distance(progress) else return []
   [Pin { kind: :runners, distance, text: "", meaning: whereabouts(progress) }]
+}
+
+// One pin for each checkpoint where the user has notes waiting.
+fn note_pins(journey: Journey, thread: Thread?) -> List<Pin> {
+  mine = thread else return []
+  journey.stops.filter_map(stop => {
+    count = mine.notes.count(note => note.status is :waiting(place) and place.id == stop.id)
+    if count == 0 { return none }
+    meaning = "Waiting at {stop.name}: {count.with_noun("note", "notes")} of yours"
+    Pin { kind: :mail, distance: stop.distance, text: "{count}", meaning }
+  })
 }
 
 view Figures(page: RunnerPage, progress: Progress) {

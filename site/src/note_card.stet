@@ -1,0 +1,76 @@
+// One of a writer's notes, with the news of it.
+import calls
+import icons { Icon }
+import widgets/dialog
+import ../../share/course { km_text }
+import ../../share/journey { Stop }
+import ../../src/notes { OwnNote, Thread }
+import ./clock { when }
+import ./note_forms { NoteEditor, explain }
+import ./progress_words { arrival_estimate }
+
+pub view NoteCard(note: OwnNote, thread: Thread) {
+  live letter = note.letter
+
+  <li class="card note" tabindex="-1">
+    <News note={note} thread={thread}/>
+    <blockquote class="note-paper">{@letter.text}</blockquote>
+    <footer>
+      <small class="muted">
+        "Signed {@letter.signature} · {when(note.written)}"
+        if @letter.hold is some(hold) { " · held until {km_text(hold)}" }
+      </small>
+      if note.status is not :delivered(_) { <NoteButtons note={note} runner_id={thread.runner.id}/> }
+    </footer>
+  </li>
+}
+
+view News(note: OwnNote, thread: Thread) {
+  <header class="news">
+    match note.status {
+      :waiting(stop) => {
+        <span class="badge warning"><Icon name={icons.hourglass}/>"Waiting at {stop.name}"</span>
+        <small>{outlook(stop, thread)}</small>
+      }
+      :delivered(receipt) => {
+        <span class="badge success"><Icon name={icons.check}/>"Delivered at {receipt.place}"</span>
+        <small>"Read out by {receipt.marshal}, {when(receipt.at)}."</small>
+      }
+      :returned(reason) => {
+        <span class="badge danger"><Icon name={icons.undo_2}/>"Returned"</span>
+        <small>{explain(reason)}</small>
+      }
+    }
+    if note.missed is some(place) { <small>"Sent on after missing them at {place}."</small> }
+  </header>
+}
+
+// Says how near the runner is to the stop where a note waits.
+fn outlook(stop: Stop, thread: Thread) -> Text {
+  if stop.visit is not none { return "{thread.runner.name} is there now." }
+  if thread.progress.forecast?.next.id == stop.id and arrival_estimate(thread.progress) is some(estimate) {
+    return "Their next arrival, {estimate}."
+  }
+
+  "Further along the course, at {km_text(stop.distance)}."
+}
+
+view NoteButtons(note: OwnNote, runner_id: Text) {
+  live decision = calls.deciding_on(note.letter)
+  var is_editing = false
+
+  <div class="row-buttons">
+    <button class="ghost small" on.click={@is_editing = true}>"Edit"</button>
+    <button
+      class="ghost small"
+      on.click={
+        if await dialog.confirm("Take this note back?", detail: "It will be deleted, and won't be read out.", accept: "Delete it", is_destructive: true) {
+          await Server.notes.take_back(note.id, @decision.seen)
+        }
+      }
+    >
+      "Take back"
+    </button>
+  </div>
+  if @is_editing { <NoteEditor note={note} runner_id={runner_id} on.close={@is_editing = false}/> }
+}

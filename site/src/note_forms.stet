@@ -1,0 +1,89 @@
+// The forms for writing a note and for changing one.
+import editing { Draft }
+import icons { Icon }
+import widgets/dialog
+import widgets/toasts
+import ../../share/course { Distance, km_text }
+import ../../share/journey { Journey }
+import ../../share/note_text { max_note_length }
+import ../../share/routing { ReturnReason, return_reason, waiting_stop }
+import ../../src/notes { Letter, OwnNote }
+import ../../src/tracking { RunnerPage }
+import ./layout { Field, SaveOrCancel }
+
+pub view NewNoteForm(page: RunnerPage, writer: Text) {
+  var draft = Draft<Letter>.blank().preset((edit new) => new.signature.set(writer))
+
+  <form
+    class="card"
+    edits={edit @draft}
+    key={page.runner.id}
+    on.submit={
+      _ = await Server.notes.write(page.runner.id, form)
+      form.reset()
+      toasts.show("Your note to {page.runner.name} has been saved.", kind: :success)
+    }
+  >
+    <LetterFields letter={edit @draft} journey={page.journey}/>
+    <footer><button class="primary"><Icon name={icons.send}/>"Send note"</button></footer>
+  </form>
+}
+
+pub view NoteEditor(note: OwnNote, runner_id: Text, on.close) {
+  live page = Server.tracking.runner(runner_id)
+  var draft = Draft.of(note.letter)
+
+  <dialog.Dialog aria-label="Edit your note" on.close={on.close()}>
+    <form
+      edits={edit @draft}
+      key={note.id}
+      on.submit={
+        await Server.notes.rewrite(note.id, form)
+        on.close()
+      }
+    >
+      <h2>"Edit your note"</h2>
+      <LetterFields letter={edit @draft} journey={@page?.journey}/>
+      <SaveOrCancel on.cancel={on.close()}/>
+    </form>
+  </dialog.Dialog>
+}
+
+view LetterFields(edit letter: Draft<Letter>, journey: Journey?) {
+  live length = @letter.text.text().char_count()
+
+  <div>
+    <label>"Your note" <textarea class="note-paper" value={edit @letter.text} required></textarea></label>
+    <p class="note-hint">
+      <span>"A marshal will read it aloud."</span>
+      <span class.danger={@length > max_note_length}>"{@length} / {max_note_length}"</span>
+    </p>
+  </div>
+  <div class="field-pair">
+    <Field label="Signed" value={edit @letter.signature} required/>
+    <Field label="Hold until km (optional)" inputmode="decimal" value={edit @letter.hold}/>
+  </div>
+  if journey is some(known) { <Destination journey={known} hold={@letter.hold.value() else none}/> }
+}
+
+// The page works this out with the function that the server routes by.
+view Destination(journey: Journey, hold: Distance?) {
+  if waiting_stop(journey, hold) is some(stop) {
+    <p class="destination">
+      <Icon name={icons.map_pin}/>
+      <span>"It will wait at " <b>{stop.name}</b> ", {km_text(stop.distance)}."</span>
+    </p>
+  } else {
+    <p class="destination warning">
+      <Icon name={icons.undo_2}/>
+      <span>"It would be returned. {explain(return_reason(journey, hold))}"</span>
+    </p>
+  }
+}
+
+pub table explain(reason: ReturnReason) -> Str {
+  :withdrawn => "The runner has withdrawn from the race."
+  :no_course => "The organizer hasn't listed any checkpoints yet."
+  :beyond_finish => "It's held until after the finish."
+  :left_finish => "The runner has finished, and has left the last checkpoint."
+}

@@ -1,0 +1,93 @@
+// What a supporter sees and does on the page.
+import test_tabs { BrowserTab, css }
+import server/scenarios { becomes_true, wait }
+import ./account { joined }
+import ./example { deliver_next, example_race, places, position_of, write }
+import ./main { play }
+import ./visits
+
+fn news(tab: BrowserTab) -> List<Text> { tab.texts(css(".news > *")) }
+
+test "a supporter is told where a note will wait before they send it" with scenarios, test_tabs {
+  play(() => {
+    (example, ann) = (example_race(), joined("ann"))
+    tab = ann.open_tab("/runners/{example.rosa}")
+    expect tab.texts(css(".destination")) == ["It will wait at Well, 10 km."]
+    tab.type("Your note", "Past the marathon!")
+    tab.type("Hold until km (optional)", "61")
+    expect tab.texts(css(".destination"))
+      == ["It would be returned. It's held until after the finish."]
+    tab.type("Hold until km (optional)", "42.2")
+    expect tab.texts(css(".destination")) == ["It will wait at Ridge, 42.5 km."]
+    tab.click("Send note")
+
+    expect news(tab) == ["Waiting at Ridge", "Further along the course, at 42.5 km."]
+    expect tab.is_visible("Signed ann · Mon 9:00 AM · held until 42.2 km")
+    expect position_of(tab, "Waiting at Ridge: 1 note of yours") == "68.3%"
+    expect tab.value("Your note") == "" and tab.value("Signed") == "ann"
+  })
+}
+
+test "a writer watches a note miss its runner, move on and be delivered" with scenarios, test_tabs {
+  play(() => {
+    (example, ann) = (example_race(), joined("ann"))
+    mo = example.marshal("mo", example.camp)
+    example.start_at("08:00")
+    _ = write(ann, example.rosa, "Hello")
+    tab = ann.open_tab("/runners/{example.rosa}")
+    expect news(tab) == ["Waiting at Well", "Their next arrival, about Mon 10:00 AM."]
+
+    example.arrive(example.rosa, example.well, "09:00")
+    expect becomes_true(2s, () => news(tab) == ["Waiting at Well", "Rosa is there now."])
+    example.organizer.send(Server.visits.leave(example.well, [copy example.rosa]))
+    missed: Text = "Sent on after missing them at Well."
+    expect becomes_true(
+      2s,
+      () => news(tab)
+        == ["Waiting at Camp", "Their next arrival, about Mon 10:30 AM.", copy missed],
+    )
+    expect tab.is_visible("Take back")
+
+    wait(5m)
+    mo.send(Server.visits.arrive(example.camp, example.rosa))
+    deliver_next(mo, example.camp, example.rosa)
+    expect becomes_true(
+      2s,
+      () => news(tab) == ["Delivered at Camp", "Read out by mo, Mon 9:05 AM.", copy missed],
+    )
+    expect not tab.is_visible("Take back") and not tab.is_visible("Edit")
+  })
+}
+
+test "a writer rescues a returned note by changing its distance, and takes it back"
+    with scenarios, test_tabs {
+  play(() => {
+    (example, ann) = (example_race(), joined("ann"))
+    _ = write(ann, example.rosa, "Hello", hold: 600.0)
+    tab = ann.open_tab("/runners/{example.rosa}")
+    expect news(tab) == ["Returned", "It's held until after the finish."]
+    tab.click("Edit")
+    tab.type(css("dialog input[inputmode]"), "60")
+    tab.click("Save")
+    expect places(ann) == ["Finish"]
+    tab.click("Take back")
+    tab.click("Delete it")
+    expect places(ann).is_empty() and news(tab).is_empty()
+  })
+}
+
+test "a note that's too long is refused, and one whose reply is lost is sent once"
+    with scenarios, test_tabs {
+  play(() => {
+    (example, ann) = (example_race(), joined("ann"))
+    tab = ann.open_tab("/runners/{example.rosa}")
+    tab.type("Your note", "é".repeat(801))
+    tab.click("Send note")
+    expect tab.is_visible("801 / 800") and tab.is_visible("Write a note of up to 800 characters.")
+    tab.type("Your note", "é".repeat(800))
+    tab.set_network(:lost_reply(1))
+    tab.click("Send note")
+    wait(10s)
+    expect places(ann) == ["Well"] and tab.count(css(".note")) == 1
+  })
+}
