@@ -22,6 +22,8 @@ td > .badge { margin-inline-start: 0.5rem }
 
 /* Notes, as their writers and the marshals see them. */
 .notes { display: grid; gap: 0.75rem; margin-bottom: 0; padding: 0; list-style: none }
+.notes.side-by-side { grid-template-columns: repeat(auto-fill, minmax(min(26rem, 100%), 1fr)); margin-top: 0.75rem }
+.threads { --gap: 2rem }
 .note { display: grid; gap: 0.75rem; align-content: space-between; margin: 0 }
 .note > footer { display: flex; flex-wrap: wrap; align-items: center; justify-content: space-between; gap: 0.5rem }
 .note-paper { font-family: var(--font-heading); font-size: 1.15rem; line-height: 1.45 }

@@ -4,6 +4,7 @@ import server/scenarios { becomes_true, wait }
 import ./account { joined }
 import ./example { deliver_next, example_race, places, position_of, write }
 import ./main { play }
+import ./runners
 import ./visits
 
 fn news(tab: BrowserTab) -> List<Text> { tab.texts(css(".news > *")) }
@@ -89,5 +90,29 @@ test "a note that's too long is refused, and one whose reply is lost is sent onc
     tab.click("Send note")
     wait(10s)
     expect places(ann) == ["Well"] and tab.count(css(".note")) == 1
+  })
+}
+
+test "a writer's own notes are counted and sorted by what became of them"
+    with scenarios, test_tabs {
+  play(() => {
+    (example, ann) = (example_race(), joined("ann"))
+    tab = ann.open_tab("/notes")
+    expect tab.is_visible("You haven't written any notes yet.")
+
+    for text in ["One", "Two", "Three"] { _ = write(ann, example.rosa, text) }
+    for text in ["Four", "Five", "Six"] { _ = write(ann, example.kofi, text) }
+    _ = write(joined("bo"), example.rosa, "Not Ann's")
+    example.arrive(example.rosa, example.well, "08:00")
+    deliver_next(example.organizer, example.well, example.rosa)
+    example.organizer.send(Server.runners.set_withdrawn(example.kofi, true))
+    tab.reload()
+    expect tab.texts(css("[role=tab]")) == ["All 6", "Waiting 2", "Delivered 1", "Returned 3"]
+    expect tab.texts(css("blockquote")) == ["Six", "Five", "Four", "Three", "Two", "One"]
+    tab.click("Waiting 2")
+    expect tab.texts(css("h2")) == ["Rosa"] and tab.texts(css("blockquote")) == ["Three", "Two"]
+    tab.click("Returned 3")
+    expect tab.texts(css("h2")) == ["Kofi"]
+    expect news(tab)[..2] == ["Returned", "The runner has withdrawn from the race."]
   })
 }

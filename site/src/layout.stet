@@ -38,6 +38,9 @@ pub view Shell(children: view()) in Layout {
         <a href="/" aria-current={if @section is "" | "runners" { "page" }}>
           <Icon name={icons.footprints}/>"Runners"
         </a>
+        <a href="/notes" aria-current={if @section == "notes" { "page" }}>
+          <Icon name={icons.mail}/>"My notes"
+        </a>
         if @me.role is :organizer {
           <a href="/organize" aria-current={if @section == "organize" { "page" }}>
             <Icon name={icons.clipboard_list}/>"Organize"

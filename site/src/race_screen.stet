@@ -3,6 +3,7 @@ import fields
 import extra/data_table { DataTable, FilterOption }
 import ../../share/course { Km, km_text }
 import ../../share/progress { Progress, Standing }
+import ../../src/notes
 import ../../src/race
 import ../../src/tracking { Board, Tracked }
 import ./clock { when }
@@ -13,12 +14,23 @@ import ./progress_words { arrival_estimate, tone_of, whereabouts }
 view RaceScreen() at "/" in Shell {
   live details = await Server.race.details()
   live board = await Server.tracking.board()
+  live threads = await Server.notes.mine()
 
   <title>{@details.name}</title>
   <CourseMap stops={@board.course} pins={field_pins(@board.runners)}>
     <h1>{@details.name}</h1>
     <p>{summary(@board, @details.start)}</p>
   </CourseMap>
+  <div class="row">
+    if @threads.is_empty() {
+      <p>"Pick a runner to write to them. A marshal will read your note out at their next checkpoint."</p>
+    } else {
+      <span class="muted">"You've written to"</span>
+      for thread in @threads key thread.runner.id {
+        <a class="button small" href="/runners/{thread.runner.id}">{thread.runner.name}</a>
+      }
+    }
+  </div>
   <RunnerTable runners={@board.runners}/>
 }
 
