@@ -61,7 +61,7 @@ test "a supporter can't tell what another wrote, to whom, or where it waits" wit
 // What a marshal may use comes after `except`, so a route that's added later is refused too.
 const not_for_marshals = """
   /_calls/* except /_calls/account/* /_calls/reset/* /_calls/session /_calls/sign_out
-  /_calls/race/details /_calls/posts/mine /_calls/visits/* /_calls/tracking/* /_calls/notes/* /_calls/desk/*
+  /_calls/race/details /_calls/posts/mine /_calls/visits/* /_calls/tracking/* /_calls/notes/* /_calls/desk/* /_calls/roster/*
   """
 
 // This is called for each of two supporters, on one server.
@@ -89,6 +89,7 @@ fn set_up_users(name: Str) -> Customer {
     staff_only: [
       "/_calls/people/*", "/_calls/checkpoints/*", "/_calls/posts/add", "/_calls/posts/remove",
       "/_calls/race/update", "/_calls/runners/*", "/_calls/visits/*", "/_calls/desk/*",
+      "/_calls/roster/*",
     ],
     refused: [(signed_out, "/_calls/account/me"), (marshal, not_for_marshals)],
     leavers: [(leaver, organizer.new_call(Server.people.set_disabled(leaver_id, true)))],

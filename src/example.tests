@@ -96,3 +96,8 @@ pub fn position_of(tab: BrowserTab, meaning: Str) -> Text {
   style = tab.attribute(css("[role=img][aria-label='{meaning}']"), "style") else ""
   Text((style.cut_text("left:").1 else "").cut(';').0.trim())
 }
+
+// Returns the cells in one column of the page's table, which count from 1.
+pub fn column(tab: BrowserTab, number: Int) -> List<Text> {
+  tab.texts(css("tbody td:nth-child({number})"))
+}

@@ -10,6 +10,7 @@ import ./people
 import ./posts
 import ./race
 import ./reset
+import ./roster
 import ./runners
 import ./state { database }
 import ./tracking
@@ -31,6 +32,7 @@ pub fn add(edit router: backend.Router) {
   posts.add_routes(edit router)
   race.add_routes(edit router)
   reset.add_routes(edit router)
+  roster.add_routes(edit router)
   runners.add_routes(edit router)
   tracking.add_routes(edit router)
   visits.add_routes(edit router)

@@ -1,14 +1,10 @@
-import test_tabs { BrowserTab, css }
+import test_tabs { css }
 import server/scenarios { anonymous, becomes_true }
 import ./account { joined }
-import ./example { example_race, position_of }
+import ./example { column, example_race, position_of }
 import ./main { play }
 import ./runners
 import ./visits
-
-fn column(tab: BrowserTab, number: Int) -> List<Text> {
-  tab.texts(css("tbody td:nth-child({number})"))
-}
 
 test "the board shows where each runner is, and when they're next expected"
     with scenarios, test_tabs {

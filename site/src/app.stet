@@ -5,6 +5,7 @@ import site
 import ./layout { Narrow }
 import ./account_screen
 import ./course_screen
+import ./desk_screen
 import ./my_notes_screen
 import ./people_screen
 import ./race_screen

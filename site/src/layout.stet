@@ -41,6 +41,11 @@ pub view Shell(children: view()) in Layout {
         <a href="/notes" aria-current={if @section == "notes" { "page" }}>
           <Icon name={icons.mail}/>"My notes"
         </a>
+        if @me.role is not :supporter {
+          <a href="/desk" aria-current={if @section == "desk" { "page" }}>
+            <Icon name={icons.megaphone}/>"Desk"
+          </a>
+        }
         if @me.role is :organizer {
           <a href="/organize" aria-current={if @section == "organize" { "page" }}>
             <Icon name={icons.clipboard_list}/>"Organize"

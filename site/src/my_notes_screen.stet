@@ -37,7 +37,13 @@ view MyNotesScreen(edit show: Shelf = :everything) at "/notes" in Shell {
     </hgroup>
     <a class="button primary" href="/">"Pick a runner to write to"</a>
   </header>
-  <tabs.Tabs id="shelves" aria-label="Notes to show" items={Shelf.all} selected={@show} on.select={@show = value}>
+  <tabs.Tabs
+    id="shelves"
+    aria-label="Notes to show"
+    items={Shelf.all}
+    selected={@show}
+    on.select={@show = value}
+  >
     view label(shelf) { "{shelf.label} {count_on(shelf, @threads)}" }
   </tabs.Tabs>
   <tabs.Panel id="shelves" class="stack threads">
@@ -53,10 +59,14 @@ view ThreadSection(thread: Thread, shelf: Shelf) {
     <div class="row">
       <h2><a href="/runners/{thread.runner.id}">{thread.runner.name}</a></h2>
       <span class="bib">"{thread.runner.bib}"</span>
-      <span class="end status {tone_of(thread.progress.standing)}">{whereabouts(thread.progress)}</span>
+      <span class="end status {tone_of(thread.progress.standing)}">
+        {whereabouts(thread.progress)}
+      </span>
     </div>
     <ul class="notes side-by-side" tabindex="-1">
-      for note in thread.notes if shelf.holds(note.status) { <NoteCard note={note} thread={thread}/> }
+      for note in thread.notes if shelf.holds(note.status) {
+        <NoteCard note={note} thread={thread}/>
+      }
     </ul>
   </div>
 }

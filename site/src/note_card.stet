@@ -20,7 +20,9 @@ pub view NoteCard(note: OwnNote, thread: Thread) {
         "Signed {@letter.signature} · {when(note.written)}"
         if @letter.hold is some(hold) { " · held until {km_text(hold)}" }
       </small>
-      if note.status is not :delivered(_) { <NoteButtons note={note} runner_id={thread.runner.id}/> }
+      if note.status is not :delivered(_) {
+        <NoteButtons note={note} runner_id={thread.runner.id}/>
+      }
     </footer>
   </li>
 }
@@ -48,7 +50,8 @@ view News(note: OwnNote, thread: Thread) {
 // Says how near the runner is to the stop where a note waits.
 fn outlook(stop: Stop, thread: Thread) -> Text {
   if stop.visit is not none { return "{thread.runner.name} is there now." }
-  if thread.progress.forecast?.next.id == stop.id and arrival_estimate(thread.progress) is some(estimate) {
+  if thread.progress.forecast?.next.id == stop.id
+      and arrival_estimate(thread.progress) is some(estimate) {
     return "Their next arrival, {estimate}."
   }
 
@@ -64,7 +67,12 @@ view NoteButtons(note: OwnNote, runner_id: Text) {
     <button
       class="ghost small"
       on.click={
-        if await dialog.confirm("Take this note back?", detail: "It will be deleted, and won't be read out.", accept: "Delete it", is_destructive: true) {
+        if await dialog.confirm(
+          "Take this note back?",
+          detail: "It will be deleted, and won't be read out.",
+          accept: "Delete it",
+          is_destructive: true,
+        ) {
           await Server.notes.take_back(note.id, @decision.seen)
         }
       }
@@ -72,5 +80,7 @@ view NoteButtons(note: OwnNote, runner_id: Text) {
       "Take back"
     </button>
   </div>
-  if @is_editing { <NoteEditor note={note} runner_id={runner_id} on.close={@is_editing = false}/> }
+  if @is_editing {
+    <NoteEditor note={note} runner_id={runner_id} on.close={@is_editing = false}/>
+  }
 }

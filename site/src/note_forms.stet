@@ -53,7 +53,9 @@ view LetterFields(edit letter: Draft<Letter>, journey: Journey?) {
   live length = @letter.text.text().char_count()
 
   <div>
-    <label>"Your note" <textarea class="note-paper" value={edit @letter.text} required></textarea></label>
+    <label>
+      "Your note" <textarea class="note-paper" value={edit @letter.text} required></textarea>
+    </label>
     <p class="note-hint">
       <span>"A marshal will read it aloud."</span>
       <span class.danger={@length > max_note_length}>"{@length} / {max_note_length}"</span>
@@ -63,7 +65,9 @@ view LetterFields(edit letter: Draft<Letter>, journey: Journey?) {
     <Field label="Signed" value={edit @letter.signature} required/>
     <Field label="Hold until km (optional)" inputmode="decimal" value={edit @letter.hold}/>
   </div>
-  if journey is some(known) { <Destination journey={known} hold={@letter.hold.value() else none}/> }
+  if journey is some(known) {
+    <Destination journey={known} hold={@letter.hold.value() else none}/>
+  }
 }
 
 // The page works this out with the function that the server routes by.
@@ -82,8 +86,8 @@ view Destination(journey: Journey, hold: Distance?) {
 }
 
 pub table explain(reason: ReturnReason) -> Str {
-  :withdrawn => "The runner has withdrawn from the race."
-  :no_course => "The organizer hasn't listed any checkpoints yet."
+  :withdrawn     => "The runner has withdrawn from the race."
+  :no_course     => "The organizer hasn't listed any checkpoints yet."
   :beyond_finish => "It's held until after the finish."
-  :left_finish => "The runner has finished, and has left the last checkpoint."
+  :left_finish   => "The runner has finished, and has left the last checkpoint."
 }

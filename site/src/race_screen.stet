@@ -23,7 +23,9 @@ view RaceScreen() at "/" in Shell {
   </CourseMap>
   <div class="row">
     if @threads.is_empty() {
-      <p>"Pick a runner to write to them. A marshal will read your note out at their next checkpoint."</p>
+      <p>
+        "Pick a runner to write to them. A marshal will read your note out at their next checkpoint."
+      </p>
     } else {
       <span class="muted">"You've written to"</span>
       for thread in @threads key thread.runner.id {

@@ -22,7 +22,10 @@ view RunnerScreen(id: Text) at "/runners/{id}" in Shell {
   live progress = progress_of(@page.journey, @page.start)
 
   <title>{@page.runner.name}</title>
-  <CourseMap stops={@page.journey.stops} pins={runner_pin(@progress) + note_pins(@page.journey, @thread)}>
+  <CourseMap
+    stops={@page.journey.stops}
+    pins={runner_pin(@progress) + note_pins(@page.journey, @thread)}
+  >
     <h1>{@page.runner.name}</h1>
     <p class="row"><span class="bib">"{@page.runner.bib}"</span> {@page.runner.country}</p>
   </CourseMap>

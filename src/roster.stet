@@ -1,0 +1,57 @@
+// The runners, as one checkpoint's desk sees them.
+import server/backend { User }
+import ../share/course { Km }
+import ../share/journey { Journey, Stop }
+import ../share/progress { Progress, progress_of }
+import ./access
+import ./state { State }
+import ./tracking { Entrant, entrant }
+
+// `gone` covers anyone who won't be here again, including those who have withdrawn.
+pub type Presence = here | expected | gone
+
+// `stop` has their visit to this checkpoint, and `unread` counts their notes that are waiting at
+// it.
+pub data RosterEntry {
+  runner: Entrant,
+  presence: Presence,
+  stop: Stop,
+  progress: Progress,
+  unread: Int,
+}
+
+pub data Roster { checkpoint: Stop, entries: List<RosterEntry> }
+
+export query for_checkpoint(user: User, db: State, checkpoint_id: Text) -> Roster {
+  caller = access.asking(user)
+  access.check_desk(db, caller, checkpoint_id)
+  checkpoint = db.checkpoint(checkpoint_id).stop(checkpoint_id, none)
+  runner_ids = db.runners.all_by(it => it.bib).keys()
+  entries = runner_ids.map(id => entry_for(db, caller, checkpoint_id, id))
+  Roster { checkpoint, entries: entries.sorted_by(urgency) }
+}
+
+fn entry_for(db: State, caller: access.Caller, checkpoint_id: Str, runner_id: Str) -> RosterEntry {
+  journey = db.journey(runner_id)
+  stop = journey.stops.first_where(it => it.id == checkpoint_id) else panic("it's on the course")
+  presence = presence_at(journey, stop)
+  var unread = 0
+  if presence is not :gone {
+    unread = access.notes_at_desk(db, caller, checkpoint_id, runner_id)
+      .count(((id, _)) => not db.deliveries.has(id))
+  }
+
+  runner = entrant(runner_id, db.runner(runner_id))
+  RosterEntry { runner, presence, stop, progress: progress_of(journey, db.race.start), unread }
+}
+
+fn presence_at(journey: Journey, stop: Stop) -> Presence {
+  if journey.is_at(stop) { :here } else if journey.remains(stop) { :expected } else { :gone }
+}
+
+// Those who are expected go in the order that they should come, and the rest by the latest arrival.
+fn urgency(entry: RosterEntry) -> (Km, Int) {
+  if entry.presence is not :expected { return (0.0, -(entry.stop.visit?.arrived.seconds() else 0)) }
+  forecast = entry.progress.forecast else panic("a runner who's expected has a next checkpoint")
+  (entry.stop.distance - forecast.next.distance, forecast.expected?.seconds() else Int.max_value())
+}

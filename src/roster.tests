@@ -1,0 +1,89 @@
+import test_tabs { BrowserTab, css }
+import server/scenarios { becomes_true }
+import ./account { joined }
+import ./example { column, deliver_next, example_race, places, write }
+import ./main { play }
+import ./runners
+import ./visits
+
+fn tab_counts(tab: BrowserTab) -> List<Text> { tab.texts(css("[role=tab]")) }
+
+test "a desk lists who's coming, soonest first, with the notes that wait there"
+    with scenarios, test_tabs {
+  play(() => {
+    (example, ann) = (example_race(), joined("ann"))
+    _ = example.organizer.send(Server.runners.add(runners.Details { bib: 1, name: "Yuki" }))
+    example.start_at("06:00")
+    example.arrive(example.rosa, example.well, "08:00")
+    example.arrive(example.kofi, example.well, "07:00")
+    example.organizer.send(Server.visits.leave(example.well, [copy example.kofi]))
+    for text in ["One", "Two"] { _ = write(ann, example.kofi, text) }
+    _ = write(ann, example.kofi, "Held for the ridge", hold: 40.0)
+    _ = write(ann, example.rosa, "Still at the well")
+
+    tab = example.marshal("mo", example.camp).open_tab("/desk")
+    expect tab.texts(css(".desks b")) == ["Camp"]
+    tab.click(css(".desks a"))
+    expect tab.is_visible("25 km · 2 notes waiting")
+    expect tab_counts(tab) == ["Here now 0", "Expected 3", "Gone 0"]
+    tab.click("Expected 3")
+    expect column(tab, 1) == ["Kofi", "Rosa", "Yuki"]
+    expect column(tab, 3) == [
+      "Left Well · about Mon 10:30 AM",
+      "At Well · Mon 11:00 AM at the earliest",
+      "Yet to reach Well",
+    ]
+    expect column(tab, 4) == ["2 to read", "None", "None"]
+  })
+}
+
+test "a marshal records an arrival by bib, and is warned before a note is missed"
+    with scenarios, test_tabs {
+  play(() => {
+    (example, ann) = (example_race(), joined("ann"))
+    mo = example.marshal("mo", example.well)
+    for text in ["One", "Two"] { _ = write(ann, example.rosa, text) }
+    tab = mo.open_tab("/desk/{example.well}")
+    tab.type("Bib number", "77")
+    tab.click("Record arrival")
+    expect tab.is_visible("No runner has that bib.")
+    tab.type("Bib number", "7")
+    expect tab.texts(css("output")) == ["Rosa"]
+    tab.click("Record arrival")
+    expect column(tab, 3) == ["Arrived Mon 9:00 AM"] and tab.value("Bib number") == ""
+
+    deliver_next(mo, example.well, example.rosa)
+    expect becomes_true(2s, () => column(tab, 4) == ["1 to read"])
+    tab.click("Rosa has left")
+    expect tab.has_text(css("dialog"), "1 unread note will move on")
+    tab.click("Yes, they've left")
+    expect tab_counts(tab) == ["Here now 0", "Expected 1", "Gone 1"]
+    expect places(ann) == ["Camp, missed Well", "delivered at Well"]
+  })
+}
+
+test "a whole camp is sent off with one button" with scenarios, test_tabs {
+  play(() => {
+    example = example_race()
+    for runner in [copy example.rosa, copy example.kofi] {
+      example.arrive(runner, example.camp, "06:00")
+    }
+
+    tab = example.marshal("mo", example.camp).open_tab("/desk/{example.camp}")
+    tab.click("Everyone has left")
+    tab.click("Yes, they've left")
+    tab.click("Gone 2")
+    expect column(tab, 3) == ["Left Mon 9:00 AM", "Left Mon 9:00 AM"]
+  })
+}
+
+test "a desk is closed to a supporter, and to a marshal who's posted elsewhere"
+    with scenarios, test_tabs {
+  play(() => {
+    example = example_race()
+    for person in [joined("ann"), example.marshal("mo", example.well)] {
+      tab = person.open_tab("/desk/{example.camp}")
+      expect tab.has_text(css("h1"), "You aren't posted to that checkpoint.")
+    }
+  })
+}
