@@ -9,6 +9,7 @@ import ./desk_screen
 import ./my_notes_screen
 import ./people_screen
 import ./race_screen
+import ./reading_screen
 import ./reset_screens
 import ./runner_screen
 import ./sign_in { SignInForm }

@@ -24,7 +24,7 @@ pub view NewNoteForm(page: RunnerPage, writer: Text) {
       toasts.show("Your note to {page.runner.name} has been saved.", kind: :success)
     }
   >
-    <LetterFields letter={edit @draft} journey={page.journey}/>
+    <LetterFields letter={edit @draft} journey={copy page.journey}/>
     <footer><button class="primary"><Icon name={icons.send}/>"Send note"</button></footer>
   </form>
 }

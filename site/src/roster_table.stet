@@ -52,7 +52,7 @@ view Cell(entry: RosterEntry, field: Text) {
   live runner = entry.runner
 
   match field {
-    "name" => "{@runner.name}"
+    "name" => <a class="row-link" href="/desk/{entry.stop.id}/{@runner.id}">{@runner.name}</a>
     "bib" => <span class="bib">"{@runner.bib}"</span>
     "timing" => "{timing_of(entry)}"
     "unread" => if entry.unread == 0 {
@@ -64,7 +64,7 @@ view Cell(entry: RosterEntry, field: Text) {
       <button
         class="small"
         aria-label="{@runner.name} has left"
-        on.click={await record_departure(entry.stop.id, @runner, entry.unread)}
+        on.click={_ = await record_departure(entry.stop.id, @runner, entry.unread)}
       >
         "Left"
       </button>

@@ -1,0 +1,107 @@
+// One runner at a desk, with their notes in type that's large enough to read aloud from.
+import calls
+import icons { Icon }
+import router
+import ../../share/course { km_text }
+import ../../share/journey { Stop }
+import ../../src/desk { DeskNote }
+import ../../src/tracking { RunnerPage }
+import ./clock { when }
+import ./desk_actions { record_arrival, record_departure }
+import ./layout { Shell }
+
+view ReadingScreen(id: Text, runner_id: Text) at "/desk/{id}/{runner_id}" in Shell {
+  live notes = await Server.desk.notes_for(id, runner_id)
+  live page = await Server.tracking.runner(runner_id)
+  live stop = @page.journey.stops.first_where(it => it.id == id)
+
+  <title>"Notes for {@page.runner.name}"</title>
+  if @stop is some(here) {
+    <Reading page={@page} stop={here} notes={@notes}/>
+  } else {
+    <p class="empty">"That checkpoint isn't on the course."</p>
+  }
+}
+
+view Reading(page: RunnerPage, stop: Stop, notes: List<DeskNote>) {
+  live runner = page.runner
+  live is_here = page.journey.is_at(stop)
+  live unread = notes.count(note => note.receipt is none)
+
+  <div class="stack reading">
+    <a class="back" href="/desk/{stop.id}"><Icon name={icons.arrow_left}/>"Back to {stop.name}"</a>
+    <header class="row">
+      <hgroup>
+        <h1><span class="bib">"{@runner.bib}"</span> " {@runner.name}"</h1>
+        <p>{situation(page, stop)}</p>
+      </hgroup>
+    </header>
+    if notes.is_empty() {
+      <p class="empty">"No notes are waiting here for {@runner.name}."</p>
+    }
+    <ol class="notes">
+      for note in notes key note.slip.id {
+        <SlipCard note={note} checkpoint_id={stop.id} runner_id={@runner.id} is_here={@is_here}/>
+      }
+    </ol>
+    if @is_here {
+      <button
+        class="large"
+        class.primary={@unread == 0}
+        on.click={
+          if await record_departure(stop.id, @runner, @unread) { router.push("/desk/{stop.id}") }
+        }
+      >
+        "Record departure"
+      </button>
+    } else if page.journey.remains(stop) {
+      <button class="primary large" on.click={await record_arrival(stop.id, @runner)}>
+        "Record arrival"
+      </button>
+    }
+  </div>
+}
+
+fn situation(page: RunnerPage, stop: Stop) -> Text {
+  if page.journey.is_withdrawn { return "Has withdrawn from the race." }
+  if stop.visit is some(visit) {
+    if visit.left is some(left) { return "Arrived {when(visit.arrived)}, left {when(left)}." }
+    if page.journey.is_at(stop) { return "Here since {when(visit.arrived)}." }
+    return "Arrived {when(visit.arrived)}, and has since been seen further on."
+  }
+
+  if page.journey.remains(stop) {
+    "Not here yet. Their notes can be delivered once they arrive."
+  } else {
+    "Has been seen further on, with no time recorded here."
+  }
+}
+
+// A delivered note keeps its place, so a marshal who pressed too soon can still read it out.
+view SlipCard(note: DeskNote, checkpoint_id: Text, runner_id: Text, is_here: Bool) {
+  live slip = note.slip
+  live decision = calls.deciding_on(@slip)
+
+  <li class="card note" class.delivered={note.receipt is not none} tabindex="-1">
+    <blockquote class="note-paper">{@slip.text}</blockquote>
+    <p class="note-paper signature">"From {@slip.signature}"</p>
+    <footer>
+      <small class="muted">
+        "Written {when(note.written)}"
+        if note.hold is some(hold) { " · held until {km_text(hold)}" }
+      </small>
+      if note.receipt is some(receipt) {
+        <span class="badge success">
+          <Icon name={icons.check}/>"Delivered by {receipt.marshal}, {when(receipt.at)}"
+        </span>
+      } else if is_here {
+        <button
+          class="primary large"
+          on.click={await Server.desk.deliver(checkpoint_id, runner_id, @decision.seen)}
+        >
+          "Mark as delivered"
+        </button>
+      }
+    </footer>
+  </li>
+}

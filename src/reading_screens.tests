@@ -1,0 +1,61 @@
+// What a marshal sees and does on the page, once they've picked a runner.
+import test_tabs { css }
+import server/scenarios { becomes_true, wait }
+import ./account { joined }
+import ./example { example_race, places, write }
+import ./main { play }
+
+test "a marshal meets a runner, reads them their note and sends them on" with scenarios, test_tabs {
+  play(() => {
+    (example, ann) = (example_race(), joined("ann"))
+    _ = write(ann, example.rosa, "We're so proud of you", hold: 5.0)
+    _ = write(ann, example.rosa, "For later", hold: 25.0)
+    tab = example.marshal("mo", example.well).open_tab("/desk/{example.well}?show=expected")
+    tab.click("Rosa")
+    expect tab.texts(css(".note-paper")) == ["We're so proud of you", "From Mum"]
+    expect not tab.is_visible("Mark as delivered")
+
+    tab.click("Record arrival")
+    tab.click("Mark as delivered")
+    expect tab.texts(css(".note .badge")) == ["Delivered by mo, Mon 9:00 AM"]
+    tab.click("Record departure")
+    expect tab.is_visible("10 km · 0 notes waiting")
+    expect places(ann) == ["Camp", "delivered at Well"]
+  })
+}
+
+test "a second marshal's screen shows the delivery, or refuses theirs if it's late"
+    with scenarios, test_tabs {
+  play(() => {
+    (example, ann) = (example_race(), joined("ann"))
+    _ = write(ann, example.rosa, "Hello")
+    example.arrive(example.rosa, example.well, "08:55")
+    address: Text = "/desk/{example.well}/{example.rosa}"
+    [first, watching, behind] = ["mo", "nia", "oz"].map(
+      name => example.marshal(name, example.well).open_tab(address)
+    ) else panic("there are three")
+    behind.set_network(:offline)
+    behind.click("Mark as delivered")
+    first.click("Mark as delivered")
+    expect becomes_true(2s, () => not watching.is_visible("Mark as delivered"))
+    behind.set_network(:ok)
+    wait(20s)
+    expect behind.has_text(css("body"), "mo has already delivered that note, at Well.")
+    expect behind.texts(css(".note .badge")) == ["Delivered by mo, Mon 9:00 AM"]
+  })
+}
+
+test "a marshal whose reply is lost isn't told that someone else delivered it"
+    with scenarios, test_tabs {
+  play(() => {
+    (example, ann) = (example_race(), joined("ann"))
+    _ = write(ann, example.rosa, "Hello")
+    example.arrive(example.rosa, example.well, "08:55")
+    tab = example.marshal("mo", example.well).open_tab("/desk/{example.well}/{example.rosa}")
+    tab.set_network(:lost_reply(1))
+    tab.click("Mark as delivered")
+    wait(10s)
+    expect not tab.has_text(css("body"), "already delivered")
+    expect tab.texts(css(".note .badge")) == ["Delivered by mo, Mon 9:00 AM"]
+  })
+}
