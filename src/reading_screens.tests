@@ -4,6 +4,7 @@ import server/scenarios { becomes_true, wait }
 import ./account { joined }
 import ./example { example_race, places, write }
 import ./main { play }
+import ./visits
 
 test "a marshal meets a runner, reads them their note and sends them on" with scenarios, test_tabs {
   play(() => {
@@ -57,5 +58,47 @@ test "a marshal whose reply is lost isn't told that someone else delivered it"
     wait(10s)
     expect not tab.has_text(css("body"), "already delivered")
     expect tab.texts(css(".note .badge")) == ["Delivered by mo, Mon 9:00 AM"]
+  })
+}
+
+test "undoing a departure brings back the note that had moved on" with scenarios, test_tabs {
+  play(() => {
+    (example, ann) = (example_race(), joined("ann"))
+    _ = write(ann, example.rosa, "Hello")
+    example.arrive(example.rosa, example.well, "08:30")
+    example.organizer.send(Server.visits.leave(example.well, [copy example.rosa]))
+    tab = example.marshal("mo", example.well).open_tab("/desk/{example.well}/{example.rosa}")
+    expect tab.is_visible("No notes are waiting here for Rosa.")
+
+    tab.click("Fix a mistake")
+    tab.click("Correct the times")
+    tab.type("Left", "2027-03-01T08:00")
+    tab.click("Save")
+    expect tab.has_text(css("dialog"), "They can't leave before they arrive.")
+    tab.click("They haven't left yet")
+    tab.click("Save")
+    expect tab.is_visible("Here since Mon 8:30 AM.") and tab.is_visible("Hello")
+    expect places(ann) == ["Well"]
+  })
+}
+
+test "an arrival is entered late for the wrong runner, and removed again"
+    with scenarios, test_tabs {
+  play(() => {
+    (example, ann) = (example_race(), joined("ann"))
+    _ = write(ann, example.rosa, "Hello")
+    tab = example.marshal("mo", example.ridge).open_tab("/desk/{example.ridge}/{example.rosa}")
+    tab.click("Enter an earlier arrival")
+    tab.type("Arrived", "2027-03-01T18:15")
+    tab.click("Save")
+    expect tab.has_text(css("dialog"), "That time is in the future.")
+    tab.type("Arrived", "2027-03-01T08:15")
+    tab.click("Save")
+    expect tab.is_visible("Here since Mon 8:15 AM.") and places(ann) == ["Ridge, missed Well"]
+
+    tab.click("Fix a mistake")
+    tab.click("Remove the arrival")
+    tab.click("Remove")
+    expect places(ann) == ["Well"]
   })
 }

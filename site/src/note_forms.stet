@@ -66,7 +66,7 @@ view LetterFields(edit letter: Draft<Letter>, journey: Journey?) {
     <Field label="Hold until km (optional)" inputmode="decimal" value={edit @letter.hold}/>
   </div>
   if journey is some(known) {
-    <Destination journey={known} hold={@letter.hold.value() else none}/>
+    <Destination journey={known} hold={@letter.hold.value()}/>
   }
 }
 

@@ -9,6 +9,7 @@ import ../../src/tracking { RunnerPage }
 import ./clock { when }
 import ./desk_actions { record_arrival, record_departure }
 import ./layout { Shell }
+import ./time_corrections { TimeCorrections }
 
 view ReadingScreen(id: Text, runner_id: Text) at "/desk/{id}/{runner_id}" in Shell {
   live notes = await Server.desk.notes_for(id, runner_id)
@@ -35,6 +36,7 @@ view Reading(page: RunnerPage, stop: Stop, notes: List<DeskNote>) {
         <h1><span class="bib">"{@runner.bib}"</span> " {@runner.name}"</h1>
         <p>{situation(page, stop)}</p>
       </hgroup>
+      <div class="end"><TimeCorrections stop={stop} runner={@runner}/></div>
     </header>
     if notes.is_empty() {
       <p class="empty">"No notes are waiting here for {@runner.name}."</p>
