@@ -18,13 +18,11 @@
 .inline-form > label { margin-top: 2rem }
 .inline-form > .form-error { flex-basis: 100% }
 .bib { display: inline-block; min-width: 2.6em; padding: 0.1em 0.4em; border: 1px solid var(--input); border-radius: 0.25em; background: var(--card); font-family: var(--font-sans); font-weight: 700; font-variant-numeric: tabular-nums; text-align: center }
-td > .badge { margin-inline-start: 0.5rem }
+td > .badge:not(.warning) { margin-inline-start: 0.5rem }
 
 /* Notes, as their writers and the marshals see them. */
 .notes { display: grid; gap: 0.75rem; margin-bottom: 0; padding: 0; list-style: none }
-.notes.side-by-side { grid-template-columns: repeat(auto-fill, minmax(min(26rem, 100%), 1fr)); margin-top: 0.75rem }
-.threads { --gap: 2rem }
-.note { display: grid; gap: 0.75rem; align-content: space-between; margin: 0 }
+.note { display: grid; gap: 0.75rem; margin: 0 }
 .note > footer { display: flex; flex-wrap: wrap; align-items: center; justify-content: space-between; gap: 0.5rem }
 .note-paper { font-family: var(--font-heading); font-size: 1.15rem; line-height: 1.45 }
 textarea.note-paper { min-height: 7rem }
@@ -32,8 +30,9 @@ blockquote.note-paper { margin: 0; padding: 0; border: 0; color: inherit; overfl
 .note-hint { display: flex; justify-content: space-between; margin: 0.35rem 0 0; color: var(--muted-foreground); font-size: 0.85rem }
 .news { display: flex; flex-wrap: wrap; align-items: center; gap: 0.25rem 0.6rem }
 .news small { color: var(--muted-foreground) }
-.destination { display: flex; align-items: center; gap: 0.5rem; margin: 0; padding: 0.6rem 0.75rem; border-radius: var(--radius); background: var(--selected) }
+.destination { display: flex; align-items: center; gap: 0.5rem; margin: 0; padding: 0.6rem 0.75rem; border-radius: var(--radius); background: var(--secondary) }
 .destination.warning { background: var(--warning-soft) }
+.new-note { max-width: none }
 .field-pair { display: grid; grid-template-columns: repeat(auto-fit, minmax(10rem, 1fr)); gap: 1rem }
 
 .pasted-list { min-height: 10rem; max-height: 50dvh }

@@ -54,7 +54,7 @@ test "a marshal records an arrival by bib, and is warned before a note is missed
 
     deliver_next(mo, example.well, example.rosa)
     expect becomes_true(2s, () => column(tab, 4) == ["1 to read"])
-    tab.click("Rosa has left")
+    tab.click("Mark as left: Rosa")
     expect tab.has_text(css("dialog"), "1 unread note will move on")
     tab.click("Yes, they've left")
     expect tab_counts(tab) == ["Here now 0", "Expected 1", "Gone 1"]
@@ -85,5 +85,15 @@ test "a desk is closed to a supporter, and to a marshal who's posted elsewhere"
       tab = person.open_tab("/desk/{example.camp}")
       expect tab.has_text(css("h1"), "You aren't posted to that checkpoint.")
     }
+  })
+}
+
+test "the menu takes a marshal who has one post straight to its desk" with scenarios, test_tabs {
+  play(() => {
+    example = example_race()
+    expect joined("ann").open_tab("/").texts(css("nav a")) == ["Runners", "My notes"]
+    tab = example.marshal("mo", example.ridge).open_tab("/")
+    tab.click("Desk")
+    expect tab.texts(css("h1")) == ["Ridge"]
   })
 }

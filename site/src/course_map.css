@@ -10,7 +10,7 @@
   overflow: hidden;
   border-radius: calc(var(--radius) * 2);
   background:
-    radial-gradient(circle at 84% calc(100% - 9.5rem), var(--sun) 1.9rem, transparent 1.95rem),
+    radial-gradient(circle at 84% calc(100% - 10.2rem), var(--sun) 1.9rem, transparent 1.95rem),
     linear-gradient(var(--high-sky), var(--low-sky));
   color: var(--ink);
 }
@@ -20,7 +20,7 @@
 }
 
 .sky { padding: 1.5rem 1.5rem 0.5rem }
-.dunes { position: relative; height: 11rem; container-type: inline-size }
+.dunes { position: relative; height: 12rem; container-type: inline-size }
 .dunes > svg { display: block; width: 100%; height: 100% }
 .far { fill: var(--far-sand) }
 .near { fill: var(--sand) }

@@ -6,7 +6,7 @@
 /* It's used outdoors and in a hurry, so everything in it is large. */
 .arrival { display: flex; flex-flow: row wrap; align-items: end; gap: 0.75rem; max-width: none }
 .arrival input { width: 8rem; height: 3rem; font-size: 1.5rem; font-weight: 700 }
-.arrival button { height: 3rem; font-size: 1rem }
+.arrival button { align-self: end; height: 3rem; font-size: 1rem }
 .arrival output { flex: 1 1 14rem; align-content: center; min-height: 3rem; font-size: 1.4rem; font-weight: 600 }
 .arrival output .muted { font-size: 1rem; font-weight: 400 }
 .arrival :global(.form-error) { flex-basis: 100% }

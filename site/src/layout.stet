@@ -6,6 +6,7 @@ import widgets/dialog
 import widgets/toasts
 import widgets/tooltips
 import ../../src/account
+import ../../src/posts { Workplace }
 import ./sign_in { SignInAgain }
 
 // Goes around every screen, including the sign-in form.
@@ -26,6 +27,7 @@ pub view Layout(children: view()) {
 // Goes around the screens that need an account.
 pub view Shell(children: view()) in Layout {
   live me = await Server.account.me()
+  live workplaces = await Server.posts.mine()
   live section = router.segments().first() else ""
 
   // Runners move, and notes are written and read, while a screen is open.
@@ -42,7 +44,7 @@ pub view Shell(children: view()) in Layout {
           <Icon name={icons.mail}/>"My notes"
         </a>
         if @me.role is not :supporter {
-          <a href="/desk" aria-current={if @section == "desk" { "page" }}>
+          <a href={desk_address(@workplaces)} aria-current={if @section == "desk" { "page" }}>
             <Icon name={icons.megaphone}/>"Desk"
           </a>
         }
@@ -62,6 +64,11 @@ pub view Shell(children: view()) in Layout {
     </header>
     <main class="flow">children()</main>
   </div>
+}
+
+// A marshal who has just one post goes straight to it.
+fn desk_address(workplaces: [Workplace]) -> Href {
+  if workplaces is [only] { "/desk/{only.id}" } else { "/desk" }
 }
 
 // Goes around the organizer's screens.

@@ -33,7 +33,9 @@ view MyNotesScreen(edit show: Shelf = :everything) at "/notes" in Shell {
   <header>
     <hgroup>
       <h1>"My notes"</h1>
-      <p>"Only you and the desk where a note waits can read it."</p>
+      <p>
+        "Other supporters can't see these. Only marshals at the checkpoint and the organizer can."
+      </p>
     </hgroup>
     <a class="button primary" href="/">"Pick a runner to write to"</a>
   </header>
@@ -46,7 +48,7 @@ view MyNotesScreen(edit show: Shelf = :everything) at "/notes" in Shell {
   >
     view label(shelf) { "{shelf.label} {count_on(shelf, @threads)}" }
   </tabs.Tabs>
-  <tabs.Panel id="shelves" class="stack threads">
+  <tabs.Panel id="shelves">
     if count_on(@show, @threads) == 0 { <p class="empty">{@show.empty}</p> }
     for thread in @threads key thread.runner.id {
       if count_on(@show, [copy thread]) > 0 { <ThreadSection thread={thread} shelf={@show}/> }
@@ -55,15 +57,13 @@ view MyNotesScreen(edit show: Shelf = :everything) at "/notes" in Shell {
 }
 
 view ThreadSection(thread: Thread, shelf: Shelf) {
-  <div>
-    <div class="row">
+  <div class="thread">
+    <div class="addressee">
       <h2><a href="/runners/{thread.runner.id}">{thread.runner.name}</a></h2>
       <span class="bib">"{thread.runner.bib}"</span>
-      <span class="end status {tone_of(thread.progress.standing)}">
-        {whereabouts(thread.progress)}
-      </span>
+      <span class="status {tone_of(thread.progress.standing)}">{whereabouts(thread.progress)}</span>
     </div>
-    <ul class="notes side-by-side" tabindex="-1">
+    <ul class="notes" tabindex="-1">
       for note in thread.notes if shelf.holds(note.status) {
         <NoteCard note={note} thread={thread}/>
       }

@@ -15,7 +15,7 @@ pub view NewNoteForm(page: RunnerPage, writer: Text) {
   var draft = Draft<Letter>.blank().preset((edit new) => new.signature.set(writer))
 
   <form
-    class="card"
+    class="card new-note"
     edits={edit @draft}
     key={page.runner.id}
     on.submit={

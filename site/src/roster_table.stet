@@ -22,16 +22,10 @@ pub view RosterTable(entries: List<RosterEntry>, presence: Presence, children: v
   live by_id = Map.of(entries, entry => (entry.runner.id, entry))
   live columns = [
     data_table.column("name", "Runner"),
-    data_table.column("bib", "Bib", width: 80, cell_class: "card-top"),
+    data_table.column("bib", "Bib", width: 80),
     data_table.column("timing", "When", sortable: false, cell_class: "wrap", searchable: false),
     data_table.column("unread", "Notes", hidden: presence is :gone, searchable: false),
-    data_table.column(
-      "record",
-      "Record",
-      hidden: presence is :gone,
-      numeric: true,
-      has_data: false,
-    ),
+    data_table.actions_column("Record", width: 130),
   ]
   live table = data_table.table(entries.map(row_of), row => row.id, @columns)
 
@@ -58,23 +52,25 @@ view Cell(entry: RosterEntry, field: Text) {
     "unread" => if entry.unread == 0 {
       <span class="muted">"None"</span>
     } else {
-      <span class="badge warning"><Icon name={icons.mail}/>"{entry.unread} to read"</span>
+      <a class="badge warning" href="/desk/{entry.stop.id}/{@runner.id}">
+        <Icon name={icons.mail}/>"{entry.unread} to read"
+      </a>
     }
     else => if entry.presence is :here {
       <button
         class="small"
-        aria-label="{@runner.name} has left"
+        aria-label="Mark as left: {@runner.name}"
         on.click={_ = await record_departure(entry.stop.id, @runner, entry.unread)}
       >
-        "Left"
+        "Mark as left"
       </button>
-    } else {
+    } else if entry.presence is :expected {
       <button
         class="small"
-        aria-label="{@runner.name} has arrived"
+        aria-label="Mark arrived: {@runner.name}"
         on.click={await record_arrival(entry.stop.id, @runner)}
       >
-        "Arrived"
+        "Mark arrived"
       </button>
     }
   }

@@ -1,3 +1,6 @@
+.runner { --column-width: 22rem }
+.runner h3 { margin-top: 2rem }
+
 /* The checkpoints are beads on a line, which is filled in as far as the runner has come. */
 .splits { margin: 1.25rem 0; padding: 0; list-style: none }
 .splits li { position: relative; display: flex; justify-content: space-between; gap: 1rem; margin: 0 0 0 0.4rem; padding: 0 0 1rem 1.25rem; border-left: 2px solid var(--border) }

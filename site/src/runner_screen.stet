@@ -30,7 +30,7 @@ view RunnerScreen(id: Text) at "/runners/{id}" in Shell {
     <p class="row"><span class="bib">"{@page.runner.bib}"</span> {@page.runner.country}</p>
   </CourseMap>
   <Figures page={@page} progress={@progress}/>
-  <div class="columns">
+  <div class="columns runner">
     <section class="wide">
       <h2>"Write to {@page.runner.name}"</h2>
       <NewNoteForm page={@page} writer={@me.name}/>
