@@ -1,73 +1,79 @@
-// The organizer's list of accounts. For anyone else the query is refused, and they get the error
-// page.
+// The organizer's list of accounts. Every supporter is in it, so it can be searched.
+import icons { Icon }
+import extra/data_table { DataTable }
+import widgets/menus { Menu, MenuItem }
+import widgets/toasts
 import ../../src/people { Person }
 import ../../src/roles { Role }
 import ./layout { Field, Office }
 
 view PeopleScreen() at "/organize/people" in Office {
   live everyone = await Server.people.list()
+  live columns = [
+    data_table.column("name", "Name"),
+    data_table.column("email", "Email"),
+    data_table.column("role", "Role", filter: true),
+    data_table.actions_column("Changes"),
+  ]
+  live table = data_table.table(@everyone, person => person.id, @columns)
 
   <title>"People"</title>
-  <h1>"People"</h1>
-  <ul class="list">
-    for person in @everyone { <PersonRow person={person}/> }
-  </ul>
-  <h2>"Invite someone"</h2>
+  <hgroup>
+    <h1>"People"</h1>
+    <p>
+      "Supporters join by themselves. Invite your marshals here, and then post them to checkpoints. An organizer can demote or disable any other, including you."
+    </p>
+  </hgroup>
+  <InvitationForm/>
+  <DataTable table={@table} label="People">
+    view cell(person, field) {
+      match field {
+        "name" => {
+          {person.name}
+          if person.is_disabled { <span class="badge danger">"Disabled"</span> }
+          if person.is_invited { <span class="badge">"Invited"</span> }
+        }
+        "actions" => if person.may_change { <PersonMenu person={person}/> }
+        else => "{@table.cell_text(person, field)}"
+      }
+    }
+  </DataTable>
+}
+
+view InvitationForm() {
   <form
-    class="card"
+    class="card inline-form"
     on.submit={
       await Server.people.invite(form)
       form.reset()
+      toasts.show("The invitation is on its way.", kind: :success)
     }
   >
     <Field label="Their name" name="name" required autocomplete="off"/>
     <Field label="Their email" name="email" type="email" required autocomplete="off"/>
-    <label>
-      "Their role"
-      <select name="role">
-        for role in Role.all key role {
-          <option value={role}>{role.name}</option>
-        }
-      </select>
-    </label>
-    <p class="muted">"An organizer can demote or disable any other, including you."</p>
+    <div>
+      <label>
+        "Their role"
+        <select name="role" value="marshal">
+          for role in Role.all key role { <option value={role}>{role.name}</option> }
+        </select>
+      </label>
+    </div>
     <button class="primary">"Invite"</button>
   </form>
 }
 
-view PersonRow(person: Person) {
-  <li tabindex="-1">
-    <div>
-      "{person.name} ({person.email})"
-      <small>
-        {person.role.name}
-        if person.is_invited { ", invited" }
-      </small>
-    </div>
-    if person.may_change {
-      for role in Role.all.filter(it => it != person.role) key role {
-        <button
-          aria-label="Make {person.email} {role.name}"
-          on.click={await Server.people.set_role(person.id, role)}
-        >
-          "Make {role.name}"
-        </button>
-      }
-      verb = if person.is_disabled { "Enable" } else { "Disable" }
-      <button
-        aria-label="{verb} {person.email}"
-        on.click={await Server.people.set_disabled(person.id, not person.is_disabled)}
-      >
-        {verb}
-      </button>
-      if person.is_invited {
-        <button
-          aria-label="Delete {person.email}"
-          on.click={await Server.people.withdraw(person.id)}
-        >
-          "Delete"
-        </button>
-      }
+view PersonMenu(person: Person) {
+  <Menu class="ghost icon small" aria-label="Change {person.email}">
+    view label() { <Icon name={icons.ellipsis}/> }
+    for role in Role.all.filter(it => it != person.role) key role {
+      <MenuItem on.click={Server.people.set_role(person.id, role)}>"Make {role.name}"</MenuItem>
     }
-  </li>
+    <MenuItem on.click={Server.people.set_disabled(person.id, not person.is_disabled)}>
+      if person.is_disabled { "Enable" } else { "Disable" }
+    </MenuItem>
+    if person.is_invited {
+      <MenuItem on.click={Server.people.withdraw(person.id)}>"Withdraw the invitation"</MenuItem>
+    }
+  </Menu>
 }
