@@ -8,7 +8,14 @@ import ./state { Bib, Country, Runner, State }
 
 pub data Details { bib: Bib, name: Name, country: Country = "" }
 
-pub data ListedRunner { key id: Text, details: Details, is_withdrawn: Bool }
+// The counts let the organizer find a runner whom nobody has written to.
+pub data ListedRunner {
+  key id: Text,
+  details: Details,
+  is_withdrawn: Bool,
+  written: Int,
+  delivered: Int,
+}
 
 pub Details is fields.Fields
 pub ListedRunner is fields.Fields
@@ -20,7 +27,14 @@ fn details_of(saved: Runner) -> Details {
 export query list(_: Staff, db: State) -> List<ListedRunner> {
   db.runners.all_by(it => it.bib).map(row => {
     (id, runner) = (row.key(), row.value())
-    ListedRunner { id, details: details_of(runner), is_withdrawn: runner.is_withdrawn }
+    note_ids = db.notes.all_with_key(it => it.runner, id).keys()
+    ListedRunner {
+      id,
+      details: details_of(runner),
+      is_withdrawn: runner.is_withdrawn,
+      written: note_ids.size,
+      delivered: note_ids.count(note_id => db.deliveries.has(note_id)),
+    }
   })
 }
 

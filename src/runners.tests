@@ -1,6 +1,7 @@
 import test_tabs { css }
 import server/scenarios { TestClient }
-import ./account { signed_in }
+import ./account { joined, signed_in }
+import ./example { column, deliver_next, example_race, write }
 import ./main { play }
 
 fn start_list(organizer: TestClient) -> List<Text> {
@@ -62,5 +63,17 @@ test "a pasted list is added whole or not at all" with scenarios, test_tabs {
     tab.click("Add them")
     expect tab.is_visible("Added 3 runners.")
     expect start_list(organizer) == ["7 Rosa", "8 Yuki", "21 Kofi"]
+  })
+}
+
+test "the start list counts each runner's notes" with scenarios, test_tabs {
+  play(() => {
+    example = example_race()
+    for name in ["ann", "bo", "cy"] { _ = write(joined(name), example.kofi, "Hello") }
+    example.arrive(example.kofi, example.well, "08:00")
+    deliver_next(example.organizer, example.well, example.kofi)
+    tab = example.organizer.open_tab("/organize/runners")
+    expect column(tab, 1) == ["Rosa", "Kofi"]
+    expect column(tab, 4) == ["0", "3"] and column(tab, 5) == ["0", "1"]
   })
 }

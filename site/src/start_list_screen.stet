@@ -15,6 +15,8 @@ view StartListScreen() at "/organize/runners" in Office {
     data_table.column("details.name", "Runner"),
     data_table.column("details.bib", "Bib", width: 80),
     data_table.column("details.country", "Country"),
+    data_table.column("written", "Notes written", searchable: false),
+    data_table.column("delivered", "Delivered", searchable: false),
     data_table.actions_column("Changes"),
   ]
   live table = data_table.table(@start_list, listed => listed.id, @columns)
