@@ -44,6 +44,7 @@ test "the board says when an estimate has passed, and who has finished" with sce
 test "a visitor can't see the board, and a new server's is empty" with scenarios, test_tabs {
   play(() => {
     expect anonymous().send(Server.tracking.board()) fails e and e.kind is :signed_out
+    expect anonymous().open_tab("/").texts(css("h1")) == ["Messages that meet a runner"]
     expect joined("ann").open_tab("/").is_visible("The organizer hasn't listed any runners yet.")
   })
 }

@@ -2,7 +2,7 @@
 // import that file here.
 import calls { CallError }
 import site
-import ./layout { Narrow }
+import ./layout { Layout }
 import ./account_screen
 import ./course_screen
 import ./desk_screen
@@ -12,19 +12,21 @@ import ./race_screen
 import ./reading_screen
 import ./reset_screens
 import ./runner_screen
-import ./sign_in { SignInForm }
 import ./start_list_screen
+import ./welcome { Welcome }
 
 const config = site.Config {}
 
 // This takes a screen's place if there's no such address, or if a query that the screen awaits is
 // refused.
-view ErrorPage(error: CallError) at else in Narrow {
+view ErrorPage(error: CallError) at else in Layout {
   // If a session has just ended, the layout is already offering a sign-in.
   if error.kind is :signed_out and not Server.session_ended {
-    <SignInForm/>
+    <Welcome/>
   } else {
-    <h1>{error.message}</h1>
-    <a href="/">"Go to the race"</a>
+    <main class="flow narrow">
+      <h1>{error.message}</h1>
+      <a href="/">"Go to the race"</a>
+    </main>
   }
 }

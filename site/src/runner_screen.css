@@ -13,3 +13,7 @@
 .splits b { font-weight: 600 }
 .splits small { display: block; color: var(--muted-foreground) }
 .splits .number { white-space: nowrap }
+
+@media (width < 44rem) {
+  .stats dt + dd { font-size: 1.3rem }
+}
