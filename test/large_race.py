@@ -1,0 +1,93 @@
+#!/usr/bin/env python3
+"""Runs a race of 1,000 runners and 10,000 notes through the built server.
+
+It checks the desks' counts against figures worked out here, and prints how long each query takes.
+"""
+import http.client
+import json
+import os
+import subprocess
+import threading
+import time
+import uuid
+from concurrent.futures import ThreadPoolExecutor
+
+RUNNERS, CHECKPOINTS, NOTES_EACH = 1000, 30, 10
+PORT = int(os.environ["PORT"])
+LOGIN = {"email": "office@example.com", "password": "a-long-password"}
+local = threading.local()
+cookie = ""
+
+
+def call(export, **arguments):
+    global cookie
+    if not hasattr(local, "connection"):
+        local.connection = http.client.HTTPConnection("127.0.0.1", PORT, timeout=60)
+    headers = {"Content-Type": "application/json", "Cookie": cookie, "Idempotency-Key": str(uuid.uuid4())}
+    local.connection.request("POST", f"/_calls/{export}", json.dumps(arguments), headers)
+    reply = local.connection.getresponse()
+    body = reply.read()
+    assert reply.status == 200, (export, reply.status, body)
+    cookie = cookie or reply.getheader("Set-Cookie").split(";")[0]
+    return json.loads(body)
+
+
+def timed(export, **arguments):
+    began = time.monotonic()
+    result = call(export, **arguments)
+    print(f"{export}: {(time.monotonic() - began) * 1000:.0f} ms")
+    return result
+
+
+def for_each(items, work):
+    with ThreadPoolExecutor(8) as pool:
+        list(pool.map(work, items))
+
+
+def sign_in_once_started():
+    for _ in range(300):
+        try:
+            return call("account/sign_in", **LOGIN)
+        except ConnectionError:
+            del local.connection
+            time.sleep(0.1)
+    raise SystemExit("The server didn't start.")
+
+
+def waiting_at(checkpoint):
+    return sum(entry["unread"] for entry in timed("roster/for_checkpoint", checkpoint_id=checkpoint)["entries"])
+
+
+def run_race():
+    course = [
+        call("checkpoints/add", details={"name": f"Checkpoint {number}", "distance": 8 * number})
+        for number in range(1, CHECKPOINTS + 1)
+    ]
+    timed("runners/add_pasted", text="\n".join(f"{bib},Runner {bib}" for bib in range(1, RUNNERS + 1)))
+    runners = [runner["id"] for runner in call("runners/list")]
+
+    # Each runner has one note for each of the checkpoints 3, 6, 9 and so on.
+    def write_notes(runner):
+        for number in range(1, NOTES_EACH + 1):
+            letter = {"text": "Keep going! " * 66, "signature": "Mum", "hold": 24 * number}
+            call("notes/write", runner_id=runner, letter=letter)
+
+    for_each(runners, write_notes)
+    for_each(runners, lambda runner: call("visits/arrive", checkpoint_id=course[14], runner_id=runner))
+    assert waiting_at(course[14]) == 5 * RUNNERS
+    timed("visits/leave", checkpoint_id=course[14], runner_ids=runners)
+    assert waiting_at(course[14]) == 0
+    assert waiting_at(course[15]) == 5 * RUNNERS
+    assert waiting_at(course[29]) == RUNNERS
+    assert len(timed("tracking/board")["runners"]) == RUNNERS
+    assert sum(runner["written"] for runner in timed("runners/list")) == NOTES_EACH * RUNNERS
+
+
+settings = {"ADMIN_EMAIL": LOGIN["email"], "ADMIN_PASSWORD": LOGIN["password"]}
+server = subprocess.Popen([os.environ["PROGRAM"]], env=os.environ | settings, stderr=subprocess.DEVNULL)
+try:
+    sign_in_once_started()
+    run_race()
+finally:
+    server.terminate()
+    server.wait()
