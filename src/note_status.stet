@@ -49,5 +49,7 @@ pub fn missed_checkpoint(journey: Journey, note: Note, status: Status) -> Text? 
     :returned(_) => return none
   }
 
-  if distance > first.distance { first.name } else { none }
+  // If the checkpoint has been moved to before the note's distance, the note never missed anyone.
+  still_meets_hold = first.distance >= (note.hold else first.distance)
+  if still_meets_hold and distance > first.distance { first.name } else { none }
 }

@@ -90,3 +90,14 @@ test "one person can't write more than 100 notes to a runner" with scenarios {
     _ = write(joined("bo"), example.rosa, "Hello")
   })
 }
+
+test "a note that moves because its checkpoint was remeasured hasn't missed anyone" with scenarios {
+  play(() => {
+    (example, ann) = (example_race(), joined("ann"))
+    _ = write(ann, example.rosa, "Ten down!", hold: 10.0)
+    well = checkpoints.Details { name: "Well", distance: 10.0 }
+    shortening = Edit.of(well, checkpoints.Details { ..well, distance: 9.8 })
+    _ = example.organizer.send(Server.checkpoints.update(example.well, shortening))
+    expect places(ann) == ["Camp"]
+  })
+}
