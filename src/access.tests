@@ -1,12 +1,13 @@
 import calls { Seen }
 import server/access_test { Customer }
+import server/request_search
 import server/scenarios { anonymous }
 import server/two_worlds
 import ./account { joined, signed_in }
 import ../share/course { Km }
 import ./checkpoints
 import ./desk
-import ./example { example_race, write }
+import ./example { example_race, today, write }
 import ./main { play }
 import ./notes { Letter }
 import ./people { invited }
@@ -42,19 +43,33 @@ test "only an organizer can tell what someone's email address is" with scenarios
   })
 }
 
-test "a supporter can't tell what another wrote, to whom, or where it waits" with scenarios {
+test "other supporters and other desks can't tell what a note says, or whom it's for"
+    with scenarios {
   set_time_limit(5m)
   two_worlds.run(play, worlds => {
     (example, ann, bo) = (example_race(), joined("ann"), joined("bo"))
+    mo = example.marshal("mo", example.well)
+    example.arrive(example.rosa, example.well, "08:00")
     _ = write(bo, example.rosa, "Go on, Rosa")
     first = Letter { text: "Marry me", signature: "Ann", hold: 60.0 }
-    second = Letter { text: "The cat is fine", signature: "Mum" }
+    second = Letter { text: "The cat is fine", signature: "Mum", hold: 10.1 }
     _ = worlds.secretly_either(
       owner: ann,
-      outsiders: [bo, anonymous()],
+      outsiders: [bo, mo, anonymous()],
       () => ann.post_call(Server.notes.write(example.rosa, first)),
       () => ann.post_call(Server.notes.write(example.kofi, second)),
     )
+  })
+}
+
+// The first test can't repeat these calls, since each works only once.
+test "only an organizer can add a checkpoint or a runner" with scenarios {
+  play(() => {
+    (person, _) = invited("mo", each(:supporter, :marshal))
+    adding_checkpoint = Server.checkpoints.add(checkpoints.Details { name: "Well", distance: 10.0 })
+    adding_runner = Server.runners.add(runners.Details { bib: 7, name: "Rosa" })
+    expect person.send(adding_checkpoint) fails e and e.kind is :forbidden
+    expect person.send(adding_runner) fails e and e.kind is :forbidden
   })
 }
 
@@ -80,7 +95,7 @@ fn set_up_users(name: Str) -> Customer {
   organizer.send(Server.posts.add(well, marshal_id))
   for text in ["Love from {name}", "More from {name}"] { _ = write(user, runner_id, text) }
   _ = write(leaver, runner_id, "Goodbye from {name}")
-  marshal.send(Server.visits.arrive(well, runner_id))
+  marshal.send(Server.visits.arrive(well, runner_id, today("08:00")))
   slip = copy marshal.send(Server.desk.notes_for(well, runner_id))[0].slip
   marshal.send(Server.desk.deliver(well, runner_id, Seen.of(slip)))
   Customer {
@@ -94,4 +109,9 @@ fn set_up_users(name: Str) -> Customer {
     refused: [(signed_out, "/_calls/account/me"), (marshal, not_for_marshals)],
     leavers: [(leaver, organizer.new_call(Server.people.set_disabled(leaver_id, true)))],
   }
+}
+
+test "no request breaks a rule or panics" (seed: request_search.Seed) with scenarios {
+  set_time_limit(5m)
+  request_search.run(play, seed, set_up_users)
 }

@@ -1,0 +1,69 @@
+// Tests that cross every screen.
+import test_tabs { css, open_tab }
+import server/scenarios
+import ../share/course { Distance }
+import ./account { join_by_form }
+import ./example { Example, deliver_next, example_race, write }
+import ./main { play }
+import ./runners
+
+// The organizer can open every screen, so they write the notes too.
+fn busy_race() -> Example {
+  example = example_race()
+  example.start_at("06:00")
+  long_word = "Wolfeschlegelsteinhausenbergerdorff".repeat(2)
+  _ = example.organizer.send(Server.runners.add(runners.Details { bib: 999_999, name: long_word }))
+  holds: List<Distance> = [5.0, 10.0, 30.0, 61.0]
+  for hold in holds {
+    _ = write(example.organizer, example.rosa, long_word, hold: hold)
+  }
+
+  example.arrive(example.rosa, example.well, "08:00")
+  deliver_next(example.organizer, example.well, example.rosa)
+  example
+}
+
+fn Example.addresses(self) -> List<Text> {
+  [
+    "/", "/runners/{@rosa}", "/notes", "/desk", "/desk/{@well}", "/desk/{@well}?show=expected",
+    "/desk/{@well}/{@rosa}", "/organize", "/organize/runners", "/organize/people", "/account",
+  ]
+}
+
+test "someone joins, finds their runner and writes to them" with scenarios, test_tabs {
+  play(() => {
+    _ = example_race()
+    tab = open_tab("/")
+    join_by_form(tab, "ann")
+    tab.type(css("input[type=search]"), "peru")
+    expect tab.texts(css(".row-link")) == ["Rosa"]
+    tab.click("Rosa")
+    tab.type("Your note", "Go on!")
+    tab.click("Send note")
+    tab.click("My notes")
+    expect tab.is_visible("Waiting at Well") and tab.is_visible("Go on!")
+    tab.click("Sign out")
+    expect tab.is_visible("Sign in") and not tab.is_visible("Go on!")
+  })
+}
+
+test "every screen fits a phone" with scenarios, test_tabs {
+  set_time_limit(2m)
+  play(() => {
+    example = busy_race()
+    tab = example.organizer.open_tab("/")
+    tab.resize(360, 740)
+    for address in example.addresses() {
+      tab.visit(address)
+      expect not tab.overflows_horizontally(css("html"))
+    }
+  })
+}
+
+test "no screen panics when it's used at random" with scenarios, test_tabs {
+  set_time_limit(5m)
+  play(() => {
+    example = busy_race()
+    example.organizer.open_tab(example.addresses()[each(0..11)]).run_random_steps(25)
+  })
+}
