@@ -45,6 +45,10 @@ pub fn Journey.is_at(self, stop: Stop) -> Bool {
 }
 
 pub fn Journey.is_at_checkpoint(self, id: Str) -> Bool {
+  claim result == any stop in @stops {
+    stop.id == id and stop.visit is not none and not @is_withdrawn and not has_left(self, stop)
+  }
+
   @stops.any(stop => stop.id == id and @is_at(stop))
 }
 

@@ -8,97 +8,63 @@ pub State is saved_state.Stored {
   staff_role = Role.organizer.rank()
 
   fn rules(before: State, after: State, edit tx: saved_state.Tx) {
-    // A new table won't compile until it's listed here.
-    State { names, race, checkpoints, runners, posts, visits, notes, deliveries } = after
+    // A new table won't compile until it's listed here, as a reminder to give it a rule.
+    State {
+      names,
+      race: _,
+      checkpoints: _,
+      runners: _,
+      posts: _,
+      visits: _,
+      notes: _,
+      deliveries: _,
+    } = after
+
+    change = Change { before, after, user_id: tx.user_id, rank: tx.role, now: tx.now }
     is_organizer = tx.role >= Role.organizer.rank()
 
     only_own_name = names.all_changes(before.names, (member_id, _, _) => member_id == tx.user_id)
     tx.guard_rule("only an organizer can set someone else's name", only_own_name or is_organizer)
 
-    is_same_course =
-      race == before.race and checkpoints.all_changes(before.checkpoints, (_, _, _) => false)
-    is_same_race = is_same_course
-      and runners.all_changes(before.runners, (_, _, _) => false)
-      and posts.all_changes(before.posts, (_, _, _) => false)
-    kept_race = tx.keeps_rule("only an organizer sets up the race", is_same_race or is_organizer)
-    proved require kept_race
-
-    at_own_desk = visits.all_changes(before.visits, ((_, checkpoint_id), _, _) => {
-      access.works_desk(before, tx.user_id, tx.role, checkpoint_id)
-    })
-
-    kept_desks = tx.keeps_rule("only those who work a desk record its times", at_own_desk)
-    proved require kept_desks
-
-    is_past = visits.all_new_values(
-      before.visits,
-      times => times.left else times.arrived,
-      latest => latest <= tx.now,
-    )
-    kept_past = tx.keeps_rule("no time is recorded in the future", is_past)
-    proved require kept_past
-
-    // Moving the start or a checkpoint can put any runner's times out of order.
-    is_in_order = visits.all_changes(
-      before.visits,
-      ((runner_id, _), _, _) => after.has_times_in_order(runner_id),
-    ) and (is_same_course or runners.all().keys().all(id => after.has_times_in_order(id)))
     tx.guard_rule(
       "a runner's times run in the order of the course",
-      is_in_order,
+      change.keeps_times_in_order(),
       message: "That doesn't fit the times that have already been recorded.",
     )
 
-    only_own_notes = notes.all_old_rows(before.notes, note => note.owner == tx.user_id)
-      and notes.all_new_values(before.notes, note => note.owner, id => id == tx.user_id)
-    kept_own_notes =
-      tx.keeps_rule("only its writer can write, change or take back a note", only_own_notes)
-    proved require kept_own_notes
+    kept_race =
+      tx.keeps_rule("only an organizer sets up the race", change.keeps_race() or is_organizer)
+    proved require kept_race
 
-    is_final = deliveries.all_old_rows(before.deliveries, _ => false)
-      and notes.all_changes(
-        before.notes,
-        (id, old_note, _) => old_note is none or not deliveries.has(id),
-      )
-    kept_final =
-      tx.keeps_rule("a note is delivered only once, and never changes afterward", is_final)
+    kept_desks =
+      tx.keeps_rule("only those who work a desk record its times", change.times_own_desk())
+    proved require kept_desks
+
+    kept_past = tx.keeps_rule("no time is recorded in the future", change.records_only_past())
+    proved require kept_past
+
+    kept_writers = tx.keeps_rule("only its writer can touch a note", change.touches_own_notes())
+    proved require kept_writers
+
+    kept_final = tx.keeps_rule(
+      "a note is delivered once, and never changes afterward",
+      change.keeps_deliveries(),
+    )
     proved require kept_final
 
-    is_met = deliveries.all_changes(before.deliveries, (id, _, new_delivery) => {
-      delivery = new_delivery else return true
-      stored = before.notes.get(id) else return false
-      note = stored.read(private_rows.read_as(stored.owner)) else return false
-      journey = before.journey(note.runner_id)
-      waiting_stop(journey, note.hold)?.id == delivery.checkpoint_id
-        and journey.is_at_checkpoint(delivery.checkpoint_id)
-    })
-
-    kept_met =
-      tx.keeps_rule("a note is only delivered where it waits, while its runner is there", is_met)
+    kept_met = tx.keeps_rule(
+      "a note is only delivered where it waits, to a runner who's there",
+      change.delivers_in_person(),
+    )
     proved require kept_met
 
-    // This follows from the rule above, but goes by the saved distance and not by the routing.
-    is_due = deliveries.all_changes(before.deliveries, (id, _, new_delivery) => {
-      delivery = new_delivery else return true
-      stored = before.notes.get(id) else return false
-      hold = stored.read(private_rows.read_as(stored.owner))?.hold else return true
-      before.checkpoints.get(delivery.checkpoint_id) is some(place) and place.distance >= hold
-    })
-
-    kept_due = tx.keeps_rule("no note is delivered before its distance", is_due)
+    kept_due = tx.keeps_rule("no note is delivered before its distance", change.delivers_when_due())
     proved require kept_due
 
-    is_signed = deliveries.all_new_values(
-      before.deliveries,
-      delivery => delivery,
-      delivery => {
-        delivery.marshal_id == tx.user_id
-          and delivery.at == tx.now
-          and access.works_desk(before, tx.user_id, tx.role, delivery.checkpoint_id)
-      },
+    kept_signed = tx.keeps_rule(
+      "only those who work a desk deliver there, in their own name",
+      change.signs_deliveries(),
     )
-    kept_signed =
-      tx.keeps_rule("only those who work a desk deliver there, in their own name", is_signed)
     proved require kept_signed
   }
 
@@ -125,6 +91,50 @@ pub State is saved_state.Stored {
   }
 }
 
+// One transaction, and who made it.
+type Change { before: read State, after: read State, user_id: Text, rank: Int, now: Moment }
+
+fn Change.works_desk(self, checkpoint_id: Str) -> Bool {
+  access.works_desk(@before, @user_id, @rank, checkpoint_id)
+}
+
+// ## The race and its times
+
+fn Change.keeps_course(self) -> Bool {
+  @after.race == @before.race
+    and @after.checkpoints.all_changes(@before.checkpoints, (_, _, _) => false)
+}
+
+fn Change.keeps_race(self) -> Bool {
+  @keeps_course()
+    and @after.runners.all_changes(@before.runners, (_, _, _) => false)
+    and @after.posts.all_changes(@before.posts, (_, _, _) => false)
+}
+
+fn Change.times_own_desk(self) -> Bool {
+  @after.visits.all_changes(
+    @before.visits,
+    ((_, checkpoint_id), _, _) => @works_desk(checkpoint_id),
+  )
+}
+
+fn Change.records_only_past(self) -> Bool {
+  @after.visits.all_new_values(
+    @before.visits,
+    times => times.left else times.arrived,
+    latest => latest <= @now,
+  )
+}
+
+// Moving the start or a checkpoint can put any runner's times out of order.
+fn Change.keeps_times_in_order(self) -> Bool {
+  if not @keeps_course() {
+    return @after.runners.all().keys().all(id => @after.has_times_in_order(id))
+  }
+
+  @after.visits.all_changes(@before.visits, ((id, _), _, _) => @after.has_times_in_order(id))
+}
+
 fn State.has_times_in_order(self, runner_id: Str) -> Bool {
   var moments = List<Moment>()
   if @race.start is some(start) { moments.push(start) }
@@ -134,6 +144,60 @@ fn State.has_times_in_order(self, runner_id: Str) -> Bool {
 
   moments == moments.sorted()
 }
+
+// ## Notes and their deliveries
+
+fn Change.touches_own_notes(self) -> Bool {
+  @after.notes.all_old_rows(@before.notes, note => note.owner == @user_id)
+    and @after.notes.all_new_values(@before.notes, note => note.owner, id => id == @user_id)
+}
+
+fn Change.keeps_deliveries(self) -> Bool {
+  @after.deliveries.all_old_rows(@before.deliveries, _ => false)
+    and @after.notes.all_changes(@before.notes, (id, old_note, _) => {
+      old_note is none or not @after.deliveries.has(id)
+    })
+}
+
+fn Change.delivers_in_person(self) -> Bool {
+  @all_deliveries((note, checkpoint_id) => {
+    journey = @before.journey(note.runner_id)
+    waiting_stop(journey, note.hold)?.id == checkpoint_id
+      and journey.is_at_checkpoint(checkpoint_id)
+  })
+}
+
+// This follows from the rule above, but goes by the saved distance and not by the routing.
+fn Change.delivers_when_due(self) -> Bool {
+  @all_deliveries((note, checkpoint_id) => {
+    hold = note.hold else return true
+    @before.checkpoints.get(checkpoint_id) is some(place) and place.distance >= hold
+  })
+}
+
+fn Change.signs_deliveries(self) -> Bool {
+  @after.deliveries.all_new_values(
+    @before.deliveries,
+    delivery => delivery,
+    delivery => {
+      delivery.marshal_id == @user_id
+        and delivery.at == @now
+        and @works_desk(delivery.checkpoint_id)
+    },
+  )
+}
+
+// Tests each note that this change delivers, with the id of the checkpoint where it does that.
+fn Change.all_deliveries(self, is_right: fn(Note, Str) -> Bool) -> Bool {
+  @after.deliveries.all_changes(@before.deliveries, (id, _, new_delivery) => {
+    delivery = new_delivery else return true
+    stored = @before.notes.get(id) else return false
+    note = stored.read(private_rows.read_as(stored.owner)) else return false
+    is_right(note, delivery.checkpoint_id)
+  })
+}
+
+// ## What can't be removed
 
 pub fn State.depends_on_runner(self, id: Str) -> Bool {
   @visits.count_under(id) > 0 or @notes.count_by(it => it.runner, id) > 0
