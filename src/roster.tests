@@ -30,7 +30,7 @@ test "a desk lists who's coming, soonest first, with the notes that wait there"
     expect column(tab, 1) == ["Kofi", "Rosa", "Yuki"]
     expect column(tab, 3) == [
       "Left Well · about Mon 10:30 AM",
-      "At Well · Mon 11:00 AM at the earliest",
+      "At Well · about Mon 11:00 AM plus any rest",
       "Yet to reach Well",
     ]
     expect column(tab, 4) == ["2 to read", "None", "None"]

@@ -23,6 +23,6 @@ pub table tone_of(standing: Standing) -> Literal {
 pub fn arrival_estimate(progress: Progress) -> Text? {
   forecast = try progress.forecast
   expected = forecast.expected else return "{locale.duration(forecast.travel)} after setting off"
-  if progress.standing is :at_checkpoint { return "{when(expected)} at the earliest" }
+  if progress.standing is :at_checkpoint { return "about {when(expected)} plus any rest" }
   if expected < clock.now { "expected since {when(expected)}" } else { "about {when(expected)}" }
 }

@@ -38,7 +38,7 @@ pub view RosterTable(entries: List<RosterEntry>, presence: Presence, children: v
         if @by_id.get(row.id) is some(entry) { <Cell entry={entry} field={field}/> }
       }
     </data_table.Table>
-    if entries.size > 25 { <data_table.Footer table={@table}/> }
+    if entries.size > 25 or @table.page_count > 1 { <data_table.Footer table={@table}/> }
   </div>
 }
 
