@@ -101,3 +101,15 @@ test "a note that moves because its checkpoint was remeasured hasn't missed anyo
     expect places(ann) == ["Camp"]
   })
 }
+
+test "a note that's given a new distance starts afresh from there" with scenarios {
+  play(() => {
+    (example, ann) = (example_race(), joined("ann"))
+    id = write(ann, example.rosa, "Hello", hold: 60.0)
+    held = Letter { text: "Hello", signature: "Mum", hold: 60.0 }
+    _ = ann.send(Server.notes.rewrite(id, Edit.of(held, Letter { ..held, hold: none })))
+    expect places(ann) == ["Well"]
+    example.arrive(example.rosa, example.camp, "08:00")
+    expect places(ann) == ["Camp, missed Well"]
+  })
+}

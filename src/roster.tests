@@ -69,8 +69,15 @@ test "a whole camp is sent off with one button" with scenarios, test_tabs {
       example.arrive(runner, example.camp, "06:00")
     }
 
+    ann = joined("ann")
+    for runner in [copy example.rosa, copy example.rosa, copy example.kofi] {
+      _ = write(ann, runner, "Hi")
+    }
+
     tab = example.marshal("mo", example.camp).open_tab("/desk/{example.camp}")
     tab.click("Everyone has left")
+    expect tab.has_text(css("dialog"), "Have all 2 runners left?")
+    expect tab.has_text(css("dialog"), "3 unread notes will move on")
     tab.click("Yes, they've left")
     tab.click("Gone 2")
     expect column(tab, 3) == ["Left Mon 9:00 AM", "Left Mon 9:00 AM"]

@@ -116,3 +116,19 @@ test "a writer's own notes are counted and sorted by what became of them"
     expect news(tab)[..2] == ["Returned", "The runner has withdrawn from the race."]
   })
 }
+
+test "a runner's page has just the notes to them, pinned where they wait"
+    with scenarios, test_tabs {
+  play(() => {
+    (example, ann) = (example_race(), joined("ann"))
+    for text in ["One", "Two"] { _ = write(ann, example.rosa, text) }
+    _ = write(ann, example.rosa, "Three", hold: 40.0)
+    _ = write(ann, example.kofi, "For Kofi")
+    tab = ann.open_tab("/")
+    expect tab.texts(css("main a.button")) == ["Kofi", "Rosa"]
+    tab.click(css("main a.button", text: "Rosa"))
+    expect tab.texts(css("blockquote")) == ["Three", "Two", "One"]
+    expect tab.texts(css(".pin.mail")) == ["2", "1"]
+    expect position_of(tab, "Waiting at Well: 2 notes of yours") == "20.7%"
+  })
+}
