@@ -1,7 +1,10 @@
 import test_tabs { css }
 import server/scenarios { TestClient }
-import ./account { signed_in }
+import ../share/journey { Visit }
+import ./account { joined, signed_in }
+import ./example { deliver_next, example_race, places, today, write }
 import ./main { play }
+import ./visits
 
 fn course_names(organizer: TestClient) -> List<Text> {
   organizer.send(Server.checkpoints.list()).map(listed => listed.details.name)
@@ -56,5 +59,20 @@ test "a checkpoint isn't changed or removed from a screen that's out of date" wi
     expect organizer.send(Server.checkpoints.remove(id, Seen.of(seen))) fails e
       and e.message.contains("changed")
     expect course_names(organizer) == ["Oasis"]
+  })
+}
+
+test "a checkpoint where a note was delivered stays, even once its only arrival is removed"
+    with scenarios {
+  play(() => {
+    (example, ann) = (example_race(), joined("ann"))
+    (office, well, rosa) = (example.organizer, example.well, example.rosa)
+    _ = write(ann, rosa, "Hello")
+    example.arrive(rosa, well, "08:00")
+    deliver_next(office, well, rosa)
+    office.send(Server.visits.remove(well, rosa, Seen.of(Visit { arrived: today("08:00") })))
+    removing = Server.checkpoints.remove(well, Seen.of(Details { name: "Well", distance: 10.0 }))
+    expect office.send(removing) fails e and e.message.starts_with("Well can't be removed")
+    expect places(ann) == ["delivered at Well"]
   })
 }

@@ -34,7 +34,10 @@ fn example_state() -> State {
 
 // Returns whether the rules let this person make an edit to the example.
 fn is_allowed(user_id: Str, role: Role, make_edit: fn(edit State)) -> Bool {
-  before = example_state()
+  is_allowed_from(example_state(), user_id, role, make_edit)
+}
+
+fn is_allowed_from(before: State, user_id: Str, role: Role, make_edit: fn(edit State)) -> Bool {
   var after = copy before, tx = saved_state.fake_tx(user_id, hour(5), role.rank())
   make_edit(edit after)
   saved_state.run_rules(before, after, edit tx)
@@ -58,6 +61,7 @@ test "only an organizer sets up the race" (role: Role) {
   })) == may
 
   expect is_allowed("mo", role, state => { state.race.start = Moment.epoch() }) == may
+  expect is_allowed("mo", role, state => { state.race.name = "Fun run" }) == may
 }
 
 test "only those who work a desk record its times" {
@@ -78,6 +82,24 @@ test "a runner's times run in the order of the course" {
   too_early = Times { arrived: hour(1) }
   expect not is_allowed("mo", :marshal, state => state.visits.put(("rosa", "ridge"), too_early))
   expect not is_allowed("olga", :organizer, state => { state.race.start = hour(3) })
+
+  // A departure counts as well as an arrival, and so does moving a checkpoint past another.
+  var before = example_state()
+  before.visits.put(("rosa", "ridge"), Times { arrived: hour(3) })
+  too_late = Times { arrived: hour(2), left: hour(4) }
+  expect not is_allowed_from(
+    before,
+    "mo",
+    :marshal,
+    state => state.visits.put(("rosa", "well"), too_late),
+  )
+  well = Checkpoint { name: "Well", distance: 25.0 }
+  expect not is_allowed_from(
+    before,
+    "olga",
+    :organizer,
+    state => state.checkpoints.put("well", well),
+  )
 }
 
 test "a runner or a checkpoint isn't removed while anything depends on it" {
@@ -86,6 +108,28 @@ test "a runner or a checkpoint isn't removed while anything depends on it" {
   expect not is_allowed("olga", :organizer, state => state.runners.remove("rosa"))
   times = Times { arrived: hour(4) }
   expect not is_allowed("mo", :marshal, state => state.visits.put(("nobody", "well"), times))
+}
+
+test "a time alone, or a delivery alone, is enough to keep a checkpoint" {
+  var before = example_state()
+  before.posts.remove(("well", "mo"))
+  if each(true, false) {
+    before.visits.remove(("rosa", "well"))
+  } else {
+    before.deliveries.remove("read")
+  }
+
+  expect not is_allowed_from(before, "olga", :organizer, state => state.checkpoints.remove("well"))
+}
+
+test "a time alone, or a note alone, is enough to keep a runner" {
+  var before = example_state()
+  before.runners.insert("kofi", Runner { bib: 21, name: "Kofi" })
+  expect is_allowed_from(before, "olga", :organizer, state => state.runners.remove("kofi"))
+  before.visits.remove(("rosa", "well"))
+  before.visits.insert(("kofi", "well"), Times { arrived: hour(2) })
+  id = each("rosa", "kofi")
+  expect not is_allowed_from(before, "olga", :organizer, state => state.runners.remove(id))
 }
 
 test "only its writer can write, change or take back a note" (role: Role) {
@@ -116,6 +160,34 @@ test "a note is only delivered where it waits, while its runner is there" {
   expect not may_deliver("mo", "1", "ridge")
   expect not may_deliver("mo", "held", each("well", "ridge"))
   expect not may_deliver("mo", "no such note", "well")
+}
+
+test "a note isn't delivered to a runner who has left or withdrawn" {
+  var before = example_state()
+  if each(true, false) {
+    before.visits.put(("rosa", "well"), Times { arrived: hour(2), left: hour(4) })
+  } else {
+    before.runners.put("rosa", Runner { bib: 7, name: "Rosa", is_withdrawn: true })
+  }
+
+  delivery = Delivery { checkpoint_id: "well", marshal_id: "mo", at: hour(5) }
+  expect not is_allowed_from(before, "mo", :marshal, state => state.deliveries.put("1", delivery))
+}
+
+// Each of these two rules would hide a slip in the other, so they're tried apart.
+test "both the routing and the saved distance stop a note that's early" {
+  (before, note_id) = (example_state(), each("1", "held"))
+  var after = copy before
+  after.deliveries.put(note_id, Delivery { checkpoint_id: "well", marshal_id: "mo", at: hour(5) })
+  change = Change { before, after, user_id: "mo", rank: Role.marshal.rank(), now: hour(5) }
+  expect change.delivers_in_person() == (note_id == "1")
+  expect change.delivers_when_due() == (note_id == "1")
+}
+
+test "a delivery is stamped with the time at which it's marked" {
+  at = each(hour(5) - 1ms, hour(5), hour(5) + 1ms)
+  delivery = Delivery { checkpoint_id: "well", marshal_id: "mo", at }
+  expect is_allowed("mo", :marshal, state => state.deliveries.put("1", delivery)) == (at == hour(5))
 }
 
 test "only those who work a desk deliver there, in their own name" {
