@@ -16,8 +16,9 @@ pub data Stop {
   visit: Visit? = none,
 }
 
-// There's a stop for every checkpoint, in the order of the course.
+// There's a stop for every checkpoint, in the order of the course. No two share a distance.
 pub data Journey { stops: List<Stop>, is_withdrawn: Bool = false }
+  where every i in 1..stops.size { stops[i - 1].distance < stops[i].distance }
 
 // The furthest checkpoint at which the runner has been recorded.
 pub fn Journey.furthest(self) -> read Stop? {

@@ -30,6 +30,16 @@ pub fn forecast(journey: Journey, start: Moment?) -> Forecast? {
     }
   }
 
+  // They're expected at the nearest one that's ahead, and at none just when none is.
+  claim if result is some(found) {
+    journey.stops.has(found.next) and every stop in journey.stops {
+      if is_ahead(journey, stop) { found.next.distance <= stop.distance }
+    }
+  }
+
+  claim (result is none)
+    == (journey.is_withdrawn or every stop in journey.stops { not is_ahead(journey, stop) })
+
   if journey.is_withdrawn { return none }
   last_seen = journey.furthest()
   covered: Km = last_seen?.distance else 0.0
@@ -37,6 +47,12 @@ pub fn forecast(journey: Journey, start: Moment?) -> Forecast? {
   travel = (measured_pace(journey, start) else walking_pace).time_for(next.distance - covered)
   setting_off = if last_seen is some(stop) { set_off_from(stop) } else { start }
   Forecast { next, travel, expected: setting_off.map(moment => moment + travel) }
+}
+
+spec fn is_ahead(journey: Journey, stop: Stop) -> Bool {
+  every seen in journey.stops {
+    if seen.visit is not none { seen.distance < stop.distance }
+  }
 }
 
 // Rests don't count, so a leg runs from setting off to the next recorded arrival. Returns none if

@@ -31,6 +31,18 @@ pub type ReturnReason = withdrawn | no_course | beyond_finish | left_finish
 
 // Says why no checkpoint remains, for a note that has no `waiting_stop`.
 pub fn return_reason(journey: Journey, hold: Distance?) -> ReturnReason {
+  // The reason that a writer is given is true.
+  claim if waiting_stop(journey, hold) is none {
+    match result {
+      :withdrawn => journey.is_withdrawn
+      :no_course => journey.stops.is_empty()
+      :beyond_finish => hold is some(least)
+        and every stop in journey.stops { stop.distance < least }
+      :left_finish => not journey.stops.is_empty()
+        and every stop in journey.stops { has_left(journey, stop) }
+    }
+  }
+
   if journey.is_withdrawn { return :withdrawn }
   finish = journey.stops.last() else return :no_course
   if hold is some(least) and least > finish.distance { :beyond_finish } else { :left_finish }
@@ -61,6 +73,6 @@ pub proof fn meets_a_runner_who_is_there(journey: Journey, here: Stop, hold: Dis
   claim if journey.stops.has(here)
       and journey.is_at(here)
       and (hold else here.distance) <= here.distance {
-    waiting_stop(journey, hold)?.distance == here.distance
+    waiting_stop(journey, hold) == here
   }
 }

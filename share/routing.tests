@@ -29,12 +29,6 @@ test "a note is returned when no checkpoint remains" {
   expect place(Journey { stops: [] }) == "returned"
 }
 
-test "the order in which the checkpoints are listed makes no difference" (hold: Distance?) {
-  journey = journey_with(well: stayed(60, 70))
-  expect place(Journey { stops: journey.stops.reversed() }, hold: hold)
-    == place(journey, hold: hold)
-}
-
 test "a returned note says why" {
   finished = journey_with(finish: stayed(2000, 2010))
   expect return_reason(finished, 60.0) is :left_finish

@@ -121,6 +121,8 @@ pub fn State.course(self) -> List<(Text, Checkpoint)> {
     }
   }
 
+  claim every i in 1..result.size { result[i - 1].1.distance <= result[i].1.distance }
+
   @checkpoints.all().to_list().sorted_by(((_, checkpoint)) => checkpoint.distance)
 }
 

@@ -44,6 +44,24 @@ fn is_allowed_from(before: State, user_id: Str, role: Role, make_edit: fn(edit S
   tx.broken_rule is none
 }
 
+test "the order in which the checkpoints are saved makes no difference" (hold: Distance?) {
+  (state, least) = (example_state(), hold else 0.1)
+  expect state.checkpoints.all().keys() == ["finish", "ridge", "well"]
+  journey = state.journey("rosa")
+  expect journey.stops.map(stop => stop.id) == ["well", "ridge", "finish"]
+  expected: Text? = if least <= 10.0 {
+    "well"
+  } else if least <= 20.0 {
+    "ridge"
+  } else if least <= 30.0 {
+    "finish"
+  } else {
+    none
+  }
+
+  expect waiting_stop(journey, hold)?.id == expected
+}
+
 test "only an organizer can set someone else's name" {
   expect is_allowed("ann", :supporter, state => state.names.put("ann", "Ann"))
   expect not is_allowed("mo", :marshal, state => state.names.put("ann", "Ann"))
