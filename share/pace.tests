@@ -53,3 +53,47 @@ test "a runner is never expected before they were last seen" (journey: Journey, 
   expected = forecast(journey, start)?.expected else return
   if journey.furthest()?.visit is some(visit) { expect expected >= visit.latest() }
 }
+
+test "an estimate is to the nearest minute" {
+  pace = Pace { distance: 10.0, took: 61m }
+  expect pace.time_for(4.9) == 30m  // 29.89
+  expect pace.time_for(5.0) == 31m  // 30.5
+  expect pace.time_for(3.3) == 20m  // 20.13
+  expect next_arrival(journey_with(well: arrived(61))) == some(("camp", some(153)))
+}
+
+type Count = Int where 1 <= it <= 60
+
+// `rest` is in minutes, and none if the marshals missed the runner there.
+data Stage { km: Count, rest: Count?, is_camp: Bool }
+
+test "a runner who keeps a steady pace arrives when they're expected, however they rest" (
+  stages: List<Stage>,
+  minutes_a_km: Count,
+  last_km: Count,
+) {
+  // The first checkpoint sees them, so they've been timed.
+  var km = 1, clock: Int = minutes_a_km
+  var stops: List<Stop> = [Stop { id: "1", name: "", distance: 1.0, visit: arrived(clock) }]
+  for stage in stages[..min(stages.size, 100)] {
+    km += stage.km
+    clock += stage.km * minutes_a_km
+    visit = stage.rest.map(rest => stayed(clock, clock + rest))
+    stops.push(Stop {
+      id: "{km}",
+      name: "",
+      distance: Km.units(km * 10),
+      is_camp: stage.is_camp,
+      visit,
+    })
+
+    clock += stage.rest else if stage.is_camp { 600 } else { 0 }
+  }
+
+  // So does the one before the estimate.
+  km += 1
+  clock += minutes_a_km
+  stops.push(Stop { id: "{km}", name: "", distance: Km.units(km * 10), visit: arrived(clock) })
+  stops.push(Stop { id: "next", name: "", distance: Km.units((km + last_km) * 10) })
+  expect next_arrival(Journey { stops }) == some(("next", some(clock + last_km * minutes_a_km)))
+}

@@ -133,7 +133,8 @@ pub fn State.runner(self, id: Str) -> Runner {
 pub fn State.journey(self, runner_id: Str) -> Journey {
   // Routing is only as right as what it's given: every checkpoint, with this runner's saved times.
   claim every stop in result.stops {
-    @checkpoints.row(stop.id)?.distance == stop.distance
+    @checkpoints.row(stop.id) is some(saved)
+      and (saved.name, saved.distance, saved.is_camp) == (stop.name, stop.distance, stop.is_camp)
       and stop.visit?.arrived == @visits.row((runner_id, stop.id))?.arrived
       and stop.visit?.left == @visits.row((runner_id, stop.id))?.left
   }
