@@ -74,7 +74,18 @@ pub fn notes_at_desk(
   claim succeeds == works_desk(db, caller.id, caller.rank, checkpoint_id)
 
   claim if succeeds {
-    every (id, note) in result { is_at_desk(db, checkpoint_id, runner_id, id, note) }
+    every (id, note) in result {
+      db.note(id) == note and is_at_desk(db, checkpoint_id, runner_id, id)
+    }
+  }
+
+  // None is left out.
+  claim if succeeds {
+    every id: Text {
+      if is_at_desk(db, checkpoint_id, runner_id, id) {
+        any entry in result { entry.0 == id }
+      }
+    }
   }
 
   check_desk(db, caller, checkpoint_id)
@@ -82,7 +93,13 @@ pub fn notes_at_desk(
   var found = List<(Text, Note)>()
   for row in db.notes.all_with_key(it => it.runner, runner_id) {
     invariant every (earlier_id, earlier) in found {
-      is_at_desk(db, checkpoint_id, runner_id, earlier_id, earlier)
+      db.note(earlier_id) == earlier and is_at_desk(db, checkpoint_id, runner_id, earlier_id)
+    }
+
+    invariant every other: Text {
+      if is_at_desk(db, checkpoint_id, runner_id, other) {
+        _rest.rows_left().has(other) or any entry in found { entry.0 == other }
+      }
     }
 
     (id, stored) = (row.key(), row.value())
@@ -98,10 +115,9 @@ pub fn notes_at_desk(
   found
 }
 
-// The note is saved under this id and is to this runner, and was delivered here or is waiting here.
-spec fn is_at_desk(db: State, checkpoint_id: Str, runner_id: Str, id: Str, note: Note) -> Bool {
-  db.notes.row(id) is some(saved)
-    and saved.read(private_rows.read_as(saved.owner)) == note
+// A note to this runner is saved under this id, and was delivered here or is waiting here.
+pub spec fn is_at_desk(db: State, checkpoint_id: Str, runner_id: Str, id: Str) -> Bool {
+  db.note(id) is some(note)
     and note.runner_id == runner_id
     and if db.deliveries.row(id) is some(delivered) {
       delivered.checkpoint_id == checkpoint_id

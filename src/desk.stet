@@ -20,6 +20,25 @@ export query notes_for(
   checkpoint_id: Text,
   runner_id: Text,
 ) -> List<DeskNote> {
+  claim succeeds == access.works_desk(db, user.id, user.role, checkpoint_id)
+
+  // The marshal is sent just the notes that are at this desk, each as it was written.
+  claim if succeeds {
+    every shown in result {
+      access.is_at_desk(db, checkpoint_id, runner_id, shown.slip.id)
+        and is_slip_of(db, shown.slip)
+        and (shown.receipt is none) == (db.deliveries.row(shown.slip.id) is none)
+    }
+  }
+
+  claim if succeeds {
+    every id: Text {
+      if access.is_at_desk(db, checkpoint_id, runner_id, id) {
+        any shown in result { shown.slip.id == id }
+      }
+    }
+  }
+
   found = access.notes_at_desk(db, access.asking(user), checkpoint_id, runner_id)
   found.map(((id, note)) => DeskNote {
     slip: slip_of(id, note),
@@ -37,6 +56,20 @@ export mutation deliver(
   runner_id: Text,
   seen: Seen<Slip>,
 ) {
+  // It goes through just when a waiting note has been read out, as it's written, to its runner.
+  claim succeeds
+    == (access.works_desk(old db, tx.user_id, tx.role, checkpoint_id)
+      and access.is_at_desk(old db, checkpoint_id, runner_id, seen.value.id)
+      and (old db).deliveries.row(seen.value.id) is none
+      and (old db).journey(runner_id).is_at_checkpoint(checkpoint_id)
+      and is_slip_of(old db, seen.value))
+
+  claim if succeeds {
+    db.deliveries.row(seen.value.id)
+        == Delivery { checkpoint_id, marshal_id: tx.user_id, at: tx.now }
+      and db.deliveries.differs_only_at(old db.deliveries, seen.value.id)
+  }
+
   id = seen.value.id
   at_desk = access.notes_at_desk(db, access.acting(tx), checkpoint_id, runner_id)
   if receipt_for(db, id) is some(receipt) {
@@ -54,4 +87,22 @@ export mutation deliver(
     message: "Its writer has just changed that note. Read it again.",
   )
   db.deliveries.insert(id, Delivery { checkpoint_id, marshal_id: tx.user_id, at: tx.now })
+}
+
+spec fn is_slip_of(db: State, slip: Slip) -> Bool {
+  db.note(slip.id) is some(note) and slip.text == note.text and slip.signature == note.signature
+}
+
+// A marshal can deliver any unread note whose distance their checkpoint meets, once its runner is
+// there. With the claim on `deliver`, this rules out a note that's stuck.
+pub proof fn is_ready_for_its_runner(db: State, checkpoint_id: Str, id: Str) {
+  claim if db.note(id) is some(note) and db.deliveries.row(id) is none {
+    if db.journey(note.runner_id) returns journey {
+      if db.checkpoints.row(checkpoint_id) is some(place)
+          and (note.hold else place.distance) <= place.distance
+          and journey.is_at_checkpoint(checkpoint_id) {
+        access.is_at_desk(db, checkpoint_id, note.runner_id, id)
+      }
+    }
+  }
 }

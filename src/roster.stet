@@ -32,6 +32,17 @@ export query for_checkpoint(user: User, db: State, checkpoint_id: Text) -> Roste
 }
 
 fn entry_for(db: State, caller: access.Caller, checkpoint_id: Str, runner_id: Str) -> RosterEntry {
+  // The desk is told of a runner's unread notes whenever there are any, so none is overlooked.
+  claim if succeeds {
+    (result.unread > 0) == any id: Text {
+      access.is_at_desk(db, checkpoint_id, runner_id, id) and db.deliveries.row(id) is none
+    }
+  }
+
+  claim if succeeds {
+    (result.presence is :here) == db.journey(runner_id).is_at_checkpoint(checkpoint_id)
+  }
+
   journey = db.journey(runner_id)
   stop = journey.stops.first_where(it => it.id == checkpoint_id) else panic("it's on the course")
   presence = presence_at(journey, stop)

@@ -152,6 +152,12 @@ pub fn State.journey(self, runner_id: Str) -> Journey {
   Journey { stops, is_withdrawn: @runners.get(runner_id)?.is_withdrawn == true }
 }
 
+// The note that's saved under this id, whoever wrote it. Only a claim can call this.
+pub spec fn State.note(self, id: Str) -> Note? {
+  stored = try @notes.row(id)
+  stored.read(private_rows.read_as(stored.owner))
+}
+
 pub const database = saved_state.Database<State>.new()
 
 // Users sign in with an email address that they've shown is theirs. Their session is in a cookie.
