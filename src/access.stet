@@ -27,6 +27,13 @@ pub fn own_note(caller: Caller, stored: Private<Note>) -> read Note? {
 
 // With their ids, oldest first.
 pub fn own_notes(db: State, caller: Caller) -> List<(Text, Note)> {
+  claim every (id, note) in result { db.writer_of(id) == caller.id and db.note(id) == note }
+  claim every id: Text {
+    if db.writer_of(id) == caller.id {
+      any entry in result { entry.0 == id }
+    }
+  }
+
   rows = db.notes.all_with_key(it => it.writer, caller.id).to_list()
   rows.filter_map(((id, stored)) => some((id, try own_note(caller, stored))))
 }

@@ -1,6 +1,6 @@
 // What a writer is told about where their note is.
 import ../share/course { Distance }
-import ../share/journey { Journey, Stop }
+import ../share/journey { Journey, Stop, has_left }
 import ../share/routing { ReturnReason, return_reason, waiting_stop }
 import ./account
 import ./state { Note, State }
@@ -12,6 +12,9 @@ pub type Status = waiting(Stop) | delivered(Receipt) | returned(ReturnReason)
 // Returns none if the note hasn't been delivered.
 pub fn receipt_for(db: State, note_id: Str) -> Receipt? {
   claim (result is none) == (db.deliveries.row(note_id) is none)
+  claim if result is some(receipt) and db.deliveries.row(note_id) is some(saved) {
+    receipt.at == saved.at and db.checkpoints.row(saved.checkpoint_id)?.name == receipt.place
+  }
 
   delivery = try db.deliveries.get(note_id)
   checkpoint =
@@ -26,12 +29,12 @@ pub fn receipt_for(db: State, note_id: Str) -> Receipt? {
 
 pub fn status_of(journey: Journey, note: Note, receipt: Receipt?) -> Status {
   // A delivered note never shows as waiting or returned, whatever its runner does afterward.
-  claim (result is :delivered(_)) == (receipt is not none)
+  claim if receipt is some(given) { result == :delivered(given) }
   claim if receipt is none {
     if waiting_stop(journey, note.hold) is some(stop) {
       result == :waiting(stop)
     } else {
-      result is :returned(_)
+      result == :returned(return_reason(journey, note.hold))
     }
   }
 
@@ -42,6 +45,13 @@ pub fn status_of(journey: Journey, note: Note, receipt: Receipt?) -> Status {
 
 // Returns the name of the checkpoint that the note was first sent to, if it has had to move on.
 pub fn missed_checkpoint(journey: Journey, note: Note, status: Status) -> Text? {
+  // A waiting note is only said to have missed a checkpoint that its runner has left.
+  claim if result is some(name)
+      and status is :waiting(stop)
+      and waiting_stop(journey, note.hold) == stop {
+    any passed in journey.stops { passed.name == name and has_left(journey, passed) }
+  }
+
   first = try journey.stops.first_where(stop => stop.id == note.sent_to)
   distance = match status {
     :waiting(stop) => stop.distance

@@ -3,6 +3,7 @@ import calls { Edit, Seen }
 import server/backend { Tx, User }
 import server/private_rows { Private }
 import ../share/course { Distance, Name }
+import ../share/journey { Journey }
 import ../share/note_text { NoteText }
 import ../share/progress { Progress, progress_of }
 import ../share/routing { waiting_stop }
@@ -28,27 +29,73 @@ pub fn letter_of(note: Note) -> Letter {
 
 // The runner who was written to last comes first.
 export query mine(user: User, db: State) -> List<Thread> {
+  // The user is sent their own notes and no others, each with its true status.
+  claim if succeeds {
+    every thread in result {
+      every shown in thread.notes {
+        db.writer_of(shown.id) == user.id and is_true_of(db, thread.runner.id, shown)
+      }
+    }
+  }
+
+  // None is left out.
+  claim if succeeds {
+    every id: Text {
+      if db.writer_of(id) == user.id {
+        any thread in result {
+          any shown in thread.notes { shown.id == id }
+        }
+      }
+    }
+  }
+
+  own = access.own_notes(db, access.asking(user))
   var threads = Map<Text, Thread>()
-  for (id, note) in reverse access.own_notes(db, access.asking(user)) {
+  for done, (id, note) in reverse own {
+    invariant every runner_id, thread in threads {
+      thread.runner.id == runner_id and every shown in thread.notes {
+        db.writer_of(shown.id) == user.id and is_true_of(db, runner_id, shown)
+      }
+    }
+
+    invariant every i in done..own.size {
+      threads.get(own[i].1.runner_id) is some(thread)
+        and any shown in thread.notes { shown.id == own[i].0 }
+    }
+
     journey = db.journey(note.runner_id)
     runner = entrant(note.runner_id, db.runner(note.runner_id))
     progress = progress_of(journey, db.race.start)
-    status = status_of(journey, note, receipt_for(db, id))
-    missed = missed_checkpoint(journey, note, status)
     edit thread = threads.get_or_insert(note.runner_id, Thread { runner, progress, notes: [] })
-    thread.notes.push(OwnNote {
-      id,
-      letter: letter_of(note),
-      written: note.written,
-      status,
-      missed,
-    })
+    thread.notes.push(as_shown(db, journey, id, note))
   }
 
   threads.values()
 }
 
+fn as_shown(db: State, journey: Journey, id: Str, note: Note) -> OwnNote {
+  proved require db.note(id) == note and journey == db.journey(note.runner_id)
+  claim result.id == id and is_true_of(db, note.runner_id, result)
+
+  status = status_of(journey, note, receipt_for(db, id))
+  missed = missed_checkpoint(journey, note, status)
+  OwnNote { id, letter: letter_of(note), written: note.written, status, missed }
+}
+
 export mutation write(edit db: State, edit tx: Tx, runner_id: Text, letter: Letter) -> Text {
+  claim succeeds
+    == ((old db).runners.row(runner_id) is not none
+      and (old db).notes.rows_with(it => it.writer_and_runner, (tx.user_id, runner_id)).size()
+        < 100)
+
+  claim if succeeds {
+    db.note(result) is some(saved)
+      and says(saved, letter)
+      and saved.runner_id == runner_id
+      and saved.written == tx.now
+      and db.notes.differs_only_at(old db.notes, result)
+  }
+
   runner = db.runner(runner_id)
   if db.notes.count_by(it => it.writer_and_runner, (tx.user_id, runner_id))
       >= max_notes_to_a_runner {
@@ -71,6 +118,21 @@ export mutation write(edit db: State, edit tx: Tx, runner_id: Text, letter: Lett
 }
 
 export mutation rewrite(edit db: State, edit tx: Tx, id: Text, change: Edit<Letter>) -> Letter {
+  claim if succeeds {
+    (old db).note(id) is some(earlier)
+      and db.note(id) is some(later)
+      and change.over(letter_of(earlier)) == result
+      and says(later, result)
+      and later.runner_id == earlier.runner_id
+      and later.written == earlier.written
+      and db.notes.differs_only_at(old db.notes, id)
+  }
+
+  claim succeeds
+    == (may_change(old db, tx.user_id, id)
+      and (old db).note(id) is some(earlier)
+      and change.over(letter_of(earlier)) succeeds)
+
   saved = access.note_to_change(db, access.acting(tx), id)
   letter = change.over(letter_of(saved))
   Letter { text, signature, hold } = letter
@@ -87,6 +149,14 @@ export mutation rewrite(edit db: State, edit tx: Tx, id: Text, change: Edit<Lett
 }
 
 export mutation take_back(edit db: State, edit tx: Tx, id: Text, seen: Seen<Letter>) {
+  claim succeeds
+    == (may_change(old db, tx.user_id, id)
+      and (old db).note(id) is some(note)
+      and says(note, seen.value))
+  claim if succeeds {
+    db.note(id) is none and db.notes.differs_only_at(old db.notes, id)
+  }
+
   seen.check_unchanged(letter_of(access.note_to_change(db, access.acting(tx), id)))
   db.notes.remove(id)
 }
@@ -94,4 +164,41 @@ export mutation take_back(edit db: State, edit tx: Tx, id: Text, seen: Seen<Lett
 fn first_destination(db: State, runner_id: Str, hold: Distance?) -> Text? {
   journey = db.journey(runner_id)
   waiting_stop(journey, hold)?.id
+}
+
+// ## What the claims mean
+
+spec fn says(note: Note, letter: Letter) -> Bool {
+  note.text == letter.text and note.signature == letter.signature and note.hold == letter.hold
+}
+
+spec fn may_change(db: State, user_id: Str, id: Str) -> Bool {
+  db.writer_of(id) == user_id and db.deliveries.row(id) is none
+}
+
+spec fn is_true_of(db: State, runner_id: Str, shown: OwnNote) -> Bool {
+  opaque
+
+  note = db.note(shown.id) else return false
+  note.runner_id == runner_id and says(note, shown.letter) and match db.deliveries.row(shown.id) {
+    some(delivery) => shown.status is :delivered(receipt)
+      and receipt.at == delivery.at
+      and db.checkpoints.row(delivery.checkpoint_id)?.name == receipt.place
+    none => if waiting_stop(db.journey(runner_id), note.hold) is some(stop) {
+      shown.status == :waiting(stop)
+    } else {
+      shown.status is :returned(_)
+    }
+  }
+}
+
+// A note that's shown as waiting is on that desk and no other, and one that's returned is on none.
+pub proof fn is_where_its_writer_is_told(db: State, runner_id: Str, shown: OwnNote, desk_id: Str) {
+  claim if is_true_of(db, runner_id, shown) {
+    match shown.status {
+      :waiting(stop) => access.is_at_desk(db, desk_id, runner_id, shown.id) == (desk_id == stop.id)
+      :returned(_) => not access.is_at_desk(db, desk_id, runner_id, shown.id)
+      :delivered(_) => db.deliveries.row(shown.id) is not none
+    }
+  }
 }

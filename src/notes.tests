@@ -1,6 +1,7 @@
 import server/scenarios { anonymous, kill, start }
 import ./account { joined }
 import ./checkpoints
+import ./desk
 import ./example { example_race, places, write }
 import ./main { play }
 import ./runners
@@ -111,5 +112,23 @@ test "a note that's given a new distance starts afresh from there" with scenario
     expect places(ann) == ["Well"]
     example.arrive(example.rosa, example.camp, "08:00")
     expect places(ann) == ["Camp, missed Well"]
+  })
+}
+
+test "a change to any part of a note reaches both its writer and the desk" with scenarios {
+  play(() => {
+    (example, ann) = (example_race(), joined("ann"))
+    (id, first) = (write(ann, example.rosa, "Hello"), Letter { text: "Hello", signature: "Mum" })
+    second = each(
+      Letter { ..first, text: "Hi" },
+      Letter { ..first, signature: "Mum and Dad" },
+      Letter { ..first, hold: 10.0 },
+    )
+
+    expect ann.send(Server.notes.rewrite(id, Edit.of(first, second))) == second
+    expect ann.send(Server.notes.mine())[0].notes[0].letter == second
+    at_desk = example.organizer.send(Server.desk.notes_for(example.well, example.rosa))[0]
+    expect Letter { text: at_desk.slip.text, signature: at_desk.slip.signature, hold: at_desk.hold }
+      == second
   })
 }

@@ -158,6 +158,8 @@ pub spec fn State.note(self, id: Str) -> Note? {
   stored.read(private_rows.read_as(stored.owner))
 }
 
+pub spec fn State.writer_of(self, note_id: Str) -> Text? { @notes.row(note_id)?.owner }
+
 pub const database = saved_state.Database<State>.new()
 
 // Users sign in with an email address that they've shown is theirs. Their session is in a cookie.
