@@ -45,7 +45,7 @@ export mutation remove(_: Staff, edit db: State, id: Text, seen: Seen<Details>) 
     fail calls.invalid("{saved.name} can't be removed, since runners have been recorded there.")
   }
 
-  for marshal_id in posts.marshals_at(db, id) { db.posts.remove((id, marshal_id)) }
+  _ = db.posts.remove_range(:under(id))
   db.checkpoints.remove(id)
 }
 

@@ -23,6 +23,7 @@ claim never uses private_rows.read_as except [
   access.own_note,
   access.notes_at_desk,
   state.State.rules,
+  state.State.invariants,
 ]
 
 fn main() {

@@ -39,6 +39,7 @@ export query mine(user: User, db: State) -> List<Thread> {
   }
 
   // None is left out.
+  claim if db.is_whole() { succeeds }
   claim if succeeds {
     every id: Text {
       if db.writer_of(id) == user.id {

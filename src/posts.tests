@@ -1,3 +1,4 @@
+import calls { Seen }
 import test_tabs { css, role }
 import server/scenarios { TestClient }
 import ./example { example_race }
@@ -33,6 +34,20 @@ test "a marshal who's demoted or disabled loses their posts" with scenarios {
       each(Server.people.set_role(mo_id, :supporter), Server.people.set_disabled(mo_id, true))
     )
     expect example.organizer.send(Server.checkpoints.list())[0].marshal_ids.is_empty()
+  })
+}
+
+test "a checkpoint can be removed while it has marshals, who keep their other posts"
+    with scenarios {
+  play(() => {
+    (example, (mo, mo_id)) = (example_race(), invited("mo", :marshal))
+    for id in [copy example.well, copy example.ridge] {
+      example.organizer.send(Server.posts.add(id, mo_id))
+    }
+
+    well = checkpoints.Details { name: "Well", distance: 10.0 }
+    example.organizer.send(Server.checkpoints.remove(example.well, Seen.of(well)))
+    expect desks_of(mo) == ["Ridge"]
   })
 }
 

@@ -68,26 +68,28 @@ pub State is saved_state.Stored {
     proved require kept_signed
   }
 
+  // These are in invariants.stet.
   fn invariants(before: State, after: State, edit checks: saved_state.Checks) {
-    State { checkpoints, runners, visits, .. } = after
+    kept_real =
+      checks.keeps_rule("a new row refers to rows that exist", adds_sound_rows(before, after))
+    proved require kept_real
 
-    visits_refer = visits.all_changes(before.visits, ((runner_id, checkpoint_id), _, times) => {
-      times is none or (runners.has(runner_id) and checkpoints.has(checkpoint_id))
-    })
+    kept_needed = checks.keeps_rule(
+      "nothing is removed while anything depends on it",
+      removes_spare_rows(before, after),
+    )
+    proved require kept_needed
 
-    checks.guard_rule("a time is a real runner's, at a real checkpoint", visits_refer)
+    // At a start, `before`'s tables have a size of 0, and these tell its proof that they're empty.
+    prove every key: (Text, Text) { before.visits.row(key) is none or before.visits.size() > 0 }
+    prove every key: (Text, Text) { before.posts.row(key) is none or before.posts.size() > 0 }
+    prove every id: Text { before.notes.row(id) is none or before.notes.size() > 0 }
+    prove every id: Text {
+      before.deliveries.row(id) is none or before.deliveries.size() > 0
+    }
 
-    runners_stay = runners.all_changes(before.runners, (id, _, runner) => {
-      runner is not none or not after.depends_on_runner(id)
-    })
-
-    checks.guard_rule("a runner isn't removed while anything depends on them", runners_stay)
-
-    checkpoints_stay = checkpoints.all_changes(before.checkpoints, (id, _, checkpoint) => {
-      checkpoint is not none or not after.depends_on_checkpoint(id)
-    })
-
-    checks.guard_rule("a checkpoint isn't removed while anything depends on it", checkpoints_stay)
+    // The guards look only at the rows that changed, and this proves that that's enough.
+    proved require if before.is_whole() and checks.have_passed() { after.is_whole() }
   }
 }
 
@@ -195,14 +197,4 @@ fn Change.all_deliveries(self, is_right: fn(Note, Str) -> Bool) -> Bool {
     note = stored.read(private_rows.read_as(stored.owner)) else return false
     is_right(note, delivery.checkpoint_id)
   })
-}
-
-// ## What can't be removed
-
-pub fn State.depends_on_runner(self, id: Str) -> Bool {
-  @visits.count_under(id) > 0 or @notes.count_by(it => it.runner, id) > 0
-}
-
-pub fn State.depends_on_checkpoint(self, id: Str) -> Bool {
-  @visits.count_by(it => it.checkpoint, id) > 0 or @deliveries.count_by(it => it.checkpoint, id) > 0
 }

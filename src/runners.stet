@@ -48,6 +48,10 @@ export mutation add(_: Staff, edit db: State, edit tx: Tx, details: Details) -> 
 export mutation add_pasted(_: Staff, edit db: State, edit tx: Tx, text: PastedList) -> Int {
   pasted = read_runners(text)
   for details in pasted {
+    invariant every id: Text {
+      (old db).runners.row(id) is none or db.runners.row(id) is not none
+    }
+
     save(edit db, tx.new_id(), details, is_withdrawn: false) catch refusal {
       fail calls.invalid("{refusal.message} Nobody was added.", field: "text")
     }

@@ -150,6 +150,30 @@ test "a time alone, or a note alone, is enough to keep a runner" {
   expect not is_allowed_from(before, "olga", :organizer, state => state.runners.remove(id))
 }
 
+test "a note, a time or a post can't be given to a runner or a checkpoint that isn't there" {
+  stray = Private("ann", Note {
+    runner_id: "nobody",
+    text: "Hi",
+    signature: "Mum",
+    hold: none,
+    written: hour(5),
+    sent_to: none,
+  })
+
+  expect not is_allowed("ann", :supporter, state => state.notes.put(each("1", "2"), stray))
+  times = Times { arrived: hour(4) }
+  expect not is_allowed("olga", :organizer, state => state.visits.put(("rosa", "nowhere"), times))
+  expect not is_allowed("olga", :organizer, state => state.posts.put(("nowhere", "mo"), Post {}))
+}
+
+test "a checkpoint's posts have to go with it" {
+  expect not is_allowed("olga", :organizer, state => state.checkpoints.remove("ridge"))
+  expect is_allowed("olga", :organizer, state => {
+    state.posts.remove(("ridge", "mo"))
+    state.checkpoints.remove("ridge")
+  })
+}
+
 test "only its writer can write, change or take back a note" (role: Role) {
   expect is_allowed("ann", role, state => state.notes.put("1", note_by("ann", text: "Hello")))
   expect is_allowed("ann", role, state => state.notes.remove("1"))

@@ -1,0 +1,90 @@
+// What's true of all the saved rows. `State.invariants` tests it after every change, and at the
+// start of a new release. Each spec function says what's meant, and the rest test the changed rows.
+part of state
+
+// ## Rows that refer to others
+
+pub spec fn State.is_whole(self) -> Bool {
+  @has_sound_times() and @has_sound_notes() and @has_sound_deliveries() and @has_sound_posts()
+}
+
+pub proof fn new_state_is_whole() { claim State {}.is_whole() }
+
+spec fn State.has_sound_times(self) -> Bool {
+  every key: (Text, Text) {
+    if @visits.row(key) is not none {
+      @runners.row(key.0) is not none and @checkpoints.row(key.1) is not none
+    }
+  }
+}
+
+spec fn State.has_sound_notes(self) -> Bool {
+  every id: Text {
+    if @note(id) is some(note) { @runners.row(note.runner_id) is not none }
+  }
+}
+
+spec fn State.has_sound_deliveries(self) -> Bool {
+  every id: Text {
+    if @deliveries.row(id) is some(delivery) {
+      @notes.row(id) is not none and @checkpoints.row(delivery.checkpoint_id) is not none
+    }
+  }
+}
+
+spec fn State.has_sound_posts(self) -> Bool {
+  every key: (Text, Text) {
+    if @posts.row(key) is not none { @checkpoints.row(key.0) is not none }
+  }
+}
+
+fn adds_sound_rows(before: State, after: State) -> Bool {
+  State { checkpoints, runners, posts, visits, notes, deliveries, .. } = after
+  visits.all_changes(before.visits, ((runner_id, checkpoint_id), old_times, _) => {
+    old_times is not none or (runners.has(runner_id) and checkpoints.has(checkpoint_id))
+  })
+    and notes.all_changes(before.notes, (_, old_row, row) => {
+      stored = row else return true
+      note = stored.read(private_rows.read_as(stored.owner)) else return false
+      if runners.has(note.runner_id) { return true }
+      earlier = old_row else return false
+      earlier.read(private_rows.read_as(earlier.owner))?.runner_id == note.runner_id
+    })
+    and deliveries.all_changes(before.deliveries, (id, _, row) => row is none or notes.has(id))
+    and deliveries.all_new_values(
+      before.deliveries,
+      it => it.checkpoint_id,
+      id => checkpoints.has(id),
+    )
+    and posts.all_changes(before.posts, (key, _, row) => row is none or checkpoints.has(key.0))
+}
+
+fn removes_spare_rows(before: State, after: State) -> Bool {
+  State { checkpoints, runners, posts, notes, deliveries, .. } = after
+  runners.all_changes(
+    before.runners,
+    (id, _, runner) => runner is not none or not after.depends_on_runner(id),
+  )
+    and checkpoints.all_changes(before.checkpoints, (id, _, checkpoint) => {
+      checkpoint is not none or (not after.depends_on_checkpoint(id) and posts.count_under(id) == 0)
+    })
+    and notes.all_changes(before.notes, (id, _, note) => note is not none or not deliveries.has(id))
+}
+
+pub fn State.depends_on_runner(self, id: Str) -> Bool {
+  claim if not result {
+    (every checkpoint_id: Text { @visits.row((id, checkpoint_id)) is none })
+      and every note_id: Text { @note(note_id)?.runner_id != id }
+  }
+
+  @visits.count_under(id) > 0 or @notes.count_by(it => it.runner, id) > 0
+}
+
+pub fn State.depends_on_checkpoint(self, id: Str) -> Bool {
+  claim if not result {
+    (every runner_id: Text { @visits.row((runner_id, id)) is none })
+      and every note_id: Text { @deliveries.row(note_id)?.checkpoint_id != id }
+  }
+
+  @visits.count_by(it => it.checkpoint, id) > 0 or @deliveries.count_by(it => it.checkpoint, id) > 0
+}
