@@ -61,6 +61,44 @@ pub fn Journey.remains(self, stop: Stop) -> Bool {
   (@furthest()?.distance else stop.distance) <= stop.distance
 }
 
+// Whether the times begin no earlier than `start`, and follow the order of the course.
+pub fn Journey.is_in_order(self, start: Moment?) -> Bool {
+  claim result == every stop in @stops {
+    if stop.visit is some(visit) {
+      (start else visit.arrived) <= visit.arrived and every nearer in @stops {
+        if nearer.distance < stop.distance and nearer.visit is some(earlier) {
+          earlier.latest() <= visit.arrived
+        }
+      }
+    }
+  }
+
+  var last_seen = start
+  for done, stop in @stops {
+    invariant if start is some(began) { last_seen is some(moment) and began <= moment }
+    invariant every i in 0..done {
+      if @stops[i].visit is some(earlier) {
+        last_seen is some(moment) and earlier.latest() <= moment
+      }
+    }
+
+    invariant last_seen == start or any i in 0..done { @stops[i].visit?.latest() == last_seen }
+    invariant every j in 0..done {
+      if @stops[j].visit is some(later) {
+        (start else later.arrived) <= later.arrived and every i in 0..j {
+          if @stops[i].visit is some(earlier) { earlier.latest() <= later.arrived }
+        }
+      }
+    }
+
+    visit = stop.visit else continue
+    if last_seen is some(moment) and moment > visit.arrived { return false }
+    last_seen = visit.latest()
+  }
+
+  true
+}
+
 // Returns a stop whose times rule out this visit to the checkpoint at `distance`.
 pub fn Journey.clash_with(self, distance: Distance, visit: Visit) -> read Stop? {
   from self

@@ -8,7 +8,7 @@ pub spec fn State.is_whole(self) -> Bool {
   @has_sound_times() and @has_sound_notes() and @has_sound_deliveries() and @has_sound_posts()
 }
 
-pub proof fn new_state_is_whole() { claim State {}.is_whole() }
+pub proof fn new_state_is_sound() { claim State {}.is_whole() and State {}.is_in_order() }
 
 spec fn State.has_sound_times(self) -> Bool {
   every key: (Text, Text) {
@@ -87,4 +87,45 @@ pub fn State.depends_on_checkpoint(self, id: Str) -> Bool {
   }
 
   @visits.count_by(it => it.checkpoint, id) > 0 or @deliveries.count_by(it => it.checkpoint, id) > 0
+}
+
+// ## The order of a runner's times
+
+spec fn State.is_in_order(self) -> Bool {
+  every runner_id: Text { @runs_in_order(runner_id) }
+}
+
+// They reach no checkpoint before the start, or before they were last seen at a nearer one.
+spec fn State.runs_in_order(self, runner_id: Str) -> Bool {
+  every id: Text {
+    if @visits.row((runner_id, id)) is some(times) and @checkpoints.row(id) is some(place) {
+      (@race.start else times.arrived) <= times.arrived and every other_id: Text {
+        if @visits.row((runner_id, other_id)) is some(earlier)
+            and @checkpoints.row(other_id) is some(nearer)
+            and nearer.distance < place.distance {
+          (earlier.left else earlier.arrived) <= times.arrived
+        }
+      }
+    }
+  }
+}
+
+// Moving the start or a checkpoint can put any runner's times out of order.
+fn keeps_times_in_order(before: State, after: State) -> Bool {
+  stays_put = after.race.start == before.race.start
+    and after.checkpoints.all_new_values(before.checkpoints, it => it.distance, _ => false)
+  if not stays_put { return after.has_all_times_in_order() }
+  after.visits.all_changes(before.visits, ((id, _), _, _) => after.has_times_in_order(id))
+}
+
+fn State.has_all_times_in_order(self) -> Bool {
+  claim if @has_sound_times() { result == @is_in_order() }
+
+  @runners.all().keys().all(id => @has_times_in_order(id))
+}
+
+fn State.has_times_in_order(self, runner_id: Str) -> Bool {
+  claim result == @runs_in_order(runner_id)
+
+  @journey(runner_id).is_in_order(@race.start)
 }

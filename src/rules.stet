@@ -26,12 +26,6 @@ pub State is saved_state.Stored {
     only_own_name = names.all_changes(before.names, (member_id, _, _) => member_id == tx.user_id)
     tx.guard_rule("only an organizer can set someone else's name", only_own_name or is_organizer)
 
-    tx.guard_rule(
-      "a runner's times run in the order of the course",
-      change.keeps_times_in_order(),
-      message: "That doesn't fit the times that have already been recorded.",
-    )
-
     kept_race =
       tx.keeps_rule("only an organizer sets up the race", change.keeps_race() or is_organizer)
     proved require kept_race
@@ -42,6 +36,10 @@ pub State is saved_state.Stored {
 
     kept_past = tx.keeps_rule("no time is recorded in the future", change.records_only_past())
     proved require kept_past
+
+    kept_running =
+      tx.keeps_rule("a runner who has withdrawn can't arrive", change.spares_withdrawn())
+    proved require kept_running
 
     kept_writers = tx.keeps_rule("only its writer can touch a note", change.touches_own_notes())
     proved require kept_writers
@@ -80,6 +78,13 @@ pub State is saved_state.Stored {
     )
     proved require kept_needed
 
+    is_ordered = keeps_times_in_order(before, after)
+    checks.guard_rule(
+      "a runner's times run in the order of the course",
+      is_ordered,
+      message: "That doesn't fit the times that have already been recorded.",
+    )
+
     // At a start, `before`'s tables have a size of 0, and these tell its proof that they're empty.
     prove every key: (Text, Text) { before.visits.row(key) is none or before.visits.size() > 0 }
     prove every key: (Text, Text) { before.posts.row(key) is none or before.posts.size() > 0 }
@@ -88,8 +93,15 @@ pub State is saved_state.Stored {
       before.deliveries.row(id) is none or before.deliveries.size() > 0
     }
 
-    // The guards look only at the rows that changed, and this proves that that's enough.
+    // The guards look only at the rows that changed, and these prove that that's enough. A proof
+    // can't see that `have_passed` covers `is_ordered`, which the last guard is given.
     proved require if before.is_whole() and checks.have_passed() { after.is_whole() }
+    proved require if before.is_whole()
+        and before.is_in_order()
+        and checks.have_passed()
+        and is_ordered {
+      after.is_in_order()
+    }
   }
 }
 
@@ -102,13 +114,9 @@ fn Change.works_desk(self, checkpoint_id: Str) -> Bool {
 
 // ## The race and its times
 
-fn Change.keeps_course(self) -> Bool {
+fn Change.keeps_race(self) -> Bool {
   @after.race == @before.race
     and @after.checkpoints.all_changes(@before.checkpoints, (_, _, _) => false)
-}
-
-fn Change.keeps_race(self) -> Bool {
-  @keeps_course()
     and @after.runners.all_changes(@before.runners, (_, _, _) => false)
     and @after.posts.all_changes(@before.posts, (_, _, _) => false)
 }
@@ -128,23 +136,10 @@ fn Change.records_only_past(self) -> Bool {
   )
 }
 
-// Moving the start or a checkpoint can put any runner's times out of order.
-fn Change.keeps_times_in_order(self) -> Bool {
-  if not @keeps_course() {
-    return @after.runners.all().keys().all(id => @after.has_times_in_order(id))
-  }
-
-  @after.visits.all_changes(@before.visits, ((id, _), _, _) => @after.has_times_in_order(id))
-}
-
-fn State.has_times_in_order(self, runner_id: Str) -> Bool {
-  var moments = List<Moment>()
-  if @race.start is some(start) { moments.push(start) }
-  for stop in @journey(runner_id).stops {
-    if stop.visit is some(visit) { moments.extend([visit.arrived, visit.latest()]) }
-  }
-
-  moments == moments.sorted()
+fn Change.spares_withdrawn(self) -> Bool {
+  @after.visits.all_changes(@before.visits, ((runner_id, _), old_times, _) => {
+    old_times is not none or @after.runners.get(runner_id)?.is_withdrawn != true
+  })
 }
 
 // ## Notes and their deliveries

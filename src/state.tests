@@ -96,6 +96,19 @@ test "no time is recorded in the future" {
   expect not is_allowed("mo", :marshal, state => state.visits.put(("rosa", "ridge"), times))
 }
 
+test "a runner who has withdrawn can't arrive, though their earlier times can be put right" {
+  var before = example_state()
+  before.runners.put("rosa", Runner { bib: 7, name: "Rosa", is_withdrawn: true })
+  times = Times { arrived: hour(4) }
+  expect not is_allowed_from(
+    before,
+    "mo",
+    :marshal,
+    state => state.visits.put(("rosa", "ridge"), times),
+  )
+  expect is_allowed_from(before, "mo", :marshal, state => state.visits.put(("rosa", "well"), times))
+}
+
 test "a runner's times run in the order of the course" {
   too_early = Times { arrived: hour(1) }
   expect not is_allowed("mo", :marshal, state => state.visits.put(("rosa", "ridge"), too_early))
