@@ -23,7 +23,7 @@ export mutation arrive(
     fail calls.invalid("{runner.name}'s arrival here has already been recorded.")
   }
 
-  save(edit db, tx, checkpoint_id, runner_id, Visit { arrived: at else this_minute(tx) })
+  save(edit db, tx, checkpoint_id, runner_id, Visit { arrived: to_minute(at else tx.now) })
 }
 
 // Takes a list, since a whole camp sets off together. Any who have already left keep their times.
@@ -34,7 +34,7 @@ export mutation leave(edit db: State, edit tx: Tx, checkpoint_id: Text, runner_i
     if not db.journey(runner_id).is_at_checkpoint(checkpoint_id) { continue }
     save(edit db, tx, checkpoint_id, runner_id, Visit {
       arrived,
-      left: max(arrived, this_minute(tx)),
+      left: max(arrived, to_minute(tx.now)),
     })
   }
 }
@@ -48,7 +48,8 @@ export mutation correct(
   change: Edit<Visit>,
 ) -> Visit {
   access.check_desk(db, access.acting(tx), checkpoint_id)
-  visit = change.over(visit_of(db, checkpoint_id, runner_id))
+  typed = change.over(visit_of(db, checkpoint_id, runner_id))
+  visit = Visit { arrived: to_minute(typed.arrived), left: typed.left.map(to_minute) }
   save(edit db, tx, checkpoint_id, runner_id, visit)
   visit
 }
@@ -67,9 +68,9 @@ export mutation remove(
   db.visits.remove((runner_id, checkpoint_id))
 }
 
-// A time that's typed has no seconds, so one that's taken from the clock drops them too. Otherwise
-// a runner couldn't be said to have left in the minute that they arrived.
-fn this_minute(tx: Tx) -> Moment { tx.now.round_down(1m) }
+// A time that's typed has no seconds, so any other drops them too. Otherwise a runner couldn't be
+// said to have left in the minute that they arrived.
+fn to_minute(moment: Moment) -> Moment { moment.round_down(1m) }
 
 fn visit_of(db: State, checkpoint_id: Str, runner_id: Str) -> Visit {
   db.visits.get((runner_id, checkpoint_id))?.visit()

@@ -4,6 +4,7 @@ import ./checkpoints
 import ./example { example_race, today }
 import ./main { play }
 import ./runners
+import ./tracking
 
 test "two marshals who record the same arrival together save it once" with scenarios {
   play(() => {
@@ -100,5 +101,20 @@ test "the organizer can't change the race in a way that contradicts its times" w
     rosa = runners.Details { bib: 7, name: "Rosa", country: "Peru" }
     expect office.send(Server.runners.remove(example.rosa, Seen.of(rosa))) fails e
       and e.message.contains("mark them as withdrawn instead")
+  })
+}
+
+test "a time that's sent with seconds is recorded to the minute" with scenarios {
+  play(() => {
+    example = example_race()
+    (office, well, rosa) = (example.organizer, example.well, example.rosa)
+    office.send(Server.visits.arrive(well, rosa, today("08:00") + 40s))
+    saved = Visit { arrived: today("08:00") }
+    expect office.send(Server.tracking.runner(rosa)).journey.stops[0].visit == saved
+
+    typed = Visit { arrived: today("08:10") + 20s, left: today("08:15") + 59s }
+    corrected = Visit { arrived: today("08:10"), left: today("08:15") }
+    expect office.send(Server.visits.correct(well, rosa, Edit.of(saved, typed))) == corrected
+    expect office.send(Server.tracking.runner(rosa)).journey.stops[0].visit == corrected
   })
 }
