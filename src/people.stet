@@ -72,12 +72,16 @@ Invitation is backend.Change {
 
 // Removes someone who hasn't accepted, which ends their link and frees their address.
 export mutation withdraw(staff: Staff, edit db: State, edit tx: Tx, id: Text) {
+  claim if succeeds { posts.has_lost_posts(old db, db, id) }
+
   members.withdraw_invitation(edit tx, id, members.as_staff(staff), database)
   db.names.remove(id)
   posts.relieve(edit db, id)
 }
 
 export mutation set_role(staff: Staff, edit db: State, edit tx: Tx, id: Text, role: Role) {
+  claim if succeeds and role is not :marshal { posts.has_lost_posts(old db, db, id) }
+
   members.set_role(edit tx, id, role.rank(), members.as_staff(staff), database)
   if role is not :marshal { posts.relieve(edit db, id) }
 }
@@ -90,6 +94,8 @@ export mutation set_disabled(
   id: Text,
   is_disabled: Bool,
 ) {
+  claim if succeeds and is_disabled { posts.has_lost_posts(old db, db, id) }
+
   if is_disabled {
     members.disable(edit tx, id, members.as_staff(staff), database)
     posts.relieve(edit db, id)

@@ -41,5 +41,26 @@ pub fn marshals_at(db: State, checkpoint_id: Str) -> List<Text> {
 // For someone who's no longer a marshal, so that their checkpoints don't look as if they're
 // staffed.
 pub fn relieve(edit db: State, marshal_id: Str) {
-  for checkpoint_id in db.checkpoints.all().keys() { db.posts.remove((checkpoint_id, marshal_id)) }
+  claim has_lost_posts(old db, db, marshal_id)
+
+  keys = db.posts.all().keys()
+  for done, key in keys {
+    invariant every other: (Text, Text) {
+      db.posts.row(other)
+        == if other.1 == marshal_id and keys[..done].has(other) {
+          none
+        } else {
+          (old db).posts.row(other)
+        }
+    }
+
+    if key.1 == marshal_id { db.posts.remove(key) }
+  }
+}
+
+// This person has no posts left, and everyone else's are as they were.
+pub spec fn has_lost_posts(before: State, after: State, marshal_id: Str) -> Bool {
+  every key: (Text, Text) {
+    after.posts.row(key) == if key.1 == marshal_id { none } else { before.posts.row(key) }
+  }
 }

@@ -3,7 +3,7 @@ import test_tabs { css, role }
 import server/scenarios { TestClient }
 import ./example { example_race }
 import ./main { play }
-import ./people { invited }
+import ./people { id_of, invited }
 import ./checkpoints
 
 fn desks_of(person: TestClient) -> List<Text> {
@@ -34,6 +34,29 @@ test "a marshal who's demoted or disabled loses their posts" with scenarios {
       each(Server.people.set_role(mo_id, :supporter), Server.people.set_disabled(mo_id, true))
     )
     expect example.organizer.send(Server.checkpoints.list())[0].marshal_ids.is_empty()
+    expect example.organizer.send(Server.posts.add(example.well, mo_id)) fails e
+      and e.message == "Only a marshal can be posted to a checkpoint."
+  })
+}
+
+test "an invited marshal loses their posts if they're withdrawn, or invited as something else"
+    with scenarios {
+  play(() => {
+    (example, (_, nia_id)) = (example_race(), invited("nia", :marshal))
+    office = example.organizer
+    office.send(Server.people.invite("mo", "mo@example.com", :marshal))
+    mo_id = id_of(office, "mo")
+    for id in [copy example.well, copy example.finish] {
+      for marshal_id in [copy mo_id, copy nia_id] { office.send(Server.posts.add(id, marshal_id)) }
+    }
+
+    office.send(Server.people.invite("mo", "mo@example.com", :marshal))
+    expect office.send(Server.checkpoints.list()).map(it => it.marshal_ids.size) == [2, 0, 0, 2]
+    office.send(
+      each(Server.people.withdraw(mo_id), Server.people.invite("mo", "mo@example.com", :supporter))
+    )
+    expect office.send(Server.checkpoints.list()).flat_map(it => it.marshal_ids)
+      == [copy nia_id, copy nia_id]
   })
 }
 
