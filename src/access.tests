@@ -1,16 +1,17 @@
-import calls { Seen }
+import calls { Edit, Seen }
 import server/access_test { Customer }
 import server/request_search
-import server/scenarios { anonymous }
+import server/scenarios { TestClient, anonymous }
 import server/two_worlds
 import ./account { joined, signed_in }
 import ../share/course { Km }
+import ../share/journey { Visit }
 import ./checkpoints
 import ./desk
-import ./example { example_race, today, write }
+import ./example { Example, deliver_next, example_race, today, write }
 import ./main { play }
 import ./notes { Letter }
-import ./people { invited }
+import ./people { id_of, invited }
 import ./posts
 import ./runners
 import ./visits
@@ -33,13 +34,18 @@ test "each route keeps users apart" with scenarios {
 test "only an organizer can tell what someone's email address is" with scenarios {
   set_time_limit(5m)
   two_worlds.run(play, worlds => {
-    (organizer, (bo, _), (mo, _)) = (signed_in("admin"), invited("bo"), invited("mo", :marshal))
+    (example, (bo, _)) = (example_race(), invited("bo"))
+    (organizer, mo) = (example.organizer, example.marshal("mo", example.well))
+    example.arrive(example.rosa, example.well, "08:00")
     _ = worlds.secretly_either(
       owner: organizer,
       outsiders: [bo, mo, anonymous()],
       () => organizer.post_call(Server.people.invite("Ann", "ann@example.com", :supporter)),
       () => organizer.post_call(Server.people.invite("Ann", "amy@example.com", :supporter)),
     )
+
+    try_writes(example, bo)
+    try_writes(example, mo)
   })
 }
 
@@ -59,17 +65,63 @@ test "other supporters and other desks can't tell what a note says, or whom it's
       () => ann.post_call(Server.notes.write(example.rosa, first)),
       () => ann.post_call(Server.notes.write(example.kofi, second)),
     )
+
+    try_writes(example, bo)
+    try_writes(example, mo)
   })
 }
 
+test "other supporters and other desks can't tell that a note was written at all" with scenarios {
+  set_time_limit(5m)
+  two_worlds.run(play, worlds => {
+    (example, ann, bo) = (example_race(), joined("ann"), joined("bo"))
+    mo = example.marshal("mo", example.well)
+    example.arrive(example.rosa, example.well, "08:00")
+    _ = write(ann, example.kofi, "So that Ann has something to read")
+    letter = Letter { text: "Marry me", signature: "Ann", hold: 10.1 }
+    _ = worlds.secretly(
+      owner: ann,
+      outsiders: [bo, mo, anonymous()],
+      () => ann.post_call(Server.notes.write(example.rosa, letter)),
+    )
+
+    _ = write(bo, example.rosa, "Go on, Rosa")
+    deliver_next(mo, example.well, example.rosa)
+    try_writes(example, bo)
+    try_writes(example, mo)
+  })
+}
+
+// two_worlds can't make up the arguments of these, so a scene has its outsiders send them. Rosa has
+// to have arrived at Well at 08:00.
+fn try_writes(example: Example, outsider: TestClient) {
+  _ = outsider.post_call(Server.runners.add_pasted("8, Yuki"))
+  (was, now) =
+    (Visit { arrived: today("08:00") }, Visit { arrived: today("08:00"), left: today("08:30") })
+  may_correct = not outsider.send(Server.posts.mine()).is_empty()
+  for change in [Edit.of(was, now), Edit.of(now, was)] {
+    reply = outsider.post_call(Server.visits.correct(example.well, example.rosa, change))
+    expect reply.status() == if may_correct { 200 } else { 403 }
+  }
+}
+
 // The first test can't repeat these calls, since each works only once.
-test "only an organizer can add a checkpoint or a runner" with scenarios {
+test "only an organizer can add a checkpoint or a runner, or withdraw an invitation"
+    with scenarios {
   play(() => {
     (person, _) = invited("mo", each(:supporter, :marshal))
     adding_checkpoint = Server.checkpoints.add(checkpoints.Details { name: "Well", distance: 10.0 })
     adding_runner = Server.runners.add(runners.Details { bib: 7, name: "Rosa" })
     expect person.send(adding_checkpoint) fails e and e.kind is :forbidden
     expect person.send(adding_runner) fails e and e.kind is :forbidden
+    expect person.send(Server.runners.add_pasted("7, Rosa")) fails e and e.kind is :forbidden
+
+    organizer = signed_in("admin")
+    organizer.send(Server.people.invite("cy", "cy@example.com", :supporter))
+    withdrawing = Server.people.withdraw(id_of(organizer, "cy"))
+    expect person.send(withdrawing) fails e and e.kind is :forbidden
+    organizer.send(withdrawing)
+    expect organizer.send(Server.people.list()).all(listed => listed.name != "cy")
   })
 }
 
@@ -92,12 +144,21 @@ fn set_up_users(name: Str) -> Customer {
     distance: Km.units(number),
   }))
 
+  _ = organizer.send(Server.runners.add_pasted("{number + 10}, Kofi"))
+  organizer.send(Server.people.invite("spare", "spare-{name}@example.com", :marshal))
+  spare_id = id_of(organizer, "spare-{name}")
+  organizer.send(Server.posts.add(well, spare_id))
   organizer.send(Server.posts.add(well, marshal_id))
   for text in ["Love from {name}", "More from {name}"] { _ = write(user, runner_id, text) }
   _ = write(leaver, runner_id, "Goodbye from {name}")
   marshal.send(Server.visits.arrive(well, runner_id, today("08:00")))
   slip = copy marshal.send(Server.desk.notes_for(well, runner_id))[0].slip
   marshal.send(Server.desk.deliver(well, runner_id, Seen.of(slip)))
+  arrival = Visit { arrived: today("08:00") }
+  _ = marshal.send(Server.visits.correct(well, runner_id, Edit.of(arrival, Visit {
+    arrived: today("07:50"),
+  })))
+
   Customer {
     people: [user],
     staff: [copy organizer, copy marshal],
