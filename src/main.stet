@@ -14,6 +14,7 @@ import server/private_rows
 import server/saved_state
 import ./access
 import ./people
+import ./privacy
 import ./routes
 import ./state { database }
 
@@ -25,6 +26,9 @@ claim never uses private_rows.read_as except [
   state.State.rules,
   state.State.invariants,
 ]
+
+// The only other way in is for the index, which keeps each note's runner and writer.
+claim never uses private_rows.Private.read_for_index except [state.NoteIndexes.add_keys]
 
 fn main() {
   system.private_file_modes()  // so that this machine's other users can't read what it saves

@@ -8,7 +8,7 @@ import ../share/note_text { NoteText }
 import ../share/progress { Progress, progress_of }
 import ../share/routing { waiting_stop }
 import ./access
-import ./note_status { Status, missed_checkpoint, receipt_for, status_of }
+import ./note_status { Receipt, Status, missed_checkpoint, receipt_for, status_of }
 import ./state { Note, State }
 import ./tracking { Entrant, entrant }
 
@@ -30,57 +30,79 @@ pub fn letter_of(note: Note) -> Letter {
 // The runner who was written to last comes first.
 export query mine(user: User, db: State) -> List<Thread> {
   // The user is sent their own notes and no others, each with its true status.
-  claim if succeeds {
-    every thread in result {
-      every shown in thread.notes {
-        db.writer_of(shown.id) == user.id and is_true_of(db, thread.runner.id, shown)
-      }
+  claim succeeds and every thread in result {
+    every shown in thread.notes {
+      db.writer_of(shown.id) == user.id and is_true_of(db, thread.runner.id, shown)
     }
   }
 
   // None is left out.
-  claim if db.is_whole() { succeeds }
-  claim if succeeds {
-    every id: Text {
-      if db.writer_of(id) == user.id {
-        any thread in result {
-          any shown in thread.notes { shown.id == id }
-        }
+  claim succeeds and every id: Text {
+    if db.writer_of(id) == user.id {
+      any thread in result {
+        any shown in thread.notes { shown.id == id }
       }
     }
   }
 
   own = access.own_notes(db, access.asking(user))
+  gather(own.map(((id, note)) => {
+    saved = db.runners.get(note.runner_id) else panic("a note keeps its runner")
+    runner = entrant(note.runner_id, saved)
+    entry_for(id, note, runner, db.journey(note.runner_id), db.race.start, receipt_for(db, id))
+  }))
+}
+
+data Entry { runner: Entrant, progress: Progress, note: OwnNote }
+
+fn entry_for(
+  id: Str,
+  note: Note,
+  runner: Entrant,
+  journey: Journey,
+  start: Moment?,
+  receipt: Receipt?,
+) -> Entry {
+  claim result.runner == runner
+    and result.note.id == id
+    and says(note, result.note.letter)
+    and result.note.status == status_of(journey, note, receipt)
+
+  status = status_of(journey, note, receipt)
+  missed = missed_checkpoint(journey, note, status)
+  shown = OwnNote { id, letter: letter_of(note), written: note.written, status, missed }
+  Entry { runner, progress: progress_of(journey, start), note: shown }
+}
+
+// This can't see the saved notes, which lets privacy.stet prove that nobody else's affect it.
+fn gather(oldest_first: [Entry]) -> List<Thread> {
+  claim every thread in result {
+    every shown in thread.notes {
+      any entry in oldest_first { entry.note == shown and entry.runner.id == thread.runner.id }
+    }
+  }
+
+  claim every entry in oldest_first {
+    any thread in result { thread.notes.has(entry.note) }
+  }
+
   var threads = Map<Text, Thread>()
-  for done, (id, note) in reverse own {
+  for done, Entry { runner, progress, note } in reverse oldest_first {
     invariant every runner_id, thread in threads {
       thread.runner.id == runner_id and every shown in thread.notes {
-        db.writer_of(shown.id) == user.id and is_true_of(db, runner_id, shown)
+        any entry in oldest_first { entry.note == shown and entry.runner.id == runner_id }
       }
     }
 
-    invariant every i in done..own.size {
-      threads.get(own[i].1.runner_id) is some(thread)
-        and any shown in thread.notes { shown.id == own[i].0 }
+    invariant every i in done..oldest_first.size {
+      threads.get(oldest_first[i].runner.id) is some(thread)
+        and thread.notes.has(oldest_first[i].note)
     }
 
-    journey = db.journey(note.runner_id)
-    runner = entrant(note.runner_id, db.runner(note.runner_id))
-    progress = progress_of(journey, db.race.start)
-    edit thread = threads.get_or_insert(note.runner_id, Thread { runner, progress, notes: [] })
-    thread.notes.push(as_shown(db, journey, id, note))
+    threads.get_or_insert(runner.id, Thread { runner, progress, notes: [] }).notes.push(note)
   }
 
   threads.values()
-}
-
-fn as_shown(db: State, journey: Journey, id: Str, note: Note) -> OwnNote {
-  proved require db.note(id) == note and journey == db.journey(note.runner_id)
-  claim result.id == id and is_true_of(db, note.runner_id, result)
-
-  status = status_of(journey, note, receipt_for(db, id))
-  missed = missed_checkpoint(journey, note, status)
-  OwnNote { id, letter: letter_of(note), written: note.written, status, missed }
 }
 
 export mutation write(edit db: State, edit tx: Tx, runner_id: Text, letter: Letter) -> Text {
