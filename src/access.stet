@@ -37,7 +37,6 @@ pub fn own_notes(db: State, caller: Caller) -> List<(Text, Note)> {
   claim result.strictly_sorted((a, b) => a.0 < b.0)
 
   rows = db.notes.all_with_key(it => it.writer, caller.id).to_list()
-  prove rows.map(row => row.0).all_distinct(id => id)
   prove every i in 1..rows.size { rows[i - 1].0 < rows[i].0 }
   prove every row in rows { row.1.owner == caller.id }
   rows.filter_map(((id, stored)) => some((id, try own_note(caller, stored))))

@@ -72,7 +72,9 @@ export mutation deliver(
 
   id = seen.value.id
   at_desk = access.notes_at_desk(db, access.acting(tx), checkpoint_id, runner_id)
-  if receipt_for(db, id) is some(receipt) {
+  if db.deliveries.get(id) is some(delivery)
+      and access.works_desk(db, tx.user_id, tx.role, delivery.checkpoint_id)
+      and receipt_for(db, id) is some(receipt) {
     fail calls.invalid("{receipt.marshal} has already delivered that note, at {receipt.place}.")
   }
 
@@ -80,8 +82,9 @@ export mutation deliver(
     fail calls.invalid("{db.runner(runner_id).name} isn't here, so that note can't be delivered.")
   }
 
-  (_, note) = at_desk.first_where(((other_id, _)) => other_id == id)
-    else fail calls.not_found("That note's writer has taken it back, or held it for later.")
+  (_, note) = at_desk.first_where(((other_id, _)) => other_id == id) else fail calls.not_found(
+    "That note isn't here. Its writer may have taken it back, or held it for later."
+  )
   seen.check_unchanged(
     slip_of(id, note),
     message: "Its writer has just changed that note. Read it again.",

@@ -2,7 +2,7 @@ import calls { Edit }
 import tasks
 import server/scenarios { TestClient, power_loss, start }
 import ./account { joined }
-import ./example { Example, example_race, places, write }
+import ./example { Example, deliver_next, example_race, places, write }
 import ./main { play }
 import ./notes { Letter }
 import ./visits
@@ -126,5 +126,18 @@ test "a note isn't delivered if its writer has changed it or held it meanwhile" 
 
     expect scene.mo.send(scene.delivery()) fails e and e.message.contains("held it for later")
     expect places(scene.ann) == ["Camp"]
+  })
+}
+
+test "a marshal who once saw a note isn't told what became of it at another desk" with scenarios {
+  play(() => {
+    scene = meeting()
+    Meeting { example, mo, .. } = scene
+    example.arrive(example.rosa, example.camp, "09:00")
+    before = mo.post_call(scene.delivery())
+    deliver_next(example.marshal("nia", example.camp), example.camp, example.rosa)
+    after = mo.post_call(scene.delivery())
+    expect after.text_at("message") == before.text_at("message")
+    expect after.status() == before.status()
   })
 }
