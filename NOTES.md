@@ -35,11 +35,12 @@ The race:
 - A note that has nowhere to wait is still accepted, after a warning, and shows as returned. It waits again if its distance, the course or its runner's times change so that it can.
 - A note has up to 800 characters, and one person can write up to 100 to each runner.
 - A marshal sees the name that a note is signed with, and not its writer's account. The writer sees the name of the marshal who delivered it.
+- A marshal who tries to deliver a note that's already been read out is only told who did so, and where, if they work that desk.
 - A delivery is refused if the writer has changed the note's words since the marshal saw them.
-- Pace is the distance over the time of all the legs that were timed, leaving out rests. Until there's one, it's taken to be 5 km/h. The first leg is only timed if the race has a start time.
+- Pace is the distance over the time of all the legs that were timed, leaving out rests. Until there's one, it's taken to be 5 km/h. The first leg is only timed if the race has a start time. An estimate is to the nearest minute.
 - With no departure recorded, a runner is taken to have gone straight on, except from an overnight camp. There the next arrival is only given as a time after setting off, and the next leg isn't timed.
 - Distances are in kilometers, to one decimal place. Times are recorded to the minute, and each person sees and types them in their device's time zone.
 - No arrival can be recorded before the race starts, or for a runner who has withdrawn. Only an organizer withdraws a runner.
 - Removing an arrival doesn't undo the deliveries that were made during it.
 - A pasted start list is added whole or not at all.
-- A marshal who's given another role, or is disabled, loses their posts. A disabled supporter's notes stay.
+- A marshal who's given another role, is disabled or has their invitation withdrawn loses their posts. A disabled supporter's notes stay.

@@ -18,27 +18,40 @@ Open http://127.0.0.1:8081, sign in with those details, and go to Organize. It a
     stet test --scripts     # runs the tests, some of them in Chromium, and the scripts in test/
 
 ## What's proved
-For every course, runner and note:
-- A note waits at the first checkpoint that meets its distance and that its runner hasn't left, going by the saved checkpoints and times. It's returned just when none remains. A delivered note never counts as waiting or returned.
-- A note never waits behind a checkpoint where its runner has been seen, and a runner is never expected at one that they've already reached.
+Where a note is, for every course, runner and note:
+- A note waits at the first checkpoint that meets its distance and that its runner hasn't left, going by the saved checkpoints and times. It's returned just when none remains, and the reason that's chosen is true. It never waits behind a checkpoint where its runner has been seen.
+- A writer is sent all of their own notes and no others. Each is shown as delivered, with its place and time, or as waiting on the one desk that has it, or as returned.
+- A desk gives those who work it all of the notes that are waiting or were delivered there, as they were written, and no others. It refuses anyone else.
+- A delivery succeeds just when someone who works the desk marks an unread note that's waiting there, with its words unchanged, while its runner is there. So any unread note can be delivered once its runner is at a checkpoint that meets its distance.
+- Writing, changing and taking back a note succeed when NOTES.md says that they may, save just what the writer sent, and touch no other note.
 
 For every change that the server can make:
 - A note is delivered at most once, and neither it nor its delivery changes afterward.
-- It's only delivered where it waits, while its runner is there, by someone who works that desk, and never before its distance.
+- It's only delivered where it waits, while its runner is there, and never before its distance. The delivery has the time at which it was marked, and the name of whoever marked it, who works that desk.
 - Nobody writes a note from someone else's account, and only its writer can change it or take it back.
-- Only an organizer sets up the race. Only those who work a desk record its times, and never in the future.
+- Only an organizer sets up the race. Only those who work a desk record its times, never in the future, and never a new arrival by a runner who has withdrawn.
+- No time, note, delivery or post ever refers to a runner, checkpoint or note that's gone.
 
-Besides the store's rules, just two functions can open a saved note. One opens it only for its writer. The other opens it only for someone who works the desk where it's waiting or was delivered.
+Privacy:
+- No query that a supporter may call gives them a different reply or refusal because someone else's note was written, changed, taken back or delivered. src/privacy.stet lists those queries by hand. It doesn't cover how long a reply takes, or that an open page hears when something has changed.
+- Besides the store's rules and its index, just two functions can open a saved note. One opens it only for its writer. The other opens it only for someone who works the desk where it's waiting or was delivered.
 
-The proofs take Stet's store and sign-in on trust.
+Estimates and posts:
+- A runner is expected at the nearest checkpoint beyond the last that saw them, and at none just when they've finished or withdrawn, or there's no course. They're never expected before they were last seen.
+- Their pace is the distance over the time of the legs that were timed. The estimate is at that pace from when they set off, and is to the nearest minute for anyone with up to 100 days of timed running.
+- A marshal who's given another role, is disabled or has their invitation withdrawn loses all of their posts, and nobody else loses one.
+
+The proofs take Stet's store and sign-in on trust, and say nothing of a request that panics. They end at the server's reply, and those about estimates end at the functions in share/.
 
 ## What's only checked or tested
-- **Checked on every change:** that a runner's times run in order, that bibs and distances are unique, and that nothing is removed while something depends on it.
-- **Tested:** that a writer or a desk is shown all of its notes, each with the right status, that a delivery which should succeed does, and that no reply gives away someone else's note by a count or a refusal. So are the pace and the estimated times, the wording of why a note moved or was returned, the accounts, and all that the page draws. The scenes include marshals who act together, stale screens, lost replies and restarts. test/large_race.py runs 1,000 runners and 10,000 notes through the built server.
+- **Checked on every change:** that a runner's times run in order and begin no earlier than the race. It's proved that this check lets nothing out of order be saved. Also that bibs and distances are unique, which the routing checks again whenever it reads the course, and that only an organizer sets someone else's name.
+- **Tested against a plain model,** on generated races (src/model.tests): that recording, correcting and removing a time succeed when they should and save what was sent, that a desk lists each runner with the right count of unread notes, and that its notes come once each, oldest first.
+- **Tested for leaks:** that no refused change, and nothing that a marshal is sent, gives away a note that they may not see, and that only an organizer can learn an email address.
+- **Tested by examples:** that the board and a runner's page are given the right times to estimate from, that a note is said to have missed a checkpoint when it has, that times are recorded to the minute, who can be posted, that a marshal who's invited again as something else loses their posts, the pasted start list, the accounts, and all that the page draws. The scenes include marshals who act together, stale screens, lost replies and restarts. test/large_race.py runs 1,000 runners and 10,000 notes through the built server.
 
 ## Where things are
 - share/ has the logic that both sides use. Start at share/routing.stet, and then share/pace.stet.
-- src/ is the server. state.stet has the data, rules.stet what every change has to follow, and access.stet who may see what.
+- src/ is the server. state.stet has the data, rules.stet what every change has to follow, invariants.stet what's true of all the rows, and access.stet who may see what.
 - site/ is the page, which starts in site/src/app.stet.
 
 The page uses Stet's look, data tables, dialogs, toasts, tabs, menus, tooltips and MultiSelect. It leaves out extra/sortable, since checkpoints are ordered by their distances, and widgets/relative_time, since people plan around the time of day. The organizer's three screens have addresses, so they're links and not tabs. The drawing of the course is its own, as Stet has no part for charts.
