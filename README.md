@@ -23,7 +23,7 @@ Where a note is, for every course, runner and note:
 - A writer is sent all of their own notes and no others. Each is shown as delivered, with its place and time, or as waiting on the one desk that has it, or as returned.
 - A desk gives those who work it all of the notes that are waiting or were delivered there, as they were written, and no others. It refuses anyone else.
 - A delivery succeeds just when someone who works the desk marks an unread note that's waiting there, with its words unchanged, while its runner is there. So any unread note can be delivered once its runner is at a checkpoint that meets its distance.
-- Writing, changing and taking back a note succeed when NOTES.md says that they may, save just what the writer sent, and touch no other note.
+- Writing, changing and taking back a note succeed when NOTES.md says that they may and the writer's screen is up to date. They save just what the writer sent, and touch no other note.
 
 For every change that the server can make:
 - A note is delivered at most once, and neither it nor its delivery changes afterward.
@@ -44,7 +44,7 @@ Estimates and posts:
 The proofs take Stet's store and sign-in on trust, and say nothing of a request that panics. They end at the server's reply, and those about estimates end at the functions in share/.
 
 ## What's only checked or tested
-- **Checked on every change:** that a runner's times run in order and begin no earlier than the race. It's proved that this check lets nothing out of order be saved. Also that bibs and distances are unique, which the routing checks again whenever it reads the course, and that only an organizer sets someone else's name.
+- **Checked on every change:** that a runner's times run in order and begin no earlier than the race. It's proved that a change which passes this check leaves every runner's times in order. Also that bibs and distances are unique, which the routing checks again whenever it reads the course, and that only an organizer sets someone else's name.
 - **Tested against a plain model,** on generated races (src/model.tests): that recording, correcting and removing a time succeed when they should and save what was sent, that a desk lists each runner with the right count of unread notes, and that its notes come once each, oldest first.
 - **Tested for leaks:** that no refused change, and nothing that a marshal is sent, gives away a note that they may not see, and that only an organizer can learn an email address.
 - **Tested by examples:** that the board and a runner's page are given the right times to estimate from, that a note is said to have missed a checkpoint when it has, that times are recorded to the minute, who can be posted, that a marshal who's invited again as something else loses their posts, the pasted start list, the accounts, and all that the page draws. The scenes include marshals who act together, stale screens, lost replies and restarts. test/large_race.py runs 1,000 runners and 10,000 notes through the built server.
