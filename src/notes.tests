@@ -92,6 +92,31 @@ test "one person can't write more than 100 notes to a runner" with scenarios {
   })
 }
 
+test "one person can't write more than 2,000 notes in all, whoever they're to" with scenarios {
+  set_time_limit(5m)
+  play(() => {
+    (example, ann) = (example_race(), joined("ann"))
+    field = List.filled_by(20, i => "{101 + i}, Runner {i}").join("\n")
+    _ = example.organizer.send(Server.runners.add_pasted(field))
+    var last = ""
+    for runner in example.organizer.send(Server.runners.list()) {
+      if runner.details.bib < 101 { continue }
+      for _ in 0..100 { last = write(ann, runner.id, "Hello") }
+    }
+
+    expect write(ann, example.rosa, "One more") fails e
+      and e.message == "You can't have more than 2,000 notes in all."
+    _ = write(joined("bo"), example.rosa, "Hello")
+
+    // She can still change a note, and taking one back makes room for another.
+    (first, second) =
+      (Letter { text: "Hello", signature: "Mum" }, Letter { text: "Hi", signature: "Mum" })
+    _ = ann.send(Server.notes.rewrite(last, Edit.of(first, second)))
+    ann.send(Server.notes.take_back(last, Seen.of(second)))
+    _ = write(ann, example.rosa, "One more")
+  })
+}
+
 test "a note that moves because its checkpoint was remeasured hasn't missed anyone" with scenarios {
   play(() => {
     (example, ann) = (example_race(), joined("ann"))
