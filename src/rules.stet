@@ -44,6 +44,12 @@ pub State is saved_state.Stored {
     kept_writers = tx.keeps_rule("only its writer can touch a note", change.touches_own_notes())
     proved require kept_writers
 
+    kept_room = tx.keeps_rule(
+      "only an organizer can add notes without limit",
+      change.stays_within_allowance() or is_organizer,
+    )
+    proved require kept_room
+
     kept_final = tx.keeps_rule(
       "a note is delivered once, and never changes afterward",
       change.keeps_deliveries(),
@@ -147,6 +153,16 @@ fn Change.spares_withdrawn(self) -> Bool {
 fn Change.touches_own_notes(self) -> Bool {
   @after.notes.all_old_rows(@before.notes, note => note.owner == @user_id)
     and @after.notes.all_new_values(@before.notes, note => note.owner, id => id == @user_id)
+}
+
+// Someone who's over the limit, such as a former organizer, can still change a note or take it
+// back.
+fn Change.stays_within_allowance(self) -> Bool {
+  @after.notes.all_new_values(
+    @before.notes,
+    note => note.owner,
+    writer_id => @after.notes.count_by(it => it.writer, writer_id) <= max_notes_in_all,
+  )
 }
 
 fn Change.keeps_deliveries(self) -> Bool {

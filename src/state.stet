@@ -67,6 +67,10 @@ pub data Note {
   sent_to: Text?,
 }
 
+// Anyone can join, so this keeps one account from filling the server. It's enough to write twice to
+// everyone in a race of 1,000.
+pub const max_notes_in_all = 2_000
+
 pub data NoteIndexes {
   writer: store.Index<Text>,
   runner: store.Index<Text>,

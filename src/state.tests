@@ -195,6 +195,18 @@ test "only its writer can write, change or take back a note" (role: Role) {
   expect not is_allowed("bo", role, state => state.notes.remove("1"))
 }
 
+test "only an organizer can add a note past their allowance" (role: Role) {
+  (had, note) = (each(1_999, 2_000, 2_001), note_by("bo"))
+  var before = example_state()
+  for number in 0..had { before.notes.insert("bo {number}", note) }
+  expect is_allowed_from(before, "bo", role, state => state.notes.put("new", note))
+    == (had < 2_000 or role is :organizer)
+
+  changed = note_by("bo", text: "Hello")
+  expect is_allowed_from(before, "bo", role, state => state.notes.put("bo 0", changed))
+  expect is_allowed_from(before, "bo", role, state => state.notes.remove("bo 0"))
+}
+
 fn may_deliver(user_id: Str, note_id: Str, checkpoint_id: Str, signed: Str = "mo") -> Bool {
   delivery = Delivery { checkpoint_id, marshal_id: signed, at: hour(5) }
   is_allowed(user_id, :marshal, state => state.deliveries.put(note_id, delivery))
