@@ -33,7 +33,7 @@ The race:
 ## Other things that people will notice
 - The furthest checkpoint is the finish. Notes still wait there for a finisher until a marshal says that they've left.
 - A note that has nowhere to wait is still accepted, after a warning, and shows as returned. It waits again if its distance, the course or its runner's times change so that it can.
-- A note has up to 800 characters, and one person can write up to 100 to each runner.
+- A note has up to 800 characters, and one person can write up to 100 to each runner. Anyone but an organizer can have up to 2,000 in all, counting those that were delivered.
 - A marshal sees the name that a note is signed with, and not its writer's account. The writer sees the name of the marshal who delivered it.
 - A marshal who tries to deliver a note that's already been read out is only told who did so, and where, if they work that desk.
 - A delivery is refused if the writer has changed the note's words since the marshal saw them.

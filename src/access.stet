@@ -5,7 +5,7 @@ import server/backend { Tx, User }
 import server/private_rows { Private }
 import ../share/routing { waiting_stop }
 import ./roles { Role }
-import ./state { Note, State }
+import ./state { Note, State, max_notes_in_all }
 
 // Who is calling. Only this module can make one, so no export can ask as someone else.
 pub check Caller { id: Text, rank: Int }
@@ -52,6 +52,14 @@ pub fn note_to_change(db: State, caller: Caller, id: Str) -> Note {
   }
 
   note
+}
+
+// An organizer has no limit, since they may be typing in other people's notes.
+pub fn check_allowance(db: State, caller: Caller) {
+  if caller.rank < Role.organizer.rank()
+      and db.notes.count_by(it => it.writer, caller.id) >= max_notes_in_all {
+    fail calls.invalid("You can't have more than {max_notes_in_all.with_commas()} notes in all.")
+  }
 }
 
 // ## Desks

@@ -9,6 +9,7 @@ import ../share/progress { Progress, progress_of }
 import ../share/routing { waiting_stop }
 import ./access
 import ./note_status { Receipt, Status, missed_checkpoint, receipt_for, status_of }
+import ./roles { Role }
 import ./state { Note, State }
 import ./tracking { Entrant, entrant }
 
@@ -108,8 +109,9 @@ fn gather(oldest_first: [Entry]) -> List<Thread> {
 export mutation write(edit db: State, edit tx: Tx, runner_id: Text, letter: Letter) -> Text {
   claim succeeds
     == ((old db).runners.row(runner_id) is not none
-      and (old db).notes.rows_with(it => it.writer_and_runner, (tx.user_id, runner_id)).size()
-        < 100)
+      and (old db).notes.rows_with(it => it.writer_and_runner, (tx.user_id, runner_id)).size() < 100
+      and (tx.role >= Role.organizer.rank()
+        or (old db).notes.rows_with(it => it.writer, tx.user_id).size() < 2_000))
 
   claim if succeeds {
     db.note(result) is some(saved)
@@ -125,6 +127,7 @@ export mutation write(edit db: State, edit tx: Tx, runner_id: Text, letter: Lett
     fail calls.invalid("You can't write more than {max_notes_to_a_runner} notes to {runner.name}.")
   }
 
+  access.check_allowance(db, access.acting(tx))
   Letter { text, signature, hold } = letter
   sent_to = first_destination(db, runner_id, hold)
   id = tx.new_id()

@@ -2,11 +2,14 @@
 """Runs a race of 1,000 runners and 10,000 notes through the built server.
 
 It checks the desks' counts against figures worked out here, and prints how long each query takes.
+A supporter then writes as much as one account may, and reads it back.
 """
 import http.client
 import json
 import os
+import re
 import subprocess
+import tempfile
 import threading
 import time
 import uuid
@@ -19,7 +22,7 @@ local = threading.local()
 cookie = ""
 
 
-def call(export, **arguments):
+def call(export, status=200, **arguments):
     global cookie
     if not hasattr(local, "connection"):
         local.connection = http.client.HTTPConnection("127.0.0.1", PORT, timeout=60)
@@ -27,8 +30,8 @@ def call(export, **arguments):
     local.connection.request("POST", f"/_calls/{export}", json.dumps(arguments), headers)
     reply = local.connection.getresponse()
     body = reply.read()
-    assert reply.status == 200, (export, reply.status, body)
-    cookie = cookie or reply.getheader("Set-Cookie").split(";")[0]
+    assert reply.status == status, (export, reply.status, body)
+    cookie = reply.getheader("Set-Cookie", cookie).split(";")[0]
     return json.loads(body)
 
 
@@ -83,11 +86,34 @@ def run_race():
     assert sum(runner["written"] for runner in timed("runners/list")) == NOTES_EACH * RUNNERS
 
 
-settings = {"ADMIN_EMAIL": LOGIN["email"], "ADMIN_PASSWORD": LOGIN["password"]}
-server = subprocess.Popen([os.environ["PROGRAM"]], env=os.environ | settings, stderr=subprocess.DEVNULL)
+def mailed_code():
+    for _ in range(300):
+        with open(log.name) as lines:
+            if found := re.search(r"mail: +(\w{4}-\w{4}-\w{4})$", lines.read(), re.MULTILINE):
+                return found[1]
+        time.sleep(0.1)
+    raise SystemExit("No code was mailed.")
+
+
+def write_to_everyone_twice():
+    joining = {"name": "Ann", "email": "ann@example.com", "password": "another-password"}
+    call("account/join", **joining, code=None)
+    call("account/join", **joining, code=mailed_code())
+    runners = [tracked["runner"]["id"] for tracked in call("tracking/board")["runners"]]
+    longest = {"text": "🌵" * 800, "signature": "🌵" * 100}
+    for_each(runners * 2, lambda runner: call("notes/write", runner_id=runner, letter=longest))
+    refusal = call("notes/write", status=400, runner_id=runners[0], letter=longest)
+    assert refusal["message"] == "You can't have more than 2,000 notes in all."
+    assert [len(thread["notes"]) for thread in timed("notes/mine")] == [2] * RUNNERS
+
+
+settings = {"ADMIN_EMAIL": LOGIN["email"], "ADMIN_PASSWORD": LOGIN["password"], "SMTP": "log"}
+log = tempfile.NamedTemporaryFile()
+server = subprocess.Popen([os.environ["PROGRAM"]], env=os.environ | settings, stderr=log)
 try:
     sign_in_once_started()
     run_race()
+    write_to_everyone_twice()
 finally:
     server.terminate()
     server.wait()
