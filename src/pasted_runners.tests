@@ -25,3 +25,17 @@ test "whatever follows a good line, the list is either read or refused" (rest: T
 
   expect not found.is_empty()
 }
+
+test "a line that only looks like the headings is refused, and not skipped" {
+  expect read_runners("Bib 7, Rosa\n21, Kofi") fails e
+    and e.message.starts_with("Line 1 has to begin")
+  expect read_runners("Bibiana Ruiz, Spain\n21, Kofi") fails e
+    and e.message.starts_with("Line 1 has to begin")
+  expect read_runners("Bib, Name\nBibiana Ruiz\n21, Kofi") fails e
+    and e.message.starts_with("Line 2 has to begin")
+}
+
+test "ditto marks don't turn the runners between them into one cell" {
+  expect read_runners("7,Rosa,Peru\n21,Kofi,\"\n8,Yuki,\"") fails e
+    and e.message.starts_with("Line 2 has a stray quotation mark")
+}
