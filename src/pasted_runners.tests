@@ -39,3 +39,37 @@ test "ditto marks don't turn the runners between them into one cell" {
   expect read_runners("7,Rosa,Peru\n21,Kofi,\"\n8,Yuki,\"") fails e
     and e.message.starts_with("Line 2 has a stray quotation mark")
 }
+
+const sound_cells: List<Text> = ["7", "Rosa", "Peru", "21", "Kofi", "Ghana", "8", "Yuki", "Japan"]
+
+// What might be typed in any cell, by mistake or on purpose.
+const odd_cells: List<Text> = [
+  "", "9", "Bib 7", "BIB007", "Bibiana Ruiz", "\"", "\"Rosa", "Rosa\"", "\"Quispe, Rosa\"",
+]
+
+// Returns how many runners are read from three lines of cells, or none if they're refused.
+fn count_read(heading: Str, cells: [Text], separator: Str) -> Int? {
+  var lines = cells.chunks(3).map(row => row.join(separator))
+  if not heading.is_empty() {
+    lines.insert(0, "{heading}{separator}Name{separator}Country")
+  }
+
+  text = PastedList.of(lines.join("\n")) else panic("it's short")
+  found = read_runners(text) catch _ { return none }
+  found.size
+}
+
+test "whichever two cells are odd, a list gives a runner for every line or is refused" {
+  (heading, separator) = (each("", "Bib", "BIB NO.", "bib_number"), each(",", "\t"))
+  expect count_read(heading, sound_cells, separator) == 3
+
+  slips =
+    List.filled_by(sound_cells.size, at => odd_cells.map(odd => (at, copy odd))).flat_map(it => it)
+  for (first_at, first) in slips {
+    for (second_at, second) in slips {
+      var cells = copy sound_cells
+      (cells[first_at], cells[second_at]) = (first, second)
+      expect count_read(heading, cells, separator) is none | some(3)
+    }
+  }
+}
