@@ -42,5 +42,5 @@ The race:
 - Distances are in kilometers, to one decimal place. Times are recorded to the minute, and each person sees and types them in their device's time zone.
 - No arrival can be recorded before the race starts, or for a runner who has withdrawn. Only an organizer withdraws a runner.
 - Removing an arrival doesn't undo the deliveries that were made during it.
-- A pasted start list is added whole or not at all.
+- A pasted start list is added whole or not at all. Each line is one runner's bib, name and country, in that order. The first is taken for headings if it begins with the word "bib", and has no number in that column.
 - A marshal who's given another role, is disabled or has their invitation withdrawn loses their posts. A disabled supporter's notes stay.

@@ -11,11 +11,14 @@ pub type PastedList = Text where it.size <= 500_000, "That's too long. Paste it 
 // Each line has a bib, a name and perhaps a country. The first may be the columns' headings.
 pub fn read_runners(text: PastedList) -> List<Details> {
   var reader = csv.reader(text, csv.guess_separator(text)), found = List<Details>()
-  while (reader.next() catch problem { fail mistake(problem.line, "has a stray quotation mark") }) {
+  var is_first = true
+  while (reader.next() catch problem { fail mistake(problem.line, stray_quote) }) {
+    // In CSV a quoted cell may have several lines, but here those would be other runners.
+    if reader.row.any(cell => cell.has('\n')) { fail mistake(reader.line, stray_quote) }
     cells = reader.row.map(cell => Text(unicode.trim(cell)))
     if cells.all(cell => cell.is_empty()) { continue }
-    if found.is_empty() and cells[0].lower_ascii().starts_with("bib") { continue }
-    found.push(read_runner(cells, reader.line))
+    if not (is_first and is_bib_heading(cells[0])) { found.push(read_runner(cells, reader.line)) }
+    is_first = false
   }
 
   if found.is_empty() {
@@ -23,6 +26,13 @@ pub fn read_runners(text: PastedList) -> List<Details> {
   }
 
   found
+}
+
+// "Bib" and "Bib no." are headings, but "Bib 7" and "Bibiana" are slips in a runner's line.
+fn is_bib_heading(cell: Str) -> Bool {
+  lower = cell.lower_ascii()
+  rest = lower.bytes.strip_prefix("bib") else return false
+  rest.first() is not some('a'..='z') and not rest.any(byte => byte.is_digit())
 }
 
 fn read_runner(cells: [Text], line: Int) -> Details {
@@ -37,6 +47,8 @@ fn read_runner(cells: [Text], line: Int) -> Details {
     Country.of(cells.get(2) else "") else fail mistake(line, "has a country that's too long")
   Details { bib, name, country }
 }
+
+const stray_quote = "has a stray quotation mark"
 
 fn mistake(line: Int, problem: Str) -> CallError {
   calls.invalid("Line {line} {problem}. Nobody was added.", field: "text")
