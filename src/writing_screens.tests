@@ -29,6 +29,16 @@ test "a supporter is told where a note will wait before they send it" with scena
   })
 }
 
+test "a supporter who holds a note until \"40 km\" isn't told that it will wait at 10"
+    with scenarios, test_tabs {
+  play(() => {
+    (example, ann) = (example_race(), joined("ann"))
+    tab = ann.open_tab("/runners/{example.rosa}")
+    tab.type("Hold until km (optional)", "40 km")
+    expect tab.texts(css(".destination")).is_empty()
+  })
+}
+
 test "a writer watches a note miss its runner, move on and be delivered" with scenarios, test_tabs {
   play(() => {
     (example, ann) = (example_race(), joined("ann"))
