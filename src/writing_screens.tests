@@ -39,6 +39,36 @@ test "a supporter who holds a note until \"40 km\" isn't told that it will wait 
   })
 }
 
+test "whatever distance is typed, the form foretells just what sending it does"
+    with scenarios, test_tabs {
+  play(() => {
+    (example, ann) = (example_race(), joined("ann"))
+    tab = ann.open_tab("/runners/{example.rosa}")
+    tab.type("Your note", "Hello")
+    typed = each(
+      "",
+      " ",
+      "10",
+      " 25 ",
+      "25.1",
+      "61",
+      "1,000",
+      "0",
+      "-5",
+      "42,2",
+      "42.195",
+      "20000",
+      "far",
+    )
+    tab.type("Hold until km (optional)", typed)
+    foretold = tab.texts(css(".destination"))
+    tab.click("Send note")
+    sent = places(ann)
+    expect foretold.size == sent.size
+    if sent is [place] { expect foretold[0].contains(place) }
+  })
+}
+
 test "a writer watches a note miss its runner, move on and be delivered" with scenarios, test_tabs {
   play(() => {
     (example, ann) = (example_race(), joined("ann"))
