@@ -52,6 +52,9 @@ pub view NoteEditor(note: OwnNote, runner_id: Text, on.close) {
 view LetterFields(edit letter: Draft<Letter>, journey: Journey?) {
   live length = @letter.text.text().char_count()
 
+  // A distance that can't be read has no value either, but it doesn't mean "as soon as possible".
+  live is_hold_clear = @letter.hold.value() is not none or @letter.hold.text().is_blank()
+
   <div>
     <label>
       "Your note" <textarea class="note-paper" value={edit @letter.text} required></textarea>
@@ -65,7 +68,7 @@ view LetterFields(edit letter: Draft<Letter>, journey: Journey?) {
     <Field label="Signed" value={edit @letter.signature} required/>
     <Field label="Hold until km (optional)" inputmode="decimal" value={edit @letter.hold}/>
   </div>
-  if journey is some(known) {
+  if @is_hold_clear and journey is some(known) {
     <Destination journey={known} hold={@letter.hold.value()}/>
   }
 }
