@@ -2,7 +2,9 @@ import test_tabs { open_blank_tab }
 import time
 import server/scenarios
 import ./account { sign_in_by_form, signed_in }
+import ./example { example_race, today }
 import ./main { play }
+import ./visits
 
 test "an organizer names the race, and types its start in their own time zone"
     with scenarios, test_tabs {
@@ -16,5 +18,17 @@ test "an organizer names the race, and types its start in their own time zone"
     tab.click("Save race")
     expect signed_in("admin").send(Server.race.details())
       == Details { name: "Namib Crossing", start: time.parse("2027-03-02T05:00:00Z") }
+  })
+}
+
+test "a start that's sent with seconds is recorded to the minute, like the times after it"
+    with scenarios {
+  play(() => {
+    example = example_race()
+    (office, start) = (example.organizer, today("08:00") + 30s)
+    before = office.send(Server.race.details())
+    saved = office.send(Server.race.update(Edit.of(before, Details { ..before, start })))
+    office.send(Server.visits.arrive(example.well, example.rosa, start + 10s))
+    expect saved.start == today("08:00") and office.send(Server.race.details()) == saved
   })
 }
