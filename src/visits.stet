@@ -70,7 +70,7 @@ export mutation remove(
 
 // A time that's typed has no seconds, so any other drops them too. Otherwise a runner couldn't be
 // said to have left in the minute that they arrived.
-fn to_minute(moment: Moment) -> Moment { moment.round_down(1m) }
+pub fn to_minute(moment: Moment) -> Moment { moment.round_down(1m) }
 
 fn visit_of(db: State, checkpoint_id: Str, runner_id: Str) -> Visit {
   db.visits.get((runner_id, checkpoint_id))?.visit()
