@@ -3,7 +3,7 @@ import calls { Seen }
 import server/backend { Tx, User }
 import ../share/course { Distance }
 import ./access
-import ./note_status { Receipt, receipt_for }
+import ./note_status { Receipt, is_receipt_for, receipt_for }
 import ./state { Delivery, Note, State }
 
 // What a marshal reads out. A delivery is refused if its writer has changed this meanwhile.
@@ -28,6 +28,7 @@ export query notes_for(
       access.is_at_desk(db, checkpoint_id, runner_id, shown.slip.id)
         and is_slip_of(db, shown.slip)
         and (shown.receipt is none) == (db.deliveries.row(shown.slip.id) is none)
+        and (if shown.receipt is some(receipt) { is_receipt_for(db, shown.slip.id, receipt) })
     }
   }
 

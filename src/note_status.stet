@@ -12,9 +12,7 @@ pub type Status = waiting(Stop) | delivered(Receipt) | returned(ReturnReason)
 // Returns none if the note hasn't been delivered.
 pub fn receipt_for(db: State, note_id: Str) -> Receipt? {
   claim (result is none) == (db.deliveries.row(note_id) is none)
-  claim if result is some(receipt) and db.deliveries.row(note_id) is some(saved) {
-    receipt.at == saved.at and db.checkpoints.row(saved.checkpoint_id)?.name == receipt.place
-  }
+  claim if result is some(receipt) { is_receipt_for(db, note_id, receipt) }
 
   delivery = try db.deliveries.get(note_id)
   checkpoint =
@@ -25,6 +23,14 @@ pub fn receipt_for(db: State, note_id: Str) -> Receipt? {
     at: delivery.at,
     marshal: account.name_of(db, delivery.marshal_id),
   }
+}
+
+// It says where, when and by whom the note was delivered, as that was saved.
+pub spec fn is_receipt_for(db: State, note_id: Str, receipt: Receipt) -> Bool {
+  db.deliveries.row(note_id) is some(saved)
+    and db.checkpoints.row(saved.checkpoint_id) is some(place)
+    and (receipt.place, receipt.distance, receipt.at) == (place.name, place.distance, saved.at)
+    and (if db.names.row(saved.marshal_id) is some(name) { receipt.marshal == name })
 }
 
 pub fn status_of(journey: Journey, note: Note, receipt: Receipt?) -> Status {

@@ -6,9 +6,9 @@ import ../share/course { Distance, Name }
 import ../share/journey { Journey }
 import ../share/note_text { NoteText }
 import ../share/progress { Progress, progress_of }
-import ../share/routing { waiting_stop }
+import ../share/routing { return_reason, waiting_stop }
 import ./access
-import ./note_status { Receipt, Status, missed_checkpoint, receipt_for, status_of }
+import ./note_status { Receipt, Status, is_receipt_for, missed_checkpoint, receipt_for, status_of }
 import ./roles { Role }
 import ./state { Note, State }
 import ./tracking { Entrant, entrant }
@@ -207,13 +207,11 @@ spec fn is_true_of(db: State, runner_id: Str, shown: OwnNote) -> Bool {
 
   note = db.note(shown.id) else return false
   note.runner_id == runner_id and says(note, shown.letter) and match db.deliveries.row(shown.id) {
-    some(delivery) => shown.status is :delivered(receipt)
-      and receipt.at == delivery.at
-      and db.checkpoints.row(delivery.checkpoint_id)?.name == receipt.place
+    some(_) => shown.status is :delivered(receipt) and is_receipt_for(db, shown.id, receipt)
     none => if waiting_stop(db.journey(runner_id), note.hold) is some(stop) {
       shown.status == :waiting(stop)
     } else {
-      shown.status is :returned(_)
+      shown.status == :returned(return_reason(db.journey(runner_id), note.hold))
     }
   }
 }
