@@ -2,10 +2,14 @@
 
 ## Open questions
 The brief is silent on these, so each has the answer that the app gives today.
+- **What if notes are read to the wrong runner?** After a mistyped bib they're marked as delivered, and stay so when the arrival is removed. Their runner never hears them, and their writers are told otherwise. Instead, removing an arrival could send them back to wait, at the risk of a note being read twice.
+- **Can a marshal read notes that aren't at their desk?** Yes, if they're dishonest. Recording an arrival brings them all of that runner's unread notes that their distance meets, which at the finish is every one. Removing it then leaves no sign in the app. Instead, only an organizer could remove an arrival, or be shown each one that's removed.
 - **When has a runner left a checkpoint?** When a marshal says so, or when they're recorded at any later one. Arriving isn't leaving, or no note could be read to them.
 - **What about a runner who drops out?** No checkpoint remains for them, so their unread notes are returned. If the organizer puts them back in, the notes wait again.
 - **Can a delivery be undone?** No, since the note could then be delivered twice. A marshal who presses too soon can still see the note and read it out.
-- **Does anyone vet the notes?** No. A marshal sees a note before reading it out, and one that they pass over moves on like any other. The organizer can disable an account, but can't delete its notes.
+- **Does anyone vet the notes?** No. A marshal sees a note before reading it out, and one that they pass over moves on like any other. The organizer can disable an account, but can't delete its notes, so abuse follows its runner to every desk. Someone with many email addresses can also still fill the server. Instead, disabling an account could return or delete its unread notes.
+- **How much may one person write?** 100 notes to each runner, and 2,000 in all, counting those that were delivered. An organizer has only the first limit.
+- **When is a resting runner expected?** At their pace from when they arrived, "plus any rest", so after a long rest that time has already passed. Instead, it could count from now, which would be wrong wherever marshals don't record departures.
 
 ## Rules that always hold
 Who may see and do what:
@@ -33,7 +37,8 @@ The race:
 ## Other things that people will notice
 - The furthest checkpoint is the finish. Notes still wait there for a finisher until a marshal says that they've left.
 - A note that has nowhere to wait is still accepted, after a warning, and shows as returned. It waits again if its distance, the course or its runner's times change so that it can.
-- A note has up to 800 characters, and one person can write up to 100 to each runner. Anyone but an organizer can have up to 2,000 in all, counting those that were delivered.
+- A note has up to 800 characters.
+- A note is said to have missed its runner once it's beyond the checkpoint where it first waited, counting from when it was written or given a new distance. That's never said if it had nowhere to wait then, or if that checkpoint has been removed.
 - A marshal sees the name that a note is signed with, and not its writer's account. The writer sees the name of the marshal who delivered it.
 - A marshal who tries to deliver a note that's already been read out is only told who did so, and where, if they work that desk.
 - A delivery is refused if the writer has changed the note's words since the marshal saw them.
@@ -41,6 +46,5 @@ The race:
 - With no departure recorded, a runner is taken to have gone straight on, except from an overnight camp. There the next arrival is only given as a time after setting off, and the next leg isn't timed.
 - Distances are in kilometers, to one decimal place. Times are recorded to the minute, and each person sees and types them in their device's time zone.
 - No arrival can be recorded before the race starts, or for a runner who has withdrawn. Only an organizer withdraws a runner.
-- Removing an arrival doesn't undo the deliveries that were made during it.
 - A pasted start list is added whole or not at all. Each line is one runner's bib, name and country, in that order. The first is taken for headings if it begins with the word "bib", and has no number in that column.
 - A marshal who's given another role, is disabled or has their invitation withdrawn loses their posts. A disabled supporter's notes stay.

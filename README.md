@@ -27,15 +27,15 @@ Where a note is, for every course, runner and note:
 
 For every change that the server can make:
 - A note is delivered at most once, and neither it nor its delivery changes afterward.
-- It's only delivered where it waits, while its runner is there, and never before its distance. The delivery has the time at which it was marked, and the name of whoever marked it, who works that desk.
+- It's only delivered where it waits, while its runner is there, and never before its distance. Both go by the times that were recorded, which may be wrong. The delivery has the time at which it was marked, and the account of whoever marked it, who works that desk.
 - Nobody writes a note from someone else's account, and only its writer can change it or take it back.
 - Nobody but an organizer adds a note once they have 2,000.
 - Only an organizer sets up the race. Only those who work a desk record its times, never in the future, and never a new arrival by a runner who has withdrawn.
-- No time, note, delivery or post ever refers to a runner, checkpoint or note that's gone.
+- No time, delivery or post ever refers to a runner, checkpoint or note that's gone, and no note is to a runner who's gone. The checkpoint that a note was first sent to can be removed.
 
 Privacy:
 - No query that a supporter may call gives them a different reply or refusal because someone else's note was written, changed, taken back or delivered. src/privacy.stet lists those queries by hand. It doesn't cover how long a reply takes, or that an open page hears when something has changed.
-- Besides the store's rules and its index, just two functions can open a saved note. One opens it only for its writer. The other opens it only for someone who works the desk where it's waiting or was delivered.
+- Besides the store's rules and its index, just two functions can open a saved note. One opens it only for its writer. The other opens it only for someone who works the desk where it's waiting or was delivered. A marshal can bring a note to their desk by recording an arrival, so this doesn't stop one who's dishonest.
 
 Estimates and posts:
 - A runner is expected at the nearest checkpoint beyond the last that saw them, and at none just when they've finished or withdrawn, or there's no course. They're never expected before they were last seen.
@@ -48,7 +48,7 @@ The proofs take Stet's store and sign-in on trust, and say nothing of a request 
 - **Checked on every change:** that a runner's times run in order and begin no earlier than the race. It's proved that a change which passes this check leaves every runner's times in order. Also that bibs and distances are unique, which the routing checks again whenever it reads the course, and that only an organizer sets someone else's name.
 - **Tested against a plain model,** on generated races (src/model.tests): that recording, correcting and removing a time succeed when they should and save what was sent, that a desk lists each runner with the right count of unread notes, and that its notes come once each, oldest first.
 - **Tested for leaks:** that no refused change, and nothing that a marshal is sent, gives away a note that they may not see, and that only an organizer can learn an email address.
-- **Tested by examples:** that the board and a runner's page are given the right times to estimate from, that a note is said to have missed a checkpoint when it has, that times are recorded to the minute, who can be posted, that a marshal who's invited again as something else loses their posts, the pasted start list, the accounts, and all that the page draws. The scenes include marshals who act together, stale screens, lost replies and restarts. test/large_race.py runs 1,000 runners and 10,000 notes through the built server, and then a supporter who writes as much as they may.
+- **Tested by examples:** that the board and a runner's page are given the right times to estimate from, when a note is said to have missed a checkpoint, that times are recorded to the minute, who can be posted, that a marshal who's invited again as something else loses their posts, that a pasted start list loses no runner, the accounts, and all that the page draws. The scenes include marshals who act together, stale screens, lost replies and restarts. test/large_race.py runs 1,000 runners and 10,000 notes through the built server, and then a supporter who writes as much as they may.
 
 ## Where things are
 - share/ has the logic that both sides use. Start at share/routing.stet, and then share/pace.stet.
