@@ -20,7 +20,7 @@ Open http://127.0.0.1:8081, sign in with those details, and go to Organize. It a
 ## What's proved
 Where a note is, for every course, runner and note:
 - A note waits at the first checkpoint that meets its distance and that its runner hasn't left, going by the saved checkpoints and times. It's returned just when none remains, and the reason that's chosen is true. It never waits behind a checkpoint where its runner has been seen.
-- A writer is sent all of their own notes and no others. Each is sent as delivered, with its place, its time and its marshal's name, or as waiting on the one desk that has it, or as returned, with that true reason.
+- A writer is sent all of their own notes and no others. Each is sent as delivered, with its place, its time and its marshal's name, or as waiting on the one desk that has it, or as returned, with the reason that was chosen.
 - A desk gives those who work it all of the notes that are waiting or were delivered there, as they were written, and no others. Each delivered one has its true receipt. It refuses anyone else.
 - A delivery succeeds just when someone who works the desk marks an unread note that's waiting there, with its words unchanged, while its runner is there. So any unread note can be delivered once its runner is at a checkpoint that meets its distance.
 - Writing, changing and taking back a note succeed when NOTES.md says that they may and the writer's screen is up to date. They save just what the writer sent, and touch no other note.
