@@ -195,7 +195,8 @@ test "only its writer can write, change or take back a note" (role: Role) {
   expect not is_allowed("bo", role, state => state.notes.remove("1"))
 }
 
-test "only an organizer can add a note past their allowance" (role: Role) {
+test "only an organizer can add a note past their allowance" {
+  role: Role = each(:supporter, :marshal, :organizer)
   (had, note) = (each(1_999, 2_000, 2_001), note_by("bo"))
   var before = example_state()
   for number in 0..had { before.notes.insert("bo {number}", note) }
