@@ -66,8 +66,9 @@ export mutation deliver(
       and is_slip_of(old db, seen.value))
 
   claim if succeeds {
-    db.deliveries.row(seen.value.id)
-        == Delivery { checkpoint_id, marshal_id: tx.user_id, at: tx.now }
+    db.visits.row((runner_id, checkpoint_id)) is some(times)
+      and db.deliveries.row(seen.value.id)
+        == Delivery { checkpoint_id, marshal_id: tx.user_id, at: tx.now, arrival: times.id }
       and db.deliveries.differs_only_at(old db.deliveries, seen.value.id)
   }
 
@@ -90,7 +91,8 @@ export mutation deliver(
     slip_of(id, note),
     message: "Its writer has just changed that note. Read it again.",
   )
-  db.deliveries.insert(id, Delivery { checkpoint_id, marshal_id: tx.user_id, at: tx.now })
+  arrival = db.visits.get((runner_id, checkpoint_id))?.id
+  db.deliveries.insert(id, Delivery { checkpoint_id, marshal_id: tx.user_id, at: tx.now, arrival })
 }
 
 spec fn is_slip_of(db: State, slip: Slip) -> Bool {

@@ -12,6 +12,7 @@ import ./roles { Role }
 import ./roster
 import ./state { Delivery, Note, State }
 import ./tracking
+import ./visits
 
 // A note is written, changed, taken back or delivered.
 pub data Secret { id: Text, note: Private<Note>?, delivery: Delivery? }
@@ -60,6 +61,18 @@ pub fn hidden_in_desk(
   claim result
 
   hides(edit db, user, secret, state => desk.notes_for(user, state, id, runner_id))
+}
+
+pub fn hidden_in_marks(
+  edit db: State,
+  user: User,
+  secret: Secret,
+  id: Text,
+  runner_id: Text,
+) -> ProofOnly<Bool> fails nothing {
+  claim result
+
+  hides(edit db, user, secret, state => visits.marks(user, state, id, runner_id))
 }
 
 pub fn hidden_in_roster(edit db: State, user: User, secret: Secret, id: Text) -> ProofOnly<Bool>

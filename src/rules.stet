@@ -41,6 +41,9 @@ pub State is saved_state.Stored {
       tx.keeps_rule("a runner who has withdrawn can't arrive", change.spares_withdrawn())
     proved require kept_running
 
+    kept_ids = tx.keeps_rule("an arrival keeps its id", change.keeps_arrival_ids())
+    proved require kept_ids
+
     kept_writers = tx.keeps_rule("only its writer can touch a note", change.touches_own_notes())
     proved require kept_writers
 
@@ -145,6 +148,12 @@ fn Change.records_only_past(self) -> Bool {
 fn Change.spares_withdrawn(self) -> Bool {
   @after.visits.all_changes(@before.visits, ((runner_id, _), old_times, _) => {
     old_times is not none or @after.runners.get(runner_id)?.is_withdrawn != true
+  })
+}
+
+fn Change.keeps_arrival_ids(self) -> Bool {
+  @after.visits.all_changes(@before.visits, (_, old_times, new_times) => {
+    old_times is none or new_times is none or old_times?.id == new_times?.id
   })
 }
 

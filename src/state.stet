@@ -46,7 +46,24 @@ pub RunnerIndexes is store.Indexes<Text, Runner> {
 // A marshal's place at a checkpoint. Its key says all that there is to say.
 pub data Post {}
 
-pub data Times { arrived: Moment, left: Moment? = none } where arrived <= (left else arrived)
+// Tells an arrival from an earlier one at the same desk that was removed. One that was saved before
+// arrivals had ids goes by the time that it had then.
+pub type ArrivalId = unique(Text) | timed(Moment)
+
+pub data Times { id: ArrivalId, arrived: Moment, left: Moment? = none }
+  where arrived <= (left else arrived)
+
+pub Times is store.Row {
+  version = 2
+
+  fn upgrade(take old: TimesV1) -> Times {
+    Times { id: :timed(old.arrived), arrived: old.arrived, left: old.left }
+  }
+}
+
+data TimesV1 { arrived: Moment, left: Moment? = none } where arrived <= (left else arrived)
+
+pub TimesV1 is store.Row
 
 pub fn Times.visit(self) -> Visit { Visit { arrived: @arrived, left: @left } }
 
@@ -86,7 +103,16 @@ pub NoteIndexes is store.Indexes<Text, Private<Note>> {
   }
 }
 
-pub data Delivery { checkpoint_id: Text, marshal_id: Text, at: Moment }
+// `arrival` is none if it was saved before arrivals had ids.
+pub data Delivery { checkpoint_id: Text, marshal_id: Text, at: Moment, arrival: ArrivalId? = none }
+
+// Whether it was marked under this arrival by its runner at its checkpoint.
+pub fn Delivery.is_under(self, id: ArrivalId) -> Bool {
+  match @arrival {
+    some(own) => own == id
+    none => id is :timed(arrived) and arrived <= @at
+  }
+}
 
 pub data DeliveryIndexes { checkpoint: store.Index<Text> }
 

@@ -3,6 +3,10 @@
 
 fn hour(count: Int) -> Moment { Moment.epoch() + 1h * count }
 
+fn stay(arrived: Int, left: Int? = none) -> Times {
+  Times { id: :unique("first"), arrived: hour(arrived), left: left.map(hour) }
+}
+
 fn note_by(writer: Str, text: NoteText = "Go on!", hold: Distance? = none) -> Private<Note> {
   Private(writer, Note {
     runner_id: "rosa",
@@ -24,7 +28,7 @@ fn example_state() -> State {
   state.runners.insert("rosa", Runner { bib: 7, name: "Rosa" })
   state.posts.insert(("well", "mo"), Post {})
   state.posts.insert(("ridge", "mo"), Post {})
-  state.visits.insert(("rosa", "well"), Times { arrived: hour(2) })
+  state.visits.insert(("rosa", "well"), stay(2))
   state.notes.insert("1", note_by("ann"))
   state.notes.insert("held", note_by("ann", hold: 10.1))
   state.notes.insert("read", note_by("ann"))
@@ -83,7 +87,7 @@ test "only an organizer sets up the race" (role: Role) {
 }
 
 test "only those who work a desk record its times" {
-  times = Times { arrived: hour(4) }
+  times = stay(4)
   expect is_allowed("mo", :marshal, state => state.visits.put(("rosa", "ridge"), times))
   expect is_allowed("olga", :organizer, state => state.visits.put(("rosa", "finish"), times))
   expect not is_allowed("mo", :marshal, state => state.visits.put(("rosa", "finish"), times))
@@ -92,14 +96,14 @@ test "only those who work a desk record its times" {
 }
 
 test "no time is recorded in the future" {
-  times = each(Times { arrived: hour(6) }, Times { arrived: hour(4), left: hour(6) })
+  times = each(stay(6), stay(4, left: 6))
   expect not is_allowed("mo", :marshal, state => state.visits.put(("rosa", "ridge"), times))
 }
 
 test "a runner who has withdrawn can't arrive, though their earlier times can be put right" {
   var before = example_state()
   before.runners.put("rosa", Runner { bib: 7, name: "Rosa", is_withdrawn: true })
-  times = Times { arrived: hour(4) }
+  times = stay(4)
   expect not is_allowed_from(
     before,
     "mo",
@@ -109,15 +113,29 @@ test "a runner who has withdrawn can't arrive, though their earlier times can be
   expect is_allowed_from(before, "mo", :marshal, state => state.visits.put(("rosa", "well"), times))
 }
 
+test "an arrival keeps its id" {
+  another = Times { ..stay(2), id: :unique("second") }
+  expect not is_allowed("mo", :marshal, state => state.visits.put(("rosa", "well"), another))
+}
+
+test "a delivery from before arrivals had ids is under one of those, unless it's the earlier" {
+  times = Times.upgrade(TimesV1 { arrived: hour(2), left: hour(4) })
+  expect times.visit() == Visit { arrived: hour(2), left: hour(4) }
+  at = each(1, 2, 3)
+  delivery = Delivery { checkpoint_id: "well", marshal_id: "mo", at: hour(at) }
+  expect delivery.is_under(times.id) == (at != 1)
+  expect not delivery.is_under(:unique("second"))
+}
+
 test "a runner's times run in the order of the course" {
-  too_early = Times { arrived: hour(1) }
+  too_early = stay(1)
   expect not is_allowed("mo", :marshal, state => state.visits.put(("rosa", "ridge"), too_early))
   expect not is_allowed("olga", :organizer, state => { state.race.start = hour(3) })
 
   // A departure counts as well as an arrival, and so does moving a checkpoint past another.
   var before = example_state()
-  before.visits.put(("rosa", "ridge"), Times { arrived: hour(3) })
-  too_late = Times { arrived: hour(2), left: hour(4) }
+  before.visits.put(("rosa", "ridge"), stay(3))
+  too_late = stay(2, left: 4)
   expect not is_allowed_from(
     before,
     "mo",
@@ -137,7 +155,7 @@ test "a runner or a checkpoint isn't removed while anything depends on it" {
   expect is_allowed("olga", :organizer, state => state.checkpoints.remove("finish"))
   expect not is_allowed("olga", :organizer, state => state.checkpoints.remove("well"))
   expect not is_allowed("olga", :organizer, state => state.runners.remove("rosa"))
-  times = Times { arrived: hour(4) }
+  times = stay(4)
   expect not is_allowed("mo", :marshal, state => state.visits.put(("nobody", "well"), times))
 }
 
@@ -158,7 +176,7 @@ test "a time alone, or a note alone, is enough to keep a runner" {
   before.runners.insert("kofi", Runner { bib: 21, name: "Kofi" })
   expect is_allowed_from(before, "olga", :organizer, state => state.runners.remove("kofi"))
   before.visits.remove(("rosa", "well"))
-  before.visits.insert(("kofi", "well"), Times { arrived: hour(2) })
+  before.visits.insert(("kofi", "well"), stay(2))
   id = each("rosa", "kofi")
   expect not is_allowed_from(before, "olga", :organizer, state => state.runners.remove(id))
 }
@@ -174,7 +192,7 @@ test "a note, a time or a post can't be given to a runner or a checkpoint that i
   })
 
   expect not is_allowed("ann", :supporter, state => state.notes.put(each("1", "2"), stray))
-  times = Times { arrived: hour(4) }
+  times = stay(4)
   expect not is_allowed("olga", :organizer, state => state.visits.put(("rosa", "nowhere"), times))
   expect not is_allowed("olga", :organizer, state => state.posts.put(("nowhere", "mo"), Post {}))
 }
@@ -233,7 +251,7 @@ test "a note is only delivered where it waits, while its runner is there" {
 test "a note isn't delivered to a runner who has left or withdrawn" {
   var before = example_state()
   if each(true, false) {
-    before.visits.put(("rosa", "well"), Times { arrived: hour(2), left: hour(4) })
+    before.visits.put(("rosa", "well"), stay(2, left: 4))
   } else {
     before.runners.put("rosa", Runner { bib: 7, name: "Rosa", is_withdrawn: true })
   }

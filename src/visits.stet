@@ -1,9 +1,9 @@
 // Marshals record when runners arrive and leave, and correct their mistakes.
 import calls { Edit, Seen }
-import server/backend { Tx }
+import server/backend { Tx, User }
 import ../share/journey { Visit }
 import ./access
-import ./state { State, Times }
+import ./state { ArrivalId, State, Times }
 
 // `at` is for an arrival that's entered late, as from a paper sheet.
 export mutation arrive(
@@ -23,7 +23,7 @@ export mutation arrive(
     fail calls.invalid("{runner.name}'s arrival here has already been recorded.")
   }
 
-  save(edit db, tx, checkpoint_id, runner_id, Visit { arrived: to_minute(at else tx.now) })
+  save(edit db, edit tx, checkpoint_id, runner_id, Visit { arrived: to_minute(at else tx.now) })
 }
 
 // Takes a list, since a whole camp sets off together. Any who have already left keep their times.
@@ -32,7 +32,7 @@ export mutation leave(edit db: State, edit tx: Tx, checkpoint_id: Text, runner_i
   for runner_id in runner_ids {
     arrived = visit_of(db, checkpoint_id, runner_id).arrived
     if not db.journey(runner_id).is_at_checkpoint(checkpoint_id) { continue }
-    save(edit db, tx, checkpoint_id, runner_id, Visit {
+    save(edit db, edit tx, checkpoint_id, runner_id, Visit {
       arrived,
       left: max(arrived, to_minute(tx.now)),
     })
@@ -50,8 +50,26 @@ export mutation correct(
   access.check_desk(db, access.acting(tx), checkpoint_id)
   typed = change.over(visit_of(db, checkpoint_id, runner_id))
   visit = Visit { arrived: to_minute(typed.arrived), left: typed.left.map(to_minute) }
-  save(edit db, tx, checkpoint_id, runner_id, visit)
+  save(edit db, edit tx, checkpoint_id, runner_id, visit)
   visit
+}
+
+// A note that was marked as delivered, and when.
+pub data Mark { note_id: Text, at: Moment }
+
+// The notes that were marked under a runner's arrival here.
+export query marks(user: User, db: State, checkpoint_id: Text, runner_id: Text) -> List<Mark> {
+  access.check_desk(db, access.asking(user), checkpoint_id)
+  marks_under(db, checkpoint_id, runner_id)
+}
+
+fn marks_under(db: State, checkpoint_id: Str, runner_id: Str) -> List<Mark> {
+  times = db.visits.get((runner_id, checkpoint_id)) else return []
+  db.notes.all_with_key(it => it.runner, runner_id).keys().filter_map(note_id => {
+    delivery = try db.deliveries.get(note_id)
+    if delivery.checkpoint_id != checkpoint_id or not delivery.is_under(times.id) { return none }
+    Mark { note_id, at: delivery.at }
+  })
 }
 
 // For an arrival that was recorded against the wrong runner.
@@ -77,7 +95,7 @@ fn visit_of(db: State, checkpoint_id: Str, runner_id: Str) -> Visit {
     else fail calls.invalid("{db.runner(runner_id).name} hasn't been recorded as arriving here.")
 }
 
-fn save(edit db: State, tx: Tx, checkpoint_id: Str, runner_id: Str, visit: Visit) {
+fn save(edit db: State, edit tx: Tx, checkpoint_id: Str, runner_id: Str, visit: Visit) {
   if visit.latest() > tx.now { fail calls.invalid("That time is in the future.") }
   if db.race.start is some(start) and visit.arrived < start {
     fail calls.invalid("That's before the race starts.")
@@ -91,5 +109,6 @@ fn save(edit db: State, tx: Tx, checkpoint_id: Str, runner_id: Str, visit: Visit
     )
   }
 
-  db.visits.put((runner_id, checkpoint_id), Times { arrived: visit.arrived, left: visit.left })
+  id: ArrivalId = db.visits.get((runner_id, checkpoint_id))?.id else :unique(tx.new_id())
+  db.visits.put((runner_id, checkpoint_id), Times { id, arrived: visit.arrived, left: visit.left })
 }

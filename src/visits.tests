@@ -1,7 +1,7 @@
 import tasks
 import server/scenarios { wait }
 import ./checkpoints
-import ./example { example_race, today }
+import ./example { deliver_next, example_race, today, write }
 import ./main { play }
 import ./runners
 import ./tracking
@@ -116,5 +116,24 @@ test "a time that's sent with seconds is recorded to the minute" with scenarios 
     corrected = Visit { arrived: today("08:10"), left: today("08:15") }
     expect office.send(Server.visits.correct(well, rosa, Edit.of(saved, typed))) == corrected
     expect office.send(Server.tracking.runner(rosa)).journey.stops[0].visit == corrected
+  })
+}
+
+test "a note stays under its arrival through a correction, and isn't under the next"
+    with scenarios {
+  play(() => {
+    example = example_race()
+    (office, well, rosa) = (example.organizer, example.well, example.rosa)
+    id = write(office, rosa, "Hello")
+    example.arrive(rosa, well, "08:00")
+    deliver_next(office, well, rosa)
+    wait(10m)
+    (first, later) = (Visit { arrived: today("08:00") }, Visit { arrived: today("09:05") })
+    _ = office.send(Server.visits.correct(well, rosa, Edit.of(first, later)))
+    expect office.send(Server.visits.marks(well, rosa)).map(mark => mark.note_id) == [id]
+
+    office.send(Server.visits.remove(well, rosa, Seen.of(later)))
+    example.arrive(rosa, well, "08:00")
+    expect office.send(Server.visits.marks(well, rosa)).is_empty()
   })
 }
