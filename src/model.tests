@@ -14,7 +14,7 @@ import ./people { invited }
 import ./posts
 import ./roster
 import ./runners
-import ./visits
+import ./visits { Answer }
 
 // Mo is a marshal at the first two checkpoints, and Ann is a supporter.
 type Person = office | mo | ann
@@ -32,6 +32,7 @@ type Action =
   | leave
   | correct
   | remove_arrival
+  | read_and_remove
   | set_withdrawn
   | move_checkpoint
 
@@ -41,7 +42,15 @@ data Step { action: Action, person: Person, runner: Runner, place: Place, pick: 
 const names: List<Text> = ["Well", "Camp", "Ridge", "Finish"]
 const distances: List<Distance> = [5.0, 10.0, 25.0, 25.1, 60.0, 60.1]
 
-data PlainNote { id: Text, writer: Person, runner: Int, letter: Letter, read_at: Int? = none }
+// A note `is_final` once the arrival that it was read under has gone.
+data PlainNote {
+  id: Text,
+  writer: Person,
+  runner: Int,
+  letter: Letter,
+  read_at: Int? = none,
+  is_final: Bool = false,
+}
 
 type Model {
   km: List<Distance> = [10.0, 25.0, 42.5, 60.0],
@@ -173,9 +182,31 @@ fn Model.take_step(edit self, live: Live, step: Step) {
       client.post_call(Server.visits.correct(place_id, runner_id, Edit.of(saved, corrected)))
     }
     :remove_arrival => {
+      var marks = live.people[0].send(Server.visits.marks(place_id, runner_id))
+      marked = @notes.filter(it => it.runner == runner and it.read_at == place and not it.is_final)
+      expect marks.map(it => it.note_id) == marked.map(it => it.id)
+
+      // The question may have been shown before the last note was marked.
+      if pick == 5 and marks.pop() is not none { is_allowed = false }
+      listener: visits.Listener = if pick % 3 == 1 { :this_runner } else { :someone_else }
+      for edit note in next.notes {
+        if not marked.has(note) { continue }
+        if listener is :this_runner { note.is_final = true } else { note.read_at = none }
+      }
+
       next.times[runner][place] = none
-      client.post_call(Server.visits.remove(place_id, runner_id, Seen.of(visit
-        else Visit { arrived: now })))
+      seen = Seen.of(visit else Visit { arrived: now })
+      answer: Answer? = if marks.is_empty() { none } else { Answer { marks, listener } }
+      client.post_call(Server.visits.remove(place_id, runner_id, seen, answer))
+    }
+    :read_and_remove => {
+      // These steps would seldom come together by chance.
+      @take_step(live, Step { ..step, action: :arrive })
+      for index in 0..min(@notes.size, 4) {
+        @take_step(live, Step { ..step, action: :deliver, pick: index })
+      }
+
+      return @take_step(live, Step { ..step, action: :remove_arrival })
     }
     :set_withdrawn => {
       is_allowed = person is :office

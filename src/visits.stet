@@ -64,6 +64,13 @@ export query marks(user: User, db: State, checkpoint_id: Text, runner_id: Text) 
 }
 
 fn marks_under(db: State, checkpoint_id: Str, runner_id: Str) -> List<Mark> {
+  claim every mark in result { is_marked_under(db, checkpoint_id, runner_id, mark.note_id) }
+  claim every id: Text {
+    if is_marked_under(db, checkpoint_id, runner_id, id) {
+      any mark in result { mark.note_id == id }
+    }
+  }
+
   times = db.visits.get((runner_id, checkpoint_id)) else return []
   db.notes.all_with_key(it => it.runner, runner_id).keys().filter_map(note_id => {
     delivery = try db.deliveries.get(note_id)
@@ -72,6 +79,19 @@ fn marks_under(db: State, checkpoint_id: Str, runner_id: Str) -> List<Mark> {
   })
 }
 
+spec fn is_marked_under(db: State, checkpoint_id: Str, runner_id: Str, note_id: Str) -> Bool {
+  db.note(note_id)?.runner_id == runner_id
+    and db.visits.row((runner_id, checkpoint_id)) is some(times)
+    and db.deliveries.row(note_id) is some(delivery)
+    and delivery.checkpoint_id == checkpoint_id
+    and delivery.is_under(times.id)
+}
+
+pub type Listener = this_runner | someone_else
+
+// Who heard the notes that a marshal was asked about.
+pub data Answer { marks: List<Mark>, listener: Listener }
+
 // For an arrival that was recorded against the wrong runner.
 export mutation remove(
   edit db: State,
@@ -79,7 +99,29 @@ export mutation remove(
   checkpoint_id: Text,
   runner_id: Text,
   seen: Seen<Visit>,
+  answer: Answer? = none,
 ) {
+  // Every note that was marked under it has been asked about.
+  claim if succeeds {
+    every id: Text {
+      if is_marked_under(old db, checkpoint_id, runner_id, id) {
+        answer is some(given) and any mark in given.marks { mark.note_id == id }
+      }
+    }
+  }
+
+  // Those that someone else heard are no longer delivered, and every other delivery stands.
+  claim if succeeds {
+    every id: Text {
+      if answer?.listener is some(:someone_else)
+          and is_marked_under(old db, checkpoint_id, runner_id, id) {
+        db.deliveries.row(id) is none
+      } else {
+        db.deliveries.row(id) == (old db).deliveries.row(id)
+      }
+    }
+  }
+
   access.check_desk(db, access.acting(tx), checkpoint_id)
   saved = db.visits.get((runner_id, checkpoint_id)) else return
   seen.check_unchanged(saved.visit())
