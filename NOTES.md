@@ -2,11 +2,9 @@
 
 ## Open questions
 The brief is silent on these, so each has the answer that the app gives today.
-- **What if notes are read to the wrong runner?** After a mistyped bib they're marked as delivered, and stay so when the arrival is removed. Their runner never hears them, and their writers are told otherwise. Instead, removing an arrival could send them back to wait, at the risk of a note being read twice.
 - **Can a marshal read notes that aren't at their desk?** Yes, if they're dishonest. Recording an arrival brings them all of that runner's unread notes that their distance meets, which at the finish is every one. Removing it then leaves no sign in the app. Instead, only an organizer could remove an arrival, or be shown each one that's removed.
 - **When has a runner left a checkpoint?** When a marshal says so, or when they're recorded at any later one. Arriving isn't leaving, or no note could be read to them.
 - **What about a runner who drops out?** No checkpoint remains for them, so their unread notes are returned. If the organizer puts them back in, the notes wait again.
-- **Can a delivery be undone?** No, since the note could then be delivered twice. A marshal who presses too soon can still see the note and read it out.
 - **Does anyone vet the notes?** No. A marshal sees a note before reading it out, and one that they pass over moves on like any other. The organizer can disable an account, but can't delete its notes, so abuse follows its runner to every desk. Someone with many email addresses can also still fill the server. Instead, disabling an account could return or delete its unread notes.
 - **How much may one person write?** 100 notes to each runner, and 2,000 in all, counting those that were delivered. An organizer has only the first limit.
 - **When is a resting runner expected?** At their pace from when they arrived, "plus any rest", so after a long rest that time has already passed. Instead, it could count from now, which would be wrong wherever marshals don't record departures.
@@ -21,10 +19,10 @@ Who may see and do what:
 Notes:
 1. A note waits at the first checkpoint that meets its distance and that its runner hasn't left. If none remains, it's shown as returned.
 2. No note is delivered before the distance that its writer asked for.
-3. A note is delivered only once, even if two marshals act together.
+3. A note never has two deliveries standing, even if marshals act together. A delivery is undone only by removing its arrival and saying that someone else heard it.
 4. A note is only delivered where it's waiting, while its runner is there, by someone who works that desk.
 5. Supporters see only their own notes.
-6. Only its writer can change a note or take it back, and nobody can once it's delivered.
+6. Only its writer can change a note or take it back, and nobody can while it's delivered.
 
 The race:
 
@@ -42,6 +40,10 @@ The race:
 - A marshal sees the name that a note is signed with, and not its writer's account. The writer sees the name of the marshal who delivered it.
 - A marshal who tries to deliver a note that's already been read out is only told who did so, and where, if they work that desk.
 - A delivery is refused if the writer has changed the note's words since the marshal saw them.
+- Removing an arrival that notes were marked under says how many, and asks whether this runner heard them or someone else did, with neither chosen. It's refused if another was marked since the question was shown, or if someone else has removed the arrival by then.
+- Notes that someone else heard are unread again, under all the usual rules. Until they're delivered, their writers are told that they were read to the wrong runner, even after changing them.
+- Notes that their own runner heard stay delivered for good, as does any delivery whose arrival is already gone. Correcting an arrival's times doesn't make it another arrival.
+- A delivery that was saved before arrivals had ids counts as under the arrival that was there at the upgrade, unless it's earlier than that arrival's time was then.
 - Pace is the distance over the time of all the legs that were timed, leaving out rests. Until there's one, it's taken to be 5 km/h. The first leg is only timed if the race has a start time. An estimate is to the nearest minute.
 - With no departure recorded, a runner is taken to have gone straight on, except from an overnight camp. There the next arrival is only given as a time after setting off, and the next leg isn't timed.
 - Distances are in kilometers, to one decimal place. Times are recorded to the minute, and each person sees and types them in their device's time zone.

@@ -20,21 +20,23 @@ Open http://127.0.0.1:8081, sign in with those details, and go to Organize. It a
 ## What's proved
 Where a note is, for every course, runner and note:
 - A note waits at the first checkpoint that meets its distance and that its runner hasn't left, going by the saved checkpoints and times. It's returned just when none remains, and the reason that's chosen is true. It never waits behind a checkpoint where its runner has been seen.
-- A writer is sent all of their own notes and no others. Each is sent as delivered, with its place, its time and its marshal's name, or as waiting on the one desk that has it, or as returned, with the reason that was chosen.
+- A writer is sent all of their own notes and no others. Each is sent as delivered, with its place, its time and its marshal's name, or as waiting on the one desk that has it, or as returned, with the reason that was chosen. It says that it was read to the wrong runner just when that's recorded and it hasn't been delivered since.
 - A desk gives those who work it all of the notes that are waiting or were delivered there, as they were written, and no others. Each delivered one has its true receipt. It refuses anyone else.
 - A delivery succeeds just when someone who works the desk marks an unread note that's waiting there, with its words unchanged, while its runner is there. So any unread note can be delivered once its runner is at a checkpoint that meets its distance.
+- An arrival is only removed with an answer that covers every note marked under it. If someone else heard them, just those become unread, and otherwise every delivery stands.
 - Writing, changing and taking back a note succeed when NOTES.md says that they may and the writer's screen is up to date. They save just what the writer sent, and touch no other note.
 
 For every change that the server can make:
-- A note is delivered at most once, and neither it nor its delivery changes afterward.
-- It's only delivered where it waits, while its runner is there, and never before its distance. Both go by the times that were recorded, which may be wrong. The delivery has the time at which it was marked, and the account of whoever marked it, who works that desk.
+- A note never has two deliveries standing, and neither it nor its delivery changes while one does.
+- A delivery is only undone along with the arrival that it was marked under, and the note is then recorded as read to the wrong runner. No other note is. That a later arrival never has an earlier one's id rests on Stet's ids, and is tested.
+- A note is only delivered where it waits, while its runner is there, and never before its distance. Both go by the times that were recorded, which may be wrong. The delivery has the time at which it was marked, and the account of whoever marked it, who works that desk.
 - Nobody writes a note from someone else's account, and only its writer can change it or take it back.
 - Nobody but an organizer adds a note once they have 2,000.
 - Only an organizer sets up the race. Only those who work a desk record its times, never in the future, and never a new arrival by a runner who has withdrawn.
 - No time, delivery or post ever refers to a runner, checkpoint or note that's gone, and no note is to a runner who's gone. The checkpoint that a note was first sent to can be removed.
 
 Privacy:
-- No query that a supporter may call gives them a different reply or refusal because someone else's note was written, changed, taken back or delivered. src/privacy.stet lists those queries by hand. It doesn't cover how long a reply takes, or that an open page hears when something has changed.
+- No query that a supporter may call gives them a different reply or refusal because someone else's note was written, changed, taken back, delivered or read to the wrong runner. src/privacy.stet lists those queries by hand. It doesn't cover how long a reply takes, or that an open page hears when something has changed.
 - Besides the store's rules and its index, just two functions can open a saved note. One opens it only for its writer. The other opens it only for someone who works the desk where it's waiting or was delivered. A marshal can bring a note to their desk by recording an arrival, so this doesn't stop one who's dishonest.
 
 Estimates and posts:

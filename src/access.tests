@@ -8,7 +8,7 @@ import ../share/course { Km }
 import ../share/journey { Visit }
 import ./checkpoints
 import ./desk
-import ./example { Example, deliver_next, example_race, today, write }
+import ./example { Example, arrival_removal, deliver_next, example_race, today, write }
 import ./main { play }
 import ./notes { Letter }
 import ./people { id_of, invited }
@@ -151,6 +151,9 @@ fn set_up_users(name: Str) -> Customer {
   organizer.send(Server.posts.add(well, marshal_id))
   for text in ["Love from {name}", "More from {name}"] { _ = write(user, runner_id, text) }
   _ = write(leaver, runner_id, "Goodbye from {name}")
+  marshal.send(Server.visits.arrive(well, runner_id, today("07:00")))
+  deliver_next(marshal, well, runner_id)
+  marshal.send(arrival_removal(marshal, well, runner_id, :someone_else))
   marshal.send(Server.visits.arrive(well, runner_id, today("08:00")))
   slip = copy marshal.send(Server.desk.notes_for(well, runner_id))[0].slip
   marshal.send(Server.desk.deliver(well, runner_id, Seen.of(slip)))

@@ -1,10 +1,8 @@
 import test_tabs { css }
 import server/scenarios { TestClient }
-import ../share/journey { Visit }
 import ./account { joined, signed_in }
-import ./example { deliver_next, example_race, places, today, write }
+import ./example { arrival_removal, deliver_next, example_race, places, today, write }
 import ./main { play }
-import ./visits
 
 fn course_names(organizer: TestClient) -> List<Text> {
   organizer.send(Server.checkpoints.list()).map(listed => listed.details.name)
@@ -70,7 +68,7 @@ test "a checkpoint where a note was delivered stays, even once its only arrival 
     _ = write(ann, rosa, "Hello")
     example.arrive(rosa, well, "08:00")
     deliver_next(office, well, rosa)
-    office.send(Server.visits.remove(well, rosa, Seen.of(Visit { arrived: today("08:00") })))
+    office.send(arrival_removal(office, well, rosa, :this_runner))
     removing = Server.checkpoints.remove(well, Seen.of(Details { name: "Well", distance: 10.0 }))
     expect office.send(removing) fails e and e.message.starts_with("Well can't be removed")
     expect places(ann) == ["delivered at Well"]

@@ -12,7 +12,8 @@ import ./people { invited }
 import ./posts
 import ./race
 import ./runners
-import ./visits
+import ./tracking
+import ./visits { Answer, Listener }
 
 // A scene begins just after 09:00 on this day, so `today("08:00")` is an hour ago.
 pub fn today(clock: Str) -> Moment {
@@ -76,6 +77,20 @@ pub fn deliver_next(marshal: TestClient, checkpoint_id: Str, runner_id: Str) {
   at_desk = marshal.send(Server.desk.notes_for(checkpoint_id, runner_id))
   note = at_desk.first_where(it => it.receipt is none) else panic("no note is waiting")
   marshal.send(Server.desk.deliver(checkpoint_id, runner_id, Seen.of(note.slip)))
+}
+
+// The call that removes an arrival as it is now, and says who heard any notes marked under it.
+pub fn arrival_removal(
+  marshal: TestClient,
+  checkpoint_id: Str,
+  runner_id: Str,
+  listener: Listener? = none,
+) -> calls.ExportCall<()> {
+  stops = marshal.send(Server.tracking.runner(runner_id)).journey.stops
+  visit = stops.first_where(it => it.id == checkpoint_id)?.visit else panic("they haven't arrived")
+  marks = marshal.send(Server.visits.marks(checkpoint_id, runner_id))
+  answer = listener.map(it => Answer { marks, listener: it })
+  Server.visits.remove(checkpoint_id, runner_id, Seen.of(visit), answer)
 }
 
 // Says where each of a writer's notes is, newest first for each runner.

@@ -50,6 +50,7 @@ data PlainNote {
   letter: Letter,
   read_at: Int? = none,
   is_final: Bool = false,
+  was_misread: Bool = false,
 }
 
 type Model {
@@ -150,7 +151,7 @@ fn Model.take_step(edit self, live: Live, step: Step) {
         and note.read_at is none
         and @desk_of(note) == at
         and @presence(note.runner, at) is :here
-      next.notes[index].read_at = at
+      next.notes[index] = PlainNote { ..note, read_at: at, was_misread: false }
       slip = Slip { id: note.id, text: note.letter.text, signature: note.letter.signature }
       client.post_call(
         Server.desk.deliver(live.place_ids[at], live.runner_ids[note.runner], Seen.of(slip))
@@ -191,7 +192,11 @@ fn Model.take_step(edit self, live: Live, step: Step) {
       listener: visits.Listener = if pick % 3 == 1 { :this_runner } else { :someone_else }
       for edit note in next.notes {
         if not marked.has(note) { continue }
-        if listener is :this_runner { note.is_final = true } else { note.read_at = none }
+        if listener is :this_runner {
+          note.is_final = true
+        } else {
+          (note.read_at, note.was_misread) = (none, true)
+        }
       }
 
       next.times[runner][place] = none
@@ -244,6 +249,8 @@ fn Model.compare_writers(self, live: Live) {
 
     expect shown.sorted_by(note => note.id).map(note => (note.id, note.letter, describe(note)))
       == expected
+    expect shown.filter(note => note.was_misread).map(note => note.id).sorted()
+      == @notes.filter(note => note.writer == person and note.was_misread).map(note => note.id)
   }
 }
 

@@ -19,7 +19,15 @@ const max_notes_to_a_runner = 100
 // What the writer chooses. With no `hold`, the note is read out as soon as it can be.
 pub data Letter { text: NoteText, signature: Name, hold: Distance? = none }
 
-pub data OwnNote { key id: Text, letter: Letter, written: Moment, status: Status, missed: Text? }
+// It `was_misread` if it was read to the wrong runner, and hasn't been delivered since.
+pub data OwnNote {
+  key id: Text,
+  letter: Letter,
+  written: Moment,
+  status: Status,
+  missed: Text?,
+  was_misread: Bool,
+}
 
 // The notes that the user has written to one runner, newest first.
 pub data Thread { runner: Entrant, progress: Progress, notes: List<OwnNote> }
@@ -50,7 +58,9 @@ export query mine(user: User, db: State) -> List<Thread> {
   gather(own.map(((id, note)) => {
     saved = db.runners.get(note.runner_id) else panic("a note keeps its runner")
     runner = entrant(note.runner_id, saved)
-    entry_for(id, note, runner, db.journey(note.runner_id), db.race.start, receipt_for(db, id))
+    receipt = receipt_for(db, id)
+    was_misread = receipt is none and db.misreadings.has(id)
+    entry_for(id, note, runner, db.journey(note.runner_id), db.race.start, receipt, was_misread)
   }))
 }
 
@@ -63,15 +73,25 @@ fn entry_for(
   journey: Journey,
   start: Moment?,
   receipt: Receipt?,
+  was_misread: Bool,
 ) -> Entry {
   claim result.runner == runner
     and result.note.id == id
     and says(note, result.note.letter)
     and result.note.status == status_of(journey, note, receipt)
+    and result.note.was_misread == was_misread
 
   status = status_of(journey, note, receipt)
   missed = missed_checkpoint(journey, note, status)
-  shown = OwnNote { id, letter: letter_of(note), written: note.written, status, missed }
+  shown = OwnNote {
+    id,
+    letter: letter_of(note),
+    written: note.written,
+    status,
+    missed,
+    was_misread,
+  }
+
   Entry { runner, progress: progress_of(journey, start), note: shown }
 }
 
@@ -185,6 +205,7 @@ export mutation take_back(edit db: State, edit tx: Tx, id: Text, seen: Seen<Lett
 
   seen.check_unchanged(letter_of(access.note_to_change(db, access.acting(tx), id)))
   db.notes.remove(id)
+  db.misreadings.remove(id)
 }
 
 fn first_destination(db: State, runner_id: Str, hold: Distance?) -> Text? {
@@ -206,6 +227,8 @@ spec fn is_true_of(db: State, runner_id: Str, shown: OwnNote) -> Bool {
   opaque
 
   note = db.note(shown.id) else return false
+  is_owed = db.misreadings.row(shown.id) is not none and db.deliveries.row(shown.id) is none
+  if shown.was_misread != is_owed { return false }
   note.runner_id == runner_id and says(note, shown.letter) and match db.deliveries.row(shown.id) {
     some(_) => shown.status is :delivered(receipt) and is_receipt_for(db, shown.id, receipt)
     none => if waiting_stop(db.journey(runner_id), note.hold) is some(stop) {

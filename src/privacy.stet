@@ -10,12 +10,12 @@ import ./posts
 import ./race
 import ./roles { Role }
 import ./roster
-import ./state { Delivery, Note, State }
+import ./state { Delivery, Misreading, Note, State }
 import ./tracking
 import ./visits
 
-// A note is written, changed, taken back or delivered.
-pub data Secret { id: Text, note: Private<Note>?, delivery: Delivery? }
+// A note is written, changed, taken back, delivered or read to the wrong runner.
+pub data Secret { id: Text, note: Private<Note>?, delivery: Delivery?, was_misread: Bool }
 
 // There's one of these for each query that doesn't take `Staff`. Add one for each new query.
 pub fn hidden_in_me(edit db: State, user: User, secret: Secret) -> ProofOnly<Bool> fails nothing {
@@ -118,9 +118,10 @@ fn is_theirs(db: State, user: User, secret: Secret) -> Bool {
 }
 
 fn plant(edit db: State, secret: Secret) {
-  Secret { id, note, delivery } = secret
+  Secret { id, note, delivery, was_misread } = secret
   if note is some(row) { db.notes.put(id, row) } else { db.notes.remove(id) }
   if delivery is some(row) { db.deliveries.put(id, row) } else { db.deliveries.remove(id) }
+  if was_misread { db.misreadings.put(id, Misreading {}) } else { db.misreadings.remove(id) }
 }
 
 // A refusal can give a secret away too, so it's compared like a reply.

@@ -18,6 +18,7 @@ pub State is saved_state.Stored {
       visits: _,
       notes: _,
       deliveries: _,
+      misreadings: _,
     } = after
 
     change = Change { before, after, user_id: tx.user_id, rank: tx.role, now: tx.now }
@@ -53,11 +54,20 @@ pub State is saved_state.Stored {
     )
     proved require kept_room
 
-    kept_final = tx.keeps_rule(
-      "a note is delivered once, and never changes afterward",
+    kept_standing = tx.keeps_rule(
+      "a delivery stands, unless it goes with its arrival as read to the wrong runner",
       change.keeps_deliveries(),
     )
+    proved require kept_standing
+
+    kept_final = tx.keeps_rule("a delivered note doesn't change", change.keeps_delivered_notes())
     proved require kept_final
+
+    kept_news = tx.keeps_rule(
+      "a misreading comes from an undone delivery, and lasts as long as its note",
+      change.keeps_misreadings(),
+    )
+    proved require kept_news
 
     kept_met = tx.keeps_rule(
       "a note is only delivered where it waits, to a runner who's there",
@@ -175,10 +185,29 @@ fn Change.stays_within_allowance(self) -> Bool {
 }
 
 fn Change.keeps_deliveries(self) -> Bool {
-  @after.deliveries.all_old_rows(@before.deliveries, _ => false)
-    and @after.notes.all_changes(@before.notes, (id, old_note, _) => {
-      old_note is none or not @after.deliveries.has(id)
-    })
+  @after.deliveries.all_changes(@before.deliveries, (id, old_delivery, new_delivery) => {
+    delivery = old_delivery else return true
+    stored = @before.notes.get(id) else return false
+    note = stored.read(private_rows.read_as(stored.owner)) else return false
+    new_delivery is none
+      and @before.visits.get((note.runner_id, delivery.checkpoint_id)) is some(times)
+      and delivery.is_under(times.id)
+      and not @after.visits.has((note.runner_id, delivery.checkpoint_id))
+      and @after.misreadings.has(id)
+  })
+}
+
+fn Change.keeps_delivered_notes(self) -> Bool {
+  @after.notes.all_changes(@before.notes, (id, old_note, _) => {
+    old_note is none or not (@before.deliveries.has(id) or @after.deliveries.has(id))
+  })
+}
+
+fn Change.keeps_misreadings(self) -> Bool {
+  @after.misreadings.all_changes(@before.misreadings, (id, _, misreading) => {
+    if misreading is none { return not @after.notes.has(id) }
+    @before.deliveries.has(id) and not @after.deliveries.has(id)
+  })
 }
 
 fn Change.delivers_in_person(self) -> Bool {

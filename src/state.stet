@@ -122,6 +122,9 @@ pub DeliveryIndexes is store.Indexes<Text, Delivery> {
   }
 }
 
+// A note was once read to the wrong runner. Its key says all that there is to say.
+pub data Misreading {}
+
 pub type State {
   // By user id. Show these to others, and not email addresses.
   pub names: store.Table<Text, Name> = store.Table(),
@@ -135,6 +138,7 @@ pub type State {
   pub notes: store.Table<Text, Private<Note>, store.InMemory, NoteIndexes> = store.Table(),
   // By note id, so a note has room for only one.
   pub deliveries: store.Table<Text, Delivery, store.InMemory, DeliveryIndexes> = store.Table(),
+  pub misreadings: store.Table<Text, Misreading> = store.Table(),  // by note id
 }
 
 pub State is store.Tables

@@ -32,7 +32,13 @@ fn example_state() -> State {
   state.notes.insert("1", note_by("ann"))
   state.notes.insert("held", note_by("ann", hold: 10.1))
   state.notes.insert("read", note_by("ann"))
-  state.deliveries.insert("read", Delivery { checkpoint_id: "well", marshal_id: "mo", at: hour(3) })
+  state.deliveries.insert("read", Delivery {
+    checkpoint_id: "well",
+    marshal_id: "mo",
+    at: hour(3),
+    arrival: stay(2).id,
+  })
+
   state
 }
 
@@ -231,7 +237,7 @@ fn may_deliver(user_id: Str, note_id: Str, checkpoint_id: Str, signed: Str = "mo
   is_allowed(user_id, :marshal, state => state.deliveries.put(note_id, delivery))
 }
 
-test "a note is delivered only once, and never changes afterward" {
+test "a delivered note isn't delivered again, and doesn't change" {
   expect may_deliver("mo", "1", "well") and not may_deliver("mo", "read", "well")
   expect not is_allowed("olga", :organizer, state => state.deliveries.remove("read"))
   expect not is_allowed("ann", :supporter, state => state.notes.remove("read"))
@@ -240,6 +246,32 @@ test "a note is delivered only once, and never changes afterward" {
     :supporter,
     state => state.notes.put("read", note_by("ann", text: "Hi")),
   )
+}
+
+fn undo(edit state: State, removes_arrival: Bool = true, tells_writer: Bool = true) {
+  state.deliveries.remove("read")
+  if removes_arrival { state.visits.remove(("rosa", "well")) }
+  if tells_writer { state.misreadings.put("read", Misreading {}) }
+}
+
+test "a delivery is only undone along with its arrival, and its writer has to be told" {
+  (removes_arrival, tells_writer) = (each(true, false), each(true, false))
+  expect is_allowed("mo", :marshal, state => undo(edit state, removes_arrival, tells_writer))
+    == (removes_arrival and tells_writer)
+}
+
+test "a delivery whose arrival has gone can't be undone along with a later one" {
+  var before = example_state()
+  before.visits.put(("rosa", "well"), Times { ..stay(2), id: :unique("second") })
+  expect not is_allowed_from(before, "mo", :marshal, state => undo(edit state))
+}
+
+test "a misreading comes from an undone delivery, and lasts as long as its note" {
+  id = each("1", "read")
+  expect not is_allowed("mo", :marshal, state => state.misreadings.put(id, Misreading {}))
+  var before = example_state()
+  before.misreadings.put(id, Misreading {})
+  expect not is_allowed_from(before, "mo", :marshal, state => state.misreadings.remove(id))
 }
 
 test "a note is only delivered where it waits, while its runner is there" {

@@ -3,7 +3,7 @@ import calls { Edit, Seen }
 import server/backend { Tx, User }
 import ../share/journey { Visit }
 import ./access
-import ./state { ArrivalId, State, Times }
+import ./state { ArrivalId, Misreading, State, Times }
 
 // `at` is for an arrival that's entered late, as from a paper sheet.
 export mutation arrive(
@@ -110,21 +110,37 @@ export mutation remove(
     }
   }
 
-  // Those that someone else heard are no longer delivered, and every other delivery stands.
+  // Those that someone else heard are unread again, and every other delivery stands.
   claim if succeeds {
     every id: Text {
       if answer?.listener is some(:someone_else)
           and is_marked_under(old db, checkpoint_id, runner_id, id) {
-        db.deliveries.row(id) is none
+        db.deliveries.row(id) is none and db.misreadings.row(id) is not none
       } else {
         db.deliveries.row(id) == (old db).deliveries.row(id)
+          and db.misreadings.row(id) == (old db).misreadings.row(id)
       }
     }
   }
 
   access.check_desk(db, access.acting(tx), checkpoint_id)
-  saved = db.visits.get((runner_id, checkpoint_id)) else return
+  saved = db.visits.get((runner_id, checkpoint_id)) else {
+    if answer is none { return }
+    fail calls.invalid("That arrival has already been removed, so your answer wasn't used.")
+  }
+
   seen.check_unchanged(saved.visit())
+  marked = marks_under(db, checkpoint_id, runner_id)
+  if marked != (answer?.marks else []) {
+    fail calls.invalid("A note has just been marked, so the arrival wasn't removed. Try again.")
+  }
+
+  misread: List<Mark> = if answer?.listener is some(:someone_else) { marked } else { [] }
+  for mark in misread {
+    db.deliveries.remove(mark.note_id)
+    db.misreadings.put(mark.note_id, Misreading {})
+  }
+
   db.visits.remove((runner_id, checkpoint_id))
 }
 

@@ -1,7 +1,7 @@
 import tasks
 import server/scenarios { wait }
 import ./checkpoints
-import ./example { deliver_next, example_race, today, write }
+import ./example { arrival_removal, deliver_next, example_race, today, write }
 import ./main { play }
 import ./runners
 import ./tracking
@@ -132,7 +132,7 @@ test "a note stays under its arrival through a correction, and isn't under the n
     _ = office.send(Server.visits.correct(well, rosa, Edit.of(first, later)))
     expect office.send(Server.visits.marks(well, rosa)).map(mark => mark.note_id) == [id]
 
-    office.send(Server.visits.remove(well, rosa, Seen.of(later)))
+    office.send(arrival_removal(office, well, rosa, :this_runner))
     example.arrive(rosa, well, "08:00")
     expect office.send(Server.visits.marks(well, rosa)).is_empty()
   })

@@ -6,6 +6,7 @@ import ../../share/course { km_text }
 import ../../share/journey { Stop }
 import ../../src/desk { DeskNote }
 import ../../src/tracking { RunnerPage }
+import ../../src/visits { Mark }
 import ./clock { when }
 import ./desk_actions { record_arrival, record_departure }
 import ./layout { Shell }
@@ -13,18 +14,19 @@ import ./time_corrections { TimeCorrections }
 
 view ReadingScreen(id: Text, runner_id: Text) at "/desk/{id}/{runner_id}" in Shell {
   live notes = await Server.desk.notes_for(id, runner_id)
+  live marks = await Server.visits.marks(id, runner_id)
   live page = await Server.tracking.runner(runner_id)
   live stop = @page.journey.stops.first_where(it => it.id == id)
 
   <title>"Notes for {@page.runner.name}"</title>
   if @stop is some(here) {
-    <Reading page={@page} stop={here} notes={@notes}/>
+    <Reading page={@page} stop={here} notes={@notes} marks={@marks}/>
   } else {
     <p class="empty">"That checkpoint isn't on the course."</p>
   }
 }
 
-view Reading(page: RunnerPage, stop: Stop, notes: List<DeskNote>) {
+view Reading(page: RunnerPage, stop: Stop, notes: List<DeskNote>, marks: List<Mark>) {
   live runner = page.runner
   live is_here = page.journey.is_at(stop)
   live unread = notes.count(note => note.receipt is none)
@@ -36,7 +38,7 @@ view Reading(page: RunnerPage, stop: Stop, notes: List<DeskNote>) {
         <h1><span class="bib">"{@runner.bib}"</span> " {@runner.name}"</h1>
         <p>{situation(page, stop)}</p>
       </hgroup>
-      <div class="end"><TimeCorrections stop={stop} runner={@runner}/></div>
+      <div class="end"><TimeCorrections stop={stop} runner={@runner} marks={marks}/></div>
     </header>
     if notes.is_empty() {
       <p class="empty">"No notes are waiting here for {@runner.name}."</p>
