@@ -19,6 +19,7 @@ pub State is saved_state.Stored {
       notes: _,
       deliveries: _,
       misreadings: _,
+      removals,
     } = after
 
     change = Change { before, after, user_id: tx.user_id, rank: tx.role, now: tx.now }
@@ -44,6 +45,15 @@ pub State is saved_state.Stored {
 
     kept_ids = tx.keeps_rule("an arrival keeps its id", change.keeps_arrival_ids())
     proved require kept_ids
+
+    kept_listed = tx.keeps_rule("no arrival is removed without an entry", change.lists_removals())
+    proved require kept_listed
+
+    kept_entries = tx.keeps_rule(
+      "nobody changes or erases a removal's entry",
+      removals.all_old_rows(before.removals, _ => false),
+    )
+    proved require kept_entries
 
     kept_writers = tx.keeps_rule("only its writer can touch a note", change.touches_own_notes())
     proved require kept_writers
@@ -165,6 +175,24 @@ fn Change.keeps_arrival_ids(self) -> Bool {
   @after.visits.all_changes(@before.visits, (_, old_times, new_times) => {
     old_times is none or new_times is none or old_times?.id == new_times?.id
   })
+}
+
+fn Change.lists_removals(self) -> Bool {
+  @after.visits.all_changes(@before.visits, ((runner_id, checkpoint_id), _, times) => {
+    times is not none or @adds_entry_for(runner_id, checkpoint_id)
+  })
+}
+
+fn Change.adds_entry_for(self, runner_id: Str, checkpoint_id: Str) -> Bool {
+  is_missing = @after.removals.all_changes(@before.removals, (_, _, row) => {
+    entry = row else return true
+    entry.runner_id != runner_id
+      or entry.checkpoint_id != checkpoint_id
+      or entry.remover_id != @user_id
+      or entry.at != @now
+  })
+
+  not is_missing
 }
 
 // ## Notes and their deliveries

@@ -125,6 +125,20 @@ pub DeliveryIndexes is store.Indexes<Text, Delivery> {
 // A note was once read to the wrong runner. Its key says all that there is to say.
 pub data Misreading {}
 
+// An arrival that was removed. It has the names as they were then, since it may outlast its runner
+// and its checkpoint.
+pub data Removal {
+  runner_id: Text,
+  runner: Text,
+  bib: Int,
+  checkpoint_id: Text,
+  checkpoint: Text,
+  remover_id: Text,
+  remover: Text,
+  at: Moment,
+  unread_again: Int,
+}
+
 pub type State {
   // By user id. Show these to others, and not email addresses.
   pub names: store.Table<Text, Name> = store.Table(),
@@ -139,6 +153,7 @@ pub type State {
   // By note id, so a note has room for only one.
   pub deliveries: store.Table<Text, Delivery, store.InMemory, DeliveryIndexes> = store.Table(),
   pub misreadings: store.Table<Text, Misreading> = store.Table(),  // by note id
+  pub removals: store.Table<Text, Removal> = store.Table(),        // by id, so the oldest is first
 }
 
 pub State is store.Tables
