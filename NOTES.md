@@ -2,7 +2,6 @@
 
 ## Open questions
 The brief is silent on these, so each has the answer that the app gives today.
-- **Can a marshal read notes that aren't at their desk?** Yes, if they're dishonest. Recording an arrival brings them all of that runner's unread notes that their distance meets, which at the finish is every one. Removing it then leaves no sign in the app. Instead, only an organizer could remove an arrival, or be shown each one that's removed.
 - **When has a runner left a checkpoint?** When a marshal says so, or when they're recorded at any later one. Arriving isn't leaving, or no note could be read to them.
 - **What about a runner who drops out?** No checkpoint remains for them, so their unread notes are returned. If the organizer puts them back in, the notes wait again.
 - **Does anyone vet the notes?** No. A marshal sees a note before reading it out, and one that they pass over moves on like any other. The organizer can disable an account, but can't delete its notes, so abuse follows its runner to every desk. Someone with many email addresses can also still fill the server. Instead, disabling an account could return or delete its unread notes.
@@ -31,6 +30,7 @@ The race:
 9. No time is recorded in the future, and a runner's times run in the order of the course.
 10. No two runners share a bib, and no two checkpoints share a distance.
 11. A runner or a checkpoint isn't removed while a note, a time or a delivery depends on it.
+12. No arrival is removed without an entry that organizers can see. Nobody else can see one, and nobody can change or erase one.
 
 ## Other things that people will notice
 - The furthest checkpoint is the finish. Notes still wait there for a finisher until a marshal says that they've left.
@@ -44,6 +44,7 @@ The race:
 - Notes that someone else heard are unread again, under all the usual rules. Until they're delivered, their writers are told that they were read to the wrong runner, even after changing them.
 - Notes that their own runner heard stay delivered for good, as does any delivery whose arrival is already gone. Correcting an arrival's times doesn't make it another arrival.
 - A delivery that was saved before arrivals had ids counts as under the arrival that was there at the upgrade, unless it's earlier than that arrival's time was then.
+- Removals are listed newest first, each with its runner, its checkpoint, who removed it, when, and how many notes became unread again. An entry has the names as they were then, and doesn't stop its runner or checkpoint from being removed.
 - Pace is the distance over the time of all the legs that were timed, leaving out rests. Until there's one, it's taken to be 5 km/h. The first leg is only timed if the race has a start time. An estimate is to the nearest minute.
 - With no departure recorded, a runner is taken to have gone straight on, except from an overnight camp. There the next arrival is only given as a time after setting off, and the next leg isn't timed.
 - Distances are in kilometers, to one decimal place. Times are recorded to the minute, and each person sees and types them in their device's time zone.

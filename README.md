@@ -4,7 +4,7 @@ A message desk for a desert race. Runners carry no phones, so notes from home ar
 
 - **Supporters** follow a runner, write to them, perhaps hold a note until a certain distance, and see where it's waiting or when it was delivered.
 - **Marshals** record arrivals and departures, see who's coming next, and read out the notes that wait at their checkpoint. They need a connection to do so.
-- **The organizer** lists the checkpoints and the runners, invites the marshals and posts them.
+- **The organizer** lists the checkpoints and the runners, invites the marshals and posts them, and sees every arrival that's removed.
 
 [NOTES.md](NOTES.md) has the rules, and the questions that the brief left open.
 
@@ -33,6 +33,7 @@ For every change that the server can make:
 - Nobody writes a note from someone else's account, and only its writer can change it or take it back.
 - Nobody but an organizer adds a note once they have 2,000.
 - Only an organizer sets up the race. Only those who work a desk record its times, never in the future, and never a new arrival by a runner who has withdrawn.
+- No arrival is removed without a new entry that has its runner's and its checkpoint's ids, the remover's account and the time. No entry is changed or erased, and the organizer's list has them all.
 - No time, delivery or post ever refers to a runner, checkpoint or note that's gone, and no note is to a runner who's gone. The checkpoint that a note was first sent to can be removed.
 
 Privacy:
@@ -48,16 +49,25 @@ The proofs take Stet's store and sign-in on trust, and say nothing of a request 
 
 ## What's only checked or tested
 - **Checked on every change:** that a runner's times run in order and begin no earlier than the race. It's proved that a change which passes this check leaves every runner's times in order. Also that bibs and distances are unique, which the routing checks again whenever it reads the course, and that only an organizer sets someone else's name.
-- **Tested against a plain model,** on generated races (src/model.tests): that recording, correcting and removing a time succeed when they should and save what was sent, that a desk lists each runner with the right count of unread notes, and that its notes come once each, oldest first.
+- **Tested against a plain model,** on generated races (src/model.tests): that recording, correcting and removing a time succeed when they should and save what was sent, that a desk lists each runner with the right count of unread notes, that its notes come once each, oldest first, and that removals are listed newest first, with the right names and counts.
 - **Tested for leaks:** that no refused change, and nothing that a marshal is sent, gives away a note that they may not see, and that only an organizer can learn an email address.
 - **Tested by examples:** that the board and a runner's page are given the right times to estimate from, when a note is said to have missed a checkpoint, that times are recorded to the minute, who can be posted, that a marshal who's invited again as something else loses their posts, that a pasted start list loses no runner, the accounts, and all that the page draws. The scenes include marshals who act together, stale screens, lost replies and restarts. test/large_race.py runs 1,000 runners and 10,000 notes through the built server, and then a supporter who writes as much as they may.
+
+## What a dishonest marshal can still do unseen
+Organizers see every arrival that's removed, and nothing else that a marshal does is listed. At their own desks, a marshal can still:
+- Read or copy every note that's waiting there, or pass one over.
+- Record a false arrival and leave it there. That brings them all of the runner's unread notes that their distance meets, which at the finish is every one. The board shows the arrival, but not who recorded it, and if they correct its time when the runner really comes, no sign is left.
+- Clear a departure, read the notes that come back, and put the departure back.
+- Mark a note without reading it out, or say that a runner heard what someone else did. The receipt and the removal have their name, but nothing shows that they're untrue, and the removal says 0 notes.
+
+A removal's entry doesn't say which notes they looked at.
 
 ## Where things are
 - share/ has the logic that both sides use. Start at share/routing.stet, and then share/pace.stet.
 - src/ is the server. state.stet has the data, rules.stet what every change has to follow, invariants.stet what's true of all the rows, and access.stet who may see what.
 - site/ is the page, which starts in site/src/app.stet.
 
-The page uses Stet's look, data tables, dialogs, toasts, tabs, menus, tooltips and MultiSelect. It leaves out extra/sortable, since checkpoints are ordered by their distances, and widgets/relative_time, since people plan around the time of day. The organizer's three screens have addresses, so they're links and not tabs. The drawing of the course is its own, as Stet has no part for charts.
+The page uses Stet's look, data tables, dialogs, toasts, tabs, menus, tooltips and MultiSelect. It leaves out extra/sortable, since checkpoints are ordered by their distances, and widgets/relative_time, since people plan around the time of day. The organizer's four screens have addresses, so they're links and not tabs. The drawing of the course is its own, as Stet has no part for charts.
 
 ## Putting it online
 Stet's pages are experimental, and `stet doc KNOWN.pages` lists their known bugs.

@@ -151,9 +151,6 @@ fn set_up_users(name: Str) -> Customer {
   organizer.send(Server.posts.add(well, marshal_id))
   for text in ["Love from {name}", "More from {name}"] { _ = write(user, runner_id, text) }
   _ = write(leaver, runner_id, "Goodbye from {name}")
-  marshal.send(Server.visits.arrive(well, runner_id, today("07:00")))
-  deliver_next(marshal, well, runner_id)
-  marshal.send(arrival_removal(marshal, well, runner_id, :someone_else))
   marshal.send(Server.visits.arrive(well, runner_id, today("08:00")))
   slip = copy marshal.send(Server.desk.notes_for(well, runner_id))[0].slip
   marshal.send(Server.desk.deliver(well, runner_id, Seen.of(slip)))
@@ -162,13 +159,22 @@ fn set_up_users(name: Str) -> Customer {
     arrived: today("07:50"),
   })))
 
+  // One arrival is removed with no question about notes, and one with an answer.
+  other_id = organizer.send(Server.runners.add(runners.Details { bib: number + 20, name: "Omar" }))
+  _ = write(marshal, other_id, "Hello from {name}")
+  marshal.send(Server.visits.arrive(well, other_id, today("08:00")))
+  marshal.send(arrival_removal(marshal, well, other_id))
+  marshal.send(Server.visits.arrive(well, other_id, today("08:00")))
+  deliver_next(marshal, well, other_id)
+  marshal.send(arrival_removal(marshal, well, other_id, :someone_else))
+
   Customer {
     people: [user],
     staff: [copy organizer, copy marshal],
     staff_only: [
       "/_calls/people/*", "/_calls/checkpoints/*", "/_calls/posts/add", "/_calls/posts/remove",
       "/_calls/race/update", "/_calls/runners/*", "/_calls/visits/*", "/_calls/desk/*",
-      "/_calls/roster/*",
+      "/_calls/roster/*", "/_calls/removals/*",
     ],
     refused: [(signed_out, "/_calls/account/me"), (marshal, not_for_marshals)],
     leavers: [(leaver, organizer.new_call(Server.people.set_disabled(leaver_id, true)))],

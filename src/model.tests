@@ -12,6 +12,7 @@ import ./main { play }
 import ./notes { Letter }
 import ./people { invited }
 import ./posts
+import ./removals
 import ./roster
 import ./runners
 import ./visits { Answer }
@@ -53,11 +54,20 @@ data PlainNote {
   was_misread: Bool = false,
 }
 
+data PlainRemoval {
+  runner: Text,
+  checkpoint: Text,
+  remover: Text,
+  minute: Moment,
+  unread_again: Int,
+}
+
 type Model {
   km: List<Distance> = [10.0, 25.0, 42.5, 60.0],
   is_withdrawn: List<Bool> = [false, false],
   times: List<List<Visit?>> = [[none, none, none, none], [none, none, none, none]],
   notes: List<PlainNote> = [],
+  removals: List<PlainRemoval> = [],  // newest first
 }
 
 fn works(person: Person, place: Int) -> Bool { person is :office or (person is :mo and place < 2) }
@@ -199,6 +209,16 @@ fn Model.take_step(edit self, live: Live, step: Step) {
         }
       }
 
+      if visit is not none {
+        next.removals.insert(0, PlainRemoval {
+          runner: if runner == 0 { "Rosa" } else { "Kofi" },
+          checkpoint: names[place],
+          remover: if person is :office { "Race Office" } else { person.name },
+          minute: now,
+          unread_again: if listener is :this_runner { 0 } else { marked.size },
+        })
+      }
+
       next.times[runner][place] = none
       seen = Seen.of(visit else Visit { arrived: now })
       answer: Answer? = if marks.is_empty() { none } else { Answer { marks, listener } }
@@ -278,6 +298,15 @@ fn Model.compare_desk(self, live: Live, place: Int) {
   }
 }
 
+fn Model.compare_removals(self, live: Live) {
+  shown = live.people[0].send(Server.removals.list()).map(entry => {
+    removals.ListedRemoval { runner, checkpoint, remover, at, unread_again, .. } = entry
+    PlainRemoval { runner, checkpoint, remover, minute: at.round_down(1m), unread_again }
+  })
+
+  expect shown == @removals
+}
+
 test "the server accepts and shows just what a plain model does" (steps: [Step; 50])
     with scenarios {
   set_time_limit(5m)
@@ -300,5 +329,6 @@ test "the server accepts and shows just what a plain model does" (steps: [Step; 
     }
 
     for place in 0..4 { model.compare_desk(live, place) }
+    model.compare_removals(live)
   })
 }

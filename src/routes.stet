@@ -9,6 +9,7 @@ import ./notes
 import ./people
 import ./posts
 import ./race
+import ./removals
 import ./reset
 import ./roster
 import ./runners
@@ -31,6 +32,7 @@ pub fn add(edit router: backend.Router) {
   people.add_routes(edit router)
   posts.add_routes(edit router)
   race.add_routes(edit router)
+  removals.add_routes(edit router)
   reset.add_routes(edit router)
   roster.add_routes(edit router)
   runners.add_routes(edit router)

@@ -3,6 +3,7 @@ import calls { Edit, Seen }
 import server/backend { Tx, User }
 import ../share/journey { Visit }
 import ./access
+import ./removals
 import ./state { ArrivalId, Misreading, State, Times }
 
 // `at` is for an arrival that's entered late, as from a paper sheet.
@@ -30,6 +31,10 @@ export mutation arrive(
 export mutation leave(edit db: State, edit tx: Tx, checkpoint_id: Text, runner_ids: List<Text>) {
   access.check_desk(db, access.acting(tx), checkpoint_id)
   for runner_id in runner_ids {
+    invariant every key: (Text, Text) {
+      (old db).visits.row(key) is none or db.visits.row(key) is not none
+    }
+
     arrived = visit_of(db, checkpoint_id, runner_id).arrived
     if not db.journey(runner_id).is_at_checkpoint(checkpoint_id) { continue }
     save(edit db, edit tx, checkpoint_id, runner_id, Visit {
@@ -142,6 +147,7 @@ export mutation remove(
   }
 
   db.visits.remove((runner_id, checkpoint_id))
+  removals.record(edit db, edit tx, checkpoint_id, runner_id, unread_again: misread.size)
 }
 
 // A time that's typed has no seconds, so any other drops them too. Otherwise a runner couldn't be

@@ -3,7 +3,7 @@ import test_tabs { css, open_tab }
 import server/scenarios
 import ../share/course { Distance }
 import ./account { join_by_form }
-import ./example { Example, deliver_next, example_race, write }
+import ./example { Example, arrival_removal, deliver_next, example_race, write }
 import ./main { play }
 import ./runners
 
@@ -12,7 +12,10 @@ fn busy_race() -> Example {
   example = example_race()
   example.start_at("06:00")
   long_word = "Wolfeschlegelsteinhausenbergerdorff".repeat(2)
-  _ = example.organizer.send(Server.runners.add(runners.Details { bib: 999_999, name: long_word }))
+  stray =
+    example.organizer.send(Server.runners.add(runners.Details { bib: 999_999, name: long_word }))
+  example.arrive(stray, example.well, "08:00")
+  example.organizer.send(arrival_removal(example.organizer, example.well, stray))
   holds: List<Distance> = [5.0, 10.0, 30.0, 61.0]
   for hold in holds {
     _ = write(example.organizer, example.rosa, long_word, hold: hold)
@@ -27,6 +30,7 @@ fn Example.addresses(self) -> List<Text> {
   [
     "/", "/runners/{@rosa}", "/notes", "/desk", "/desk/{@well}", "/desk/{@well}?show=expected",
     "/desk/{@well}/{@rosa}", "/organize", "/organize/runners", "/organize/people", "/account",
+    "/organize/removals",
   ]
 }
 
@@ -64,6 +68,6 @@ test "no screen panics when it's used at random" with scenarios, test_tabs {
   set_time_limit(5m)
   play(() => {
     example = busy_race()
-    example.organizer.open_tab(example.addresses()[each(0..11)]).run_random_steps(25)
+    example.organizer.open_tab(example.addresses()[each(0..12)]).run_random_steps(25)
   })
 }

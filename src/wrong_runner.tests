@@ -7,6 +7,7 @@ import ./desk { Slip }
 import ./example { arrival_removal, deliver_next, places, write }
 import ./main { play }
 import ./notes { Letter }
+import ./removals
 import ./staffed { Staffed, staffed_race, unread_at }
 import ./visits
 
@@ -109,7 +110,7 @@ test "neither answer is chosen beforehand, and nothing is removed without one"
 test "a removal is refused if another note was marked since the question was shown"
     with scenarios, test_tabs {
   play(() => {
-    Staffed { mo, pat, ann, well, rosa, .. } = staffed_race()
+    Staffed { organizer, mo, pat, ann, well, rosa, .. } = staffed_race()
     for text in ["First", "Second"] { _ = write(ann, rosa, text) }
     mo.send(Server.visits.arrive(well, rosa))
     deliver_next(mo, well, rosa)
@@ -122,11 +123,13 @@ test "a removal is refused if another note was marked since the question was sho
     expect desk.has_text(css("body"), "A note has just been marked, so the arrival wasn't removed.")
     expect desk.is_visible("Here since Mon 9:00 AM.")
     expect places(ann) == ["delivered at Well", "delivered at Well"]
+    expect organizer.send(Server.removals.list()).is_empty()
 
     ask_to_remove(desk)
     expect desk.has_text(css("dialog"), "2 notes were marked")
     answer(desk, "Someone else heard them")
     expect places(ann) == ["Well", "Well"]
+    expect organizer.send(Server.removals.list()).map(it => it.unread_again) == [2]
   })
 }
 

@@ -10,6 +10,7 @@ import ./my_notes_screen
 import ./people_screen
 import ./race_screen
 import ./reading_screen
+import ./removals_screen
 import ./reset_screens
 import ./runner_screen
 import ./start_list_screen

@@ -85,6 +85,9 @@ pub view Office(children: view()) in Shell {
     <a href="/organize/people" aria-current={if @page == "people" { "page" }}>
       "People"
     </a>
+    <a href="/organize/removals" aria-current={if @page == "removals" { "page" }}>
+      "Removals"
+    </a>
   </nav>
   children()
 }
