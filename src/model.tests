@@ -4,13 +4,14 @@ import calls { Edit, Seen }
 import server/scenarios { TestClient, wait }
 import ../share/course { Distance }
 import ../share/journey { Visit }
-import ./account { joined }
+import ./account { joined, signed_in }
 import ./checkpoints
 import ./desk { Slip }
 import ./example { example_race }
 import ./main { play }
+import ./moderation
 import ./notes { Letter }
-import ./people { invited }
+import ./people { id_of, invited }
 import ./posts
 import ./removals
 import ./roster
@@ -27,6 +28,7 @@ type Action =
   | write
   | rewrite
   | take_back
+  | delete_notes
   | deliver
   | arrive
   | arrive_late
@@ -119,7 +121,7 @@ fn Model.is_possible(self) -> Bool {
 data Live { people: List<TestClient>, place_ids: List<Text>, runner_ids: List<Text> }
 
 // Sends a step to the server, and makes the same change to the model if it should be accepted.
-fn Model.take_step(edit self, live: Live, step: Step) {
+fn Model.take_step(edit self, edit live: Live, step: Step) {
   Step { action, person, runner, place, pick } = step
   (client, place_id, runner_id) =
     (live.people[Int(person)], live.place_ids[place], live.runner_ids[runner])
@@ -150,6 +152,24 @@ fn Model.take_step(edit self, live: Live, step: Step) {
         _ = next.notes.remove(index)
         client.post_call(Server.notes.take_back(note.id, Seen.of(note.letter)))
       }
+    }
+    :delete_notes => {
+      // Ann may be disabled for the moment, and the organizer may have been told the wrong number.
+      (ann_id, is_disabled) = (id_of(live.people[0], "ann"), pick >= 2)
+      next.notes.retain(note => note.writer is not :ann or note.read_at is not none)
+      count = @notes.size - next.notes.size + if pick == 5 { 1 } else { 0 }
+      is_allowed = person is :office and is_disabled and pick != 5
+      if is_disabled {
+        live.people[0].send(Server.people.set_disabled(ann_id, true))
+      }
+
+      deleting = client.post_call(Server.moderation.delete_undelivered(ann_id, Seen.of(count)))
+      if is_disabled {
+        live.people[0].send(Server.people.set_disabled(ann_id, false))
+        live.people[Int(Person.ann)] = signed_in("ann")
+      }
+
+      deleting
     }
     :deliver => {
       if @notes.is_empty() { return }
@@ -226,12 +246,12 @@ fn Model.take_step(edit self, live: Live, step: Step) {
     }
     :read_and_remove => {
       // These steps would seldom come together by chance.
-      @take_step(live, Step { ..step, action: :arrive })
+      @take_step(edit live, Step { ..step, action: :arrive })
       for index in 0..min(@notes.size, 4) {
-        @take_step(live, Step { ..step, action: :deliver, pick: index })
+        @take_step(edit live, Step { ..step, action: :deliver, pick: index })
       }
 
-      return @take_step(live, Step { ..step, action: :remove_arrival })
+      return @take_step(edit live, Step { ..step, action: :remove_arrival })
     }
     :set_withdrawn => {
       is_allowed = person is :office
@@ -312,7 +332,7 @@ test "the server accepts and shows just what a plain model does" (steps: [Step; 
   set_time_limit(5m)
   play(() => {
     (example, (mo, mo_id)) = (example_race(), invited("mo", :marshal))
-    live = Live {
+    var live = Live {
       people: [copy example.organizer, copy mo, joined("ann")],
       place_ids: [copy example.well, copy example.camp, copy example.ridge, copy example.finish],
       runner_ids: [copy example.rosa, copy example.kofi],
@@ -323,7 +343,7 @@ test "the server accepts and shows just what a plain model does" (steps: [Step; 
     for step in steps {
       // Each step has a minute to itself, so the model knows the time that the server records.
       wait(Clock.now().round_down(1m) + 61s - Clock.now())
-      model.take_step(live, step)
+      model.take_step(edit live, step)
       model.compare_writers(live)
       model.compare_desk(live, step.place)
     }

@@ -5,6 +5,7 @@ import ./account
 import ./account_mail
 import ./checkpoints
 import ./desk
+import ./moderation
 import ./notes
 import ./people
 import ./posts
@@ -28,6 +29,7 @@ pub fn add(edit router: backend.Router) {
   account.add_routes(edit router)
   checkpoints.add_routes(edit router)
   desk.add_routes(edit router)
+  moderation.add_routes(edit router)
   notes.add_routes(edit router)
   people.add_routes(edit router)
   posts.add_routes(edit router)
