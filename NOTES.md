@@ -4,7 +4,6 @@
 The brief is silent on these, so each has the answer that the app gives today.
 - **When has a runner left a checkpoint?** When a marshal says so, or when they're recorded at any later one. Arriving isn't leaving, or no note could be read to them.
 - **What about a runner who drops out?** No checkpoint remains for them, so their unread notes are returned. If the organizer puts them back in, the notes wait again.
-- **Does anyone vet the notes?** No. A marshal sees a note before reading it out, and one that they pass over moves on like any other. The organizer can disable an account, but can't delete its notes, so abuse follows its runner to every desk. Someone with many email addresses can also still fill the server. Instead, disabling an account could return or delete its unread notes.
 - **How much may one person write?** 100 notes to each runner, and 2,000 in all, counting those that were delivered. An organizer has only the first limit.
 - **When is a resting runner expected?** At their pace from when they arrived, "plus any rest", so after a long rest that time has already passed. Instead, it could count from now, which would be wrong wherever marshals don't record departures.
 
@@ -20,8 +19,8 @@ Notes:
 2. No note is delivered before the distance that its writer asked for.
 3. A note never has two deliveries standing, even if marshals act together. A delivery is undone only by removing its arrival and saying that someone else heard it.
 4. A note is only delivered where it's waiting, while its runner is there, by someone who works that desk.
-5. Supporters see only their own notes.
-6. Only its writer can change a note or take it back, and nobody can while it's delivered.
+5. Supporters see only their own notes, and learn nothing of anyone else's.
+6. Only its writer can change or remove a note, except that an organizer may delete a disabled account's undelivered ones. Nobody can change or remove one while it's delivered.
 
 The race:
 
@@ -37,7 +36,7 @@ The race:
 - A note that has nowhere to wait is still accepted, after a warning, and shows as returned. It waits again if its distance, the course or its runner's times change so that it can.
 - A note has up to 800 characters.
 - A note is said to have missed its runner once it's beyond the checkpoint where it first waited, counting from when it was written or given a new distance. That's never said if it had nowhere to wait then, or if that checkpoint has been removed.
-- A marshal sees the name that a note is signed with, and not its writer's account. The writer sees the name of the marshal who delivered it.
+- A marshal sees the name that a note is signed with, and is sent nothing of its writer's account. At a desk, an organizer also sees the writer's name and email address. The writer sees the name of the marshal who delivered it.
 - A marshal who tries to deliver a note that's already been read out is only told who did so, and where, if they work that desk.
 - A delivery is refused if the writer has changed the note's words since the marshal saw them.
 - Removing an arrival that notes were marked under says how many, and asks whether this runner heard them or someone else did, with neither chosen. It's refused if another was marked since the question was shown, or if someone else has removed the arrival by then.
@@ -50,4 +49,5 @@ The race:
 - Distances are in kilometers, to one decimal place. Times are recorded to the minute, and each person sees and types them in their device's time zone.
 - No arrival can be recorded before the race starts, or for a runner who has withdrawn. Only an organizer withdraws a runner.
 - A pasted start list is added whole or not at all. Each line is one runner's bib, name and country, in that order. The first is taken for headings if it begins with the word "bib", and has no number in that column.
-- A marshal who's given another role, is disabled or has their invitation withdrawn loses their posts. A disabled supporter's notes stay.
+- A marshal who's given another role, is disabled or has their invitation withdrawn loses their posts.
+- Disabling an account deletes nothing. An organizer can then delete all of its waiting and returned notes, after a confirmation that gives their number. That's refused if the number has changed meanwhile. Enabling the account restores nothing.

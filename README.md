@@ -4,7 +4,7 @@ A message desk for a desert race. Runners carry no phones, so notes from home ar
 
 - **Supporters** follow a runner, write to them, perhaps hold a note until a certain distance, and see where it's waiting or when it was delivered.
 - **Marshals** record arrivals and departures, see who's coming next, and read out the notes that wait at their checkpoint. They need a connection to do so.
-- **The organizer** lists the checkpoints and the runners, invites the marshals and posts them, and sees every arrival that's removed.
+- **The organizer** lists the checkpoints and the runners, invites the marshals and posts them, and sees every arrival that's removed. To stop abuse, they see who wrote a note at its desk, and then disable that account and delete its undelivered notes under People.
 
 [NOTES.md](NOTES.md) has the rules, and the questions that the brief left open.
 
@@ -25,12 +25,13 @@ Where a note is, for every course, runner and note:
 - A delivery succeeds just when someone who works the desk marks an unread note that's waiting there, with its words unchanged, while its runner is there. So any unread note can be delivered once its runner is at a checkpoint that meets its distance.
 - An arrival is only removed with an answer that covers every note marked under it. If someone else heard them, just those become unread, and otherwise every delivery stands.
 - Writing, changing and taking back a note succeed when NOTES.md says that they may and the writer's screen is up to date. They save just what the writer sent, and touch no other note.
+- An organizer's deletion succeeds just when the account is disabled and the number that they confirmed is the server's count. It removes all of that account's undelivered notes, and touches no other.
 
 For every change that the server can make:
 - A note never has two deliveries standing, and neither it nor its delivery changes while one does.
 - A delivery is only undone along with the arrival that it was marked under, and the note is then recorded as read to the wrong runner. No other note is. That a later arrival never has an earlier one's id rests on Stet's ids, and is tested.
 - A note is only delivered where it waits, while its runner is there, and never before its distance. Both go by the times that were recorded, which may be wrong. The delivery has the time at which it was marked, and the account of whoever marked it, who works that desk.
-- Nobody writes a note from someone else's account, and only its writer can change it or take it back.
+- Nobody writes a note from someone else's account, and only its writer can change it. Only they can remove it, except that an organizer can delete a disabled account's undelivered one.
 - Nobody but an organizer adds a note once they have 2,000.
 - Only an organizer sets up the race. Only those who work a desk record its times, never in the future, and never a new arrival by a runner who has withdrawn.
 - No arrival is removed without a new entry that has its runner's and its checkpoint's ids, the remover's account and the time. No entry is changed or erased, and the organizer's list has them all.
@@ -51,7 +52,7 @@ The proofs take Stet's store and sign-in on trust, and say nothing of a request 
 - **Checked on every change:** that a runner's times run in order and begin no earlier than the race. It's proved that a change which passes this check leaves every runner's times in order. Also that bibs and distances are unique, which the routing checks again whenever it reads the course, and that only an organizer sets someone else's name.
 - **Tested against a plain model,** on generated races (src/model.tests): that recording, correcting and removing a time succeed when they should and save what was sent, that a desk lists each runner with the right count of unread notes, that its notes come once each, oldest first, and that removals are listed newest first, with the right names and counts.
 - **Tested for leaks:** that no refused change, and nothing that a marshal is sent, gives away a note that they may not see, and that only an organizer can learn an email address.
-- **Tested by examples:** that the board and a runner's page are given the right times to estimate from, when a note is said to have missed a checkpoint, that times are recorded to the minute, who can be posted, that a marshal who's invited again as something else loses their posts, that a pasted start list loses no runner, the accounts, and all that the page draws. The scenes include marshals who act together, stale screens, lost replies and restarts. test/large_race.py runs 1,000 runners and 10,000 notes through the built server, and then a supporter who writes as much as they may.
+- **Tested by examples:** that the board and a runner's page are given the right times to estimate from, when a note is said to have missed a checkpoint, that times are recorded to the minute, whom an organizer is told wrote a note, who can be posted, that a marshal who's invited again as something else loses their posts, that a pasted start list loses no runner, the accounts, and all that the page draws. The scenes include marshals who act together, stale screens, lost replies and restarts. test/large_race.py runs 1,000 runners and 10,000 notes through the built server, and then a supporter who writes as much as they may.
 
 ## What a dishonest marshal can still do unseen
 Organizers see every arrival that's removed, and nothing else that a marshal does is listed. At their own desks, a marshal can still:

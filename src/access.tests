@@ -10,6 +10,7 @@ import ./checkpoints
 import ./desk
 import ./example { Example, arrival_removal, deliver_next, example_race, today, write }
 import ./main { play }
+import ./moderation
 import ./notes { Letter }
 import ./people { id_of, invited }
 import ./posts
@@ -44,8 +45,8 @@ test "only an organizer can tell what someone's email address is" with scenarios
       () => organizer.post_call(Server.people.invite("Ann", "amy@example.com", :supporter)),
     )
 
-    try_writes(example, bo)
-    try_writes(example, mo)
+    try_calls(example, bo)
+    try_calls(example, mo)
   })
 }
 
@@ -66,8 +67,8 @@ test "other supporters and other desks can't tell what a note says, or whom it's
       () => ann.post_call(Server.notes.write(example.kofi, second)),
     )
 
-    try_writes(example, bo)
-    try_writes(example, mo)
+    try_calls(example, bo)
+    try_calls(example, mo)
   })
 }
 
@@ -87,14 +88,14 @@ test "other supporters and other desks can't tell that a note was written at all
 
     _ = write(bo, example.rosa, "Go on, Rosa")
     deliver_next(mo, example.well, example.rosa)
-    try_writes(example, bo)
-    try_writes(example, mo)
+    try_calls(example, bo)
+    try_calls(example, mo)
   })
 }
 
 // two_worlds can't make up the arguments of these, so a scene has its outsiders send them. Rosa has
 // to have arrived at Well at 08:00.
-fn try_writes(example: Example, outsider: TestClient) {
+fn try_calls(example: Example, outsider: TestClient) {
   _ = outsider.post_call(Server.runners.add_pasted("8, Yuki"))
   (was, now) =
     (Visit { arrived: today("08:00") }, Visit { arrived: today("08:00"), left: today("08:30") })
@@ -102,6 +103,16 @@ fn try_writes(example: Example, outsider: TestClient) {
   for change in [Edit.of(was, now), Edit.of(now, was)] {
     reply = outsider.post_call(Server.visits.correct(example.well, example.rosa, change))
     expect reply.status() == if may_correct { 200 } else { 403 }
+  }
+
+  deleting = Server.moderation.delete_undelivered(id_of(example.organizer, "bo"), Seen.of(1))
+  expect outsider.post_call(deleting).status() == 403
+  for place in [copy example.well, copy example.camp, copy example.finish] {
+    for runner in [copy example.rosa, copy example.kofi] {
+      _ = outsider.post_call(Server.desk.notes_for(place, runner))
+      _ = outsider.post_call(Server.visits.marks(place, runner))
+      expect outsider.post_call(Server.moderation.writers(place, runner)).status() == 403
+    }
   }
 }
 
@@ -168,13 +179,18 @@ fn set_up_users(name: Str) -> Customer {
   deliver_next(marshal, well, other_id)
   marshal.send(arrival_removal(marshal, well, other_id, :someone_else))
 
+  (abuser, abuser_id) = invited("abuser-{name}")
+  _ = write(abuser, runner_id, "Give up, says {name}")
+  organizer.send(Server.people.set_disabled(abuser_id, true))
+  organizer.send(Server.moderation.delete_undelivered(abuser_id, Seen.of(1)))
+
   Customer {
     people: [user],
     staff: [copy organizer, copy marshal],
     staff_only: [
       "/_calls/people/*", "/_calls/checkpoints/*", "/_calls/posts/add", "/_calls/posts/remove",
       "/_calls/race/update", "/_calls/runners/*", "/_calls/visits/*", "/_calls/desk/*",
-      "/_calls/roster/*", "/_calls/removals/*",
+      "/_calls/roster/*", "/_calls/removals/*", "/_calls/moderation/*",
     ],
     refused: [(signed_out, "/_calls/account/me"), (marshal, not_for_marshals)],
     leavers: [(leaver, organizer.new_call(Server.people.set_disabled(leaver_id, true)))],

@@ -1,7 +1,37 @@
 // What an organizer does about abuse.
 import calls { Seen }
-import server/backend { Staff, Tx }
-import ./state { State }
+import server/backend { Request, Staff, Tx, User }
+import ./access
+import ./account
+import ./state { State, database }
+
+pub data Writer { note_id: Text, name: Text, email: Text }
+
+// Who wrote each of a runner's notes at a desk. A query that takes `db` can't read an address.
+export query writers(
+  staff: Staff,
+  request: Request,
+  checkpoint_id: Text,
+  runner_id: Text,
+) -> List<Writer> {
+  caller = access.asking(User.of_staff(staff))
+  found = database.read(request, db => {
+    access.notes_at_desk(db, caller, checkpoint_id, runner_id).map(((note_id, _)) => {
+      writer_id = db.notes.get(note_id)?.owner else panic("it's at the desk")
+      (note_id, writer_id, account.name_of(db, writer_id))
+    })
+  })
+
+  accounts = database.members()
+  found.map(((note_id, writer_id, name)) => {
+    email = accounts.get(writer_id)?.name else panic("a writer's account is never removed")
+    Writer { note_id, name, email }
+  })
+}
+
+export query count_undelivered(_: Staff, db: State, writer_id: Text) -> Int {
+  undelivered_ids(db, writer_id).size
+}
 
 // `seen` is how many notes the organizer was asked about.
 export mutation delete_undelivered(
@@ -19,11 +49,28 @@ export mutation delete_undelivered(
   // Nothing of theirs is left to reach a desk, and every other note is as it was.
   claim if succeeds {
     every id: Text {
-      db.notes.row(id) == if is_undelivered_by(old db, writer_id, id) { none } else { (old db).notes.row(id) }
+      db.notes.row(id)
+        == if is_undelivered_by(old db, writer_id, id) { none } else { (old db).notes.row(id) }
     }
   }
 
-  fail calls.forbidden("Only its writer can remove a note.")
+  if tx.members.get(writer_id)?.disabled != true {
+    fail calls.invalid("Only a disabled account's notes can be deleted.")
+  }
+
+  ids = undelivered_ids(db, writer_id)
+  seen.check_unchanged(
+    ids.size,
+    message: "Their number has just changed, so no notes were deleted.",
+  )
+  for done, id in ids {
+    invariant every other: Text {
+      db.notes.row(other) == if ids[..done].has(other) { none } else { (old db).notes.row(other) }
+    }
+
+    db.notes.remove(id)
+    db.misreadings.remove(id)
+  }
 }
 
 // Their notes that are waiting or returned.

@@ -1,8 +1,13 @@
+import calls { Seen }
+import tasks
 import test_tabs { css }
 import server/scenarios
 import ./account { signed_in }
+import ./desk
 import ./example { deliver_next, places, write }
 import ./main { play }
+import ./people { id_of }
+import ./roster
 import ./staffed { Staffed, staffed_race, unread_at }
 import ./visits
 
@@ -56,4 +61,53 @@ test "an organizer deletes a disabled account's waiting and returned notes"
     office.click("Enable")
     expect places(signed_in("bo")) == ["delivered at Well"]
   })
+}
+
+test "a marshal is sent neither a writer's name nor their address" with scenarios {
+  play(() => {
+    Staffed { organizer, mo, well, omar, .. } = troubled_race()
+    expect mo.send(Server.moderation.writers(well, omar)) fails e and e.kind is :forbidden
+    at_desk = mo.post_call(Server.desk.notes_for(well, omar))
+    expect at_desk.contains("Mum")
+    for reply in [at_desk, mo.post_call(Server.roster.for_checkpoint(well))] {
+      expect not reply.contains(`"bo"`) and not reply.contains("@")
+      expect not reply.contains(id_of(organizer, "bo"))
+    }
+  })
+}
+
+test "deleting is refused for an enabled account, and to anyone but an organizer" with scenarios {
+  play(() => {
+    Staffed { organizer, mo, ann, well, omar, .. } = troubled_race()
+    bo_id = id_of(organizer, "bo")
+    deleting = Server.moderation.delete_undelivered(bo_id, Seen.of(2))
+    expect organizer.send(deleting) fails e and e.message.starts_with("Only a disabled account's")
+    organizer.send(Server.people.set_disabled(bo_id, true))
+    for outsider in [copy mo, copy ann] {
+      expect outsider.send(deleting) fails e and e.kind is :forbidden
+      expect outsider.send(Server.moderation.count_undelivered(bo_id)) fails e
+        and e.kind is :forbidden
+    }
+
+    expect unread_at(mo, well, omar) == 2
+  })
+}
+
+test "a note that's delivered as it's deleted is one or the other" with scenarios {
+  set_time_limit(5m)
+  simulate(only: [], () => play(() => {
+    Staffed { organizer, mo, well, omar, .. } = troubled_race()
+    bo_id = id_of(organizer, "bo")
+    organizer.send(Server.people.set_disabled(bo_id, true))
+    mo.send(Server.visits.arrive(well, omar))
+    slip = copy mo.send(Server.desk.notes_for(well, omar))[0].slip
+    deleting = Server.moderation.delete_undelivered(bo_id, Seen.of(2))
+    (is_deleted, is_delivered) = tasks.all(
+      () => organizer.post_call(deleting).status() == 200,
+      () => mo.post_call(Server.desk.deliver(well, omar, Seen.of(slip))).status() == 200,
+    )
+    expect is_deleted != is_delivered
+    expect organizer.send(Server.moderation.count_undelivered(bo_id))
+      == if is_deleted { 0 } else { 1 }
+  }))
 }

@@ -55,7 +55,11 @@ pub State is saved_state.Stored {
     )
     proved require kept_entries
 
-    kept_writers = tx.keeps_rule("only its writer can touch a note", change.touches_own_notes())
+    is_entitled = change.touches_only_notes_it_may(tx.members)
+    kept_writers = tx.keeps_rule(
+      "only its writer can touch a note, unless an organizer deletes a disabled account's",
+      is_entitled,
+    )
     proved require kept_writers
 
     kept_room = tx.keeps_rule(
@@ -197,9 +201,14 @@ fn Change.adds_entry_for(self, runner_id: Str, checkpoint_id: Str) -> Bool {
 
 // ## Notes and their deliveries
 
-fn Change.touches_own_notes(self) -> Bool {
-  @after.notes.all_old_rows(@before.notes, note => note.owner == @user_id)
-    and @after.notes.all_new_values(@before.notes, note => note.owner, id => id == @user_id)
+fn Change.touches_only_notes_it_may(self, accounts: members.Members) -> Bool {
+  @after.notes.all_changes(@before.notes, (_, old_note, new_note) => {
+    writer_id = old_note?.owner else return true
+    if writer_id == @user_id { return true }
+    new_note is none
+      and @rank >= Role.organizer.rank()
+      and accounts.get(writer_id)?.disabled == true
+  }) and @after.notes.all_new_values(@before.notes, note => note.owner, id => id == @user_id)
 }
 
 // Someone who's over the limit, such as a former organizer, can still change a note or take it

@@ -254,12 +254,30 @@ test "a checkpoint's posts have to go with it" {
   })
 }
 
-test "only its writer can write, change or take back a note" (role: Role) {
+test "only its writer can write, change or take back an enabled account's note" (role: Role) {
   expect is_allowed("ann", role, state => state.notes.put("1", note_by("ann", text: "Hello")))
   expect is_allowed("ann", role, state => state.notes.remove("1"))
   expect not is_allowed("bo", role, state => state.notes.put("2", note_by("ann")))
   expect not is_allowed("bo", role, state => state.notes.put("1", note_by("bo")))
   expect not is_allowed("bo", role, state => state.notes.remove("1"))
+}
+
+test "only an organizer can delete another's note, if that's undelivered and they're disabled" {
+  role: Role = each(:marshal, :organizer)
+  (id, is_disabled, is_deleted) = (each("1", "read"), each(true, false), each(true, false))
+  var before = example_state(), tx = saved_state.fake_tx("olga", hour(5), role.rank())
+  bo = members.add_account(edit tx, "bo", members.no_password(), database)
+  if is_disabled {
+    members.disable(edit tx, bo.id, members.allowed_by_app(), database)
+  }
+
+  before.notes.put(id, note_by(bo.id))
+
+  var after = copy before
+  if is_deleted { after.notes.remove(id) } else { after.notes.put(id, note_by(bo.id, text: "Hi")) }
+  saved_state.run_rules(before, after, edit tx)
+  expect (tx.broken_rule is none)
+    == (role is :organizer and id == "1" and is_disabled and is_deleted)
 }
 
 test "only an organizer can add a note past their allowance" {

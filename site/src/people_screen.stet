@@ -1,8 +1,11 @@
 // The organizer's list of accounts. Every supporter is in it, so it can be searched.
+import calls { Seen }
 import icons { Icon }
 import extra/data_table { DataTable }
+import widgets/dialog
 import widgets/menus { Menu, MenuItem }
 import widgets/toasts
+import ../../src/moderation
 import ../../src/people { Person }
 import ../../src/roles { Role }
 import ./layout { Field, Office }
@@ -64,6 +67,25 @@ view InvitationForm() {
 }
 
 view PersonMenu(person: Person) {
+  action delete_notes() {
+    skip if running
+
+    count = await Server.moderation.count_undelivered(person.id)
+    if count == 0 {
+      toasts.show("{person.name} has no undelivered notes.")
+      return
+    }
+
+    notes = count.with_noun("undelivered note", "undelivered notes")
+    question = "Delete {person.name}'s {notes}?"
+    detail = "Enabling {person.email} won't bring any back. Their delivered notes stay."
+    if await dialog.confirm(question, detail: detail, accept: "Delete", is_destructive: true) {
+      // allow(unchecked-edit): this is the number in the question, which no refresh changes
+      await Server.moderation.delete_undelivered(person.id, Seen.of(count))
+      toasts.show("Deleted {notes}.", kind: :success)
+    }
+  }
+
   <Menu class="ghost icon small" aria-label="Change {person.email}">
     view label() { <Icon name={icons.ellipsis}/> }
     for role in Role.all.filter(it => it != person.role) key role {
@@ -72,6 +94,9 @@ view PersonMenu(person: Person) {
     <MenuItem on.click={Server.people.set_disabled(person.id, not person.is_disabled)}>
       if person.is_disabled { "Enable" } else { "Disable" }
     </MenuItem>
+    if person.is_disabled {
+      <MenuItem on.click={delete_notes()}>"Delete undelivered notes"</MenuItem>
+    }
     if person.is_invited {
       <MenuItem on.click={Server.people.withdraw(person.id)}>"Withdraw the invitation"</MenuItem>
     }

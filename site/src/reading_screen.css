@@ -4,6 +4,7 @@ h1 .bib { font-size: 0.75em; vertical-align: 0.1em }
 .notes { margin: 0 }
 .note-paper { font-size: 1.5rem }
 .signature { margin: 0; font-style: italic; overflow-wrap: anywhere }
+.writer { overflow-wrap: anywhere }
 .delivered { background: transparent; box-shadow: none }
 .delivered .note-paper { color: var(--muted-foreground) }
 .note footer { min-height: 3rem }

@@ -4,7 +4,9 @@ import icons { Icon }
 import router
 import ../../share/course { km_text }
 import ../../share/journey { Stop }
+import ../../src/account
 import ../../src/desk { DeskNote }
+import ../../src/moderation { Writer }
 import ../../src/tracking { RunnerPage }
 import ../../src/visits { Mark }
 import ./clock { when }
@@ -16,17 +18,36 @@ view ReadingScreen(id: Text, runner_id: Text) at "/desk/{id}/{runner_id}" in She
   live notes = await Server.desk.notes_for(id, runner_id)
   live marks = await Server.visits.marks(id, runner_id)
   live page = await Server.tracking.runner(runner_id)
+  live me = await Server.account.me()
   live stop = @page.journey.stops.first_where(it => it.id == id)
 
   <title>"Notes for {@page.runner.name}"</title>
   if @stop is some(here) {
-    <Reading page={@page} stop={here} notes={@notes} marks={@marks}/>
+    if @me.role is :organizer {
+      <ReadingWithWriters page={@page} stop={here} notes={@notes} marks={@marks}/>
+    } else {
+      <Reading page={@page} stop={here} notes={@notes} marks={@marks} writers={[]}/>
+    }
   } else {
     <p class="empty">"That checkpoint isn't on the course."</p>
   }
 }
 
-view Reading(page: RunnerPage, stop: Stop, notes: List<DeskNote>, marks: List<Mark>) {
+// A marshal would be refused this query.
+view ReadingWithWriters(page: RunnerPage, stop: Stop, notes: List<DeskNote>, marks: List<Mark>) {
+  live writers = Server.moderation.writers(stop.id, page.runner.id)
+
+  <Reading page={page} stop={stop} notes={notes} marks={marks} writers={@writers else []}/>
+}
+
+view Reading(
+  page: RunnerPage,
+  stop: Stop,
+  notes: List<DeskNote>,
+  marks: List<Mark>,
+  writers: List<Writer>,
+) {
+  live writer_of = Map.of(writers, writer => (writer.note_id, writer))
   live runner = page.runner
   live is_here = page.journey.is_at(stop)
   live unread = notes.count(note => note.receipt is none)
@@ -45,7 +66,13 @@ view Reading(page: RunnerPage, stop: Stop, notes: List<DeskNote>, marks: List<Ma
     }
     <ol class="notes">
       for note in notes key note.slip.id {
-        <SlipCard note={note} checkpoint_id={stop.id} runner_id={@runner.id} is_here={@is_here}/>
+        <SlipCard
+          note={note}
+          writer={@writer_of.get(note.slip.id)}
+          checkpoint_id={stop.id}
+          runner_id={@runner.id}
+          is_here={@is_here}
+        />
       }
     </ol>
     if @is_here {
@@ -82,13 +109,22 @@ fn situation(page: RunnerPage, stop: Stop) -> Text {
 }
 
 // A delivered note keeps its place, so a marshal who pressed too soon can still read it out.
-view SlipCard(note: DeskNote, checkpoint_id: Text, runner_id: Text, is_here: Bool) {
+view SlipCard(
+  note: DeskNote,
+  writer: Writer?,
+  checkpoint_id: Text,
+  runner_id: Text,
+  is_here: Bool,
+) {
   live slip = note.slip
   live decision = calls.deciding_on(@slip)
 
   <li class="card note" class.delivered={note.receipt is not none} tabindex="-1">
     <blockquote class="note-paper">{@slip.text}</blockquote>
     <p class="note-paper signature">"From {@slip.signature}"</p>
+    if writer is some(known) {
+      <small class="writer">"Sent by {known.name}, {known.email}"</small>
+    }
     <footer>
       <small class="muted">
         "Written {when(note.written)}"
