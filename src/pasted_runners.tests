@@ -73,3 +73,17 @@ test "whichever two cells are odd, a list gives a runner for every line or is re
     }
   }
 }
+
+test "headings that name other columns add nobody, and the refusal gives the order" {
+  for text in ["Bib, Country, Name\n7, Peru, Rosa", "Bib,First name,Last name\n8,Kofi,Mensah"] {
+    expect read_runners(PastedList.of(text) else panic("it's short")) fails e
+      and e.message == "Line 1 needs its columns in the order bib, name, country. Nobody was added."
+  }
+}
+
+test "a heading can have other words, in any letter case, or be missing" {
+  expect read_runners("Bib no.,Full name,NATIONALITY\n9,Li Wei,China")
+    == [Details { bib: 9, name: "Li Wei", country: "China" }]
+  expect read_runners("Bib,Runner\n10,Ada,Ghana")
+    == [Details { bib: 10, name: "Ada", country: "Ghana" }]
+}
