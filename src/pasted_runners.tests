@@ -87,3 +87,30 @@ test "a heading can have other words, in any letter case, or be missing" {
   expect read_runners("Bib,Runner\n10,Ada,Ghana")
     == [Details { bib: 10, name: "Ada", country: "Ghana" }]
 }
+
+// A spreadsheet's column, with Rosa's cell in it.
+data Column { heading: Text, cell: Text }
+
+const columns: List<Column> = [
+  Column { heading: "Name", cell: "Rosa" },
+  Column { heading: " FULL NAME ", cell: "Rosa" },
+  Column { heading: "\"Runner, as entered\"", cell: "Rosa" },
+  Column { heading: "country", cell: "Peru" },
+  Column { heading: "Home Nation", cell: "Peru" },
+  Column { heading: "Age", cell: "34" },
+  Column { heading: "Club", cell: "Lima Harriers" },
+]
+
+test "whichever columns are pasted, the runner is read just when that gets her right" {
+  second = (columns + [Column { heading: " ", cell: "Rosa" }])[each(0..=columns.size)]
+  third = (columns + [Column { heading: "", cell: "Peru" }])[each(0..=columns.size)]
+  (above, gap) = (each("", "\n"), each(",", "\t"))
+  headings = "Bib{gap}{second.heading}{gap}{third.heading}"
+  text = PastedList.of("{above}{headings}\n7{gap}{second.cell}{gap}{third.cell}")
+    else panic("it's short")
+  if second.cell == "Rosa" and third.cell == "Peru" {
+    expect read_runners(text) == [Details { bib: 7, name: "Rosa", country: "Peru" }]
+  } else {
+    expect read_runners(text) fails e and e.message.contains("in the order bib, name, country")
+  }
+}
