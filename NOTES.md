@@ -48,6 +48,6 @@ The race:
 - With no departure recorded, a runner is taken to have gone straight on, except from an overnight camp. There the next arrival is only given as a time after setting off, and the next leg isn't timed.
 - Distances are in kilometers, to one decimal place. Times are recorded to the minute, and each person sees and types them in their device's time zone.
 - No arrival can be recorded before the race starts, or for a runner who has withdrawn. Only an organizer withdraws a runner.
-- A pasted start list is added whole or not at all. Each line is one runner's bib, name and country, in that order. The first is taken for headings if it begins with the word "bib", and has no number in that column.
+- A pasted start list is added whole or not at all. Each line is one runner's bib, name and country, in that order. The first is taken for headings if it begins with the word "bib", and has no number in that column. README.md says what the other headings have to be.
 - A marshal who's given another role, is disabled or has their invitation withdrawn loses their posts.
 - Disabling an account deletes nothing. An organizer can then delete all of its waiting and returned notes, after a confirmation that gives their number. That's refused if the number has changed meanwhile. Enabling the account restores nothing.

@@ -17,7 +17,12 @@ pub fn read_runners(text: PastedList) -> List<Details> {
     if reader.row.any(cell => cell.has('\n')) { fail mistake(reader.line, stray_quote) }
     cells = reader.row.map(cell => Text(unicode.trim(cell)))
     if cells.all(cell => cell.is_empty()) { continue }
-    if not (is_first and is_bib_heading(cells[0])) { found.push(read_runner(cells, reader.line)) }
+    if is_first and is_bib_heading(cells[0]) {
+      check_headings(cells, reader.line)
+    } else {
+      found.push(read_runner(cells, reader.line))
+    }
+
     is_first = false
   }
 
@@ -33,6 +38,18 @@ fn is_bib_heading(cell: Str) -> Bool {
   lower = cell.lower_ascii()
   rest = lower.bytes.strip_prefix("bib") else return false
   rest.first() is not some('a'..='z') and not rest.any(byte => byte.is_digit())
+}
+
+fn check_headings(cells: [Text], line: Int) {
+  if not may_mean(cells.get(1) else "", ["name", "runner"])
+      or not may_mean(cells.get(2) else "", ["country", "nation"]) {
+    fail mistake(line, "needs its columns in the order bib, name, country")
+  }
+}
+
+fn may_mean(heading: Str, words: [Str]) -> Bool {
+  lower = heading.lower_ascii()
+  lower.is_empty() or words.any(word => lower.contains(word))
 }
 
 fn read_runner(cells: [Text], line: Int) -> Details {
