@@ -1,9 +1,10 @@
-import test_tabs { css }
-import server/scenarios { anonymous, becomes_true }
+import test_tabs { BrowserTab, css }
+import server/scenarios { anonymous, becomes_true, wait }
 import ./account { joined }
-import ./example { column, example_race, position_of }
+import ./example { column, example_race, position_of, today, write }
 import ./main { play }
 import ./runners
+import ./staffed { Staffed, staffed_race }
 import ./visits
 
 test "the board shows where each runner is, and when they're next expected"
@@ -87,5 +88,45 @@ test "a runner's page has their pace, their next arrival and their times"
       == ["Passed, with no time recorded", "Arrived Mon 8:20 AM, left Mon 9:00 AM"]
     tab.visit("/runners/nobody")
     expect tab.is_visible("That runner isn't on the start list.")
+  })
+}
+
+// Opens the board, Rosa's page, Ridge's desk and a note that's waiting there for her.
+fn screens_about_rosa(staffed: Staffed) -> List<BrowserTab> {
+  Staffed { nia, ann, ridge, rosa, .. } = staffed
+  _ = write(ann, rosa, "Hello", hold: 25.0)
+  [
+    ann.open_tab("/"),
+    ann.open_tab("/runners/{rosa}"),
+    nia.open_tab("/desk/{ridge}?show=expected"),
+    ann.open_tab("/notes"),
+  ]
+}
+
+fn expect_estimate(screens: [BrowserTab], estimate: Str) {
+  expect column(screens[0], 5)[0] == "Ridge, {estimate}"
+  expect screens[1].texts(css(".stats dd"))[3] == estimate
+  expect column(screens[2], 3)[0].ends_with(" Well · {estimate}")
+  expect screens[3].texts(css(".news small")) == ["Their next arrival, {estimate}."]
+}
+
+fn wait_until(moment: Moment) { wait(moment - Clock.now()) }
+
+test "a runner who has rested past her estimate is expected after setting off"
+    with scenarios, test_tabs {
+  set_time_limit(2m)
+  play(() => {
+    staffed = staffed_race()
+    wait_until(today("12:59"))
+    staffed.mo.send(Server.visits.arrive(staffed.well, staffed.rosa, today("10:00")))
+    screens = screens_about_rosa(staffed)
+    expect_estimate(screens, "about Mon 1:00 PM plus any rest")
+    wait_until(today("13:01"))
+    expect_estimate(screens, "3h after setting off")
+
+    wait_until(today("14:00"))
+    staffed.mo.send(Server.visits.leave(staffed.well, [copy staffed.rosa]))
+    wait(5s)
+    expect_estimate(screens, "about Mon 5:00 PM")
   })
 }
