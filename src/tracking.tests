@@ -130,3 +130,24 @@ test "a runner who has rested past her estimate is expected after setting off"
     expect_estimate(screens, "about Mon 5:00 PM")
   })
 }
+
+test "whatever her pace and however long her rest, no screen foretells a time that has passed"
+    with scenarios, test_tabs {
+  set_time_limit(2m)
+
+  // When she reaches Well, and what that makes of the next 15 km.
+  (arrival, travel, due) = each(("08:26", "39m", "09:05"), ("09:00", "1h 30m", "10:30"))
+  late = each(-1m, 1m, 30h)
+  play(() => {
+    staffed = staffed_race()
+    staffed.mo.send(Server.visits.arrive(staffed.well, staffed.rosa, today(arrival)))
+    wait_until(today(due) + late)
+    estimate = if late > 0s {
+      "{travel} after setting off"
+    } else {
+      "about Mon {due.strip_prefix("0") else due} AM plus any rest"
+    }
+
+    expect_estimate(screens_about_rosa(staffed), estimate)
+  })
+}
