@@ -5,7 +5,6 @@ The brief is silent on these, so each has the answer that the app gives today.
 - **When has a runner left a checkpoint?** When a marshal says so, or when they're recorded at any later one. Arriving isn't leaving, or no note could be read to them.
 - **What about a runner who drops out?** No checkpoint remains for them, so their unread notes are returned. If the organizer puts them back in, the notes wait again.
 - **How much may one person write?** 100 notes to each runner, and 2,000 in all, counting those that were delivered. An organizer has only the first limit.
-- **When is a resting runner expected?** At their pace from when they arrived, "plus any rest", so after a long rest that time has already passed. Instead, it could count from now, which would be wrong wherever marshals don't record departures.
 
 ## Rules that always hold
 Who may see and do what:
@@ -46,6 +45,7 @@ The race:
 - Removals are listed newest first, each with its runner, its checkpoint, who removed it, when, and how many notes became unread again. An entry has the names as they were then, and doesn't stop its runner or checkpoint from being removed.
 - Pace is the distance over the time of all the legs that were timed, leaving out rests. Until there's one, it's taken to be 5 km/h. The first leg is only timed if the race has a start time. An estimate is to the nearest minute.
 - With no departure recorded, a runner is taken to have gone straight on, except from an overnight camp. There the next arrival is only given as a time after setting off, and the next leg isn't timed.
+- A runner who's still at any other checkpoint is expected at the next one at their pace, "plus any rest". Once that time has passed, every screen gives the travel time "after setting off", as for a camp. That affects neither their pace nor the order of any list.
 - Distances are in kilometers, to one decimal place. Times are recorded to the minute, and each person sees and types them in their device's time zone.
 - No arrival can be recorded before the race starts, or for a runner who has withdrawn. Only an organizer withdraws a runner.
 - A pasted start list is added whole or not at all. Each line is one runner's bib, name and country, in that order. The first is taken for headings if it begins with the word "bib", and has no number in that column. README.md says what the other headings have to be.

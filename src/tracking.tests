@@ -21,7 +21,7 @@ test "the board shows where each runner is, and when they're next expected"
     // Kofi takes 12 minutes a kilometer, so the next 15 take him three hours from when he leaves.
     example.organizer.send(Server.visits.leave(example.well, [copy example.kofi]))
     expect becomes_true(2s, () => column(tab, 4) == ["At Well", "Left Well"])
-    expect column(tab, 5) == ["Camp, about Mon 8:30 AM plus any rest", "Camp, about Mon 12:00 PM"]
+    expect column(tab, 5) == ["Camp, 1h 30m after setting off", "Camp, about Mon 12:00 PM"]
 
     // Rosa has run 25 km in 150 minutes, so the next 17.5 will take her 105.
     example.arrive(example.rosa, example.camp, "08:30")

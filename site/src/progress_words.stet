@@ -22,7 +22,12 @@ pub table tone_of(standing: Standing) -> Literal {
 // Returns none if they aren't expected anywhere.
 pub fn arrival_estimate(progress: Progress) -> Text? {
   forecast = try progress.forecast
-  expected = forecast.expected else return "{locale.duration(forecast.travel)} after setting off"
-  if progress.standing is :at_checkpoint { return "about {when(expected)} plus any rest" }
-  if expected < clock.now { "expected since {when(expected)}" } else { "about {when(expected)}" }
+  after_setting_off: Text = "{locale.duration(forecast.travel)} after setting off"
+  expected = forecast.expected else return after_setting_off
+  has_passed = expected < clock.now
+  if progress.standing is :at_checkpoint {
+    return if has_passed { after_setting_off } else { "about {when(expected)} plus any rest" }
+  }
+
+  if has_passed { "expected since {when(expected)}" } else { "about {when(expected)}" }
 }
