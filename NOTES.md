@@ -1,10 +1,7 @@
 # Notes
 
 ## Open questions
-The brief is silent on these, so each has the answer that the app gives today.
-- **When has a runner left a checkpoint?** When a marshal says so, or when they're recorded at any later one. Arriving isn't leaving, or no note could be read to them.
-- **What about a runner who drops out?** No checkpoint remains for them, so their unread notes are returned. If the organizer puts them back in, the notes wait again.
-- **How much may one person write?** 100 notes to each runner, and 2,000 in all, counting those that were delivered. An organizer has only the first limit.
+None.
 
 ## Rules that always hold
 Who may see and do what:
@@ -20,15 +17,19 @@ Notes:
 4. A note is only delivered where it's waiting, while its runner is there, by someone who works that desk.
 5. Supporters see only their own notes, and learn nothing of anyone else's.
 6. Only its writer can change or remove a note, except that an organizer may delete a disabled account's undelivered ones. Nobody can change or remove one while it's delivered.
+7. One person may write 100 notes to each runner, and 2,000 in all, counting those that were delivered. An organizer has only the first limit.
+8. Notes need no approval before they reach a desk. One that a marshal passes over moves on like any other.
 
 The race:
 
-7. Only an organizer changes the race, the course, the start list or the marshals' posts.
-8. Only someone who works a checkpoint's desk records or corrects its times.
-9. No time is recorded in the future, and a runner's times run in the order of the course.
-10. No two runners share a bib, and no two checkpoints share a distance.
-11. A runner or a checkpoint isn't removed while a note, a time or a delivery depends on it.
-12. No arrival is removed without an entry that organizers can see. Nobody else can see one, and nobody can change or erase one.
+9. Only an organizer changes the race, the course, the start list or the marshals' posts.
+10. Only someone who works a checkpoint's desk records or corrects its times.
+11. No time is recorded in the future, and a runner's times run in the order of the course.
+12. No two runners share a bib, and no two checkpoints share a distance.
+13. A runner or a checkpoint isn't removed while a note, a time or a delivery depends on it.
+14. No arrival is removed without an entry that organizers can see. Nobody else can see one, and nobody can change or erase one.
+15. A runner has left a checkpoint when a marshal says so, or when they're recorded at any later one. Arriving isn't leaving.
+16. No checkpoint remains for a runner who has withdrawn, so their unread notes are returned. If the organizer puts them back in, the notes wait again.
 
 ## Other things that people will notice
 - The furthest checkpoint is the finish. Notes still wait there for a finisher until a marshal says that they've left.
