@@ -20,6 +20,7 @@
 .inline-form > .form-error { flex-basis: 100% }
 
 @media (width < 44rem) {
+  .office-nav { gap: 1rem }
   .inline-form > button, .inline-form > label { flex-basis: 100%; margin-top: 0 }
 }
 
