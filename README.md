@@ -57,7 +57,7 @@ The proofs take Stet's store and sign-in on trust, and say nothing of a request 
 - **Checked on every change:** that a runner's times run in order and begin no earlier than the race. It's proved that a change which passes this check leaves every runner's times in order. Also that bibs and distances are unique, which the routing checks again whenever it reads the course, and that only an organizer sets someone else's name.
 - **Tested against a plain model,** on generated races (src/model.tests): that recording, correcting and removing a time succeed when they should and save what was sent, that a desk lists each runner with the right count of unread notes, that its notes come once each, oldest first, and that removals are listed newest first, with the right names and counts.
 - **Tested for leaks:** that no refused change, and nothing that a marshal is sent, gives away a note that they may not see, and that only an organizer can learn an email address.
-- **Tested by examples:** that the board and a runner's page are given the right times to estimate from, when a note is said to have missed a checkpoint, that times are recorded to the minute, whom an organizer is told wrote a note, who can be posted, that a marshal who's invited again as something else loses their posts, that a pasted start list loses no runner and is refused if its headings don't fit, the accounts, and all that the page draws. The scenes include marshals who act together, stale screens, lost replies and restarts. test/large_race.py runs 1,000 runners and 10,000 notes through the built server, and then a supporter who writes as much as they may.
+- **Tested by examples:** that the board and a runner's page are given the right times to estimate from, when a note is said to have missed a checkpoint, that times are recorded to the minute, whom an organizer is told wrote a note, who can be posted, that a marshal who's invited again as something else loses their posts, that a pasted start list loses no runner and is refused if its headings don't fit, the accounts, and all that the page draws. The scenes include marshals who act together, stale screens, lost replies and restarts. test/large_race.py runs 1,000 runners and 10,000 notes through the built server, and then a supporter who writes as much as they may, a removal for every runner, and the deletion of that supporter's notes.
 
 ## What a dishonest marshal can still do unseen
 Organizers see every arrival that's removed, and nothing else that a marshal does is listed. At their own desks, a marshal can still:

@@ -2,7 +2,8 @@
 """Runs a race of 1,000 runners and 10,000 notes through the built server.
 
 It checks the desks' counts against figures worked out here, and prints how long each query takes.
-A supporter then writes as much as one account may, and reads it back.
+A supporter then writes as much as one account may, and reads it back. Last, an arrival of
+every runner is removed, and that supporter's notes are deleted.
 """
 import http.client
 import json
@@ -107,6 +108,32 @@ def write_to_everyone_twice():
     assert [len(thread["notes"]) for thread in timed("notes/mine")] == [2] * RUNNERS
 
 
+def remove_everyones_arrival():
+    call("account/sign_in", **LOGIN)
+    checkpoint = call("checkpoints/list")[15]["id"]
+
+    def misread_one_note(runner):
+        desk = {"checkpoint_id": checkpoint, "runner_id": runner["id"]}
+        call("visits/arrive", **desk)
+        call("desk/deliver", **desk, seen=call("desk/notes_for", **desk)[-1]["slip"])
+        assert call("moderation/writers", **desk)[-1]["email"] == "ann@example.com"
+        visit = call("tracking/runner", id=runner["id"])["journey"]["stops"][15]["visit"]
+        answer = {"marks": call("visits/marks", **desk), "listener": "someone_else"}
+        call("visits/remove", **desk, seen=visit, answer=answer)
+
+    for_each(call("runners/list"), misread_one_note)
+    assert [entry["unread_again"] for entry in timed("removals/list")] == [1] * RUNNERS
+    assert waiting_at(checkpoint) == 7 * RUNNERS
+
+
+def delete_the_supporters_notes():
+    [ann] = [person["id"] for person in call("people/list") if person["name"] == "Ann"]
+    call("people/set_disabled", id=ann, is_disabled=True)
+    assert timed("moderation/count_undelivered", writer_id=ann) == 2 * RUNNERS
+    timed("moderation/delete_undelivered", writer_id=ann, seen=2 * RUNNERS)
+    assert sum(runner["written"] for runner in call("runners/list")) == NOTES_EACH * RUNNERS
+
+
 settings = {"ADMIN_EMAIL": LOGIN["email"], "ADMIN_PASSWORD": LOGIN["password"], "SMTP": "log"}
 log = tempfile.NamedTemporaryFile()
 server = subprocess.Popen([os.environ["PROGRAM"]], env=os.environ | settings, stderr=log)
@@ -114,6 +141,8 @@ try:
     sign_in_once_started()
     run_race()
     write_to_everyone_twice()
+    remove_everyones_arrival()
+    delete_the_supporters_notes()
 finally:
     server.terminate()
     server.wait()
