@@ -107,6 +107,20 @@ test "neither answer is chosen beforehand, and nothing is removed without one"
   })
 }
 
+test "only those who work a desk can see its marks, or answer for them" with scenarios {
+  play(() => {
+    Staffed { mo, nia, ann, well, rosa, .. } = staffed_race()
+    _ = write(ann, rosa, "Hello")
+    mo.send(Server.visits.arrive(well, rosa))
+    deliver_next(mo, well, rosa)
+    undoing = arrival_removal(mo, well, rosa, :someone_else)
+    for outsider in [copy nia, copy ann] {
+      expect outsider.send(Server.visits.marks(well, rosa)) fails e and e.kind is :forbidden
+      expect outsider.send(undoing) fails e and e.kind is :forbidden
+    }
+  })
+}
+
 test "a removal is refused if another note was marked since the question was shown"
     with scenarios, test_tabs {
   play(() => {
