@@ -8,7 +8,7 @@ Who may see and do what:
 - **A visitor** can join or sign in, and sees nothing of the race.
 - **A supporter** is anyone who joins. They see the course and where every runner is. They write notes, and can change or take back their own until they're delivered.
 - **A marshal** is also a supporter. At the checkpoints that they're posted to, they record and correct times, see the notes that are waiting or were delivered there, and mark notes as delivered.
-- **An organizer** lists the race, its checkpoints and its runners, gives out roles and posts the marshals. They can work the desk at any checkpoint.
+- **An organizer** lists the race, its checkpoints and its runners, gives out roles, posts the marshals and sees the arrivals that were removed. They can work the desk at any checkpoint.
 
 Notes:
 1. A note waits at the first checkpoint that meets its distance and that its runner hasn't left. If none remains, it's shown as returned.

@@ -34,7 +34,7 @@ Where a note is, for every course, runner and note:
 
 For every change that the server can make:
 - A note never has two deliveries standing, and neither it nor its delivery changes while one does.
-- A delivery is only undone along with the arrival that it was marked under, and the note is then recorded as read to the wrong runner. No other note is. That a later arrival never has an earlier one's id rests on Stet's ids, and is tested.
+- A delivery is only undone along with the arrival that it was marked under, and the note is then recorded as read to the wrong runner. No other note is. Telling which arrival a note was marked under is only tested.
 - A note is only delivered where it waits, while its runner is there, and never before its distance. Both go by the times that were recorded, which may be wrong. The delivery has the time at which it was marked, and the account of whoever marked it, who works that desk.
 - Nobody writes a note from someone else's account, and only its writer can change it. Only they can remove it, except that an organizer can delete a disabled account's undelivered one.
 - Nobody but an organizer adds a note once they have 2,000.
@@ -64,7 +64,7 @@ Organizers see every arrival that's removed, and nothing else that a marshal doe
 - Read or copy every note that's waiting there, or pass one over.
 - Record a false arrival and leave it there. That brings them all of the runner's unread notes that their distance meets, which at the finish is every one. The board shows the arrival, but not who recorded it, and if they correct its time when the runner really comes, no sign is left.
 - Clear a departure, read the notes that come back, and put the departure back.
-- Mark a note without reading it out, or say that a runner heard what someone else did. The receipt and the removal have their name, but nothing shows that they're untrue, and the removal says 0 notes.
+- Mark a note without reading it out, or give the wrong answer about who heard it. The receipt and the removal have their name, but nothing shows that they're untrue. If they answer that the runner heard the notes, the removal says 0, however many were marked.
 
 A removal's entry doesn't say which notes they looked at.
 
@@ -81,6 +81,6 @@ Stet's pages are experimental, and `stet doc KNOWN.pages` lists their known bugs
 For a hosting service, run `stet release --verify --target x86_64-linux-gnu` and then `stet deploy docker`, which adds a Dockerfile and out/backup. Ship everything in out/, and give it these settings. `stet doc DEPLOY BACKUPS` has the rest.
 - HOST=0.0.0.0 serves other machines, and PORT is 8080 by default. HOSTS lists the names that people call it by, separated by commas, such as notes.example.com or a router's nas.lan or nas.fritz.box. The server refuses any other, apart from an address or a local name such as localhost.
 - STET_BEHIND_PROXY=https says that a proxy in front of it handles TLS. With no proxy, as on a local network, set it to `none`. Passwords and cookies then travel unencrypted.
-- DATA is the folder that it saves in, which has to be on a disk that lasts. After the first start, set DATA_THERE=1, so that it won't start empty if that disk is missing. Back it up with `out/backup --from FOLDER --to NEW_FOLDER`, and never with cp.
+- DATA is the folder that it saves in, which has to be on a disk that lasts. After the first start, set DATA_THERE=1, so that it won't start empty if that disk is missing. Back it up with `out/backup --from FOLDER --to NEW_FOLDER`, and never with cp. Do that before an upgrade too, since an earlier release may refuse what a later one has saved.
 - ADMIN_EMAIL and ADMIN_PASSWORD add an organizer. Use an address that's yours, since its mail can reset the password. If no organizer can sign in, a new address adds another. Any organizer can demote or disable the others.
 - SMTP is the mail relay's HOST:PORT, and SMTP_LOGIN is user:password@HOST if it needs a login. MAIL_FROM is the sender's address, and SITE_URL is where a mail's links lead.
