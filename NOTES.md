@@ -1,20 +1,21 @@
 # Notes
 
 ## Open questions
-None.
+- **Should a writer be told that a note missed its runner at the checkpoint whose pack has it?** Nobody knows that until the runner is entered, so for now it isn't said while the note is on paper.
+- **Should an entry be able to clear an arrival that's already recorded?** For now that's refused, since removing an arrival has a question and a list of its own. The marshal removes it at the desk first.
 
 ## Rules that always hold
 Who may see and do what:
 - **A visitor** can join or sign in, and sees nothing of the race.
-- **A supporter** is anyone who joins. They see the course and where every runner is. They write notes, and can change or take back their own until they're delivered.
-- **A marshal** is also a supporter. At the checkpoints that they're posted to, they record and correct times, see the notes that are waiting or were delivered there, and mark notes as delivered.
-- **An organizer** lists the race, its checkpoints and its runners, gives out roles, posts the marshals and sees the arrivals that were removed. They can work the desk at any checkpoint.
+- **A supporter** is anyone who joins. They see the course and where every runner is. They write notes, and can change or take back their own until they're delivered, except while they're on paper.
+- **A marshal** is also a supporter. At the checkpoints that they're posted to, they record and correct times, see the notes that are waiting or were delivered there, mark notes as delivered, and make, print, enter and close the desk's pack.
+- **An organizer** lists the race, its checkpoints and its runners, gives out roles, posts the marshals and sees the arrivals that were removed and the packs that are open. They can work the desk at any checkpoint.
 
 Notes:
 1. A note waits at the first checkpoint that meets its distance and that its runner hasn't left. If none remains, it's shown as returned.
 2. No note is delivered before the distance that its writer asked for.
 3. A note never has two deliveries standing, even if marshals act together. A delivery is undone only by removing its arrival and saying that someone else heard it.
-4. A note is only delivered where it's waiting, while its runner is there, by someone who works that desk.
+4. A note is only delivered by someone who works that desk. Unless it's on paper, that's where it's waiting, while its runner is there.
 5. Supporters see only their own notes, and learn nothing of anyone else's.
 6. Only its writer can change or remove a note, except that an organizer may delete a disabled account's undelivered ones. Nobody can change or remove one while it's delivered.
 7. One person may write 100 notes to each runner, and 2,000 in all, counting those that were delivered. An organizer has only the first limit.
@@ -30,6 +31,15 @@ The race:
 14. No arrival is removed without an entry that organizers can see. Nobody else can see one, and nobody can change or erase one.
 15. A runner has left a checkpoint when a marshal says so, or when they're recorded at any later one. Arriving isn't leaving.
 16. No checkpoint remains for a runner who has withdrawn, so their unread notes are returned. If the organizer puts them back in, the notes wait again.
+
+Paper:
+
+17. A checkpoint has one open pack at most, and only those who work its desk see it. Meanwhile the checkpoint isn't removed or given another distance.
+18. A pack takes every note that's waiting at its checkpoint and isn't on paper, when it's made. No note joins it later.
+19. A note is on paper in one pack at most. Meanwhile its words never change, its writer can't take it back, and nothing delivers it but that pack's entry, even if people act together.
+20. A note from paper is delivered only once, at its pack's checkpoint, never before its distance, and at a time when the entered times put its runner there.
+21. A runner is entered once for each pack, whole or not at all.
+22. A note comes off paper only when its runner is entered, its pack is closed, or an organizer deletes it.
 
 ## Other things that people will notice
 - The furthest checkpoint is the finish. Notes still wait there for a finisher until a marshal says that they've left.
@@ -48,7 +58,16 @@ The race:
 - With no departure recorded, a runner is taken to have gone straight on, except from an overnight camp. There the next arrival is only given as a time after setting off, and the next leg isn't timed.
 - A runner who's still at any other checkpoint is expected at the next one at their pace, "plus any rest". Once that time has passed, every screen gives the travel time "after setting off", as for a camp. That affects neither their pace nor the order of any list.
 - Distances are in kilometers, to one decimal place. Times are recorded to the minute, and each person sees and types them in their device's time zone.
-- No arrival can be recorded before the race starts, or for a runner who has withdrawn. Only an organizer withdraws a runner.
+- No arrival can be recorded before the race starts, or for a runner who has withdrawn, except by entering them in a pack. They stay withdrawn. Only an organizer withdraws a runner.
 - A pasted start list is added whole or not at all. Each line is one runner's bib, name and country, in that order. The first is taken for headings if it begins with the word "bib", and has no number in that column. README.md says what the other headings have to be.
 - A marshal who's given another role, is disabled or has their invitation withdrawn loses their posts.
-- Disabling an account deletes nothing. An organizer can then delete all of its waiting and returned notes, after a confirmation that gives their number. That's refused if the number has changed meanwhile. Enabling the account restores nothing.
+- Disabling an account deletes nothing. An organizer can then delete all of its waiting and returned notes, including those on paper, after a confirmation that gives their number and names the checkpoints whose packs have any. That's refused if the number has changed meanwhile. Enabling the account restores nothing.
+- A pack's time is to the minute. Its time sheet has the runners who were there or expected then, by bib, and its notes are numbered from 1, by bib and then oldest first.
+- A reprint has the same time sheet, less anyone who has been taken off the start list, and the notes that are still on paper, with the same numbers. It goes by today's names and bibs. A closed pack can't be printed or entered.
+- A note that's on paper waits or is returned like any other. Its writer is told for which checkpoint it's on paper and since when, but never its number.
+- The desk where such a note waits says whose pack has it, with neither its words nor its signature, and doesn't count it as unread. An organizer also sees its number and its writer there.
+- Anyone on the start list can be entered in a pack, even if they aren't on its time sheet. Removing their arrival doesn't let them be entered again.
+- An entry has to say of each of the runner's notes whether it was read, with neither answer chosen beforehand. It's refused if their times there, or their notes on paper, have changed since the screen showed them.
+- A note that was read from paper is delivered in the name of whoever enters it, at the arrival or the pack's time, whichever is later. It counts as marked under that arrival. One that wasn't read comes off paper, and needs no times.
+- "Read" is refused with no arrival, or if the runner had left before the pack's minute. An arrival at a later checkpoint shows that as well as a departure does.
+- Closing a pack takes its remaining notes off paper as not read, after a confirmation that gives their number. That's refused if the number has changed meanwhile.
