@@ -51,6 +51,10 @@ pub fn note_to_change(db: State, caller: Caller, id: Str) -> Note {
     fail calls.invalid("That note has already been read out, so it stays as it is.")
   }
 
+  if db.on_paper.has(id) {
+    fail calls.invalid("That note is on paper, so it can't be changed or taken back for now.")
+  }
+
   note
 }
 

@@ -12,6 +12,7 @@ import ./example { Example, arrival_removal, deliver_next, example_race, today, 
 import ./main { play }
 import ./moderation
 import ./notes { Letter }
+import ./packs
 import ./people { id_of, invited }
 import ./posts
 import ./runners
@@ -140,6 +141,7 @@ test "only an organizer can add a checkpoint or a runner, or withdraw an invitat
 const not_for_marshals = """
   /_calls/* except /_calls/account/* /_calls/reset/* /_calls/session /_calls/sign_out
   /_calls/race/details /_calls/posts/mine /_calls/visits/* /_calls/tracking/* /_calls/notes/* /_calls/desk/* /_calls/roster/*
+  /_calls/packs/*
   """
 
 // This is called for each of two supporters, on one server.
@@ -184,13 +186,17 @@ fn set_up_users(name: Str) -> Customer {
   organizer.send(Server.people.set_disabled(abuser_id, true))
   organizer.send(Server.moderation.delete_undelivered(abuser_id, Seen.of(1)))
 
+  // The user is left with one note on paper, and one that they can still change.
+  _ = marshal.send(Server.packs.make(well))
+  _ = write(user, runner_id, "Later from {name}")
+
   Customer {
     people: [user],
     staff: [copy organizer, copy marshal],
     staff_only: [
       "/_calls/people/*", "/_calls/checkpoints/*", "/_calls/posts/add", "/_calls/posts/remove",
       "/_calls/race/update", "/_calls/runners/*", "/_calls/visits/*", "/_calls/desk/*",
-      "/_calls/roster/*", "/_calls/removals/*", "/_calls/moderation/*",
+      "/_calls/roster/*", "/_calls/removals/*", "/_calls/moderation/*", "/_calls/packs/*",
     ],
     refused: [(signed_out, "/_calls/account/me"), (marshal, not_for_marshals)],
     leavers: [(leaver, organizer.new_call(Server.people.set_disabled(leaver_id, true)))],

@@ -62,6 +62,7 @@ export mutation deliver(
     == (access.works_desk(old db, tx.user_id, tx.role, checkpoint_id)
       and access.is_at_desk(old db, checkpoint_id, runner_id, seen.value.id)
       and (old db).deliveries.row(seen.value.id) is none
+      and (old db).on_paper.row(seen.value.id) is none
       and (old db).journey(runner_id).is_at_checkpoint(checkpoint_id)
       and is_slip_of(old db, seen.value))
 
@@ -87,6 +88,11 @@ export mutation deliver(
   (_, note) = at_desk.first_where(((other_id, _)) => other_id == id) else fail calls.not_found(
     "That note isn't here. Its writer may have taken it back, or held it for later."
   )
+  if db.on_paper.get(id) is some(paper) {
+    place = db.checkpoint(paper.checkpoint_id).name
+    fail calls.invalid("That note is in {place}'s pack, so it can't be marked here.")
+  }
+
   seen.check_unchanged(
     slip_of(id, note),
     message: "Its writer has just changed that note. Read it again.",
@@ -100,7 +106,7 @@ spec fn is_slip_of(db: State, slip: Slip) -> Bool {
 }
 
 // A marshal can deliver any unread note whose distance their checkpoint meets, once its runner is
-// there. With the claim on `deliver`, this rules out a note that's stuck.
+// there and it's off paper. With the claim on `deliver`, this rules out a note that's stuck.
 pub proof fn is_ready_for_its_runner(db: State, checkpoint_id: Str, id: Str) {
   claim if db.note(id) is some(note) and db.deliveries.row(id) is none {
     if db.journey(note.runner_id) returns journey {

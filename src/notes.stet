@@ -220,7 +220,7 @@ spec fn says(note: Note, letter: Letter) -> Bool {
 }
 
 spec fn may_change(db: State, user_id: Str, id: Str) -> Bool {
-  db.writer_of(id) == user_id and db.deliveries.row(id) is none
+  db.writer_of(id) == user_id and db.deliveries.row(id) is none and db.on_paper.row(id) is none
 }
 
 spec fn is_true_of(db: State, runner_id: Str, shown: OwnNote) -> Bool {

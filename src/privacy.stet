@@ -6,16 +6,17 @@ import ./access
 import ./account
 import ./desk
 import ./notes
+import ./packs
 import ./posts
 import ./race
 import ./roles { Role }
 import ./roster
-import ./state { Delivery, Misreading, Note, State }
+import ./state { Delivery, Misreading, Note, OnPaper, State }
 import ./tracking
 import ./visits
 
-// A note is written, changed, taken back, delivered or read to the wrong runner.
-pub data Secret { id: Text, note: Private<Note>?, delivery: Delivery?, was_misread: Bool }
+// A note is written, changed, taken back, delivered, read to the wrong runner or put on paper.
+pub data Secret { id: Text, note: Private<Note>?, delivery: Delivery?, was_misread: Bool, paper: OnPaper? }
 
 // There's one of these for each query that doesn't take `Staff`. Add one for each new query.
 pub fn hidden_in_me(edit db: State, user: User, secret: Secret) -> ProofOnly<Bool> fails nothing {
@@ -82,6 +83,13 @@ pub fn hidden_in_roster(edit db: State, user: User, secret: Secret, id: Text) ->
   hides(edit db, user, secret, state => roster.for_checkpoint(user, state, id))
 }
 
+pub fn hidden_in_pack(edit db: State, user: User, secret: Secret, id: Text) -> ProofOnly<Bool>
+    fails nothing {
+  claim result
+
+  hides(edit db, user, secret, state => packs.at_desk(user, state, id))
+}
+
 // Whether a supporter gets the same answer before and after the secret.
 inline fn hides<T: Owned, E: Owned>(
   edit db: State,
@@ -118,10 +126,11 @@ fn is_theirs(db: State, user: User, secret: Secret) -> Bool {
 }
 
 fn plant(edit db: State, secret: Secret) {
-  Secret { id, note, delivery, was_misread } = secret
+  Secret { id, note, delivery, was_misread, paper } = secret
   if note is some(row) { db.notes.put(id, row) } else { db.notes.remove(id) }
   if delivery is some(row) { db.deliveries.put(id, row) } else { db.deliveries.remove(id) }
   if was_misread { db.misreadings.put(id, Misreading {}) } else { db.misreadings.remove(id) }
+  if paper is some(row) { db.on_paper.put(id, row) } else { db.on_paper.remove(id) }
 }
 
 // A refusal can give a secret away too, so it's compared like a reply.

@@ -7,6 +7,7 @@ import ./checkpoints
 import ./desk
 import ./moderation
 import ./notes
+import ./packs
 import ./people
 import ./posts
 import ./race
@@ -31,6 +32,7 @@ pub fn add(edit router: backend.Router) {
   desk.add_routes(edit router)
   moderation.add_routes(edit router)
   notes.add_routes(edit router)
+  packs.add_routes(edit router)
   people.add_routes(edit router)
   posts.add_routes(edit router)
   race.add_routes(edit router)

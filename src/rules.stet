@@ -20,6 +20,8 @@ pub State is saved_state.Stored {
       deliveries: _,
       misreadings: _,
       removals,
+      packs: _,
+      on_paper: _,
     } = after
 
     change = Change { before, after, user_id: tx.user_id, rank: tx.role, now: tx.now }
@@ -97,6 +99,25 @@ pub State is saved_state.Stored {
       change.signs_deliveries(),
     )
     proved require kept_signed
+
+    kept_packs = tx.keeps_rule(
+      "only those who work a desk make or close its pack, which never changes",
+      change.keeps_packs(),
+    )
+    proved require kept_packs
+
+    kept_paper = tx.keeps_rule(
+      "a note only goes on paper in a new pack where it waits, and stays in that pack",
+      change.keeps_notes_on_paper(),
+    )
+    proved require kept_paper
+
+    kept_words = tx.keeps_rule("a note on paper doesn't change", change.keeps_printed_words())
+    proved require kept_words
+
+    kept_entered =
+      tx.keeps_rule("a note on paper isn't delivered", change.delivers_paper_by_entry())
+    proved require kept_entered
   }
 
   // These are in invariants.stet.
@@ -282,5 +303,41 @@ fn Change.all_deliveries(self, is_right: fn(Note, Str) -> Bool) -> Bool {
     stored = @before.notes.get(id) else return false
     note = stored.read(private_rows.read_as(stored.owner)) else return false
     is_right(note, delivery.checkpoint_id)
+  })
+}
+
+// ## Paper
+
+fn Change.keeps_packs(self) -> Bool {
+  @after.packs.all_changes(@before.packs, (checkpoint_id, old_pack, new_pack) => {
+    if not @works_desk(checkpoint_id) { return false }
+    pack = new_pack else return true
+    old_pack is none and pack.maker_id == @user_id and pack.made == @now.round_down(1m)
+  })
+}
+
+fn Change.keeps_notes_on_paper(self) -> Bool {
+  @after.on_paper.all_changes(@before.on_paper, (id, old_paper, new_paper) => {
+    stored = @before.notes.get(id) else return false
+    note = stored.read(private_rows.read_as(stored.owner)) else return false
+    match (old_paper, new_paper) {
+      (none, some(paper)) => not @before.packs.has(paper.checkpoint_id)
+        and @after.packs.has(paper.checkpoint_id)
+        and not @after.deliveries.has(id)
+        and waiting_stop(@before.journey(note.runner_id), note.hold)?.id == paper.checkpoint_id
+      else => false
+    }
+  })
+}
+
+fn Change.keeps_printed_words(self) -> Bool {
+  @after.notes.all_changes(@before.notes, (id, old_note, _) => {
+    old_note is none or not (@before.on_paper.has(id) or @after.on_paper.has(id))
+  })
+}
+
+fn Change.delivers_paper_by_entry(self) -> Bool {
+  @after.deliveries.all_changes(@before.deliveries, (id, _, new_delivery) => {
+    new_delivery is none or not @before.on_paper.has(id)
   })
 }

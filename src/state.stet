@@ -139,6 +139,19 @@ pub data Removal {
   unread_again: Int,
 }
 
+// A checkpoint's open pack. `id` tells it from the checkpoint's earlier and later ones. `made` is
+// to the minute, like the times that it's compared with.
+pub data Pack { id: Text, maker_id: Text, made: Moment }
+
+// A note's place in a checkpoint's open pack.
+pub data OnPaper { checkpoint_id: Text, number: Int }
+
+pub data PaperIndexes { checkpoint: store.Index<Text> }
+
+pub PaperIndexes is store.Indexes<Text, OnPaper> {
+  fn add_keys(edit self, _note_id: Text, paper: OnPaper) { @checkpoint.add(paper.checkpoint_id) }
+}
+
 pub type State {
   // By user id. Show these to others, and not email addresses.
   pub names: store.Table<Text, Name> = store.Table(),
@@ -154,6 +167,10 @@ pub type State {
   pub deliveries: store.Table<Text, Delivery, store.InMemory, DeliveryIndexes> = store.Table(),
   pub misreadings: store.Table<Text, Misreading> = store.Table(),  // by note id
   pub removals: store.Table<Text, Removal> = store.Table(),        // by id, so the oldest is first
+  // By checkpoint, so a checkpoint has room for only one. Closing a pack removes it.
+  pub packs: store.Table<Text, Pack> = store.Table(),
+  // By note id, so a note has room for only one.
+  pub on_paper: store.Table<Text, OnPaper, store.InMemory, PaperIndexes> = store.Table(),
 }
 
 pub State is store.Tables

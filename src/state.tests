@@ -373,3 +373,62 @@ test "only those who work a desk deliver there, in their own name" {
   expect not may_deliver("bo", "1", "well", signed: "bo")
   expect not may_deliver("mo", "1", "well", signed: "bo")
 }
+
+// ## Paper
+
+fn pack_by(maker_id: Str, made: Int = 5) -> Pack { Pack { id: "pack", maker_id, made: hour(made) } }
+
+fn paper_at(checkpoint_id: Str) -> OnPaper { OnPaper { checkpoint_id, number: 1 } }
+
+// Note 1 has been in Well's pack since hour 3.
+fn packed_state() -> State {
+  var state = example_state()
+  state.packs.insert("well", pack_by("mo", made: 3))
+  state.on_paper.insert("1", paper_at("well"))
+  state
+}
+
+fn may_on_paper(user_id: Str, role: Role, make_edit: fn(edit State)) -> Bool {
+  is_allowed_from(packed_state(), user_id, role, make_edit)
+}
+
+test "only those who work a desk make its pack, in their own name and at that time" {
+  (user_id, maker_id, made) = (each("mo", "bo"), each("mo", "bo"), each(4, 5))
+  expect is_allowed(user_id, :marshal, state => state.packs.put("well", pack_by(maker_id, made)))
+    == (user_id == "mo" and maker_id == "mo" and made == 5)
+  expect not may_on_paper("mo", :marshal, state => state.packs.put("well", pack_by("mo")))
+}
+
+test "a note only goes on paper in a new pack, where it's waiting" {
+  (id, place, is_new) = (each("1", "held", "read"), each("well", "ridge"), each(true, false))
+  var before = example_state()
+  if not is_new { before.packs.put(place, pack_by("mo")) }
+  expect is_allowed_from(before, "mo", :marshal, state => {
+    state.packs.put(place, pack_by("mo"))
+    state.on_paper.put(id, paper_at(place))
+  }) == (is_new and (id, place) is ("1", "well") | ("held", "ridge"))
+}
+
+test "a note on paper keeps its pack and its number" {
+  var before = packed_state()
+  before.visits.put(("rosa", "well"), stay(2, left: 4))
+  expect not is_allowed_from(before, "mo", :marshal, state => {
+    state.packs.put("ridge", pack_by("mo"))
+    state.on_paper.put("1", paper_at("ridge"))
+  })
+
+  renumbered = OnPaper { checkpoint_id: "well", number: 2 }
+  expect not may_on_paper("mo", :marshal, state => state.on_paper.put("1", renumbered))
+  expect not may_on_paper("mo", :marshal, state => state.on_paper.remove("1"))
+}
+
+test "a note on paper isn't changed, taken back or marked at a desk" {
+  expect not may_on_paper("ann", :supporter, state => state.notes.put("1", note_by("ann", "Hi")))
+  expect not may_on_paper("ann", each(:supporter, :organizer), state => {
+    state.notes.remove("1")
+    state.on_paper.remove("1")
+  })
+
+  delivery = Delivery { checkpoint_id: "well", marshal_id: "mo", at: hour(5) }
+  expect not may_on_paper("mo", :marshal, state => state.deliveries.put("1", delivery))
+}

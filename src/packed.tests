@@ -1,0 +1,34 @@
+// The staffed race, with four notes and a pack.
+import calls { Seen }
+import server/scenarios { TestClient, wait }
+import ./desk { Slip }
+import ./example { today, write }
+import ./packs
+import ./staffed { Staffed, staffed_race }
+
+// Ann writes A to Omar, and then B, C and D to Rosa. D is held until 25 km.
+pub data Written { race: Staffed, a: Text, b: Text, c: Text, d: Text }
+
+pub fn written_race(is_b_from_bo: Bool = false) -> Written {
+  race = staffed_race()
+  a = write(race.ann, race.omar, "Note A")
+  b = write(if is_b_from_bo { race.bo } else { race.ann }, race.rosa, "Note B")
+  c = write(race.ann, race.rosa, "Note C")
+  d = write(race.ann, race.rosa, "Note D", hold: 25.0)
+  Written { race, a, b, c, d }
+}
+
+// Mo makes Well's pack, at 09:00 unless the scene has waited. Returns its id.
+pub fn Written.make_pack(self) -> Text { @race.mo.send(Server.packs.make(@race.well)) }
+
+pub fn wait_until(clock: Str) { wait(today(clock) - Clock.now()) }
+
+// The call that marks a note at a desk.
+pub fn marking(checkpoint_id: Str, runner_id: Str, id: Str, text: Str) -> calls.ExportCall<()> {
+  Server.desk.deliver(checkpoint_id, runner_id, Seen.of(Slip { id, text, signature: "Mum" }))
+}
+
+// Returns none if the checkpoint has no open pack.
+pub fn count_on_paper(marshal: TestClient, checkpoint_id: Str) -> Int? {
+  marshal.send(Server.packs.at_desk(checkpoint_id))?.notes
+}

@@ -1,0 +1,63 @@
+// A checkpoint with no connection takes its notes out on paper, in a pack.
+import calls
+import server/backend { Tx, User }
+import ./access
+import ./account
+import ./state { OnPaper, Pack, State }
+import ./visits { to_minute }
+
+// `notes` counts those that are still on paper.
+pub data OpenPack {
+  key id: Text,
+  checkpoint_id: Text,
+  checkpoint: Text,
+  maker: Text,
+  made: Moment,
+  notes: Int,
+}
+
+fn summary_of(db: State, checkpoint_id: Str, pack: Pack) -> OpenPack {
+  OpenPack {
+    id: pack.id,
+    checkpoint_id,
+    checkpoint: db.checkpoint(checkpoint_id).name,
+    maker: account.name_of(db, pack.maker_id),
+    made: pack.made,
+    notes: db.on_paper.count_by(it => it.checkpoint, checkpoint_id),
+  }
+}
+
+// Returns none if the checkpoint has no open pack.
+export query at_desk(user: User, db: State, checkpoint_id: Text) -> OpenPack? {
+  access.check_desk(db, access.asking(user), checkpoint_id)
+  summary_of(db, checkpoint_id, try db.packs.get(checkpoint_id))
+}
+
+// Returns the new pack's id.
+export mutation make(edit db: State, edit tx: Tx, checkpoint_id: Text) -> Text {
+  caller = access.acting(tx)
+  access.check_desk(db, caller, checkpoint_id)
+  place = db.checkpoint(checkpoint_id)
+  if db.packs.has(checkpoint_id) { fail calls.invalid("{place.name} already has an open pack.") }
+
+  note_ids = unread_ids(db, caller, checkpoint_id)
+  id = tx.new_id()
+  db.packs.insert(checkpoint_id, Pack { id, maker_id: tx.user_id, made: to_minute(tx.now) })
+  for index, note_id in note_ids {
+    db.on_paper.put(note_id, OnPaper { checkpoint_id, number: index + 1 })
+  }
+
+  id
+}
+
+// The notes that could be marked at this desk, by bib and then oldest first.
+fn unread_ids(db: State, caller: access.Caller, checkpoint_id: Str) -> List<Text> {
+  var ids = List<Text>()
+  for runner_id in db.runners.all_by(it => it.bib).keys() {
+    for (id, _) in access.notes_at_desk(db, caller, checkpoint_id, runner_id) {
+      if not db.deliveries.has(id) and not db.on_paper.has(id) { ids.push(id) }
+    }
+  }
+
+  ids
+}

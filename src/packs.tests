@@ -1,0 +1,91 @@
+import calls { Edit, Seen }
+import tasks
+import server/scenarios { kill, start }
+import ./example { deliver_next, places, today, write }
+import ./main { play }
+import ./notes { Letter }
+import ./packed { Written, count_on_paper, marking, written_race }
+import ./staffed { Staffed, staffed_race }
+
+test "a pack takes the notes that are waiting, and no later one, and outlasts a restart"
+    with scenarios {
+  play(() => {
+    written = written_race()
+    Staffed { mo, pat, nia, ann, bo, well, rosa, .. } = written.race
+    expect mo.send(Server.packs.at_desk(well)) is none
+    id = written.make_pack()
+    _ = write(bo, rosa, "Note E")
+    if each(false, true) {
+      kill()
+      start([])
+    }
+
+    expect pat.send(Server.packs.at_desk(well)) == OpenPack {
+      id,
+      checkpoint_id: well,
+      checkpoint: "Well",
+      maker: "mo",
+      made: today("09:00"),
+      notes: 3,
+    }
+
+    expect places(ann) == ["Ridge", "Well", "Well", "Well"]
+    expect pat.send(Server.packs.make(well)) fails e
+      and e.message == "Well already has an open pack."
+    for outsider in [copy nia, copy ann] {
+      expect outsider.send(Server.packs.at_desk(well)) fails e and e.kind is :forbidden
+      expect outsider.send(Server.packs.make(well)) fails e and e.kind is :forbidden
+    }
+  })
+}
+
+test "a pack can be empty, and leaves out a note that's delivered or in another pack"
+    with scenarios {
+  play(() => {
+    written = written_race()
+    Staffed { mo, nia, well, ridge, finish, rosa, .. } = written.race
+    mo.send(Server.visits.arrive(well, rosa))
+    deliver_next(mo, well, rosa)
+    _ = written.make_pack()
+    nia.send(Server.visits.arrive(ridge, rosa))
+    for place in [copy ridge, copy finish] { _ = nia.send(Server.packs.make(place)) }
+    expect (count_on_paper(mo, well), count_on_paper(nia, ridge), count_on_paper(nia, finish))
+      == (some(2), some(1), some(0))
+  })
+}
+
+test "a note on paper can't be changed, taken back or marked at any desk" with scenarios {
+  play(() => {
+    written = written_race()
+    Written { race: Staffed { organizer, mo, nia, ann, well, ridge, rosa, .. }, b, d, .. } = written
+    _ = written.make_pack()
+    letter = Letter { text: "Note B", signature: "Mum" }
+    rewriting = Server.notes.rewrite(b, Edit.of(letter, Letter { ..letter, text: "Hi" }))
+    expect ann.send(rewriting) fails e and e.message.contains("on paper")
+    expect ann.send(Server.notes.take_back(b, Seen.of(letter))) fails e
+      and e.message.contains("on paper")
+    ann.send(Server.notes.take_back(d, Seen.of(Letter { ..letter, text: "Note D", hold: 25.0 })))
+
+    for (marshal, place) in [(copy mo, copy well), (copy nia, copy ridge)] {
+      marshal.send(Server.visits.arrive(place, rosa))
+      for person in [copy marshal, copy organizer] {
+        expect person.send(marking(place, rosa, b, "Note B")) fails e
+          and e.message.starts_with("That note is in Well's pack")
+      }
+    }
+  })
+}
+
+test "of two marshals who make a pack at once, one is refused" with scenarios {
+  set_time_limit(5m)
+  simulate(only: [], () => play(() => {
+    Staffed { mo, pat, ann, well, rosa, .. } = staffed_race()
+    _ = write(ann, rosa, "Hello")
+    (by_mo, by_pat) = tasks.all(
+      () => mo.post_call(Server.packs.make(well)).status(),
+      () => pat.post_call(Server.packs.make(well)).status(),
+    )
+    expect (min(by_mo, by_pat), max(by_mo, by_pat)) == (200, 400)
+    expect count_on_paper(mo, well) == 1
+  }))
+}
