@@ -111,6 +111,7 @@ fn try_calls(example: Example, outsider: TestClient) {
   for place in [copy example.well, copy example.camp, copy example.finish] {
     for runner in [copy example.rosa, copy example.kofi] {
       _ = outsider.post_call(Server.desk.notes_for(place, runner))
+      _ = outsider.post_call(Server.desk.on_paper(place, runner))
       _ = outsider.post_call(Server.visits.marks(place, runner))
       expect outsider.post_call(Server.moderation.writers(place, runner)).status() == 403
     }

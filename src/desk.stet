@@ -13,7 +13,8 @@ pub data DeskNote { slip: Slip, hold: Distance?, written: Moment, receipt: Recei
 
 fn slip_of(id: Str, note: Note) -> Slip { Slip { id, text: note.text, signature: note.signature } }
 
-// One runner's notes that are waiting here or were delivered here, oldest first.
+// One runner's notes that are waiting here or were delivered here, oldest first. Those on paper are
+// left out.
 export query notes_for(
   user: User,
   db: State,
@@ -26,6 +27,7 @@ export query notes_for(
   claim if succeeds {
     every shown in result {
       access.is_at_desk(db, checkpoint_id, runner_id, shown.slip.id)
+        and db.on_paper.row(shown.slip.id) is none
         and is_slip_of(db, shown.slip)
         and (shown.receipt is none) == (db.deliveries.row(shown.slip.id) is none)
         and (if shown.receipt is some(receipt) { is_receipt_for(db, shown.slip.id, receipt) })
@@ -34,18 +36,38 @@ export query notes_for(
 
   claim if succeeds {
     every id: Text {
-      if access.is_at_desk(db, checkpoint_id, runner_id, id) {
+      if access.is_at_desk(db, checkpoint_id, runner_id, id) and db.on_paper.row(id) is none {
         any shown in result { shown.slip.id == id }
       }
     }
   }
 
   found = access.notes_at_desk(db, access.asking(user), checkpoint_id, runner_id)
-  found.map(((id, note)) => DeskNote {
+  found.filter(((id, _)) => not db.on_paper.has(id)).map(((id, note)) => DeskNote {
     slip: slip_of(id, note),
     hold: note.hold,
     written: note.written,
     receipt: receipt_for(db, id),
+  })
+}
+
+// How many of a runner's notes are waiting at a desk, but are in the pack of the checkpoint
+// `place`.
+pub data Bundle { key checkpoint_id: Text, place: Text, count: Int }
+
+export query on_paper(user: User, db: State, checkpoint_id: Text, runner_id: Text) -> List<Bundle> {
+  bundles_of(db, access.notes_at_desk(db, access.asking(user), checkpoint_id, runner_id))
+}
+
+pub fn bundles_of(db: State, at_desk: [(Text, Note)]) -> List<Bundle> {
+  var counts = Map<Text, Int>()
+  for (id, _) in at_desk {
+    if db.on_paper.get(id) is some(paper) { counts.get_or_insert(paper.checkpoint_id, 0) += 1 }
+  }
+
+  counts.map((checkpoint_id, count) => {
+    place = db.checkpoints.get(checkpoint_id)?.name else panic("a pack keeps its checkpoint")
+    Bundle { checkpoint_id, place, count }
   })
 }
 

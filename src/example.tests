@@ -102,7 +102,8 @@ pub fn places(writer: TestClient) -> List<Text> {
       :returned(_) => "returned"
     }
 
-    if note.missed is some(name) { "{place}, missed {name}" } else { place }
+    missed = note.missed.map(name => ", missed {name}") else ""
+    "{place}{missed}{note.paper.map(it => ", in {it.place}'s pack") else ""}"
   })
 }
 

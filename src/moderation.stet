@@ -5,7 +5,10 @@ import ./access
 import ./account
 import ./state { State, database }
 
-pub data Writer { note_id: Text, name: Text, email: Text }
+// A desk doesn't show the words of a note that's on paper, so that goes by its pack and its number.
+pub data Writer { note_id: Text, name: Text, email: Text, paper: PackNumber? }
+
+pub data PackNumber { place: Text, number: Int }
 
 // Who wrote each of a runner's notes at a desk. A query that takes `db` can't read an address.
 export query writers(
@@ -18,14 +21,17 @@ export query writers(
   found = database.read(request, db => {
     access.notes_at_desk(db, caller, checkpoint_id, runner_id).map(((note_id, _)) => {
       writer_id = db.notes.get(note_id)?.owner else panic("it's at the desk")
-      (note_id, writer_id, account.name_of(db, writer_id))
+      paper = db.on_paper.get(note_id)
+        .map(it => PackNumber { place: db.checkpoint(it.checkpoint_id).name, number: it.number })
+
+      (note_id, writer_id, account.name_of(db, writer_id), paper)
     })
   })
 
   accounts = database.members()
-  found.map(((note_id, writer_id, name)) => {
+  found.map(((note_id, writer_id, name, paper)) => {
     email = accounts.get(writer_id)?.name else panic("a writer's account is never removed")
-    Writer { note_id, name, email }
+    Writer { note_id, name, email, paper }
   })
 }
 

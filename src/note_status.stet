@@ -33,6 +33,28 @@ pub spec fn is_receipt_for(db: State, note_id: Str, receipt: Receipt) -> Bool {
     and (if db.names.row(saved.marshal_id) is some(name) { receipt.marshal == name })
 }
 
+// Its number is left out, since that would tell a writer of other people's notes.
+pub data PaperNotice { checkpoint_id: Text, place: Text, since: Moment }
+
+// Returns none if the note isn't on paper.
+pub fn notice_for(db: State, note_id: Str) -> PaperNotice? {
+  claim is_notice_for(db, note_id, result)
+
+  checkpoint_id = (try db.on_paper.get(note_id)).checkpoint_id
+  pack = db.packs.get(checkpoint_id) else panic("a note on paper keeps its pack")
+  checkpoint = db.checkpoints.get(checkpoint_id) else panic("a pack keeps its checkpoint")
+  PaperNotice { checkpoint_id, place: checkpoint.name, since: pack.made }
+}
+
+// There's one just when the note is on paper, and it says for which checkpoint and since when.
+pub spec fn is_notice_for(db: State, note_id: Str, notice: PaperNotice?) -> Bool {
+  paper = db.on_paper.row(note_id) else return notice is none
+  notice is some(given)
+    and given.checkpoint_id == paper.checkpoint_id
+    and db.checkpoints.row(paper.checkpoint_id)?.name == given.place
+    and db.packs.row(paper.checkpoint_id)?.made == given.since
+}
+
 pub fn status_of(journey: Journey, note: Note, receipt: Receipt?) -> Status {
   // A delivered note never shows as waiting or returned, whatever its runner does afterward.
   claim if receipt is some(given) { result == :delivered(given) }

@@ -8,7 +8,10 @@ import ../share/note_text { NoteText }
 import ../share/progress { Progress, progress_of }
 import ../share/routing { return_reason, waiting_stop }
 import ./access
-import ./note_status { Receipt, Status, is_receipt_for, missed_checkpoint, receipt_for, status_of }
+import ./note_status {
+  PaperNotice, Receipt, Status, is_notice_for, is_receipt_for, missed_checkpoint, notice_for,
+  receipt_for, status_of,
+}
 import ./roles { Role }
 import ./state { Note, State }
 import ./tracking { Entrant, entrant }
@@ -27,6 +30,7 @@ pub data OwnNote {
   status: Status,
   missed: Text?,
   was_misread: Bool,
+  paper: PaperNotice?,
 }
 
 // The notes that the user has written to one runner, newest first.
@@ -60,7 +64,8 @@ export query mine(user: User, db: State) -> List<Thread> {
     runner = entrant(note.runner_id, saved)
     receipt = receipt_for(db, id)
     was_misread = receipt is none and db.misreadings.has(id)
-    entry_for(id, note, runner, db.journey(note.runner_id), db.race.start, receipt, was_misread)
+    (journey, paper) = (db.journey(note.runner_id), notice_for(db, id))
+    entry_for(id, note, runner, journey, db.race.start, receipt, was_misread, paper)
   }))
 }
 
@@ -74,15 +79,20 @@ fn entry_for(
   start: Moment?,
   receipt: Receipt?,
   was_misread: Bool,
+  paper: PaperNotice?,
 ) -> Entry {
   claim result.runner == runner
     and result.note.id == id
     and says(note, result.note.letter)
     and result.note.status == status_of(journey, note, receipt)
     and result.note.was_misread == was_misread
+    and result.note.paper == paper
 
   status = status_of(journey, note, receipt)
-  missed = missed_checkpoint(journey, note, status)
+
+  // It may well have been read from paper at the checkpoint that it seems to have missed.
+  is_in_doubt = paper is some(notice) and notice.checkpoint_id == note.sent_to
+  missed = if is_in_doubt { none } else { missed_checkpoint(journey, note, status) }
   shown = OwnNote {
     id,
     letter: letter_of(note),
@@ -90,6 +100,7 @@ fn entry_for(
     status,
     missed,
     was_misread,
+    paper,
   }
 
   Entry { runner, progress: progress_of(journey, start), note: shown }
@@ -228,7 +239,7 @@ spec fn is_true_of(db: State, runner_id: Str, shown: OwnNote) -> Bool {
 
   note = db.note(shown.id) else return false
   is_owed = db.misreadings.row(shown.id) is not none and db.deliveries.row(shown.id) is none
-  if shown.was_misread != is_owed { return false }
+  if shown.was_misread != is_owed or not is_notice_for(db, shown.id, shown.paper) { return false }
   note.runner_id == runner_id and says(note, shown.letter) and match db.deliveries.row(shown.id) {
     some(_) => shown.status is :delivered(receipt) and is_receipt_for(db, shown.id, receipt)
     none => if waiting_stop(db.journey(runner_id), note.hold) is some(stop) {

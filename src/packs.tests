@@ -29,7 +29,9 @@ test "a pack takes the notes that are waiting, and no later one, and outlasts a 
       notes: 3,
     }
 
-    expect places(ann) == ["Ridge", "Well", "Well", "Well"]
+    in_pack: Text = "Well, in Well's pack"
+    expect places(ann) == ["Ridge", copy in_pack, copy in_pack, copy in_pack]
+      and places(bo) == ["Well"]
     expect pat.send(Server.packs.make(well)) fails e
       and e.message == "Well already has an open pack."
     for outsider in [copy nia, copy ann] {

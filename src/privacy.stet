@@ -64,6 +64,18 @@ pub fn hidden_in_desk(
   hides(edit db, user, secret, state => desk.notes_for(user, state, id, runner_id))
 }
 
+pub fn hidden_in_bundles(
+  edit db: State,
+  user: User,
+  secret: Secret,
+  id: Text,
+  runner_id: Text,
+) -> ProofOnly<Bool> fails nothing {
+  claim result
+
+  hides(edit db, user, secret, state => desk.on_paper(user, state, id, runner_id))
+}
+
 pub fn hidden_in_marks(
   edit db: State,
   user: User,

@@ -4,6 +4,7 @@ import ../share/course { Km }
 import ../share/journey { Journey, Stop }
 import ../share/progress { Progress, progress_of }
 import ./access
+import ./desk { Bundle, bundles_of }
 import ./state { State }
 import ./tracking { Entrant, entrant }
 
@@ -11,13 +12,14 @@ import ./tracking { Entrant, entrant }
 pub type Presence = here | expected | gone
 
 // `stop` has their visit to this checkpoint, and `unread` counts their notes that are waiting at
-// it.
+// it and aren't on paper.
 pub data RosterEntry {
   runner: Entrant,
   presence: Presence,
   stop: Stop,
   progress: Progress,
   unread: Int,
+  on_paper: List<Bundle>,
 }
 
 pub data Roster { checkpoint: Stop, entries: List<RosterEntry> }
@@ -35,7 +37,9 @@ fn entry_for(db: State, caller: access.Caller, checkpoint_id: Str, runner_id: St
   // The desk is told of a runner's unread notes whenever there are any, so none is overlooked.
   claim if succeeds {
     (result.unread > 0) == any id: Text {
-      access.is_at_desk(db, checkpoint_id, runner_id, id) and db.deliveries.row(id) is none
+      access.is_at_desk(db, checkpoint_id, runner_id, id)
+        and db.deliveries.row(id) is none
+        and db.on_paper.row(id) is none
     }
   }
 
@@ -46,14 +50,16 @@ fn entry_for(db: State, caller: access.Caller, checkpoint_id: Str, runner_id: St
   journey = db.journey(runner_id)
   stop = journey.stops.first_where(it => it.id == checkpoint_id) else panic("it's on the course")
   presence = presence_at(journey, stop)
-  var unread = 0
+  var unread = 0, on_paper = List<Bundle>()
   if presence is not :gone {
-    unread = access.notes_at_desk(db, caller, checkpoint_id, runner_id)
-      .count(((id, _)) => not db.deliveries.has(id))
+    at_desk = access.notes_at_desk(db, caller, checkpoint_id, runner_id)
+    unread = at_desk.count(((id, _)) => not db.deliveries.has(id) and not db.on_paper.has(id))
+    on_paper = bundles_of(db, at_desk)
   }
 
   runner = entrant(runner_id, db.runner(runner_id))
-  RosterEntry { runner, presence, stop, progress: progress_of(journey, db.race.start), unread }
+  progress = progress_of(journey, db.race.start)
+  RosterEntry { runner, presence, stop, progress, unread, on_paper }
 }
 
 fn presence_at(journey: Journey, stop: Stop) -> Presence {

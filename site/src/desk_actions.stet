@@ -28,7 +28,7 @@ pub fn record_mass_start(checkpoint_id: Text, runner_ids: List<Text>, unread: In
 fn confirm_leaving(question: Str, unread: Int) -> Bool {
   missed = unread.with_noun("unread note", "unread notes")
   detail: Text = if unread == 0 {
-    "No notes are waiting for them here."
+    "No unread notes are waiting for them here."
   } else {
     "{missed} will move on to the next checkpoint, or be returned if there's none."
   }

@@ -20,7 +20,7 @@ pub view NoteCard(note: OwnNote, thread: Thread) {
         "Signed {@letter.signature} · {when(note.written)}"
         if @letter.hold is some(hold) { " · held until {km_text(hold)}" }
       </small>
-      if note.status is not :delivered(_) {
+      if note.status is not :delivered(_) and note.paper is none {
         <NoteButtons note={note} runner_id={thread.runner.id}/>
       }
     </footer>
@@ -42,6 +42,11 @@ view News(note: OwnNote, thread: Thread) {
         <span class="badge danger"><Icon name={icons.undo_2}/>"Returned"</span>
         <small>{explain(reason)}</small>
       }
+    }
+    if note.paper is some(paper) {
+      <small>
+        "On paper for {paper.place} since {when(paper.since)}, so it can't be changed or taken back. It may already have been read out."
+      </small>
     }
     if note.was_misread {
       <small>"It was read to the wrong runner, so {thread.runner.name} hasn't heard it."</small>

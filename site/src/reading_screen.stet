@@ -5,7 +5,7 @@ import router
 import ../../share/course { km_text }
 import ../../share/journey { Stop }
 import ../../src/account
-import ../../src/desk { DeskNote }
+import ../../src/desk { Bundle, DeskNote }
 import ../../src/moderation { Writer }
 import ../../src/tracking { RunnerPage }
 import ../../src/visits { Mark }
@@ -16,6 +16,7 @@ import ./time_corrections { TimeCorrections }
 
 view ReadingScreen(id: Text, runner_id: Text) at "/desk/{id}/{runner_id}" in Shell {
   live notes = await Server.desk.notes_for(id, runner_id)
+  live on_paper = await Server.desk.on_paper(id, runner_id)
   live marks = await Server.visits.marks(id, runner_id)
   live page = await Server.tracking.runner(runner_id)
   live me = await Server.account.me()
@@ -24,9 +25,9 @@ view ReadingScreen(id: Text, runner_id: Text) at "/desk/{id}/{runner_id}" in She
   <title>"Notes for {@page.runner.name}"</title>
   if @stop is some(here) {
     if @me.role is :organizer {
-      <ReadingWithWriters page={@page} stop={here} notes={@notes} marks={@marks}/>
+      <ReadingWithWriters page={@page} stop={here} notes={@notes} on_paper={@on_paper} marks={@marks}/>
     } else {
-      <Reading page={@page} stop={here} notes={@notes} marks={@marks} writers={[]}/>
+      <Reading page={@page} stop={here} notes={@notes} on_paper={@on_paper} marks={@marks} writers={[]}/>
     }
   } else {
     <p class="empty">"That checkpoint isn't on the course."</p>
@@ -34,16 +35,17 @@ view ReadingScreen(id: Text, runner_id: Text) at "/desk/{id}/{runner_id}" in She
 }
 
 // A marshal would be refused this query.
-view ReadingWithWriters(page: RunnerPage, stop: Stop, notes: List<DeskNote>, marks: List<Mark>) {
+view ReadingWithWriters(page: RunnerPage, stop: Stop, notes: List<DeskNote>, on_paper: List<Bundle>, marks: List<Mark>) {
   live writers = Server.moderation.writers(stop.id, page.runner.id)
 
-  <Reading page={page} stop={stop} notes={notes} marks={marks} writers={@writers else []}/>
+  <Reading page={page} stop={stop} notes={notes} on_paper={on_paper} marks={marks} writers={@writers else []}/>
 }
 
 view Reading(
   page: RunnerPage,
   stop: Stop,
   notes: List<DeskNote>,
+  on_paper: List<Bundle>,
   marks: List<Mark>,
   writers: List<Writer>,
 ) {
@@ -61,7 +63,9 @@ view Reading(
       </hgroup>
       <div class="end"><TimeCorrections stop={stop} runner={@runner} marks={marks}/></div>
     </header>
-    if notes.is_empty() {
+    if not on_paper.is_empty() {
+      <PaperCard bundles={on_paper} writers={writers}/>
+    } else if notes.is_empty() {
       <p class="empty">"No notes are waiting here for {@runner.name}."</p>
     }
     <ol class="notes">
@@ -106,6 +110,21 @@ fn situation(page: RunnerPage, stop: Stop) -> Text {
   } else {
     "Has been seen further on, with no time recorded here."
   }
+}
+
+view PaperCard(bundles: List<Bundle>, writers: List<Writer>) {
+  <div class="card note">
+    for bundle in bundles {
+      <b>"{bundle.count.with_noun("note is", "notes are")} in {bundle.place}'s pack."</b>
+    }
+    <small class="muted">"A note on paper can only be delivered by entering its pack."</small>
+    for writer in writers key writer.note_id {
+      paper = writer.paper else continue
+      <small class="writer">
+        "Number {paper.number} in {paper.place}'s pack was sent by {writer.name}, {writer.email}"
+      </small>
+    }
+  </div>
 }
 
 // A delivered note keeps its place, so a marshal who pressed too soon can still read it out.

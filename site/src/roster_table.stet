@@ -24,7 +24,7 @@ pub view RosterTable(entries: List<RosterEntry>, presence: Presence, children: v
     data_table.column("name", "Runner"),
     data_table.column("bib", "Bib", width: 80),
     data_table.column("timing", "When", sortable: false, cell_class: "wrap", searchable: false),
-    data_table.column("unread", "Notes", hidden: presence is :gone, searchable: false),
+    data_table.column("unread", "Notes", hidden: presence is :gone, cell_class: "wrap", searchable: false),
     data_table.actions_column("Record", width: 130),
   ]
   live table = data_table.table(entries.map(row_of), row => row.id, @columns)
@@ -49,12 +49,17 @@ view Cell(entry: RosterEntry, field: Text) {
     "name" => <a class="row-link" href="/desk/{entry.stop.id}/{@runner.id}">{@runner.name}</a>
     "bib" => <span class="bib">"{@runner.bib}"</span>
     "timing" => "{timing_of(entry)}"
-    "unread" => if entry.unread == 0 {
-      <span class="muted">"None"</span>
-    } else {
-      <a class="badge warning" href="/desk/{entry.stop.id}/{@runner.id}">
-        <Icon name={icons.mail}/>"{entry.unread} to read"
-      </a>
+    "unread" => {
+      if entry.unread > 0 {
+        <a class="badge warning" href="/desk/{entry.stop.id}/{@runner.id}">
+          <Icon name={icons.mail}/>"{entry.unread} to read"
+        </a>
+      } else if entry.on_paper.is_empty() {
+        <span class="muted">"None"</span>
+      }
+      for bundle in entry.on_paper {
+        <div class="muted">"{bundle.count} in {bundle.place}'s pack"</div>
+      }
     }
     else => if entry.presence is :here {
       <button
