@@ -5,7 +5,7 @@ import server/backend { Tx, User }
 import server/private_rows { Private }
 import ../share/routing { waiting_stop }
 import ./roles { Role }
-import ./state { Note, State, max_notes_in_all }
+import ./state { Note, Pack, State, max_notes_in_all }
 
 // Who is calling. Only this module can make one, so no export can ask as someone else.
 pub check Caller { id: Text, rank: Int }
@@ -85,6 +85,13 @@ pub fn check_desk(db: State, caller: Caller, checkpoint_id: Str) {
   if not works_desk(db, caller.id, caller.rank, checkpoint_id) {
     fail calls.forbidden("You aren't posted to that checkpoint. The organizer can post you there.")
   }
+}
+
+// A screen names the pack that it shows, so that a stale one can't act on the checkpoint's next.
+pub fn open_pack(db: State, caller: Caller, checkpoint_id: Str, pack_id: Str) -> Pack {
+  check_desk(db, caller, checkpoint_id)
+  if db.packs.get(checkpoint_id) is some(pack) and pack.id == pack_id { return pack }
+  fail calls.not_found("That pack has been closed.")
 }
 
 // Returns a runner's notes that are at this checkpoint, with their ids, oldest first.

@@ -1,5 +1,5 @@
 // A checkpoint with no connection takes its notes out on paper, in a pack.
-import calls
+import calls { Seen }
 import server/backend { Tx, User }
 import ./access
 import ./account
@@ -60,4 +60,22 @@ fn unread_ids(db: State, caller: access.Caller, checkpoint_id: Str) -> List<Text
   }
 
   ids
+}
+
+// `seen` is how many notes the marshal was asked about. They come off paper as not read.
+export mutation close(
+  edit db: State,
+  edit tx: Tx,
+  checkpoint_id: Text,
+  pack_id: Text,
+  seen: Seen<Int>,
+) {
+  _ = access.open_pack(db, access.acting(tx), checkpoint_id, pack_id)
+  ids = db.on_paper.all_with_key(it => it.checkpoint, checkpoint_id).keys()
+  seen.check_unchanged(
+    ids.size,
+    message: "The number of notes on paper has just changed, so the pack wasn't closed.",
+  )
+  for id in ids { db.on_paper.remove(id) }
+  db.packs.remove(checkpoint_id)
 }

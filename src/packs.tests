@@ -1,11 +1,12 @@
 import calls { Edit, Seen }
 import tasks
+import test_tabs { css }
 import server/scenarios { kill, start }
 import ./example { deliver_next, places, today, write }
 import ./main { play }
 import ./notes { Letter }
 import ./packed { Written, count_on_paper, marking, written_race }
-import ./staffed { Staffed, staffed_race }
+import ./staffed { Staffed, staffed_race, unread_at }
 
 test "a pack takes the notes that are waiting, and no later one, and outlasts a restart"
     with scenarios {
@@ -90,4 +91,43 @@ test "of two marshals who make a pack at once, one is refused" with scenarios {
     expect (min(by_mo, by_pat), max(by_mo, by_pat)) == (200, 400)
     expect count_on_paper(mo, well) == 1
   }))
+}
+
+test "a marshal makes a pack at the desk, and another closes it" with scenarios, test_tabs {
+  play(() => {
+    Staffed { mo, pat, ann, well, rosa, .. } = written_race().race
+    desk = mo.open_tab("/desk/{well}")
+    desk.click("Make a paper pack")
+    desk.click("Make the pack")
+    expect desk.is_visible("Made by mo, Mon 9:00 AM · 3 notes on paper")
+    expect not desk.is_visible("Make a paper pack")
+
+    other = pat.open_tab("/desk/{well}")
+    other.click("Close")
+    expect other.has_text(css("dialog"), "3 notes are still on paper")
+    other.click("Close the pack")
+    expect other.is_visible("Make a paper pack") and unread_at(mo, well, rosa) == 2
+    expect places(ann) == ["Ridge", "Well", "Well", "Well"]
+  })
+}
+
+test "closing is refused to an outsider, for the wrong number, or for an earlier pack"
+    with scenarios {
+  play(() => {
+    written = written_race()
+    Staffed { mo, nia, ann, well, ridge, .. } = written.race
+    id = written.make_pack()
+    closing = Server.packs.close(well, id, Seen.of(3))
+    for outsider in [copy nia, copy ann] {
+      expect outsider.send(closing) fails e and e.kind is :forbidden
+    }
+
+    expect nia.send(Server.packs.close(ridge, id, Seen.of(0))) fails e and e.kind is :not_found
+    expect mo.send(Server.packs.close(well, id, Seen.of(each(2, 4)))) fails e
+      and e.message.starts_with("The number of notes on paper has just changed")
+    mo.send(closing)
+    _ = written.make_pack()
+    expect mo.send(closing) fails e and e.message == "That pack has been closed."
+    expect count_on_paper(mo, well) == 3
+  })
 }

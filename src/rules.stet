@@ -107,7 +107,7 @@ pub State is saved_state.Stored {
     proved require kept_packs
 
     kept_paper = tx.keeps_rule(
-      "a note only goes on paper in a new pack where it waits, and stays in that pack",
+      "a note only goes on paper in a new pack where it waits, and stays until that's closed",
       change.keeps_notes_on_paper(),
     )
     proved require kept_paper
@@ -325,6 +325,7 @@ fn Change.keeps_notes_on_paper(self) -> Bool {
         and @after.packs.has(paper.checkpoint_id)
         and not @after.deliveries.has(id)
         and waiting_stop(@before.journey(note.runner_id), note.hold)?.id == paper.checkpoint_id
+      (some(paper), none) => not @after.packs.has(paper.checkpoint_id)
       else => false
     }
   })

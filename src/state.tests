@@ -432,3 +432,13 @@ test "a note on paper isn't changed, taken back or marked at a desk" {
   delivery = Delivery { checkpoint_id: "well", marshal_id: "mo", at: hour(5) }
   expect not may_on_paper("mo", :marshal, state => state.deliveries.put("1", delivery))
 }
+
+fn close_pack(edit state: State) {
+  state.on_paper.remove("1")
+  state.packs.remove("well")
+}
+
+test "only those who work a desk close its pack" {
+  user_id = each("mo", "bo")
+  expect may_on_paper(user_id, :marshal, state => close_pack(edit state)) == (user_id == "mo")
+}

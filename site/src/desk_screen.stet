@@ -2,10 +2,12 @@
 import calls
 import widgets/tabs
 import ../../share/course { km_text }
+import ../../src/packs
 import ../../src/posts
 import ../../src/roster { Presence, Roster }
 import ./desk_actions { record_arrival, record_mass_start }
 import ./layout { Shell }
+import ./pack_card { PackCard }
 import ./roster_table { RosterTable }
 
 view DesksScreen() at "/desk" in Shell {
@@ -35,6 +37,7 @@ table heading(presence: Presence) -> Str {
 
 view DeskScreen(id: Text, edit show: Presence = :here) at "/desk/{id}" in Shell {
   live roster = await Server.roster.for_checkpoint(id)
+  live pack = await Server.packs.at_desk(id)
   live shown = @roster.entries.filter(entry => entry.presence == @show)
   live unread = @roster.entries.sum(entry => entry.unread)
 
@@ -47,6 +50,7 @@ view DeskScreen(id: Text, edit show: Presence = :here) at "/desk/{id}" in Shell 
     <a href="/desk">"Change desk"</a>
   </header>
   <ArrivalForm roster={@roster} on.arrive={@show = :here}/>
+  <PackCard checkpoint_id={id} pack={@pack}/>
   <tabs.Tabs
     id="roster"
     aria-label="Runners to show"
