@@ -142,7 +142,7 @@ test "only an organizer can add a checkpoint or a runner, or withdraw an invitat
 const not_for_marshals = """
   /_calls/* except /_calls/account/* /_calls/reset/* /_calls/session /_calls/sign_out
   /_calls/race/details /_calls/posts/mine /_calls/visits/* /_calls/tracking/* /_calls/notes/* /_calls/desk/* /_calls/roster/*
-  /_calls/packs/*
+  /_calls/packs/at_desk /_calls/packs/make /_calls/packs/close
   """
 
 // This is called for each of two supporters, on one server.
@@ -185,7 +185,7 @@ fn set_up_users(name: Str) -> Customer {
   (abuser, abuser_id) = invited("abuser-{name}")
   _ = write(abuser, runner_id, "Give up, says {name}")
   organizer.send(Server.people.set_disabled(abuser_id, true))
-  organizer.send(Server.moderation.delete_undelivered(abuser_id, Seen.of(1)))
+  _ = organizer.send(Server.moderation.delete_undelivered(abuser_id, Seen.of(1)))
 
   // The user is left with one note on paper, and one that they can still change.
   _ = marshal.send(Server.packs.make(well))

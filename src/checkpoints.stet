@@ -45,6 +45,10 @@ export mutation remove(_: Staff, edit db: State, id: Text, seen: Seen<Details>) 
     fail calls.invalid("{saved.name} can't be removed, since runners have been recorded there.")
   }
 
+  if db.packs.has(id) {
+    fail calls.invalid("{saved.name} can't be removed while it has an open pack.")
+  }
+
   _ = db.posts.remove_range(:under(id))
   db.checkpoints.remove(id)
 }
@@ -54,6 +58,10 @@ fn save(edit db: State, id: Str, details: Details) {
   if db.checkpoints.find(it => it.distance, distance.units) is some((other_id, other))
       and other_id != id {
     fail calls.invalid("{other.name} is already at {km_text(distance)}.", field: "distance")
+  }
+
+  if db.packs.has(id) and db.checkpoint(id).distance != distance {
+    fail calls.invalid("It can't be moved while it has an open pack.", field: "distance")
   }
 
   db.checkpoints.put(id, Checkpoint { name, distance, is_camp })

@@ -39,14 +39,25 @@ export query count_undelivered(_: Staff, db: State, writer_id: Text) -> Int {
   undelivered_ids(db, writer_id).size
 }
 
-// `seen` is how many notes the organizer was asked about.
+// The checkpoints that have any of a writer's notes on paper, in the order of the course.
+export query paper_places(_: Staff, db: State, writer_id: Text) -> List<Text> {
+  places_with(db, undelivered_ids(db, writer_id))
+}
+
+fn places_with(db: State, note_ids: [Text]) -> List<Text> {
+  holders = Set.of(note_ids.filter_map(id => db.on_paper.get(id)?.checkpoint_id))
+  db.course().filter(((id, _)) => holders.has(id)).map(((_, checkpoint)) => Text(checkpoint.name))
+}
+
+// `seen` is how many notes the organizer was asked about. Returns the checkpoints that had any on
+// paper, since a pack may have been made while they were being asked.
 export mutation delete_undelivered(
   _: Staff,
   edit db: State,
   edit tx: Tx,
   writer_id: Text,
   seen: Seen<Int>,
-) {
+) -> List<Text> {
   // It goes through just when the account is disabled, and the number is right.
   claim succeeds
     == ((old tx).members.get(writer_id)?.disabled == true
@@ -69,6 +80,7 @@ export mutation delete_undelivered(
     ids.size,
     message: "Their number has just changed, so no notes were deleted.",
   )
+  places = places_with(db, ids)
   for done, id in ids {
     invariant every other: Text {
       db.notes.row(other) == if ids[..done].has(other) { none } else { (old db).notes.row(other) }
@@ -76,10 +88,13 @@ export mutation delete_undelivered(
 
     db.notes.remove(id)
     db.misreadings.remove(id)
+    db.on_paper.remove(id)
   }
+
+  places
 }
 
-// Their notes that are waiting or returned.
+// Their notes that are waiting or returned, whether or not they're on paper.
 fn undelivered_ids(db: State, writer_id: Str) -> List<Text> {
   claim every id: Text { result.has(id) == is_undelivered_by(db, writer_id, id) }
 

@@ -1,6 +1,7 @@
 // A checkpoint with no connection takes its notes out on paper, in a pack.
 import calls { Seen }
-import server/backend { Tx, User }
+import fields
+import server/backend { Staff, Tx, User }
 import ./access
 import ./account
 import ./state { OnPaper, Pack, State }
@@ -16,6 +17,8 @@ pub data OpenPack {
   notes: Int,
 }
 
+pub OpenPack is fields.Fields
+
 fn summary_of(db: State, checkpoint_id: Str, pack: Pack) -> OpenPack {
   OpenPack {
     id: pack.id,
@@ -25,6 +28,12 @@ fn summary_of(db: State, checkpoint_id: Str, pack: Pack) -> OpenPack {
     made: pack.made,
     notes: db.on_paper.count_by(it => it.checkpoint, checkpoint_id),
   }
+}
+
+// Oldest first, since a later pack has a later id.
+export query list(_: Staff, db: State) -> List<OpenPack> {
+  open = db.packs.all().to_list().map(((checkpoint_id, pack)) => summary_of(db, checkpoint_id, pack))
+  open.sorted_by(pack => pack.id)
 }
 
 // Returns none if the checkpoint has no open pack.

@@ -106,13 +106,23 @@ pub State is saved_state.Stored {
     )
     proved require kept_packs
 
+    kept_places = tx.keeps_rule(
+      "a checkpoint with an open pack isn't moved or removed",
+      change.keeps_packs_in_place(),
+    )
+    proved require kept_places
+
     kept_paper = tx.keeps_rule(
-      "a note only goes on paper in a new pack where it waits, and stays until that's closed",
+      "a note only goes on paper in a new pack where it waits, and stays until that's closed or it's deleted",
       change.keeps_notes_on_paper(),
     )
     proved require kept_paper
 
-    kept_words = tx.keeps_rule("a note on paper doesn't change", change.keeps_printed_words())
+    is_unchanged = change.keeps_printed_words(tx.members)
+    kept_words = tx.keeps_rule(
+      "a note on paper doesn't change, and only goes if its writer is disabled",
+      is_unchanged,
+    )
     proved require kept_words
 
     kept_entered =
@@ -325,15 +335,24 @@ fn Change.keeps_notes_on_paper(self) -> Bool {
         and @after.packs.has(paper.checkpoint_id)
         and not @after.deliveries.has(id)
         and waiting_stop(@before.journey(note.runner_id), note.hold)?.id == paper.checkpoint_id
-      (some(paper), none) => not @after.packs.has(paper.checkpoint_id)
+      (some(paper), none) => not @after.packs.has(paper.checkpoint_id) or not @after.notes.has(id)
       else => false
     }
   })
 }
 
-fn Change.keeps_printed_words(self) -> Bool {
-  @after.notes.all_changes(@before.notes, (id, old_note, _) => {
-    old_note is none or not (@before.on_paper.has(id) or @after.on_paper.has(id))
+fn Change.keeps_printed_words(self, accounts: members.Members) -> Bool {
+  @after.notes.all_changes(@before.notes, (id, old_note, new_note) => {
+    writer_id = old_note?.owner else return true
+    if not (@before.on_paper.has(id) or @after.on_paper.has(id)) { return true }
+    new_note is none and accounts.get(writer_id)?.disabled == true
+  })
+}
+
+fn Change.keeps_packs_in_place(self) -> Bool {
+  @after.checkpoints.all_changes(@before.checkpoints, (id, old_place, new_place) => {
+    old_place?.distance == new_place?.distance
+      or not (@before.packs.has(id) or @after.packs.has(id))
   })
 }
 

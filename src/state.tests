@@ -442,3 +442,21 @@ test "only those who work a desk close its pack" {
   user_id = each("mo", "bo")
   expect may_on_paper(user_id, :marshal, state => close_pack(edit state)) == (user_id == "mo")
 }
+
+test "a checkpoint with an open pack isn't moved or removed" {
+  var before = example_state()
+  before.packs.insert("finish", pack_by("olga"))
+  finish = Checkpoint { name: "The end", distance: each(29.9, 30.0, 30.1) }
+  expect is_allowed_from(
+    before,
+    "olga",
+    :organizer,
+    state => state.checkpoints.put("finish", finish),
+  ) == (finish.distance == 30.0)
+  expect not is_allowed_from(
+    before,
+    "olga",
+    :organizer,
+    state => state.checkpoints.remove("finish"),
+  )
+}

@@ -30,7 +30,7 @@ fn Example.addresses(self) -> List<Text> {
   [
     "/", "/runners/{@rosa}", "/notes", "/desk", "/desk/{@well}", "/desk/{@well}?show=expected",
     "/desk/{@well}/{@rosa}", "/organize", "/organize/runners", "/organize/people", "/account",
-    "/organize/removals",
+    "/organize/removals", "/organize/packs",
   ]
 }
 
@@ -68,6 +68,6 @@ test "no screen panics when it's used at random" with scenarios, test_tabs {
   set_time_limit(5m)
   play(() => {
     example = busy_race()
-    example.organizer.open_tab(example.addresses()[each(0..12)]).run_random_steps(25)
+    example.organizer.open_tab(example.addresses()[each(0..13)]).run_random_steps(25)
   })
 }

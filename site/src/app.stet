@@ -7,6 +7,7 @@ import ./account_screen
 import ./course_screen
 import ./desk_screen
 import ./my_notes_screen
+import ./open_packs_screen
 import ./people_screen
 import ./race_screen
 import ./reading_screen

@@ -88,6 +88,9 @@ pub view Office(children: view()) in Shell {
     <a href="/organize/removals" aria-current={if @page == "removals" { "page" }}>
       "Removals"
     </a>
+    <a href="/organize/packs" aria-current={if @page == "packs" { "page" }}>
+      "Packs"
+    </a>
   </nav>
   children()
 }

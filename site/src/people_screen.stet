@@ -78,11 +78,12 @@ view PersonMenu(person: Person) {
 
     notes = count.with_noun("undelivered note", "undelivered notes")
     question = "Delete {person.name}'s {notes}?"
-    detail = "Enabling {person.email} won't bring any back. Their delivered notes stay."
+    warning = paper_warning(await Server.moderation.paper_places(person.id))
+    detail = "Enabling {person.email} won't bring any back. Their delivered notes stay.{warning}"
     if await dialog.confirm(question, detail: detail, accept: "Delete", is_destructive: true) {
       // allow(unchecked-edit): this is the number in the question, which no refresh changes
-      await Server.moderation.delete_undelivered(person.id, Seen.of(count))
-      toasts.show("Deleted {notes}.", kind: :success)
+      places = await Server.moderation.delete_undelivered(person.id, Seen.of(count))
+      toasts.show("Deleted {notes}.{paper_warning(places)}", kind: :success)
     }
   }
 
@@ -101,4 +102,9 @@ view PersonMenu(person: Person) {
       <MenuItem on.click={Server.people.withdraw(person.id)}>"Withdraw the invitation"</MenuItem>
     }
   </Menu>
+}
+
+fn paper_warning(places: [Text]) -> Text {
+  if places.is_empty() { return "" }
+  " On paper at {places.join(", ")}. Tell the marshals there, since printed copies can still be read out."
 }
