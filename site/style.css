@@ -7,6 +7,8 @@
 
 .account-link { display: flex; align-items: center; gap: 0.5rem; color: inherit; text-decoration: none }
 
+@media print { .shell:has(.printout) > header { display: none } }
+
 .office-nav { display: flex; gap: 1.5rem; border-bottom: 1px solid var(--border) }
 .office-nav + * { margin-top: 1.5rem }
 .office-nav a { padding-block: 0.5rem; margin-bottom: -1px; border-bottom: 2px solid transparent; color: var(--muted-foreground); font-weight: 500; text-decoration: none }

@@ -155,3 +155,41 @@ pub spec fn is_at_desk(db: State, checkpoint_id: Str, runner_id: Str, id: Str) -
       waiting_stop(db.journey(runner_id), note.hold)?.id == checkpoint_id
     }
 }
+
+// Returns a runner's notes that are in this checkpoint's pack, with their ids, oldest first.
+pub fn notes_in_pack(
+  db: State,
+  caller: Caller,
+  checkpoint_id: Str,
+  runner_id: Str,
+) -> List<(Text, Note)> {
+  claim succeeds == works_desk(db, caller.id, caller.rank, checkpoint_id)
+
+  claim if succeeds {
+    every (id, note) in result {
+      db.note(id) == note and is_in_pack(db, checkpoint_id, runner_id, id)
+    }
+  }
+
+  // None is left out.
+  claim if succeeds {
+    every id: Text {
+      if is_in_pack(db, checkpoint_id, runner_id, id) {
+        any entry in result { entry.0 == id }
+      }
+    }
+  }
+
+  check_desk(db, caller, checkpoint_id)
+  db.notes.all_with_key(it => it.runner, runner_id).keys().filter_map(id => {
+    if db.on_paper.get(id)?.checkpoint_id != checkpoint_id { return none }
+    stored = db.notes.get(id) else panic("its key was just found")
+    note = stored.read(private_rows.read_as(stored.owner)) else panic("its owner can read it")
+    some((id, note))
+  })
+}
+
+// A note to this runner is saved under this id, and is on paper in this checkpoint's pack.
+pub spec fn is_in_pack(db: State, checkpoint_id: Str, runner_id: Str, id: Str) -> Bool {
+  db.note(id)?.runner_id == runner_id and db.on_paper.row(id)?.checkpoint_id == checkpoint_id
+}

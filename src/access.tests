@@ -142,7 +142,7 @@ test "only an organizer can add a checkpoint or a runner, or withdraw an invitat
 const not_for_marshals = """
   /_calls/* except /_calls/account/* /_calls/reset/* /_calls/session /_calls/sign_out
   /_calls/race/details /_calls/posts/mine /_calls/visits/* /_calls/tracking/* /_calls/notes/* /_calls/desk/* /_calls/roster/*
-  /_calls/packs/at_desk /_calls/packs/make /_calls/packs/close
+  /_calls/packs/at_desk /_calls/packs/make /_calls/packs/close /_calls/printout/*
   """
 
 // This is called for each of two supporters, on one server.
@@ -198,6 +198,7 @@ fn set_up_users(name: Str) -> Customer {
       "/_calls/people/*", "/_calls/checkpoints/*", "/_calls/posts/add", "/_calls/posts/remove",
       "/_calls/race/update", "/_calls/runners/*", "/_calls/visits/*", "/_calls/desk/*",
       "/_calls/roster/*", "/_calls/removals/*", "/_calls/moderation/*", "/_calls/packs/*",
+      "/_calls/printout/*",
     ],
     refused: [(signed_out, "/_calls/account/me"), (marshal, not_for_marshals)],
     leavers: [(leaver, organizer.new_call(Server.people.set_disabled(leaver_id, true)))],

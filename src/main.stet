@@ -18,11 +18,12 @@ import ./privacy
 import ./routes
 import ./state { database }
 
-// Only these can look inside a saved note. The first two have claims about whom they show it to,
+// Only these can look inside a saved note. The first three have claims about whom they show it to,
 // and the rules show it to nobody.
 claim never uses private_rows.read_as except [
   access.own_note,
   access.notes_at_desk,
+  access.notes_in_pack,
   state.State.rules,
   state.State.invariants,
 ]

@@ -4,6 +4,7 @@ import server/scenarios { TestClient, wait }
 import ./desk { Slip }
 import ./example { today, write }
 import ./packs
+import ./printout
 import ./staffed { Staffed, staffed_race }
 
 // Ann writes A to Omar, and then B, C and D to Rosa. D is held until 25 km.
@@ -31,4 +32,10 @@ pub fn marking(checkpoint_id: Str, runner_id: Str, id: Str, text: Str) -> calls.
 // Returns none if the checkpoint has no open pack.
 pub fn count_on_paper(marshal: TestClient, checkpoint_id: Str) -> Int? {
   marshal.send(Server.packs.at_desk(checkpoint_id))?.notes
+}
+
+// Each note's number and words, in the order that they're printed.
+pub fn printed_notes(marshal: TestClient, checkpoint_id: Str, pack_id: Str) -> List<Text> {
+  pages = marshal.send(Server.printout.of_pack(checkpoint_id, pack_id)).pages
+  pages.flat_map(page => page.notes).map(note => "{note.number} {note.text}")
 }

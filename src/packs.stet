@@ -4,7 +4,7 @@ import fields
 import server/backend { Staff, Tx, User }
 import ./access
 import ./account
-import ./state { OnPaper, Pack, State }
+import ./state { OnPaper, Pack, SheetLine, State }
 import ./visits { to_minute }
 
 // `notes` counts those that are still on paper.
@@ -19,7 +19,7 @@ pub data OpenPack {
 
 pub OpenPack is fields.Fields
 
-fn summary_of(db: State, checkpoint_id: Str, pack: Pack) -> OpenPack {
+pub fn summary_of(db: State, checkpoint_id: Str, pack: Pack) -> OpenPack {
   OpenPack {
     id: pack.id,
     checkpoint_id,
@@ -32,7 +32,8 @@ fn summary_of(db: State, checkpoint_id: Str, pack: Pack) -> OpenPack {
 
 // Oldest first, since a later pack has a later id.
 export query list(_: Staff, db: State) -> List<OpenPack> {
-  open = db.packs.all().to_list().map(((checkpoint_id, pack)) => summary_of(db, checkpoint_id, pack))
+  open =
+    db.packs.all().to_list().map(((checkpoint_id, pack)) => summary_of(db, checkpoint_id, pack))
   open.sorted_by(pack => pack.id)
 }
 
@@ -50,13 +51,23 @@ export mutation make(edit db: State, edit tx: Tx, checkpoint_id: Text) -> Text {
   if db.packs.has(checkpoint_id) { fail calls.invalid("{place.name} already has an open pack.") }
 
   note_ids = unread_ids(db, caller, checkpoint_id)
+  runner_ids = awaited_ids(db, checkpoint_id)
   id = tx.new_id()
   db.packs.insert(checkpoint_id, Pack { id, maker_id: tx.user_id, made: to_minute(tx.now) })
+  for runner_id in runner_ids { db.sheet_lines.put((checkpoint_id, runner_id), SheetLine {}) }
   for index, note_id in note_ids {
     db.on_paper.put(note_id, OnPaper { checkpoint_id, number: index + 1 })
   }
 
   id
+}
+
+// The runners who are at this checkpoint, or are expected.
+fn awaited_ids(db: State, checkpoint_id: Str) -> List<Text> {
+  db.runners.all().keys().filter(runner_id => {
+    journey = db.journey(runner_id)
+    journey.stops.any(stop => stop.id == checkpoint_id and journey.remains(stop))
+  })
 }
 
 // The notes that could be marked at this desk, by bib and then oldest first.
@@ -86,5 +97,6 @@ export mutation close(
     message: "The number of notes on paper has just changed, so the pack wasn't closed.",
   )
   for id in ids { db.on_paper.remove(id) }
+  _ = db.sheet_lines.remove_range(:under(checkpoint_id))
   db.packs.remove(checkpoint_id)
 }

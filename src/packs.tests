@@ -5,7 +5,7 @@ import server/scenarios { kill, start }
 import ./example { deliver_next, places, today, write }
 import ./main { play }
 import ./notes { Letter }
-import ./packed { Written, count_on_paper, marking, written_race }
+import ./packed { Written, count_on_paper, marking, printed_notes, written_race }
 import ./staffed { Staffed, staffed_race, unread_at }
 
 test "a pack takes the notes that are waiting, and no later one, and outlasts a restart"
@@ -130,4 +130,31 @@ test "closing is refused to an outsider, for the wrong number, or for an earlier
     expect mo.send(closing) fails e and e.message == "That pack has been closed."
     expect count_on_paper(mo, well) == 3
   })
+}
+
+test "a note that's marked or changed as a pack is made is either in time or refused"
+    with scenarios {
+  set_time_limit(5m)
+  simulate(only: [], () => play(() => {
+    written = written_race()
+    Written { race: Staffed { mo, pat, ann, well, rosa, .. }, b, c, .. } = written
+    mo.send(Server.visits.arrive(well, rosa))
+    letter = Letter { text: "Note C", signature: "Mum" }
+    rewriting = Server.notes.rewrite(c, Edit.of(letter, Letter { ..letter, text: "New words" }))
+    (is_marked, id, is_changed) = tasks.all(
+      () => pat.post_call(marking(well, rosa, b, "Note B")).status() == 200,
+      () => written.make_pack(),
+      () => ann.post_call(rewriting).status() == 200,
+    )
+
+    words = if is_changed { "New words" } else { "Note C" }
+    expected: List<Text> = if is_marked {
+      ["1 {words}", "2 Note A"]
+    } else {
+      ["1 Note B", "2 {words}", "3 Note A"]
+    }
+
+    expect printed_notes(mo, well, id) == expected
+    expect (places(ann)[2] == "delivered at Well") == is_marked
+  }))
 }

@@ -8,6 +8,7 @@ import ./desk
 import ./notes
 import ./packs
 import ./posts
+import ./printout
 import ./race
 import ./roles { Role }
 import ./roster
@@ -100,6 +101,18 @@ pub fn hidden_in_pack(edit db: State, user: User, secret: Secret, id: Text) -> P
   claim result
 
   hides(edit db, user, secret, state => packs.at_desk(user, state, id))
+}
+
+pub fn hidden_in_printout(
+  edit db: State,
+  user: User,
+  secret: Secret,
+  id: Text,
+  pack_id: Text,
+) -> ProofOnly<Bool> fails nothing {
+  claim result
+
+  hides(edit db, user, secret, state => printout.of_pack(user, state, id, pack_id))
 }
 
 // Whether a supporter gets the same answer before and after the secret.

@@ -10,6 +10,7 @@ import ./notes
 import ./packs
 import ./people
 import ./posts
+import ./printout
 import ./race
 import ./removals
 import ./reset
@@ -35,6 +36,7 @@ pub fn add(edit router: backend.Router) {
   packs.add_routes(edit router)
   people.add_routes(edit router)
   posts.add_routes(edit router)
+  printout.add_routes(edit router)
   race.add_routes(edit router)
   removals.add_routes(edit router)
   reset.add_routes(edit router)

@@ -21,6 +21,7 @@ pub State is saved_state.Stored {
       misreadings: _,
       removals,
       packs: _,
+      sheet_lines: _,
       on_paper: _,
     } = after
 
@@ -105,6 +106,10 @@ pub State is saved_state.Stored {
       change.keeps_packs(),
     )
     proved require kept_packs
+
+    kept_sheets =
+      tx.keeps_rule("a time sheet comes and goes with its pack", change.keeps_time_sheets())
+    proved require kept_sheets
 
     kept_places = tx.keeps_rule(
       "a checkpoint with an open pack isn't moved or removed",
@@ -323,6 +328,13 @@ fn Change.keeps_packs(self) -> Bool {
     if not @works_desk(checkpoint_id) { return false }
     pack = new_pack else return true
     old_pack is none and pack.maker_id == @user_id and pack.made == @now.round_down(1m)
+  })
+}
+
+fn Change.keeps_time_sheets(self) -> Bool {
+  @after.sheet_lines.all_changes(@before.sheet_lines, ((checkpoint_id, _), _, line) => {
+    if line is none { return not @after.packs.has(checkpoint_id) }
+    @after.packs.has(checkpoint_id) and not @before.packs.has(checkpoint_id)
   })
 }
 

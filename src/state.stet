@@ -143,6 +143,9 @@ pub data Removal {
 // to the minute, like the times that it's compared with.
 pub data Pack { id: Text, maker_id: Text, made: Moment }
 
+// A runner is on a pack's time sheet. Its key says all that there is to say.
+pub data SheetLine {}
+
 // A note's place in a checkpoint's open pack.
 pub data OnPaper { checkpoint_id: Text, number: Int }
 
@@ -169,6 +172,8 @@ pub type State {
   pub removals: store.Table<Text, Removal> = store.Table(),        // by id, so the oldest is first
   // By checkpoint, so a checkpoint has room for only one. Closing a pack removes it.
   pub packs: store.Table<Text, Pack> = store.Table(),
+  // by checkpoint and runner
+  pub sheet_lines: store.Table<(Text, Text), SheetLine> = store.Table(),
   // By note id, so a note has room for only one.
   pub on_paper: store.Table<Text, OnPaper, store.InMemory, PaperIndexes> = store.Table(),
 }

@@ -460,3 +460,21 @@ test "a checkpoint with an open pack isn't moved or removed" {
     state => state.checkpoints.remove("finish"),
   )
 }
+
+test "a time sheet comes and goes with its pack" {
+  var before = packed_state()
+  before.sheet_lines.insert(("well", "rosa"), SheetLine {})
+  key: (Text, Text) = (each("well", "ridge"), "kofi")
+  expect not is_allowed_from(
+    before,
+    "mo",
+    :marshal,
+    state => state.sheet_lines.put(key, SheetLine {}),
+  )
+  expect not is_allowed_from(
+    before,
+    "mo",
+    :marshal,
+    state => state.sheet_lines.remove(("well", "rosa")),
+  )
+}

@@ -9,6 +9,7 @@ import ./desk_screen
 import ./my_notes_screen
 import ./open_packs_screen
 import ./people_screen
+import ./print_screen
 import ./race_screen
 import ./reading_screen
 import ./removals_screen

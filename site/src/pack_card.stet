@@ -20,7 +20,10 @@ pub view PackCard(checkpoint_id: Text, pack: OpenPack?) {
   <div class="card row pack">
     if pack is some(open) {
       <div><b>"Paper pack"</b> <div class="muted">{describe(open)}</div></div>
-      <div class="row end"><CloseButton pack={open}/></div>
+      <div class="row end">
+        <a class="button" href="/desk/{checkpoint_id}/packs/{open.id}/print">"Print"</a>
+        <CloseButton pack={open}/>
+      </div>
     } else {
       <span class="muted">"No connection at this checkpoint?"</span>
       <button class="end" on.click={make()}><Icon name={icons.printer}/>"Make a paper pack"</button>
