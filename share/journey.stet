@@ -53,6 +53,17 @@ pub fn Journey.is_at_checkpoint(self, id: Str) -> Bool {
   @stops.any(stop => stop.id == id and @is_at(stop))
 }
 
+// Whether the times put the runner at this checkpoint at `moment`. Withdrawing has no time, so it
+// makes no difference.
+pub fn Journey.was_at(self, id: Str, moment: Moment) -> Bool {
+  @stops.any(stop => {
+    visit = stop.visit else return false
+    stop.id == id and visit.arrived <= moment <= (visit.left else moment) and @stops.all(other => {
+      other.distance <= stop.distance or moment <= (other.visit?.arrived else moment)
+    })
+  })
+}
+
 // Whether the runner is at this stop, or has yet to reach it.
 pub fn Journey.remains(self, stop: Stop) -> Bool {
   claim result == (not @is_withdrawn and not has_left(self, stop))

@@ -12,6 +12,7 @@ import ./example { Example, arrival_removal, deliver_next, example_race, today, 
 import ./main { play }
 import ./moderation
 import ./notes { Letter }
+import ./packed { entry, stay }
 import ./packs
 import ./people { id_of, invited }
 import ./posts
@@ -142,7 +143,7 @@ test "only an organizer can add a checkpoint or a runner, or withdraw an invitat
 const not_for_marshals = """
   /_calls/* except /_calls/account/* /_calls/reset/* /_calls/session /_calls/sign_out
   /_calls/race/details /_calls/posts/mine /_calls/visits/* /_calls/tracking/* /_calls/notes/* /_calls/desk/* /_calls/roster/*
-  /_calls/packs/at_desk /_calls/packs/make /_calls/packs/close /_calls/printout/*
+  /_calls/packs/at_desk /_calls/packs/make /_calls/packs/close /_calls/printout/* /_calls/entries/*
   """
 
 // This is called for each of two supporters, on one server.
@@ -188,7 +189,12 @@ fn set_up_users(name: Str) -> Customer {
   _ = organizer.send(Server.moderation.delete_undelivered(abuser_id, Seen.of(1)))
 
   // The user is left with one note on paper, and one that they can still change.
-  _ = marshal.send(Server.packs.make(well))
+  marshal.send(Server.visits.arrive(well, other_id, today("08:00")))
+  pack_id = marshal.send(Server.packs.make(well))
+  unread = marshal.send(Server.notes.mine())[0].notes.map(note => note.id)
+  _ = marshal.send(
+    entry(well, pack_id, other_id, stay("08:00", "08:10"), unread: unread, was: stay("08:00"))
+  )
   _ = write(user, runner_id, "Later from {name}")
 
   Customer {
@@ -198,7 +204,7 @@ fn set_up_users(name: Str) -> Customer {
       "/_calls/people/*", "/_calls/checkpoints/*", "/_calls/posts/add", "/_calls/posts/remove",
       "/_calls/race/update", "/_calls/runners/*", "/_calls/visits/*", "/_calls/desk/*",
       "/_calls/roster/*", "/_calls/removals/*", "/_calls/moderation/*", "/_calls/packs/*",
-      "/_calls/printout/*",
+      "/_calls/printout/*", "/_calls/entries/*",
     ],
     refused: [(signed_out, "/_calls/account/me"), (marshal, not_for_marshals)],
     leavers: [(leaver, organizer.new_call(Server.people.set_disabled(leaver_id, true)))],

@@ -1,7 +1,8 @@
 // The staffed race, with four notes and a pack.
-import calls { Seen }
+import calls { Edit, Seen }
 import server/scenarios { TestClient, wait }
 import ./desk { Slip }
+import ./entries { Stay, Tick }
 import ./example { today, write }
 import ./packs
 import ./printout
@@ -38,4 +39,24 @@ pub fn count_on_paper(marshal: TestClient, checkpoint_id: Str) -> Int? {
 pub fn printed_notes(marshal: TestClient, checkpoint_id: Str, pack_id: Str) -> List<Text> {
   pages = marshal.send(Server.printout.of_pack(checkpoint_id, pack_id)).pages
   pages.flat_map(page => page.notes).map(note => "{note.number} {note.text}")
+}
+
+pub fn stay(arrived: Str, left: Str? = none) -> Stay {
+  Stay { arrived: today(arrived), left: left.map(today) }
+}
+
+// The call that enters a runner, from a screen that showed the times `was`. The notes that were read
+// have to be the older ones.
+pub fn entry(
+  checkpoint_id: Str,
+  pack_id: Str,
+  runner_id: Str,
+  times: Stay,
+  read: [Text] = [],
+  unread: [Text] = [],
+  was: Stay = Stay {},
+) -> calls.ExportCall<Stay> {
+  ticks = read.map(note_id => Tick { note_id, was_read: true })
+    + unread.map(note_id => Tick { note_id, was_read: false })
+  Server.entries.enter(checkpoint_id, pack_id, runner_id, ticks, Edit.of(was, times))
 }

@@ -98,5 +98,6 @@ export mutation close(
   )
   for id in ids { db.on_paper.remove(id) }
   _ = db.sheet_lines.remove_range(:under(checkpoint_id))
+  _ = db.entered.remove_range(:under(checkpoint_id))
   db.packs.remove(checkpoint_id)
 }

@@ -5,6 +5,7 @@ import ./account
 import ./account_mail
 import ./checkpoints
 import ./desk
+import ./entries
 import ./moderation
 import ./notes
 import ./packs
@@ -31,6 +32,7 @@ pub fn add(edit router: backend.Router) {
   account.add_routes(edit router)
   checkpoints.add_routes(edit router)
   desk.add_routes(edit router)
+  entries.add_routes(edit router)
   moderation.add_routes(edit router)
   notes.add_routes(edit router)
   packs.add_routes(edit router)

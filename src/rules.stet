@@ -22,6 +22,7 @@ pub State is saved_state.Stored {
       removals,
       packs: _,
       sheet_lines: _,
+      entered: _,
       on_paper: _,
     } = after
 
@@ -42,8 +43,10 @@ pub State is saved_state.Stored {
     kept_past = tx.keeps_rule("no time is recorded in the future", change.records_only_past())
     proved require kept_past
 
-    kept_running =
-      tx.keeps_rule("a runner who has withdrawn can't arrive", change.spares_withdrawn())
+    kept_running = tx.keeps_rule(
+      "a runner who has withdrawn can only arrive by a pack's entry",
+      change.spares_withdrawn(),
+    )
     proved require kept_running
 
     kept_ids = tx.keeps_rule("an arrival keeps its id", change.keeps_arrival_ids())
@@ -87,7 +90,7 @@ pub State is saved_state.Stored {
     proved require kept_news
 
     kept_met = tx.keeps_rule(
-      "a note is only delivered where it waits, to a runner who's there",
+      "a note that isn't on paper is only delivered where it waits, to a runner who's there",
       change.delivers_in_person(),
     )
     proved require kept_met
@@ -118,7 +121,7 @@ pub State is saved_state.Stored {
     proved require kept_places
 
     kept_paper = tx.keeps_rule(
-      "a note only goes on paper in a new pack where it waits, and stays until that's closed or it's deleted",
+      "a note only goes on paper in a new pack where it waits, until it's entered, closed or deleted",
       change.keeps_notes_on_paper(),
     )
     proved require kept_paper
@@ -130,8 +133,16 @@ pub State is saved_state.Stored {
     )
     proved require kept_words
 
-    kept_entered =
-      tx.keeps_rule("a note on paper isn't delivered", change.delivers_paper_by_entry())
+    kept_once = tx.keeps_rule(
+      "a runner is entered once for each open pack, by someone who works its desk",
+      change.keeps_entries(),
+    )
+    proved require kept_once
+
+    kept_entered = tx.keeps_rule(
+      "a note on paper is only delivered by its pack's entry, at a time when its runner was there",
+      change.delivers_paper_by_entry(),
+    )
     proved require kept_entered
   }
 
@@ -206,8 +217,10 @@ fn Change.records_only_past(self) -> Bool {
 }
 
 fn Change.spares_withdrawn(self) -> Bool {
-  @after.visits.all_changes(@before.visits, ((runner_id, _), old_times, _) => {
-    old_times is not none or @after.runners.get(runner_id)?.is_withdrawn != true
+  @after.visits.all_changes(@before.visits, ((runner_id, checkpoint_id), old_times, _) => {
+    old_times is not none
+      or @after.runners.get(runner_id)?.is_withdrawn != true
+      or @enters(checkpoint_id, runner_id)
   })
 }
 
@@ -284,18 +297,20 @@ fn Change.keeps_misreadings(self) -> Bool {
 }
 
 fn Change.delivers_in_person(self) -> Bool {
-  @all_deliveries((note, checkpoint_id) => {
+  @all_deliveries((id, note, delivery) => {
+    if @before.on_paper.has(id) { return true }
     journey = @before.journey(note.runner_id)
-    waiting_stop(journey, note.hold)?.id == checkpoint_id
-      and journey.is_at_checkpoint(checkpoint_id)
+    waiting_stop(journey, note.hold)?.id == delivery.checkpoint_id
+      and journey.is_at_checkpoint(delivery.checkpoint_id)
+      and delivery.at == @now
   })
 }
 
-// This follows from the rule above, but goes by the saved distance and not by the routing.
+// This follows from the other rules, but goes by the saved distance and not by the routing.
 fn Change.delivers_when_due(self) -> Bool {
-  @all_deliveries((note, checkpoint_id) => {
+  @all_deliveries((_, note, delivery) => {
     hold = note.hold else return true
-    @before.checkpoints.get(checkpoint_id) is some(place) and place.distance >= hold
+    @before.checkpoints.get(delivery.checkpoint_id) is some(place) and place.distance >= hold
   })
 }
 
@@ -303,21 +318,17 @@ fn Change.signs_deliveries(self) -> Bool {
   @after.deliveries.all_new_values(
     @before.deliveries,
     delivery => delivery,
-    delivery => {
-      delivery.marshal_id == @user_id
-        and delivery.at == @now
-        and @works_desk(delivery.checkpoint_id)
-    },
+    delivery => delivery.marshal_id == @user_id and @works_desk(delivery.checkpoint_id),
   )
 }
 
-// Tests each note that this change delivers, with the id of the checkpoint where it does that.
-fn Change.all_deliveries(self, is_right: fn(Note, Str) -> Bool) -> Bool {
+// Tests each note that this change delivers, with its id and its delivery.
+fn Change.all_deliveries(self, is_right: fn(Str, Note, Delivery) -> Bool) -> Bool {
   @after.deliveries.all_changes(@before.deliveries, (id, _, new_delivery) => {
     delivery = new_delivery else return true
     stored = @before.notes.get(id) else return false
     note = stored.read(private_rows.read_as(stored.owner)) else return false
-    is_right(note, delivery.checkpoint_id)
+    is_right(id, note, delivery)
   })
 }
 
@@ -347,7 +358,9 @@ fn Change.keeps_notes_on_paper(self) -> Bool {
         and @after.packs.has(paper.checkpoint_id)
         and not @after.deliveries.has(id)
         and waiting_stop(@before.journey(note.runner_id), note.hold)?.id == paper.checkpoint_id
-      (some(paper), none) => not @after.packs.has(paper.checkpoint_id) or not @after.notes.has(id)
+      (some(paper), none) => not @after.packs.has(paper.checkpoint_id)
+        or not @after.notes.has(id)
+        or @enters(paper.checkpoint_id, note.runner_id)
       else => false
     }
   })
@@ -368,8 +381,31 @@ fn Change.keeps_packs_in_place(self) -> Bool {
   })
 }
 
+// Whether this change enters a runner in a checkpoint's pack.
+fn Change.enters(self, checkpoint_id: Str, runner_id: Str) -> Bool {
+  @after.entered.has((checkpoint_id, runner_id))
+    and not @before.entered.has((checkpoint_id, runner_id))
+}
+
+fn Change.keeps_entries(self) -> Bool {
+  @after.entered.all_changes(@before.entered, ((checkpoint_id, _), _, entry) => {
+    if entry is none { return not @after.packs.has(checkpoint_id) }
+    @before.packs.has(checkpoint_id)
+      and @after.packs.has(checkpoint_id)
+      and @works_desk(checkpoint_id)
+  })
+}
+
 fn Change.delivers_paper_by_entry(self) -> Bool {
-  @after.deliveries.all_changes(@before.deliveries, (id, _, new_delivery) => {
-    new_delivery is none or not @before.on_paper.has(id)
+  @all_deliveries((id, note, delivery) => {
+    checkpoint_id = @before.on_paper.get(id)?.checkpoint_id else return true
+    pack = @before.packs.get(checkpoint_id) else return false
+    times = @after.visits.get((note.runner_id, checkpoint_id)) else return false
+    @enters(checkpoint_id, note.runner_id)
+      and not @after.on_paper.has(id)
+      and delivery.checkpoint_id == checkpoint_id
+      and delivery.arrival == times.id
+      and delivery.at == max(times.arrived, pack.made)
+      and @after.journey(note.runner_id).was_at(checkpoint_id, delivery.at)
   })
 }

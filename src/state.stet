@@ -146,6 +146,9 @@ pub data Pack { id: Text, maker_id: Text, made: Moment }
 // A runner is on a pack's time sheet. Its key says all that there is to say.
 pub data SheetLine {}
 
+// A runner has been entered for a pack. Its key says all that there is to say.
+pub data Entered {}
+
 // A note's place in a checkpoint's open pack.
 pub data OnPaper { checkpoint_id: Text, number: Int }
 
@@ -174,6 +177,7 @@ pub type State {
   pub packs: store.Table<Text, Pack> = store.Table(),
   // by checkpoint and runner
   pub sheet_lines: store.Table<(Text, Text), SheetLine> = store.Table(),
+  pub entered: store.Table<(Text, Text), Entered> = store.Table(),  // by checkpoint and runner
   // By note id, so a note has room for only one.
   pub on_paper: store.Table<Text, OnPaper, store.InMemory, PaperIndexes> = store.Table(),
 }

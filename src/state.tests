@@ -478,3 +478,83 @@ test "a time sheet comes and goes with its pack" {
     state => state.sheet_lines.remove(("well", "rosa")),
   )
 }
+
+// Rosa arrived at hour 2 and the pack was made at hour 3, so this is the right delivery.
+fn from_paper() -> Delivery {
+  Delivery { checkpoint_id: "well", marshal_id: "mo", at: hour(3), arrival: stay(2).id }
+}
+
+fn enter_rosa(edit state: State, delivery: Delivery, checkpoint_id: Str = "well") {
+  state.entered.put((checkpoint_id, "rosa"), Entered {})
+  state.on_paper.remove("1")
+  state.deliveries.put("1", delivery)
+}
+
+test "a note on paper is delivered at its pack's checkpoint and time, under the arrival" {
+  right = from_paper()
+  delivery = each(
+    right,
+    Delivery { ..right, checkpoint_id: "ridge" },
+    Delivery { ..right, marshal_id: "pat" },
+    Delivery { ..right, at: hour(2) },
+    Delivery { ..right, at: hour(5) },
+    Delivery { ..right, arrival: :unique("second") },
+  )
+  expect may_on_paper("mo", :marshal, state => enter_rosa(edit state, delivery))
+    == (delivery == right)
+}
+
+test "only its own pack's first entry delivers a note from paper, and takes it off" {
+  var before = packed_state()
+  before.packs.insert("ridge", pack_by("mo"))
+  expect not is_allowed_from(
+    before,
+    "mo",
+    :marshal,
+    state => enter_rosa(edit state, from_paper(), "ridge"),
+  )
+  expect not is_allowed_from(before, "mo", :marshal, state => {
+    enter_rosa(edit state, from_paper())
+    state.on_paper.put("1", paper_at("well"))
+  })
+
+  before.entered.insert(("well", "rosa"), Entered {})
+  expect not is_allowed_from(before, "mo", :marshal, state => enter_rosa(edit state, from_paper()))
+}
+
+test "a note from paper isn't delivered to a runner who had gone, or before its distance" {
+  var before = packed_state()
+  match each(1, 2, 3, 4) {
+    1 => before.visits.put(("rosa", "well"), stay(2, left: 2))
+    2 => before.visits.put(("rosa", "finish"), stay(2))
+    3 => before.visits.remove(("rosa", "well"))
+    else => before.notes.put("1", note_by("ann", hold: 10.1))
+  }
+
+  expect not is_allowed_from(before, "mo", :marshal, state => enter_rosa(edit state, from_paper()))
+}
+
+test "a runner is entered in an open pack, by someone who works its desk, until it's closed" {
+  (user_id, place) = (each("mo", "bo"), each("well", "ridge"))
+  expect may_on_paper(user_id, :marshal, state => state.entered.put((place, "kofi"), Entered {}))
+    == (user_id == "mo" and place == "well")
+
+  var before = packed_state()
+  before.entered.insert(("well", "kofi"), Entered {})
+  expect not is_allowed_from(
+    before,
+    "mo",
+    :marshal,
+    state => state.entered.remove(("well", "kofi")),
+  )
+}
+
+test "a runner who has withdrawn can only arrive where they're entered" {
+  var before = packed_state()
+  before.runners.insert("kofi", Runner { bib: 21, name: "Kofi", is_withdrawn: true })
+  place = each("well", "ridge")
+  expect is_allowed_from(before, "mo", :marshal, state => {
+    state.entered.put(("well", "kofi"), Entered {})
+    state.visits.put(("kofi", place), stay(4))
+  }) == (place == "well")
+}

@@ -159,7 +159,7 @@ fn visit_of(db: State, checkpoint_id: Str, runner_id: Str) -> Visit {
     else fail calls.invalid("{db.runner(runner_id).name} hasn't been recorded as arriving here.")
 }
 
-fn save(edit db: State, edit tx: Tx, checkpoint_id: Str, runner_id: Str, visit: Visit) {
+pub fn save(edit db: State, edit tx: Tx, checkpoint_id: Str, runner_id: Str, visit: Visit) {
   if visit.latest() > tx.now { fail calls.invalid("That time is in the future.") }
   if db.race.start is some(start) and visit.arrived < start {
     fail calls.invalid("That's before the race starts.")

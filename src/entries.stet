@@ -1,0 +1,88 @@
+// What happened on paper is entered later, one runner at a time.
+import calls { Edit }
+import server/backend { Tx }
+import ../share/journey { Visit }
+import ./access
+import ./state { Delivery, Entered, Pack, State }
+import ./visits { to_minute }
+
+// A runner's times at the checkpoint, either of which may be blank.
+pub data Stay { arrived: Moment? = none, left: Moment? = none }
+
+pub data Tick { note_id: Text, was_read: Bool }
+
+fn stay_of(db: State, checkpoint_id: Str, runner_id: Str) -> Stay {
+  times = db.visits.get((runner_id, checkpoint_id))
+  Stay { arrived: times?.arrived, left: times?.left }
+}
+
+// `ticks` has one for each of the runner's notes in the pack, oldest first.
+export mutation enter(
+  edit db: State,
+  edit tx: Tx,
+  checkpoint_id: Text,
+  pack_id: Text,
+  runner_id: Text,
+  ticks: List<Tick>,
+  change: Edit<Stay>,
+) -> Stay {
+  caller = access.acting(tx)
+  pack = access.open_pack(db, caller, checkpoint_id, pack_id)
+  name = db.runner(runner_id).name
+  if db.entered.has((checkpoint_id, runner_id)) {
+    fail calls.invalid("{name} has already been entered for this pack.")
+  }
+
+  notes = access.notes_in_pack(db, caller, checkpoint_id, runner_id)
+  if ticks.size != notes.size or any i in 0..notes.size { ticks[i].note_id != notes[i].0 } {
+    fail calls.invalid("{name}'s notes on paper have just changed. Check them, and try again.")
+  }
+
+  typed = change.over(stay_of(db, checkpoint_id, runner_id))
+  save_stay(edit db, edit tx, checkpoint_id, runner_id, typed)
+  if ticks.any(tick => tick.was_read) {
+    delivery = delivery_from(db, pack, checkpoint_id, runner_id, tx.user_id)
+    for tick in ticks {
+      if tick.was_read { db.deliveries.insert(tick.note_id, delivery) }
+    }
+  }
+
+  for tick in ticks { db.on_paper.remove(tick.note_id) }
+  db.entered.insert((checkpoint_id, runner_id), Entered {})
+  stay_of(db, checkpoint_id, runner_id)
+}
+
+fn save_stay(edit db: State, edit tx: Tx, checkpoint_id: Str, runner_id: Str, stay: Stay) {
+  arrived = stay.arrived else {
+    if stay.left is not none { fail calls.invalid("A departure needs an arrival.") }
+    if db.visits.has((runner_id, checkpoint_id)) {
+      fail calls.invalid("Their arrival has been recorded, and can only be removed at the desk.")
+    }
+
+    return
+  }
+
+  (first, last) = (to_minute(arrived), stay.left.map(to_minute))
+  if (last else first) < first { fail calls.invalid("They can't leave before they arrive.") }
+  visits.save(edit db, edit tx, checkpoint_id, runner_id, Visit { arrived: first, left: last })
+}
+
+// How a note that was read from this pack is recorded, going by the times that are saved.
+fn delivery_from(
+  db: State,
+  pack: Pack,
+  checkpoint_id: Str,
+  runner_id: Str,
+  marshal_id: Str,
+) -> Delivery {
+  times = db.visits.get((runner_id, checkpoint_id))
+    else fail calls.invalid("A note can't have been read without an arrival.")
+  at = max(times.arrived, pack.made)
+  if not db.journey(runner_id).was_at(checkpoint_id, at) {
+    fail calls.invalid(
+      "They had left before this pack was made, so they can't have heard its notes."
+    )
+  }
+
+  Delivery { checkpoint_id, marshal_id, at, arrival: times.id }
+}
