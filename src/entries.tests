@@ -199,3 +199,18 @@ test "of two entries and a closing that come at once, only one goes through" wit
     expect receipts(ann).map(it => it.2) == readers
   }))
 }
+
+test "a late answer can't undo a later delivery from paper that has the same time" with scenarios {
+  play(() => {
+    written = written_race()
+    Staffed { mo, pat, ann, well, omar, .. } = written.race
+    first = written.make_pack()
+    _ = mo.send(entry(well, first, omar, stay("09:00"), read: [copy written.a]))
+    late = arrival_removal(mo, well, omar, :someone_else)
+    pat.send(arrival_removal(pat, well, omar, :someone_else))
+    pat.send(Server.packs.close(well, first, Seen.of(2)))
+    _ = pat.send(entry(well, written.make_pack(), omar, stay("09:00"), read: [copy written.a]))
+    expect mo.send(late) fails e and e.message.starts_with("A note has just been marked")
+    expect receipts(ann) == [("Note A", "Well", "pat", today("09:00"))]
+  })
+}

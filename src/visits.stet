@@ -59,8 +59,9 @@ export mutation correct(
   visit
 }
 
-// A note that was marked as delivered, and when.
-pub data Mark { note_id: Text, at: Moment }
+// A note that was marked as delivered, and when. Two deliveries from paper can have the same time,
+// so it also says under which arrival.
+pub data Mark { note_id: Text, at: Moment, arrival: ArrivalId }
 
 // The notes that were marked under a runner's arrival here.
 export query marks(user: User, db: State, checkpoint_id: Text, runner_id: Text) -> List<Mark> {
@@ -80,7 +81,7 @@ fn marks_under(db: State, checkpoint_id: Str, runner_id: Str) -> List<Mark> {
   db.notes.all_with_key(it => it.runner, runner_id).keys().filter_map(note_id => {
     delivery = try db.deliveries.get(note_id)
     if delivery.checkpoint_id != checkpoint_id or not delivery.is_under(times.id) { return none }
-    Mark { note_id, at: delivery.at }
+    Mark { note_id, at: delivery.at, arrival: times.id }
   })
 }
 
