@@ -1,9 +1,12 @@
 // What happened on paper is entered later, one runner at a time.
 import calls { Edit }
-import server/backend { Tx }
+import server/backend { Tx, User }
 import ../share/journey { Visit }
 import ./access
+import ./packs { OpenPack, summary_of }
+import ./printout { NumberedNote, numbered_notes }
 import ./state { Delivery, Entered, Pack, State }
+import ./tracking { Entrant, entrant }
 import ./visits { to_minute }
 
 // A runner's times at the checkpoint, either of which may be blank.
@@ -14,6 +17,31 @@ pub data Tick { note_id: Text, was_read: Bool }
 fn stay_of(db: State, checkpoint_id: Str, runner_id: Str) -> Stay {
   times = db.visits.get((runner_id, checkpoint_id))
   Stay { arrived: times?.arrived, left: times?.left }
+}
+
+pub data RunnerEntry { runner: Entrant, is_entered: Bool, stay: Stay, notes: List<NumberedNote> }
+
+// `found` is none if nobody has the bib.
+pub data EntryPage { pack: OpenPack, found: RunnerEntry? }
+
+export query find(
+  user: User,
+  db: State,
+  checkpoint_id: Text,
+  pack_id: Text,
+  bib: Int?,
+) -> EntryPage {
+  caller = access.asking(user)
+  pack = summary_of(db, checkpoint_id, access.open_pack(db, caller, checkpoint_id, pack_id))
+  number = bib else return EntryPage { pack, found: none }
+  found = db.runners.find(it => it.bib, number).map(((id, runner)) => RunnerEntry {
+    runner: entrant(id, runner),
+    is_entered: db.entered.has((checkpoint_id, id)),
+    stay: stay_of(db, checkpoint_id, id),
+    notes: numbered_notes(db, caller, checkpoint_id, id),
+  })
+
+  EntryPage { pack, found }
 }
 
 // `ticks` has one for each of the runner's notes in the pack, oldest first.

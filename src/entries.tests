@@ -84,6 +84,7 @@ test "an entry has to answer for just the runner's notes in that pack" with scen
     (times, both) = (stay("09:00"), [copy b, copy c])
     for outsider in [copy nia, copy ann] {
       expect outsider.send(entry(well, id, rosa, times, both)) fails e and e.kind is :forbidden
+      expect outsider.send(Server.entries.find(well, id, 17)) fails e and e.kind is :forbidden
     }
 
     at_ridge = nia.send(Server.packs.make(ridge))

@@ -5,6 +5,7 @@ import server/private_rows { Private }
 import ./access
 import ./account
 import ./desk
+import ./entries
 import ./notes
 import ./packs
 import ./posts
@@ -113,6 +114,19 @@ pub fn hidden_in_printout(
   claim result
 
   hides(edit db, user, secret, state => printout.of_pack(user, state, id, pack_id))
+}
+
+pub fn hidden_in_entry(
+  edit db: State,
+  user: User,
+  secret: Secret,
+  id: Text,
+  pack_id: Text,
+  bib: Int?,
+) -> ProofOnly<Bool> fails nothing {
+  claim result
+
+  hides(edit db, user, secret, state => entries.find(user, state, id, pack_id, bib))
 }
 
 // Whether a supporter gets the same answer before and after the secret.

@@ -5,6 +5,7 @@ import ../share/course { Distance }
 import ./account { join_by_form }
 import ./example { Example, arrival_removal, deliver_next, example_race, write }
 import ./main { play }
+import ./packs
 import ./runners
 
 // The organizer can open every screen, so they write the notes too.
@@ -23,14 +24,30 @@ fn busy_race() -> Example {
 
   example.arrive(example.rosa, example.well, "08:00")
   deliver_next(example.organizer, example.well, example.rosa)
+  _ = example.organizer.send(Server.packs.make(example.ridge))
   example
 }
 
 fn Example.addresses(self) -> List<Text> {
+  pack = @organizer.send(Server.packs.at_desk(@ridge)) else panic("Ridge has a pack")
   [
-    "/", "/runners/{@rosa}", "/notes", "/desk", "/desk/{@well}", "/desk/{@well}?show=expected",
-    "/desk/{@well}/{@rosa}", "/organize", "/organize/runners", "/organize/people", "/account",
-    "/organize/removals", "/organize/packs",
+    "/",
+    "/runners/{@rosa}",
+    "/notes",
+    "/desk",
+    "/desk/{@well}",
+    "/desk/{@well}?show=expected",
+    "/desk/{@well}/{@rosa}",
+    "/organize",
+    "/organize/runners",
+    "/organize/people",
+    "/account",
+    "/organize/removals",
+    "/organize/packs",
+    "/desk/{@ridge}?show=expected",
+    "/desk/{@ridge}/{@rosa}",
+    "/desk/{@ridge}/packs/{pack.id}?bib=7",
+    "/desk/{@ridge}/packs/{pack.id}/print",
   ]
 }
 
@@ -68,6 +85,6 @@ test "no screen panics when it's used at random" with scenarios, test_tabs {
   set_time_limit(5m)
   play(() => {
     example = busy_race()
-    example.organizer.open_tab(example.addresses()[each(0..13)]).run_random_steps(25)
+    example.organizer.open_tab(example.addresses()[each(0..17)]).run_random_steps(25)
   })
 }

@@ -6,6 +6,7 @@ import ./layout { Layout }
 import ./account_screen
 import ./course_screen
 import ./desk_screen
+import ./entry_screen
 import ./my_notes_screen
 import ./open_packs_screen
 import ./people_screen

@@ -22,6 +22,7 @@ pub view PackCard(checkpoint_id: Text, pack: OpenPack?) {
       <div><b>"Paper pack"</b> <div class="muted">{describe(open)}</div></div>
       <div class="row end">
         <a class="button" href="/desk/{checkpoint_id}/packs/{open.id}/print">"Print"</a>
+        <a class="button" href="/desk/{checkpoint_id}/packs/{open.id}">"Enter"</a>
         <CloseButton pack={open}/>
       </div>
     } else {

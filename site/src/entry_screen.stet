@@ -1,0 +1,105 @@
+// Where a marshal enters what happened on paper, one runner at a time.
+import calls
+import editing { Draft }
+import icons { Icon }
+import widgets/toasts
+import ../../src/entries { RunnerEntry, Tick }
+import ../../src/packs { OpenPack }
+import ./layout { Field, Shell }
+import ./pack_card { describe }
+
+view EntryScreen(id: Text, pack_id: Text, edit bib: Text = "")
+    at "/desk/{id}/packs/{pack_id}" in Shell {
+  live page = await Server.entries.find(id, pack_id, @bib.trim().to_int())
+
+  <title>"Enter {@page.pack.checkpoint}'s pack"</title>
+  <div class="stack entering">
+    <a class="row" href="/desk/{id}"><Icon name={icons.arrow_left}/>"Back to the desk"</a>
+    <hgroup><h1>"Enter {@page.pack.checkpoint}'s pack"</h1><p>{describe(@page.pack)}</p></hgroup>
+    <label>
+      "Bib number" <input id="bib" inputmode="numeric" autocomplete="off" value={edit @bib}/>
+    </label>
+    if @page.found is some(found) {
+      if found.is_entered {
+        <p class="empty">"{found.runner.name} has already been entered for this pack."</p>
+      } else {
+        <EntryForm
+          key={found.runner.id}
+          pack={@page.pack}
+          entry={found}
+          on.save={
+            @bib = ""
+            Window.focus("bib")
+          }
+        />
+      }
+    } else if @bib.is_blank() {
+      <p class="empty">"Type a bib from the time sheet."</p>
+    } else {
+      <p class="empty">"No runner has that bib."</p>
+    }
+  </div>
+}
+
+view EntryForm(pack: OpenPack, entry: RunnerEntry, on.save) {
+  live runner = entry.runner
+  var draft = Draft.of(entry.stay)
+
+  // Whether each note was read, by its id. It starts empty, and nothing is put back after a reload.
+  var answers = Map<Text, Bool>()
+
+  fn ticks() -> List<Tick> {
+    entry.notes.map(note => {
+      was_read = @answers.get(note.id) else fail calls.invalid("Say whether number {note.number} was read.")
+      Tick { note_id: note.id, was_read }
+    })
+  }
+
+  <form
+    class="card"
+    edits={edit @draft}
+    key={@runner.id}
+    on.submit={
+      name = copy @runner.name
+      await Server.entries.enter(pack.checkpoint_id, pack.id, @runner.id, ticks(), form)
+      toasts.show("{name} has been entered.", kind: :success)
+      await on.save()
+    }
+  >
+    <h2><span class="bib">"{@runner.bib}"</span> " {@runner.name}"</h2>
+    <div class="field-pair">
+      <Field label="Arrived" type="datetime-local" value={edit @draft.arrived}/>
+      <Field label="Left" type="datetime-local" value={edit @draft.left}/>
+    </div>
+    if entry.notes.is_empty() {
+      <p class="muted">"They have no notes in this pack."</p>
+    } else {
+      <button type="button" on.click={@answers = Map.of(entry.notes, note => (note.id, true))}>
+        <Icon name={icons.check}/>"All were read"
+      </button>
+    }
+    for note in entry.notes {
+      <fieldset>
+        <legend>"Number {note.number}, from {note.signature}"</legend>
+        <blockquote class="note-paper">{note.text}</blockquote>
+        <div class="row">
+          for was_read in [true, false] key was_read {
+            <label>
+              <input
+                type="radio"
+                name="note-{note.number}"
+                aria-label="Number {note.number} {if was_read { "was" } else { "wasn't" }} read"
+                data-never-store=""
+                checked={@answers.get(note.id) == was_read}
+                on.change={@answers[note.id] = was_read}
+              />
+              if was_read { "Read" } else { "Not read" }
+            </label>
+          }
+        </div>
+      </fieldset>
+    }
+    <p class="muted">"A runner can only be entered once for this pack."</p>
+    <footer><button class="primary">"Enter {@runner.name}"</button></footer>
+  </form>
+}
