@@ -77,7 +77,7 @@ pub view Office(children: view()) in Shell {
 
   <nav class="office-nav" aria-label="Organize">
     <a href="/organize" aria-current={if @page == "" { "page" }}>
-      "Race and course"
+      "Race"<span class="wide-only">" and course"</span>
     </a>
     <a href="/organize/runners" aria-current={if @page == "runners" { "page" }}>
       "Start list"
