@@ -7,12 +7,15 @@ import ../share/journey { Visit }
 import ./account { joined, signed_in }
 import ./checkpoints
 import ./desk { Slip }
+import ./entries { Stay, Tick }
 import ./example { example_race }
 import ./main { play }
 import ./moderation
 import ./notes { Letter }
+import ./packs
 import ./people { id_of, invited }
 import ./posts
+import ./printout
 import ./removals
 import ./roster
 import ./runners
@@ -38,6 +41,10 @@ type Action =
   | read_and_remove
   | set_withdrawn
   | move_checkpoint
+  | make_pack
+  | write_and_pack
+  | enter
+  | close_pack
 
 // `pick` chooses whatever else the action needs, such as a note, a distance or a time.
 data Step { action: Action, person: Person, runner: Runner, place: Place, pick: Pick }
@@ -45,7 +52,8 @@ data Step { action: Action, person: Person, runner: Runner, place: Place, pick: 
 const names: List<Text> = ["Well", "Camp", "Ridge", "Finish"]
 const distances: List<Distance> = [5.0, 10.0, 25.0, 25.1, 60.0, 60.1]
 
-// A note `is_final` once the arrival that it was read under has gone.
+// A note `is_final` once the arrival that it was read under has gone. `pack` is the place
+// whose pack has it.
 data PlainNote {
   id: Text,
   writer: Person,
@@ -54,7 +62,12 @@ data PlainNote {
   read_at: Int? = none,
   is_final: Bool = false,
   was_misread: Bool = false,
+  read_when: Moment? = none,
+  pack: Int? = none,
+  number: Int = 0,
 }
+
+data PlainPack { id: Text, made: Moment, time_sheet: List<Int>, entered: List<Int> = [] }
 
 data PlainRemoval {
   runner: Text,
@@ -70,6 +83,7 @@ type Model {
   times: List<List<Visit?>> = [[none, none, none, none], [none, none, none, none]],
   notes: List<PlainNote> = [],
   removals: List<PlainRemoval> = [],  // newest first
+  packs: List<PlainPack?> = [none, none, none, none],
 }
 
 fn works(person: Person, place: Int) -> Bool { person is :office or (person is :mo and place < 2) }
@@ -118,6 +132,55 @@ fn Model.is_possible(self) -> Bool {
   Set.of(@km.map(km => km.units)).size == 4
 }
 
+// Returns none if no pack is open.
+fn Model.some_pack(self, choice: Int) -> (Int, PlainPack)? {
+  open = @course().filter_map(place => some((place, try @packs[place])))
+  if open.is_empty() { none } else { open[choice % open.size] }
+}
+
+// The first runner has the lower bib.
+fn Model.make_pack(edit self, place: Int, id: Str, made: Moment) {
+  var time_sheet = List<Int>(), count = 0
+  for runner in 0..2 {
+    if @presence(runner, place) is not :gone { time_sheet.push(runner) }
+    for index, note in copy @notes {
+      if note.runner != runner or note.read_at is not none or note.pack is not none { continue }
+      if @desk_of(note) != place { continue }
+      count += 1
+      @notes[index] = PlainNote { ..note, pack: place, number: count }
+    }
+  }
+
+  @packs[place] = PlainPack { id, made, time_sheet }
+}
+
+// Returns false if the entry should be refused.
+fn Model.enter(edit self, place: Int, runner: Int, stay: Stay, ticks: [Tick]) -> Bool {
+  var pack = @packs[place] else return false
+  if pack.entered.has(runner) { return false }
+  pack.entered.push(runner)
+  @packs[place] = pack
+  if stay.arrived is some(arrived) {
+    @times[runner][place] = Visit { arrived, left: stay.left }
+  } else if @times[runner][place] is not none {
+    return false
+  }
+
+  further = @course().filter(other => @km[other] > @km[place])
+  signs_of_leaving = further.map(other => @times[runner][other]?.arrived) + [stay.left]
+  had_left = signs_of_leaving.any(sign => sign is some(moment) and moment < pack.made)
+  for edit note in @notes {
+    tick = ticks.first_where(it => it.note_id == note.id) else continue
+    note.pack = none
+    if not tick.was_read { continue }
+    arrived = stay.arrived else return false
+    if had_left { return false }
+    (note.read_at, note.read_when, note.was_misread) = (place, max(arrived, pack.made), false)
+  }
+
+  true
+}
+
 data Live { people: List<TestClient>, place_ids: List<Text>, runner_ids: List<Text> }
 
 // Sends a step to the server, and makes the same change to the model if it should be accepted.
@@ -144,7 +207,7 @@ fn Model.take_step(edit self, edit live: Live, step: Step) {
     :rewrite | :take_back => {
       if @notes.is_empty() { return }
       (index, note) = (pick % @notes.size, copy @notes[pick % @notes.size])
-      is_allowed = note.writer == person and note.read_at is none
+      is_allowed = note.writer == person and note.read_at is none and note.pack is none
       if action is :rewrite {
         next.notes[index].letter = letter
         client.post_call(Server.notes.rewrite(note.id, Edit.of(note.letter, letter)))
@@ -179,9 +242,10 @@ fn Model.take_step(edit self, edit live: Live, step: Step) {
       at = if pick < 4 { @desk_of(note) else place } else { place }
       is_allowed = works(person, at)
         and note.read_at is none
+        and note.pack is none
         and @desk_of(note) == at
         and @presence(note.runner, at) is :here
-      next.notes[index] = PlainNote { ..note, read_at: at, was_misread: false }
+      next.notes[index] = PlainNote { ..note, read_at: at, read_when: now, was_misread: false }
       slip = Slip { id: note.id, text: note.letter.text, signature: note.letter.signature }
       client.post_call(
         Server.desk.deliver(live.place_ids[at], live.runner_ids[note.runner], Seen.of(slip))
@@ -225,7 +289,7 @@ fn Model.take_step(edit self, edit live: Live, step: Step) {
         if listener is :this_runner {
           note.is_final = true
         } else {
-          (note.read_at, note.was_misread) = (none, true)
+          (note.read_at, note.read_when, note.was_misread) = (none, none, true)
         }
       }
 
@@ -259,11 +323,56 @@ fn Model.take_step(edit self, edit live: Live, step: Step) {
       client.post_call(Server.runners.set_withdrawn(runner_id, pick == 1))
     }
     :move_checkpoint => {
-      is_allowed = person is :office
+      is_allowed = person is :office and (@packs[place] is none or @km[place] == distances[pick])
       next.km[place] = distances[pick]
       was = checkpoints.Details { name: names[place], distance: @km[place], is_camp: place == 1 }
       moved = checkpoints.Details { ..was, distance: distances[pick] }
       client.post_call(Server.checkpoints.update(place_id, Edit.of(was, moved)))
+    }
+    :make_pack => {
+      is_allowed = is_allowed and @packs[place] is none
+      making = client.post_call(Server.packs.make(place_id))
+      id = live.people[0].send(Server.packs.at_desk(place_id))?.id else ""
+      next.make_pack(place, id, now)
+      making
+    }
+    :write_and_pack => {
+      // Most packs would be empty otherwise.
+      @take_step(edit live, Step { ..step, action: :write })
+      desk = @desk_of(@notes[@notes.size - 1]) else return
+      return @take_step(edit live, Step { ..step, action: :make_pack, place: desk })
+    }
+    :enter => {
+      (at, pack) = @some_pack(place) else return
+      saved = @times[runner][at]
+      was = Stay { arrived: saved?.arrived, left: saved?.left }
+      stay = match pick {
+        0 => Stay {}
+        1 => was
+        2 => Stay { arrived: now }
+        3 => Stay { arrived: pack.made - 2m }
+        4 => Stay { arrived: pack.made - 2m, left: pack.made }
+        else => Stay { arrived: pack.made - 2m, left: pack.made - 1m }
+      }
+
+      ticks = @notes
+        .filter(it => it.runner == runner and it.pack == at)
+        .map(it => Tick { note_id: it.id, was_read: (it.number + place) % 3 != 0 })
+      is_allowed = works(person, at) and next.enter(at, runner, stay, ticks)
+      client.post_call(
+        Server.entries.enter(live.place_ids[at], pack.id, runner_id, ticks, Edit.of(was, stay))
+      )
+    }
+    :close_pack => {
+      (at, pack) = @some_pack(place) else return
+      count = @notes.count(it => it.pack == at) + if pick >= 4 { 1 } else { 0 }
+      is_allowed = works(person, at) and pick < 4
+      next.packs[at] = none
+      for edit note in next.notes {
+        if note.pack == at { note.pack = none }
+      }
+
+      client.post_call(Server.packs.close(live.place_ids[at], pack.id, Seen.of(count)))
     }
   }
 
@@ -291,6 +400,15 @@ fn Model.compare_writers(self, live: Live) {
       == expected
     expect shown.filter(note => note.was_misread).map(note => note.id).sorted()
       == @notes.filter(note => note.writer == person and note.was_misread).map(note => note.id)
+    for note in shown {
+      plain = @notes.first_where(it => it.id == note.id) else panic("the ids are the same")
+      expect (note.paper?.place, note.paper?.since)
+        == (
+          plain.pack.map(place => names[place]),
+          if plain.pack is some(place) { @packs[place]?.made } else { none },
+        )
+      if note.status is :delivered(receipt) { expect receipt.at.round_down(1m) == plain.read_when }
+    }
   }
 }
 
@@ -307,7 +425,8 @@ fn Model.compare_desk(self, live: Live, place: Int) {
   entries = office.send(Server.roster.for_checkpoint(place_id)).entries
   expect entries.size == 2
   for runner, runner_id in live.runner_ids {
-    here = @notes.filter(note => note.runner == runner and @desk_of(note) == place)
+    at_desk = @notes.filter(note => note.runner == runner and @desk_of(note) == place)
+    here = at_desk.filter(note => note.pack is none)
     shown = office.send(Server.desk.notes_for(place_id, runner_id))
     expect shown.map(it => (it.slip.id, it.receipt is none))
       == here.map(it => (it.id, it.read_at is none))
@@ -315,6 +434,24 @@ fn Model.compare_desk(self, live: Live, place: Int) {
     entry = entries.first_where(it => it.runner.id == runner_id) else panic("a runner is missing")
     expect entry.presence == @presence(runner, place) and entry.stop.visit == @times[runner][place]
     expect entry.unread == here.count(note => note.read_at is none)
+    expect entry.on_paper == office.send(Server.desk.on_paper(place_id, runner_id))
+    expect entry.on_paper.flat_map(it => List.filled(it.count, it.place)).sorted()
+      == at_desk.filter_map(note => some(names[try note.pack])).sorted()
+  }
+}
+
+fn Model.compare_packs(self, live: Live) {
+  office = live.people[0]
+  expect office.send(Server.packs.list()).map(it => it.id)
+    == @packs.filter_map(pack => pack).sorted_by(it => it.made).map(it => it.id)
+  for place, open in @packs {
+    pack = open else continue
+    printed = office.send(Server.printout.of_pack(live.place_ids[place], pack.id))
+    expected = @notes.filter(note => note.pack == place).sorted_by(note => note.number)
+    expect printed.time_sheet.map(it => it.id) == pack.time_sheet.map(it => live.runner_ids[it])
+    expect printed.pack.notes == expected.size
+    expect printed.pages.flat_map(page => page.notes).map(it => (it.number, it.id, it.text))
+      == expected.map(it => (it.number, it.id, Text(it.letter.text)))
   }
 }
 
@@ -327,7 +464,7 @@ fn Model.compare_removals(self, live: Live) {
   expect shown == @removals
 }
 
-test "the server accepts and shows just what a plain model does" (steps: [Step; 50])
+test "the server accepts and shows just what a plain model does" (steps: [Step; 65])
     with scenarios {
   set_time_limit(5m)
   play(() => {
@@ -346,6 +483,7 @@ test "the server accepts and shows just what a plain model does" (steps: [Step; 
       model.take_step(edit live, step)
       model.compare_writers(live)
       model.compare_desk(live, step.place)
+      model.compare_packs(live)
     }
 
     for place in 0..4 { model.compare_desk(live, place) }
