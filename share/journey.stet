@@ -56,6 +56,14 @@ pub fn Journey.is_at_checkpoint(self, id: Str) -> Bool {
 // Whether the times put the runner at this checkpoint at `moment`. Withdrawing has no time, so it
 // makes no difference.
 pub fn Journey.was_at(self, id: Str, moment: Moment) -> Bool {
+  // The rules and the code both call this, so only this claim would notice a mistake in it.
+  claim result == any stop in @stops {
+    stop.id == id
+      and stop.visit is some(visit)
+      and visit.arrived <= moment
+      and not had_left(self, stop, moment)
+  }
+
   @stops.any(stop => {
     visit = stop.visit else return false
     stop.id == id and visit.arrived <= moment <= (visit.left else moment) and @stops.all(other => {
@@ -125,4 +133,11 @@ pub fn Journey.clash_with(self, distance: Distance, visit: Visit) -> read Stop? 
 pub spec fn has_left(journey: Journey, stop: Stop) -> Bool {
   (stop.visit is some(visit) and visit.left is not none)
     or any other in journey.stops { other.distance > stop.distance and other.visit is not none }
+}
+
+// Whether the times show that the runner had left before `moment`.
+spec fn had_left(journey: Journey, stop: Stop, moment: Moment) -> Bool {
+  (stop.visit?.left is some(left) and left < moment) or any other in journey.stops {
+    other.distance > stop.distance and other.visit is some(later) and later.arrived < moment
+  }
 }

@@ -181,12 +181,23 @@ pub fn notes_in_pack(
   }
 
   check_desk(db, caller, checkpoint_id)
-  db.notes.all_with_key(it => it.runner, runner_id).keys().filter_map(id => {
-    if db.on_paper.get(id)?.checkpoint_id != checkpoint_id { return none }
-    stored = db.notes.get(id) else panic("its key was just found")
-    note = stored.read(private_rows.read_as(stored.owner)) else panic("its owner can read it")
-    some((id, note))
-  })
+  rows = db.notes.all_with_key(it => it.runner, runner_id).to_list()
+  prove every (id, stored) in rows {
+    db.notes.row(id) == stored and db.note(id)?.runner_id == runner_id
+  }
+
+  prove every id: Text {
+    if db.note(id)?.runner_id == runner_id {
+      any row in rows { row.0 == id }
+    }
+  }
+
+  rows
+    .filter(((id, _)) => db.on_paper.get(id)?.checkpoint_id == checkpoint_id)
+    .map(((id, stored)) => {
+      note = stored.read(private_rows.read_as(stored.owner)) else panic("its owner can read it")
+      (id, note)
+    })
 }
 
 // A note to this runner is saved under this id, and is on paper in this checkpoint's pack.

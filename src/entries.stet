@@ -3,7 +3,7 @@ import calls { Edit }
 import server/backend { Tx, User }
 import ../share/journey { Visit }
 import ./access
-import ./packs { OpenPack, summary_of }
+import ./packs { OpenPack, summary_of, take_off_paper }
 import ./printout { NumberedNote, numbered_notes }
 import ./state { Delivery, Entered, Pack, State }
 import ./tracking { Entrant, entrant }
@@ -31,6 +31,11 @@ export query find(
   pack_id: Text,
   bib: Int?,
 ) -> EntryPage {
+  claim if succeeds {
+    access.works_desk(db, user.id, user.role, checkpoint_id)
+      and db.packs.row(checkpoint_id)?.id == pack_id
+  }
+
   caller = access.asking(user)
   pack = summary_of(db, checkpoint_id, access.open_pack(db, caller, checkpoint_id, pack_id))
   number = bib else return EntryPage { pack, found: none }
@@ -54,6 +59,31 @@ export mutation enter(
   ticks: List<Tick>,
   change: Edit<Stay>,
 ) -> Stay {
+  claim if succeeds {
+    (old db).packs.row(checkpoint_id)?.id == pack_id
+      and (old db).entered.row((checkpoint_id, runner_id)) is none
+      and db.entered.row((checkpoint_id, runner_id)) is not none
+  }
+
+  // All of the runner's notes in this pack come off paper, and just those that were read are
+  // delivered. No other note is touched.
+  claim if succeeds {
+    every id: Text {
+      if access.is_in_pack(old db, checkpoint_id, runner_id, id) {
+        db.on_paper.row(id) is none
+          and if ticks.has(Tick { note_id: id, was_read: true }) {
+            db.deliveries.row(id)?.checkpoint_id == checkpoint_id
+          } else {
+            ticks.has(Tick { note_id: id, was_read: false })
+              and db.deliveries.row(id) == (old db).deliveries.row(id)
+          }
+      } else {
+        db.on_paper.row(id) == (old db).on_paper.row(id)
+          and db.deliveries.row(id) == (old db).deliveries.row(id)
+      }
+    }
+  }
+
   caller = access.acting(tx)
   pack = access.open_pack(db, caller, checkpoint_id, pack_id)
   name = db.runner(runner_id).name
@@ -62,20 +92,43 @@ export mutation enter(
   }
 
   notes = access.notes_in_pack(db, caller, checkpoint_id, runner_id)
-  if ticks.size != notes.size or any i in 0..notes.size { ticks[i].note_id != notes[i].0 } {
+  note_ids = notes.map(((id, _)) => id)
+  if ticks.map(tick => tick.note_id) != note_ids {
     fail calls.invalid("{name}'s notes on paper have just changed. Check them, and try again.")
+  }
+
+  prove every id: Text {
+    note_ids.has(id) == access.is_in_pack(db, checkpoint_id, runner_id, id)
+  }
+
+  prove every id: Text {
+    note_ids.has(id) == any tick in ticks { tick.note_id == id }
   }
 
   typed = change.over(stay_of(db, checkpoint_id, runner_id))
   save_stay(edit db, edit tx, checkpoint_id, runner_id, typed)
   if ticks.any(tick => tick.was_read) {
     delivery = delivery_from(db, pack, checkpoint_id, runner_id, tx.user_id)
-    for tick in ticks {
+    distance = db.checkpoint(checkpoint_id).distance
+    if notes.any(((_, note)) => (note.hold else distance) > distance) {
+      panic("a pack's checkpoint meets the distance of all its notes")
+    }
+
+    for done, tick in ticks {
+      invariant every id: Text {
+        db.deliveries.row(id)
+          == if ticks[..done].has(Tick { note_id: id, was_read: true }) {
+            some(delivery)
+          } else {
+            (old db).deliveries.row(id)
+          }
+      }
+
       if tick.was_read { db.deliveries.insert(tick.note_id, delivery) }
     }
   }
 
-  for tick in ticks { db.on_paper.remove(tick.note_id) }
+  take_off_paper(edit db, note_ids)
   db.entered.insert((checkpoint_id, runner_id), Entered {})
   stay_of(db, checkpoint_id, runner_id)
 }

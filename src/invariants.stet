@@ -5,10 +5,16 @@ part of state
 // ## Rows that refer to others
 
 pub spec fn State.is_whole(self) -> Bool {
-  @has_sound_times() and @has_sound_notes() and @has_sound_deliveries() and @has_sound_posts()
+  @has_sound_times()
+    and @has_sound_notes()
+    and @has_sound_deliveries()
+    and @has_sound_posts()
+    and @has_sound_packs()
 }
 
-pub proof fn new_state_is_sound() { claim State {}.is_whole() and State {}.is_in_order() }
+pub proof fn new_state_is_sound() {
+  claim State {}.is_whole() and State {}.is_in_order() and State {}.has_sound_paper()
+}
 
 spec fn State.has_sound_times(self) -> Bool {
   every key: (Text, Text) {
@@ -38,8 +44,14 @@ spec fn State.has_sound_posts(self) -> Bool {
   }
 }
 
+spec fn State.has_sound_packs(self) -> Bool {
+  every id: Text {
+    if @packs.row(id) is not none { @checkpoints.row(id) is not none }
+  }
+}
+
 fn adds_sound_rows(before: State, after: State) -> Bool {
-  State { checkpoints, runners, posts, visits, notes, deliveries, .. } = after
+  State { checkpoints, runners, posts, visits, notes, deliveries, packs, .. } = after
   visits.all_changes(before.visits, ((runner_id, checkpoint_id), old_times, _) => {
     old_times is not none or (runners.has(runner_id) and checkpoints.has(checkpoint_id))
   })
@@ -57,16 +69,20 @@ fn adds_sound_rows(before: State, after: State) -> Bool {
       id => checkpoints.has(id),
     )
     and posts.all_changes(before.posts, (key, _, row) => row is none or checkpoints.has(key.0))
+    and packs.all_changes(before.packs, (id, _, row) => row is none or checkpoints.has(id))
 }
 
 fn removes_spare_rows(before: State, after: State) -> Bool {
-  State { checkpoints, runners, posts, notes, deliveries, .. } = after
+  State { checkpoints, runners, posts, notes, deliveries, packs, .. } = after
   runners.all_changes(
     before.runners,
     (id, _, runner) => runner is not none or not after.depends_on_runner(id),
   )
     and checkpoints.all_changes(before.checkpoints, (id, _, checkpoint) => {
-      checkpoint is not none or (not after.depends_on_checkpoint(id) and posts.count_under(id) == 0)
+      checkpoint is not none
+        or (not after.depends_on_checkpoint(id)
+          and posts.count_under(id) == 0
+          and not packs.has(id))
     })
     and notes.all_changes(before.notes, (id, _, note) => note is not none or not deliveries.has(id))
 }
@@ -87,6 +103,51 @@ pub fn State.depends_on_checkpoint(self, id: Str) -> Bool {
   }
 
   @visits.count_by(it => it.checkpoint, id) > 0 or @deliveries.count_by(it => it.checkpoint, id) > 0
+}
+
+// ## Notes on paper
+
+// A note on paper is undelivered, and is in an open pack whose checkpoint meets its distance.
+spec fn State.has_sound_paper(self) -> Bool {
+  every id: Text {
+    if @on_paper.row(id) is some(paper) {
+      @note(id) is some(note)
+        and @deliveries.row(id) is none
+        and @packs.row(paper.checkpoint_id) is not none
+        and @checkpoints.row(paper.checkpoint_id) is some(place)
+        and (note.hold else place.distance) <= place.distance
+    }
+  }
+}
+
+fn keeps_paper_sound(before: State, after: State) -> Bool {
+  State { checkpoints, notes, deliveries, packs, on_paper, .. } = after
+  on_paper.all_changes(before.on_paper, (id, _, _) => after.is_sound_if_on_paper(id))
+    and notes.all_changes(
+      before.notes,
+      (id, old_note, _) => old_note is none or after.is_sound_if_on_paper(id),
+    )
+    and deliveries.all_changes(
+      before.deliveries,
+      (id, _, row) => row is none or not on_paper.has(id),
+    )
+    and packs.all_changes(
+      before.packs,
+      (id, _, pack) => pack is not none or on_paper.count_by(it => it.checkpoint, id) == 0,
+    )
+    and checkpoints.all_changes(before.checkpoints, (id, old_place, place) => {
+      old_place is none or old_place?.distance == place?.distance or not packs.has(id)
+    })
+}
+
+fn State.is_sound_if_on_paper(self, note_id: Str) -> Bool {
+  paper = @on_paper.get(note_id) else return true
+  stored = @notes.get(note_id) else return false
+  note = stored.read(private_rows.read_as(stored.owner)) else return false
+  place = @checkpoints.get(paper.checkpoint_id) else return false
+  @packs.has(paper.checkpoint_id)
+    and not @deliveries.has(note_id)
+    and (note.hold else place.distance) <= place.distance
 }
 
 // ## The order of a runner's times

@@ -1,12 +1,10 @@
 // What a writer, a desk and an organizer are told of a note that's on paper.
 import test_tabs { css }
 import server/scenarios
-import ./desk
 import ./example { column, places, write }
 import ./main { play }
 import ./packed { wait_until, written_race }
 import ./packs
-import ./roster
 import ./runners
 import ./staffed { Staffed, unread_at }
 import ./visits

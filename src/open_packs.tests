@@ -5,7 +5,6 @@ import server/scenarios
 import ./checkpoints
 import ./example { column, places }
 import ./main { play }
-import ./moderation
 import ./packed { count_on_paper, wait_until, written_race }
 import ./packs
 import ./people { id_of }

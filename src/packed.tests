@@ -45,8 +45,8 @@ pub fn stay(arrived: Str, left: Str? = none) -> Stay {
   Stay { arrived: today(arrived), left: left.map(today) }
 }
 
-// The call that enters a runner, from a screen that showed the times `was`. The notes that were read
-// have to be the older ones.
+// The call that enters a runner, from a screen that showed the times `was`. The notes that were
+// read have to be the older ones.
 pub fn entry(
   checkpoint_id: Str,
   pack_id: Str,

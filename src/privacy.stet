@@ -18,7 +18,13 @@ import ./tracking
 import ./visits
 
 // A note is written, changed, taken back, delivered, read to the wrong runner or put on paper.
-pub data Secret { id: Text, note: Private<Note>?, delivery: Delivery?, was_misread: Bool, paper: OnPaper? }
+pub data Secret {
+  id: Text,
+  note: Private<Note>?,
+  delivery: Delivery?,
+  was_misread: Bool,
+  paper: OnPaper?,
+}
 
 // There's one of these for each query that doesn't take `Staff`. Add one for each new query.
 pub fn hidden_in_me(edit db: State, user: User, secret: Secret) -> ProofOnly<Bool> fails nothing {

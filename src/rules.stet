@@ -158,6 +158,12 @@ pub State is saved_state.Stored {
     )
     proved require kept_needed
 
+    kept_printable = checks.keeps_rule(
+      "a note on paper is undelivered, in an open pack whose checkpoint meets its distance",
+      keeps_paper_sound(before, after),
+    )
+    proved require kept_printable
+
     is_ordered = keeps_times_in_order(before, after)
     checks.guard_rule(
       "a runner's times run in the order of the course",
@@ -173,9 +179,16 @@ pub State is saved_state.Stored {
       before.deliveries.row(id) is none or before.deliveries.size() > 0
     }
 
+    prove every id: Text { before.packs.row(id) is none or before.packs.size() > 0 }
+    prove every id: Text {
+      before.on_paper.row(id) is none or before.on_paper.size() > 0
+    }
+
     // The guards look only at the rows that changed, and these prove that that's enough. A proof
     // can't see that `have_passed` covers `is_ordered`, which the last guard is given.
     proved require if before.is_whole() and checks.have_passed() { after.is_whole() }
+    proved require if before.has_sound_paper() and checks.have_passed() { after.has_sound_paper() }
+
     proved require if before.is_whole()
         and before.is_in_order()
         and checks.have_passed()
@@ -351,6 +364,8 @@ fn Change.keeps_time_sheets(self) -> Bool {
 
 fn Change.keeps_notes_on_paper(self) -> Bool {
   @after.on_paper.all_changes(@before.on_paper, (id, old_paper, new_paper) => {
+    is_closed = old_paper is some(paper) and not @after.packs.has(paper.checkpoint_id)
+    if new_paper is none and (is_closed or not @after.notes.has(id)) { return true }
     stored = @before.notes.get(id) else return false
     note = stored.read(private_rows.read_as(stored.owner)) else return false
     match (old_paper, new_paper) {
@@ -358,9 +373,7 @@ fn Change.keeps_notes_on_paper(self) -> Bool {
         and @after.packs.has(paper.checkpoint_id)
         and not @after.deliveries.has(id)
         and waiting_stop(@before.journey(note.runner_id), note.hold)?.id == paper.checkpoint_id
-      (some(paper), none) => not @after.packs.has(paper.checkpoint_id)
-        or not @after.notes.has(id)
-        or @enters(paper.checkpoint_id, note.runner_id)
+      (some(paper), none) => @enters(paper.checkpoint_id, note.runner_id)
       else => false
     }
   })

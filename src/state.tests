@@ -558,3 +558,8 @@ test "a runner who has withdrawn can only arrive where they're entered" {
     state.visits.put(("kofi", place), stay(4))
   }) == (place == "well")
 }
+
+test "no note is left on paper once its pack has gone" {
+  expect not may_on_paper("mo", :marshal, state => state.packs.remove("well"))
+  expect not is_allowed("olga", :organizer, state => state.packs.put("nowhere", pack_by("olga")))
+}

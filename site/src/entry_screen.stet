@@ -8,8 +8,11 @@ import ../../src/packs { OpenPack }
 import ./layout { Field, Shell }
 import ./pack_card { describe }
 
-view EntryScreen(id: Text, pack_id: Text, edit bib: Text = "")
-    at "/desk/{id}/packs/{pack_id}" in Shell {
+view EntryScreen(
+  id: Text,
+  pack_id: Text,
+  edit bib: Text = "",
+) at "/desk/{id}/packs/{pack_id}" in Shell {
   live page = await Server.entries.find(id, pack_id, @bib.trim().to_int())
 
   <title>"Enter {@page.pack.checkpoint}'s pack"</title>
@@ -50,7 +53,8 @@ view EntryForm(pack: OpenPack, entry: RunnerEntry, on.save) {
 
   fn ticks() -> List<Tick> {
     entry.notes.map(note => {
-      was_read = @answers.get(note.id) else fail calls.invalid("Say whether number {note.number} was read.")
+      was_read =
+        @answers.get(note.id) else fail calls.invalid("Say whether number {note.number} was read.")
       Tick { note_id: note.id, was_read }
     })
   }

@@ -10,8 +10,7 @@ pub view PackCard(checkpoint_id: Text, pack: OpenPack?) {
   action make() {
     skip if running
 
-    detail =
-      "It takes the notes that are waiting here. Until they're entered or it's closed, nobody can change them or mark them."
+    detail = "It takes the notes that are waiting here. Until they're entered or it's closed, nobody can change them or mark them."
     if await dialog.confirm("Make a paper pack?", detail: detail, accept: "Make the pack") {
       _ = await Server.packs.make(checkpoint_id)
     }

@@ -15,10 +15,14 @@ view PrintScreen(id: Text, pack_id: Text) at "/desk/{id}/packs/{pack_id}/print" 
   <div class="printout">
     <div class="row screen-only">
       <a class="row" href="/desk/{id}"><Icon name={icons.arrow_left}/>"Back to the desk"</a>
-      <button class="primary end" on.click={Window.print()}><Icon name={icons.printer}/>"Print"</button>
+      <button class="primary end" on.click={Window.print()}>
+        <Icon name={icons.printer}/>"Print"
+      </button>
     </div>
     <TimeSheet pack={@printed.pack} runners={@printed.time_sheet}/>
-    for page in @printed.pages key page.runner.id { <RunnerPages pack={@printed.pack} page={page}/> }
+    for page in @printed.pages key page.runner.id {
+      <RunnerPages pack={@printed.pack} page={page}/>
+    }
   </div>
 }
 
@@ -32,7 +36,8 @@ data SheetRow { id: Text, bib: Text, name: Text }
 SheetRow is fields.Fields
 
 view TimeSheet(pack: OpenPack, runners: List<Entrant>) {
-  live rows = runners.map(runner => SheetRow { id: runner.id, bib: "{runner.bib}", name: runner.name })
+  live rows =
+    runners.map(runner => SheetRow { id: runner.id, bib: "{runner.bib}", name: runner.name })
   live columns = [
     data_table.column("bib", "Bib", sortable: false, width: 90),
     data_table.column("name", "Runner", sortable: false, cell_class: "wrap"),

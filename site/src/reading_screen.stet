@@ -25,9 +25,22 @@ view ReadingScreen(id: Text, runner_id: Text) at "/desk/{id}/{runner_id}" in She
   <title>"Notes for {@page.runner.name}"</title>
   if @stop is some(here) {
     if @me.role is :organizer {
-      <ReadingWithWriters page={@page} stop={here} notes={@notes} on_paper={@on_paper} marks={@marks}/>
+      <ReadingWithWriters
+        page={@page}
+        stop={here}
+        notes={@notes}
+        on_paper={@on_paper}
+        marks={@marks}
+      />
     } else {
-      <Reading page={@page} stop={here} notes={@notes} on_paper={@on_paper} marks={@marks} writers={[]}/>
+      <Reading
+        page={@page}
+        stop={here}
+        notes={@notes}
+        on_paper={@on_paper}
+        marks={@marks}
+        writers={[]}
+      />
     }
   } else {
     <p class="empty">"That checkpoint isn't on the course."</p>
@@ -35,10 +48,23 @@ view ReadingScreen(id: Text, runner_id: Text) at "/desk/{id}/{runner_id}" in She
 }
 
 // A marshal would be refused this query.
-view ReadingWithWriters(page: RunnerPage, stop: Stop, notes: List<DeskNote>, on_paper: List<Bundle>, marks: List<Mark>) {
+view ReadingWithWriters(
+  page: RunnerPage,
+  stop: Stop,
+  notes: List<DeskNote>,
+  on_paper: List<Bundle>,
+  marks: List<Mark>,
+) {
   live writers = Server.moderation.writers(stop.id, page.runner.id)
 
-  <Reading page={page} stop={stop} notes={notes} on_paper={on_paper} marks={marks} writers={@writers else []}/>
+  <Reading
+    page={page}
+    stop={stop}
+    notes={notes}
+    on_paper={on_paper}
+    marks={marks}
+    writers={@writers else []}
+  />
 }
 
 view Reading(

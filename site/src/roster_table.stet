@@ -24,7 +24,13 @@ pub view RosterTable(entries: List<RosterEntry>, presence: Presence, children: v
     data_table.column("name", "Runner"),
     data_table.column("bib", "Bib", width: 80),
     data_table.column("timing", "When", sortable: false, cell_class: "wrap", searchable: false),
-    data_table.column("unread", "Notes", hidden: presence is :gone, cell_class: "wrap", searchable: false),
+    data_table.column(
+      "unread",
+      "Notes",
+      hidden: presence is :gone,
+      cell_class: "wrap",
+      searchable: false,
+    ),
     data_table.actions_column("Record", width: 130),
   ]
   live table = data_table.table(entries.map(row_of), row => row.id, @columns)
