@@ -8,6 +8,7 @@ import ../share/course { Km }
 import ../share/journey { Visit }
 import ./checkpoints
 import ./desk
+import ./entries
 import ./example { Example, arrival_removal, deliver_next, example_race, today, write }
 import ./main { play }
 import ./moderation
@@ -16,6 +17,7 @@ import ./packed { entry, stay }
 import ./packs
 import ./people { id_of, invited }
 import ./posts
+import ./printout
 import ./runners
 import ./visits
 
@@ -92,6 +94,38 @@ test "other supporters and other desks can't tell that a note was written at all
     deliver_next(mo, example.well, example.rosa)
     try_calls(example, bo)
     try_calls(example, mo)
+  })
+}
+
+test "other supporters and other desks can't tell what a note on paper says" with scenarios {
+  set_time_limit(5m)
+  two_worlds.run(play, worlds => {
+    (example, ann, bo) = (example_race(), joined("ann"), joined("bo"))
+    (organizer, mo) = (example.organizer, example.marshal("mo", example.well))
+    example.arrive(example.rosa, example.well, "08:00")
+    first = Letter { text: "Marry me", signature: "Ann", hold: 10.1 }
+    second = Letter { text: "The cat is fine", signature: "Mum", hold: 25.0 }
+    _ = worlds.secretly_either(
+      owner: ann,
+      outsiders: [bo, mo, anonymous()],
+      () => ann.post_call(Server.notes.write(example.rosa, first)),
+      () => ann.post_call(Server.notes.write(example.rosa, second)),
+    )
+
+    _ = write(bo, example.rosa, "Go on, Rosa", hold: 25.0)
+    pack_ids = [
+      organizer.send(Server.packs.make(example.camp)),
+      mo.send(Server.packs.make(example.well)),
+    ]
+    for outsider in [copy bo, copy mo] {
+      try_calls(example, outsider)
+      for place in [copy example.well, copy example.camp] {
+        for pack_id in pack_ids {
+          _ = outsider.post_call(Server.printout.of_pack(place, pack_id))
+          _ = outsider.post_call(Server.entries.find(place, pack_id, 7))
+        }
+      }
+    }
   })
 }
 

@@ -2,8 +2,9 @@
 """Runs a race of 1,000 runners and 10,000 notes through the built server.
 
 It checks the desks' counts against figures worked out here, and prints how long each query takes.
-A supporter then writes as much as one account may, and reads it back. Last, an arrival of
-every runner is removed, and that supporter's notes are deleted.
+A supporter then writes as much as one account may, and reads it back. An arrival of every
+runner is removed, and the notes at that checkpoint go through a paper pack. Last, that supporter's
+notes are deleted from a second pack.
 """
 import http.client
 import json
@@ -126,11 +127,36 @@ def remove_everyones_arrival():
     assert waiting_at(checkpoint) == 7 * RUNNERS
 
 
+def spend_a_day_on_paper():
+    checkpoint = call("checkpoints/list")[15]["id"]
+    pack = {"checkpoint_id": checkpoint, "pack_id": timed("packs/make", checkpoint_id=checkpoint)}
+    printed = timed("printout/of_pack", **pack)
+    assert [runner["bib"] for runner in printed["time_sheet"]] == list(range(1, RUNNERS + 1))
+    assert [note["number"] for page in printed["pages"] for note in page["notes"]] == list(range(1, 7 * RUNNERS + 1))
+    assert waiting_at(checkpoint) == 0
+
+    # Half of the runners are entered, and hear their five oldest notes.
+    def enter(bib):
+        found = call("entries/find", **pack, bib=bib)["found"]
+        ticks = [{"note_id": note["id"], "was_read": index < 5} for index, note in enumerate(found["notes"])]
+        change = {"was": found["stay"], "now": {"arrived": printed["pack"]["made"]}}
+        (timed if bib == 1 else call)("entries/enter", **pack, runner_id=found["runner"]["id"], ticks=ticks, change=change)
+
+    half = RUNNERS // 2
+    for_each(range(1, half + 1), enter)
+    assert [listed["notes"] for listed in timed("packs/list")] == [7 * half]
+    timed("packs/close", **pack, seen=7 * half)
+    assert waiting_at(checkpoint) == 2 * half + 7 * half
+    call("packs/make", checkpoint_id=checkpoint)
+
+
 def delete_the_supporters_notes():
     [ann] = [person["id"] for person in call("people/list") if person["name"] == "Ann"]
     call("people/set_disabled", id=ann, is_disabled=True)
     assert timed("moderation/count_undelivered", writer_id=ann) == 2 * RUNNERS
+    assert timed("moderation/paper_places", writer_id=ann) == ["Checkpoint 16"]
     timed("moderation/delete_undelivered", writer_id=ann, seen=2 * RUNNERS)
+    assert [listed["notes"] for listed in call("packs/list")] == [5 * (RUNNERS // 2)]
     assert sum(runner["written"] for runner in call("runners/list")) == NOTES_EACH * RUNNERS
 
 
@@ -142,6 +168,7 @@ try:
     run_race()
     write_to_everyone_twice()
     remove_everyones_arrival()
+    spend_a_day_on_paper()
     delete_the_supporters_notes()
 finally:
     server.terminate()
