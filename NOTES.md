@@ -45,7 +45,7 @@ Paper:
 - The furthest checkpoint is the finish. Notes still wait there for a finisher until a marshal says that they've left.
 - A note that has nowhere to wait is still accepted, after a warning, and shows as returned. It waits again if its distance, the course or its runner's times change so that it can.
 - A note has up to 800 characters.
-- A note is said to have missed its runner once it's beyond the checkpoint where it first waited, counting from when it was written or given a new distance. That's never said if it had nowhere to wait then, or if that checkpoint has been removed.
+- A note is said to have missed its runner once it's beyond the checkpoint where it first waited, counting from when it was written or given a new distance. That's never said if it had nowhere to wait then, if that checkpoint has been removed, or while it's in that checkpoint's pack.
 - A marshal sees the name that a note is signed with, and is sent nothing of its writer's account. At a desk, an organizer also sees the writer's name and email address. The writer sees the name of the marshal who delivered it.
 - A marshal who tries to deliver a note that's already been read out is only told who did so, and where, if they work that desk.
 - A delivery is refused if the writer has changed the note's words since the marshal saw them.

@@ -51,7 +51,7 @@ Where a note is, for every course, runner and note:
 
 Packs:
 - Making one succeeds just when someone who works the desk asks, and it has no open pack. It takes every undelivered note that's waiting there and isn't on paper, and no others.
-- Its summary at the desk, its printout and its entry screen are only sent to those who work that desk, and only while it's open. The printout has all of the notes that are still in it and no others, each under its own runner, with its saved number and as it was written.
+- Its summary at the desk, its printout and its entry screen are only sent to those who work that desk, and the last two only while it's open. The printout has all of the notes that are still in it and no others, each under its own runner, with its saved number and as it was written.
 - An entry that succeeds has answered for all of that runner's notes in the pack, and takes them off paper. It delivers just those that it says were read, and touches no other note. That an entry succeeds when it should is only tested.
 - Closing succeeds just when someone who works the desk names its open pack and the right number. All of its notes come off paper, no others do, and none is delivered.
 
