@@ -1,13 +1,12 @@
 # Notes
 
 ## Open questions
-- **Should a writer be told that a note missed its runner at the checkpoint whose pack has it?** Nobody knows that until the runner is entered, so for now it isn't said while the note is on paper.
-- **Should an entry be able to clear an arrival that's already recorded?** For now that's refused, since removing an arrival has a question and a list of its own. The marshal removes it at the desk first.
+None.
 
 ## Rules that always hold
 Who may see and do what:
 - **A visitor** can join or sign in, and sees nothing of the race.
-- **A supporter** is anyone who joins. They see the course and where every runner is. They write notes, and can change or take back their own until they're delivered, except while they're on paper.
+- **A supporter** is anyone who joins. They see the course and where every runner is. They write notes, and can change, move or take back their own until they're delivered, except while they're on paper.
 - **A marshal** is also a supporter. At the checkpoints that they're posted to, they record and correct times, see the notes that are waiting or were delivered there, mark notes as delivered, and make, print, enter and close the desk's pack.
 - **An organizer** lists the race, its checkpoints and its runners, gives out roles, posts the marshals and sees the arrivals that were removed and the packs that are open. They can work the desk at any checkpoint.
 
@@ -15,10 +14,10 @@ Notes:
 1. A note waits at the first checkpoint that meets its distance and that its runner hasn't left. If none remains, it's shown as returned.
 2. No note is delivered before the distance that its writer asked for.
 3. A note never has two deliveries standing, even if marshals act together. A delivery is undone only by removing its arrival and saying that someone else heard it.
-4. A note is only delivered by someone who works that desk. Unless it's on paper, that's where it's waiting, while its runner is there.
+4. A note is for one runner at a time, and is only delivered to that runner, even if its writer and a marshal act together. It's only delivered by someone who works that desk. Unless it's on paper, that's where it's waiting, while its runner is there.
 5. Supporters see only their own notes, and learn nothing of anyone else's.
-6. Only its writer can change or remove a note, except that an organizer may delete a disabled account's undelivered ones. Nobody can change or remove one while it's delivered.
-7. One person may write 100 notes to each runner, and 2,000 in all, counting those that were delivered. An organizer has only the first limit.
+6. Only its writer can change, move or remove a note, except that an organizer may delete a disabled account's undelivered ones. Nobody can change, move or remove one while it's delivered.
+7. One person may have 100 notes to each runner, whether written or moved to them, and 2,000 in all, counting those that were delivered. An organizer has only the first limit.
 8. Notes need no approval before they reach a desk. One that a marshal passes over moves on like any other.
 
 The race:
@@ -36,7 +35,7 @@ Paper:
 
 17. A checkpoint has one open pack at most, and only those who work its desk see it. Meanwhile the checkpoint isn't removed or given another distance.
 18. A pack takes every note that's waiting at its checkpoint and isn't on paper, when it's made. No note joins it later.
-19. A note is on paper in one pack at most. Meanwhile its words never change, its writer can't take it back, and nothing delivers it but that pack's entry, even if people act together.
+19. A note is on paper in one pack at most. Meanwhile its words never change, its writer can't move it or take it back, and nothing delivers it but that pack's entry, even if people act together.
 20. A note from paper is delivered only once, at its pack's checkpoint, never before its distance, and at a time when the entered times put its runner there.
 21. A runner is entered once for each pack, whole or not at all.
 22. A note comes off paper only when its runner is entered, its pack is closed, or an organizer deletes it.
@@ -45,12 +44,15 @@ Paper:
 - The furthest checkpoint is the finish. Notes still wait there for a finisher until a marshal says that they've left.
 - A note that has nowhere to wait is still accepted, after a warning, and shows as returned. It waits again if its distance, the course or its runner's times change so that it can.
 - A note has up to 800 characters.
-- A note is said to have missed its runner once it's beyond the checkpoint where it first waited, counting from when it was written or given a new distance. That's never said if it had nowhere to wait then, if that checkpoint has been removed, or while it's in that checkpoint's pack.
+- A note is said to have missed its runner once it's beyond the checkpoint where it first waited, counting from when it was written, moved or given a new distance. That's never said if it had nowhere to wait then, if that checkpoint has been removed, or while it's in that checkpoint's pack.
+- A writer can move a waiting or returned note to any other runner, even one for whom it would be returned. They do so in My notes or on its runner's page, find the runner by part of a name or a bib, and are first told where it would wait or why it would be returned.
+- A moved note keeps its words, its signature, its distance and the time when it was written, which gives its place among the new runner's notes.
+- A move is refused if the note has been changed or moved since the screen showed it, even if it has been put back as it was. A move doesn't stop an edit or a taking back that was begun on another screen.
 - A marshal sees the name that a note is signed with, and is sent nothing of its writer's account. At a desk, an organizer also sees the writer's name and email address. The writer sees the name of the marshal who delivered it.
 - A marshal who tries to deliver a note that's already been read out is only told who did so, and where, if they work that desk.
 - A delivery is refused if the writer has changed the note's words since the marshal saw them.
 - Removing an arrival that notes were marked under says how many, and asks whether this runner heard them or someone else did, with neither chosen. It's refused if another was marked since the question was shown, or if someone else has removed the arrival by then.
-- Notes that someone else heard are unread again, under all the usual rules. Until they're delivered, their writers are told that they were read to the wrong runner, even after changing them.
+- Notes that someone else heard are unread again, under all the usual rules. Until they're delivered, their writers are told that they were read to the wrong runner, even after changing or moving them.
 - Notes that their own runner heard stay delivered for good, as does any delivery whose arrival is already gone. Correcting an arrival's times doesn't make it another arrival.
 - A delivery that was saved before arrivals had ids counts as under the arrival that was there at the upgrade, unless it's earlier than that arrival's time was then.
 - Removals are listed newest first, each with its runner, its checkpoint, who removed it, when, and how many notes became unread again. An entry has the names as they were then, and doesn't stop its runner or checkpoint from being removed.
@@ -68,6 +70,8 @@ Paper:
 - The desk where such a note waits says whose pack has it, with neither its words nor its signature, and doesn't count it as unread. An organizer also sees its number and its writer there.
 - Anyone on the start list can be entered in a pack, even if they aren't on its time sheet. Removing their arrival doesn't let them be entered again.
 - An entry has to say of each of the runner's notes whether it was read, with neither answer chosen beforehand. It's refused if their times there, or their notes on paper, have changed since the screen showed them.
+- An entry's times each have a date and a time of day. Where no time is recorded, the date starts as that of the arrival in the last entry that had one and was saved from that screen, or else today's. Reloading or leaving the screen forgets it. A date with no time of day counts as blank, and a time of day with no date is refused.
+- An entry can't clear an arrival that's already recorded. The marshal removes it at the desk.
 - A note that was read from paper is delivered in the name of whoever enters it, at the arrival or the pack's time, whichever is later. It counts as marked under that arrival. One that wasn't read comes off paper, and needs no times.
 - "Read" is refused with no arrival, or if the runner had left before the pack's minute. An arrival at a later checkpoint shows that as well as a departure does.
 - Closing a pack takes its remaining notes off paper as not read, after a confirmation that gives their number. That's refused if the number has changed meanwhile.
