@@ -25,6 +25,7 @@ pub data Letter { text: NoteText, signature: Name, hold: Distance? = none }
 // It `was_misread` if it was read to the wrong runner, and hasn't been delivered since.
 pub data OwnNote {
   key id: Text,
+  revision: Int,
   letter: Letter,
   written: Moment,
   status: Status,
@@ -83,6 +84,7 @@ fn entry_for(
 ) -> Entry {
   claim result.runner == runner
     and result.note.id == id
+    and result.note.revision == note.revision
     and says(note, result.note.letter)
     and result.note.status == status_of(journey, note, receipt)
     and result.note.was_misread == was_misread
@@ -95,6 +97,7 @@ fn entry_for(
   missed = if is_in_doubt { none } else { missed_checkpoint(journey, note, status) }
   shown = OwnNote {
     id,
+    revision: note.revision,
     letter: letter_of(note),
     written: note.written,
     status,
@@ -201,7 +204,8 @@ export mutation rewrite(edit db: State, edit tx: Tx, id: Text, change: Edit<Lett
     first_destination(db, saved.runner_id, hold)
   }
 
-  db.notes.put(id, Private(tx.user_id, Note { ..saved, text, signature, hold, sent_to }))
+  revision = if letter == letter_of(saved) { saved.revision } else { saved.revision + 1 }
+  db.notes.put(id, Private(tx.user_id, Note { ..saved, text, signature, hold, sent_to, revision }))
   letter
 }
 
@@ -238,6 +242,7 @@ spec fn is_true_of(db: State, runner_id: Str, shown: OwnNote) -> Bool {
   opaque
 
   note = db.note(shown.id) else return false
+  if shown.revision != note.revision { return false }
   is_owed = db.misreadings.row(shown.id) is not none and db.deliveries.row(shown.id) is none
   if shown.was_misread != is_owed or not is_notice_for(db, shown.id, shown.paper) { return false }
   note.runner_id == runner_id and says(note, shown.letter) and match db.deliveries.row(shown.id) {

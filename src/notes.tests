@@ -157,3 +157,20 @@ test "a change to any part of a note reaches both its writer and the desk" with 
       == second
   })
 }
+
+test "a note's revision counts a change that's undone, but not a save that changes nothing"
+    with scenarios {
+  play(() => {
+    (example, ann) = (example_race(), joined("ann"))
+    (id, first) = (write(ann, example.rosa, "Hello"), Letter { text: "Hello", signature: "Mum" })
+    second = Letter { ..first, text: "Hi" }
+    for revision, change in [
+      Edit.of(first, first),
+      Edit.of(first, second),
+      Edit.of(second, first),
+    ] {
+      _ = ann.send(Server.notes.rewrite(id, change))
+      expect ann.send(Server.notes.mine())[0].notes[0].revision == revision
+    }
+  })
+}

@@ -68,6 +68,10 @@ pub State is saved_state.Stored {
     )
     proved require kept_writers
 
+    kept_revisions =
+      tx.keeps_rule("a note that's changed or moved gets a higher revision", change.revises_notes())
+    proved require kept_revisions
+
     kept_room = tx.keeps_rule(
       "only an organizer can add notes without limit",
       change.stays_within_allowance() or is_organizer,
@@ -271,6 +275,15 @@ fn Change.touches_only_notes_it_may(self, accounts: members.Members) -> Bool {
       and @rank >= Role.organizer.rank()
       and accounts.get(writer_id)?.disabled == true
   }) and @after.notes.all_new_values(@before.notes, note => note.owner, id => id == @user_id)
+}
+
+fn Change.revises_notes(self) -> Bool {
+  @after.notes.all_changes(@before.notes, (_, old_row, new_row) => {
+    (some(old_note), some(new_note)) = (old_row, new_row) else return true
+    earlier = old_note.read(private_rows.read_as(old_note.owner)) else return false
+    later = new_note.read(private_rows.read_as(new_note.owner)) else return false
+    later == earlier or later.revision > earlier.revision
+  })
 }
 
 // Someone who's over the limit, such as a former organizer, can still change a note or take it

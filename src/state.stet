@@ -75,6 +75,7 @@ pub VisitIndexes is store.Indexes<(Text, Text), Times> {
 
 // Where a note waits isn't saved (share/routing.stet). `sent_to` is only there to tell its writer
 // that it has been rerouted, and is the id of the checkpoint where it first waited.
+// `revision` goes up whenever it's changed or moved, even back to how it once was.
 pub data Note {
   runner_id: Text,
   text: NoteText,
@@ -82,6 +83,7 @@ pub data Note {
   hold: Distance?,
   written: Moment,
   sent_to: Text?,
+  revision: Int = 0,
 }
 
 // Anyone can join, so this keeps one account from filling the server. It's enough to write twice to

@@ -7,16 +7,25 @@ fn stay(arrived: Int, left: Int? = none) -> Times {
   Times { id: :unique("first"), arrived: hour(arrived), left: left.map(hour) }
 }
 
-fn note_by(writer: Str, text: NoteText = "Go on!", hold: Distance? = none) -> Private<Note> {
+fn note_by(
+  writer: Str,
+  text: NoteText = "Go on!",
+  hold: Distance? = none,
+  runner_id: Str = "rosa",
+  revision: Int = 0,
+) -> Private<Note> {
   Private(writer, Note {
-    runner_id: "rosa",
+    runner_id,
     text,
     signature: "Mum",
     hold,
     written: hour(1),
     sent_to: none,
+    revision,
   })
 }
+
+fn rewritten_by(writer: Str) -> Private<Note> { note_by(writer, text: "Hello", revision: 1) }
 
 // It's hour 5, and Ann has written three notes to Rosa. Rosa has been at Well since hour 2, and Mo
 // is posted there and at Ridge.
@@ -238,6 +247,7 @@ test "a note, a time or a post can't be given to a runner or a checkpoint that i
     hold: none,
     written: hour(5),
     sent_to: none,
+    revision: 1,
   })
 
   expect not is_allowed("ann", :supporter, state => state.notes.put(each("1", "2"), stray))
@@ -255,11 +265,24 @@ test "a checkpoint's posts have to go with it" {
 }
 
 test "only its writer can write, change or take back an enabled account's note" (role: Role) {
-  expect is_allowed("ann", role, state => state.notes.put("1", note_by("ann", text: "Hello")))
+  expect is_allowed("ann", role, state => state.notes.put("1", rewritten_by("ann")))
   expect is_allowed("ann", role, state => state.notes.remove("1"))
   expect not is_allowed("bo", role, state => state.notes.put("2", note_by("ann")))
-  expect not is_allowed("bo", role, state => state.notes.put("1", note_by("bo")))
+  expect not is_allowed("bo", role, state => state.notes.put("1", note_by("bo", revision: 1)))
   expect not is_allowed("bo", role, state => state.notes.remove("1"))
+}
+
+test "a note that's changed or moved gets a higher revision" {
+  var before = example_state()
+  before.runners.insert("kofi", Runner { bib: 21, name: "Kofi" })
+  before.notes.put("1", note_by("ann", revision: 1))
+  revision = each(0, 1, 2)
+  note = each(
+    note_by("ann", text: "Hi", revision: revision),
+    note_by("ann", runner_id: "kofi", revision: revision),
+  )
+  expect is_allowed_from(before, "ann", :supporter, state => state.notes.put("1", note))
+    == (revision == 2)
 }
 
 test "only an organizer can delete another's note, if that's undelivered and they're disabled" {
@@ -274,7 +297,7 @@ test "only an organizer can delete another's note, if that's undelivered and the
   before.notes.put(id, note_by(bo.id))
 
   var after = copy before
-  if is_deleted { after.notes.remove(id) } else { after.notes.put(id, note_by(bo.id, text: "Hi")) }
+  if is_deleted { after.notes.remove(id) } else { after.notes.put(id, rewritten_by(bo.id)) }
   saved_state.run_rules(before, after, edit tx)
   expect (tx.broken_rule is none)
     == (role is :organizer and id == "1" and is_disabled and is_deleted)
@@ -288,7 +311,7 @@ test "only an organizer can add a note past their allowance" {
   expect is_allowed_from(before, "bo", role, state => state.notes.put("new", note))
     == (had < 2_000 or role is :organizer)
 
-  changed = note_by("bo", text: "Hello")
+  changed = rewritten_by("bo")
   expect is_allowed_from(before, "bo", role, state => state.notes.put("bo 0", changed))
   expect is_allowed_from(before, "bo", role, state => state.notes.remove("bo 0"))
 }
@@ -302,11 +325,7 @@ test "a delivered note isn't delivered again, and doesn't change" {
   expect may_deliver("mo", "1", "well") and not may_deliver("mo", "read", "well")
   expect not is_allowed("olga", :organizer, state => state.deliveries.remove("read"))
   expect not is_allowed("ann", :supporter, state => state.notes.remove("read"))
-  expect not is_allowed(
-    "ann",
-    :supporter,
-    state => state.notes.put("read", note_by("ann", text: "Hi")),
-  )
+  expect not is_allowed("ann", :supporter, state => state.notes.put("read", rewritten_by("ann")))
 }
 
 fn undo(edit state: State, removes_arrival: Bool = true, tells_writer: Bool = true) {
@@ -423,7 +442,7 @@ test "a note on paper keeps its pack and its number" {
 }
 
 test "a note on paper isn't changed, taken back or marked at a desk" {
-  expect not may_on_paper("ann", :supporter, state => state.notes.put("1", note_by("ann", "Hi")))
+  expect not may_on_paper("ann", :supporter, state => state.notes.put("1", rewritten_by("ann")))
   expect not may_on_paper("ann", each(:supporter, :organizer), state => {
     state.notes.remove("1")
     state.on_paper.remove("1")
