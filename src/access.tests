@@ -12,6 +12,7 @@ import ./entries
 import ./example { Example, arrival_removal, deliver_next, example_race, today, write }
 import ./main { play }
 import ./moderation
+import ./moving { move_to }
 import ./notes { Letter }
 import ./packed { entry, stay }
 import ./packs
@@ -31,6 +32,7 @@ test "each route keeps users apart" with scenarios {
     :shared("/_calls/race/details"),
     :shared("/_calls/tracking/*"),
     :shared_input("/_calls/notes/write", "runner_id"),  // Anyone may write to any runner.
+    :shared_input("/_calls/notes/move", "runner_id"),
   ])
 }
 
@@ -141,6 +143,10 @@ fn try_calls(example: Example, outsider: TestClient) {
     expect reply.status() == if may_correct { 200 } else { 403 }
   }
 
+  own_id = write(outsider, example.kofi, "Oops")
+  outsider.send(move_to(example.rosa, own_id))
+  outsider.send(Server.notes.take_back(own_id, Seen.of(Letter { text: "Oops", signature: "Mum" })))
+
   deleting = Server.moderation.delete_undelivered(id_of(example.organizer, "bo"), Seen.of(1))
   expect outsider.post_call(deleting).status() == 403
   for place in [copy example.well, copy example.camp, copy example.finish] {
@@ -222,7 +228,7 @@ fn set_up_users(name: Str) -> Customer {
   organizer.send(Server.people.set_disabled(abuser_id, true))
   _ = organizer.send(Server.moderation.delete_undelivered(abuser_id, Seen.of(1)))
 
-  // The user is left with one note on paper, and one that they can still change.
+  // The user is left with one note on paper, and two that they can still change.
   marshal.send(Server.visits.arrive(well, other_id, today("08:00")))
   pack_id = marshal.send(Server.packs.make(well))
   unread = marshal.send(Server.notes.mine())[0].notes.map(note => note.id)
@@ -230,6 +236,7 @@ fn set_up_users(name: Str) -> Customer {
     entry(well, pack_id, other_id, stay("08:00", "08:10"), unread: unread, was: stay("08:00"))
   )
   _ = write(user, runner_id, "Later from {name}")
+  user.send(move_to(runner_id, write(user, other_id, "Moved by {name}")))
 
   Customer {
     people: [user],

@@ -108,7 +108,7 @@ export mutation deliver(
   }
 
   (_, note) = at_desk.first_where(((other_id, _)) => other_id == id) else fail calls.not_found(
-    "That note isn't here. Its writer may have taken it back, or held it for later."
+    "That note isn't here. Its writer may have taken it back, moved it or held it for later."
   )
   if db.on_paper.get(id) is some(paper) {
     place = db.checkpoint(paper.checkpoint_id).name

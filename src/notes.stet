@@ -155,12 +155,7 @@ export mutation write(edit db: State, edit tx: Tx, runner_id: Text, letter: Lett
       and db.notes.differs_only_at(old db.notes, result)
   }
 
-  runner = db.runner(runner_id)
-  if db.notes.count_by(it => it.writer_and_runner, (tx.user_id, runner_id))
-      >= max_notes_to_a_runner {
-    fail calls.invalid("You can't write more than {max_notes_to_a_runner} notes to {runner.name}.")
-  }
-
+  check_room(db, tx.user_id, runner_id)
   access.check_allowance(db, access.acting(tx))
   Letter { text, signature, hold } = letter
   sent_to = first_destination(db, runner_id, hold)
@@ -209,6 +204,53 @@ export mutation rewrite(edit db: State, edit tx: Tx, id: Text, change: Edit<Lett
   letter
 }
 
+// Gives a note to another runner. `seen` is the revision that its writer's screen showed.
+export mutation move(edit db: State, edit tx: Tx, id: Text, seen: Seen<Int>, runner_id: Text) {
+  claim succeeds
+    == (may_change(old db, tx.user_id, id)
+      and (old db).note(id) is some(note)
+      and note.revision == seen.value
+      and note.runner_id != runner_id
+      and (old db).runners.row(runner_id) is not none
+      and (old db).notes.rows_with(it => it.writer_and_runner, (tx.user_id, runner_id)).size()
+        < 100)
+
+  // It's the same note, and counts as first sent to wherever it now waits.
+  claim if succeeds {
+    (old db).note(id) is some(earlier)
+      and db.note(id) is some(later)
+      and later.runner_id == runner_id
+      and says(later, letter_of(earlier))
+      and later.written == earlier.written
+      and later.sent_to == waiting_stop((old db).journey(runner_id), earlier.hold)?.id
+      and db.misreadings.row(id) == (old db).misreadings.row(id)
+      and db.notes.differs_only_at(old db.notes, id)
+  }
+
+  // No desk is left with it for anyone else, and it wasn't in a pack under anyone else's name.
+  claim if succeeds {
+    every checkpoint_id: Text {
+      every other_id: Text {
+        if other_id != runner_id {
+          not access.is_at_desk(db, checkpoint_id, other_id, id)
+            and not access.is_in_pack(old db, checkpoint_id, other_id, id)
+        }
+      }
+    }
+  }
+
+  saved = access.note_to_change(db, access.acting(tx), id)
+  seen.check_unchanged(
+    saved.revision,
+    message: "That note has just been changed or moved. Check it, and try again.",
+  )
+  if runner_id == saved.runner_id { fail calls.invalid("That note is already for that runner.") }
+  check_room(db, tx.user_id, runner_id)
+  sent_to = first_destination(db, runner_id, saved.hold)
+  moved = Note { ..saved, runner_id, sent_to, revision: saved.revision + 1 }
+  db.notes.put(id, Private(tx.user_id, moved))
+}
+
 export mutation take_back(edit db: State, edit tx: Tx, id: Text, seen: Seen<Letter>) {
   claim succeeds
     == (may_change(old db, tx.user_id, id)
@@ -221,6 +263,14 @@ export mutation take_back(edit db: State, edit tx: Tx, id: Text, seen: Seen<Lett
   seen.check_unchanged(letter_of(access.note_to_change(db, access.acting(tx), id)))
   db.notes.remove(id)
   db.misreadings.remove(id)
+}
+
+fn check_room(db: State, writer_id: Str, runner_id: Str) {
+  runner = db.runner(runner_id)
+  if db.notes.count_by(it => it.writer_and_runner, (writer_id, runner_id))
+      >= max_notes_to_a_runner {
+    fail calls.invalid("You can't write more than {max_notes_to_a_runner} notes to {runner.name}.")
+  }
 }
 
 fn first_destination(db: State, runner_id: Str, hold: Distance?) -> Text? {

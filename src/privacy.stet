@@ -17,7 +17,7 @@ import ./state { Delivery, Misreading, Note, OnPaper, State }
 import ./tracking
 import ./visits
 
-// A note is written, changed, taken back, delivered, read to the wrong runner or put on paper.
+// A note is written, changed, moved, taken back, delivered, misread or put on paper.
 pub data Secret {
   id: Text,
   note: Private<Note>?,
