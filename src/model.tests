@@ -31,6 +31,7 @@ type Action =
   | write
   | rewrite
   | take_back
+  | move_note
   | delete_notes
   | deliver
   | arrive
@@ -65,6 +66,7 @@ data PlainNote {
   read_when: Moment? = none,
   pack: Int? = none,
   number: Int = 0,
+  changes: Int = 0,
 }
 
 data PlainPack { id: Text, made: Moment, time_sheet: List<Int>, entered: List<Int> = [] }
@@ -210,11 +212,30 @@ fn Model.take_step(edit self, edit live: Live, step: Step) {
       is_allowed = note.writer == person and note.read_at is none and note.pack is none
       if action is :rewrite {
         next.notes[index].letter = letter
+        if letter != note.letter { next.notes[index].changes += 1 }
         client.post_call(Server.notes.rewrite(note.id, Edit.of(note.letter, letter)))
       } else {
         _ = next.notes.remove(index)
         client.post_call(Server.notes.take_back(note.id, Seen.of(note.letter)))
       }
+    }
+    :move_note => {
+      if @notes.is_empty() { return }
+
+      // Most moves would be refused, so this is usually its writer's, from an up-to-date screen.
+      (index, note) = (pick % @notes.size, copy @notes[pick % @notes.size])
+      mover = if place == 0 { person } else { note.writer }
+      to = if place == 1 { runner } else { 1 - note.runner }
+      seen = if place == 2 { 0 } else { note.changes }
+      is_allowed = mover == note.writer
+        and note.read_at is none
+        and note.pack is none
+        and to != note.runner
+        and seen == note.changes
+      next.notes[index] = PlainNote { ..note, runner: to, changes: note.changes + 1 }
+      live.people[Int(mover)].post_call(
+        Server.notes.move(note.id, Seen.of(seen), live.runner_ids[to])
+      )
     }
     :delete_notes => {
       // Ann may be disabled for the moment, and the organizer may have been told the wrong number.
@@ -386,7 +407,11 @@ fn Model.take_step(edit self, edit live: Live, step: Step) {
 
 fn Model.compare_writers(self, live: Live) {
   for person in Person.all {
-    shown = live.people[Int(person)].send(Server.notes.mine()).flat_map(thread => thread.notes)
+    threads = live.people[Int(person)].send(Server.notes.mine())
+    expect threads.flat_map(it => it.notes.map(note => (note.id, it.runner.id))).sorted()
+      == @notes.filter(it => it.writer == person).map(it => (it.id, live.runner_ids[it.runner]))
+
+    shown = threads.flat_map(thread => thread.notes)
     expected = @notes.filter(note => note.writer == person).map(note => {
       state = if note.read_at is none { "waiting" } else { "delivered" }
       (
