@@ -22,7 +22,7 @@ test "a writer is told which notes are on paper, and can change only the others"
       == [false, true, true, true]
     expect home.texts(css(".note")).map(it => it.contains("Take back"))
       == [true, false, false, false]
-    expect home.texts(css(".note button")) == ["Edit", "Take back"]
+    expect home.texts(css(".note button")) == ["Edit", "Move", "Take back"]
   })
 }
 

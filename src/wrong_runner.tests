@@ -38,7 +38,8 @@ test "a note that was read to the wrong runner waits again, and its writer is to
     home = ann.open_tab("/notes")
     expect home.texts(css(".note")).map(it => it.contains("read to the wrong runner"))
       == [false, true]
-    expect home.texts(css(".note button")) == ["Edit", "Take back", "Edit", "Take back"]
+    expect home.texts(css(".note button"))
+      == ["Edit", "Move", "Take back", "Edit", "Move", "Take back"]
 
     nia.send(Server.visits.arrive(ridge, rosa))
     expect unread_at(nia, ridge, rosa) == 2

@@ -103,9 +103,9 @@ pub view Narrow(children: view()) in Layout { <main class="flow narrow">children
 pub view Field(label: Str, ...input) {<div><label>{label} <input .../></label></div>}
 
 // The buttons at the foot of a form in a dialog.
-pub view SaveOrCancel(save: Str = "Save", on.cancel) {
+pub view SaveOrCancel(save: Str = "Save", is_ready: Bool = true, on.cancel) {
   <footer>
-    <button class="primary">{save}</button>
+    <button class="primary" disabled={not is_ready}>{save}</button>
     <button type="button" on.click={on.cancel()}>"Cancel"</button>
   </footer>
 }

@@ -2,11 +2,12 @@
 import calls
 import icons { Icon }
 import widgets/dialog
+import widgets/toasts
 import ../../share/course { km_text }
 import ../../share/journey { Stop }
 import ../../src/notes { OwnNote, Thread }
 import ./clock { when }
-import ./note_forms { NoteEditor, explain }
+import ./note_forms { NoteEditor, NoteMover, explain }
 import ./progress_words { arrival_estimate }
 
 pub view NoteCard(note: OwnNote, thread: Thread) {
@@ -68,10 +69,13 @@ fn outlook(stop: Stop, thread: Thread) -> Text {
 
 view NoteButtons(note: OwnNote, runner_id: Text) {
   live decision = calls.deciding_on(note.letter)
+  live move_decision = calls.deciding_on(note.revision)
   var is_editing = false
+  var is_moving = false
 
   <div class="row-buttons">
     <button class="ghost small" on.click={@is_editing = true}>"Edit"</button>
+    <button class="ghost small" on.click={@is_moving = true}>"Move"</button>
     <button
       class="ghost small"
       on.click={
@@ -90,5 +94,17 @@ view NoteButtons(note: OwnNote, runner_id: Text) {
   </div>
   if @is_editing {
     <NoteEditor note={note} runner_id={runner_id} on.close={@is_editing = false}/>
+  }
+  if @is_moving {
+    <NoteMover
+      letter={note.letter}
+      runner_id={runner_id}
+      on.move={
+        await Server.notes.move(note.id, @move_decision.seen, value)
+        toasts.show("Your note has been moved.", kind: :success)
+        @is_moving = false
+      }
+      on.close={@is_moving = false}
+    />
   }
 }

@@ -1,6 +1,9 @@
-// The forms for writing a note and for changing one.
+// The forms for writing a note, changing one and moving one.
+import calls
 import editing { Draft }
 import icons { Icon }
+import text_search
+import widgets/combobox { Option, SelectField }
 import widgets/dialog
 import widgets/toasts
 import ../../share/course { Distance, km_text }
@@ -45,6 +48,43 @@ pub view NoteEditor(note: OwnNote, runner_id: Text, on.close) {
       <h2>"Edit your note"</h2>
       <LetterFields letter={edit @draft} journey={@page?.journey}/>
       <SaveOrCancel on.cancel={on.close()}/>
+    </form>
+  </dialog.Dialog>
+}
+
+// Asks for a runner other than `runner_id`, and gives their id to `on.move`.
+pub view NoteMover(letter: Letter, runner_id: Text, on.move: Text, on.close) {
+  var search = ""
+  var chosen = Draft<Text?>.blank()
+  live board = Server.tracking.board()
+  live matches = @board.map(all => all.runners
+    .map(it => Option { value: it.runner.id, label: "{it.runner.bib} {it.runner.name}" })
+    .filter(it => it.value != runner_id and text_search.contains(it.label, @search.trim())))
+
+  live page = Server.tracking.runner(@chosen.value() else runner_id)
+  live journey = if @chosen.value() is none { none } else { @page?.journey }
+
+  fn send(id: Text?) { await on.move(id else fail calls.invalid("Choose a runner.")) }
+
+  <dialog.Dialog aria-label="Move your note" on.close={on.close()}>
+    <form edits={edit @chosen} key={runner_id} on.submit={await send(form)}>
+      <h2>"Move your note"</h2>
+      <blockquote class="note-paper">{letter.text}</blockquote>
+      <label>
+        "Move it to"
+        <SelectField
+          value={edit @chosen}
+          options={@matches}
+          mode={:auto_highlight}
+          placeholder="Name or bib"
+          style.width="100%"
+          no_options="No other runner has that name or bib."
+          on.search={@search = value}
+          required
+        />
+      </label>
+      if @journey is some(known) { <Destination journey={known} hold={letter.hold}/> }
+      <SaveOrCancel save="Move it" is_ready={@journey is not none} on.cancel={on.close()}/>
     </form>
   </dialog.Dialog>
 }

@@ -1,0 +1,131 @@
+// What a writer and a marshal see when a note is moved.
+import test_tabs { BrowserTab, css, in_row }
+import server/scenarios { becomes_true, wait }
+import ./example { places }
+import ./main { play }
+import ./moving { Misaddressed, addressees, misaddressed_race, move_to }
+import ./runners
+import ./staffed { Staffed, unread_at }
+import ./visits
+
+// Presses a button on the card of the note that has these words.
+fn press(tab: BrowserTab, words: Str, button: Str) { tab.click(in_row(words, button)) }
+
+fn start_moving(tab: BrowserTab, words: Str, search: Str) {
+  press(tab, words, "Move")
+  tab.type("Move it to", search)
+  tab.press("enter")
+}
+
+test "a writer finds a runner by bib, is told where the note would wait, and moves it"
+    with scenarios, test_tabs {
+  play(() => {
+    tab = misaddressed_race().race.ann.open_tab("/notes")
+    start_moving(tab, "Note A", "71")
+    expect tab.texts(css(".destination")) == ["It will wait at Well, 10 km."]
+    tab.set_network(each(:ok, :lost_reply(1)))
+    tab.click("Move it")
+    expect becomes_true(1m, () => tab.is_visible("Your note has been moved."))
+    expect tab.texts(css("h2, blockquote")) == ["Rosa", "Note C", "Omar", "Note A"]
+    expect tab.is_visible("Signed Mum · Mon 9:30 AM")
+
+    start_moving(tab, "Note C", "71")
+    expect tab.texts(css(".destination")) == ["It will wait at Ridge, 25 km."]
+    tab.click("Cancel")
+    expect tab.texts(css("h2, blockquote")) == ["Rosa", "Note C", "Omar", "Note A"]
+  })
+}
+
+test "a writer is warned that a note would be returned, moves it anyway, and moves it back"
+    with scenarios, test_tabs {
+  play(() => {
+    Staffed { organizer, ann, omar, .. } = misaddressed_race().race
+    organizer.send(Server.runners.set_withdrawn(omar, true))
+    tab = ann.open_tab("/notes")
+    start_moving(tab, "Note A", "omar")
+    expect tab.texts(css(".destination"))
+      == ["It would be returned. The runner has withdrawn from the race."]
+    tab.click("Move it")
+    expect places(ann) == ["Ridge", "returned"]
+    start_moving(tab, "Note A", "Rosa")
+    tab.click("Move it")
+    expect places(ann) == ["Ridge", "Well"] and tab.texts(css("h2")) == ["Rosa"]
+  })
+}
+
+test "every other runner is offered, and a move waits until its outcome has been shown"
+    with scenarios, test_tabs {
+  play(() => {
+    Staffed { organizer, ann, .. } = misaddressed_race().race
+    _ = organizer.send(Server.runners.add_pasted("171, Rosalía\n7, Yuki"))
+    tab = ann.open_tab("/notes")
+    press(tab, "Note A", "Move")
+    for (search, found) in [
+      ("7", "7 Yuki, 71 Omar, 171 Rosalía"),
+      (" rosa", "171 Rosalía"),
+      ("zz", ""),
+    ] {
+      tab.type("Move it to", search)
+      expect tab.texts(css("[role=option]")).join(", ") == found and tab.is_disabled("Move it")
+    }
+
+    tab.type("Move it to", "rosalia")
+    tab.set_network(:late_request(5s), only: "tracking/runner")
+    tab.press("enter")
+    expect tab.is_disabled("Move it")
+    wait(10s)
+    expect tab.is_enabled("Move it") and tab.count(css(".destination")) == 1
+
+    // Words that are nobody's don't move it to the runner who was chosen before.
+    tab.set_network(:ok)
+    tab.type("Move it to", "zz")
+    tab.click("Move it")
+    expect addressees(ann) == ["Note C for Rosa", "Note A for Rosa"]
+  })
+}
+
+test "a move is refused if the note's words have been changed on another screen"
+    with scenarios, test_tabs {
+  play(() => {
+    ann = misaddressed_race().race.ann
+    (first, second) = (ann.open_tab("/notes"), ann.open_tab("/notes"))
+    start_moving(first, "Note A", "71")
+
+    // The first screen may have heard of the change by the time that she confirms.
+    has_heard = each(true, false)
+    if not has_heard {
+      first.set_network(:late_request(5s))
+      first.click("Move it")
+    }
+
+    press(second, "Note A", "Edit")
+    second.type("Your note", "New words")
+    second.click("Save")
+    first.set_network(:ok)
+    wait(10s)
+    if has_heard { first.click("Move it") }
+    expect first.has_text(css("dialog .form-error"), "changed")
+    expect addressees(ann) == ["Note C for Rosa", "New words for Rosa"]
+
+    expect first.texts(css("dialog blockquote")) == ["New words"]
+    wait(5s)
+    first.click("Move it")
+    expect addressees(ann) == ["Note C for Rosa", "New words for Omar"]
+  })
+}
+
+test "a marshal who marks a note that has just been moved is told why it wasn't delivered"
+    with scenarios, test_tabs {
+  play(() => {
+    Misaddressed { race, a, .. } = misaddressed_race()
+    Staffed { mo, ann, well, rosa, omar, .. } = race
+    for runner in [copy rosa, copy omar] { mo.send(Server.visits.arrive(well, runner)) }
+    desk = mo.open_tab("/desk/{well}/{rosa}")
+    desk.set_network(:late_request(5s))
+    desk.click("Mark as delivered")
+    ann.send(move_to(omar, a))
+    expect becomes_true(1m, () => desk.screen().contains("may have taken it back, moved it"))
+    wait(10s)
+    expect unread_at(mo, well, omar) == 2
+  })
+}
