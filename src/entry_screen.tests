@@ -1,6 +1,7 @@
 import calls { Seen }
-import test_tabs { BrowserTab, css }
+import test_tabs { BrowserTab, css, open_blank_tab }
 import server/scenarios { TestClient, wait }
+import ../share/journey { Visit }
 import ./example { places, today }
 import ./main { play }
 import ./moderation
@@ -8,12 +9,21 @@ import ./packed { count_on_paper, entry, stay, wait_until, written_race }
 import ./people { id_of }
 import ./staffed { Staffed }
 import ./visits
+import ./tracking
+import ./runners
 
 fn find_runner(marshal: TestClient, checkpoint_id: Str, bib: Str) -> BrowserTab {
   tab = marshal.open_tab("/desk/{checkpoint_id}")
   tab.click("Enter")
   tab.type("Bib number", bib)
   tab
+}
+
+const monday = "2027-03-01"
+const tuesday = "2027-03-02"
+
+fn times_in(tab: BrowserTab) -> Text {
+  ["Arrived", "Left"].map(label => "{tab.value("{label} on")} {tab.value("{label} at")}").join(", ")
 }
 
 test "a marshal enters one runner after another, and the writer is told" with scenarios, test_tabs {
@@ -26,8 +36,8 @@ test "a marshal enters one runner after another, and the writer is told" with sc
     expect tab.is_visible("No runner has that bib.")
     tab.type("Bib number", "17")
     expect tab.texts(css("legend")) == ["Number 1, from Mum", "Number 2, from Mum"]
-    tab.type("Arrived", "2027-03-01T10:00")
-    tab.type("Left", "2027-03-01T10:10")
+    tab.type("Arrived at", "10:00")
+    tab.type("Left at", "10:10")
     tab.click("Number 1 was read")
     tab.click("Number 2 wasn't read")
     tab.click("Enter Rosa")
@@ -35,7 +45,7 @@ test "a marshal enters one runner after another, and the writer is told" with sc
     expect tab.value("Bib number") == "" and tab.is_focused("Bib number")
 
     tab.type("Bib number", "71")
-    expect tab.value("Arrived") == "" and tab.count(css("input:checked")) == 0
+    expect tab.value("Arrived at") == "" and tab.count(css("input:checked")) == 0
     tab.click("Number 3 wasn't read")
     tab.click("Enter Omar")
     tab.type("Bib number", "17")
@@ -54,7 +64,7 @@ test "no answer is chosen beforehand, and one press chooses read for all"
     mo.send(Server.visits.arrive(well, rosa, today("08:50")))
     _ = written.make_pack()
     tab = find_runner(mo, well, "17")
-    expect tab.value("Arrived") == "2027-03-01T08:50" and tab.value("Left") == ""
+    expect times_in(tab) == "{monday} 08:50, {monday} "
     tab.click("Number 1 wasn't read")
     tab.click("Enter Rosa")
     expect tab.is_visible("Say whether number 2 was read.") and count_on_paper(mo, well) == 3
@@ -77,11 +87,11 @@ test "one runner's times and answers aren't left in the next one's form" with sc
     written = written_race()
     _ = written.make_pack()
     tab = find_runner(written.race.mo, written.race.well, "17")
-    tab.type("Arrived", "2027-03-01T09:00")
+    tab.type("Arrived at", "09:00")
     tab.click("All were read")
     tab.type("Bib number", "71")
     if each(false, true) { tab.reload() }
-    expect tab.value("Arrived") == "" and tab.count(css("input:checked")) == 0
+    expect tab.value("Arrived at") == "" and tab.count(css("input:checked")) == 0
   })
 }
 
@@ -94,7 +104,7 @@ test "a refused entry keeps what was typed" with scenarios, test_tabs {
     tab.click("All were read")
     tab.click("Enter Omar")
     expect tab.is_visible("A note can't have been read without an arrival.")
-    tab.type("Arrived", "2027-03-01T09:00")
+    tab.type("Arrived at", "09:00")
     tab.click("Enter Omar")
     expect count_on_paper(mo, well) == 2
   })
@@ -107,7 +117,7 @@ test "an entry from a screen that was opened before someone else's is refused"
     Staffed { mo, pat, ann, well, rosa, .. } = written.race
     id = written.make_pack()
     tab = find_runner(mo, well, "17")
-    tab.type("Arrived", "2027-03-01T09:00")
+    tab.type("Arrived at", "09:00")
     tab.click("All were read")
     tab.set_network(:late_request(5s))
     tab.click("Enter Rosa")
@@ -131,5 +141,134 @@ test "a note that has been deleted isn't asked about" with scenarios, test_tabs 
     tab = find_runner(mo, well, "17")
     expect tab.texts(css("legend")) == ["Number 2, from Mum"]
     expect tab.texts(css("blockquote")) == ["Note C"]
+  })
+}
+
+fn visit_to_well(race: Staffed, runner_id: Str) -> Visit? {
+  race.mo.send(Server.tracking.runner(runner_id)).journey.stops[0].visit
+}
+
+test "dates start as today's, and then as that of the last arrival entered"
+    with scenarios, test_tabs {
+  play(() => {
+    written = written_race()
+    Staffed { organizer, mo, ann, well, rosa, omar, .. } = written.race
+    _ = organizer.send(Server.runners.add_pasted("8, Yuki"))
+    _ = written.make_pack()
+    wait(22h)
+    tab = find_runner(mo, well, "17")
+    expect times_in(tab) == "{tuesday} , {tuesday} "
+    tab.type("Arrived on", monday)
+    tab.type("Arrived at", "23:50")
+    tab.type("Left at", "00:10")
+    tab.click("All were read")
+    tab.set_network(each(:ok, :lost_reply(1)))
+    tab.click("Enter Rosa")
+    wait(1m)
+    expect visit_to_well(written.race, rosa)
+      == Visit { arrived: today("23:50"), left: today("00:10") + 24h }
+    expect ann.open_tab("/notes").count(css("small", text: "Read out by mo, Mon 11:50 PM.")) == 2
+
+    // An entry with no arrival doesn't change the next one's dates.
+    tab.type("Bib number", "8")
+    tab.type("Arrived on", tuesday)
+    tab.click("Enter Yuki")
+    expect tab.is_visible("Yuki has been entered.")
+
+    tab.type("Bib number", "71")
+    expect times_in(tab) == "{monday} , {monday} "
+    tab.type("Arrived at", "23:55")
+    tab.click("All were read")
+    tab.click("Enter Omar")
+    expect visit_to_well(written.race, omar) == Visit { arrived: today("23:55") }
+    expect places(ann)[3] == "delivered at Well"
+  })
+}
+
+test "dates and times of day are in the device's time zone" with scenarios, test_tabs {
+  play(() => {
+    written = written_race()
+    Staffed { mo, well, rosa, omar, .. } = written.race
+    mo.send(Server.visits.arrive(well, omar, today("08:50")))
+    mo.open_tab("/").close()  // so that his browser is signed in
+    tab = open_blank_tab(browser: "mo")
+    tab.set_time_zone("Pacific/Honolulu")
+    tab.visit("/desk/{well}/packs/{written.make_pack()}?bib=17")
+    expect times_in(tab) == "2027-02-28 , 2027-02-28 "
+    tab.type("Arrived at", "22:45")
+    tab.click("All were read")
+    tab.click("Enter Rosa")
+    expect visit_to_well(written.race, rosa) == Visit { arrived: today("08:45") }
+    tab.type("Bib number", "71")
+    expect times_in(tab) == "2027-02-28 22:50, 2027-02-28 "
+  })
+}
+
+test "a recorded time keeps its date, needs one, and is blank without its time of day"
+    with scenarios, test_tabs {
+  play(() => {
+    written = written_race()
+    Staffed { mo, well, omar, .. } = written.race
+    _ = written.make_pack()
+    mo.send(Server.visits.arrive(well, omar, today("08:50")))
+    mo.send(Server.visits.leave(well, [copy omar]))
+    wait(22h)
+    tab = find_runner(mo, well, "71")
+    expect times_in(tab) == "{monday} 08:50, {monday} 09:00"
+    tab.click("All were read")
+    tab.type("Left on", "")
+    tab.click("Enter Omar")
+    expect tab.texts(css(".field-error")) == ["Enter a date and a time."]
+      and count_on_paper(mo, well) == 3
+
+    tab.type("Left on", monday)
+    tab.type("Left at", "")
+    tab.click("Enter Omar")
+    expect visit_to_well(written.race, omar) == Visit { arrived: today("08:50") }
+  })
+}
+
+test "an entry is stopped if an arrival is recorded while it's being typed"
+    with scenarios, test_tabs {
+  play(() => {
+    written = written_race()
+    Staffed { mo, pat, well, omar, .. } = written.race
+    _ = written.make_pack()
+    wait(22h)
+    tab = find_runner(mo, well, "71")
+    tab.type("Arrived at", "06:00")
+    tab.click("All were read")
+
+    // The screen may have heard of it by the time that he presses.
+    has_heard = each(true, false)
+    if not has_heard {
+      tab.set_network(:late_request(5s))
+      tab.click("Enter Omar")
+    }
+
+    pat.send(Server.visits.arrive(well, omar, today("23:00")))
+    wait(10s)
+    if has_heard { tab.click("Enter Omar") }
+    expect visit_to_well(written.race, omar) == Visit { arrived: today("23:00") }
+    expect times_in(tab) == "{tuesday} 06:00, {tuesday} " and count_on_paper(mo, well) == 3
+    tab.click("Use theirs")
+    expect times_in(tab) == "{monday} 23:00, {tuesday} "
+  })
+}
+
+test "a reload doesn't put a typed time of day back under another date" with scenarios, test_tabs {
+  play(() => {
+    written = written_race()
+    _ = written.make_pack()
+    wait(48h)
+    tab = find_runner(written.race.mo, written.race.well, "17")
+    tab.type("Arrived on", tuesday)
+    tab.type("Arrived at", "06:00")
+    tab.click("All were read")
+    tab.click("Enter Rosa")
+    tab.type("Bib number", "71")
+    tab.type("Arrived at", "06:05")
+    tab.reload()
+    expect times_in(tab) == "2027-03-03 , 2027-03-03 " and tab.screen().contains("06:05")
   })
 }

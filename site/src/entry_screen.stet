@@ -2,10 +2,12 @@
 import calls
 import editing { Draft }
 import icons { Icon }
+import locale
 import widgets/toasts
 import ../../src/entries { RunnerEntry, Tick }
 import ../../src/packs { OpenPack }
-import ./layout { Field, Shell }
+import ./layout { Shell }
+import ./moment_fields { MomentFields }
 import ./pack_card { describe }
 
 view EntryScreen(
@@ -14,6 +16,7 @@ view EntryScreen(
   edit bib: Text = "",
 ) at "/desk/{id}/packs/{pack_id}" in Shell {
   live page = await Server.entries.find(id, pack_id, @bib.trim().to_int())
+  var last_arrival: Moment? = none
 
   <title>"Enter {@page.pack.checkpoint}'s pack"</title>
   <div class="stack entering">
@@ -30,7 +33,9 @@ view EntryScreen(
           key={found.runner.id}
           pack={@page.pack}
           entry={found}
+          last_arrival={@last_arrival}
           on.save={
+            if value is not none { @last_arrival = value }
             @bib = ""
             Window.focus("bib")
           }
@@ -44,9 +49,12 @@ view EntryScreen(
   </div>
 }
 
-view EntryForm(pack: OpenPack, entry: RunnerEntry, on.save) {
+// `on.save` is given the arrival that was entered.
+view EntryForm(pack: OpenPack, entry: RunnerEntry, last_arrival: Moment?, on.save: Moment?) {
   live runner = entry.runner
   var draft = Draft.of(entry.stay)
+  var first_day =
+    locale.local_date(last_arrival else Clock.now()) else panic("a device knows its own zone")
 
   // Whether each note was read, by its id. It starts empty, and nothing is put back after a reload.
   var answers = Map<Text, Bool>()
@@ -64,17 +72,15 @@ view EntryForm(pack: OpenPack, entry: RunnerEntry, on.save) {
     edits={edit @draft}
     key={@runner.id}
     on.submit={
-      name = copy @runner.name
+      (name, arrived) = (copy @runner.name, @draft.arrived.value())
       await Server.entries.enter(pack.checkpoint_id, pack.id, @runner.id, ticks(), form)
       toasts.show("{name} has been entered.", kind: :success)
-      await on.save()
+      await on.save(arrived)
     }
   >
     <h2><span class="bib">"{@runner.bib}"</span> " {@runner.name}"</h2>
-    <div class="field-pair">
-      <Field label="Arrived" type="datetime-local" value={edit @draft.arrived}/>
-      <Field label="Left" type="datetime-local" value={edit @draft.left}/>
-    </div>
+    <MomentFields label="Arrived" part={edit @draft.arrived} first_day={@first_day}/>
+    <MomentFields label="Left" part={edit @draft.left} first_day={@first_day}/>
     if entry.notes.is_empty() {
       <p class="muted">"They have no notes in this pack."</p>
     } else {

@@ -57,14 +57,18 @@ pub view NoteMover(letter: Letter, runner_id: Text, on.move: Text, on.close) {
   var search = ""
   var chosen = Draft<Text?>.blank()
   live board = Server.tracking.board()
-  live matches = @board.map(all => all.runners
-    .map(it => Option { value: it.runner.id, label: "{it.runner.bib} {it.runner.name}" })
-    .filter(it => it.value != runner_id and text_search.contains(it.label, @search.trim())))
+  live matches = @board.map(
+    all => all.runners
+      .map(it => Option { value: it.runner.id, label: "{it.runner.bib} {it.runner.name}" })
+      .filter(it => it.value != runner_id and text_search.contains(it.label, @search.trim()))
+  )
 
   live page = Server.tracking.runner(@chosen.value() else runner_id)
   live journey = if @chosen.value() is none { none } else { @page?.journey }
 
-  fn send(id: Text?) { await on.move(id else fail calls.invalid("Choose a runner.")) }
+  fn send(id: Text?) {
+    await on.move(id else fail calls.invalid("Choose a runner."))
+  }
 
   <dialog.Dialog aria-label="Move your note" on.close={on.close()}>
     <form edits={edit @chosen} key={runner_id} on.submit={await send(form)}>
