@@ -2,7 +2,7 @@
 """Runs a race of 1,000 runners and 10,000 notes through the built server.
 
 It checks the desks' counts against figures worked out here, and prints how long each query takes.
-A supporter then writes as much as one account may, and reads it back. An arrival of every
+A supporter then writes as much as one account may, reads it back and moves it. An arrival of every
 runner is removed, and the notes at that checkpoint go through a paper pack. Last, that supporter's
 notes are deleted from a second pack.
 """
@@ -109,6 +109,15 @@ def write_to_everyone_twice():
     assert [len(thread["notes"]) for thread in timed("notes/mine")] == [2] * RUNNERS
 
 
+def move_every_note_to_the_next_runner():
+    threads = call("notes/mine")
+    moves = {note["id"]: threads[index - 1]["runner"]["id"] for index, thread in enumerate(threads) for note in thread["notes"]}
+    first, *rest = moves
+    timed("notes/move", id=first, seen=0, runner_id=moves[first])
+    for_each(rest, lambda note: call("notes/move", id=note, seen=0, runner_id=moves[note]))
+    assert {note["id"]: thread["runner"]["id"] for thread in call("notes/mine") for note in thread["notes"]} == moves
+
+
 def remove_everyones_arrival():
     call("account/sign_in", **LOGIN)
     checkpoint = call("checkpoints/list")[15]["id"]
@@ -167,6 +176,7 @@ try:
     sign_in_once_started()
     run_race()
     write_to_everyone_twice()
+    move_every_note_to_the_next_runner()
     remove_everyones_arrival()
     spend_a_day_on_paper()
     delete_the_supporters_notes()
