@@ -2,7 +2,7 @@
 
 A message desk for a desert race. Runners carry no phones, so notes from home are read out to them at checkpoints. Each note waits where its runner will be next, and moves on if it misses them.
 
-- **Supporters** follow a runner, write to them, perhaps hold a note until a certain distance, and see where it's waiting or when it was delivered.
+- **Supporters** follow a runner, write to them, perhaps hold a note until a certain distance, and see where it's waiting or when it was delivered. If they wrote to the wrong runner, they can move the note.
 - **Marshals** record arrivals and departures, see who's coming next, and read out the notes that wait at their checkpoint. With no connection, they take the notes out on paper.
 - **The organizer** lists the checkpoints and the runners, invites the marshals and posts them, and sees every arrival that's removed and every pack that's open. To stop abuse, they see who wrote a note at its desk, and then disable that account and delete its undelivered notes under People.
 
@@ -19,10 +19,10 @@ Open http://127.0.0.1:8081, sign in with those details, and go to Organize. It a
 
 ## A day on paper
 For a checkpoint with no connection:
-1. **Make a pack** at its desk, as late as you can before setting out. It takes the notes that are waiting there. Their writers are told that they're on paper, and can't change them. Later notes don't join it.
+1. **Make a pack** at its desk, as late as you can before setting out. It takes the notes that are waiting there. Their writers are told that they're on paper, and can't change or move them. Later notes don't join it.
 2. **Print it.** You get a time sheet, and then each runner's numbered notes on a new page. A reprint has the notes that are still on paper, with the same numbers.
 3. **At the checkpoint,** write down when each runner arrives and leaves, and tick each note as you read it out.
-4. **Enter it** when you have a connection. Type a bib, then the times, and say of each note whether it was read. Those that were are delivered, and the rest come off paper and wait as usual. A runner can only be entered once, so put a wrong time or a wrong runner right at the desk, under "Fix a mistake".
+4. **Enter it** when you have a connection. Type a bib, then the times, and say of each note whether it was read. Those that were are delivered, and the rest come off paper and wait as usual. The dates start as that of the last arrival that you entered, or else today's, so check them around midnight. A date with no time of day counts as blank. A runner can only be entered once, so put a wrong time or a wrong runner right at the desk, under "Fix a mistake".
 5. **Close it.** Any notes that are still on paper come off as not read. That's also what to do if a pack is lost. Organizers see the open ones under Organize > Packs.
 
 Enter a pack soon, since no other desk can read out its notes until you do.
@@ -44,9 +44,10 @@ Where a note is, for every course, runner and note:
 - A note waits at the first checkpoint that meets its distance and that its runner hasn't left, going by the saved checkpoints and times. It's returned just when none remains, and the reason that's chosen is true. It never waits behind a checkpoint where its runner has been seen.
 - A writer is sent all of their own notes and no others. Each is sent as delivered, with its place, its time and its marshal's name, or as waiting on the one desk that has it, or as returned, with the reason that was chosen. It says that it was read to the wrong runner just when that's recorded and it hasn't been delivered since. It says that it's on paper just when it is, with its pack's checkpoint and time.
 - A desk gives those who work it all of the notes that are waiting or were delivered there and aren't on paper, as they were written, and no others. Each delivered one has its true receipt. It refuses anyone else.
-- A delivery succeeds just when someone who works the desk marks an unread note that's waiting there and isn't on paper, with its words unchanged, while its runner is there. So any unread note that's off paper can be delivered once its runner is at a checkpoint that meets its distance.
+- A delivery succeeds just when someone who works the desk marks an unread note that's waiting there and isn't on paper, under the runner whom it's now for, with its words unchanged, while that runner is there. So any unread note that's off paper can be delivered once its runner is at a checkpoint that meets its distance.
 - An arrival is only removed with an answer that covers every note marked under it. If someone else heard them, just those become unread, and otherwise every delivery stands.
 - Writing, changing and taking back a note succeed when NOTES.md says that they may and the writer's screen is up to date. They save just what the writer sent, and touch no other note.
+- A move succeeds just when its writer asks, the note is undelivered, off paper and at the revision that they sent, and it's to another runner on the start list who has fewer than 100 of their notes. It keeps its words, signature, distance and time, and any record that it was read to the wrong runner. It counts as first sent to where it then waits, no desk has it for any other runner, and no other note is touched.
 - An organizer's deletion succeeds just when the account is disabled and the number that they confirmed is the server's count. It removes all of that account's undelivered notes, and touches no other.
 
 Packs:
@@ -63,14 +64,14 @@ For every change that the server can make:
 - A note is on paper in one pack at most, and only goes in as the pack is made. It keeps its words and its number until its runner is entered, the pack is closed, or it's deleted as a disabled account's. Meanwhile it's undelivered, and its pack's checkpoint meets its distance.
 - A note on paper is only delivered by entering its runner in that pack, which can happen once. It's delivered at that checkpoint, under that arrival, at the later of the arrival and the pack's time. As the times stand after the entry, the runner had arrived by then, and had neither left nor reached a later checkpoint before it. Correcting them afterward doesn't move the delivery.
 - Only those who work a desk make, enter or close its pack. A checkpoint has one open pack at most, and meanwhile isn't moved or removed.
-- Nobody writes a note from someone else's account, and only its writer can change it. Only they can remove it, except that an organizer can delete a disabled account's undelivered one.
+- Nobody writes a note from someone else's account, and only its writer can change or move it. Either raises its revision, so a move from an earlier screen is refused. Only its writer can remove it, except that an organizer can delete a disabled account's undelivered one.
 - Nobody but an organizer adds a note once they have 2,000.
 - Only an organizer sets up the race. Only those who work a desk record its times, never in the future, and never a new arrival by a runner who has withdrawn, unless that's by entering them in its pack.
 - No arrival is removed without a new entry that has its runner's and its checkpoint's ids, the remover's account and the time. No entry is changed or erased, and the organizer's list has them all.
 - No time, delivery, post or pack ever refers to a runner, checkpoint or note that's gone, and no note is to a runner who's gone. The checkpoint that a note was first sent to can be removed.
 
 Privacy:
-- No query that a supporter may call gives them a different reply or refusal because someone else's note was written, changed, taken back, delivered, read to the wrong runner or put on paper. src/privacy.stet lists those queries by hand. It doesn't cover how long a reply takes, or that an open page hears when something has changed.
+- No query that a supporter may call gives them a different reply or refusal because someone else's note was written, changed, moved, taken back, delivered, read to the wrong runner or put on paper. src/privacy.stet lists those queries by hand. It doesn't cover how long a reply takes, or that an open page hears when something has changed.
 - Besides the store's rules and its index, just three functions can open a saved note. One opens it only for its writer, one only for someone who works the desk where it's waiting or was delivered, and one only for someone who works the desk whose pack has it. A marshal can bring a note to their desk by recording an arrival, so this doesn't stop one who's dishonest.
 
 Estimates and posts:
@@ -84,7 +85,7 @@ The proofs take Stet's store and sign-in on trust, and say nothing of a request 
 - **Checked on every change:** that a runner's times run in order and begin no earlier than the race. It's proved that a change which passes this check leaves every runner's times in order. Also that bibs and distances are unique, which the routing checks again whenever it reads the course, and that only an organizer sets someone else's name.
 - **Tested against a plain model,** on generated races (src/model.tests): that recording, correcting and removing a time succeed when they should and save what was sent, that a desk lists each runner with the right count of unread notes, that its notes come once each, oldest first, and that removals are listed newest first, with the right names and counts. For packs: that an entry succeeds when it should and saves the times that were sent, who is on a time sheet, how notes are numbered and ordered, whose pack a desk says that a note is in, and that open packs are listed oldest first, with the right counts.
 - **Tested for leaks:** that no refused change, and nothing that a marshal is sent, gives away a note that they may not see, and that only an organizer can learn an email address.
-- **Tested by examples:** that the board and a runner's page are given the right times to estimate from, when a note is said to have missed a checkpoint, that times are recorded to the minute, whom an organizer is told wrote a note, which checkpoints they're told have a deleted one on paper, who can be posted, that a marshal who's invited again as something else loses their posts, that a pasted start list loses no runner and is refused if its headings don't fit, the accounts, and all that the page draws. The scenes include marshals who act together, stale screens, lost replies and restarts. test/large_race.py runs 1,000 runners and 10,000 notes through the built server, and then a supporter who writes as much as they may, a removal for every runner, a pack of 7,000 notes, and the deletion of that supporter's notes.
+- **Tested by examples:** that the board and a runner's page are given the right times to estimate from, when a note is said to have missed a checkpoint, that times are recorded to the minute, whom an organizer is told wrote a note, which checkpoints they're told have a deleted one on paper, who can be posted, that a marshal who's invited again as something else loses their posts, that a pasted start list loses no runner and is refused if its headings don't fit, the accounts, and all that the page draws, including the search for a runner, where a move says that a note would wait, and an entry's dates. The scenes include marshals and writers who act together, stale screens, lost replies and restarts. test/large_race.py runs 1,000 runners and 10,000 notes through the built server, and then a supporter who writes as much as they may and moves it all, a removal for every runner, a pack of 7,000 notes, and the deletion of that supporter's notes.
 - **Only tried by hand:** that a printout breaks into sheets where it should, in Chromium.
 
 ## What a dishonest marshal can still do unseen
@@ -102,7 +103,7 @@ A removal's entry doesn't say which notes they looked at.
 - src/ is the server. state.stet has the data, rules.stet what every change has to follow, invariants.stet what's true of all the rows, and access.stet who may see what.
 - site/ is the page, which starts in site/src/app.stet.
 
-The page uses Stet's look, data tables, dialogs, toasts, tabs, menus, tooltips and MultiSelect. It leaves out extra/sortable, since checkpoints are ordered by their distances, and widgets/relative_time, since people plan around the time of day. The organizer's five screens have addresses, so they're links and not tabs. The drawing of the course is its own, as Stet has no part for charts.
+The page uses Stet's look, data tables, dialogs, toasts, tabs, menus, tooltips, MultiSelect and SelectField. It leaves out extra/sortable, since checkpoints are ordered by their distances, and widgets/relative_time, since people plan around the time of day. The organizer's five screens have addresses, so they're links and not tabs. The drawing of the course is its own, as Stet has no part for charts.
 
 ## Putting it online
 Stet's pages are experimental, and `stet doc KNOWN.pages` lists their known bugs.
