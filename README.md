@@ -40,53 +40,63 @@ The columns have to be the bib, the name and the country, in that order. In a li
 That's the limit of the check. It doesn't reorder columns, and it can't notice the wrong ones in a list with no headings, or under a heading such as "Country name" in second place.
 
 ## What's proved
-Where a note is, for every course, runner and note:
-- A note waits at the first checkpoint that meets its distance and that its runner hasn't left, going by the saved checkpoints and times. It's returned just when none remains, and the reason that's chosen is true. It never waits behind a checkpoint where its runner has been seen.
-- A writer is sent all of their own notes and no others. Each is sent as delivered, with its place, its time and its marshal's name, or as waiting on the one desk that has it, or as returned, with the reason that was chosen. It says that it was read to the wrong runner just when that's recorded and it hasn't been delivered since. It says that it's on paper just when it is, with its pack's checkpoint and time.
-- A desk gives those who work it all of the notes that are waiting or were delivered there and aren't on paper, as they were written, and no others. Each delivered one has its true receipt. It refuses anyone else.
-- A delivery succeeds just when someone who works the desk marks an unread note that's waiting there and isn't on paper, under the runner whom it's now for, with its words unchanged, while that runner is there. So any unread note that's off paper can be delivered once its runner is at a checkpoint that meets its distance.
-- An arrival is only removed with an answer that covers every note marked under it. If someone else heard them, just those become unread, and otherwise every delivery stands.
-- Writing, changing and taking back a note succeed when NOTES.md says that they may and the writer's screen is up to date. They save just what the writer sent, and touch no other note.
-- A move succeeds just when its writer asks, the note is undelivered, off paper and at the revision that they sent, and it's to another runner on the start list who has fewer than 100 of their notes. It keeps its words, signature, distance and time, and any record that it was read to the wrong runner. It counts as first sent to where it then waits, no desk has it for any other runner, and no other note is touched.
-- An organizer's deletion succeeds just when the account is disabled and the number that they confirmed is the server's count. It removes all of that account's undelivered notes, and touches no other.
+The proofs end at what the server saves and sends. They don't cover what the page then shows or prints, or the runners' names and bibs in a reply. They take Stet's store and sign-in on trust, and say nothing of a request that panics.
+
+Those who *work a desk* are the marshals who are posted there, and every organizer. Where a runner is always goes by the times that were recorded, which may be wrong.
+
+Where a note is:
+- A note waits at the first checkpoint that meets its distance and that its runner hasn't left. It never waits behind a checkpoint where they've been seen. It's returned just when no checkpoint remains, as when they've withdrawn, and the reason given is true.
+- A writer is sent all of their own notes and no others. Each truly says where it's waiting, why it was returned, or where, when and by whom it was delivered. It also says whether it's on paper, for which checkpoint and since when, and whether it was read to the wrong runner and is still undelivered.
+- Those who work a desk are sent all of a runner's notes that are waiting or were delivered there, apart from any on paper, and no others. Each is as it was written, and a delivered one has its true receipt. Anyone else is refused.
+
+Writing, moving and deleting:
+- Nobody writes a note from someone else's account, and only its writer can change or move it. Only its writer can remove it, except that an organizer can delete a disabled account's undelivered one.
+- Writing a note succeeds just when its runner is on the start list and its writer has room: fewer than 100 notes to that runner, and unless they're an organizer, fewer than 2,000 in all.
+- Changing a note or taking it back succeeds just when its writer asks from an up-to-date screen, and it's undelivered and off paper. Writing and changing save just what the writer sent.
+- A move succeeds on the same terms, if it's to another runner on the start list who has fewer than 100 of the writer's notes. It's refused if the note has been changed or moved since the screen showed it, even if that was undone.
+- A moved note keeps its words, its signature, its distance, the time when it was written and any record that it was read to the wrong runner. No desk has it for anyone but its new runner. That it isn't said to have missed them somewhere that they'd already left is only tested.
+- An organizer's deletion succeeds just when the account is disabled and the number that they confirmed is the server's count. It removes all of that account's undelivered notes.
+- None of these touches any other note.
+
+Delivering:
+- Marking a note succeeds just when someone who works the desk marks it under the runner whom it's now for, while that runner is there. It has to be waiting there, off paper, and have the words that they saw. So any unread note that's off paper can be delivered once its runner is at a checkpoint that meets its distance.
+- A note that's off paper is only ever delivered where it waits, while its runner is there, and has the time at which it was marked.
+- No note is delivered before its distance. A delivery is in the name of whoever marked or entered it, who works that desk.
+- A note never has two deliveries standing, and neither it nor its delivery changes while one does.
+- A delivery is only undone along with the arrival that it was marked under. Whoever removes an arrival has to say who heard all of the notes marked under it. If someone else did, just those become unread, and are recorded as read to the wrong runner. Otherwise every delivery stands. Telling which arrival a note was marked under is only tested.
 
 Packs:
-- Making one succeeds just when someone who works the desk asks, and it has no open pack. It takes every undelivered note that's waiting there and isn't on paper, and no others.
-- Its summary at the desk, its printout and its entry screen are only sent to those who work that desk, and the last two only while it's open. The printout has all of the notes that are still in it and no others, each under its own runner, with its saved number and as it was written.
-- An entry that succeeds has answered for all of that runner's notes in the pack, and takes them off paper. It delivers just those that it says were read, and touches no other note. That an entry succeeds when it should is only tested.
-- Closing succeeds just when someone who works the desk names its open pack and the right number. All of its notes come off paper, no others do, and none is delivered.
-
-For every change that the server can make:
-- A note never has two deliveries standing, and neither it nor its delivery changes while one does.
-- A delivery is only undone along with the arrival that it was marked under, and the note is then recorded as read to the wrong runner. No other note is. Telling which arrival a note was marked under is only tested.
-- No note is delivered before its distance, and a delivery has the account of whoever marked or entered it, who works that desk.
-- A note that isn't on paper is only delivered where it waits, while its runner is there, and has the time at which it was marked. Both go by the times that were recorded, which may be wrong.
-- A note is on paper in one pack at most, and only goes in as the pack is made. It keeps its words and its number until its runner is entered, the pack is closed, or it's deleted as a disabled account's. Meanwhile it's undelivered, and its pack's checkpoint meets its distance.
-- A note on paper is only delivered by entering its runner in that pack, which can happen once. It's delivered at that checkpoint, under that arrival, at the later of the arrival and the pack's time. As the times stand after the entry, the runner had arrived by then, and had neither left nor reached a later checkpoint before it. Correcting them afterward doesn't move the delivery.
 - Only those who work a desk make, enter or close its pack. A checkpoint has one open pack at most, and meanwhile isn't moved or removed.
-- Nobody writes a note from someone else's account, and only its writer can change or move it. Either raises its revision, so a move from an earlier screen is refused. Only its writer can remove it, except that an organizer can delete a disabled account's undelivered one.
-- Nobody but an organizer adds a note once they have 2,000.
-- Only an organizer sets up the race. Only those who work a desk record its times, never in the future, and never a new arrival by a runner who has withdrawn, unless that's by entering them in its pack.
-- No arrival is removed without a new entry that has its runner's and its checkpoint's ids, the remover's account and the time. No entry is changed or erased, and the organizer's list has them all.
-- No time, delivery, post or pack ever refers to a runner, checkpoint or note that's gone, and no note is to a runner who's gone. The checkpoint that a note was first sent to can be removed.
+- Making a pack succeeds just when they ask and there's no open one. It takes every note that's waiting there and isn't on paper, and no others. No note joins it later.
+- A note is on paper in one pack at most. It stays undelivered, with the same words and number, until its runner is entered, the pack is closed, or it's deleted as a disabled account's. The pack's checkpoint meets its distance.
+- A pack's summary, printout and entry screen are only sent to those who work its desk, and the last two only while it's open.
+- The printout that's sent has all of the notes that are still in the pack and no others, each under its own runner, with its number and as it was written. Who is on its time sheet is only tested.
+- A note on paper is only delivered by entering its runner in that pack, which can happen once. An entry has to answer for all of that runner's notes in the pack. It takes them off paper, delivers just those that it says were read, and touches no other note.
+- Such a note is delivered at the pack's checkpoint, under the runner's arrival there, at the later of the arrival and the pack's time. By the times that the entry leaves, the runner was there then. Correcting those afterward doesn't change the delivery's time.
+- Closing succeeds just when someone who works the desk names its open pack and the right number of notes. All of them come off paper, no others do, and none is delivered.
+- That a summary, a printout, an entry screen or an entry is never wrongly refused is only tested.
+
+The race and its times:
+- Only an organizer sets up the race.
+- Only those who work a desk record its times, and never in the future. A runner who has withdrawn only gets a new arrival by being entered in a pack.
+- Every arrival that's removed is listed for the organizers, with its runner, its checkpoint, who removed it and when. Nobody can change or erase that. The names in the list are only tested.
+- A runner isn't removed while they have a note or a time, nor a checkpoint while it has a time, a delivery or an open pack, nor a note while it's delivered. No marshal stays posted to a checkpoint that's gone. A runner can be removed while they're on a pack's time sheet, and a checkpoint while notes wait there.
+- A marshal who's given another role, is disabled or has their invitation withdrawn loses all of their posts, and nobody else loses one by it. Inviting them again in another role is only tested.
 
 Privacy:
-- No query that a supporter may call gives them a different reply or refusal because someone else's note was written, changed, moved, taken back, delivered, read to the wrong runner or put on paper. src/privacy.stet lists those queries by hand. It doesn't cover how long a reply takes, or that an open page hears when something has changed.
-- Besides the store's rules and its index, just three functions can open a saved note. One opens it only for its writer, one only for someone who works the desk where it's waiting or was delivered, and one only for someone who works the desk whose pack has it. A marshal can bring a note to their desk by recording an arrival, so this doesn't stop one who's dishonest.
+- Nothing that a supporter can look up changes because someone else's note was written, changed, moved, taken back, delivered, read to the wrong runner or put on paper. That's proved of the queries in src/privacy.stet, which are listed by hand. It doesn't cover what a refused change says, how long a reply takes, or that an open page hears when something has changed.
+- The server only opens a note for its writer, for those who work the desk where it's waiting or was delivered, and for those who work the desk whose pack has it. Otherwise only the store's own rules and index read it. A marshal can bring a note to their desk by recording an arrival, so this doesn't stop one who's dishonest.
 
-Estimates and posts:
+Estimates, as the functions in share/ work them out:
 - A runner is expected at the nearest checkpoint beyond the last that saw them, and at none just when they've finished or withdrawn, or there's no course. They're never expected before they were last seen.
-- Their pace is the distance over the time of the legs that were timed. The estimate is at that pace from when they set off, and is to the nearest minute for anyone with up to 100 days of timed running.
-- A marshal who's given another role, is disabled or has their invitation withdrawn loses all of their posts, and nobody else loses one.
-
-The proofs take Stet's store and sign-in on trust, and say nothing of a request that panics. They end at the server's reply, and those about estimates end at the functions in share/.
+- Their pace is the distance over the time of the legs that were timed, or a walking pace until there's one. The estimate is at that pace from when they set off, and is to the nearest minute for anyone with up to 100 days of timed running.
 
 ## What's only checked or tested
 - **Checked on every change:** that a runner's times run in order and begin no earlier than the race. It's proved that a change which passes this check leaves every runner's times in order. Also that bibs and distances are unique, which the routing checks again whenever it reads the course, and that only an organizer sets someone else's name.
 - **Tested against a plain model,** on generated races (src/model.tests): that recording, correcting and removing a time succeed when they should and save what was sent, that a desk lists each runner with the right count of unread notes, that its notes come once each, oldest first, and that removals are listed newest first, with the right names and counts. For packs: that an entry succeeds when it should and saves the times that were sent, who is on a time sheet, how notes are numbered and ordered, whose pack a desk says that a note is in, and that open packs are listed oldest first, with the right counts.
 - **Tested for leaks:** that no refused change, and nothing that a marshal is sent, gives away a note that they may not see, and that only an organizer can learn an email address.
 - **Tested by examples:** that the board and a runner's page are given the right times to estimate from, when a note is said to have missed a checkpoint, that times are recorded to the minute, whom an organizer is told wrote a note, which checkpoints they're told have a deleted one on paper, who can be posted, that a marshal who's invited again as something else loses their posts, that a pasted start list loses no runner and is refused if its headings don't fit, the accounts, and all that the page draws, including the search for a runner, where a move says that a note would wait, and an entry's dates. The scenes include marshals and writers who act together, stale screens, lost replies and restarts. test/large_race.py runs 1,000 runners and 10,000 notes through the built server, and then a supporter who writes as much as they may and moves it all, a removal for every runner, a pack of 7,000 notes, and the deletion of that supporter's notes.
-- **Only tried by hand:** that a printout breaks into sheets where it should, in Chromium.
+- **Only tried by hand:** that a printout breaks into sheets where it should, in Chromium. The Print button leaves runners off a long time sheet, which [REVIEWS.md](REVIEWS.md) reports.
 
 ## What a dishonest marshal can still do unseen
 Organizers see every arrival that's removed and every pack while it's open, and nothing else that a marshal does is listed. At their own desks, a marshal can still:
