@@ -7,7 +7,7 @@ import ./moderation
 import ./packed { printed_notes, written_race }
 import ./people { id_of }
 import ./runners
-import ./staffed { Staffed }
+import ./staffed { Staffed, staffed_race }
 import ./visits
 
 test "a pack prints as a time sheet, and then each runner's numbered notes on a new page"
@@ -44,6 +44,27 @@ test "a long time sheet prints whole" with scenarios, test_tabs {
     tab = mo.open_tab("/desk/{well}/packs/{written.make_pack()}/print")
     tab.set_printing(true)
     expect column(tab, 1) == ["17", "71"] + List.filled_by(300, index => "{index + 100}")
+  })
+}
+
+// A browser may print without giving the page a turn to draw, so nothing can wait for that.
+test "a pack of any size is all drawn before printing starts, on any screen"
+    with scenarios, test_tabs {
+  set_time_limit(5m)
+  play(() => {
+    Staffed { organizer, mo, ann, well, .. } = staffed_race()
+    start_list = List.filled_by(each(1, 90, 1_000), index => "{index + 100}, Runner").join("\n")
+    _ = organizer.send(Server.runners.add_pasted(start_list))
+    listed = organizer.send(Server.runners.list())
+    written_to = listed[..min(listed.size, 100)]
+    for runner in written_to { _ = write(ann, runner.id, "For {runner.details.bib}") }
+
+    tab = mo.open_tab("/desk/{well}/packs/{mo.send(Server.packs.make(well))}/print")
+    for width in [1280, 390] {
+      tab.resize(width, 800)
+      expect column(tab, 1) == listed.map(it => "{it.details.bib}")
+      expect tab.texts(css("blockquote")) == written_to.map(it => "For {it.details.bib}")
+    }
   })
 }
 
