@@ -39,6 +39,7 @@ Paper:
 20. A note from paper is delivered only once, at its pack's checkpoint, never before its distance, and at a time when the entered times put its runner there.
 21. A runner is entered once for each pack, whole or not at all.
 22. A note comes off paper only when its runner is entered, its pack is closed, or an organizer deletes it.
+23. What's printed is the whole pack, whatever its size and however printing is started.
 
 ## Other things that people will notice
 - The furthest checkpoint is the finish. Notes still wait there for a finisher until a marshal says that they've left.

@@ -96,7 +96,7 @@ Estimates, as the functions in share/ work them out:
 - **Tested against a plain model,** on generated races (src/model.tests): that recording, correcting and removing a time succeed when they should and save what was sent, that a desk lists each runner with the right count of unread notes, that its notes come once each, oldest first, and that removals are listed newest first, with the right names and counts. For packs: that an entry succeeds when it should and saves the times that were sent, who is on a time sheet, how notes are numbered and ordered, whose pack a desk says that a note is in, and that open packs are listed oldest first, with the right counts.
 - **Tested for leaks:** that no refused change, and nothing that a marshal is sent, gives away a note that they may not see, and that only an organizer can learn an email address.
 - **Tested by examples:** that the board and a runner's page are given the right times to estimate from, when a note is said to have missed a checkpoint, that times are recorded to the minute, whom an organizer is told wrote a note, which checkpoints they're told have a deleted one on paper, who can be posted, that a marshal who's invited again as something else loses their posts, that a pasted start list loses no runner and is refused if its headings don't fit, the accounts, and all that the page draws, including the search for a runner, where a move says that a note would wait, and an entry's dates. The scenes include marshals and writers who act together, stale screens, lost replies and restarts. test/large_race.py runs 1,000 runners and 10,000 notes through the built server, and then a supporter who writes as much as they may and moves it all, a removal for every runner, a pack of 7,000 notes, and the deletion of that supporter's notes.
-- **Only tried by hand:** that a printout breaks into sheets where it should, in Chromium. The Print button leaves runners off a long time sheet, which [REVIEWS.md](REVIEWS.md) reports.
+- **Tested on paper:** test/printing.py prints packs of 90, 200 and 1,000 runners to PDF in Chromium, and reads back that the time sheet has each once and in order, that none of its sheets is empty, and that the notes start a new one. No other browser has been tried.
 
 ## What a dishonest marshal can still do unseen
 Organizers see every arrival that's removed and every pack while it's open, and nothing else that a marshal does is listed. At their own desks, a marshal can still:

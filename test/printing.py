@@ -52,7 +52,7 @@ def try_signing_in():
 
 
 class Browser:
-    """One tab, driven over Chromium's debugging pipes."""
+    """Driven over Chromium's debugging pipes."""
 
     def __init__(self, folder):
         self.downloads = folder / "printed"
@@ -73,6 +73,7 @@ class Browser:
         self.unread, self.session, self.sent = b"", {}, 0
 
     def open_tab(self):
+        self.session = {}
         target = self.send("Target.createTarget", url="about:blank")["targetId"]
         self.session = self.send("Target.attachToTarget", targetId=target, flatten=True)
         name, value = cookie.split("=", 1)
@@ -91,26 +92,22 @@ class Browser:
                 assert "result" in reply, (method, reply)
                 return reply["result"]
 
-    def click_print(self, tag):
-        middle = f"""(() => {{
-            const box = [...document.querySelectorAll("{tag}")].find(it => it.innerText == "Print")?.getBoundingClientRect()
-            return box && {{x: box.x + box.width / 2, y: box.y + box.height / 2}}
-        }})()"""
-        at = eventually("Print", lambda: self.evaluate(middle))
+    def click(self, selector):
+        box = self.evaluate(f"document.querySelector('{selector}').getBoundingClientRect().toJSON()")
+        at = {"x": box["x"] + box["width"] / 2, "y": box["y"] + box["height"] / 2}
         for kind in ["mousePressed", "mouseReleased"]:
             self.send("Input.dispatchMouseEvent", type=kind, button="left", clickCount=1, **at)
 
     def evaluate(self, code):
         return self.send("Runtime.evaluate", expression=code, returnByValue=True)["result"].get("value")
 
-    def print_pack(self, checkpoint, width, by_button):
+    def print_page(self, path, width, by_button):
+        self.open_tab()  # The last one takes no clicks until its print preview has closed.
         self.send("Emulation.setDeviceMetricsOverride", width=width, height=800, deviceScaleFactor=1, mobile=False)
-        self.send("Page.navigate", url=f"{URL}/desk/{checkpoint}")
-        self.click_print("a")
-        eventually("the printout", lambda: self.evaluate("!!document.querySelector('.runner-notes')"))
-        time.sleep(1)  # A press that comes sooner is taken for half of a double click.
+        self.send("Page.navigate", url=URL + path)
+        eventually("the page", lambda: self.evaluate(f"location.pathname == '{path}' && document.readyState == 'complete'"))
         if by_button:
-            self.click_print("button")
+            self.click(".printout button")
         else:
             self.evaluate("setTimeout(print)")
         [saved] = eventually("a PDF", lambda: [it for it in self.downloads.glob("*.pdf") if b"%%EOF" in it.read_bytes()])
@@ -171,7 +168,8 @@ def print_packs(browser):
         listed = runners
         pack = call("packs/make", checkpoint_id=well)
         for width, by_button in ways:
-            check_printout(sheets_of(browser.print_pack(well, width, by_button)), runners)
+            pdf = browser.print_page(f"/desk/{well}/packs/{pack}/print", width, by_button)
+            check_printout(sheets_of(pdf), runners)
         call("packs/close", checkpoint_id=well, pack_id=pack, seen=1)
 
 
@@ -185,7 +183,6 @@ with tempfile.TemporaryDirectory(ignore_cleanup_errors=True) as profile:
     browser = Browser(Path(profile))
     try:
         eventually("the server", try_signing_in)
-        browser.open_tab()
         print_packs(browser)
     finally:
         server.terminate()
