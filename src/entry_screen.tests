@@ -5,7 +5,8 @@ import ../share/journey { Visit }
 import ./example { places, today }
 import ./main { play }
 import ./moderation
-import ./packed { count_on_paper, entry, stay, wait_until, written_race }
+import ./packed { Spread, count_on_paper, entry, spread_race, stay, wait_until, written_race }
+import ./packs
 import ./people { id_of }
 import ./staffed { Staffed }
 import ./visits
@@ -19,6 +20,7 @@ fn find_runner(marshal: TestClient, checkpoint_id: Str, bib: Str) -> BrowserTab 
   tab
 }
 
+const sunday = "2027-02-28"
 const monday = "2027-03-01"
 const tuesday = "2027-03-02"
 
@@ -270,5 +272,58 @@ test "a reload doesn't put a typed time of day back under another date" with sce
     tab.type("Arrived at", "06:05")
     tab.reload()
     expect times_in(tab) == "2027-03-03 , 2027-03-03 " and tab.screen().contains("06:05")
+  })
+}
+
+test "a departure has its arrival's date, so a stay over midnight needs that changed"
+    with scenarios, test_tabs {
+  play(() => {
+    race = spread_race().race
+    Staffed { mo, nia, well, ridge, rosa, omar, .. } = race
+    _ = mo.send(Server.packs.make(well))
+    wait(30h)
+    tab = find_runner(mo, well, "17")
+    expect times_in(tab) == "{tuesday} , {tuesday} "
+    tab.type("Arrived on", monday)
+    expect times_in(tab) == "{monday} , {monday} "
+    tab.type("Arrived at", "10:00")
+    tab.type("Left at", "10:10")
+    tab.click("All were read")
+    tab.click("Enter Rosa")
+    expect visit_to_well(race, rosa) == Visit { arrived: today("10:00"), left: today("10:10") }
+    nia.send(Server.visits.arrive(ridge, rosa, today("13:00")))
+
+    tab.type("Bib number", "71")
+    expect times_in(tab) == "{monday} , {monday} "
+    tab.type("Arrived at", "23:50")
+    tab.type("Left at", "00:10")
+    tab.click("Enter Omar")
+    expect tab.is_visible("They can't leave before they arrive.")
+    tab.type("Left on", tuesday)
+    tab.click("Enter Omar")
+    expect visit_to_well(race, omar)
+      == Visit { arrived: today("23:50"), left: today("23:50") + 20m }
+  })
+}
+
+test "a departure has a recorded arrival's date, and keeps one that the marshal gave it"
+    with scenarios, test_tabs {
+  play(() => {
+    Spread { race, kofi, .. } = spread_race()
+    Staffed { mo, well, .. } = race
+    _ = mo.send(Server.packs.make(well))
+    wait(30h)
+    mo.send(Server.visits.arrive(well, kofi, today("10:00")))
+    tab = find_runner(mo, well, "171")
+    expect times_in(tab) == "{monday} 10:00, {monday} "
+    tab.type("Left at", "10:05")
+    tab.click("Enter Kofi")
+    expect visit_to_well(race, kofi) == Visit { arrived: today("10:00"), left: today("10:05") }
+
+    tab.type("Bib number", "71")
+    expect times_in(tab) == "{monday} , {monday} "
+    tab.type("Left on", tuesday)
+    tab.type("Arrived on", sunday)
+    expect times_in(tab) == "{sunday} , {tuesday} "
   })
 }

@@ -6,6 +6,7 @@ import ./entries { Stay, Tick }
 import ./example { today, write }
 import ./packs
 import ./printout
+import ./runners
 import ./staffed { Staffed, staffed_race }
 
 // Ann writes A to Omar, and then B, C and D to Rosa. D is held until 25 km.
@@ -22,6 +23,18 @@ pub fn written_race(is_b_from_bo: Bool = false) -> Written {
 
 // Mo makes Well's pack, at 09:00 unless the scene has waited. Returns its id.
 pub fn Written.make_pack(self) -> Text { @race.mo.send(Server.packs.make(@race.well)) }
+
+// Kofi is added, with bib 171. Ann writes A, B and C to Rosa. B is held until 25 km, and C until 40.
+pub data Spread { race: Staffed, kofi: Text, a: Text }
+
+pub fn spread_race() -> Spread {
+  race = staffed_race()
+  kofi = race.organizer.send(Server.runners.add(runners.Details { bib: 171, name: "Kofi" }))
+  a = write(race.ann, race.rosa, "Note A")
+  _ = write(race.ann, race.rosa, "Note B", hold: 25.0)
+  _ = write(race.ann, race.rosa, "Note C", hold: 40.0)
+  Spread { race, kofi, a }
+}
 
 pub fn wait_until(clock: Str) { wait(today(clock) - Clock.now()) }
 
