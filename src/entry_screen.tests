@@ -1,4 +1,4 @@
-import calls { Seen }
+import calls { Edit, Seen }
 import test_tabs { BrowserTab, css, open_blank_tab }
 import server/scenarios { TestClient, wait }
 import ../share/journey { Visit }
@@ -8,7 +8,7 @@ import ./moderation
 import ./packed { Spread, count_on_paper, entry, spread_race, stay, wait_until, written_race }
 import ./packs
 import ./people { id_of }
-import ./staffed { Staffed }
+import ./staffed { Staffed, staffed_race }
 import ./visits
 import ./tracking
 import ./runners
@@ -325,5 +325,75 @@ test "a departure has a recorded arrival's date, and keeps one that the marshal 
     tab.type("Left on", tuesday)
     tab.type("Arrived on", sunday)
     expect times_in(tab) == "{sunday} , {tuesday} "
+  })
+}
+
+// Days count from Monday, and the entry is typed on Thursday.
+type Day = Int where 0 <= it <= 2
+type Typing = arrival_day(Day) | arrival_time | departure_day(Day) | departure_time(Bool)
+type Recorded = nothing | arrival | both
+
+fn date_of(day: Int) -> Text { "2027-03-0{day + 1}" }
+
+test "in whatever order times are typed, a stay only changes days if someone said that it does" (
+  recorded: Recorded,
+  steps: [Typing; 6],
+) with scenarios, test_tabs {
+  set_time_limit(5m)
+  play(() => {
+    race = staffed_race()
+    Staffed { mo, well, rosa, .. } = race
+    _ = mo.send(Server.packs.make(well))
+    wait(72h)
+    var arrival_day = 3, has_arrived = false, own_day: Int? = none, has_left = false
+    if recorded is not :nothing {
+      (arrival_day, has_arrived) = (1, true)
+      mo.send(Server.visits.arrive(well, rosa, today("08:30") + 24h))
+    }
+
+    if recorded is :both {
+      (own_day, has_left) = (1, true)
+      was = Visit { arrived: today("08:30") + 24h }
+      now = Visit { ..was, left: today("08:40") + 24h }
+      _ = mo.send(Server.visits.correct(well, rosa, Edit.of(was, now)))
+    }
+
+    tab = find_runner(mo, well, "17")
+    for step in steps {
+      match step {
+        :arrival_day(day) => {
+          arrival_day = day
+          tab.type("Arrived on", date_of(day))
+        }
+        :arrival_time => {
+          has_arrived = true
+          tab.type("Arrived at", "08:30")
+        }
+        :departure_day(day) => {
+          if day == (own_day else arrival_day) { continue }
+          own_day = day
+          tab.type("Left on", date_of(day))
+        }
+        :departure_time(is_given) => {
+          has_left = is_given
+          tab.type("Left at", if is_given { "08:40" } else { "" })
+        }
+      }
+
+      expect (tab.value("Arrived on"), tab.value("Left on"))
+        == (date_of(arrival_day), date_of(own_day else arrival_day))
+    }
+
+    if not has_arrived { tab.type("Arrived at", "08:30") }
+    before = visit_to_well(race, rosa)
+    tab.click("Enter Rosa")
+    arrived = today("08:30") + 24h * arrival_day
+    left: Moment? = if has_left { today("08:40") + 24h * (own_day else arrival_day) } else { none }
+    if (left else arrived) < arrived {
+      expect visit_to_well(race, rosa) == before
+      expect tab.is_visible("They can't leave before they arrive.")
+    } else {
+      expect visit_to_well(race, rosa) == Visit { arrived, left }
+    }
   })
 }
