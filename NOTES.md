@@ -71,7 +71,8 @@ Paper:
 - The desk where such a note waits says whose pack has it, with neither its words nor its signature, and doesn't count it as unread. An organizer also sees its number and its writer there.
 - Anyone on the start list can be entered in a pack, even if they aren't on its time sheet. Removing their arrival doesn't let them be entered again.
 - An entry has to say of each of the runner's notes whether it was read, with neither answer chosen beforehand. It's refused if their times there, or their notes on paper, have changed since the screen showed them.
-- An entry's times each have a date and a time of day. Where no time is recorded, the date starts as that of the arrival in the last entry that had one and was saved from that screen, or else today's. Reloading or leaving the screen forgets it, and times that were typed but not saved are then quoted, and not put back. A date with no time of day counts as blank, and a time of day with no date is refused.
+- An entry's times each have a date and a time of day. Where no arrival is recorded, its date starts as that of the arrival in the last entry that had one and was saved from that screen, or else today's. Reloading or leaving the screen forgets it, and times that were typed but not saved are then quoted, and not put back. A date with no time of day counts as blank, and a time of day with no date is refused.
+- Where no departure is recorded, its date is the arrival's, and follows it until the marshal changes the departure's date, even if its time of day has been typed. A departure before the arrival is refused.
 - An entry can't clear an arrival that's already recorded. The marshal removes it at the desk.
 - A note that was read from paper is delivered in the name of whoever enters it, at the arrival or the pack's time, whichever is later. It counts as marked under that arrival. One that wasn't read comes off paper, and needs no times.
 - "Read" is refused with no arrival, or if the runner had left before the pack's minute. An arrival at a later checkpoint shows that as well as a departure does.

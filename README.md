@@ -22,7 +22,7 @@ For a checkpoint with no connection:
 1. **Make a pack** at its desk, as late as you can before setting out. It takes the notes that are waiting there. Their writers are told that they're on paper, and can't change or move them. Later notes don't join it.
 2. **Print it.** You get a time sheet, and then each runner's numbered notes on a new page. A reprint has the notes that are still on paper, with the same numbers.
 3. **At the checkpoint,** write down when each runner arrives and leaves, and tick each note as you read it out.
-4. **Enter it** when you have a connection. Type a bib, then the times, and say of each note whether it was read. Those that were are delivered, and the rest come off paper and wait as usual. The dates start as that of the last arrival that you entered, or else today's, so check them around midnight. A date with no time of day counts as blank. A runner can only be entered once, so put a wrong time or a wrong runner right at the desk, under "Fix a mistake".
+4. **Enter it** when you have a connection. Type a bib, then the times, and say of each note whether it was read. Those that were are delivered, and the rest come off paper and wait as usual. The arrival's date starts as that of the last one that you entered, or else today's, so check it around midnight. The departure's follows it until you change that, as you have to for a stay over midnight. A date with no time of day counts as blank. A runner can only be entered once, so put a wrong time or a wrong runner right at the desk, under "Fix a mistake".
 5. **Close it.** Any notes that are still on paper come off as not read. That's also what to do if a pack is lost. Organizers see the open ones under Organize > Packs.
 
 Enter a pack soon, since no other desk can read out its notes until you do.
@@ -32,6 +32,7 @@ Enter a pack soon, since no other desk can read out its notes until you do.
 - Whether a note on paper has been read, until that's entered. One that was read, and is then entered as not read or left in a closed pack, can be read to its runner again.
 - Where the runners are meanwhile. The board, the estimates and where notes wait all go by the times that have been entered so far.
 - Whether the times and ticks are true, who did the reading, or just when. A receipt has the name of whoever entered it, and the time of the arrival or of the pack, whichever is later.
+- Whether a date is wrong, if it fits the runner's other times.
 - Whether a runner had already withdrawn at the time that's entered, since a withdrawal has no time.
 
 ## Pasting a start list

@@ -163,6 +163,7 @@ test "dates start as today's, and then as that of the last arrival entered"
     tab.type("Arrived on", monday)
     tab.type("Arrived at", "23:50")
     tab.type("Left at", "00:10")
+    tab.type("Left on", tuesday)
     tab.click("All were read")
     tab.set_network(each(:ok, :lost_reply(1)))
     tab.click("Enter Rosa")
@@ -254,7 +255,7 @@ test "an entry is stopped if an arrival is recorded while it's being typed"
     expect visit_to_well(written.race, omar) == Visit { arrived: today("23:00") }
     expect times_in(tab) == "{tuesday} 06:00, {tuesday} " and count_on_paper(mo, well) == 3
     tab.click("Use theirs")
-    expect times_in(tab) == "{monday} 23:00, {tuesday} "
+    expect times_in(tab) == "{monday} 23:00, {monday} "
   })
 }
 
@@ -325,6 +326,26 @@ test "a departure has a recorded arrival's date, and keeps one that the marshal 
     tab.type("Left on", tuesday)
     tab.type("Arrived on", sunday)
     expect times_in(tab) == "{sunday} , {tuesday} "
+  })
+}
+
+test "a departure that has been typed follows an arrival that's recorded meanwhile"
+    with scenarios, test_tabs {
+  play(() => {
+    race = staffed_race()
+    Staffed { mo, pat, well, omar, .. } = race
+    _ = mo.send(Server.packs.make(well))
+    wait(22h)
+    tab = find_runner(mo, well, "71")
+    tab.type("Left at", "23:30")
+    pat.send(Server.visits.arrive(well, omar, today("23:00")))
+    wait(10s)
+    expect times_in(tab) == "{monday} 23:00, {monday} 23:30"
+    tab.click("Enter Omar")
+    expect visit_to_well(race, omar) == Visit { arrived: today("23:00") }
+    wait(5s)
+    tab.click("Enter Omar")
+    expect visit_to_well(race, omar) == Visit { arrived: today("23:00"), left: today("23:30") }
   })
 }
 

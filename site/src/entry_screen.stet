@@ -7,7 +7,7 @@ import widgets/toasts
 import ../../src/entries { RunnerEntry, Tick }
 import ../../src/packs { OpenPack }
 import ./layout { Shell }
-import ./moment_fields { MomentFields }
+import ./moment_fields { MomentFields, own_day_of }
 import ./pack_card { describe }
 
 view EntryScreen(
@@ -79,8 +79,8 @@ view EntryForm(pack: OpenPack, entry: RunnerEntry, last_arrival: Moment?, on.sav
     }
   >
     <h2><span class="bib">"{@runner.bib}"</span> " {@runner.name}"</h2>
-    <MomentFields label="Arrived" part={edit @draft.arrived} first_day={@first_day}/>
-    <MomentFields label="Left" part={edit @draft.left} first_day={@first_day}/>
+    <MomentFields label="Arrived" part={edit @draft.arrived} usual_day="{@first_day}"/>
+    <MomentFields label="Left" part={edit @draft.left} usual_day={own_day_of(@draft.arrived) else "{@first_day}"}/>
     if entry.notes.is_empty() {
       <p class="muted">"They have no notes in this pack."</p>
     } else {
