@@ -74,7 +74,7 @@ table slow_down(delay: Delay) -> (NetworkMode, Str) {
   :request    => (:late_request(1s), "entries/enter")
   :reply      => (:late_reply(1s), "entries/enter")
   :lost_reply => (:lost_reply(1), "entries/enter")
-  :refresh    => (:late_reply(1s), "account/me")
+  :refresh    => (:late_reply(1s), "entries/find")
 }
 
 // Any of the next bib's keys may come during the save, even if they only spell the last one again.

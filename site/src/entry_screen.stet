@@ -1,11 +1,12 @@
 // Where a marshal enters what happened on paper, one runner at a time.
-import calls
+import calls { Edit }
 import editing { Draft }
+import form_state
 import icons { Icon }
 import locale
 import widgets/toasts
-import ../../src/entries { RunnerEntry, Tick }
-import ../../src/packs { OpenPack }
+import ../../src/entries { RunnerEntry, Stay, Tick }
+import ../../src/tracking { Entrant }
 import ./layout { Shell }
 import ./moment_fields { MomentFields, own_day_of }
 import ./pack_card { describe }
@@ -18,12 +19,43 @@ view EntryScreen(
   live page = await Server.entries.find(id, pack_id, @bib.trim().to_int())
   var last_arrival: Moment? = none
 
+  // The runner who was last sent to be entered, until the marshal goes on to another bib.
+  var staying_with: Text? = none
+
+  // Their form says why they were refused, but may go before that has been read.
+  var warning: Text? = none
+
+  fn go_on() {
+    @staying_with = none
+    if @warning.take() is some(text) { toasts.show(text, kind: :error, duration: 0s) }
+  }
+
+  // This is the screen's job, since the runner's form may have gone by the time that it's saved.
+  fn enter(take runner: Entrant, take filled: FilledIn) {
+    @staying_with = if @bib.trim().to_int() == runner.bib { runner.id } else { none }
+    @warning = none
+    await Server.entries.enter(id, pack_id, runner.id, filled.ticks, filled.stay) catch refusal {
+      outcome = if refusal.kind is :uncertain { "may not have been" } else { "wasn't" }
+      @warning = "{runner.name} {outcome} entered. {refusal.message}"
+      if @staying_with == runner.id { fail refusal }
+      return go_on()
+    }
+
+    toasts.show("{runner.name} has been entered.", kind: :success)
+    if form_state.typed(filled.stay).arrived is some(arrived) { @last_arrival = arrived }
+    if @staying_with == runner.id {
+      @bib = ""
+      Window.focus("bib")
+    }
+  }
+
   <title>"Enter {@page.pack.checkpoint}'s pack"</title>
   <div class="stack entering">
     <a class="row" href="/desk/{id}"><Icon name={icons.arrow_left}/>"Back to the desk"</a>
     <hgroup><h1>"Enter {@page.pack.checkpoint}'s pack"</h1><p>{describe(@page.pack)}</p></hgroup>
     <label>
-      "Bib number" <input id="bib" inputmode="numeric" autocomplete="off" value={edit @bib}/>
+      "Bib number"
+      <input id="bib" inputmode="numeric" autocomplete="off" value={edit @bib} on.input={go_on()}/>
     </label>
     if @page.found is some(found) {
       if found.is_entered {
@@ -31,14 +63,9 @@ view EntryScreen(
       } else {
         <EntryForm
           key={found.runner.id}
-          pack={@page.pack}
           entry={found}
           last_arrival={@last_arrival}
-          on.save={
-            if value is not none { @last_arrival = value }
-            @bib = ""
-            Window.focus("bib")
-          }
+          on.enter={await enter(found.runner, value)}
         />
       }
     } else if @bib.is_blank() {
@@ -49,8 +76,9 @@ view EntryScreen(
   </div>
 }
 
-// `on.save` is given the arrival that was entered.
-view EntryForm(pack: OpenPack, entry: RunnerEntry, last_arrival: Moment?, on.save: Moment?) {
+data FilledIn { ticks: List<Tick>, stay: Edit<Stay> }
+
+view EntryForm(entry: RunnerEntry, last_arrival: Moment?, on.enter: FilledIn) {
   live runner = entry.runner
   var draft = Draft.of(entry.stay)
   var first_day =
@@ -67,16 +95,15 @@ view EntryForm(pack: OpenPack, entry: RunnerEntry, last_arrival: Moment?, on.sav
     })
   }
 
+  fn send(take given: List<Tick>, stay: Edit<Stay>) {
+    await on.enter(FilledIn { ticks: given, stay })
+  }
+
   <form
     class="card"
     edits={edit @draft}
     key={@runner.id}
-    on.submit={
-      (name, arrived) = (copy @runner.name, @draft.arrived.value())
-      await Server.entries.enter(pack.checkpoint_id, pack.id, @runner.id, ticks(), form)
-      toasts.show("{name} has been entered.", kind: :success)
-      await on.save(arrived)
-    }
+    on.submit={await send(ticks(), form)}
   >
     <h2><span class="bib">"{@runner.bib}"</span> " {@runner.name}"</h2>
     <MomentFields label="Arrived" part={edit @draft.arrived} usual_day="{@first_day}"/>
