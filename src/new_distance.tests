@@ -1,10 +1,13 @@
 // An organizer gives a checkpoint a new distance, and is first told what that does to the notes.
 import test_tabs { BrowserTab, css }
-import server/scenarios
-import ./example { column, places }
+import server/scenarios { TestClient }
+import ../share/course { Distance }
+import ./example { column, deliver_next, places, write }
 import ./main { play }
-import ./packed { spread_race }
+import ./packed { Spread, spread_race }
 import ./staffed { Staffed }
+import ./visits
+import ./notes
 
 fn change(tab: BrowserTab, checkpoint: Str, field: Str, text: Str) {
   tab.click("Edit {checkpoint}")
@@ -50,5 +53,58 @@ test "an organizer is told that a note would wait elsewhere, and otherwise isn't
     change(tab, "Finish", "Name", "End")
     expect tab.count(css("dialog")) == 0 and column(tab, 2) == ["9 km", "24.9 km", "40 km"]
     expect places(ann) == ["End", "End", "Well"]
+  })
+}
+
+// Where each of a writer's notes is waiting, in an order that doesn't change.
+fn waiting_places(writer: TestClient) -> List<Text?> {
+  writer.send(Server.notes.mine()).flat_map(thread => thread.notes).map(note => {
+    if note.status is :waiting(stop) { some(Text(stop.name)) } else { none }
+  })
+}
+
+test "whatever the new distance, the warning says just what writers then see"
+    with scenarios, test_tabs {
+  set_time_limit(5m)
+  play(() => {
+    Spread { race, kofi, .. } = spread_race()
+    Staffed { organizer, nia, ann, ridge, omar, .. } = race
+    holds: List<Distance> = [20.0, 40.0, 45.0]
+    for hold in holds { _ = write(ann, omar, "For Omar", hold: hold) }
+    for _ in 0..2 { _ = write(ann, kofi, "For Kofi") }
+    nia.send(Server.visits.arrive(ridge, kofi))
+    deliver_next(nia, ridge, kofi)
+    nia.send(Server.visits.leave(ridge, [copy kofi]))
+
+    before = waiting_places(ann)
+    tab = organizer.open_tab("/organize")
+    (checkpoint, distance) = each(
+      ("Well", "9"),
+      ("Well", "22"),
+      ("Well", "50"),
+      ("Ridge", "5"),
+      ("Ridge", "41"),
+      ("Finish", "24"),
+      ("Finish", "45"),
+    )
+    change(tab, checkpoint, "Distance (km)", distance)
+    told = warning(tab)
+    if not told.is_empty() {
+      expect waiting_places(ann) == before
+      tab.click("Change the distance")
+    }
+
+    expect column(tab, 2).has("{distance} km")
+    var returned = 0, moved = 0
+    for index, place in waiting_places(ann) {
+      if before[index] is none or before[index] == place { continue }
+      if place is none { returned += 1 } else { moved += 1 }
+    }
+
+    expect told
+      == [(returned, "be returned"), (moved, "wait at a different checkpoint")]
+        .filter(((count, _)) => count > 0)
+        .map(((count, fate)) => "{count.with_noun("note", "notes")} would {fate}.")
+        .join(" ")
   })
 }
