@@ -30,20 +30,22 @@ The race:
 14. No arrival is removed without an entry that organizers can see. Nobody else can see one, and nobody can change or erase one.
 15. A runner has left a checkpoint when a marshal says so, or when they're recorded at any later one. Arriving isn't leaving.
 16. No checkpoint remains for a runner who has withdrawn, so their unread notes are returned. If the organizer puts them back in, the notes wait again.
+17. Only organizers learn how many notes a new distance would affect.
 
 Paper:
 
-17. A checkpoint has one open pack at most, and only those who work its desk see it. Meanwhile the checkpoint isn't removed or given another distance.
-18. A pack takes every note that's waiting at its checkpoint and isn't on paper, when it's made. No note joins it later.
-19. A note is on paper in one pack at most. Meanwhile its words never change, its writer can't move it or take it back, and nothing delivers it but that pack's entry, even if people act together.
-20. A note from paper is delivered only once, at its pack's checkpoint, never before its distance, and at a time when the entered times put its runner there.
-21. A runner is entered once for each pack, whole or not at all.
-22. A note comes off paper only when its runner is entered, its pack is closed, or an organizer deletes it.
-23. What's printed is the whole pack, whatever its size and however printing is started.
-24. Saving an entry never changes what has been typed for the next.
+18. A checkpoint has one open pack at most, and only those who work its desk see it. Meanwhile the checkpoint isn't removed or given another distance.
+19. A pack takes every note that's waiting at its checkpoint and isn't on paper, when it's made. No note joins it later.
+20. A note is on paper in one pack at most. Meanwhile its words never change, its writer can't move it or take it back, and nothing delivers it but that pack's entry, even if people act together.
+21. A note from paper is delivered only once, at its pack's checkpoint, never before its distance, and at a time when the entered times put its runner there.
+22. A runner is entered once for each pack, whole or not at all.
+23. A note comes off paper only when its runner is entered, its pack is closed, or an organizer deletes it.
+24. What's printed is the whole pack, whatever its size and however printing is started.
+25. Saving an entry never changes what has been typed for the next.
 
 ## Other things that people will notice
 - The furthest checkpoint is the finish. Notes still wait there for a finisher until a marshal says that they've left.
+- If a checkpoint's new distance would return any waiting notes, or make any wait at a different checkpoint, the organizer is first told how many of each, and confirms or cancels. That counts notes on paper, but not returned ones that would wait again. It's only a warning, so the change isn't refused if the numbers have altered meanwhile. Nothing is asked otherwise, or about a distance that's refused.
 - A note that has nowhere to wait is still accepted, after a warning, and shows as returned. It waits again if its distance, the course or its runner's times change so that it can.
 - A note has up to 800 characters.
 - A note is said to have missed its runner once it's beyond the checkpoint where it first waited, counting from when it was written, moved or given a new distance. That's never said if it had nowhere to wait then, if that checkpoint has been removed, or while it's in that checkpoint's pack.

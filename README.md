@@ -94,8 +94,8 @@ Estimates, as the functions in share/ work them out:
 
 ## What's only checked or tested
 - **Checked on every change:** that a runner's times run in order and begin no earlier than the race. It's proved that a change which passes this check leaves every runner's times in order. Also that bibs and distances are unique, which the routing checks again whenever it reads the course, and that only an organizer sets someone else's name.
-- **Tested against a plain model,** on generated races (src/model.tests): that recording, correcting and removing a time succeed when they should and save what was sent, that a desk lists each runner with the right count of unread notes, that its notes come once each, oldest first, and that removals are listed newest first, with the right names and counts. For packs: that an entry succeeds when it should and saves the times that were sent, who is on a time sheet, how notes are numbered and ordered, whose pack a desk says that a note is in, and that open packs are listed oldest first, with the right counts.
-- **Tested for leaks:** that no refused change, and nothing that a marshal is sent, gives away a note that they may not see, and that only an organizer can learn an email address.
+- **Tested against a plain model,** on generated races (src/model.tests): that recording, correcting and removing a time succeed when they should and save what was sent, that a desk lists each runner with the right count of unread notes, that its notes come once each, oldest first, that removals are listed newest first, with the right names and counts, and how many notes an organizer is told that a new distance would return or send elsewhere. For packs: that an entry succeeds when it should and saves the times that were sent, who is on a time sheet, how notes are numbered and ordered, whose pack a desk says that a note is in, and that open packs are listed oldest first, with the right counts.
+- **Tested for leaks:** that no refused change, and nothing that a marshal is sent, gives away a note that they may not see, and that only an organizer can learn an email address, or how many notes a new distance would affect.
 - **Tested by examples:** that the board and a runner's page are given the right times to estimate from, when a note is said to have missed a checkpoint, that times are recorded to the minute, whom an organizer is told wrote a note, which checkpoints they're told have a deleted one on paper, who can be posted, that a marshal who's invited again as something else loses their posts, that a pasted start list loses no runner and is refused if its headings don't fit, the accounts, and all that the page draws, including the search for a runner, where a move says that a note would wait, and an entry's dates. The scenes include marshals and writers who act together, stale screens, lost replies and restarts. test/large_race.py runs 1,000 runners and 10,000 notes through the built server, and then a supporter who writes as much as they may and moves it all, a removal for every runner, a pack of 7,000 notes, and the deletion of that supporter's notes.
 - **Tested on paper:** test/printing.py prints packs of 90, 200 and 1,000 runners to PDF in Chromium, and reads back that the time sheet has each once and in order, that none of its sheets is empty, and that the notes start a new one. No other browser has been tried.
 

@@ -3,6 +3,7 @@
 import calls
 import server/backend { Tx, User }
 import server/private_rows { Private }
+import ../share/course { Distance }
 import ../share/routing { waiting_stop }
 import ./roles { Role }
 import ./state { Note, Pack, State, max_notes_in_all }
@@ -203,4 +204,53 @@ pub fn notes_in_pack(
 // A note to this runner is saved under this id, and is on paper in this checkpoint's pack.
 pub spec fn is_in_pack(db: State, checkpoint_id: Str, runner_id: Str, id: Str) -> Bool {
   db.note(id)?.runner_id == runner_id and db.on_paper.row(id)?.checkpoint_id == checkpoint_id
+}
+
+// ## The whole course
+
+// Returns the distance that each of a runner's waiting notes is held until, whichever desk it's at.
+pub fn waiting_holds(db: State, caller: Caller, runner_id: Str) -> List<Distance?> {
+  claim succeeds == (caller.rank >= Role.organizer.rank())
+
+  claim if succeeds {
+    every hold in result {
+      any id: Text { is_waiting(db, runner_id, id) and db.note(id)?.hold == hold }
+    }
+  }
+
+  // None is left out.
+  claim if succeeds {
+    every id: Text {
+      if is_waiting(db, runner_id, id) { result.has(db.note(id)?.hold) }
+    }
+  }
+
+  if caller.rank < Role.organizer.rank() { fail calls.refusal(:forbidden) }
+  journey = db.journey(runner_id)
+  rows = db.notes.all_with_key(it => it.runner, runner_id).to_list()
+  prove every (id, stored) in rows {
+    db.notes.row(id) == stored and db.note(id)?.runner_id == runner_id
+  }
+
+  prove every id: Text {
+    if db.note(id)?.runner_id == runner_id {
+      any row in rows { row.0 == id }
+    }
+  }
+
+  rows
+    .filter(((id, _)) => not db.deliveries.has(id))
+    .map(((_, stored)) => {
+      note = stored.read(private_rows.read_as(stored.owner)) else panic("its owner can read it")
+      note.hold
+    })
+    .filter(hold => waiting_stop(journey, hold) is not none)
+}
+
+// A note to this runner is saved under this id, and is waiting at some desk.
+pub spec fn is_waiting(db: State, runner_id: Str, id: Str) -> Bool {
+  db.note(id) is some(note)
+    and note.runner_id == runner_id
+    and db.deliveries.row(id) is none
+    and waiting_stop(db.journey(runner_id), note.hold) is not none
 }

@@ -1,10 +1,13 @@
 // The organizer lays out the course.
 import calls { Edit, Seen }
 import fields
-import server/backend { Staff, Tx }
+import server/backend { Staff, Tx, User }
 import ../share/course { Distance, Name, km_text }
+import ../share/journey { Journey, Stop }
+import ../share/routing { waiting_stop }
+import ./access
 import ./posts
-import ./state { Checkpoint, State }
+import ./state { Checkpoint, State, out_of_order }
 
 pub data Details { name: Name, distance: Distance, is_camp: Bool = false }
 
@@ -37,6 +40,38 @@ export mutation update(_: Staff, edit db: State, id: Text, change: Edit<Details>
   details
 }
 
+// How many waiting notes would be returned, and how many would wait at a different checkpoint.
+pub data Effect { returned: Int = 0, rerouted: Int = 0 }
+
+// What giving a checkpoint this distance would do. It's refused if the change itself would be.
+export query effect_of_distance(staff: Staff, db: State, id: Text, distance: Distance) -> Effect {
+  _ = db.checkpoint(id)
+  check_distance(db, id, distance)
+  caller = access.asking(User.of_staff(staff))
+  var effect = Effect {}
+  for runner_id in db.runners.all().keys() {
+    journey = db.journey(runner_id)
+    altered = with_distance(journey, id, distance)
+    if not altered.is_in_order(db.race.start) { fail calls.invalid(out_of_order) }
+    for hold in access.waiting_holds(db, caller, runner_id) {
+      destination = waiting_stop(altered, hold)?.id
+      if destination is none {
+        effect.returned += 1
+      } else if destination != waiting_stop(journey, hold)?.id {
+        effect.rerouted += 1
+      }
+    }
+  }
+
+  effect
+}
+
+// The journey as it would be if this checkpoint were at `distance`, where no other is.
+fn with_distance(journey: Journey, id: Str, distance: Distance) -> Journey {
+  stops = journey.stops.map(stop => if stop.id == id { Stop { ..stop, distance } } else { stop })
+  Journey { ..journey, stops: stops.sorted_by(stop => stop.distance) }
+}
+
 // Any notes that were waiting there move on to the next checkpoint.
 export mutation remove(_: Staff, edit db: State, id: Text, seen: Seen<Details>) {
   saved = db.checkpoints.get(id) else return
@@ -55,6 +90,11 @@ export mutation remove(_: Staff, edit db: State, id: Text, seen: Seen<Details>) 
 
 fn save(edit db: State, id: Str, details: Details) {
   Details { name, distance, is_camp } = details
+  check_distance(db, id, distance)
+  db.checkpoints.put(id, Checkpoint { name, distance, is_camp })
+}
+
+fn check_distance(db: State, id: Str, distance: Distance) {
   if db.checkpoints.find(it => it.distance, distance.units) is some((other_id, other))
       and other_id != id {
     fail calls.invalid("{other.name} is already at {km_text(distance)}.", field: "distance")
@@ -63,6 +103,4 @@ fn save(edit db: State, id: Str, details: Details) {
   if db.packs.has(id) and db.checkpoint(id).distance != distance {
     fail calls.invalid("It can't be moved while it has an open pack.", field: "distance")
   }
-
-  db.checkpoints.put(id, Checkpoint { name, distance, is_camp })
 }

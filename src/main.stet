@@ -18,12 +18,13 @@ import ./privacy
 import ./routes
 import ./state { database }
 
-// Only these can look inside a saved note. The first three have claims about whom they show it to,
+// Only these can look inside a saved note. The first four have claims about whom they show it to,
 // and the rules show it to nobody.
 claim never uses private_rows.read_as except [
   access.own_note,
   access.notes_at_desk,
   access.notes_in_pack,
+  access.waiting_holds,
   state.State.rules,
   state.State.invariants,
 ]

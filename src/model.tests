@@ -348,6 +348,16 @@ fn Model.take_step(edit self, edit live: Live, step: Step) {
       next.km[place] = distances[pick]
       was = checkpoints.Details { name: names[place], distance: @km[place], is_camp: place == 1 }
       moved = checkpoints.Details { ..was, distance: distances[pick] }
+      asking = Server.checkpoints.effect_of_distance(place_id, distances[pick])
+      if is_allowed and next.is_possible() {
+        waiting = @notes.filter(note => note.read_at is none and @desk_of(note) is not none)
+        returned = waiting.count(note => next.desk_of(note) is none)
+        rerouted = waiting.count(note => next.desk_of(note) != @desk_of(note)) - returned
+        expect client.send(asking) == checkpoints.Effect { returned, rerouted }
+      } else {
+        expect 400 <= client.post_call(asking).status() < 500
+      }
+
       client.post_call(Server.checkpoints.update(place_id, Edit.of(was, moved)))
     }
     :make_pack => {

@@ -2,12 +2,14 @@
 import test_tabs { BrowserTab, css }
 import server/scenarios { TestClient }
 import ../share/course { Distance }
-import ./example { column, deliver_next, places, write }
+import ./checkpoints { Effect }
+import ./example { column, deliver_next, places, today, write }
 import ./main { play }
 import ./packed { Spread, spread_race }
 import ./staffed { Staffed }
 import ./visits
 import ./notes
+import ./packs
 
 fn change(tab: BrowserTab, checkpoint: Str, field: Str, text: Str) {
   tab.click("Edit {checkpoint}")
@@ -106,5 +108,50 @@ test "whatever the new distance, the warning says just what writers then see"
         .filter(((count, _)) => count > 0)
         .map(((count, fate)) => "{count.with_noun("note", "notes")} would {fate}.")
         .join(" ")
+  })
+}
+
+test "a distance that can't be saved is refused with no question" with scenarios, test_tabs {
+  set_time_limit(2m)
+  play(() => {
+    Staffed { organizer, mo, nia, well, ridge, finish, omar, .. } = spread_race().race
+    mo.send(Server.visits.arrive(well, omar, today("08:10")))
+    nia.send(Server.visits.arrive(ridge, omar, today("08:50")))
+    _ = nia.send(Server.packs.make(finish))
+    tab = organizer.open_tab("/organize")
+    for (checkpoint, distance, place, reason) in [
+      ("Ridge", "10", ".field-error", "Well is already at 10 km."),
+      ("Ridge", "5", ".form-error", "That doesn't fit the times that have already been recorded."),
+      ("Finish", "39", ".field-error", "It can't be moved while it has an open pack."),
+    ] {
+      change(tab, checkpoint, "Distance (km)", distance)
+      expect warning(tab) == "" and tab.texts(css(place)) == [Text(reason)]
+      tab.click("Cancel")
+    }
+  })
+}
+
+test "a new distance is saved even if more notes are affected by the time that it's confirmed"
+    with scenarios, test_tabs {
+  set_time_limit(2m)
+  play(() => {
+    Staffed { organizer, ann, bo, omar, .. } = spread_race().race
+    tab = organizer.open_tab("/organize")
+    change(tab, "Finish", "Distance (km)", "39.8")
+    _ = write(bo, omar, "Well done", hold: 40.0)
+    scenarios.wait(5s)
+    tab.click("Change the distance")
+    expect places(ann)[0] == "returned" and places(bo) == ["returned"]
+  })
+}
+
+test "only an organizer learns how many notes a new distance would affect" with scenarios {
+  play(() => {
+    Staffed { organizer, mo, nia, ann, finish, .. } = spread_race().race
+    asking = Server.checkpoints.effect_of_distance(finish, 39.8)
+    expect organizer.send(asking) == Effect { returned: 1 }
+    for outsider in [copy ann, copy mo, copy nia] {
+      expect outsider.send(asking) fails e and e.kind is :forbidden
+    }
   })
 }

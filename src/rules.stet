@@ -172,7 +172,7 @@ pub State is saved_state.Stored {
     checks.guard_rule(
       "a runner's times run in the order of the course",
       is_ordered,
-      message: "That doesn't fit the times that have already been recorded.",
+      message: out_of_order,
     )
 
     // At a start, `before`'s tables have a size of 0, and these tell its proof that they're empty.
@@ -201,6 +201,8 @@ pub State is saved_state.Stored {
     }
   }
 }
+
+pub const out_of_order = "That doesn't fit the times that have already been recorded."
 
 // One transaction, and who made it.
 type Change { before: read State, after: read State, user_id: Text, rank: Int, now: Moment }

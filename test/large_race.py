@@ -84,6 +84,8 @@ def run_race():
     assert waiting_at(course[14]) == 0
     assert waiting_at(course[15]) == 5 * RUNNERS
     assert waiting_at(course[29]) == RUNNERS
+    assert timed("checkpoints/effect_of_distance", id=course[29], distance=239) == {"returned": RUNNERS, "rerouted": 0}
+    assert timed("checkpoints/effect_of_distance", id=course[15], distance=300) == {"returned": 0, "rerouted": 5 * RUNNERS}
     assert len(timed("tracking/board")["runners"]) == RUNNERS
     assert sum(runner["written"] for runner in timed("runners/list")) == NOTES_EACH * RUNNERS
 

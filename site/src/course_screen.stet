@@ -1,14 +1,15 @@
 // Where the organizer names the race and lays out its course.
-import calls
+import calls { Edit }
 import editing { Draft }
+import form_state
 import icons { Icon }
 import text_search
 import extra/data_table
 import widgets/combobox { MultiSelect, Option }
 import widgets/dialog
 import widgets/toasts
-import ../../share/course { km_text }
-import ../../src/checkpoints { ListedCheckpoint }
+import ../../share/course { Distance, km_text }
+import ../../src/checkpoints { Details, ListedCheckpoint }
 import ../../src/people
 import ../../src/posts
 import ../../src/race
@@ -142,15 +143,15 @@ view CheckpointButtons(listed: ListedCheckpoint) {
 view CheckpointEditor(listed: ListedCheckpoint, on.close) {
   var draft = Draft.of(listed.details)
 
+  fn save(change: Edit<Details>) {
+    distance = form_state.typed(change).distance
+    if distance != listed.details.distance and not await confirm_distance(listed, distance) { return }
+    await Server.checkpoints.update(listed.id, change)
+    on.close()
+  }
+
   <dialog.Dialog aria-label="Edit a checkpoint" on.close={on.close()}>
-    <form
-      edits={edit @draft}
-      key={listed.id}
-      on.submit={
-        await Server.checkpoints.update(listed.id, form)
-        on.close()
-      }
-    >
+    <form edits={edit @draft} key={listed.id} on.submit={await save(form)}>
       <h2>"Edit {listed.details.name}"</h2>
       <Field label="Name" value={edit @draft.name} required/>
       <Field label="Distance (km)" inputmode="decimal" value={edit @draft.distance} required/>
@@ -158,6 +159,20 @@ view CheckpointEditor(listed: ListedCheckpoint, on.close) {
       <SaveOrCancel on.cancel={on.close()}/>
     </form>
   </dialog.Dialog>
+}
+
+// Only asks if any notes would be affected. Returns false if the organizer thinks better of it.
+fn confirm_distance(take listed: ListedCheckpoint, distance: Distance) -> Bool {
+  effect = await Server.checkpoints.effect_of_distance(listed.id, distance)
+  warnings = [(effect.returned, "be returned"), (effect.rerouted, "wait at a different checkpoint")]
+    .filter(((count, _)) => count > 0)
+    .map(((count, fate)) => "{count.with_noun("note", "notes")} would {fate}.")
+  if warnings.is_empty() { return true }
+  await dialog.confirm(
+    "Move {listed.details.name} to {km_text(distance)}?",
+    detail: warnings.join(" "),
+    accept: "Change the distance",
+  )
 }
 
 view NewCheckpointForm() {
