@@ -1,9 +1,10 @@
 // What a writer and a marshal see when a note is moved.
 import test_tabs { BrowserTab, css, in_row }
-import server/scenarios { becomes_true, wait }
+import server/scenarios { TestClient, becomes_true, wait }
 import ./example { places }
 import ./main { play }
 import ./moving { Misaddressed, addressees, misaddressed_race, move_to }
+import ./packed { Spread, spread_race }
 import ./runners
 import ./staffed { Staffed, unread_at }
 import ./visits
@@ -127,5 +128,33 @@ test "a marshal who marks a note that has just been moved is told why it wasn't 
     expect becomes_true(1m, () => desk.screen().contains("may have taken it back, moved it"))
     wait(10s)
     expect unread_at(mo, well, omar) == 2
+  })
+}
+
+// Moves a note as another of Ann's screens would, and lets this one hear of it.
+fn move_elsewhere(ann: TestClient, id: Str, runner_id: Str, revision: Int) {
+  ann.send(move_to(runner_id, id, revision: revision))
+  wait(5s)
+}
+
+test "an edit and a taking back can be finished after a move on another screen"
+    with scenarios, test_tabs {
+  play(() => {
+    Spread { race, kofi, a } = spread_race()
+    Staffed { ann, rosa, omar, .. } = race
+    is_in_my_notes = each(true, false)
+    tab = ann.open_tab(if is_in_my_notes { "/notes" } else { "/runners/{rosa}" })
+    press(tab, "Note A", "Edit")
+    tab.type(css("dialog textarea"), "New words")
+    move_elsewhere(ann, a, omar, 0)
+    expect tab.count(css("dialog")) == 1 and tab.value(css("dialog textarea")) == "New words"
+    tab.click("Save")
+    expect addressees(ann) == ["Note C for Rosa", "Note B for Rosa", "New words for Omar"]
+
+    if not is_in_my_notes { tab.visit("/runners/{omar}") }
+    press(tab, "New words", "Take back")
+    move_elsewhere(ann, a, kofi, 2)
+    tab.click("Delete it")
+    expect addressees(ann) == ["Note C for Rosa", "Note B for Rosa"]
   })
 }
