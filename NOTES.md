@@ -51,7 +51,8 @@ Paper:
 - A note is said to have missed its runner once it's beyond the checkpoint where it first waited, counting from when it was written, moved or given a new distance. That's never said if it had nowhere to wait then, if that checkpoint has been removed, or while it's in that checkpoint's pack.
 - A writer can move a waiting or returned note to any other runner, even one for whom it would be returned. They do so in My notes or on its runner's page, find the runner by part of a name or a bib, and are first told where it would wait or why it would be returned.
 - A moved note keeps its words, its signature, its distance and the time when it was written, which gives its place among the new runner's notes.
-- A move is refused if the note has been changed or moved since the screen showed it, even if it has been put back as it was. A move doesn't stop an edit or a taking back that was begun on another screen.
+- A move is refused if the note has been changed or moved since the screen showed it, even if it has been put back as it was.
+- An edit or a taking back that has been begun stays open for as long as its note can be changed, even if the note is moved, or is no longer on that screen. The edit leaves it with its new runner. Once the note can't be changed, they close with a notice.
 - A marshal sees the name that a note is signed with, and is sent nothing of its writer's account. At a desk, an organizer also sees the writer's name and email address. The writer sees the name of the marshal who delivered it.
 - A marshal who tries to deliver a note that's already been read out is only told who did so, and where, if they work that desk.
 - A delivery is refused if the writer has changed the note's words since the marshal saw them.

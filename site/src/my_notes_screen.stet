@@ -4,6 +4,7 @@ import ../../src/note_status { Status }
 import ../../src/notes { Thread }
 import ./layout { Shell }
 import ./note_card { NoteCard }
+import ./note_dialogs { Begun, NoteDialogs }
 import ./progress_words { tone_of, whereabouts }
 
 table Shelf  | label: Str  | empty: Str {
@@ -28,6 +29,7 @@ fn count_on(shelf: Shelf, threads: [Thread]) -> Int {
 
 view MyNotesScreen(edit show: Shelf = :everything) at "/notes" in Shell {
   live threads = await Server.notes.mine()
+  var begun: Begun? = none
 
   <title>"My notes"</title>
   <header>
@@ -51,12 +53,15 @@ view MyNotesScreen(edit show: Shelf = :everything) at "/notes" in Shell {
   <tabs.Panel id="shelves">
     if count_on(@show, @threads) == 0 { <p class="empty">{@show.empty}</p> }
     for thread in @threads key thread.runner.id {
-      if count_on(@show, [copy thread]) > 0 { <ThreadSection thread={thread} shelf={@show}/> }
+      if count_on(@show, [copy thread]) > 0 {
+        <ThreadSection thread={thread} shelf={@show} on.begin={@begun = value}/>
+      }
     }
   </tabs.Panel>
+  <NoteDialogs threads={@threads} begun={edit @begun}/>
 }
 
-view ThreadSection(thread: Thread, shelf: Shelf) {
+view ThreadSection(thread: Thread, shelf: Shelf, on.begin: Begun) {
   <div class="thread">
     <div class="addressee">
       <h2><a href="/runners/{thread.runner.id}">{thread.runner.name}</a></h2>
@@ -65,7 +70,7 @@ view ThreadSection(thread: Thread, shelf: Shelf) {
     </div>
     <ul class="notes" tabindex="-1">
       for note in thread.notes if shelf.holds(note.status) {
-        <NoteCard note={note} thread={thread}/>
+        <NoteCard note={note} thread={thread} on.begin={on.begin(value)}/>
       }
     </ul>
   </div>

@@ -1,16 +1,16 @@
 // One of a writer's notes, with the news of it.
 import calls
 import icons { Icon }
-import widgets/dialog
 import widgets/toasts
 import ../../share/course { km_text }
 import ../../share/journey { Stop }
 import ../../src/notes { OwnNote, Thread }
 import ./clock { when }
-import ./note_forms { NoteEditor, NoteMover, explain }
+import ./note_dialogs { Begun, Intent, can_be_changed }
+import ./note_forms { NoteMover, explain }
 import ./progress_words { arrival_estimate }
 
-pub view NoteCard(note: OwnNote, thread: Thread) {
+pub view NoteCard(note: OwnNote, thread: Thread, on.begin: Begun) {
   live letter = note.letter
 
   <li class="card note" tabindex="-1">
@@ -21,8 +21,12 @@ pub view NoteCard(note: OwnNote, thread: Thread) {
         "Signed {@letter.signature} · {when(note.written)}"
         if @letter.hold is some(hold) { " · held until {km_text(hold)}" }
       </small>
-      if note.status is not :delivered(_) and note.paper is none {
-        <NoteButtons note={note} runner_id={thread.runner.id}/>
+      if can_be_changed(note) {
+        <NoteButtons
+          note={note}
+          runner_id={thread.runner.id}
+          on.begin={on.begin(Begun { note_id: note.id, intent: value })}
+        />
       }
     </footer>
   </li>
@@ -67,34 +71,18 @@ fn outlook(stop: Stop, thread: Thread) -> Text {
   "Further along the course, at {km_text(stop.distance)}."
 }
 
-view NoteButtons(note: OwnNote, runner_id: Text) {
+view NoteButtons(note: OwnNote, runner_id: Text, on.begin: Intent) {
   live decision = calls.deciding_on(note.letter)
   live move_decision = calls.deciding_on(note.revision)
-  var is_editing = false
   var is_moving = false
 
   <div class="row-buttons">
-    <button class="ghost small" on.click={@is_editing = true}>"Edit"</button>
+    <button class="ghost small" on.click={on.begin(:editing)}>"Edit"</button>
     <button class="ghost small" on.click={@is_moving = true}>"Move"</button>
-    <button
-      class="ghost small"
-      on.click={
-        if await dialog.confirm(
-          "Take this note back?",
-          detail: "It will be deleted, and won't be read out.",
-          accept: "Delete it",
-          is_destructive: true,
-        ) {
-          await Server.notes.take_back(note.id, @decision.seen)
-        }
-      }
-    >
+    <button class="ghost small" on.click={on.begin(:taking_back(@decision.seen))}>
       "Take back"
     </button>
   </div>
-  if @is_editing {
-    <NoteEditor note={note} runner_id={runner_id} on.close={@is_editing = false}/>
-  }
   if @is_moving {
     <NoteMover
       letter={note.letter}

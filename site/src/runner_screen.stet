@@ -11,6 +11,7 @@ import ./clock { when }
 import ./course_map { CourseMap, Pin, drawn_distance }
 import ./layout { Shell }
 import ./note_card { NoteCard }
+import ./note_dialogs { Begun, NoteDialogs }
 import ./note_forms { NewNoteForm }
 import ./progress_words { arrival_estimate, whereabouts }
 
@@ -20,6 +21,7 @@ view RunnerScreen(id: Text) at "/runners/{id}" in Shell {
   live threads = await Server.notes.mine()
   live thread = @threads.first_where(it => it.runner.id == id)
   live progress = progress_of(@page.journey, @page.start)
+  var begun: Begun? = none
 
   <title>{@page.runner.name}</title>
   <CourseMap
@@ -37,7 +39,9 @@ view RunnerScreen(id: Text) at "/runners/{id}" in Shell {
       if @thread is some(mine) {
         <h3>"Your notes"</h3>
         <ul class="notes" tabindex="-1">
-          for note in mine.notes { <NoteCard note={note} thread={mine}/> }
+          for note in mine.notes {
+            <NoteCard note={note} thread={mine} on.begin={@begun = value}/>
+          }
         </ul>
       }
     </section>
@@ -49,6 +53,7 @@ view RunnerScreen(id: Text) at "/runners/{id}" in Shell {
       <p class="muted"><small>"Times are in your own time zone."</small></p>
     </section>
   </div>
+  <NoteDialogs threads={@threads} begun={edit @begun}/>
 }
 
 fn runner_pin(progress: Progress) -> List<Pin> {
