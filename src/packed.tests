@@ -24,7 +24,7 @@ pub fn written_race(is_b_from_bo: Bool = false) -> Written {
 // Mo makes Well's pack, at 09:00 unless the scene has waited. Returns its id.
 pub fn Written.make_pack(self) -> Text { @race.mo.send(Server.packs.make(@race.well)) }
 
-// Kofi is added, with bib 171. Ann writes A, B and C to Rosa. B is held until 25 km, and C until 40.
+// Kofi has bib 171. Ann writes A, B and C to Rosa. B is held until 25 km, and C until 40.
 pub data Spread { race: Staffed, kofi: Text, a: Text }
 
 pub fn spread_race() -> Spread {

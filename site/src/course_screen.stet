@@ -145,7 +145,10 @@ view CheckpointEditor(listed: ListedCheckpoint, on.close) {
 
   fn save(change: Edit<Details>) {
     distance = form_state.typed(change).distance
-    if distance != listed.details.distance and not await confirm_distance(listed, distance) { return }
+    if distance != listed.details.distance and not await confirm_distance(listed, distance) {
+      return
+    }
+
     await Server.checkpoints.update(listed.id, change)
     on.close()
   }

@@ -99,15 +99,14 @@ view EntryForm(entry: RunnerEntry, last_arrival: Moment?, on.enter: FilledIn) {
     await on.enter(FilledIn { ticks: given, stay })
   }
 
-  <form
-    class="card"
-    edits={edit @draft}
-    key={@runner.id}
-    on.submit={await send(ticks(), form)}
-  >
+  <form class="card" edits={edit @draft} key={@runner.id} on.submit={await send(ticks(), form)}>
     <h2><span class="bib">"{@runner.bib}"</span> " {@runner.name}"</h2>
     <MomentFields label="Arrived" part={edit @draft.arrived} usual_day="{@first_day}"/>
-    <MomentFields label="Left" part={edit @draft.left} usual_day={own_day_of(@draft.arrived) else "{@first_day}"}/>
+    <MomentFields
+      label="Left"
+      part={edit @draft.left}
+      usual_day={own_day_of(@draft.arrived) else "{@first_day}"}
+    />
     if entry.notes.is_empty() {
       <p class="muted">"They have no notes in this pack."</p>
     } else {

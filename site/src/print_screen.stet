@@ -49,7 +49,7 @@ view TimeSheet(pack: OpenPack, runners: List<Entrant>) {
   <article class="time-sheet">
     <hgroup><h1>"Time sheet"</h1><p>{pack_label(pack)}</p></hgroup>
     <data_table.Table table={@table} label="Time sheet" empty="Nobody was expected." cards={false}>
-      // The table's own body only draws the rows that are in view, and the rest wouldn't be printed.
+      // Its usual body only has the rows that are in view, and the rest wouldn't be printed.
       view body() {
         for index, row in @table.page key row.id {
           <data_table.TableRow table={@table} index={index} row={row}/>
