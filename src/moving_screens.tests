@@ -1,7 +1,7 @@
 // What a writer and a marshal see when a note is moved.
 import test_tabs { BrowserTab, css, in_row }
 import server/scenarios { TestClient, becomes_true, wait }
-import ./example { places }
+import ./example { arrival_removal, deliver_next, places }
 import ./main { play }
 import ./moving { Misaddressed, addressees, misaddressed_race, move_to }
 import ./packed { Spread, spread_race }
@@ -156,5 +156,27 @@ test "an edit and a taking back can be finished after a move on another screen"
     move_elsewhere(ann, a, kofi, 2)
     tab.click("Delete it")
     expect addressees(ann) == ["Note C for Rosa", "Note B for Rosa"]
+  })
+}
+
+// What a writer's page says about notes that were read to the wrong runner.
+fn misreading_notices(tab: BrowserTab) -> List<Text> {
+  tab.texts(css(".news small")).filter(it => it.contains("wrong runner"))
+}
+
+fn misread_note_a(race: Staffed) {
+  Staffed { mo, well, rosa, .. } = race
+  mo.send(Server.visits.arrive(well, rosa))
+  deliver_next(mo, well, rosa)
+  mo.send(arrival_removal(mo, well, rosa, :someone_else))
+}
+
+test "a writer who moves a misread note to Omar isn't told that he hasn't heard it"
+    with scenarios, test_tabs {
+  play(() => {
+    Spread { race, a, .. } = spread_race()
+    misread_note_a(race)
+    move_elsewhere(race.ann, a, race.omar, 0)
+    expect misreading_notices(race.ann.open_tab("/notes")).map(it => it.contains("Omar")) == [false]
   })
 }
