@@ -180,3 +180,18 @@ test "a writer who moves a misread note to Omar isn't told that he hasn't heard 
     expect misreading_notices(race.ann.open_tab("/notes")).map(it => it.contains("Omar")) == [false]
   })
 }
+
+test "a misread note's notice says only what was recorded, whoever the note is for"
+    with scenarios, test_tabs {
+  play(() => {
+    Spread { race, kofi, a } = spread_race()
+    Staffed { organizer, ann, rosa, omar, .. } = race
+    misread_note_a(race)
+    runner_id = each(copy rosa, copy omar, copy kofi)
+    if runner_id != rosa { ann.send(move_to(runner_id, a)) }
+    organizer.send(Server.runners.set_withdrawn(runner_id, each(false, true)))
+    for address in ["/notes", "/runners/{runner_id}"] {
+      expect misreading_notices(ann.open_tab(address)) == ["It was read to the wrong runner."]
+    }
+  })
+}
