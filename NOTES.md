@@ -57,7 +57,7 @@ Paper:
 - A marshal who tries to deliver a note that's already been read out is only told who did so, and where, if they work that desk.
 - A delivery is refused if the writer has changed the note's words since the marshal saw them.
 - Removing an arrival that notes were marked under says how many, and asks whether this runner heard them or someone else did, with neither chosen. It's refused if another was marked since the question was shown, or if someone else has removed the arrival by then.
-- Notes that someone else heard are unread again, under all the usual rules. Until they're delivered, their writers are told that they were read to the wrong runner, even after changing or moving them.
+- Notes that someone else heard are unread again, under all the usual rules. Until they're delivered, their writers are told that they were read to the wrong runner, even after changing or moving them. They're told nothing of who has or hasn't heard them.
 - Notes that their own runner heard stay delivered for good, as does any delivery whose arrival is already gone. Correcting an arrival's times doesn't make it another arrival.
 - A delivery that was saved before arrivals had ids counts as under the arrival that was there at the upgrade, unless it's earlier than that arrival's time was then.
 - Removals are listed newest first, each with its runner, its checkpoint, who removed it, when, and how many notes became unread again. An entry has the names as they were then, and doesn't stop its runner or checkpoint from being removed.

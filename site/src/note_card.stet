@@ -54,7 +54,7 @@ view News(note: OwnNote, thread: Thread) {
       </small>
     }
     if note.was_misread {
-      <small>"It was read to the wrong runner, so {thread.runner.name} hasn't heard it."</small>
+      <small>"It was read to the wrong runner."</small>
     }
     if note.missed is some(place) { <small>"Sent on after missing them at {place}."</small> }
   </header>
