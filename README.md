@@ -40,6 +40,11 @@ The columns have to be the bib, the name and the country, in that order. In a li
 
 That's the limit of the check. It doesn't reorder columns, and it can't notice the wrong ones in a list with no headings, or under a heading such as "Country name" in second place.
 
+## Other limits
+- Notes are laid out from left to right, even in Arabic or Hebrew, so a name in Latin letters can put one's parts out of order.
+- On the night that the clocks go back, a time that's typed in the repeated hour is taken as the first.
+- "Everyone has left" records the present minute for everyone who's there, whatever the search shows.
+
 ## What's proved
 The proofs end at what the server saves and sends. They don't cover what the page then shows or prints, or the runners' names and bibs in a reply. They take Stet's store and sign-in on trust, and say nothing of a request that panics.
 

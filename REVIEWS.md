@@ -1,4 +1,5 @@
 # Reviews
+The bugs in both reviews of 2027-01-09 have been fixed, and their questions are settled. NOTES.md and README.md say what holds now.
 
 ## 2027-01-09, of ece007e
 I ran the built server, and used its page in Chromium 156 with real clicks and keys. Unless a case says otherwise, Well is at 10 km, Ridge at 25 and Finish at 40, Mo works Well, Rosa has bib 17 and Omar 71.
