@@ -84,6 +84,7 @@ Packs:
 
 The race and its times:
 - Only an organizer sets up the race.
+- If the server says that a checkpoint's new distance would affect no notes, then every waiting note has the same checkpoint on a course with that distance, as things stand when it's asked. The numbers that it gives otherwise are only tested.
 - Only those who work a desk record its times, and never in the future. A runner who has withdrawn only gets a new arrival by being entered in a pack.
 - Every arrival that's removed is listed for the organizers, with its runner, its checkpoint, who removed it and when. Nobody can change or erase that. The names in the list are only tested.
 - A runner isn't removed while they have a note or a time, nor a checkpoint while it has a time, a delivery or an open pack, nor a note while it's delivered. No marshal stays posted to a checkpoint that's gone. A runner can be removed while they're on a pack's time sheet, and a checkpoint while notes wait there.
@@ -91,7 +92,7 @@ The race and its times:
 
 Privacy:
 - Nothing that a supporter can look up changes because someone else's note was written, changed, moved, taken back, delivered, read to the wrong runner or put on paper. That's proved of the queries in src/privacy.stet, which are listed by hand. It doesn't cover what a refused change says, how long a reply takes, or that an open page hears when something has changed.
-- The server only opens a note for its writer, for those who work the desk where it's waiting or was delivered, and for those who work the desk whose pack has it. Otherwise only the store's own rules and index read it. A marshal can bring a note to their desk by recording an arrival, so this doesn't stop one who's dishonest.
+- The server only opens a note for its writer, for those who work the desk where it's waiting or was delivered, and for those who work the desk whose pack has it. An organizer works every desk, and can have all of the waiting notes counted. Otherwise only the store's own rules and index read it. A marshal can bring a note to their desk by recording an arrival, so this doesn't stop one who's dishonest.
 
 Estimates, as the functions in share/ work them out:
 - A runner is expected at the nearest checkpoint beyond the last that saw them, and at none just when they've finished or withdrawn, or there's no course. They're never expected before they were last seen.
@@ -101,7 +102,7 @@ Estimates, as the functions in share/ work them out:
 - **Checked on every change:** that a runner's times run in order and begin no earlier than the race. It's proved that a change which passes this check leaves every runner's times in order. Also that bibs and distances are unique, which the routing checks again whenever it reads the course, and that only an organizer sets someone else's name.
 - **Tested against a plain model,** on generated races (src/model.tests): that recording, correcting and removing a time succeed when they should and save what was sent, that a desk lists each runner with the right count of unread notes, that its notes come once each, oldest first, that removals are listed newest first, with the right names and counts, and how many notes an organizer is told that a new distance would return or send elsewhere. For packs: that an entry succeeds when it should and saves the times that were sent, who is on a time sheet, how notes are numbered and ordered, whose pack a desk says that a note is in, and that open packs are listed oldest first, with the right counts.
 - **Tested for leaks:** that no refused change, and nothing that a marshal is sent, gives away a note that they may not see, and that only an organizer can learn an email address, or how many notes a new distance would affect.
-- **Tested by examples:** that the board and a runner's page are given the right times to estimate from, when a note is said to have missed a checkpoint, that times are recorded to the minute, whom an organizer is told wrote a note, which checkpoints they're told have a deleted one on paper, who can be posted, that a marshal who's invited again as something else loses their posts, that a pasted start list loses no runner and is refused if its headings don't fit, the accounts, and all that the page draws, including the search for a runner, where a move says that a note would wait, and an entry's dates. The scenes include marshals and writers who act together, stale screens, lost replies and restarts. test/large_race.py runs 1,000 runners and 10,000 notes through the built server, and then a supporter who writes as much as they may and moves it all, a removal for every runner, a pack of 7,000 notes, and the deletion of that supporter's notes.
+- **Tested by examples:** that the board and a runner's page are given the right times to estimate from, when a note is said to have missed a checkpoint, that times are recorded to the minute, whom an organizer is told wrote a note, which checkpoints they're told have a deleted one on paper, who can be posted, that a marshal who's invited again as something else loses their posts, that a pasted start list loses no runner and is refused if its headings don't fit, the accounts, and all that the page draws, including the search for a runner, where a move says that a note would wait, the warning about a new distance, an entry's dates, what's typed while an entry is being saved, and an edit that outlasts a move. The scenes include marshals and writers who act together, stale screens, lost replies and restarts. test/large_race.py runs 1,000 runners and 10,000 notes through the built server, and then a supporter who writes as much as they may and moves it all, a removal for every runner, a pack of 7,000 notes, and the deletion of that supporter's notes.
 - **Tested on paper:** test/printing.py prints packs of 90, 200 and 1,000 runners to PDF in Chromium, and reads back that the time sheet has each once and in order, that none of its sheets is empty, and that the notes start a new one. No other browser has been tried.
 
 ## What a dishonest marshal can still do unseen

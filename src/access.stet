@@ -208,20 +208,20 @@ pub spec fn is_in_pack(db: State, checkpoint_id: Str, runner_id: Str, id: Str) -
 
 // ## The whole course
 
-// Returns the distance that each of a runner's waiting notes is held until, whichever desk it's at.
-pub fn waiting_holds(db: State, caller: Caller, runner_id: Str) -> List<Distance?> {
+// Returns the id and the distance of each of a runner's waiting notes, whichever desk it's at.
+pub fn waiting_holds(db: State, caller: Caller, runner_id: Str) -> List<(Text, Distance?)> {
   claim succeeds == (caller.rank >= Role.organizer.rank())
 
   claim if succeeds {
-    every hold in result {
-      any id: Text { is_waiting(db, runner_id, id) and db.note(id)?.hold == hold }
-    }
+    every (id, hold) in result { is_waiting(db, runner_id, id) and db.note(id)?.hold == hold }
   }
 
   // None is left out.
   claim if succeeds {
     every id: Text {
-      if is_waiting(db, runner_id, id) { result.has(db.note(id)?.hold) }
+      if is_waiting(db, runner_id, id) {
+        any entry in result { entry.0 == id }
+      }
     }
   }
 
@@ -238,13 +238,24 @@ pub fn waiting_holds(db: State, caller: Caller, runner_id: Str) -> List<Distance
     }
   }
 
-  rows
-    .filter(((id, _)) => not db.deliveries.has(id))
-    .map(((_, stored)) => {
-      note = stored.read(private_rows.read_as(stored.owner)) else panic("its owner can read it")
-      note.hold
-    })
-    .filter(hold => waiting_stop(journey, hold) is not none)
+  holds = rows.map(((id, stored)) => {
+    note = stored.read(private_rows.read_as(stored.owner)) else panic("its owner can read it")
+    (id, note.hold)
+  })
+
+  prove every (id, hold) in holds {
+    db.note(id) is some(note) and note.runner_id == runner_id and note.hold == hold
+  }
+
+  prove every id: Text {
+    if db.note(id)?.runner_id == runner_id {
+      any entry in holds { entry.0 == id }
+    }
+  }
+
+  holds.filter(
+    ((id, hold)) => not db.deliveries.has(id) and waiting_stop(journey, hold) is not none
+  )
 }
 
 // A note to this runner is saved under this id, and is waiting at some desk.

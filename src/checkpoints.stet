@@ -45,29 +45,54 @@ pub data Effect { returned: Int = 0, rerouted: Int = 0 }
 
 // What giving a checkpoint this distance would do. It's refused if the change itself would be.
 export query effect_of_distance(staff: Staff, db: State, id: Text, distance: Distance) -> Effect {
+  // An organizer who is told of none changes no waiting note's checkpoint.
+  claim if succeeds and result.returned == 0 and result.rerouted == 0 {
+    every runner_id: Text {
+      if db.runners.row(runner_id) is not none { leaves_notes_alone(db, runner_id, id, distance) }
+    }
+  }
+
   _ = db.checkpoint(id)
   check_distance(db, id, distance)
   caller = access.asking(User.of_staff(staff))
   var effect = Effect {}
-  for runner_id in db.runners.all().keys() {
+  runner_ids = db.runners.all().keys()
+  for done, runner_id in runner_ids {
+    invariant effect.returned >= 0 and effect.rerouted >= 0
+    invariant if effect.returned == 0 and effect.rerouted == 0 {
+      every earlier in runner_ids[..done] { leaves_notes_alone(db, earlier, id, distance) }
+    }
+
     journey = db.journey(runner_id)
     altered = with_distance(journey, id, distance)
     if not altered.is_in_order(db.race.start) { fail calls.invalid(out_of_order) }
-    for hold in access.waiting_holds(db, caller, runner_id) {
-      destination = waiting_stop(altered, hold)?.id
-      if destination is none {
-        effect.returned += 1
-      } else if destination != waiting_stop(journey, hold)?.id {
-        effect.rerouted += 1
-      }
-    }
+    holds = access.waiting_holds(db, caller, runner_id)
+    effect.returned += holds.count(((_, hold)) => waiting_stop(altered, hold) is none)
+    effect.rerouted += holds.count(((_, hold)) => {
+      waiting_stop(altered, hold) is some(stop) and stop.id != waiting_stop(journey, hold)?.id
+    })
   }
 
   effect
 }
 
+spec fn leaves_notes_alone(db: State, runner_id: Str, id: Str, distance: Distance) -> Bool {
+  every note_id: Text {
+    if access.is_waiting(db, runner_id, note_id) and db.note(note_id) is some(note) {
+      waiting_stop(with_distance(db.journey(runner_id), id, distance), note.hold)?.id
+        == waiting_stop(db.journey(runner_id), note.hold)?.id
+    }
+  }
+}
+
 // The journey as it would be if this checkpoint were at `distance`, where no other is.
 fn with_distance(journey: Journey, id: Str, distance: Distance) -> Journey {
+  // The claim above and the code both call this, so only these would notice a mistake in it.
+  claim result.is_withdrawn == journey.is_withdrawn and result.stops.size == journey.stops.size
+  claim every stop in journey.stops {
+    result.stops.has(if stop.id == id { Stop { ..stop, distance } } else { stop })
+  }
+
   stops = journey.stops.map(stop => if stop.id == id { Stop { ..stop, distance } } else { stop })
   Journey { ..journey, stops: stops.sorted_by(stop => stop.distance) }
 }
