@@ -77,7 +77,7 @@ Paper:
 - An entry has to say of each of the runner's notes whether it was read, with neither answer chosen beforehand. It's refused if their times there, or their notes on paper, have changed since the screen showed them.
 - An entry's times each have a date and a time of day. Where no arrival is recorded, its date starts as that of the arrival in the last entry that had one and was saved from that screen, or else today's. Reloading or leaving the screen forgets it, and times that were typed but not saved are then quoted, and not put back. A date with no time of day counts as blank, and a time of day with no date is refused.
 - Where no departure is recorded, its date is the arrival's, and follows it until the marshal changes the departure's date, even if its time of day has been typed. A departure before the arrival is refused.
-- Saving an entry clears the bib and puts the cursor there, unless the marshal has typed in it since pressing, or it's no longer that runner's. If they go on to another bib from an entry that's refused, before or after the refusal comes, a notice names the runner and gives the reason until it's dismissed.
+- Saving an entry clears the bib and puts the cursor there, unless the marshal has typed in it since pressing, or it's no longer that runner's. If they go on to another bib from an entry that's refused, before or after the refusal comes, a warning under the bib names the runner and gives the reason, until it's dismissed or that runner is tried again.
 - An entry can't clear an arrival that's already recorded. The marshal removes it at the desk.
 - A note that was read from paper is delivered in the name of whoever enters it, at the arrival or the pack's time, whichever is later. It counts as marked under that arrival. One that wasn't read comes off paper, and needs no times.
 - "Read" is refused with no arrival, or if the runner had left before the pack's minute. An arrival at a later checkpoint shows that as well as a departure does.

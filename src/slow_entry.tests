@@ -94,7 +94,7 @@ test "whenever the next bib is typed, a save leaves it and the cursor alone"
     expect tab.value("Bib number") == "171"[..keys_during] and tab.is_focused("Bib number")
     go_on_typing(tab, "171"[keys_during..])
     expect tab.value("Bib number") == "171" and tab.texts(css("form h2")) == ["171 Kofi"]
-    expect tab.has_text(css("body"), "Rosa wasn't entered. That time is in the future.")
+    expect tab.has_text(css("body"), "Rosa's entry wasn't saved. That time is in the future.")
       == is_refused
     expect places(race.ann)[2]
       == if is_refused { "Well, in Well's pack" } else { "delivered at Well" }
@@ -139,5 +139,28 @@ test "a save leaves a bib that was typed just before it, whose form hadn't come"
     tab.click("Enter Rosa")
     wait(5s)
     expect tab.value("Bib number") == "7" and places(race.ann)[2] == "delivered at Well"
+  })
+}
+
+test "a refusal's warning stays until it's dismissed, or its runner is tried again"
+    with scenarios, test_tabs {
+  play(() => {
+    tab = fill_in_rosa(spread_race().race, "12:00")
+    tab.click("Enter Rosa")
+    expect tab.texts(css(".alert")).is_empty()
+    tab.type("Bib number", "171")
+    tab.click("Enter Kofi")
+    expect tab.texts(css(".alert span"))
+      == ["Rosa's entry wasn't saved. That time is in the future."]
+    if each(true, false) {
+      tab.click("Got it")
+    } else {
+      tab.type("Bib number", "17")
+      tab.type("Arrived at", "10:00")
+      tab.click("All were read")
+      tab.click("Enter Rosa")
+    }
+
+    expect tab.texts(css(".alert")).is_empty()
   })
 }

@@ -22,23 +22,18 @@ view EntryScreen(
   // The runner who was last sent to be entered, until the marshal goes on to another bib.
   var staying_with: Text? = none
 
-  // Their form says why they were refused, but may go before that has been read.
-  var warning: Text? = none
-
-  fn go_on() {
-    @staying_with = none
-    if @warning.take() is some(text) { toasts.show(text, kind: :error, duration: 0s) }
-  }
+  // Why entries were refused, by runner. A form says so too, but may go before that has been read.
+  var warnings = Map<Text, Text>()
 
   // This is the screen's job, since the runner's form may have gone by the time that it's saved.
   fn enter(take runner: Entrant, take filled: FilledIn) {
     @staying_with = if @bib.trim().to_int() == runner.bib { runner.id } else { none }
-    @warning = none
+    _ = @warnings.swap_remove(runner.id)
     await Server.entries.enter(id, pack_id, runner.id, filled.ticks, filled.stay) catch refusal {
       outcome = if refusal.kind is :uncertain { "may not have been" } else { "wasn't" }
-      @warning = "{runner.name} {outcome} entered. {refusal.message}"
+      @warnings[runner.id] = "{runner.name}'s entry {outcome} saved. {refusal.message}"
       if @staying_with == runner.id { fail refusal }
-      return go_on()
+      return
     }
 
     toasts.show("{runner.name} has been entered.", kind: :success)
@@ -55,8 +50,23 @@ view EntryScreen(
     <hgroup><h1>"Enter {@page.pack.checkpoint}'s pack"</h1><p>{describe(@page.pack)}</p></hgroup>
     <label>
       "Bib number"
-      <input id="bib" inputmode="numeric" autocomplete="off" value={edit @bib} on.input={go_on()}/>
+      <input
+        id="bib"
+        inputmode="numeric"
+        autocomplete="off"
+        value={edit @bib}
+        on.input={@staying_with = none}
+      />
     </label>
+    for runner_id, warning in @warnings key runner_id {
+      if runner_id == @staying_with { continue }
+      <div class="alert danger row" role="alert">
+        <span>{warning}</span>
+        <button class="ghost small end" on.click={_ = @warnings.swap_remove(runner_id)}>
+          "Got it"
+        </button>
+      </div>
+    }
     if @page.found is some(found) {
       if found.is_entered {
         <p class="empty">"{found.runner.name} has already been entered for this pack."</p>
