@@ -1,84 +1,91 @@
 # Notes
 
-## Open questions
-None.
-
 ## Rules that always hold
 Who may see and do what:
-- **A visitor** can join or sign in, and sees nothing of the race.
-- **A supporter** is anyone who joins. They see the course and where every runner is. They write notes, and can change, move or take back their own until they're delivered, except while they're on paper.
-- **A marshal** is also a supporter. At the checkpoints that they're posted to, they record and correct times, see the notes that are waiting or were delivered there, mark notes as delivered, and make, print, enter and close the desk's pack.
-- **An organizer** lists the race, its checkpoints and its runners, gives out roles, posts the marshals and sees the arrivals that were removed and the packs that are open. They can work the desk at any checkpoint.
+1. **A visitor** can join or sign in, and sees nothing of the race.
+2. **A supporter** is anyone who joins. They see the course, where every runner is and their own notes, and learn nothing of anyone else's notes.
+3. **A marshal** is also a supporter, and works the desks that they're posted to. Only those who work a desk record or correct its times, see the notes that are waiting or were delivered there, deliver notes there, and see, make, print, enter or close its pack.
+4. **An organizer** works every desk. Only an organizer changes the race, the course, the start list, the roles or the posts, or withdraws a runner. Only they see the removed arrivals, the list of open packs, and how many notes a new distance would affect.
 
 Notes:
-1. A note waits at the first checkpoint that meets its distance and that its runner hasn't left. If none remains, it's shown as returned.
-2. No note is delivered before the distance that its writer asked for.
-3. A note never has two deliveries standing, even if marshals act together. A delivery is undone only by removing its arrival and saying that someone else heard it.
-4. A note is for one runner at a time, and is only delivered to that runner, even if its writer and a marshal act together. It's only delivered by someone who works that desk. Unless it's on paper, that's where it's waiting, while its runner is there.
-5. Supporters see only their own notes, and learn nothing of anyone else's.
-6. Only its writer can change, move or remove a note, except that an organizer may delete a disabled account's undelivered ones. Nobody can change, move or remove one while it's delivered.
-7. One person may have 100 notes to each runner, whether written or moved to them, and 2,000 in all, counting those that were delivered. An organizer has only the first limit.
-8. Notes need no approval before they reach a desk. One that a marshal passes over moves on like any other.
+
+5. A note waits at the first checkpoint that meets its distance and that its runner hasn't left. If none remains, it's shown as returned. None remains while a runner is withdrawn.
+6. A note is delivered only once, to the one runner whom it's for, and never before its distance, even if people act together. If it's off paper, that's where it's waiting, while its runner is there. If it's on paper, only its pack's entry delivers it, at that pack's checkpoint, and at a time when the entered times put its runner there.
+7. A delivery is undone only by removing its arrival and saying that someone else heard it.
+8. Only its writer can change, move or take back a note, and not while it's delivered or on paper, even if people act together. The one exception is that an organizer may delete a disabled account's undelivered notes, on paper or not.
+9. One person may have 100 notes to each runner, whether written or moved to them, and 2,000 in all, counting those that were delivered. An organizer has only the first limit.
 
 The race:
 
-9. Only an organizer changes the race, the course, the start list or the marshals' posts.
-10. Only someone who works a checkpoint's desk records or corrects its times.
-11. No time is recorded in the future, and a runner's times run in the order of the course.
+10. A runner has left a checkpoint when a marshal says so, or when they're recorded at any later one. Arriving isn't leaving.
+11. No time is recorded in the future or before the race starts, and a runner's times run in the order of the course.
 12. No two runners share a bib, and no two checkpoints share a distance.
 13. A runner or a checkpoint isn't removed while a note, a time or a delivery depends on it.
-14. No arrival is removed without an entry that organizers can see. Nobody else can see one, and nobody can change or erase one.
-15. A runner has left a checkpoint when a marshal says so, or when they're recorded at any later one. Arriving isn't leaving.
-16. No checkpoint remains for a runner who has withdrawn, so their unread notes are returned. If the organizer puts them back in, the notes wait again.
-17. Only organizers learn how many notes a new distance would affect.
+14. Every arrival that's removed leaves a record, which nobody can change or erase.
 
 Paper:
 
-18. A checkpoint has one open pack at most, and only those who work its desk see it. Meanwhile the checkpoint isn't removed or given another distance.
-19. A pack takes every note that's waiting at its checkpoint and isn't on paper, when it's made. No note joins it later.
-20. A note is on paper in one pack at most. Meanwhile its words never change, its writer can't move it or take it back, and nothing delivers it but that pack's entry, even if people act together.
-21. A note from paper is delivered only once, at its pack's checkpoint, never before its distance, and at a time when the entered times put its runner there.
-22. A runner is entered once for each pack, whole or not at all.
-23. A note comes off paper only when its runner is entered, its pack is closed, or an organizer deletes it.
-24. What's printed is the whole pack, whatever its size and however printing is started.
-25. Saving an entry never changes what has been typed for the next.
+15. A checkpoint has one open pack at most. Meanwhile it isn't removed or given another distance.
+16. A pack takes every note that's waiting at its checkpoint and isn't on paper, when it's made, and no note joins it later. So a note is in one pack at most. It comes off paper only when its runner is entered, its pack is closed, or an organizer deletes it.
+17. What's printed is the whole pack, whatever its size and however printing is started.
+18. A runner is entered once for each pack, whole or not at all.
+19. Saving an entry never changes what has been typed for the next.
 
-## Other things that people will notice
+## Other rules that people will notice
+
+### The course and the start list
+- Distances are in kilometers, to one decimal place.
 - The furthest checkpoint is the finish. Notes still wait there for a finisher until a marshal says that they've left.
-- If a checkpoint's new distance would return any waiting notes, or make any wait at a different checkpoint, the organizer is first told how many of each, and confirms or cancels. That counts notes on paper, but not returned ones that would wait again. It's only a warning, so the change isn't refused if the numbers have altered meanwhile. Nothing is asked otherwise, or about a distance that's refused.
-- A note that has nowhere to wait is still accepted, after a warning, and shows as returned. It waits again if its distance, the course or its runner's times change so that it can.
+- If a checkpoint's new distance would return any waiting notes, or make any wait at a different checkpoint, the organizer is first told how many of each, and confirms or cancels. That counts notes on paper, but not returned ones that would wait again. It's only a warning, so the change isn't refused if the numbers have altered meanwhile. Nothing is asked otherwise, or about a distance that's refused, or about a checkpoint that's being added.
+- A pasted start list is added whole or not at all. Each line is one runner. The first is taken for headings if it begins with the word "bib", and has no number in that column.
+
+### Times and estimates
+- Times are recorded to the minute, as is a pack's. Each person sees and types them in their device's time zone.
+- No arrival can be recorded for a runner who has withdrawn, except by entering them in a pack. They stay withdrawn.
+- Pace is the distance over the time of all the legs that were timed, leaving out rests. Until there's one, it's taken to be 5 km/h. The first leg is only timed if the race has a start time. An estimate is to the nearest minute.
+- With no departure recorded, a runner is taken to have gone straight on, except from an overnight camp. There the next arrival is only given as a time after setting off, and the next leg isn't timed.
+- A runner who's still at any other checkpoint is expected at the next one at their pace, "plus any rest". Once that time has passed, every screen gives the travel time "after setting off", as for a camp. They keep their pace, and their place in every list.
+
+### Writing, changing and moving a note
 - A note has up to 800 characters.
-- A note is said to have missed its runner once it's beyond the checkpoint where it first waited, counting from when it was written, moved or given a new distance. That's never said if it had nowhere to wait then, if that checkpoint has been removed, or while it's in that checkpoint's pack.
+- A note that has nowhere to wait is still accepted, after a warning. A returned note waits again as soon as it can, as when its distance, the course or its runner's times change, or its runner is put back in the race.
 - A writer can move a waiting or returned note to any other runner, even one for whom it would be returned. They do so in My notes or on its runner's page, find the runner by part of a name or a bib, and are first told where it would wait or why it would be returned.
 - A moved note keeps its words, its signature, its distance and the time when it was written, which gives its place among the new runner's notes.
 - A move is refused if the note has been changed or moved since the screen showed it, even if it has been put back as it was.
 - An edit or a taking back that has been begun stays open for as long as its note can be changed, even if the note is moved, or is no longer on that screen. The edit leaves it with its new runner. Once the note can't be changed, they close with a notice.
-- A marshal sees the name that a note is signed with, and is sent nothing of its writer's account. At a desk, an organizer also sees the writer's name and email address. The writer sees the name of the marshal who delivered it.
-- A marshal who tries to deliver a note that's already been read out is only told who did so, and where, if they work that desk.
+
+### What a writer is told
+- A note is said to have missed its runner once it's beyond the checkpoint where it first waited, counting from when it was written, moved or given a new distance. That's never said if it had nowhere to wait then, if that checkpoint has been removed, if it has since been moved to before the note's distance, or while the note is in that checkpoint's pack.
+- They see the name of the marshal who delivered a note.
+- A note that's on paper waits or is returned like any other. They're told for which checkpoint it's on paper and since when, but never its number.
+- If someone else heard a note, they're told that it was read to the wrong runner, until it's delivered, and even after changing or moving it. They're told nothing of who has or hasn't heard it.
+
+### At a desk
+- A marshal sees the name that a note is signed with, and is sent nothing of its writer's account. An organizer also sees the writer's name and email address.
 - A delivery is refused if the writer has changed the note's words since the marshal saw them.
-- Removing an arrival that notes were marked under says how many, and asks whether this runner heard them or someone else did, with neither chosen. It's refused if another was marked since the question was shown, or if someone else has removed the arrival by then.
-- Notes that someone else heard are unread again, under all the usual rules. Until they're delivered, their writers are told that they were read to the wrong runner, even after changing or moving them. They're told nothing of who has or hasn't heard them.
-- Notes that their own runner heard stay delivered for good, as does any delivery whose arrival is already gone. Correcting an arrival's times doesn't make it another arrival.
-- A delivery that was saved before arrivals had ids counts as under the arrival that was there at the upgrade, unless it's earlier than that arrival's time was then.
-- Removals are listed newest first, each with its runner, its checkpoint, who removed it, when, and how many notes became unread again. An entry has the names as they were then, and doesn't stop its runner or checkpoint from being removed.
-- Pace is the distance over the time of all the legs that were timed, leaving out rests. Until there's one, it's taken to be 5 km/h. The first leg is only timed if the race has a start time. An estimate is to the nearest minute.
-- With no departure recorded, a runner is taken to have gone straight on, except from an overnight camp. There the next arrival is only given as a time after setting off, and the next leg isn't timed.
-- A runner who's still at any other checkpoint is expected at the next one at their pace, "plus any rest". Once that time has passed, every screen gives the travel time "after setting off", as for a camp. That affects neither their pace nor the order of any list.
-- Distances are in kilometers, to one decimal place. Times are recorded to the minute, and each person sees and types them in their device's time zone.
-- No arrival can be recorded before the race starts, or for a runner who has withdrawn, except by entering them in a pack. They stay withdrawn. Only an organizer withdraws a runner.
-- A pasted start list is added whole or not at all. Each line is one runner's bib, name and country, in that order. The first is taken for headings if it begins with the word "bib", and has no number in that column. README.md says what the other headings have to be.
-- A marshal who's given another role, is disabled or has their invitation withdrawn loses their posts.
-- Disabling an account deletes nothing. An organizer can then delete all of its waiting and returned notes, including those on paper, after a confirmation that gives their number and names the checkpoints whose packs have any. That's refused if the number has changed meanwhile. Enabling the account restores nothing.
-- A pack's time is to the minute. Its time sheet has the runners who were there or expected then, by bib, and its notes are numbered from 1, by bib and then oldest first.
-- A reprint has the same time sheet, less anyone who has been taken off the start list, and the notes that are still on paper, with the same numbers. It goes by today's names and bibs. A closed pack can't be printed or entered.
-- A note that's on paper waits or is returned like any other. Its writer is told for which checkpoint it's on paper and since when, but never its number.
-- The desk where such a note waits says whose pack has it, with neither its words nor its signature, and doesn't count it as unread. An organizer also sees its number and its writer there.
-- Anyone on the start list can be entered in a pack, even if they aren't on its time sheet. Removing their arrival doesn't let them be entered again.
-- An entry has to say of each of the runner's notes whether it was read, with neither answer chosen beforehand. It's refused if their times there, or their notes on paper, have changed since the screen showed them.
-- An entry's times each have a date and a time of day. Where no arrival is recorded, its date starts as that of the arrival in the last entry that had one and was saved from that screen, or else today's. Reloading or leaving the screen forgets it, and times that were typed but not saved are then quoted, and not put back. A date with no time of day counts as blank, and a time of day with no date is refused.
-- Where no departure is recorded, its date is the arrival's, and follows it until the marshal changes the departure's date, even if its time of day has been typed. A departure before the arrival is refused.
-- Saving an entry clears the bib and puts the cursor there, unless the marshal has typed in it since pressing, or it's no longer that runner's. If they go on to another bib from an entry that's refused, before or after the refusal comes, a warning under the bib names the runner and gives the reason, until it's dismissed or that runner is tried again.
-- An entry can't clear an arrival that's already recorded. The marshal removes it at the desk.
-- A note that was read from paper is delivered in the name of whoever enters it, at the arrival or the pack's time, whichever is later. It counts as marked under that arrival. One that wasn't read comes off paper, and needs no times.
+- A marshal who tries to deliver a note that's already been read out is only told who did so, and where, if they work that desk.
+- The desk where a note on paper waits says whose pack has it, with neither its words nor its signature, and doesn't count it as unread. An organizer also sees its number and its writer there.
+
+### Removing an arrival
+- If notes were marked under it, the marshal is told how many, and is asked whether this runner heard them or someone else did, with neither chosen. It's refused if another was marked since the question was shown, or if someone else has removed the arrival by then.
+- Notes that someone else heard are unread again. Those that their own runner heard stay delivered for good, as does any delivery whose arrival is already gone.
+- Correcting an arrival's times doesn't make it another arrival. A delivery that was saved before arrivals had ids counts as under the arrival that was there at the upgrade, unless it's earlier than that arrival's time was then.
+- Removals are listed newest first, each with its runner, its checkpoint, who removed it, when, and how many notes became unread again. A record has the names as they were then, and doesn't stop its runner or checkpoint from being removed.
+
+### Printing and closing a pack
+- Its time sheet has the runners who were there or expected when it was made, by bib. Its notes are numbered from 1, by bib and then oldest first.
+- A reprint has the same time sheet, less anyone who has been taken off the start list. It goes by today's names and bibs.
+- Closing it is confirmed with the number of notes that are still on paper, and is refused if that has changed meanwhile. A closed pack can't be printed or entered.
+
+### Entering a runner from paper
+- Anyone on the start list can be entered, even if they aren't on the time sheet. Removing their arrival doesn't let them be entered again.
+- Neither answer about a note is chosen beforehand. An entry is refused if the runner's times there, or their notes on paper, have changed since the screen showed them.
+- A note that was read is delivered in the name of whoever enters it, and counts as marked under that arrival. One that wasn't read needs no times.
 - "Read" is refused with no arrival, or if the runner had left before the pack's minute. An arrival at a later checkpoint shows that as well as a departure does.
-- Closing a pack takes its remaining notes off paper as not read, after a confirmation that gives their number. That's refused if the number has changed meanwhile.
+- An entry can't clear an arrival that's already recorded. A departure before the arrival is refused, and so is a time of day with no date.
+- A recorded time keeps its own date. Otherwise the arrival's starts from the last entry that had an arrival and was saved from that screen. Reloading or leaving the screen forgets it, and times that were typed but not saved are then quoted, and not put back. The departure's date follows the arrival's even after its time of day has been typed.
+- Saving an entry clears the bib and puts the cursor there, unless the marshal has typed in it since pressing, or it's no longer that runner's. If they go on to another bib from an entry that's refused, before or after the refusal comes, a warning under the bib names the runner and gives the reason, until it's dismissed or that runner is tried again.
+
+### Accounts
+- A marshal who's given another role, is disabled or has their invitation withdrawn loses their posts.
+- Disabling an account deletes nothing. An organizer can then delete all of its waiting and returned notes, after a confirmation that gives their number and names the checkpoints whose packs have any. That's refused if the number has changed meanwhile. Enabling the account restores nothing.
