@@ -103,8 +103,14 @@ test "whenever the next bib is typed, a save leaves it and the cursor alone"
 
 test "a form that's opened during a save has the saved arrival's date, and keeps what's typed in it"
     with scenarios, test_tabs {
+  set_time_limit(5m)
   play(() => {
-    tab = fill_in_rosa(spread_race().race, "10:00", days_later: 1)
+    race = spread_race().race
+
+    // Each call changes the network's later delays, so the form comes before the save ends in some
+    // runs, and after it in others.
+    for _ in 0..each(0..6) { _ = race.mo.send(Server.packs.at_desk(race.well)) }
+    tab = fill_in_rosa(race, "10:00", days_later: 1)
     (mode, call) = slow_down(each(Delay.all))
     tab.set_network(mode, only: call)
     tab.click("Enter Rosa")

@@ -91,8 +91,11 @@ data FilledIn { ticks: List<Tick>, stay: Edit<Stay> }
 view EntryForm(entry: RunnerEntry, last_arrival: Moment?, on.enter: FilledIn) {
   live runner = entry.runner
   var draft = Draft.of(entry.stay)
-  var first_day =
-    locale.local_date(last_arrival else Clock.now()) else panic("a device knows its own zone")
+  var opened = Clock.now()
+
+  // This is live, since the form can appear just before the last runner's save has ended.
+  live first_day =
+    locale.local_date(last_arrival else @opened) else panic("a device knows its own zone")
 
   // Whether each note was read, by its id. It starts empty, and nothing is put back after a reload.
   var answers = Map<Text, Bool>()
