@@ -9,17 +9,17 @@ import ../share/journey { Visit }
 import ./checkpoints
 import ./desk
 import ./entries
-import ./example { Example, arrival_removal, deliver_next, example_race, today, write }
 import ./main { play }
 import ./moderation
-import ./moving { move_to }
 import ./notes { Letter }
-import ./packed { entry, stay }
 import ./packs
 import ./people { id_of, invited }
 import ./posts
 import ./printout
 import ./runners
+import ./support/actions { arrival_removal, deliver_next, entry, move_to, posted, stay, write }
+import ./support/clock { today }
+import ./support/races { Example, example_race }
 import ./visits
 
 // This fails if a user can see or change what's another's, or use what's only for a higher role. It
@@ -42,7 +42,7 @@ test "only an organizer can tell what someone's email address is" with scenarios
   set_time_limit(5m)
   two_worlds.run(play, worlds => {
     (example, (bo, _)) = (example_race(), invited("bo"))
-    (organizer, mo) = (example.organizer, example.marshal("mo", example.well))
+    (organizer, mo) = (example.organizer, posted(example.organizer, "mo", example.well))
     example.arrive(example.rosa, example.well, "08:00")
     _ = worlds.secretly_either(
       owner: organizer,
@@ -61,7 +61,7 @@ test "other supporters and other desks can't tell what a note says, or whom it's
   set_time_limit(5m)
   two_worlds.run(play, worlds => {
     (example, ann, bo) = (example_race(), joined("ann"), joined("bo"))
-    mo = example.marshal("mo", example.well)
+    mo = posted(example.organizer, "mo", example.well)
     example.arrive(example.rosa, example.well, "08:00")
     _ = write(bo, example.rosa, "Go on, Rosa")
     first = Letter { text: "Marry me", signature: "Ann", hold: 60.0 }
@@ -82,7 +82,7 @@ test "other supporters and other desks can't tell that a note was written at all
   set_time_limit(5m)
   two_worlds.run(play, worlds => {
     (example, ann, bo) = (example_race(), joined("ann"), joined("bo"))
-    mo = example.marshal("mo", example.well)
+    mo = posted(example.organizer, "mo", example.well)
     example.arrive(example.rosa, example.well, "08:00")
     _ = write(ann, example.kofi, "So that Ann has something to read")
     letter = Letter { text: "Marry me", signature: "Ann", hold: 10.1 }
@@ -103,7 +103,7 @@ test "other supporters and other desks can't tell what a note on paper says" wit
   set_time_limit(5m)
   two_worlds.run(play, worlds => {
     (example, ann, bo) = (example_race(), joined("ann"), joined("bo"))
-    (organizer, mo) = (example.organizer, example.marshal("mo", example.well))
+    (organizer, mo) = (example.organizer, posted(example.organizer, "mo", example.well))
     example.arrive(example.rosa, example.well, "08:00")
     first = Letter { text: "Marry me", signature: "Ann", hold: 10.1 }
     second = Letter { text: "The cat is fine", signature: "Mum", hold: 25.0 }

@@ -1,8 +1,10 @@
 import test_tabs { css }
 import server/scenarios { TestClient }
 import ./account { joined, signed_in }
-import ./example { arrival_removal, deliver_next, example_race, places, today, write }
 import ./main { play }
+import ./support/actions { arrival_removal, deliver_next, write }
+import ./support/answers { places }
+import ./support/races { example_race }
 
 fn course_names(organizer: TestClient) -> List<Text> {
   organizer.send(Server.checkpoints.list()).map(listed => listed.details.name)

@@ -2,24 +2,22 @@ import calls { Edit }
 import tasks
 import server/scenarios { TestClient, power_loss, start }
 import ./account { joined }
-import ./example { Example, deliver_next, example_race, places, write }
 import ./main { play }
 import ./notes { Letter }
+import ./support/actions { deliver_next, posted, write }
+import ./support/answers { places, words_at }
+import ./support/races { Example, example_race }
 import ./visits
-
-fn slips(marshal: TestClient, checkpoint_id: Str, runner_id: Str) -> List<Slip> {
-  marshal.send(Server.desk.notes_for(checkpoint_id, runner_id)).map(note => note.slip)
-}
 
 data Meeting { example: Example, ann: TestClient, mo: TestClient, slip: Slip }
 
 // Rosa is at Well, where Mo is looking at Ann's note to her.
 fn meeting() -> Meeting {
   (example, ann) = (example_race(), joined("ann"))
-  mo = example.marshal("mo", example.well)
+  mo = posted(example.organizer, "mo", example.well)
   _ = write(ann, example.rosa, "Hello")
   example.arrive(example.rosa, example.well, "08:00")
-  slip = slips(mo, example.well, example.rosa)[0]
+  slip = copy mo.send(Server.desk.notes_for(example.well, example.rosa))[0].slip
   Meeting { example, ann, mo, slip }
 }
 
@@ -32,12 +30,12 @@ test "a marshal sees just the notes that are at their own checkpoint" with scena
     Meeting { example, ann, mo, .. } = meeting()
     _ = write(ann, example.rosa, "For later", hold: 10.1)
     _ = write(ann, example.kofi, "Not here yet")
-    expect slips(mo, example.well, example.rosa).map(slip => slip.text) == ["Hello"]
-    expect slips(mo, example.well, example.kofi).map(slip => slip.text) == ["Not here yet"]
-    expect slips(mo, example.camp, example.rosa) fails e and e.kind is :forbidden
-    expect slips(ann, example.well, example.rosa) fails e and e.kind is :forbidden
+    expect words_at(mo, example.well, example.rosa) == ["Hello"]
+    expect words_at(mo, example.well, example.kofi) == ["Not here yet"]
+    expect words_at(mo, example.camp, example.rosa) fails e and e.kind is :forbidden
+    expect words_at(ann, example.well, example.rosa) fails e and e.kind is :forbidden
     mo.send(Server.visits.leave(example.well, [copy example.rosa]))
-    expect slips(mo, example.well, example.rosa).is_empty()
+    expect words_at(mo, example.well, example.rosa).is_empty()
   })
 }
 
@@ -45,7 +43,7 @@ test "of two marshals who deliver a note together, one is told that the other ha
   set_time_limit(5m)
   simulate(only: [], () => play(() => {
     scene = meeting()
-    marshals = [copy scene.mo, scene.example.marshal("nia", scene.example.well)]
+    marshals = [copy scene.mo, posted(scene.example.organizer, "nia", scene.example.well)]
     replies = tasks.map_index(2, i => marshals[i].post_call(scene.delivery()))
     (winner, refusal) = if replies[0].status() == 200 {
       ("mo", copy replies[1])
@@ -83,7 +81,7 @@ test "a delivered note stays as it is, and doesn't travel on, even after a power
     start([])
     example.arrive(example.rosa, example.camp, "09:00")
     expect places(ann) == ["delivered at Well"]
-    expect slips(example.organizer, example.camp, example.rosa).is_empty()
+    expect words_at(example.organizer, example.camp, example.rosa).is_empty()
     expect example.organizer.send(
       Server.desk.deliver(example.camp, example.rosa, Seen.of(slip))
     ) fails e and e.message == "mo has already delivered that note, at Well."
@@ -135,7 +133,7 @@ test "a marshal who once saw a note isn't told what became of it at another desk
     Meeting { example, mo, .. } = scene
     example.arrive(example.rosa, example.camp, "09:00")
     before = mo.post_call(scene.delivery())
-    deliver_next(example.marshal("nia", example.camp), example.camp, example.rosa)
+    deliver_next(posted(example.organizer, "nia", example.camp), example.camp, example.rosa)
     after = mo.post_call(scene.delivery())
     expect after.text_at("message") == before.text_at("message")
     expect after.status() == before.status()

@@ -1,39 +1,38 @@
 import calls { Seen }
 import tasks
 import server/scenarios { TestClient, kill, start, wait }
-import ./example { arrival_removal, deliver_next, places, today }
 import ./main { play }
 import ./notes { Letter }
-import ./packed { Written, count_on_paper, entry, printed_notes, stay, wait_until, written_race }
 import ./packs
 import ./runners
-import ./staffed { Staffed, unread_at }
+import ./support/actions { arrival_removal, deliver_next, entry, stay }
+import ./support/answers {
+  count_on_paper, notes_of, places, printed_notes, unread_at, visit_to_well,
+}
+import ./support/clock { today, wait_until }
+import ./support/races { Packable, Staffed, packable_race }
 import ./tracking
 
 fn receipts(writer: TestClient) -> List<(Text, Text, Text, Moment)> {
-  writer.send(Server.notes.mine()).flat_map(thread => thread.notes).filter_map(note => {
+  notes_of(writer).filter_map(note => {
     :delivered(receipt) = note.status else return none
     some((Text(note.letter.text), receipt.place, receipt.marshal, receipt.at))
   })
 }
 
-fn visit_at_well(person: TestClient, runner_id: Str) -> Visit? {
-  person.send(Server.tracking.runner(runner_id)).journey.stops[0].visit
-}
-
 test "a note that was read is delivered at its pack's checkpoint, and one that wasn't moves on"
     with scenarios {
   play(() => {
-    written = written_race()
-    Written { race: Staffed { mo, pat, nia, ann, well, ridge, rosa, .. }, b, c, .. } = written
-    id = written.make_pack()
-    wait_until("13:00")
+    packable = packable_race()
+    Packable { race: Staffed { mo, pat, nia, ann, well, ridge, rosa, .. }, b, c, .. } = packable
+    id = packable.make_pack()
+    wait_until(today("13:00"))
     nia.send(Server.visits.arrive(ridge, rosa))
     expect printed_notes(nia, ridge, nia.send(Server.packs.make(ridge))) == ["1 Note D"]
-    wait_until("15:00")
+    wait_until(today("15:00"))
     _ = pat.send(entry(well, id, rosa, stay("10:00", "10:10"), read: [copy b], unread: [copy c]))
     expect receipts(ann) == [("Note B", "Well", "pat", today("10:00"))]
-    expect visit_at_well(ann, rosa) == Visit { arrived: today("10:00"), left: today("10:10") }
+    expect visit_to_well(ann, rosa) == Visit { arrived: today("10:00"), left: today("10:10") }
     expect printed_notes(mo, well, id) == ["3 Note A"] and unread_at(nia, ridge, rosa) == 1
     deliver_next(nia, ridge, rosa)
 
@@ -48,12 +47,12 @@ test "a note that was read is delivered at its pack's checkpoint, and one that w
 test "an entry that's refused saves nothing, and a note that wasn't read needs no times"
     with scenarios {
   play(() => {
-    written = written_race()
-    Written { race: Staffed { mo, nia, well, ridge, rosa, omar, .. }, a, b, c, .. } = written
-    id = written.make_pack()
-    wait_until("13:00")
+    packable = packable_race()
+    Packable { race: Staffed { mo, nia, well, ridge, rosa, omar, .. }, a, b, c, .. } = packable
+    id = packable.make_pack()
+    wait_until(today("13:00"))
     nia.send(Server.visits.arrive(ridge, rosa))
-    wait_until("15:00")
+    wait_until(today("15:00"))
     for (times, reason) in [
       (Stay {}, "without an arrival"),
       (stay("14:00"), "recorded at Ridge"),
@@ -67,17 +66,17 @@ test "an entry that's refused saves nothing, and a note that wasn't read needs n
         and e.message.contains(reason)
     }
 
-    expect count_on_paper(mo, well) == 3 and visit_at_well(mo, rosa) is none
+    expect count_on_paper(mo, well) == 3 and visit_to_well(mo, rosa) is none
     _ = mo.send(entry(well, id, omar, Stay {}, unread: [copy a]))
-    expect unread_at(mo, well, omar) == 1 and visit_at_well(mo, omar) is none
+    expect unread_at(mo, well, omar) == 1 and visit_to_well(mo, omar) is none
   })
 }
 
 test "an entry has to answer for just the runner's notes in that pack" with scenarios {
   play(() => {
-    written = written_race()
-    Written { race: Staffed { mo, nia, ann, well, ridge, rosa, .. }, a, b, c, d } = written
-    id = written.make_pack()
+    packable = packable_race()
+    Packable { race: Staffed { mo, nia, ann, well, ridge, rosa, .. }, a, b, c, d } = packable
+    id = packable.make_pack()
     read: List<Text> = each([], [b], [b, b], [b, a], [b, c, d])
     expect mo.send(entry(well, id, rosa, stay("09:00"), read)) fails e and e.kind is :invalid
 
@@ -95,14 +94,14 @@ test "an entry has to answer for just the runner's notes in that pack" with scen
 
 test "a runner who has withdrawn can be entered, and stays withdrawn" with scenarios {
   play(() => {
-    written = written_race()
-    Staffed { organizer, mo, nia, ann, well, ridge, omar, .. } = written.race
-    id = written.make_pack()
-    wait_until("12:00")
+    packable = packable_race()
+    Staffed { organizer, mo, nia, ann, well, ridge, omar, .. } = packable.race
+    id = packable.make_pack()
+    wait_until(today("12:00"))
     organizer.send(Server.runners.set_withdrawn(omar, true))
     expect places(ann)[3] == "returned, in Well's pack"
-    wait_until("15:00")
-    _ = mo.send(entry(well, id, omar, stay("10:30"), read: [copy written.a]))
+    wait_until(today("15:00"))
+    _ = mo.send(entry(well, id, omar, stay("10:30"), read: [copy packable.a]))
     expect receipts(ann) == [("Note A", "Well", "mo", today("10:30"))]
     expect ann.send(Server.tracking.runner(omar)).journey.is_withdrawn
     expect nia.send(Server.visits.arrive(ridge, omar)) fails e and e.message.contains("withdrawn")
@@ -111,11 +110,11 @@ test "a runner who has withdrawn can be entered, and stays withdrawn" with scena
 
 test "no note is read before its pack was made" with scenarios {
   play(() => {
-    written = written_race()
-    Written { race: Staffed { mo, ann, well, rosa, omar, .. }, a, b, c, .. } = written
-    wait_until("11:00")
-    id = written.make_pack()
-    wait_until("15:00")
+    packable = packable_race()
+    Packable { race: Staffed { mo, ann, well, rosa, omar, .. }, a, b, c, .. } = packable
+    wait_until(today("11:00"))
+    id = packable.make_pack()
+    wait_until(today("15:00"))
     times = stay("10:00", "10:10")
     expect mo.send(entry(well, id, rosa, times, read: [copy b], unread: [copy c])) fails e
       and e.message.starts_with("They had left before")
@@ -129,15 +128,15 @@ test "no note is read before its pack was made" with scenarios {
 test "a runner may have left in the pack's minute, as a departure or a later arrival shows"
     with scenarios {
   play(() => {
-    written = written_race()
-    Staffed { mo, nia, ann, well, finish, omar, .. } = written.race
-    wait_until("11:00")
+    packable = packable_race()
+    Staffed { mo, nia, ann, well, finish, omar, .. } = packable.race
+    wait_until(today("11:00"))
     wait(40s)
-    id = written.make_pack()
+    id = packable.make_pack()
     (gone, is_seen_later) = (each("10:59", "11:00"), each(true, false))
     if is_seen_later { nia.send(Server.visits.arrive(finish, omar, today(gone))) }
     times = if is_seen_later { stay("10:00") } else { stay("10:00", gone) }
-    reply = mo.post_call(entry(well, id, omar, times, read: [copy written.a]))
+    reply = mo.post_call(entry(well, id, omar, times, read: [copy packable.a]))
     if gone == "11:00" {
       expect receipts(ann) == [("Note A", "Well", "mo", today("11:00"))]
     } else {
@@ -148,7 +147,7 @@ test "a runner may have left in the pack's minute, as a departure or a later arr
 
 test "an entry can correct times that it has seen, but can't remove an arrival" with scenarios {
   play(() => {
-    Staffed { organizer, finish, omar, .. } = written_race().race
+    Staffed { organizer, finish, omar, .. } = packable_race().race
     id = organizer.send(Server.packs.make(finish))
     organizer.send(Server.visits.arrive(finish, omar, today("08:30")))
     (was, now) = (stay("08:30"), stay("08:20", "08:40"))
@@ -161,10 +160,10 @@ test "an entry can correct times that it has seen, but can't remove an arrival" 
 
 test "a note from paper is marked under its arrival, and can go in another pack" with scenarios {
   play(() => {
-    written = written_race()
-    Written { race: Staffed { mo, ann, well, rosa, omar, .. }, a, b, c, .. } = written
-    id = written.make_pack()
-    wait_until("15:00")
+    packable = packable_race()
+    Packable { race: Staffed { mo, ann, well, rosa, omar, .. }, a, b, c, .. } = packable
+    id = packable.make_pack()
+    wait_until(today("15:00"))
     _ = mo.send(entry(well, id, rosa, stay("10:00"), read: [copy b, copy c]))
     mo.send(Server.packs.close(well, id, Seen.of(1)))
     expect unread_at(mo, well, omar) == 1
@@ -176,7 +175,7 @@ test "a note from paper is marked under its arrival, and can go in another pack"
     expect mo.send(Server.visits.marks(well, rosa)).size == 2
     mo.send(arrival_removal(mo, well, rosa, :someone_else))
     expect unread_at(mo, well, rosa) == 2
-    next_id = written.make_pack()
+    next_id = packable.make_pack()
     expect printed_notes(mo, well, next_id) == ["1 Note B", "2 Note C", "3 New A"]
     expect mo.send(late) fails e and e.message == "That pack has been closed."
     _ = mo.send(entry(well, next_id, rosa, stay("14:00"), read: [copy b, copy c]))
@@ -186,10 +185,10 @@ test "a note from paper is marked under its arrival, and can go in another pack"
 test "of two entries and a closing that come at once, only one goes through" with scenarios {
   set_time_limit(5m)
   simulate(only: [], () => play(() => {
-    written = written_race()
-    Staffed { organizer, mo, pat, ann, well, omar, .. } = written.race
-    id = written.make_pack()
-    entering = entry(well, id, omar, stay("09:00"), read: [copy written.a])
+    packable = packable_race()
+    Staffed { organizer, mo, pat, ann, well, omar, .. } = packable.race
+    id = packable.make_pack()
+    entering = entry(well, id, omar, stay("09:00"), read: [copy packable.a])
     (by_mo, by_pat, is_closed) = tasks.all(
       () => mo.post_call(entering).status() == 200,
       () => pat.post_call(entering).status() == 200,
@@ -203,14 +202,14 @@ test "of two entries and a closing that come at once, only one goes through" wit
 
 test "a late answer can't undo a later delivery from paper that has the same time" with scenarios {
   play(() => {
-    written = written_race()
-    Staffed { mo, pat, ann, well, omar, .. } = written.race
-    first = written.make_pack()
-    _ = mo.send(entry(well, first, omar, stay("09:00"), read: [copy written.a]))
+    packable = packable_race()
+    Staffed { mo, pat, ann, well, omar, .. } = packable.race
+    first = packable.make_pack()
+    _ = mo.send(entry(well, first, omar, stay("09:00"), read: [copy packable.a]))
     late = arrival_removal(mo, well, omar, :someone_else)
     pat.send(arrival_removal(pat, well, omar, :someone_else))
     pat.send(Server.packs.close(well, first, Seen.of(2)))
-    _ = pat.send(entry(well, written.make_pack(), omar, stay("09:00"), read: [copy written.a]))
+    _ = pat.send(entry(well, packable.make_pack(), omar, stay("09:00"), read: [copy packable.a]))
     expect mo.send(late) fails e and e.message.starts_with("A note has just been marked")
     expect receipts(ann) == [("Note A", "Well", "pat", today("09:00"))]
   })

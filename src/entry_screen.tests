@@ -2,15 +2,15 @@ import calls { Edit, Seen }
 import test_tabs { BrowserTab, css, open_blank_tab }
 import server/scenarios { TestClient, wait }
 import ../share/journey { Visit }
-import ./example { places, today }
 import ./main { play }
 import ./moderation
-import ./packed { Spread, count_on_paper, entry, spread_race, stay, wait_until, written_race }
 import ./packs
 import ./people { id_of }
-import ./staffed { Staffed, staffed_race }
+import ./support/actions { entry, stay }
+import ./support/answers { count_on_paper, places, visit_to_well }
+import ./support/clock { today, wait_until }
+import ./support/races { HeldNotes, Staffed, held_notes_race, packable_race, staffed_race }
 import ./visits
-import ./tracking
 import ./runners
 
 fn find_runner(marshal: TestClient, checkpoint_id: Str, bib: Str) -> BrowserTab {
@@ -30,10 +30,10 @@ fn times_in(tab: BrowserTab) -> Text {
 
 test "a marshal enters one runner after another, and the writer is told" with scenarios, test_tabs {
   play(() => {
-    written = written_race()
-    Staffed { pat, ann, well, .. } = written.race
-    _ = written.make_pack()
-    wait_until("15:00")
+    packable = packable_race()
+    Staffed { pat, ann, well, .. } = packable.race
+    _ = packable.make_pack()
+    wait_until(today("15:00"))
     tab = find_runner(pat, well, "18")
     expect tab.is_visible("No runner has that bib.")
     tab.type("Bib number", "17")
@@ -61,10 +61,10 @@ test "a marshal enters one runner after another, and the writer is told" with sc
 test "no answer is chosen beforehand, and one press chooses read for all"
     with scenarios, test_tabs {
   play(() => {
-    written = written_race()
-    Staffed { mo, ann, well, rosa, .. } = written.race
+    packable = packable_race()
+    Staffed { mo, ann, well, rosa, .. } = packable.race
     mo.send(Server.visits.arrive(well, rosa, today("08:50")))
-    _ = written.make_pack()
+    _ = packable.make_pack()
     tab = find_runner(mo, well, "17")
     expect times_in(tab) == "{monday} 08:50, {monday} "
     tab.click("Number 1 wasn't read")
@@ -86,9 +86,9 @@ test "no answer is chosen beforehand, and one press chooses read for all"
 
 test "one runner's times and answers aren't left in the next one's form" with scenarios, test_tabs {
   play(() => {
-    written = written_race()
-    _ = written.make_pack()
-    tab = find_runner(written.race.mo, written.race.well, "17")
+    packable = packable_race()
+    _ = packable.make_pack()
+    tab = find_runner(packable.race.mo, packable.race.well, "17")
     tab.type("Arrived at", "09:00")
     tab.click("All were read")
     tab.type("Bib number", "71")
@@ -99,9 +99,9 @@ test "one runner's times and answers aren't left in the next one's form" with sc
 
 test "a refused entry keeps what was typed" with scenarios, test_tabs {
   play(() => {
-    written = written_race()
-    Staffed { mo, well, .. } = written.race
-    _ = written.make_pack()
+    packable = packable_race()
+    Staffed { mo, well, .. } = packable.race
+    _ = packable.make_pack()
     tab = find_runner(mo, well, "71")
     tab.click("All were read")
     tab.click("Enter Omar")
@@ -115,16 +115,16 @@ test "a refused entry keeps what was typed" with scenarios, test_tabs {
 test "an entry from a screen that was opened before someone else's is refused"
     with scenarios, test_tabs {
   play(() => {
-    written = written_race()
-    Staffed { mo, pat, ann, well, rosa, .. } = written.race
-    id = written.make_pack()
+    packable = packable_race()
+    Staffed { mo, pat, ann, well, rosa, .. } = packable.race
+    id = packable.make_pack()
     tab = find_runner(mo, well, "17")
     tab.type("Arrived at", "09:00")
     tab.click("All were read")
     tab.set_network(:late_request(5s))
     tab.click("Enter Rosa")
-    _ = pat.send(entry(well, id, rosa, stay("09:00"), read: [copy written.b], unread: [
-      copy written.c,
+    _ = pat.send(entry(well, id, rosa, stay("09:00"), read: [copy packable.b], unread: [
+      copy packable.c,
     ]))
     wait(1m)
     expect tab.has_text(css("main"), "Rosa has already been entered for this pack.")
@@ -134,9 +134,9 @@ test "an entry from a screen that was opened before someone else's is refused"
 
 test "a note that has been deleted isn't asked about" with scenarios, test_tabs {
   play(() => {
-    written = written_race(is_b_from_bo: true)
-    Staffed { organizer, mo, well, .. } = written.race
-    _ = written.make_pack()
+    packable = packable_race(is_b_from_bo: true)
+    Staffed { organizer, mo, well, .. } = packable.race
+    _ = packable.make_pack()
     bo_id = id_of(organizer, "bo")
     organizer.send(Server.people.set_disabled(bo_id, true))
     _ = organizer.send(Server.moderation.delete_undelivered(bo_id, Seen.of(1)))
@@ -146,17 +146,13 @@ test "a note that has been deleted isn't asked about" with scenarios, test_tabs 
   })
 }
 
-fn visit_to_well(race: Staffed, runner_id: Str) -> Visit? {
-  race.mo.send(Server.tracking.runner(runner_id)).journey.stops[0].visit
-}
-
 test "dates start as today's, and then as that of the last arrival entered"
     with scenarios, test_tabs {
   play(() => {
-    written = written_race()
-    Staffed { organizer, mo, ann, well, rosa, omar, .. } = written.race
+    packable = packable_race()
+    Staffed { organizer, mo, ann, well, rosa, omar, .. } = packable.race
     _ = organizer.send(Server.runners.add_pasted("8, Yuki"))
-    _ = written.make_pack()
+    _ = packable.make_pack()
     wait(22h)
     tab = find_runner(mo, well, "17")
     expect times_in(tab) == "{tuesday} , {tuesday} "
@@ -168,8 +164,7 @@ test "dates start as today's, and then as that of the last arrival entered"
     tab.set_network(each(:ok, :lost_reply(1)))
     tab.click("Enter Rosa")
     wait(1m)
-    expect visit_to_well(written.race, rosa)
-      == Visit { arrived: today("23:50"), left: today("00:10") + 24h }
+    expect visit_to_well(mo, rosa) == Visit { arrived: today("23:50"), left: today("00:10") + 24h }
     expect ann.open_tab("/notes").count(css("small", text: "Read out by mo, Mon 11:50 PM.")) == 2
 
     // An entry with no arrival doesn't change the next one's dates.
@@ -183,25 +178,25 @@ test "dates start as today's, and then as that of the last arrival entered"
     tab.type("Arrived at", "23:55")
     tab.click("All were read")
     tab.click("Enter Omar")
-    expect visit_to_well(written.race, omar) == Visit { arrived: today("23:55") }
+    expect visit_to_well(mo, omar) == Visit { arrived: today("23:55") }
     expect places(ann)[3] == "delivered at Well"
   })
 }
 
 test "dates and times of day are in the device's time zone" with scenarios, test_tabs {
   play(() => {
-    written = written_race()
-    Staffed { mo, well, rosa, omar, .. } = written.race
+    packable = packable_race()
+    Staffed { mo, well, rosa, omar, .. } = packable.race
     mo.send(Server.visits.arrive(well, omar, today("08:50")))
     mo.open_tab("/").close()  // so that his browser is signed in
     tab = open_blank_tab(browser: "mo")
     tab.set_time_zone("Pacific/Honolulu")
-    tab.visit("/desk/{well}/packs/{written.make_pack()}?bib=17")
+    tab.visit("/desk/{well}/packs/{packable.make_pack()}?bib=17")
     expect times_in(tab) == "2027-02-28 , 2027-02-28 "
     tab.type("Arrived at", "22:45")
     tab.click("All were read")
     tab.click("Enter Rosa")
-    expect visit_to_well(written.race, rosa) == Visit { arrived: today("08:45") }
+    expect visit_to_well(mo, rosa) == Visit { arrived: today("08:45") }
     tab.type("Bib number", "71")
     expect times_in(tab) == "2027-02-28 22:50, 2027-02-28 "
   })
@@ -210,9 +205,9 @@ test "dates and times of day are in the device's time zone" with scenarios, test
 test "a recorded time keeps its date, needs one, and is blank without its time of day"
     with scenarios, test_tabs {
   play(() => {
-    written = written_race()
-    Staffed { mo, well, omar, .. } = written.race
-    _ = written.make_pack()
+    packable = packable_race()
+    Staffed { mo, well, omar, .. } = packable.race
+    _ = packable.make_pack()
     mo.send(Server.visits.arrive(well, omar, today("08:50")))
     mo.send(Server.visits.leave(well, [copy omar]))
     wait(22h)
@@ -227,16 +222,16 @@ test "a recorded time keeps its date, needs one, and is blank without its time o
     tab.type("Left on", monday)
     tab.type("Left at", "")
     tab.click("Enter Omar")
-    expect visit_to_well(written.race, omar) == Visit { arrived: today("08:50") }
+    expect visit_to_well(mo, omar) == Visit { arrived: today("08:50") }
   })
 }
 
 test "an entry is stopped if an arrival is recorded while it's being typed"
     with scenarios, test_tabs {
   play(() => {
-    written = written_race()
-    Staffed { mo, pat, well, omar, .. } = written.race
-    _ = written.make_pack()
+    packable = packable_race()
+    Staffed { mo, pat, well, omar, .. } = packable.race
+    _ = packable.make_pack()
     wait(22h)
     tab = find_runner(mo, well, "71")
     tab.type("Arrived at", "06:00")
@@ -252,7 +247,7 @@ test "an entry is stopped if an arrival is recorded while it's being typed"
     pat.send(Server.visits.arrive(well, omar, today("23:00")))
     wait(10s)
     if has_heard { tab.click("Enter Omar") }
-    expect visit_to_well(written.race, omar) == Visit { arrived: today("23:00") }
+    expect visit_to_well(mo, omar) == Visit { arrived: today("23:00") }
     expect times_in(tab) == "{tuesday} 06:00, {tuesday} " and count_on_paper(mo, well) == 3
     tab.click("Use theirs")
     expect times_in(tab) == "{monday} 23:00, {monday} "
@@ -261,10 +256,10 @@ test "an entry is stopped if an arrival is recorded while it's being typed"
 
 test "a reload doesn't put a typed time of day back under another date" with scenarios, test_tabs {
   play(() => {
-    written = written_race()
-    _ = written.make_pack()
+    packable = packable_race()
+    _ = packable.make_pack()
     wait(48h)
-    tab = find_runner(written.race.mo, written.race.well, "17")
+    tab = find_runner(packable.race.mo, packable.race.well, "17")
     tab.type("Arrived on", tuesday)
     tab.type("Arrived at", "06:00")
     tab.click("All were read")
@@ -279,7 +274,7 @@ test "a reload doesn't put a typed time of day back under another date" with sce
 test "a departure has its arrival's date, so a stay over midnight needs that changed"
     with scenarios, test_tabs {
   play(() => {
-    race = spread_race().race
+    race = held_notes_race().race
     Staffed { mo, nia, well, ridge, rosa, omar, .. } = race
     _ = mo.send(Server.packs.make(well))
     wait(30h)
@@ -291,7 +286,7 @@ test "a departure has its arrival's date, so a stay over midnight needs that cha
     tab.type("Left at", "10:10")
     tab.click("All were read")
     tab.click("Enter Rosa")
-    expect visit_to_well(race, rosa) == Visit { arrived: today("10:00"), left: today("10:10") }
+    expect visit_to_well(mo, rosa) == Visit { arrived: today("10:00"), left: today("10:10") }
     nia.send(Server.visits.arrive(ridge, rosa, today("13:00")))
 
     tab.type("Bib number", "71")
@@ -302,15 +297,14 @@ test "a departure has its arrival's date, so a stay over midnight needs that cha
     expect tab.is_visible("They can't leave before they arrive.")
     tab.type("Left on", tuesday)
     tab.click("Enter Omar")
-    expect visit_to_well(race, omar)
-      == Visit { arrived: today("23:50"), left: today("23:50") + 20m }
+    expect visit_to_well(mo, omar) == Visit { arrived: today("23:50"), left: today("23:50") + 20m }
   })
 }
 
 test "a departure has a recorded arrival's date, and keeps one that the marshal gave it"
     with scenarios, test_tabs {
   play(() => {
-    Spread { race, kofi, .. } = spread_race()
+    HeldNotes { race, kofi, .. } = held_notes_race()
     Staffed { mo, well, .. } = race
     _ = mo.send(Server.packs.make(well))
     wait(30h)
@@ -319,7 +313,7 @@ test "a departure has a recorded arrival's date, and keeps one that the marshal 
     expect times_in(tab) == "{monday} 10:00, {monday} "
     tab.type("Left at", "10:05")
     tab.click("Enter Kofi")
-    expect visit_to_well(race, kofi) == Visit { arrived: today("10:00"), left: today("10:05") }
+    expect visit_to_well(mo, kofi) == Visit { arrived: today("10:00"), left: today("10:05") }
 
     tab.type("Bib number", "71")
     expect times_in(tab) == "{monday} , {monday} "
@@ -342,10 +336,10 @@ test "a departure that has been typed follows an arrival that's recorded meanwhi
     wait(10s)
     expect times_in(tab) == "{monday} 23:00, {monday} 23:30"
     tab.click("Enter Omar")
-    expect visit_to_well(race, omar) == Visit { arrived: today("23:00") }
+    expect visit_to_well(mo, omar) == Visit { arrived: today("23:00") }
     wait(5s)
     tab.click("Enter Omar")
-    expect visit_to_well(race, omar) == Visit { arrived: today("23:00"), left: today("23:30") }
+    expect visit_to_well(mo, omar) == Visit { arrived: today("23:00"), left: today("23:30") }
   })
 }
 
@@ -406,15 +400,15 @@ test "in whatever order times are typed, a stay only changes days if someone sai
     }
 
     if not has_arrived { tab.type("Arrived at", "08:30") }
-    before = visit_to_well(race, rosa)
+    before = visit_to_well(mo, rosa)
     tab.click("Enter Rosa")
     arrived = today("08:30") + 24h * arrival_day
     left: Moment? = if has_left { today("08:40") + 24h * (own_day else arrival_day) } else { none }
     if (left else arrived) < arrived {
-      expect visit_to_well(race, rosa) == before
+      expect visit_to_well(mo, rosa) == before
       expect tab.is_visible("They can't leave before they arrive.")
     } else {
-      expect visit_to_well(race, rosa) == Visit { arrived, left }
+      expect visit_to_well(mo, rosa) == Visit { arrived, left }
     }
   })
 }

@@ -8,7 +8,6 @@ import ./account { joined, signed_in }
 import ./checkpoints
 import ./desk { Slip }
 import ./entries { Stay, Tick }
-import ./example { example_race }
 import ./main { play }
 import ./moderation
 import ./notes { Letter }
@@ -19,6 +18,7 @@ import ./printout
 import ./removals
 import ./roster
 import ./runners
+import ./support/races { example_race }
 import ./visits { Answer }
 
 // Mo is a marshal at the first two checkpoints, and Ann is a supporter.

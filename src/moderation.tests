@@ -4,11 +4,12 @@ import test_tabs { css }
 import server/scenarios
 import ./account { signed_in }
 import ./desk
-import ./example { deliver_next, places, write }
 import ./main { play }
 import ./people { id_of }
 import ./roster
-import ./staffed { Staffed, staffed_race, unread_at }
+import ./support/actions { deliver_next, write }
+import ./support/answers { places, unread_at }
+import ./support/races { Staffed, staffed_race }
 import ./visits
 
 // Bo has a note that was delivered to Rosa at Well, one that's waiting there for Omar, and one

@@ -2,47 +2,16 @@
 import calls { Edit, Seen }
 import tasks
 import server/scenarios { TestClient, kill, start }
-import ./desk
-import ./example { arrival_removal, deliver_next, places, today, write }
 import ./main { play }
 import ./notes { Letter }
-import ./packed { count_on_paper, marking, printed_notes, wait_until }
 import ./packs
 import ./runners
-import ./staffed { Staffed, staffed_race, unread_at }
+import ./support/actions { arrival_removal, deliver_next, marking, move_to, pass_through, write }
+import ./support/answers { addressees, count_on_paper, places, printed_notes, unread_at, words_at }
+import ./support/clock { today }
+import ./support/races { Misaddressed, Staffed, misaddressed_race }
 import ./visits
 import ./printout
-
-// Ann writes A to Rosa at 09:30, Bo writes B to Omar at 09:40, and Ann writes C to Rosa at 09:50,
-// held until 25 km.
-pub data Misaddressed { race: Staffed, a: Text, c: Text }
-
-pub fn misaddressed_race() -> Misaddressed {
-  race = staffed_race()
-  wait_until("09:30")
-  a = write(race.ann, race.rosa, "Note A")
-  wait_until("09:40")
-  _ = write(race.bo, race.omar, "Note B")
-  wait_until("09:50")
-  c = write(race.ann, race.rosa, "Note C", hold: 25.0)
-  Misaddressed { race, a, c }
-}
-
-// The call that moves a note, from a screen that showed it after this many changes.
-pub fn move_to(runner_id: Str, id: Str, revision: Int = 0) -> calls.ExportCall<()> {
-  Server.notes.move(id, Seen.of(revision), runner_id)
-}
-
-// Says whom each of a writer's notes is for, in the same order as `places`.
-pub fn addressees(writer: TestClient) -> List<Text> {
-  writer.send(Server.notes.mine()).flat_map(thread => {
-    thread.notes.map(note => "{note.letter.text} for {thread.runner.name}")
-  })
-}
-
-fn words_at(marshal: TestClient, checkpoint_id: Str, runner_id: Str) -> List<Text> {
-  marshal.send(Server.desk.notes_for(checkpoint_id, runner_id)).map(note => note.slip.text)
-}
 
 test "a moved note takes its place by when it was written, and stays once it's delivered"
     with scenarios {
@@ -79,11 +48,6 @@ test "a moved note starts afresh, and can then miss its new runner" with scenari
     pass_through(mo, well, omar)
     expect places(ann) == ["Ridge", "Ridge, missed Well"]
   })
-}
-
-fn pass_through(marshal: TestClient, checkpoint_id: Str, runner_id: Str) {
-  marshal.send(Server.visits.arrive(checkpoint_id, runner_id))
-  marshal.send(Server.visits.leave(checkpoint_id, [Text(runner_id)]))
 }
 
 test "a moved note hasn't missed its new runner where they'd already left" with scenarios {

@@ -1,12 +1,11 @@
 // What a writer and a marshal see when a note is moved.
 import test_tabs { BrowserTab, css, in_row }
 import server/scenarios { TestClient, becomes_true, wait }
-import ./example { arrival_removal, deliver_next, places }
 import ./main { play }
-import ./moving { Misaddressed, addressees, misaddressed_race, move_to }
-import ./packed { Spread, spread_race }
 import ./runners
-import ./staffed { Staffed, unread_at }
+import ./support/actions { arrival_removal, deliver_next, move_to }
+import ./support/answers { addressees, places, unread_at }
+import ./support/races { HeldNotes, Misaddressed, Staffed, held_notes_race, misaddressed_race }
 import ./visits
 
 // Presses a button on the card of the note that has these words.
@@ -140,7 +139,7 @@ fn move_elsewhere(ann: TestClient, id: Str, runner_id: Str, revision: Int) {
 test "an edit and a taking back can be finished after a move on another screen"
     with scenarios, test_tabs {
   play(() => {
-    Spread { race, kofi, a } = spread_race()
+    HeldNotes { race, kofi, a } = held_notes_race()
     Staffed { ann, rosa, omar, .. } = race
     is_in_my_notes = each(true, false)
     tab = ann.open_tab(if is_in_my_notes { "/notes" } else { "/runners/{rosa}" })
@@ -174,7 +173,7 @@ fn misread_note_a(race: Staffed) {
 test "a writer who moves a misread note to Omar isn't told that he hasn't heard it"
     with scenarios, test_tabs {
   play(() => {
-    Spread { race, a, .. } = spread_race()
+    HeldNotes { race, a, .. } = held_notes_race()
     misread_note_a(race)
     move_elsewhere(race.ann, a, race.omar, 0)
     expect misreading_notices(race.ann.open_tab("/notes")).map(it => it.contains("Omar")) == [false]
@@ -184,7 +183,7 @@ test "a writer who moves a misread note to Omar isn't told that he hasn't heard 
 test "a misread note's notice says only what was recorded, whoever the note is for"
     with scenarios, test_tabs {
   play(() => {
-    Spread { race, kofi, a } = spread_race()
+    HeldNotes { race, kofi, a } = held_notes_race()
     Staffed { organizer, ann, rosa, omar, .. } = race
     misread_note_a(race)
     runner_id = each(copy rosa, copy omar, copy kofi)

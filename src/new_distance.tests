@@ -3,12 +3,12 @@ import test_tabs { BrowserTab, css }
 import server/scenarios { TestClient }
 import ../share/course { Distance }
 import ./checkpoints { Effect }
-import ./example { column, deliver_next, places, today, write }
 import ./main { play }
-import ./packed { Spread, spread_race }
-import ./staffed { Staffed }
+import ./support/actions { deliver_next, write }
+import ./support/answers { column, notes_of, places }
+import ./support/clock { today }
+import ./support/races { HeldNotes, Staffed, held_notes_race }
 import ./visits
-import ./notes
 import ./packs
 
 fn change(tab: BrowserTab, checkpoint: Str, field: Str, text: Str) {
@@ -24,7 +24,7 @@ test "an organizer is told that a new distance would return a note, and cancels 
     with scenarios, test_tabs {
   set_time_limit(2m)
   play(() => {
-    Staffed { organizer, ann, .. } = spread_race().race
+    Staffed { organizer, ann, .. } = held_notes_race().race
     tab = organizer.open_tab("/organize")
     change(tab, "Finish", "Distance (km)", "39.8")
     expect warning(tab) == "1 note would be returned."
@@ -44,7 +44,7 @@ test "an organizer is told that a note would wait elsewhere, and otherwise isn't
     with scenarios, test_tabs {
   set_time_limit(2m)
   play(() => {
-    Staffed { organizer, ann, .. } = spread_race().race
+    Staffed { organizer, ann, .. } = held_notes_race().race
     tab = organizer.open_tab("/organize")
     change(tab, "Ridge", "Distance (km)", "24.9")
     expect warning(tab) == "1 note would wait at a different checkpoint."
@@ -60,7 +60,7 @@ test "an organizer is told that a note would wait elsewhere, and otherwise isn't
 
 // Where each of a writer's notes is waiting, in an order that doesn't change.
 fn waiting_places(writer: TestClient) -> List<Text?> {
-  writer.send(Server.notes.mine()).flat_map(thread => thread.notes).map(note => {
+  notes_of(writer).map(note => {
     if note.status is :waiting(stop) { some(Text(stop.name)) } else { none }
   })
 }
@@ -69,7 +69,7 @@ test "whatever the new distance, the warning says just what writers then see"
     with scenarios, test_tabs {
   set_time_limit(5m)
   play(() => {
-    Spread { race, kofi, .. } = spread_race()
+    HeldNotes { race, kofi, .. } = held_notes_race()
     Staffed { organizer, nia, ann, ridge, omar, .. } = race
     holds: List<Distance> = [20.0, 40.0, 45.0]
     for hold in holds { _ = write(ann, omar, "For Omar", hold: hold) }
@@ -114,7 +114,7 @@ test "whatever the new distance, the warning says just what writers then see"
 test "a distance that can't be saved is refused with no question" with scenarios, test_tabs {
   set_time_limit(2m)
   play(() => {
-    Staffed { organizer, mo, nia, well, ridge, finish, omar, .. } = spread_race().race
+    Staffed { organizer, mo, nia, well, ridge, finish, omar, .. } = held_notes_race().race
     mo.send(Server.visits.arrive(well, omar, today("08:10")))
     nia.send(Server.visits.arrive(ridge, omar, today("08:50")))
     _ = nia.send(Server.packs.make(finish))
@@ -135,7 +135,7 @@ test "a new distance is saved even if more notes are affected by the time that i
     with scenarios, test_tabs {
   set_time_limit(2m)
   play(() => {
-    Staffed { organizer, ann, bo, omar, .. } = spread_race().race
+    Staffed { organizer, ann, bo, omar, .. } = held_notes_race().race
     tab = organizer.open_tab("/organize")
     change(tab, "Finish", "Distance (km)", "39.8")
     _ = write(bo, omar, "Well done", hold: 40.0)
@@ -147,7 +147,7 @@ test "a new distance is saved even if more notes are affected by the time that i
 
 test "only an organizer learns how many notes a new distance would affect" with scenarios {
   play(() => {
-    Staffed { organizer, mo, nia, ann, finish, .. } = spread_race().race
+    Staffed { organizer, mo, nia, ann, finish, .. } = held_notes_race().race
     asking = Server.checkpoints.effect_of_distance(finish, 39.8)
     expect organizer.send(asking) == Effect { returned: 1 }
     for outsider in [copy ann, copy mo, copy nia] {

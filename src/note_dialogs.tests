@@ -2,14 +2,13 @@
 import calls { Edit, Seen }
 import test_tabs { BrowserTab, css, in_row }
 import server/scenarios { wait }
-import ./example { deliver_next }
 import ./main { play }
-import ./moving { addressees, move_to }
 import ./notes { Letter }
-import ./packed { Spread, spread_race }
 import ./packs
 import ./runners
-import ./staffed { Staffed }
+import ./support/actions { deliver_next, move_to }
+import ./support/answers { addressees }
+import ./support/races { HeldNotes, Staffed, held_notes_race }
 import ./visits
 
 type Screen = all_notes | waiting_notes | runner
@@ -33,7 +32,7 @@ test "a dialog stays open for as long as its note can be changed, wherever the n
     with scenarios, test_tabs {
   set_time_limit(5m)
   play(() => {
-    Spread { race, a, .. } = spread_race()
+    HeldNotes { race, a, .. } = held_notes_race()
     Staffed { organizer, nia, ann, ridge, rosa, omar, .. } = race
     (begun, event) = (each(Begun.all), each(Harmless.all))
     tab = begin(race, each(Screen.all), begun)
@@ -68,7 +67,7 @@ test "a dialog closes with a notice once its note can't be changed, and stays cl
     with scenarios, test_tabs {
   set_time_limit(5m)
   play(() => {
-    Spread { race, a, .. } = spread_race()
+    HeldNotes { race, a, .. } = held_notes_race()
     Staffed { mo, ann, well, rosa, .. } = race
     begun = each(Begun.all)
     tab = begin(race, each(Screen.all_notes, Screen.runner), begun)
@@ -96,7 +95,7 @@ const note_a = Letter { text: "Note A", signature: "Mum" }
 test "a note whose words were changed elsewhere is only taken back at a second try"
     with scenarios, test_tabs {
   play(() => {
-    Spread { race, a, .. } = spread_race()
+    HeldNotes { race, a, .. } = held_notes_race()
     tab = race.ann.open_tab("/notes")
     is_asked_first = each(true, false)
     if is_asked_first { tab.click(in_row("Note A", "Take back")) }

@@ -2,9 +2,11 @@ import server/scenarios { anonymous, kill, start }
 import ./account { joined }
 import ./checkpoints
 import ./desk
-import ./example { example_race, places, write }
 import ./main { play }
 import ./runners
+import ./support/actions { write }
+import ./support/answers { places }
+import ./support/races { example_race }
 import ./visits
 
 test "notes follow their runner down the course, and come back after the finish" with scenarios {

@@ -1,23 +1,24 @@
 // What a writer, a desk and an organizer are told of a note that's on paper.
 import test_tabs { css }
 import server/scenarios
-import ./example { column, places, write }
 import ./main { play }
-import ./packed { wait_until, written_race }
 import ./packs
 import ./runners
-import ./staffed { Staffed, unread_at }
+import ./support/actions { write }
+import ./support/answers { column, places, unread_at }
+import ./support/clock { today, wait_until }
+import ./support/races { Staffed, packable_race }
 import ./visits
 
 test "a writer is told which notes are on paper, and can change only the others"
     with scenarios, test_tabs {
   play(() => {
-    written = written_race()
-    _ = written.make_pack()
-    wait_until("09:30")
+    packable = packable_race()
+    _ = packable.make_pack()
+    wait_until(today("09:30"))
 
     // They're D, C, B and A.
-    home = written.race.ann.open_tab("/notes")
+    home = packable.race.ann.open_tab("/notes")
     expect home.texts(css(".note")).map(it => it.contains("On paper for Well since Mon 9:00 AM"))
       == [false, true, true, true]
     expect home.texts(css(".note")).map(it => it.contains("Take back"))
@@ -29,9 +30,9 @@ test "a writer is told which notes are on paper, and can change only the others"
 test "a note on paper moves on or is returned, and isn't said to have missed its own pack"
     with scenarios {
   play(() => {
-    written = written_race()
-    Staffed { organizer, nia, ann, bo, ridge, rosa, omar, .. } = written.race
-    _ = written.make_pack()
+    packable = packable_race()
+    Staffed { organizer, nia, ann, bo, ridge, rosa, omar, .. } = packable.race
+    _ = packable.make_pack()
     _ = write(bo, rosa, "Note E")
     nia.send(Server.visits.arrive(ridge, rosa))
     _ = nia.send(Server.packs.make(ridge))
@@ -48,9 +49,9 @@ test "a note on paper moves on or is returned, and isn't said to have missed its
 
 test "a pack's own desk counts only a later note as unread" with scenarios, test_tabs {
   play(() => {
-    written = written_race()
-    Staffed { mo, bo, well, rosa, omar, .. } = written.race
-    _ = written.make_pack()
+    packable = packable_race()
+    Staffed { mo, bo, well, rosa, omar, .. } = packable.race
+    _ = packable.make_pack()
     desk = mo.open_tab("/desk/{well}?show=expected")
     expect desk.is_visible("10 km · 0 notes waiting")
     expect column(desk, 4) == ["2 in Well's pack", "1 in Well's pack"]
@@ -68,9 +69,9 @@ test "a pack's own desk counts only a later note as unread" with scenarios, test
 test "a later desk is told whose pack has a note, and is sent none of its words"
     with scenarios, test_tabs {
   play(() => {
-    written = written_race()
-    Staffed { organizer, nia, ridge, rosa, .. } = written.race
-    _ = written.make_pack()
+    packable = packable_race()
+    Staffed { organizer, nia, ridge, rosa, .. } = packable.race
+    _ = packable.make_pack()
     nia.send(Server.visits.arrive(ridge, rosa))
     expect unread_at(nia, ridge, rosa) == 1
     for (person, is_organizer) in [(copy nia, false), (copy organizer, true)] {

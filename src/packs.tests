@@ -2,19 +2,20 @@ import calls { Edit, Seen }
 import tasks
 import test_tabs { css }
 import server/scenarios { kill, start }
-import ./example { deliver_next, places, today, write }
 import ./main { play }
 import ./notes { Letter }
-import ./packed { Written, count_on_paper, marking, printed_notes, written_race }
-import ./staffed { Staffed, staffed_race, unread_at }
+import ./support/actions { deliver_next, marking, write }
+import ./support/answers { count_on_paper, places, printed_notes, unread_at }
+import ./support/clock { today }
+import ./support/races { Packable, Staffed, packable_race, staffed_race }
 
 test "a pack takes the notes that are waiting, and no later one, and outlasts a restart"
     with scenarios {
   play(() => {
-    written = written_race()
-    Staffed { mo, pat, nia, ann, bo, well, rosa, .. } = written.race
+    packable = packable_race()
+    Staffed { mo, pat, nia, ann, bo, well, rosa, .. } = packable.race
     expect mo.send(Server.packs.at_desk(well)) is none
-    id = written.make_pack()
+    id = packable.make_pack()
     _ = write(bo, rosa, "Note E")
     if each(false, true) {
       kill()
@@ -45,11 +46,11 @@ test "a pack takes the notes that are waiting, and no later one, and outlasts a 
 test "a pack can be empty, and leaves out a note that's delivered or in another pack"
     with scenarios {
   play(() => {
-    written = written_race()
-    Staffed { mo, nia, well, ridge, finish, rosa, .. } = written.race
+    packable = packable_race()
+    Staffed { mo, nia, well, ridge, finish, rosa, .. } = packable.race
     mo.send(Server.visits.arrive(well, rosa))
     deliver_next(mo, well, rosa)
-    _ = written.make_pack()
+    _ = packable.make_pack()
     nia.send(Server.visits.arrive(ridge, rosa))
     for place in [copy ridge, copy finish] { _ = nia.send(Server.packs.make(place)) }
     expect (count_on_paper(mo, well), count_on_paper(nia, ridge), count_on_paper(nia, finish))
@@ -59,9 +60,10 @@ test "a pack can be empty, and leaves out a note that's delivered or in another 
 
 test "a note on paper can't be changed, taken back or marked at any desk" with scenarios {
   play(() => {
-    written = written_race()
-    Written { race: Staffed { organizer, mo, nia, ann, well, ridge, rosa, .. }, b, d, .. } = written
-    _ = written.make_pack()
+    packable = packable_race()
+    Packable { race: Staffed { organizer, mo, nia, ann, well, ridge, rosa, .. }, b, d, .. } =
+      packable
+    _ = packable.make_pack()
     letter = Letter { text: "Note B", signature: "Mum" }
     rewriting = Server.notes.rewrite(b, Edit.of(letter, Letter { ..letter, text: "Hi" }))
     expect ann.send(rewriting) fails e and e.message.contains("on paper")
@@ -95,7 +97,7 @@ test "of two marshals who make a pack at once, one is refused" with scenarios {
 
 test "a marshal makes a pack at the desk, and another closes it" with scenarios, test_tabs {
   play(() => {
-    Staffed { mo, pat, ann, well, rosa, .. } = written_race().race
+    Staffed { mo, pat, ann, well, rosa, .. } = packable_race().race
     desk = mo.open_tab("/desk/{well}")
     desk.click("Make a paper pack")
     desk.click("Make the pack")
@@ -114,9 +116,9 @@ test "a marshal makes a pack at the desk, and another closes it" with scenarios,
 test "closing is refused to an outsider, for the wrong number, or for an earlier pack"
     with scenarios {
   play(() => {
-    written = written_race()
-    Staffed { mo, nia, ann, well, ridge, .. } = written.race
-    id = written.make_pack()
+    packable = packable_race()
+    Staffed { mo, nia, ann, well, ridge, .. } = packable.race
+    id = packable.make_pack()
     closing = Server.packs.close(well, id, Seen.of(3))
     for outsider in [copy nia, copy ann] {
       expect outsider.send(closing) fails e and e.kind is :forbidden
@@ -126,7 +128,7 @@ test "closing is refused to an outsider, for the wrong number, or for an earlier
     expect mo.send(Server.packs.close(well, id, Seen.of(each(2, 4)))) fails e
       and e.message.starts_with("The number of notes on paper has just changed")
     mo.send(closing)
-    _ = written.make_pack()
+    _ = packable.make_pack()
     expect mo.send(closing) fails e and e.message == "That pack has been closed."
     expect count_on_paper(mo, well) == 3
   })
@@ -136,14 +138,14 @@ test "a note that's marked or changed as a pack is made is either in time or ref
     with scenarios {
   set_time_limit(5m)
   simulate(only: [], () => play(() => {
-    written = written_race()
-    Written { race: Staffed { mo, pat, ann, well, rosa, .. }, b, c, .. } = written
+    packable = packable_race()
+    Packable { race: Staffed { mo, pat, ann, well, rosa, .. }, b, c, .. } = packable
     mo.send(Server.visits.arrive(well, rosa))
     letter = Letter { text: "Note C", signature: "Mum" }
     rewriting = Server.notes.rewrite(c, Edit.of(letter, Letter { ..letter, text: "New words" }))
     (is_marked, id, is_changed) = tasks.all(
       () => pat.post_call(marking(well, rosa, b, "Note B")).status() == 200,
-      () => written.make_pack(),
+      () => packable.make_pack(),
       () => ann.post_call(rewriting).status() == 200,
     )
 

@@ -1,10 +1,10 @@
 import calls { Seen }
 import test_tabs { css, role }
 import server/scenarios { TestClient }
-import ./example { example_race }
 import ./main { play }
 import ./people { id_of, invited }
 import ./checkpoints
+import ./support/races { example_race }
 
 fn desks_of(person: TestClient) -> List<Text> {
   person.send(Server.posts.mine()).map(workplace => workplace.name)

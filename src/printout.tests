@@ -1,22 +1,22 @@
 import calls { Edit, Seen }
 import test_tabs { css }
 import server/scenarios { kill, start }
-import ./example { column, write }
 import ./main { play }
 import ./moderation
-import ./packed { printed_notes, written_race }
 import ./people { id_of }
 import ./runners
-import ./staffed { Staffed, staffed_race }
+import ./support/actions { write }
+import ./support/answers { column, printed_notes }
+import ./support/races { Staffed, packable_race, staffed_race }
 import ./visits
 
 test "a pack prints as a time sheet, and then each runner's numbered notes on a new page"
     with scenarios, test_tabs {
   set_time_limit(2m)
   play(() => {
-    written = written_race()
-    Staffed { organizer, well, .. } = written.race
-    _ = written.make_pack()
+    packable = packable_race()
+    Staffed { organizer, well, .. } = packable.race
+    _ = packable.make_pack()
     tab = organizer.open_tab("/desk/{well}")
     tab.click("Print")
     tab.set_printing(true)
@@ -37,11 +37,11 @@ test "a pack prints as a time sheet, and then each runner's numbered notes on a 
 test "a long time sheet prints whole" with scenarios, test_tabs {
   set_time_limit(2m)
   play(() => {
-    written = written_race()
-    Staffed { organizer, mo, well, .. } = written.race
+    packable = packable_race()
+    Staffed { organizer, mo, well, .. } = packable.race
     start_list = List.filled_by(300, index => "{index + 100}, Runner").join("\n")
     _ = organizer.send(Server.runners.add_pasted(start_list))
-    tab = mo.open_tab("/desk/{well}/packs/{written.make_pack()}/print")
+    tab = mo.open_tab("/desk/{well}/packs/{packable.make_pack()}/print")
     tab.set_printing(true)
     expect column(tab, 1) == ["17", "71"] + List.filled_by(300, index => "{index + 100}")
   })
@@ -70,15 +70,15 @@ test "a pack of any size is all drawn before printing starts, on any screen"
 
 test "the time sheet has those who were there or expected when the pack was made" with scenarios {
   play(() => {
-    written = written_race()
-    Staffed { organizer, mo, nia, well, ridge, rosa, omar, .. } = written.race
+    packable = packable_race()
+    Staffed { organizer, mo, nia, well, ridge, rosa, omar, .. } = packable.race
     _ = organizer.send(Server.runners.add_pasted("1, Left\n2, Passed\n3, Withdrew\n4, Removed"))
     ids = organizer.send(Server.runners.list()).map(it => it.id)
     for id in [copy ids[0], copy omar] { mo.send(Server.visits.arrive(well, id)) }
     mo.send(Server.visits.leave(well, [copy ids[0]]))
     nia.send(Server.visits.arrive(ridge, ids[1]))
     organizer.send(Server.runners.set_withdrawn(ids[2], true))
-    printing = Server.printout.of_pack(well, written.make_pack())
+    printing = Server.printout.of_pack(well, packable.make_pack())
     expect mo.send(printing).time_sheet.map(it => it.name) == ["Removed", "Rosa", "Omar"]
 
     nia.send(Server.visits.arrive(ridge, rosa))
@@ -94,9 +94,9 @@ test "the time sheet has those who were there or expected when the pack was made
 
 test "a reprint has the notes that are still on paper, with the same numbers" with scenarios {
   play(() => {
-    written = written_race(is_b_from_bo: true)
-    Staffed { organizer, pat, nia, ann, well, ridge, rosa, omar, .. } = written.race
-    id = written.make_pack()
+    packable = packable_race(is_b_from_bo: true)
+    Staffed { organizer, pat, nia, ann, well, ridge, rosa, omar, .. } = packable.race
+    id = packable.make_pack()
     _ = write(ann, rosa, "Note E")
     nia.send(Server.visits.arrive(ridge, rosa))
     kill()
@@ -117,9 +117,9 @@ test "a reprint has the notes that are still on paper, with the same numbers" wi
 test "only those who work its desk can print a pack, and only while it's open"
     with scenarios, test_tabs {
   play(() => {
-    written = written_race()
-    Staffed { mo, nia, ann, well, ridge, .. } = written.race
-    id = written.make_pack()
+    packable = packable_race()
+    Staffed { mo, nia, ann, well, ridge, .. } = packable.race
+    id = packable.make_pack()
     for outsider in [copy nia, copy ann] {
       expect outsider.send(Server.printout.of_pack(well, id)) fails e and e.kind is :forbidden
     }
@@ -129,7 +129,7 @@ test "only those who work its desk can print a pack, and only while it's open"
 
     tab = mo.open_tab("/desk/{well}/packs/{id}/print")
     mo.send(Server.packs.close(well, id, Seen.of(3)))
-    _ = written.make_pack()
+    _ = packable.make_pack()
     expect test_tabs.becomes_true(10s, () => tab.is_visible("That pack has been closed."))
     expect not tab.is_visible("Note B")
   })

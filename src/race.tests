@@ -2,8 +2,9 @@ import test_tabs { open_blank_tab }
 import time
 import server/scenarios
 import ./account { sign_in_by_form, signed_in }
-import ./example { example_race, today }
 import ./main { play }
+import ./support/clock { today }
+import ./support/races { example_race }
 import ./visits
 
 test "an organizer names the race, and types its start in their own time zone"

@@ -2,8 +2,10 @@
 import test_tabs { css }
 import server/scenarios { becomes_true, wait }
 import ./account { joined }
-import ./example { example_race, places, write }
 import ./main { play }
+import ./support/actions { posted, write }
+import ./support/answers { places }
+import ./support/races { example_race }
 import ./visits
 
 test "a marshal meets a runner, reads them their note and sends them on" with scenarios, test_tabs {
@@ -11,7 +13,8 @@ test "a marshal meets a runner, reads them their note and sends them on" with sc
     (example, ann) = (example_race(), joined("ann"))
     _ = write(ann, example.rosa, "We're so proud of you", hold: 5.0)
     _ = write(ann, example.rosa, "For later", hold: 25.0)
-    tab = example.marshal("mo", example.well).open_tab("/desk/{example.well}?show=expected")
+    tab = posted(example.organizer, "mo", example.well)
+      .open_tab("/desk/{example.well}?show=expected")
     tab.click("Rosa")
     expect tab.texts(css(".note-paper")) == ["We're so proud of you", "From Mum"]
     expect not tab.is_visible("Mark as delivered")
@@ -33,7 +36,7 @@ test "a second marshal's screen shows the delivery, or refuses theirs if it's la
     example.arrive(example.rosa, example.well, "08:55")
     address: Text = "/desk/{example.well}/{example.rosa}"
     [first, watching, behind] = ["mo", "nia", "oz"].map(
-      name => example.marshal(name, example.well).open_tab(address)
+      name => posted(example.organizer, name, example.well).open_tab(address)
     ) else panic("there are three")
     behind.set_network(:offline)
     behind.click("Mark as delivered")
@@ -52,7 +55,8 @@ test "a marshal whose reply is lost isn't told that someone else delivered it"
     (example, ann) = (example_race(), joined("ann"))
     _ = write(ann, example.rosa, "Hello")
     example.arrive(example.rosa, example.well, "08:55")
-    tab = example.marshal("mo", example.well).open_tab("/desk/{example.well}/{example.rosa}")
+    tab = posted(example.organizer, "mo", example.well)
+      .open_tab("/desk/{example.well}/{example.rosa}")
     tab.set_network(:lost_reply(1))
     tab.click("Mark as delivered")
     wait(10s)
@@ -67,7 +71,8 @@ test "undoing a departure brings back the note that had moved on" with scenarios
     _ = write(ann, example.rosa, "Hello")
     example.arrive(example.rosa, example.well, "08:30")
     example.organizer.send(Server.visits.leave(example.well, [copy example.rosa]))
-    tab = example.marshal("mo", example.well).open_tab("/desk/{example.well}/{example.rosa}")
+    tab = posted(example.organizer, "mo", example.well)
+      .open_tab("/desk/{example.well}/{example.rosa}")
     expect tab.is_visible("No notes are waiting here for Rosa.")
 
     tab.click("Fix a mistake")
@@ -87,7 +92,8 @@ test "an arrival is entered late for the wrong runner, and removed again"
   play(() => {
     (example, ann) = (example_race(), joined("ann"))
     _ = write(ann, example.rosa, "Hello")
-    tab = example.marshal("mo", example.ridge).open_tab("/desk/{example.ridge}/{example.rosa}")
+    tab = posted(example.organizer, "mo", example.ridge)
+      .open_tab("/desk/{example.ridge}/{example.rosa}")
     tab.click("Enter an earlier arrival")
     tab.type("Arrived", "2027-03-01T18:15")
     tab.click("Save")

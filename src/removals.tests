@@ -2,10 +2,10 @@ import calls { Seen }
 import test_tabs { css }
 import server/scenarios { kill, start, wait }
 import ./checkpoints
-import ./example { arrival_removal }
 import ./main { play }
 import ./runners
-import ./staffed { Staffed, staffed_race }
+import ./support/actions { arrival_removal }
+import ./support/races { Staffed, staffed_race }
 import ./visits
 
 test "the organizer sees who removed an arrival, and when" with scenarios, test_tabs {

@@ -1,9 +1,12 @@
 import test_tabs { BrowserTab, css }
 import server/scenarios { becomes_true }
 import ./account { joined }
-import ./example { column, deliver_next, example_race, places, write }
 import ./main { play }
 import ./runners
+import ./support/actions { deliver_next, posted, set_start, write }
+import ./support/answers { column, places }
+import ./support/clock { today }
+import ./support/races { example_race }
 import ./visits
 
 fn tab_counts(tab: BrowserTab) -> List<Text> { tab.texts(css("[role=tab]")) }
@@ -13,7 +16,7 @@ test "a desk lists who's coming, soonest first, with the notes that wait there"
   play(() => {
     (example, ann) = (example_race(), joined("ann"))
     _ = example.organizer.send(Server.runners.add(runners.Details { bib: 1, name: "Yuki" }))
-    example.start_at("06:00")
+    set_start(example.organizer, today("06:00"))
     example.arrive(example.rosa, example.well, "08:00")
     example.arrive(example.kofi, example.well, "07:00")
     example.organizer.send(Server.visits.leave(example.well, [copy example.kofi]))
@@ -21,7 +24,7 @@ test "a desk lists who's coming, soonest first, with the notes that wait there"
     _ = write(ann, example.kofi, "Held for the ridge", hold: 40.0)
     _ = write(ann, example.rosa, "Still at the well")
 
-    tab = example.marshal("mo", example.camp).open_tab("/desk")
+    tab = posted(example.organizer, "mo", example.camp).open_tab("/desk")
     expect tab.texts(css(".desks b")) == ["Camp"]
     tab.click(css(".desks a"))
     expect tab.is_visible("25 km · 2 notes waiting")
@@ -41,7 +44,7 @@ test "a marshal records an arrival by bib, and is warned before a note is missed
     with scenarios, test_tabs {
   play(() => {
     (example, ann) = (example_race(), joined("ann"))
-    mo = example.marshal("mo", example.well)
+    mo = posted(example.organizer, "mo", example.well)
     for text in ["One", "Two"] { _ = write(ann, example.rosa, text) }
     tab = mo.open_tab("/desk/{example.well}")
     tab.type("Bib number", "77")
@@ -74,7 +77,7 @@ test "a whole camp is sent off with one button" with scenarios, test_tabs {
       _ = write(ann, runner, "Hi")
     }
 
-    tab = example.marshal("mo", example.camp).open_tab("/desk/{example.camp}")
+    tab = posted(example.organizer, "mo", example.camp).open_tab("/desk/{example.camp}")
     tab.click("Everyone has left")
     expect tab.has_text(css("dialog"), "Have all 2 runners left?")
     expect tab.has_text(css("dialog"), "3 unread notes will move on")
@@ -88,7 +91,7 @@ test "a desk is closed to a supporter, and to a marshal who's posted elsewhere"
     with scenarios, test_tabs {
   play(() => {
     example = example_race()
-    for person in [joined("ann"), example.marshal("mo", example.well)] {
+    for person in [joined("ann"), posted(example.organizer, "mo", example.well)] {
       tab = person.open_tab("/desk/{example.camp}")
       expect tab.has_text(css("h1"), "You aren't posted to that checkpoint.")
     }
@@ -99,7 +102,7 @@ test "the menu takes a marshal who has one post straight to its desk" with scena
   play(() => {
     example = example_race()
     expect joined("ann").open_tab("/").texts(css("nav a")) == ["Runners", "My notes"]
-    tab = example.marshal("mo", example.ridge).open_tab("/")
+    tab = posted(example.organizer, "mo", example.ridge).open_tab("/")
     tab.click("Desk")
     expect tab.texts(css("h1")) == ["Ridge"]
   })

@@ -1,8 +1,10 @@
 import test_tabs { css }
 import server/scenarios { TestClient }
 import ./account { joined, signed_in }
-import ./example { column, deliver_next, example_race, write }
 import ./main { play }
+import ./support/actions { deliver_next, write }
+import ./support/answers { column }
+import ./support/races { example_race }
 
 fn start_list(organizer: TestClient) -> List<Text> {
   organizer.send(Server.runners.list()).map(it => "{it.details.bib} {it.details.name}")

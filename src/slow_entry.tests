@@ -2,11 +2,10 @@
 import test_server { NetworkMode }
 import test_tabs { BrowserTab, css }
 import server/scenarios { becomes_true, wait }
-import ./example { places }
 import ./main { play }
-import ./packed { spread_race }
 import ./packs
-import ./staffed { Staffed }
+import ./support/answers { places }
+import ./support/races { Staffed, held_notes_race }
 
 // At 11:00, Mo has filled in Rosa's entry for a pack that he made at 09:00 on Monday.
 fn fill_in_rosa(race: Staffed, arrived: Str, days_later: Int = 0) -> BrowserTab {
@@ -32,7 +31,7 @@ fn go_on_typing(tab: BrowserTab, keys: Str) {
 
 test "a bib that's begun during a save can be finished after it" with scenarios, test_tabs {
   play(() => {
-    race = spread_race().race
+    race = held_notes_race().race
     tab = fill_in_rosa(race, "10:00")
     enter_slowly(tab)
     (during, after) = each(("1", "71"), ("171", ""))
@@ -46,7 +45,7 @@ test "a bib that's begun during a save can be finished after it" with scenarios,
 
 test "a bib that hasn't been touched is cleared" with scenarios, test_tabs {
   play(() => {
-    tab = fill_in_rosa(spread_race().race, "10:00")
+    tab = fill_in_rosa(held_notes_race().race, "10:00")
     enter_slowly(tab)
     wait(5s)
     expect tab.value("Bib number") == "" and tab.is_focused("Bib number")
@@ -56,7 +55,7 @@ test "a bib that hasn't been touched is cleared" with scenarios, test_tabs {
 test "a marshal who has gone on to another bib is told why an entry was refused"
     with scenarios, test_tabs {
   play(() => {
-    race = spread_race().race
+    race = held_notes_race().race
     tab = fill_in_rosa(race, "12:00")
     enter_slowly(tab)
     tab.type("Bib number", "1")
@@ -82,7 +81,7 @@ test "whenever the next bib is typed, a save leaves it and the cursor alone"
     with scenarios, test_tabs {
   set_time_limit(5m)
   play(() => {
-    race = spread_race().race
+    race = held_notes_race().race
     is_refused = each(false, true)
     tab = fill_in_rosa(race, if is_refused { "12:00" } else { "10:00" })
     (mode, call) = slow_down(each(Delay.all))
@@ -105,7 +104,7 @@ test "a form that's opened during a save has the saved arrival's date, and keeps
     with scenarios, test_tabs {
   set_time_limit(5m)
   play(() => {
-    race = spread_race().race
+    race = held_notes_race().race
 
     // Each call changes the network's later delays, so the form comes before the save ends in some
     // runs, and after it in others.
@@ -125,7 +124,7 @@ test "a form that's opened during a save has the saved arrival's date, and keeps
 
 test "a save leaves the cursor in the middle of a bib" with scenarios, test_tabs {
   play(() => {
-    tab = fill_in_rosa(spread_race().race, "10:00")
+    tab = fill_in_rosa(held_notes_race().race, "10:00")
     enter_slowly(tab)
     tab.type("Bib number", "11")
     tab.press("left")
@@ -138,7 +137,7 @@ test "a save leaves the cursor in the middle of a bib" with scenarios, test_tabs
 test "a save leaves a bib that was typed just before it, whose form hadn't come"
     with scenarios, test_tabs {
   play(() => {
-    race = spread_race().race
+    race = held_notes_race().race
     tab = fill_in_rosa(race, "10:00")
     tab.set_network(:late_reply(1s), only: "entries/find")
     tab.type("Bib number", "7")
@@ -151,7 +150,7 @@ test "a save leaves a bib that was typed just before it, whose form hadn't come"
 test "a refusal's warning stays until it's dismissed, or its runner is tried again"
     with scenarios, test_tabs {
   play(() => {
-    tab = fill_in_rosa(spread_race().race, "12:00")
+    tab = fill_in_rosa(held_notes_race().race, "12:00")
     tab.click("Enter Rosa")
     expect tab.texts(css(".alert")).is_empty()
     tab.type("Bib number", "171")

@@ -1,17 +1,19 @@
 import test_tabs { BrowserTab, css }
 import server/scenarios { anonymous, becomes_true, wait }
 import ./account { joined }
-import ./example { column, example_race, position_of, today, write }
 import ./main { play }
 import ./runners
-import ./staffed { Staffed, staffed_race }
+import ./support/actions { set_start, write }
+import ./support/answers { column, position_of }
+import ./support/clock { today, wait_until }
+import ./support/races { Staffed, example_race, staffed_race }
 import ./visits
 
 test "the board shows where each runner is, and when they're next expected"
     with scenarios, test_tabs {
   play(() => {
     example = example_race()
-    example.start_at("06:00")
+    set_start(example.organizer, today("06:00"))
     example.arrive(example.rosa, example.well, "07:00")
     example.arrive(example.kofi, example.well, "08:00")
     tab = joined("ann").open_tab("/")
@@ -34,7 +36,7 @@ test "the board shows where each runner is, and when they're next expected"
 test "the board says when an estimate has passed, and who has finished" with scenarios, test_tabs {
   play(() => {
     example = example_race()
-    example.start_at("06:00")
+    set_start(example.organizer, today("06:00"))
     example.arrive(example.rosa, example.finish, "09:00")
     tab = joined("ann").open_tab("/")
     expect column(tab, 4) == ["Finished", "Not seen yet"]
@@ -72,7 +74,7 @@ test "a runner's page has their pace, their next arrival and their times"
     with scenarios, test_tabs {
   play(() => {
     example = example_race()
-    example.start_at("05:00")
+    set_start(example.organizer, today("05:00"))
     example.arrive(example.rosa, example.camp, "08:20")
     example.organizer.send(Server.visits.leave(example.camp, [copy example.rosa]))
     tab = joined("ann").open_tab("/")
@@ -109,8 +111,6 @@ fn expect_estimate(screens: [BrowserTab], estimate: Str) {
   expect column(screens[2], 3)[0].ends_with(" Well · {estimate}")
   expect screens[3].texts(css(".news small")) == ["Their next arrival, {estimate}."]
 }
-
-fn wait_until(moment: Moment) { wait(moment - Clock.now()) }
 
 test "a runner who has rested past her estimate is expected after setting off"
     with scenarios, test_tabs {

@@ -1,15 +1,20 @@
 import tasks
 import server/scenarios { wait }
 import ./checkpoints
-import ./example { arrival_removal, deliver_next, example_race, today, write }
 import ./main { play }
 import ./runners
+import ./support/actions { arrival_removal, deliver_next, posted, set_start, write }
+import ./support/clock { today }
+import ./support/races { example_race }
 import ./tracking
 
 test "two marshals who record the same arrival together save it once" with scenarios {
   play(() => {
     example = example_race()
-    marshals = [example.marshal("mo", example.well), example.marshal("nia", example.well)]
+    marshals = [
+      posted(example.organizer, "mo", example.well),
+      posted(example.organizer, "nia", example.well),
+    ]
     arriving = Server.visits.arrive(example.well, example.rosa)
     replies = tasks.map_index(2, i => marshals[i].post_call(arriving))
     expect replies.count(reply => reply.status() == 200) == 1
@@ -20,7 +25,7 @@ test "two marshals who record the same arrival together save it once" with scena
 test "a marshal can't touch the times at another checkpoint" with scenarios {
   play(() => {
     example = example_race()
-    (mo, camp, rosa) = (example.marshal("mo", example.well), example.camp, example.rosa)
+    (mo, camp, rosa) = (posted(example.organizer, "mo", example.well), example.camp, example.rosa)
     example.organizer.send(Server.visits.arrive(camp, rosa, today("08:00")))
     seen = Visit { arrived: today("08:00") }
     expect mo.send(Server.visits.arrive(camp, example.kofi)) fails e and e.kind is :forbidden
@@ -35,7 +40,7 @@ test "an arrival can be entered late, but only at a time that's possible" with s
   play(() => {
     example = example_race()
     (office, well, rosa) = (example.organizer, example.well, example.rosa)
-    example.start_at("06:00")
+    set_start(example.organizer, today("06:00"))
     office.send(Server.visits.arrive(example.camp, rosa, today("08:30")))
 
     expect office.send(Server.visits.arrive(well, rosa, today("09:05"))) fails e

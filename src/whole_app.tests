@@ -3,15 +3,17 @@ import test_tabs { css, open_tab }
 import server/scenarios
 import ../share/course { Distance }
 import ./account { join_by_form }
-import ./example { Example, arrival_removal, deliver_next, example_race, write }
 import ./main { play }
 import ./packs
 import ./runners
+import ./support/actions { arrival_removal, deliver_next, set_start, write }
+import ./support/clock { today }
+import ./support/races { Example, example_race }
 
 // The organizer can open every screen, so they write the notes too.
 fn busy_race() -> Example {
   example = example_race()
-  example.start_at("06:00")
+  set_start(example.organizer, today("06:00"))
   long_word = "Wolfeschlegelsteinhausenbergerdorff".repeat(2)
   stray =
     example.organizer.send(Server.runners.add(runners.Details { bib: 999_999, name: long_word }))

@@ -2,12 +2,13 @@
 import test_tabs { BrowserTab, css }
 import server/scenarios { becomes_true, wait }
 import ./account { joined }
-import ./example { deliver_next, example_race, places, position_of, write }
 import ./main { play }
 import ./runners
+import ./support/actions { deliver_next, posted, set_start, write }
+import ./support/answers { news, places, position_of }
+import ./support/clock { today }
+import ./support/races { example_race }
 import ./visits
-
-fn news(tab: BrowserTab) -> List<Text> { tab.texts(css(".news > *")) }
 
 test "a supporter is told where a note will wait before they send it" with scenarios, test_tabs {
   play(() => {
@@ -72,8 +73,8 @@ test "whatever distance is typed, the form foretells just what sending it does"
 test "a writer watches a note miss its runner, move on and be delivered" with scenarios, test_tabs {
   play(() => {
     (example, ann) = (example_race(), joined("ann"))
-    mo = example.marshal("mo", example.camp)
-    example.start_at("08:00")
+    mo = posted(example.organizer, "mo", example.camp)
+    set_start(example.organizer, today("08:00"))
     _ = write(ann, example.rosa, "Hello")
     tab = ann.open_tab("/runners/{example.rosa}")
     expect news(tab) == ["Waiting at Well", "Their next arrival, about Mon 10:00 AM."]

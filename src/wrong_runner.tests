@@ -4,11 +4,12 @@ import tasks
 import test_tabs { BrowserTab, css }
 import server/scenarios { wait }
 import ./desk { Slip }
-import ./example { arrival_removal, deliver_next, places, write }
 import ./main { play }
 import ./notes { Letter }
 import ./removals
-import ./staffed { Staffed, staffed_race, unread_at }
+import ./support/actions { arrival_removal, deliver_next, write }
+import ./support/answers { places, unread_at }
+import ./support/races { Staffed, staffed_race }
 import ./visits
 
 fn ask_to_remove(tab: BrowserTab) {
