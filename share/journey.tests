@@ -8,15 +8,15 @@ pub fn stayed(from: Int, to: Int) -> Visit { Visit { arrived: minute(from), left
 pub fn journey_with(
   well: Visit? = none,
   camp: Visit? = none,
-  ridge: Visit? = none,
-  finish: Visit? = none,
+  dunes: Visit? = none,
+  coast: Visit? = none,
 ) -> Journey {
   Journey {
     stops: [
       Stop { id: "well", name: "Well", distance: 10.0, visit: well },
       Stop { id: "camp", name: "Camp", distance: 25.0, is_camp: true, visit: camp },
-      Stop { id: "ridge", name: "Ridge", distance: 42.5, visit: ridge },
-      Stop { id: "finish", name: "Finish", distance: 60.0, visit: finish },
+      Stop { id: "dunes", name: "Dunes", distance: 42.5, visit: dunes },
+      Stop { id: "coast", name: "Coast", distance: 60.0, visit: coast },
     ],
   }
 }
@@ -29,6 +29,6 @@ test "a runner is only ever at the furthest checkpoint that they've reached" {
   expect places_at(journey_with()).is_empty()
   expect places_at(journey_with(well: arrived(60))) == ["well"]
   expect places_at(journey_with(well: stayed(60, 70))).is_empty()
-  expect places_at(journey_with(well: arrived(60), ridge: arrived(900))) == ["ridge"]
+  expect places_at(journey_with(well: arrived(60), dunes: arrived(900))) == ["dunes"]
   expect places_at(Journey { ..journey_with(well: arrived(60)), is_withdrawn: true }).is_empty()
 }

@@ -1,4 +1,4 @@
-// The course has Well at 10 km, Camp at 25, Ridge at 42.5 and Finish at 60.
+// The course has Well at 10 km, Camp at 25, Dunes at 42.5 and Coast at 60.
 import ./journey { arrived, journey_with, minute, stayed }
 
 // Returns the next checkpoint, and the minute at which the runner is expected there.
@@ -22,17 +22,17 @@ test "the next leg is taken at the runner's own pace, from when they left" {
 test "a night in camp doesn't slow a runner's pace" {
   // They ran 25 km in 60 + 140 minutes, which makes the next 17.5 km 140 minutes.
   rested = journey_with(well: stayed(60, 80), camp: stayed(220, 1440))
-  expect next_arrival(rested) == some(("ridge", some(1580)))
+  expect next_arrival(rested) == some(("dunes", some(1580)))
 
   asleep = journey_with(well: stayed(60, 80), camp: arrived(220))
-  expect next_arrival(asleep) == some(("ridge", none))
+  expect next_arrival(asleep) == some(("dunes", none))
   expect forecast(asleep, minute(0))?.travel == 140m
 }
 
 test "a leg isn't timed if nobody saw the runner leave the camp" {
   unseen =
-    journey_with(well: stayed(60, 80), camp: each(some(arrived(170)), none), ridge: arrived(1600))
-  expect next_arrival(unseen) == some(("finish", some(1705)))
+    journey_with(well: stayed(60, 80), camp: each(some(arrived(170)), none), dunes: arrived(1600))
+  expect next_arrival(unseen) == some(("coast", some(1705)))
 }
 
 test "a leg goes on past an ordinary checkpoint that missed the runner" {
@@ -44,7 +44,7 @@ test "a leg that took no time says nothing about pace" {
 }
 
 test "nothing is expected of a runner who has finished or withdrawn" {
-  expect next_arrival(journey_with(finish: arrived(2000))) is none
+  expect next_arrival(journey_with(coast: arrived(2000))) is none
   expect next_arrival(Journey { ..journey_with(), is_withdrawn: true }) is none
   expect next_arrival(Journey { stops: [] }) is none
 }

@@ -11,26 +11,26 @@ test "a note waits where its runner is, and moves on when they leave" {
 }
 
 test "a note catches up with a runner whom the marshals missed" {
-  expect place(journey_with(ridge: arrived(900))) == "ridge"
-  expect place(journey_with(well: arrived(60), ridge: stayed(900, 905)), hold: 10.0) == "finish"
+  expect place(journey_with(dunes: arrived(900))) == "dunes"
+  expect place(journey_with(well: arrived(60), dunes: stayed(900, 905)), hold: 10.0) == "coast"
 }
 
 test "a checkpoint at exactly a note's distance meets it" {
   expect place(journey_with(), hold: 24.9) == "camp"
   expect place(journey_with(), hold: 25.0) == "camp"
-  expect place(journey_with(), hold: 25.1) == "ridge"
+  expect place(journey_with(), hold: 25.1) == "dunes"
 }
 
 test "a note is returned when no checkpoint remains" {
-  expect place(journey_with(finish: arrived(2000))) == "finish"
-  expect place(journey_with(finish: stayed(2000, 2010))) == "returned"
+  expect place(journey_with(coast: arrived(2000))) == "coast"
+  expect place(journey_with(coast: stayed(2000, 2010))) == "returned"
   expect place(journey_with(), hold: 60.1) == "returned"
   expect place(Journey { ..journey_with(), is_withdrawn: true }) == "returned"
   expect place(Journey { stops: [] }) == "returned"
 }
 
 test "a returned note says why" {
-  finished = journey_with(finish: stayed(2000, 2010))
+  finished = journey_with(coast: stayed(2000, 2010))
   expect return_reason(finished, 60.0) is :left_finish
   expect return_reason(finished, 60.1) is :beyond_finish
   expect return_reason(Journey { ..finished, is_withdrawn: true }, none) is :withdrawn

@@ -19,7 +19,7 @@ import ./printout
 import ./runners
 import ./support/actions { arrival_removal, deliver_next, entry, move_to, posted, stay, write }
 import ./support/clock { today }
-import ./support/races { Example, example_race }
+import ./support/races { CampRace, camp_race }
 import ./visits
 
 // This fails if a user can see or change what's another's, or use what's only for a higher role. It
@@ -41,9 +41,9 @@ test "each route keeps users apart" with scenarios {
 test "only an organizer can tell what someone's email address is" with scenarios {
   set_time_limit(5m)
   two_worlds.run(play, worlds => {
-    (example, (bo, _)) = (example_race(), invited("bo"))
-    (organizer, mo) = (example.organizer, posted(example.organizer, "mo", example.well))
-    example.arrive(example.rosa, example.well, "08:00")
+    (race, (bo, _)) = (camp_race(), invited("bo"))
+    (organizer, mo) = (race.organizer, posted(race.organizer, "mo", race.well))
+    race.arrive(race.rosa, race.well, "08:00")
     _ = worlds.secretly_either(
       owner: organizer,
       outsiders: [bo, mo, anonymous()],
@@ -51,8 +51,8 @@ test "only an organizer can tell what someone's email address is" with scenarios
       () => organizer.post_call(Server.people.invite("Ann", "amy@example.com", :supporter)),
     )
 
-    try_calls(example, bo)
-    try_calls(example, mo)
+    try_calls(race, bo)
+    try_calls(race, mo)
   })
 }
 
@@ -60,71 +60,68 @@ test "other supporters and other desks can't tell what a note says, or whom it's
     with scenarios {
   set_time_limit(5m)
   two_worlds.run(play, worlds => {
-    (example, ann, bo) = (example_race(), joined("ann"), joined("bo"))
-    mo = posted(example.organizer, "mo", example.well)
-    example.arrive(example.rosa, example.well, "08:00")
-    _ = write(bo, example.rosa, "Go on, Rosa")
+    (race, ann, bo) = (camp_race(), joined("ann"), joined("bo"))
+    mo = posted(race.organizer, "mo", race.well)
+    race.arrive(race.rosa, race.well, "08:00")
+    _ = write(bo, race.rosa, "Go on, Rosa")
     first = Letter { text: "Marry me", signature: "Ann", hold: 60.0 }
     second = Letter { text: "The cat is fine", signature: "Mum", hold: 10.1 }
     _ = worlds.secretly_either(
       owner: ann,
       outsiders: [bo, mo, anonymous()],
-      () => ann.post_call(Server.notes.write(example.rosa, first)),
-      () => ann.post_call(Server.notes.write(example.kofi, second)),
+      () => ann.post_call(Server.notes.write(race.rosa, first)),
+      () => ann.post_call(Server.notes.write(race.kofi, second)),
     )
 
-    try_calls(example, bo)
-    try_calls(example, mo)
+    try_calls(race, bo)
+    try_calls(race, mo)
   })
 }
 
 test "other supporters and other desks can't tell that a note was written at all" with scenarios {
   set_time_limit(5m)
   two_worlds.run(play, worlds => {
-    (example, ann, bo) = (example_race(), joined("ann"), joined("bo"))
-    mo = posted(example.organizer, "mo", example.well)
-    example.arrive(example.rosa, example.well, "08:00")
-    _ = write(ann, example.kofi, "So that Ann has something to read")
+    (race, ann, bo) = (camp_race(), joined("ann"), joined("bo"))
+    mo = posted(race.organizer, "mo", race.well)
+    race.arrive(race.rosa, race.well, "08:00")
+    _ = write(ann, race.kofi, "So that Ann has something to read")
     letter = Letter { text: "Marry me", signature: "Ann", hold: 10.1 }
     _ = worlds.secretly(
       owner: ann,
       outsiders: [bo, mo, anonymous()],
-      () => ann.post_call(Server.notes.write(example.rosa, letter)),
+      () => ann.post_call(Server.notes.write(race.rosa, letter)),
     )
 
-    _ = write(bo, example.rosa, "Go on, Rosa")
-    deliver_next(mo, example.well, example.rosa)
-    try_calls(example, bo)
-    try_calls(example, mo)
+    _ = write(bo, race.rosa, "Go on, Rosa")
+    deliver_next(mo, race.well, race.rosa)
+    try_calls(race, bo)
+    try_calls(race, mo)
   })
 }
 
 test "other supporters and other desks can't tell what a note on paper says" with scenarios {
   set_time_limit(5m)
   two_worlds.run(play, worlds => {
-    (example, ann, bo) = (example_race(), joined("ann"), joined("bo"))
-    (organizer, mo) = (example.organizer, posted(example.organizer, "mo", example.well))
-    example.arrive(example.rosa, example.well, "08:00")
+    (race, ann, bo) = (camp_race(), joined("ann"), joined("bo"))
+    (organizer, mo) = (race.organizer, posted(race.organizer, "mo", race.well))
+    race.arrive(race.rosa, race.well, "08:00")
     first = Letter { text: "Marry me", signature: "Ann", hold: 10.1 }
     second = Letter { text: "The cat is fine", signature: "Mum", hold: 25.0 }
     _ = worlds.secretly_either(
       owner: ann,
       outsiders: [bo, mo, anonymous()],
-      () => ann.post_call(Server.notes.write(example.rosa, first)),
-      () => ann.post_call(Server.notes.write(example.rosa, second)),
+      () => ann.post_call(Server.notes.write(race.rosa, first)),
+      () => ann.post_call(Server.notes.write(race.rosa, second)),
     )
 
-    _ = write(bo, example.rosa, "Go on, Rosa", hold: 25.0)
-    pack_ids = [
-      organizer.send(Server.packs.make(example.camp)),
-      mo.send(Server.packs.make(example.well)),
-    ]
+    _ = write(bo, race.rosa, "Go on, Rosa", hold: 25.0)
+    pack_ids = [organizer.send(Server.packs.make(race.camp)), mo.send(Server.packs.make(race.well))]
     for outsider in [copy bo, copy mo] {
-      try_calls(example, outsider)
-      for place in [copy example.well, copy example.camp] {
+      try_calls(race, outsider)
+      for place in [copy race.well, copy race.camp] {
         for pack_id in pack_ids {
           _ = outsider.post_call(Server.printout.of_pack(place, pack_id))
-          _ = outsider.post_call(Server.entries.find(place, pack_id, 7))
+          _ = outsider.post_call(Server.entries.find(place, pack_id, 17))
         }
       }
     }
@@ -133,24 +130,24 @@ test "other supporters and other desks can't tell what a note on paper says" wit
 
 // two_worlds can't make up the arguments of these, so a scene has its outsiders send them. Rosa has
 // to have arrived at Well at 08:00.
-fn try_calls(example: Example, outsider: TestClient) {
+fn try_calls(race: CampRace, outsider: TestClient) {
   _ = outsider.post_call(Server.runners.add_pasted("8, Yuki"))
   (was, now) =
     (Visit { arrived: today("08:00") }, Visit { arrived: today("08:00"), left: today("08:30") })
   may_correct = not outsider.send(Server.posts.mine()).is_empty()
   for change in [Edit.of(was, now), Edit.of(now, was)] {
-    reply = outsider.post_call(Server.visits.correct(example.well, example.rosa, change))
+    reply = outsider.post_call(Server.visits.correct(race.well, race.rosa, change))
     expect reply.status() == if may_correct { 200 } else { 403 }
   }
 
-  own_id = write(outsider, example.kofi, "Oops")
-  outsider.send(move_to(example.rosa, own_id))
+  own_id = write(outsider, race.kofi, "Oops")
+  outsider.send(move_to(race.rosa, own_id))
   outsider.send(Server.notes.take_back(own_id, Seen.of(Letter { text: "Oops", signature: "Mum" })))
 
-  deleting = Server.moderation.delete_undelivered(id_of(example.organizer, "bo"), Seen.of(1))
+  deleting = Server.moderation.delete_undelivered(id_of(race.organizer, "bo"), Seen.of(1))
   expect outsider.post_call(deleting).status() == 403
-  for place in [copy example.well, copy example.camp, copy example.finish] {
-    for runner in [copy example.rosa, copy example.kofi] {
+  for place in [copy race.well, copy race.camp, copy race.coast] {
+    for runner in [copy race.rosa, copy race.kofi] {
       _ = outsider.post_call(Server.desk.notes_for(place, runner))
       _ = outsider.post_call(Server.desk.on_paper(place, runner))
       _ = outsider.post_call(Server.visits.marks(place, runner))
@@ -165,10 +162,10 @@ test "only an organizer can add a checkpoint or a runner, or withdraw an invitat
   play(() => {
     (person, _) = invited("mo", each(:supporter, :marshal))
     adding_checkpoint = Server.checkpoints.add(checkpoints.Details { name: "Well", distance: 10.0 })
-    adding_runner = Server.runners.add(runners.Details { bib: 7, name: "Rosa" })
+    adding_runner = Server.runners.add(runners.Details { bib: 17, name: "Rosa" })
     expect person.send(adding_checkpoint) fails e and e.kind is :forbidden
     expect person.send(adding_runner) fails e and e.kind is :forbidden
-    expect person.send(Server.runners.add_pasted("7, Rosa")) fails e and e.kind is :forbidden
+    expect person.send(Server.runners.add_pasted("17, Rosa")) fails e and e.kind is :forbidden
 
     organizer = signed_in("admin")
     organizer.send(Server.people.invite("cy", "cy@example.com", :supporter))

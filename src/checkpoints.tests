@@ -4,7 +4,7 @@ import ./account { joined, signed_in }
 import ./main { play }
 import ./support/actions { arrival_removal, deliver_next, write }
 import ./support/answers { places }
-import ./support/races { example_race }
+import ./support/races { camp_race }
 
 fn course_names(organizer: TestClient) -> List<Text> {
   organizer.send(Server.checkpoints.list()).map(listed => listed.details.name)
@@ -15,7 +15,7 @@ test "checkpoints are listed by distance, and no two share one" with scenarios {
     organizer = signed_in("admin")
     _ = organizer.send(Server.checkpoints.add(Details { name: "Oasis", distance: 100.0 }))
     _ = organizer.send(Server.checkpoints.add(Details { name: "Well", distance: 9.5 }))
-    same_distance = Details { name: "Ridge", distance: 9.5 }
+    same_distance = Details { name: "Spring", distance: 9.5 }
     expect organizer.send(Server.checkpoints.add(same_distance)) fails e
       and e.message == "Well is already at 9.5 km."
     expect course_names(organizer) == ["Well", "Oasis"]
@@ -65,10 +65,10 @@ test "a checkpoint isn't changed or removed from a screen that's out of date" wi
 test "a checkpoint where a note was delivered stays, even once its only arrival is removed"
     with scenarios {
   play(() => {
-    (example, ann) = (example_race(), joined("ann"))
-    (office, well, rosa) = (example.organizer, example.well, example.rosa)
+    (race, ann) = (camp_race(), joined("ann"))
+    (office, well, rosa) = (race.organizer, race.well, race.rosa)
     _ = write(ann, rosa, "Hello")
-    example.arrive(rosa, well, "08:00")
+    race.arrive(rosa, well, "08:00")
     deliver_next(office, well, rosa)
     office.send(arrival_removal(office, well, rosa, :this_runner))
     removing = Server.checkpoints.remove(well, Seen.of(Details { name: "Well", distance: 10.0 }))

@@ -6,36 +6,36 @@ import ./main { play }
 import ./notes { Letter }
 import ./support/actions { deliver_next, posted, write }
 import ./support/answers { places, words_at }
-import ./support/races { Example, example_race }
+import ./support/races { CampRace, camp_race }
 import ./visits
 
-data Meeting { example: Example, ann: TestClient, mo: TestClient, slip: Slip }
+data Meeting { race: CampRace, ann: TestClient, mo: TestClient, slip: Slip }
 
 // Rosa is at Well, where Mo is looking at Ann's note to her.
 fn meeting() -> Meeting {
-  (example, ann) = (example_race(), joined("ann"))
-  mo = posted(example.organizer, "mo", example.well)
-  _ = write(ann, example.rosa, "Hello")
-  example.arrive(example.rosa, example.well, "08:00")
-  slip = copy mo.send(Server.desk.notes_for(example.well, example.rosa))[0].slip
-  Meeting { example, ann, mo, slip }
+  (race, ann) = (camp_race(), joined("ann"))
+  mo = posted(race.organizer, "mo", race.well)
+  _ = write(ann, race.rosa, "Hello")
+  race.arrive(race.rosa, race.well, "08:00")
+  slip = copy mo.send(Server.desk.notes_for(race.well, race.rosa))[0].slip
+  Meeting { race, ann, mo, slip }
 }
 
 fn Meeting.delivery(self) -> calls.ExportCall<()> {
-  Server.desk.deliver(@example.well, @example.rosa, Seen.of(@slip))
+  Server.desk.deliver(@race.well, @race.rosa, Seen.of(@slip))
 }
 
 test "a marshal sees just the notes that are at their own checkpoint" with scenarios {
   play(() => {
-    Meeting { example, ann, mo, .. } = meeting()
-    _ = write(ann, example.rosa, "For later", hold: 10.1)
-    _ = write(ann, example.kofi, "Not here yet")
-    expect words_at(mo, example.well, example.rosa) == ["Hello"]
-    expect words_at(mo, example.well, example.kofi) == ["Not here yet"]
-    expect words_at(mo, example.camp, example.rosa) fails e and e.kind is :forbidden
-    expect words_at(ann, example.well, example.rosa) fails e and e.kind is :forbidden
-    mo.send(Server.visits.leave(example.well, [copy example.rosa]))
-    expect words_at(mo, example.well, example.rosa).is_empty()
+    Meeting { race, ann, mo, .. } = meeting()
+    _ = write(ann, race.rosa, "For later", hold: 10.1)
+    _ = write(ann, race.kofi, "Not here yet")
+    expect words_at(mo, race.well, race.rosa) == ["Hello"]
+    expect words_at(mo, race.well, race.kofi) == ["Not here yet"]
+    expect words_at(mo, race.camp, race.rosa) fails e and e.kind is :forbidden
+    expect words_at(ann, race.well, race.rosa) fails e and e.kind is :forbidden
+    mo.send(Server.visits.leave(race.well, [copy race.rosa]))
+    expect words_at(mo, race.well, race.rosa).is_empty()
   })
 }
 
@@ -43,7 +43,7 @@ test "of two marshals who deliver a note together, one is told that the other ha
   set_time_limit(5m)
   simulate(only: [], () => play(() => {
     scene = meeting()
-    marshals = [copy scene.mo, posted(scene.example.organizer, "nia", scene.example.well)]
+    marshals = [copy scene.mo, posted(scene.race.organizer, "nia", scene.race.well)]
     replies = tasks.map_index(2, i => marshals[i].post_call(scene.delivery()))
     (winner, refusal) = if replies[0].status() == 200 {
       ("mo", copy replies[1])
@@ -75,16 +75,15 @@ test "a delivered note stays as it is, and doesn't travel on, even after a power
     with scenarios {
   play(() => {
     scene = meeting()
-    Meeting { example, ann, mo, slip } = scene
+    Meeting { race, ann, mo, slip } = scene
     mo.send(scene.delivery())
     power_loss()
     start([])
-    example.arrive(example.rosa, example.camp, "09:00")
+    race.arrive(race.rosa, race.camp, "09:00")
     expect places(ann) == ["delivered at Well"]
-    expect words_at(example.organizer, example.camp, example.rosa).is_empty()
-    expect example.organizer.send(
-      Server.desk.deliver(example.camp, example.rosa, Seen.of(slip))
-    ) fails e and e.message == "mo has already delivered that note, at Well."
+    expect words_at(race.organizer, race.camp, race.rosa).is_empty()
+    expect race.organizer.send(Server.desk.deliver(race.camp, race.rosa, Seen.of(slip))) fails e
+      and e.message == "mo has already delivered that note, at Well."
 
     letter = Letter { text: "Hello", signature: "Mum" }
     expect ann.send(Server.notes.rewrite(slip.id, Edit.of(letter, Letter {
@@ -97,14 +96,14 @@ test "a delivered note stays as it is, and doesn't travel on, even after a power
 test "a note isn't delivered once its runner has left, or before they arrive" with scenarios {
   play(() => {
     scene = meeting()
-    Meeting { example, ann, mo, slip } = scene
-    mo.send(Server.visits.leave(example.well, [copy example.rosa]))
+    Meeting { race, ann, mo, slip } = scene
+    mo.send(Server.visits.leave(race.well, [copy race.rosa]))
     expect mo.send(scene.delivery()) fails e and e.message.starts_with("Rosa isn't here")
-    at_camp = Server.desk.deliver(example.camp, example.rosa, Seen.of(slip))
-    expect example.organizer.send(at_camp) fails e and e.message.starts_with("Rosa isn't here")
-    example.arrive(example.rosa, example.camp, "09:00")
+    at_camp = Server.desk.deliver(race.camp, race.rosa, Seen.of(slip))
+    expect race.organizer.send(at_camp) fails e and e.message.starts_with("Rosa isn't here")
+    race.arrive(race.rosa, race.camp, "09:00")
     expect mo.send(at_camp) fails e and e.kind is :forbidden
-    example.organizer.send(at_camp)
+    race.organizer.send(at_camp)
     expect places(ann) == ["delivered at Camp, missed Well"]
   })
 }
@@ -130,10 +129,10 @@ test "a note isn't delivered if its writer has changed it or held it meanwhile" 
 test "a marshal who once saw a note isn't told what became of it at another desk" with scenarios {
   play(() => {
     scene = meeting()
-    Meeting { example, mo, .. } = scene
-    example.arrive(example.rosa, example.camp, "09:00")
+    Meeting { race, mo, .. } = scene
+    race.arrive(race.rosa, race.camp, "09:00")
     before = mo.post_call(scene.delivery())
-    deliver_next(posted(example.organizer, "nia", example.camp), example.camp, example.rosa)
+    deliver_next(posted(race.organizer, "nia", race.camp), race.camp, race.rosa)
     after = mo.post_call(scene.delivery())
     expect after.text_at("message") == before.text_at("message")
     expect after.status() == before.status()

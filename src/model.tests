@@ -18,7 +18,7 @@ import ./printout
 import ./removals
 import ./roster
 import ./runners
-import ./support/races { example_race }
+import ./support/races { camp_race }
 import ./visits { Answer }
 
 // Mo is a marshal at the first two checkpoints, and Ann is a supporter.
@@ -50,7 +50,7 @@ type Action =
 // `pick` chooses whatever else the action needs, such as a note, a distance or a time.
 data Step { action: Action, person: Person, runner: Runner, place: Place, pick: Pick }
 
-const names: List<Text> = ["Well", "Camp", "Ridge", "Finish"]
+const names: List<Text> = ["Well", "Camp", "Dunes", "Coast"]
 const distances: List<Distance> = [5.0, 10.0, 25.0, 25.1, 60.0, 60.1]
 
 // A note `is_final` once the arrival that it was read under has gone. `pack` is the place
@@ -503,14 +503,14 @@ test "the server accepts and shows just what a plain model does" (steps: [Step; 
     with scenarios {
   set_time_limit(5m)
   play(() => {
-    (example, (mo, mo_id)) = (example_race(), invited("mo", :marshal))
+    (race, (mo, mo_id)) = (camp_race(), invited("mo", :marshal))
     var live = Live {
-      people: [copy example.organizer, copy mo, joined("ann")],
-      place_ids: [copy example.well, copy example.camp, copy example.ridge, copy example.finish],
-      runner_ids: [copy example.rosa, copy example.kofi],
+      people: [copy race.organizer, copy mo, joined("ann")],
+      place_ids: [copy race.well, copy race.camp, copy race.dunes, copy race.coast],
+      runner_ids: [copy race.rosa, copy race.kofi],
     }
 
-    for id in live.place_ids[..2] { example.organizer.send(Server.posts.add(id, mo_id)) }
+    for id in live.place_ids[..2] { race.organizer.send(Server.posts.add(id, mo_id)) }
     var model = Model {}
     for step in steps {
       // Each step has a minute to itself, so the model knows the time that the server records.

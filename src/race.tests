@@ -4,7 +4,7 @@ import server/scenarios
 import ./account { sign_in_by_form, signed_in }
 import ./main { play }
 import ./support/clock { today }
-import ./support/races { example_race }
+import ./support/races { camp_race }
 import ./visits
 
 test "an organizer names the race, and types its start in their own time zone"
@@ -25,11 +25,11 @@ test "an organizer names the race, and types its start in their own time zone"
 test "a start that's sent with seconds is recorded to the minute, like the times after it"
     with scenarios {
   play(() => {
-    example = example_race()
-    (office, start) = (example.organizer, today("08:00") + 30s)
+    race = camp_race()
+    (office, start) = (race.organizer, today("08:00") + 30s)
     before = office.send(Server.race.details())
     saved = office.send(Server.race.update(Edit.of(before, Details { ..before, start })))
-    office.send(Server.visits.arrive(example.well, example.rosa, start + 10s))
+    office.send(Server.visits.arrive(race.well, race.rosa, start + 10s))
     expect saved.start == today("08:00") and office.send(Server.race.details()) == saved
   })
 }

@@ -5,16 +5,15 @@ import ./account { joined }
 import ./main { play }
 import ./support/actions { posted, write }
 import ./support/answers { places }
-import ./support/races { example_race }
+import ./support/races { camp_race }
 import ./visits
 
 test "a marshal meets a runner, reads them their note and sends them on" with scenarios, test_tabs {
   play(() => {
-    (example, ann) = (example_race(), joined("ann"))
-    _ = write(ann, example.rosa, "We're so proud of you", hold: 5.0)
-    _ = write(ann, example.rosa, "For later", hold: 25.0)
-    tab = posted(example.organizer, "mo", example.well)
-      .open_tab("/desk/{example.well}?show=expected")
+    (race, ann) = (camp_race(), joined("ann"))
+    _ = write(ann, race.rosa, "We're so proud of you", hold: 5.0)
+    _ = write(ann, race.rosa, "For later", hold: 25.0)
+    tab = posted(race.organizer, "mo", race.well).open_tab("/desk/{race.well}?show=expected")
     tab.click("Rosa")
     expect tab.texts(css(".note-paper")) == ["We're so proud of you", "From Mum"]
     expect not tab.is_visible("Mark as delivered")
@@ -31,12 +30,12 @@ test "a marshal meets a runner, reads them their note and sends them on" with sc
 test "a second marshal's screen shows the delivery, or refuses theirs if it's late"
     with scenarios, test_tabs {
   play(() => {
-    (example, ann) = (example_race(), joined("ann"))
-    _ = write(ann, example.rosa, "Hello")
-    example.arrive(example.rosa, example.well, "08:55")
-    address: Text = "/desk/{example.well}/{example.rosa}"
+    (race, ann) = (camp_race(), joined("ann"))
+    _ = write(ann, race.rosa, "Hello")
+    race.arrive(race.rosa, race.well, "08:55")
+    address: Text = "/desk/{race.well}/{race.rosa}"
     [first, watching, behind] = ["mo", "nia", "oz"].map(
-      name => posted(example.organizer, name, example.well).open_tab(address)
+      name => posted(race.organizer, name, race.well).open_tab(address)
     ) else panic("there are three")
     behind.set_network(:offline)
     behind.click("Mark as delivered")
@@ -52,11 +51,10 @@ test "a second marshal's screen shows the delivery, or refuses theirs if it's la
 test "a marshal whose reply is lost isn't told that someone else delivered it"
     with scenarios, test_tabs {
   play(() => {
-    (example, ann) = (example_race(), joined("ann"))
-    _ = write(ann, example.rosa, "Hello")
-    example.arrive(example.rosa, example.well, "08:55")
-    tab = posted(example.organizer, "mo", example.well)
-      .open_tab("/desk/{example.well}/{example.rosa}")
+    (race, ann) = (camp_race(), joined("ann"))
+    _ = write(ann, race.rosa, "Hello")
+    race.arrive(race.rosa, race.well, "08:55")
+    tab = posted(race.organizer, "mo", race.well).open_tab("/desk/{race.well}/{race.rosa}")
     tab.set_network(:lost_reply(1))
     tab.click("Mark as delivered")
     wait(10s)
@@ -67,12 +65,11 @@ test "a marshal whose reply is lost isn't told that someone else delivered it"
 
 test "undoing a departure brings back the note that had moved on" with scenarios, test_tabs {
   play(() => {
-    (example, ann) = (example_race(), joined("ann"))
-    _ = write(ann, example.rosa, "Hello")
-    example.arrive(example.rosa, example.well, "08:30")
-    example.organizer.send(Server.visits.leave(example.well, [copy example.rosa]))
-    tab = posted(example.organizer, "mo", example.well)
-      .open_tab("/desk/{example.well}/{example.rosa}")
+    (race, ann) = (camp_race(), joined("ann"))
+    _ = write(ann, race.rosa, "Hello")
+    race.arrive(race.rosa, race.well, "08:30")
+    race.organizer.send(Server.visits.leave(race.well, [copy race.rosa]))
+    tab = posted(race.organizer, "mo", race.well).open_tab("/desk/{race.well}/{race.rosa}")
     expect tab.is_visible("No notes are waiting here for Rosa.")
 
     tab.click("Fix a mistake")
@@ -90,17 +87,16 @@ test "undoing a departure brings back the note that had moved on" with scenarios
 test "an arrival is entered late for the wrong runner, and removed again"
     with scenarios, test_tabs {
   play(() => {
-    (example, ann) = (example_race(), joined("ann"))
-    _ = write(ann, example.rosa, "Hello")
-    tab = posted(example.organizer, "mo", example.ridge)
-      .open_tab("/desk/{example.ridge}/{example.rosa}")
+    (race, ann) = (camp_race(), joined("ann"))
+    _ = write(ann, race.rosa, "Hello")
+    tab = posted(race.organizer, "mo", race.dunes).open_tab("/desk/{race.dunes}/{race.rosa}")
     tab.click("Enter an earlier arrival")
     tab.type("Arrived", "2027-03-01T18:15")
     tab.click("Save")
     expect tab.has_text(css("dialog"), "That time is in the future.")
     tab.type("Arrived", "2027-03-01T08:15")
     tab.click("Save")
-    expect tab.is_visible("Here since Mon 8:15 AM.") and places(ann) == ["Ridge, missed Well"]
+    expect tab.is_visible("Here since Mon 8:15 AM.") and places(ann) == ["Dunes, missed Well"]
 
     tab.click("Fix a mistake")
     tab.click("Remove the arrival")

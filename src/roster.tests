@@ -6,7 +6,7 @@ import ./runners
 import ./support/actions { deliver_next, posted, set_start, write }
 import ./support/answers { column, places }
 import ./support/clock { today }
-import ./support/races { example_race }
+import ./support/races { camp_race }
 import ./visits
 
 fn tab_counts(tab: BrowserTab) -> List<Text> { tab.texts(css("[role=tab]")) }
@@ -14,17 +14,17 @@ fn tab_counts(tab: BrowserTab) -> List<Text> { tab.texts(css("[role=tab]")) }
 test "a desk lists who's coming, soonest first, with the notes that wait there"
     with scenarios, test_tabs {
   play(() => {
-    (example, ann) = (example_race(), joined("ann"))
-    _ = example.organizer.send(Server.runners.add(runners.Details { bib: 1, name: "Yuki" }))
-    set_start(example.organizer, today("06:00"))
-    example.arrive(example.rosa, example.well, "08:00")
-    example.arrive(example.kofi, example.well, "07:00")
-    example.organizer.send(Server.visits.leave(example.well, [copy example.kofi]))
-    for text in ["One", "Two"] { _ = write(ann, example.kofi, text) }
-    _ = write(ann, example.kofi, "Held for the ridge", hold: 40.0)
-    _ = write(ann, example.rosa, "Still at the well")
+    (race, ann) = (camp_race(), joined("ann"))
+    _ = race.organizer.send(Server.runners.add(runners.Details { bib: 1, name: "Yuki" }))
+    set_start(race.organizer, today("06:00"))
+    race.arrive(race.rosa, race.well, "08:00")
+    race.arrive(race.kofi, race.well, "07:00")
+    race.organizer.send(Server.visits.leave(race.well, [copy race.kofi]))
+    for text in ["One", "Two"] { _ = write(ann, race.kofi, text) }
+    _ = write(ann, race.kofi, "Held for the dunes", hold: 40.0)
+    _ = write(ann, race.rosa, "Still at the well")
 
-    tab = posted(example.organizer, "mo", example.camp).open_tab("/desk")
+    tab = posted(race.organizer, "mo", race.camp).open_tab("/desk")
     expect tab.texts(css(".desks b")) == ["Camp"]
     tab.click(css(".desks a"))
     expect tab.is_visible("25 km · 2 notes waiting")
@@ -43,19 +43,19 @@ test "a desk lists who's coming, soonest first, with the notes that wait there"
 test "a marshal records an arrival by bib, and is warned before a note is missed"
     with scenarios, test_tabs {
   play(() => {
-    (example, ann) = (example_race(), joined("ann"))
-    mo = posted(example.organizer, "mo", example.well)
-    for text in ["One", "Two"] { _ = write(ann, example.rosa, text) }
-    tab = mo.open_tab("/desk/{example.well}")
+    (race, ann) = (camp_race(), joined("ann"))
+    mo = posted(race.organizer, "mo", race.well)
+    for text in ["One", "Two"] { _ = write(ann, race.rosa, text) }
+    tab = mo.open_tab("/desk/{race.well}")
     tab.type("Bib number", "77")
     tab.click("Record arrival")
     expect tab.is_visible("No runner has that bib.")
-    tab.type("Bib number", "7")
+    tab.type("Bib number", "17")
     expect tab.texts(css("output")) == ["Rosa"]
     tab.click("Record arrival")
     expect column(tab, 3) == ["Arrived Mon 9:00 AM"] and tab.value("Bib number") == ""
 
-    deliver_next(mo, example.well, example.rosa)
+    deliver_next(mo, race.well, race.rosa)
     expect becomes_true(2s, () => column(tab, 4) == ["1 to read"])
     tab.click("Mark as left: Rosa")
     expect tab.has_text(css("dialog"), "1 unread note will move on")
@@ -67,17 +67,13 @@ test "a marshal records an arrival by bib, and is warned before a note is missed
 
 test "a whole camp is sent off with one button" with scenarios, test_tabs {
   play(() => {
-    example = example_race()
-    for runner in [copy example.rosa, copy example.kofi] {
-      example.arrive(runner, example.camp, "06:00")
-    }
+    race = camp_race()
+    for runner in [copy race.rosa, copy race.kofi] { race.arrive(runner, race.camp, "06:00") }
 
     ann = joined("ann")
-    for runner in [copy example.rosa, copy example.rosa, copy example.kofi] {
-      _ = write(ann, runner, "Hi")
-    }
+    for runner in [copy race.rosa, copy race.rosa, copy race.kofi] { _ = write(ann, runner, "Hi") }
 
-    tab = posted(example.organizer, "mo", example.camp).open_tab("/desk/{example.camp}")
+    tab = posted(race.organizer, "mo", race.camp).open_tab("/desk/{race.camp}")
     tab.click("Everyone has left")
     expect tab.has_text(css("dialog"), "Have all 2 runners left?")
     expect tab.has_text(css("dialog"), "3 unread notes will move on")
@@ -90,9 +86,9 @@ test "a whole camp is sent off with one button" with scenarios, test_tabs {
 test "a desk is closed to a supporter, and to a marshal who's posted elsewhere"
     with scenarios, test_tabs {
   play(() => {
-    example = example_race()
-    for person in [joined("ann"), posted(example.organizer, "mo", example.well)] {
-      tab = person.open_tab("/desk/{example.camp}")
+    race = camp_race()
+    for person in [joined("ann"), posted(race.organizer, "mo", race.well)] {
+      tab = person.open_tab("/desk/{race.camp}")
       expect tab.has_text(css("h1"), "You aren't posted to that checkpoint.")
     }
   })
@@ -100,10 +96,10 @@ test "a desk is closed to a supporter, and to a marshal who's posted elsewhere"
 
 test "the menu takes a marshal who has one post straight to its desk" with scenarios, test_tabs {
   play(() => {
-    example = example_race()
+    race = camp_race()
     expect joined("ann").open_tab("/").texts(css("nav a")) == ["Runners", "My notes"]
-    tab = posted(example.organizer, "mo", example.ridge).open_tab("/")
+    tab = posted(race.organizer, "mo", race.dunes).open_tab("/")
     tab.click("Desk")
-    expect tab.texts(css("h1")) == ["Ridge"]
+    expect tab.texts(css("h1")) == ["Dunes"]
   })
 }

@@ -32,9 +32,9 @@ fn rewritten_by(writer: Str) -> Private<Note> { note_by(writer, text: "Hello", r
 fn example_state() -> State {
   var state = State {}
   state.checkpoints.insert("well", Checkpoint { name: "Well", distance: 10.0 })
-  state.checkpoints.insert("ridge", Checkpoint { name: "Ridge", distance: 20.0 })
-  state.checkpoints.insert("finish", Checkpoint { name: "Finish", distance: 30.0 })
-  state.runners.insert("rosa", Runner { bib: 7, name: "Rosa" })
+  state.checkpoints.insert("ridge", Checkpoint { name: "Ridge", distance: 25.0 })
+  state.checkpoints.insert("finish", Checkpoint { name: "Finish", distance: 40.0 })
+  state.runners.insert("rosa", Runner { bib: 17, name: "Rosa" })
   state.posts.insert(("well", "mo"), Post {})
   state.posts.insert(("ridge", "mo"), Post {})
   state.visits.insert(("rosa", "well"), stay(2))
@@ -70,9 +70,9 @@ test "the order in which the checkpoints are saved makes no difference" (hold: D
   expect journey.stops.map(stop => stop.id) == ["well", "ridge", "finish"]
   expected: Text? = if least <= 10.0 {
     "well"
-  } else if least <= 20.0 {
+  } else if least <= 25.0 {
     "ridge"
-  } else if least <= 30.0 {
+  } else if least <= 40.0 {
     "finish"
   } else {
     none
@@ -93,7 +93,7 @@ test "only an organizer sets up the race" (role: Role) {
   expect is_allowed("mo", role, state => state.checkpoints.put("ridge", ridge)) == may
   expect is_allowed("mo", role, state => state.posts.put(("well", "bo"), Post {})) == may
   expect is_allowed("mo", role, state => state.runners.put("kofi", Runner {
-    bib: 21,
+    bib: 171,
     name: "Kofi",
   })) == may
 
@@ -114,7 +114,7 @@ fn entry_by(remover: Str) -> Removal {
   Removal {
     runner_id: "rosa",
     runner: "Rosa",
-    bib: 7,
+    bib: 17,
     checkpoint_id: "well",
     checkpoint: "Well",
     remover_id: remover,
@@ -160,7 +160,7 @@ test "no time is recorded in the future" {
 
 test "a runner who has withdrawn can't arrive, though their earlier times can be put right" {
   var before = example_state()
-  before.runners.put("rosa", Runner { bib: 7, name: "Rosa", is_withdrawn: true })
+  before.runners.put("rosa", Runner { bib: 17, name: "Rosa", is_withdrawn: true })
   times = stay(4)
   expect not is_allowed_from(
     before,
@@ -200,7 +200,7 @@ test "a runner's times run in the order of the course" {
     :marshal,
     state => state.visits.put(("rosa", "well"), too_late),
   )
-  well = Checkpoint { name: "Well", distance: 25.0 }
+  well = Checkpoint { name: "Well", distance: 30.0 }
   expect not is_allowed_from(
     before,
     "olga",
@@ -231,7 +231,7 @@ test "a time alone, or a delivery alone, is enough to keep a checkpoint" {
 
 test "a time alone, or a note alone, is enough to keep a runner" {
   var before = example_state()
-  before.runners.insert("kofi", Runner { bib: 21, name: "Kofi" })
+  before.runners.insert("kofi", Runner { bib: 171, name: "Kofi" })
   expect is_allowed_from(before, "olga", :organizer, state => state.runners.remove("kofi"))
   before.visits.remove(("rosa", "well"))
   before.visits.insert(("kofi", "well"), stay(2))
@@ -274,7 +274,7 @@ test "only its writer can write, change or take back an enabled account's note" 
 
 test "a note that's changed or moved gets a higher revision" {
   var before = example_state()
-  before.runners.insert("kofi", Runner { bib: 21, name: "Kofi" })
+  before.runners.insert("kofi", Runner { bib: 171, name: "Kofi" })
   before.notes.put("1", note_by("ann", revision: 1))
   revision = each(0, 1, 2)
   note = each(
@@ -365,7 +365,7 @@ test "a note isn't delivered to a runner who has left or withdrawn" {
   if each(true, false) {
     before.visits.put(("rosa", "well"), stay(2, left: 4))
   } else {
-    before.runners.put("rosa", Runner { bib: 7, name: "Rosa", is_withdrawn: true })
+    before.runners.put("rosa", Runner { bib: 17, name: "Rosa", is_withdrawn: true })
   }
 
   delivery = Delivery { checkpoint_id: "well", marshal_id: "mo", at: hour(5) }
@@ -465,13 +465,13 @@ test "only those who work a desk close its pack" {
 test "a checkpoint with an open pack isn't moved or removed" {
   var before = example_state()
   before.packs.insert("finish", pack_by("olga"))
-  finish = Checkpoint { name: "The end", distance: each(29.9, 30.0, 30.1) }
+  finish = Checkpoint { name: "The end", distance: each(39.9, 40.0, 40.1) }
   expect is_allowed_from(
     before,
     "olga",
     :organizer,
     state => state.checkpoints.put("finish", finish),
-  ) == (finish.distance == 30.0)
+  ) == (finish.distance == 40.0)
   expect not is_allowed_from(
     before,
     "olga",
@@ -570,7 +570,7 @@ test "a runner is entered in an open pack, by someone who works its desk, until 
 
 test "a runner who has withdrawn can only arrive where they're entered" {
   var before = packed_state()
-  before.runners.insert("kofi", Runner { bib: 21, name: "Kofi", is_withdrawn: true })
+  before.runners.insert("kofi", Runner { bib: 171, name: "Kofi", is_withdrawn: true })
   place = each("well", "ridge")
   expect is_allowed_from(before, "mo", :marshal, state => {
     state.entered.put(("well", "kofi"), Entered {})

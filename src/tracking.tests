@@ -6,38 +6,38 @@ import ./runners
 import ./support/actions { set_start, write }
 import ./support/answers { column, position_of }
 import ./support/clock { today, wait_until }
-import ./support/races { Staffed, example_race, staffed_race }
+import ./support/races { Staffed, camp_race, staffed_race }
 import ./visits
 
 test "the board shows where each runner is, and when they're next expected"
     with scenarios, test_tabs {
   play(() => {
-    example = example_race()
-    set_start(example.organizer, today("06:00"))
-    example.arrive(example.rosa, example.well, "07:00")
-    example.arrive(example.kofi, example.well, "08:00")
+    race = camp_race()
+    set_start(race.organizer, today("06:00"))
+    race.arrive(race.rosa, race.well, "07:00")
+    race.arrive(race.kofi, race.well, "08:00")
     tab = joined("ann").open_tab("/")
     expect tab.is_visible("2 runners · 60 km · 4 checkpoints · started Mon 6:00 AM")
     expect column(tab, 1) == ["Rosa", "Kofi"] and column(tab, 4) == ["At Well", "At Well"]
 
     // Kofi takes 12 minutes a kilometer, so the next 15 take him three hours from when he leaves.
-    example.organizer.send(Server.visits.leave(example.well, [copy example.kofi]))
+    race.organizer.send(Server.visits.leave(race.well, [copy race.kofi]))
     expect becomes_true(2s, () => column(tab, 4) == ["At Well", "Left Well"])
     expect column(tab, 5) == ["Camp, 1h 30m after setting off", "Camp, about Mon 12:00 PM"]
 
     // Rosa has run 25 km in 150 minutes, so the next 17.5 will take her 105.
-    example.arrive(example.rosa, example.camp, "08:30")
-    example.organizer.send(Server.runners.set_withdrawn(example.kofi, true))
+    race.arrive(race.rosa, race.camp, "08:30")
+    race.organizer.send(Server.runners.set_withdrawn(race.kofi, true))
     expect becomes_true(2s, () => column(tab, 4) == ["At Camp", "Withdrawn"])
-    expect column(tab, 5) == ["Ridge, 1h 45m after setting off", ""]
+    expect column(tab, 5) == ["Dunes, 1h 45m after setting off", ""]
   })
 }
 
 test "the board says when an estimate has passed, and who has finished" with scenarios, test_tabs {
   play(() => {
-    example = example_race()
-    set_start(example.organizer, today("06:00"))
-    example.arrive(example.rosa, example.finish, "09:00")
+    race = camp_race()
+    set_start(race.organizer, today("06:00"))
+    race.arrive(race.rosa, race.coast, "09:00")
     tab = joined("ann").open_tab("/")
     expect column(tab, 4) == ["Finished", "Not seen yet"]
     expect column(tab, 5) == ["", "Well, expected since Mon 8:00 AM"]
@@ -54,17 +54,15 @@ test "a visitor can't see the board, and a new server's is empty" with scenarios
 
 test "the map draws the field to scale" with scenarios, test_tabs {
   play(() => {
-    example = example_race()
-    for runner in [copy example.rosa, copy example.kofi] {
-      example.arrive(runner, example.well, "08:00")
-    }
+    race = camp_race()
+    for runner in [copy race.rosa, copy race.kofi] { race.arrive(runner, race.well, "08:00") }
 
     tab = joined("ann").open_tab("/")
 
     // The 60 km of the course run from 6% to 94%.
-    expect position_of(tab, "Finish, 60 km") == "94%"
+    expect position_of(tab, "Coast, 60 km") == "94%"
     expect position_of(tab, "At Well: 2 runners") == "20.7%"
-    example.organizer.send(Server.visits.leave(example.well, [copy example.kofi]))
+    race.organizer.send(Server.visits.leave(race.well, [copy race.kofi]))
     expect becomes_true(2s, () => tab.texts(css(".pin")) == ["1", "1"])
     expect position_of(tab, "Left Well: 1 runner") == "31.7%"
   })
@@ -73,17 +71,17 @@ test "the map draws the field to scale" with scenarios, test_tabs {
 test "a runner's page has their pace, their next arrival and their times"
     with scenarios, test_tabs {
   play(() => {
-    example = example_race()
-    set_start(example.organizer, today("05:00"))
-    example.arrive(example.rosa, example.camp, "08:20")
-    example.organizer.send(Server.visits.leave(example.camp, [copy example.rosa]))
+    race = camp_race()
+    set_start(race.organizer, today("05:00"))
+    race.arrive(race.rosa, race.camp, "08:20")
+    race.organizer.send(Server.visits.leave(race.camp, [copy race.rosa]))
     tab = joined("ann").open_tab("/")
     tab.click("Rosa")
 
     // 25 km in 200 minutes makes the next 17.5 km 140 minutes.
     expect tab.texts(css(".stats dd")) == [
       "Left Camp", "Seen at 25 km, Mon 9:00 AM",
-      "Ridge", "about Mon 11:20 AM",
+      "Dunes", "about Mon 11:20 AM",
       "7.5 km/h", "Timed over 25 km",
     ]
     expect tab.texts(css(".splits small"))

@@ -5,17 +5,14 @@ import ./main { play }
 import ./runners
 import ./support/actions { arrival_removal, deliver_next, posted, set_start, write }
 import ./support/clock { today }
-import ./support/races { example_race }
+import ./support/races { camp_race }
 import ./tracking
 
 test "two marshals who record the same arrival together save it once" with scenarios {
   play(() => {
-    example = example_race()
-    marshals = [
-      posted(example.organizer, "mo", example.well),
-      posted(example.organizer, "nia", example.well),
-    ]
-    arriving = Server.visits.arrive(example.well, example.rosa)
+    race = camp_race()
+    marshals = [posted(race.organizer, "mo", race.well), posted(race.organizer, "nia", race.well)]
+    arriving = Server.visits.arrive(race.well, race.rosa)
     replies = tasks.map_index(2, i => marshals[i].post_call(arriving))
     expect replies.count(reply => reply.status() == 200) == 1
     expect replies.count(reply => reply.contains("has already been recorded")) == 1
@@ -24,11 +21,11 @@ test "two marshals who record the same arrival together save it once" with scena
 
 test "a marshal can't touch the times at another checkpoint" with scenarios {
   play(() => {
-    example = example_race()
-    (mo, camp, rosa) = (posted(example.organizer, "mo", example.well), example.camp, example.rosa)
-    example.organizer.send(Server.visits.arrive(camp, rosa, today("08:00")))
+    race = camp_race()
+    (mo, camp, rosa) = (posted(race.organizer, "mo", race.well), race.camp, race.rosa)
+    race.organizer.send(Server.visits.arrive(camp, rosa, today("08:00")))
     seen = Visit { arrived: today("08:00") }
-    expect mo.send(Server.visits.arrive(camp, example.kofi)) fails e and e.kind is :forbidden
+    expect mo.send(Server.visits.arrive(camp, race.kofi)) fails e and e.kind is :forbidden
     expect mo.send(Server.visits.leave(camp, [copy rosa])) fails e and e.kind is :forbidden
     expect mo.send(Server.visits.remove(camp, rosa, Seen.of(seen))) fails e and e.kind is :forbidden
     correcting = Server.visits.correct(camp, rosa, Edit.of(seen, Visit { arrived: today("08:30") }))
@@ -38,10 +35,10 @@ test "a marshal can't touch the times at another checkpoint" with scenarios {
 
 test "an arrival can be entered late, but only at a time that's possible" with scenarios {
   play(() => {
-    example = example_race()
-    (office, well, rosa) = (example.organizer, example.well, example.rosa)
-    set_start(example.organizer, today("06:00"))
-    office.send(Server.visits.arrive(example.camp, rosa, today("08:30")))
+    race = camp_race()
+    (office, well, rosa) = (race.organizer, race.well, race.rosa)
+    set_start(race.organizer, today("06:00"))
+    office.send(Server.visits.arrive(race.camp, rosa, today("08:30")))
 
     expect office.send(Server.visits.arrive(well, rosa, today("09:05"))) fails e
       and e.message == "That time is in the future."
@@ -49,7 +46,7 @@ test "an arrival can be entered late, but only at a time that's possible" with s
       and e.message == "That's before the race starts."
     expect office.send(Server.visits.arrive(well, rosa)) fails e
       and e.message == "Rosa has been recorded at Camp, so their time here has to be before that."
-    expect office.send(Server.visits.arrive(example.ridge, rosa, today("08:29"))) fails e
+    expect office.send(Server.visits.arrive(race.dunes, rosa, today("08:29"))) fails e
       and e.message == "Rosa has been recorded at Camp, so their time here has to be after that."
     office.send(Server.visits.arrive(well, rosa, today("07:00")))
   })
@@ -58,8 +55,8 @@ test "an arrival can be entered late, but only at a time that's possible" with s
 test "a runner has to arrive before leaving, and leaving twice keeps the first time"
     with scenarios {
   play(() => {
-    example = example_race()
-    (office, well, rosa) = (example.organizer, example.well, example.rosa)
+    race = camp_race()
+    (office, well, rosa) = (race.organizer, race.well, race.rosa)
     leaving = Server.visits.leave(well, [copy rosa])
     expect office.send(leaving) fails e
       and e.message == "Rosa hasn't been recorded as arriving here."
@@ -78,41 +75,41 @@ test "a runner has to arrive before leaving, and leaving twice keeps the first t
 
 test "a runner who has withdrawn can't arrive anywhere" with scenarios {
   play(() => {
-    example = example_race()
-    example.organizer.send(Server.runners.set_withdrawn(example.rosa, true))
-    expect example.organizer.send(Server.visits.arrive(example.well, example.rosa)) fails e
+    race = camp_race()
+    race.organizer.send(Server.runners.set_withdrawn(race.rosa, true))
+    expect race.organizer.send(Server.visits.arrive(race.well, race.rosa)) fails e
       and e.message.starts_with("Rosa has withdrawn.")
   })
 }
 
 test "the organizer can't change the race in a way that contradicts its times" with scenarios {
   play(() => {
-    example = example_race()
-    office = example.organizer
-    office.send(Server.visits.arrive(example.well, example.rosa, today("07:00")))
-    office.send(Server.visits.arrive(example.camp, example.rosa, today("08:30")))
+    race = camp_race()
+    office = race.organizer
+    office.send(Server.visits.arrive(race.well, race.rosa, today("07:00")))
+    office.send(Server.visits.arrive(race.camp, race.rosa, today("08:30")))
 
     well = checkpoints.Details { name: "Well", distance: 10.0 }
-    moving = Server.checkpoints.update(example.well, Edit.of(well, checkpoints.Details {
+    moving = Server.checkpoints.update(race.well, Edit.of(well, checkpoints.Details {
       ..well,
       distance: 30.0,
     }))
 
     expect office.send(moving) fails e
       and e.message == "That doesn't fit the times that have already been recorded."
-    expect office.send(Server.checkpoints.remove(example.well, Seen.of(well))) fails e
+    expect office.send(Server.checkpoints.remove(race.well, Seen.of(well))) fails e
       and e.message.starts_with("Well can't be removed")
 
-    rosa = runners.Details { bib: 7, name: "Rosa", country: "Peru" }
-    expect office.send(Server.runners.remove(example.rosa, Seen.of(rosa))) fails e
+    rosa = runners.Details { bib: 17, name: "Rosa", country: "Peru" }
+    expect office.send(Server.runners.remove(race.rosa, Seen.of(rosa))) fails e
       and e.message.contains("mark them as withdrawn instead")
   })
 }
 
 test "a time that's sent with seconds is recorded to the minute" with scenarios {
   play(() => {
-    example = example_race()
-    (office, well, rosa) = (example.organizer, example.well, example.rosa)
+    race = camp_race()
+    (office, well, rosa) = (race.organizer, race.well, race.rosa)
     office.send(Server.visits.arrive(well, rosa, today("08:00") + 40s))
     saved = Visit { arrived: today("08:00") }
     expect office.send(Server.tracking.runner(rosa)).journey.stops[0].visit == saved
@@ -127,10 +124,10 @@ test "a time that's sent with seconds is recorded to the minute" with scenarios 
 test "a note stays under its arrival through a correction, and isn't under the next"
     with scenarios {
   play(() => {
-    example = example_race()
-    (office, well, rosa) = (example.organizer, example.well, example.rosa)
+    race = camp_race()
+    (office, well, rosa) = (race.organizer, race.well, race.rosa)
     id = write(office, rosa, "Hello")
-    example.arrive(rosa, well, "08:00")
+    race.arrive(rosa, well, "08:00")
     deliver_next(office, well, rosa)
     wait(10m)
     (first, later) = (Visit { arrived: today("08:00") }, Visit { arrived: today("09:05") })
@@ -138,7 +135,7 @@ test "a note stays under its arrival through a correction, and isn't under the n
     expect office.send(Server.visits.marks(well, rosa)).map(mark => mark.note_id) == [id]
 
     office.send(arrival_removal(office, well, rosa, :this_runner))
-    example.arrive(rosa, well, "08:00")
+    race.arrive(rosa, well, "08:00")
     expect office.send(Server.visits.marks(well, rosa)).is_empty()
   })
 }

@@ -8,30 +8,27 @@ import ./packs
 import ./runners
 import ./support/actions { arrival_removal, deliver_next, set_start, write }
 import ./support/clock { today }
-import ./support/races { Example, example_race }
+import ./support/races { CampRace, camp_race }
 
 // The organizer can open every screen, so they write the notes too.
-fn busy_race() -> Example {
-  example = example_race()
-  set_start(example.organizer, today("06:00"))
+fn busy_race() -> CampRace {
+  race = camp_race()
+  set_start(race.organizer, today("06:00"))
   long_word = "Wolfeschlegelsteinhausenbergerdorff".repeat(2)
-  stray =
-    example.organizer.send(Server.runners.add(runners.Details { bib: 999_999, name: long_word }))
-  example.arrive(stray, example.well, "08:00")
-  example.organizer.send(arrival_removal(example.organizer, example.well, stray))
+  stray = race.organizer.send(Server.runners.add(runners.Details { bib: 999_999, name: long_word }))
+  race.arrive(stray, race.well, "08:00")
+  race.organizer.send(arrival_removal(race.organizer, race.well, stray))
   holds: List<Distance> = [5.0, 10.0, 30.0, 61.0]
-  for hold in holds {
-    _ = write(example.organizer, example.rosa, long_word, hold: hold)
-  }
+  for hold in holds { _ = write(race.organizer, race.rosa, long_word, hold: hold) }
 
-  example.arrive(example.rosa, example.well, "08:00")
-  deliver_next(example.organizer, example.well, example.rosa)
-  _ = example.organizer.send(Server.packs.make(example.ridge))
-  example
+  race.arrive(race.rosa, race.well, "08:00")
+  deliver_next(race.organizer, race.well, race.rosa)
+  _ = race.organizer.send(Server.packs.make(race.dunes))
+  race
 }
 
-fn Example.addresses(self) -> List<Text> {
-  pack = @organizer.send(Server.packs.at_desk(@ridge)) else panic("Ridge has a pack")
+fn CampRace.addresses(self) -> List<Text> {
+  pack = @organizer.send(Server.packs.at_desk(@dunes)) else panic("Dunes has a pack")
   [
     "/",
     "/runners/{@rosa}",
@@ -46,16 +43,16 @@ fn Example.addresses(self) -> List<Text> {
     "/account",
     "/organize/removals",
     "/organize/packs",
-    "/desk/{@ridge}?show=expected",
-    "/desk/{@ridge}/{@rosa}",
-    "/desk/{@ridge}/packs/{pack.id}?bib=7",
-    "/desk/{@ridge}/packs/{pack.id}/print",
+    "/desk/{@dunes}?show=expected",
+    "/desk/{@dunes}/{@rosa}",
+    "/desk/{@dunes}/packs/{pack.id}?bib=17",
+    "/desk/{@dunes}/packs/{pack.id}/print",
   ]
 }
 
 test "someone joins, finds their runner and writes to them" with scenarios, test_tabs {
   play(() => {
-    _ = example_race()
+    _ = camp_race()
     tab = open_tab("/")
     join_by_form(tab, "ann")
     tab.type(css("input[type=search]"), "peru")
@@ -73,10 +70,10 @@ test "someone joins, finds their runner and writes to them" with scenarios, test
 test "every screen fits a phone" with scenarios, test_tabs {
   set_time_limit(2m)
   play(() => {
-    example = busy_race()
-    tab = example.organizer.open_tab("/")
+    race = busy_race()
+    tab = race.organizer.open_tab("/")
     tab.resize(360, 740)
-    for address in example.addresses() {
+    for address in race.addresses() {
       tab.visit(address)
       expect not tab.overflows_horizontally(css("html"))
     }
@@ -86,7 +83,7 @@ test "every screen fits a phone" with scenarios, test_tabs {
 test "no screen panics when it's used at random" with scenarios, test_tabs {
   set_time_limit(5m)
   play(() => {
-    example = busy_race()
-    example.organizer.open_tab(example.addresses()[each(0..17)]).run_random_steps(25)
+    race = busy_race()
+    race.organizer.open_tab(race.addresses()[each(0..17)]).run_random_steps(25)
   })
 }

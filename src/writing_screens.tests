@@ -7,25 +7,25 @@ import ./runners
 import ./support/actions { deliver_next, posted, set_start, write }
 import ./support/answers { news, places, position_of }
 import ./support/clock { today }
-import ./support/races { example_race }
+import ./support/races { camp_race }
 import ./visits
 
 test "a supporter is told where a note will wait before they send it" with scenarios, test_tabs {
   play(() => {
-    (example, ann) = (example_race(), joined("ann"))
-    tab = ann.open_tab("/runners/{example.rosa}")
+    (race, ann) = (camp_race(), joined("ann"))
+    tab = ann.open_tab("/runners/{race.rosa}")
     expect tab.texts(css(".destination")) == ["It will wait at Well, 10 km."]
     tab.type("Your note", "Past the marathon!")
     tab.type("Hold until km (optional)", "61")
     expect tab.texts(css(".destination"))
       == ["It would be returned. It's held until after the finish."]
     tab.type("Hold until km (optional)", "42.2")
-    expect tab.texts(css(".destination")) == ["It will wait at Ridge, 42.5 km."]
+    expect tab.texts(css(".destination")) == ["It will wait at Dunes, 42.5 km."]
     tab.click("Send note")
 
-    expect news(tab) == ["Waiting at Ridge", "Further along the course, at 42.5 km."]
+    expect news(tab) == ["Waiting at Dunes", "Further along the course, at 42.5 km."]
     expect tab.is_visible("Signed ann · Mon 9:00 AM · held until 42.2 km")
-    expect position_of(tab, "Waiting at Ridge: 1 note of yours") == "68.3%"
+    expect position_of(tab, "Waiting at Dunes: 1 note of yours") == "68.3%"
     expect tab.value("Your note") == "" and tab.value("Signed") == "ann"
   })
 }
@@ -33,8 +33,8 @@ test "a supporter is told where a note will wait before they send it" with scena
 test "a supporter who holds a note until \"40 km\" isn't told that it will wait at 10"
     with scenarios, test_tabs {
   play(() => {
-    (example, ann) = (example_race(), joined("ann"))
-    tab = ann.open_tab("/runners/{example.rosa}")
+    (race, ann) = (camp_race(), joined("ann"))
+    tab = ann.open_tab("/runners/{race.rosa}")
     tab.type("Hold until km (optional)", "40 km")
     expect tab.texts(css(".destination")).is_empty()
   })
@@ -43,8 +43,8 @@ test "a supporter who holds a note until \"40 km\" isn't told that it will wait 
 test "whatever distance is typed, the form foretells just what sending it does"
     with scenarios, test_tabs {
   play(() => {
-    (example, ann) = (example_race(), joined("ann"))
-    tab = ann.open_tab("/runners/{example.rosa}")
+    (race, ann) = (camp_race(), joined("ann"))
+    tab = ann.open_tab("/runners/{race.rosa}")
     tab.type("Your note", "Hello")
     typed = each(
       "",
@@ -72,16 +72,16 @@ test "whatever distance is typed, the form foretells just what sending it does"
 
 test "a writer watches a note miss its runner, move on and be delivered" with scenarios, test_tabs {
   play(() => {
-    (example, ann) = (example_race(), joined("ann"))
-    mo = posted(example.organizer, "mo", example.camp)
-    set_start(example.organizer, today("08:00"))
-    _ = write(ann, example.rosa, "Hello")
-    tab = ann.open_tab("/runners/{example.rosa}")
+    (race, ann) = (camp_race(), joined("ann"))
+    mo = posted(race.organizer, "mo", race.camp)
+    set_start(race.organizer, today("08:00"))
+    _ = write(ann, race.rosa, "Hello")
+    tab = ann.open_tab("/runners/{race.rosa}")
     expect news(tab) == ["Waiting at Well", "Their next arrival, about Mon 10:00 AM."]
 
-    example.arrive(example.rosa, example.well, "09:00")
+    race.arrive(race.rosa, race.well, "09:00")
     expect becomes_true(2s, () => news(tab) == ["Waiting at Well", "Rosa is there now."])
-    example.organizer.send(Server.visits.leave(example.well, [copy example.rosa]))
+    race.organizer.send(Server.visits.leave(race.well, [copy race.rosa]))
     missed: Text = "Sent on after missing them at Well."
     expect becomes_true(
       2s,
@@ -91,8 +91,8 @@ test "a writer watches a note miss its runner, move on and be delivered" with sc
     expect tab.is_visible("Take back")
 
     wait(5m)
-    mo.send(Server.visits.arrive(example.camp, example.rosa))
-    deliver_next(mo, example.camp, example.rosa)
+    mo.send(Server.visits.arrive(race.camp, race.rosa))
+    deliver_next(mo, race.camp, race.rosa)
     expect becomes_true(
       2s,
       () => news(tab) == ["Delivered at Camp", "Read out by mo, Mon 9:05 AM.", copy missed],
@@ -104,14 +104,14 @@ test "a writer watches a note miss its runner, move on and be delivered" with sc
 test "a writer rescues a returned note by changing its distance, and takes it back"
     with scenarios, test_tabs {
   play(() => {
-    (example, ann) = (example_race(), joined("ann"))
-    _ = write(ann, example.rosa, "Hello", hold: 600.0)
-    tab = ann.open_tab("/runners/{example.rosa}")
+    (race, ann) = (camp_race(), joined("ann"))
+    _ = write(ann, race.rosa, "Hello", hold: 600.0)
+    tab = ann.open_tab("/runners/{race.rosa}")
     expect news(tab) == ["Returned", "It's held until after the finish."]
     tab.click("Edit")
     tab.type(css("dialog input[inputmode]"), "60")
     tab.click("Save")
-    expect places(ann) == ["Finish"]
+    expect places(ann) == ["Coast"]
     tab.click("Take back")
     tab.click("Delete it")
     expect places(ann).is_empty() and news(tab).is_empty()
@@ -121,8 +121,8 @@ test "a writer rescues a returned note by changing its distance, and takes it ba
 test "a note that's too long is refused, and one whose reply is lost is sent once"
     with scenarios, test_tabs {
   play(() => {
-    (example, ann) = (example_race(), joined("ann"))
-    tab = ann.open_tab("/runners/{example.rosa}")
+    (race, ann) = (camp_race(), joined("ann"))
+    tab = ann.open_tab("/runners/{race.rosa}")
     tab.type("Your note", "é".repeat(801))
     tab.click("Send note")
     expect tab.is_visible("801 / 800") and tab.is_visible("Write a note of up to 800 characters.")
@@ -137,16 +137,16 @@ test "a note that's too long is refused, and one whose reply is lost is sent onc
 test "a writer's own notes are counted and sorted by what became of them"
     with scenarios, test_tabs {
   play(() => {
-    (example, ann) = (example_race(), joined("ann"))
+    (race, ann) = (camp_race(), joined("ann"))
     tab = ann.open_tab("/notes")
     expect tab.is_visible("You haven't written any notes yet.")
 
-    for text in ["One", "Two", "Three"] { _ = write(ann, example.rosa, text) }
-    for text in ["Four", "Five", "Six"] { _ = write(ann, example.kofi, text) }
-    _ = write(joined("bo"), example.rosa, "Not Ann's")
-    example.arrive(example.rosa, example.well, "08:00")
-    deliver_next(example.organizer, example.well, example.rosa)
-    example.organizer.send(Server.runners.set_withdrawn(example.kofi, true))
+    for text in ["One", "Two", "Three"] { _ = write(ann, race.rosa, text) }
+    for text in ["Four", "Five", "Six"] { _ = write(ann, race.kofi, text) }
+    _ = write(joined("bo"), race.rosa, "Not Ann's")
+    race.arrive(race.rosa, race.well, "08:00")
+    deliver_next(race.organizer, race.well, race.rosa)
+    race.organizer.send(Server.runners.set_withdrawn(race.kofi, true))
     tab.reload()
     expect tab.texts(css("[role=tab]")) == ["All 6", "Waiting 2", "Delivered 1", "Returned 3"]
     expect tab.texts(css("blockquote")) == ["Six", "Five", "Four", "Three", "Two", "One"]
@@ -161,10 +161,10 @@ test "a writer's own notes are counted and sorted by what became of them"
 test "a runner's page has just the notes to them, pinned where they wait"
     with scenarios, test_tabs {
   play(() => {
-    (example, ann) = (example_race(), joined("ann"))
-    for text in ["One", "Two"] { _ = write(ann, example.rosa, text) }
-    _ = write(ann, example.rosa, "Three", hold: 40.0)
-    _ = write(ann, example.kofi, "For Kofi")
+    (race, ann) = (camp_race(), joined("ann"))
+    for text in ["One", "Two"] { _ = write(ann, race.rosa, text) }
+    _ = write(ann, race.rosa, "Three", hold: 40.0)
+    _ = write(ann, race.kofi, "For Kofi")
     tab = ann.open_tab("/")
     expect tab.texts(css("main a.button")) == ["Kofi", "Rosa"]
     tab.click(css("main a.button", text: "Rosa"))

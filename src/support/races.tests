@@ -1,6 +1,7 @@
 // The races that scenes start from. Start with `staffed_race`, or with one of the three that add
-// notes to it. `example_race` is for a scene that needs a camp or a fourth checkpoint, or that
-// signs in its own people.
+// notes to it. `camp_race` is for a scene that needs a camp or a fourth checkpoint, or that
+// signs in its own people. A checkpoint's name has the same distance in all of them, and a runner's
+// the same bib.
 //
 // Beside this file are actions.tests for what people do, answers.tests for what they're told, and
 // clock.tests. `play` is in main.tests, and people come from account.tests and people.tests.
@@ -95,33 +96,33 @@ pub fn misaddressed_race() -> Misaddressed {
 
 // ## The camp race
 
-// It has no start time, and nobody but its organizer.
-// Well is at 10 km, Camp at 25, Ridge at 42.5 and Finish at 60. Rosa has bib 7, and Kofi 21.
-pub data Example {
+// Well is at 10 km, Camp at 25, Dunes at 42.5 and Coast at 60. Rosa has bib 17, and Kofi 171. It
+// has no start time, and only its organizer has signed in.
+pub data CampRace {
   organizer: TestClient,
   well: Text,
   camp: Text,
-  ridge: Text,
-  finish: Text,
+  dunes: Text,
+  coast: Text,
   rosa: Text,
   kofi: Text,
 }
 
 // Everything is added backward, so that nothing can rely on the order of the ids.
-pub fn example_race() -> Example {
+pub fn camp_race() -> CampRace {
   organizer = signed_in("admin")
-  finish = add_checkpoint(organizer, "Finish", 60.0)
-  ridge = add_checkpoint(organizer, "Ridge", 42.5)
+  coast = add_checkpoint(organizer, "Coast", 60.0)
+  dunes = add_checkpoint(organizer, "Dunes", 42.5)
   camp = add_checkpoint(organizer, "Camp", 25.0, is_camp: true)
   well = add_checkpoint(organizer, "Well", 10.0)
-  kofi = organizer.send(Server.runners.add(runners.Details { bib: 21, name: "Kofi" }))
+  kofi = organizer.send(Server.runners.add(runners.Details { bib: 171, name: "Kofi" }))
   rosa =
-    organizer.send(Server.runners.add(runners.Details { bib: 7, name: "Rosa", country: "Peru" }))
-  Example { organizer, well, camp, ridge, finish, rosa, kofi }
+    organizer.send(Server.runners.add(runners.Details { bib: 17, name: "Rosa", country: "Peru" }))
+  CampRace { organizer, well, camp, dunes, coast, rosa, kofi }
 }
 
 // It has no marshals, so the organizer records this.
-pub fn Example.arrive(self, runner_id: Str, checkpoint_id: Str, clock: Str) {
+pub fn CampRace.arrive(self, runner_id: Str, checkpoint_id: Str, clock: Str) {
   @organizer.send(Server.visits.arrive(checkpoint_id, runner_id, today(clock)))
 }
 
