@@ -6,35 +6,14 @@ A supporter then writes as much as one account may, reads it back and moves it. 
 runner is removed, and the notes at that checkpoint go through a paper pack. Last, that supporter's
 notes are deleted from a second pack.
 """
-import http.client
-import json
-import os
 import re
-import subprocess
-import tempfile
-import threading
 import time
-import uuid
 from concurrent.futures import ThreadPoolExecutor
 
+import built_server
+from built_server import call, eventually, sign_in_as_organizer
+
 RUNNERS, CHECKPOINTS, NOTES_EACH = 1000, 30, 10
-PORT = int(os.environ["PORT"])
-LOGIN = {"email": "office@example.com", "password": "a-long-password"}
-local = threading.local()
-cookie = ""
-
-
-def call(export, status=200, **arguments):
-    global cookie
-    if not hasattr(local, "connection"):
-        local.connection = http.client.HTTPConnection("127.0.0.1", PORT, timeout=60)
-    headers = {"Content-Type": "application/json", "Cookie": cookie, "Idempotency-Key": str(uuid.uuid4())}
-    local.connection.request("POST", f"/_calls/{export}", json.dumps(arguments), headers)
-    reply = local.connection.getresponse()
-    body = reply.read()
-    assert reply.status == status, (export, reply.status, body)
-    cookie = reply.getheader("Set-Cookie", cookie).split(";")[0]
-    return json.loads(body)
 
 
 def timed(export, **arguments):
@@ -47,16 +26,6 @@ def timed(export, **arguments):
 def for_each(items, work):
     with ThreadPoolExecutor(8) as pool:
         list(pool.map(work, items))
-
-
-def sign_in_once_started():
-    for _ in range(300):
-        try:
-            return call("account/sign_in", **LOGIN)
-        except ConnectionError:
-            del local.connection
-            time.sleep(0.1)
-    raise SystemExit("The server didn't start.")
 
 
 def waiting_at(checkpoint):
@@ -90,19 +59,14 @@ def run_race():
     assert sum(runner["written"] for runner in timed("runners/list")) == NOTES_EACH * RUNNERS
 
 
-def mailed_code():
-    for _ in range(300):
-        with open(log.name) as lines:
-            if found := re.search(r"mail: +(\w{4}-\w{4}-\w{4})$", lines.read(), re.MULTILINE):
-                return found[1]
-        time.sleep(0.1)
-    raise SystemExit("No code was mailed.")
+def mailed_code(log):
+    return eventually("a mailed code", lambda: re.search(r"(?m)mail: +(\w{4}-\w{4}-\w{4})$", log.read_text()))[1]
 
 
-def write_to_everyone_twice():
+def write_to_everyone_twice(log):
     joining = {"name": "Ann", "email": "ann@example.com", "password": "another-password"}
     call("account/join", **joining, code=None)
-    call("account/join", **joining, code=mailed_code())
+    call("account/join", **joining, code=mailed_code(log))
     runners = [tracked["runner"]["id"] for tracked in call("tracking/board")["runners"]]
     longest = {"text": "🌵" * 800, "signature": "🌵" * 100}
     for_each(runners * 2, lambda runner: call("notes/write", runner_id=runner, letter=longest))
@@ -121,7 +85,7 @@ def move_every_note_to_the_next_runner():
 
 
 def remove_everyones_arrival():
-    call("account/sign_in", **LOGIN)
+    sign_in_as_organizer()
     checkpoint = call("checkpoints/list")[15]["id"]
 
     def misread_one_note(runner):
@@ -171,17 +135,10 @@ def delete_the_supporters_notes():
     assert sum(runner["written"] for runner in call("runners/list")) == NOTES_EACH * RUNNERS
 
 
-settings = {"ADMIN_EMAIL": LOGIN["email"], "ADMIN_PASSWORD": LOGIN["password"], "SMTP": "log"}
-log = tempfile.NamedTemporaryFile()
-server = subprocess.Popen([os.environ["PROGRAM"]], env=os.environ | settings, stderr=log)
-try:
-    sign_in_once_started()
+with built_server.running() as log:
     run_race()
-    write_to_everyone_twice()
+    write_to_everyone_twice(log)
     move_every_note_to_the_next_runner()
     remove_everyones_arrival()
     spend_a_day_on_paper()
     delete_the_supporters_notes()
-finally:
-    server.terminate()
-    server.wait()

@@ -4,7 +4,6 @@
 A scene can't do this. Its Chromium is headless, so the Print button does nothing there, and nothing
 is split into sheets. This runs the full browser, with "Save as PDF" as its printer.
 """
-import http.client
 import json
 import os
 import re
@@ -12,43 +11,13 @@ import shutil
 import subprocess
 import sys
 import tempfile
-import time
-import uuid
 import zlib
 from pathlib import Path
 
-PORT, URL = int(os.environ["PORT"]), os.environ["URL"]
-LOGIN = {"email": "office@example.com", "password": "a-long-password"}
-cookie = ""
+import built_server
+from built_server import call, eventually
 
-
-def eventually(what, attempt):
-    deadline = time.monotonic() + 120
-    while time.monotonic() < deadline:
-        if result := attempt():
-            return result
-        time.sleep(0.1)
-    raise SystemExit(f"Gave up waiting for {what}.")
-
-
-def call(export, **arguments):
-    global cookie
-    connection = http.client.HTTPConnection("127.0.0.1", PORT, timeout=60)
-    headers = {"Content-Type": "application/json", "Cookie": cookie, "Idempotency-Key": str(uuid.uuid4())}
-    connection.request("POST", f"/_calls/{export}", json.dumps(arguments), headers)
-    reply = connection.getresponse()
-    body = reply.read()
-    assert reply.status == 200, (export, reply.status, body)
-    cookie = reply.getheader("Set-Cookie", cookie).split(";")[0]
-    return json.loads(body)
-
-
-def try_signing_in():
-    try:
-        call("account/sign_in", **LOGIN)
-    except ConnectionError:
-        return False
-    return True
+URL = os.environ["URL"]
 
 
 class Browser:
@@ -76,7 +45,7 @@ class Browser:
         self.session = {}
         target = self.send("Target.createTarget", url="about:blank")["targetId"]
         self.session = self.send("Target.attachToTarget", targetId=target, flatten=True)
-        name, value = cookie.split("=", 1)
+        name, value = built_server.cookie.split("=", 1)
         self.send("Network.setCookie", url=URL, name=name, value=value, secure=name.startswith("__"))
 
     def send(self, method, **params):
@@ -177,14 +146,9 @@ if not shutil.which("chromium"):
     Path(os.environ["SKIP_FILE"]).write_text("Chromium isn't installed.")
     sys.exit()
 
-settings = {"ADMIN_EMAIL": LOGIN["email"], "ADMIN_PASSWORD": LOGIN["password"], "SMTP": "log"}
-with tempfile.TemporaryDirectory(ignore_cleanup_errors=True) as profile:
-    server = subprocess.Popen([os.environ["PROGRAM"]], env=os.environ | settings, stderr=subprocess.DEVNULL)
+with built_server.running(), tempfile.TemporaryDirectory(ignore_cleanup_errors=True) as profile:
     browser = Browser(Path(profile))
     try:
-        eventually("the server", try_signing_in)
         print_packs(browser)
     finally:
-        server.terminate()
-        server.wait()
         browser.close()
