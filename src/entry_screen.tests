@@ -412,3 +412,30 @@ test "in whatever order times are typed, a stay only changes days if someone sai
     }
   })
 }
+
+test "a runner can be entered in a pack that expected nobody and has no notes"
+    with scenarios, test_tabs {
+  set_time_limit(2m)
+  play(() => {
+    HeldNotes { race, kofi, .. } = held_notes_race(has_start: false)
+    Staffed { mo, nia, well, ridge, rosa, omar, .. } = race
+    for runner in [copy rosa, copy omar, copy kofi] {
+      nia.send(Server.visits.arrive(ridge, runner, today("08:50")))
+    }
+
+    pack_id = mo.send(Server.packs.make(well))
+    expect mo.open_tab("/desk/{well}/packs/{pack_id}/print").is_visible("Nobody was expected.")
+
+    tab = find_runner(mo, well, "17")
+    expect tab.is_visible("They have no notes in this pack.")
+    tab.type("Arrived at", "08:10")
+    tab.type("Left at", "08:20")
+    tab.click("Enter Rosa")
+    expect tab.is_visible("Rosa has been entered.")
+    expect visit_to_well(mo, rosa) == Visit { arrived: today("08:10"), left: today("08:20") }
+
+    tab.click("Back to the desk")
+    tab.click("Close")
+    expect tab.has_text(css("dialog"), "No notes are still on paper.")
+  })
+}

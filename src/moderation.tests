@@ -9,7 +9,7 @@ import ./people { id_of }
 import ./roster
 import ./support/actions { deliver_next, write }
 import ./support/answers { places, unread_at }
-import ./support/races { Staffed, staffed_race }
+import ./support/races { Staffed, held_notes_race, staffed_race }
 import ./visits
 
 // Bo has a note that was delivered to Rosa at Well, one that's waiting there for Omar, and one
@@ -111,4 +111,16 @@ test "a note that's delivered as it's deleted is one or the other" with scenario
     expect organizer.send(Server.moderation.count_undelivered(bo_id))
       == if is_deleted { 0 } else { 1 }
   }))
+}
+
+test "an organizer isn't asked about deleting the notes of someone who has none"
+    with scenarios, test_tabs {
+  play(() => {
+    office = held_notes_race(has_start: false).race.organizer.open_tab("/organize/people")
+    office.click("Change mo@example.com")
+    office.click("Disable")
+    office.click("Change mo@example.com")
+    office.click("Delete undelivered notes")
+    expect office.is_visible("mo has no undelivered notes.") and office.count(css("dialog")) == 0
+  })
 }

@@ -194,3 +194,15 @@ test "a misread note's notice says only what was recorded, whoever the note is f
     }
   })
 }
+
+test "a note's own runner isn't offered, by bib or by name" with scenarios, test_tabs {
+  play(() => {
+    tab = held_notes_race(has_start: false).race.ann.open_tab("/notes")
+    press(tab, "Note A", "Move")
+    tab.type("Move it to", "17")
+    expect tab.texts(css("[role=option]")) == ["171 Kofi"]
+    tab.type("Move it to", "Rosa")
+    expect tab.count(css("[role=option]")) == 0
+    expect tab.is_visible("No other runner has that name or bib.")
+  })
+}

@@ -155,3 +155,17 @@ test "only an organizer learns how many notes a new distance would affect" with 
     }
   })
 }
+
+test "a note on paper is counted, and stays on paper when it comes to wait elsewhere"
+    with scenarios, test_tabs {
+  set_time_limit(2m)
+  play(() => {
+    Staffed { organizer, mo, ann, well, .. } = held_notes_race(has_start: false).race
+    _ = mo.send(Server.packs.make(well))
+    tab = organizer.open_tab("/organize")
+    change(tab, "Ridge", "Distance (km)", "5")
+    expect warning(tab) == "2 notes would wait at a different checkpoint."
+    tab.click("Change the distance")
+    expect places(ann) == ["Finish", "Finish", "Ridge, in Well's pack"]
+  })
+}

@@ -5,8 +5,10 @@ import ./account { joined }
 import ./main { play }
 import ./support/actions { posted, write }
 import ./support/answers { places }
-import ./support/races { camp_race }
+import ./support/clock { today }
+import ./support/races { Staffed, camp_race, held_notes_race }
 import ./visits
+import ./runners
 
 test "a marshal meets a runner, reads them their note and sends them on" with scenarios, test_tabs {
   play(() => {
@@ -102,5 +104,24 @@ test "an arrival is entered late for the wrong runner, and removed again"
     tab.click("Remove the arrival")
     tab.click("Remove")
     expect places(ann) == ["Well"]
+  })
+}
+
+test "a desk says when a runner has been seen further on, or has withdrawn"
+    with scenarios, test_tabs {
+  play(() => {
+    Staffed { organizer, mo, nia, well, ridge, rosa, omar, .. } =
+      held_notes_race(has_start: false).race
+    mo.send(Server.visits.arrive(well, rosa, today("08:20")))
+    for runner in [copy rosa, copy omar] {
+      nia.send(Server.visits.arrive(ridge, runner, today("08:50")))
+    }
+
+    tab = mo.open_tab("/desk/{well}/{rosa}")
+    expect tab.is_visible("Arrived Mon 8:20 AM, and has since been seen further on.")
+    tab.visit("/desk/{well}/{omar}")
+    expect tab.is_visible("Has been seen further on, with no time recorded here.")
+    organizer.send(Server.runners.set_withdrawn(omar, true))
+    expect becomes_true(2s, () => tab.is_visible("Has withdrawn from the race."))
   })
 }

@@ -3,8 +3,8 @@ import server/scenarios { TestClient }
 import ./account { joined, signed_in }
 import ./main { play }
 import ./support/actions { deliver_next, write }
-import ./support/answers { column }
-import ./support/races { camp_race }
+import ./support/answers { column, places }
+import ./support/races { Staffed, camp_race, held_notes_race }
 
 fn start_list(organizer: TestClient) -> List<Text> {
   organizer.send(Server.runners.list()).map(it => "{it.details.bib} {it.details.name}")
@@ -77,5 +77,20 @@ test "the start list counts each runner's notes" with scenarios, test_tabs {
     tab = race.organizer.open_tab("/organize/runners")
     expect column(tab, 1) == ["Rosa", "Kofi"]
     expect column(tab, 4) == ["0", "3"] and column(tab, 5) == ["0", "1"]
+  })
+}
+
+test "withdrawing a runner returns their notes, until they're put back in the race"
+    with scenarios, test_tabs {
+  play(() => {
+    Staffed { organizer, ann, .. } = held_notes_race(has_start: false).race
+    tab = organizer.open_tab("/organize/runners")
+    tab.click("Change Rosa")
+    tab.click("Mark as withdrawn")
+    tab.click("Withdraw")
+    expect places(ann) == ["returned", "returned", "returned"]
+    tab.click("Change Rosa")
+    tab.click("Put back in the race")
+    expect places(ann) == ["Finish", "Ridge", "Well"]
   })
 }

@@ -6,7 +6,7 @@ import ./runners
 import ./support/actions { set_start, write }
 import ./support/answers { column, position_of }
 import ./support/clock { today, wait_until }
-import ./support/races { Staffed, camp_race, staffed_race }
+import ./support/races { Staffed, camp_race, held_notes_race, staffed_race }
 import ./visits
 
 test "the board shows where each runner is, and when they're next expected"
@@ -147,5 +147,19 @@ test "whatever her pace and however long her rest, no screen foretells a time th
     }
 
     expect_estimate(screens_about_rosa(staffed), estimate)
+  })
+}
+
+test "with no start time, a runner who hasn't been seen is expected at a walking pace"
+    with scenarios, test_tabs {
+  play(() => {
+    Staffed { ann, rosa, .. } = held_notes_race(has_start: false).race
+    expect ann.open_tab("/runners/{rosa}").texts(css(".stats dd")) == [
+      "Not seen yet",
+      "Well",
+      "2h after setting off",
+      "Not timed yet",
+      "Estimates assume 5 km/h",
+    ]
   })
 }

@@ -1,10 +1,10 @@
 // What a supporter sees and does on the page.
 import test_tabs { BrowserTab, css }
 import server/scenarios { becomes_true, wait }
-import ./account { joined }
+import ./account { joined, signed_in }
 import ./main { play }
 import ./runners
-import ./support/actions { deliver_next, posted, set_start, write }
+import ./support/actions { add_checkpoint, deliver_next, pass_through, posted, set_start, write }
 import ./support/answers { news, places, position_of }
 import ./support/clock { today }
 import ./support/races { camp_race }
@@ -171,5 +171,24 @@ test "a runner's page has just the notes to them, pinned where they wait"
     expect tab.texts(css("blockquote")) == ["Three", "Two", "One"]
     expect tab.texts(css(".pin.mail")) == ["2", "1"]
     expect position_of(tab, "Waiting at Well: 2 notes of yours") == "20.7%"
+  })
+}
+
+test "a note that was written before there was a course waits once there is, and misses nobody"
+    with scenarios, test_tabs {
+  play(() => {
+    (organizer, ann) = (signed_in("admin"), joined("ann"))
+    rosa = organizer.send(Server.runners.add(runners.Details { bib: 17, name: "Rosa" }))
+    _ = write(ann, rosa, "Note A")
+    tab = ann.open_tab("/notes")
+    expect news(tab) == ["Returned", "The organizer hasn't listed any checkpoints yet."]
+
+    well = add_checkpoint(organizer, "Well", 10.0)
+    _ = add_checkpoint(organizer, "Ridge", 25.0)
+    expect places(ann) == ["Well"]
+    pass_through(organizer, well, rosa)
+    tab.reload()
+    expect places(ann) == ["Ridge"]
+    expect news(tab) == ["Waiting at Ridge", "Their next arrival, about Mon 12:00 PM."]
   })
 }

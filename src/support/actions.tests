@@ -2,7 +2,8 @@
 // so that a scene can send it late, or as someone else.
 import calls { Edit, ExportCall, Seen }
 import server/scenarios { TestClient }
-import ../../share/course { Distance }
+import ../../share/course { Distance, Name }
+import ../checkpoints
 import ../desk { Slip }
 import ../entries { Stay, Tick }
 import ../notes { Letter }
@@ -18,6 +19,16 @@ import ./clock { today }
 pub fn set_start(organizer: TestClient, start: Moment) {
   details = organizer.send(Server.race.details())
   _ = organizer.send(Server.race.update(Edit.of(details, race.Details { ..details, start })))
+}
+
+// Returns its id.
+pub fn add_checkpoint(
+  organizer: TestClient,
+  name: Name,
+  distance: Distance,
+  is_camp: Bool = false,
+) -> Text {
+  organizer.send(Server.checkpoints.add(checkpoints.Details { name, distance, is_camp }))
 }
 
 // Returns a new marshal, who's posted to this checkpoint.

@@ -6,15 +6,13 @@
 // Beside this file are actions.tests for what people do, answers.tests for what they're told, and
 // clock.tests. `play` is in main.tests, and people come from account.tests and people.tests.
 import server/scenarios { TestClient }
-import ../../share/course { Distance, Name }
 import ../account { joined, signed_in }
-import ../checkpoints
 import ../packs
 import ../people { id_of }
 import ../posts
 import ../runners
 import ../visits
-import ./actions { posted, set_start, write }
+import ./actions { add_checkpoint, posted, set_start, write }
 import ./clock { today, wait_until }
 
 // ## The staffed race
@@ -35,9 +33,9 @@ pub data Staffed {
   omar: Text,
 }
 
-pub fn staffed_race() -> Staffed {
+pub fn staffed_race(has_start: Bool = true) -> Staffed {
   organizer = signed_in("admin")
-  set_start(organizer, today("08:00"))
+  if has_start { set_start(organizer, today("08:00")) }
   well = add_checkpoint(organizer, "Well", 10.0)
   ridge = add_checkpoint(organizer, "Ridge", 25.0)
   finish = add_checkpoint(organizer, "Finish", 40.0)
@@ -54,8 +52,8 @@ pub fn staffed_race() -> Staffed {
 // until 40. Kofi has bib 171.
 pub data HeldNotes { race: Staffed, kofi: Text, a: Text }
 
-pub fn held_notes_race() -> HeldNotes {
-  race = staffed_race()
+pub fn held_notes_race(has_start: Bool = true) -> HeldNotes {
+  race = staffed_race(has_start: has_start)
   kofi = race.organizer.send(Server.runners.add(runners.Details { bib: 171, name: "Kofi" }))
   a = write(race.ann, race.rosa, "Note A")
   _ = write(race.ann, race.rosa, "Note B", hold: 25.0)
@@ -124,13 +122,4 @@ pub fn camp_race() -> CampRace {
 // It has no marshals, so the organizer records this.
 pub fn CampRace.arrive(self, runner_id: Str, checkpoint_id: Str, clock: Str) {
   @organizer.send(Server.visits.arrive(checkpoint_id, runner_id, today(clock)))
-}
-
-fn add_checkpoint(
-  organizer: TestClient,
-  name: Name,
-  distance: Distance,
-  is_camp: Bool = false,
-) -> Text {
-  organizer.send(Server.checkpoints.add(checkpoints.Details { name, distance, is_camp }))
 }
