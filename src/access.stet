@@ -31,7 +31,7 @@ pub fn own_notes(db: State, caller: Caller) -> List<(Text, Note)> {
   claim every (id, note) in result { db.writer_of(id) == caller.id and db.note(id) == note }
   claim every id: Text {
     if db.writer_of(id) == caller.id {
-      any entry in result { entry.0 == id }
+      any pair in result { pair.0 == id }
     }
   }
 
@@ -114,7 +114,7 @@ pub fn notes_at_desk(
   claim if succeeds {
     every id: Text {
       if is_at_desk(db, checkpoint_id, runner_id, id) {
-        any entry in result { entry.0 == id }
+        any pair in result { pair.0 == id }
       }
     }
   }
@@ -129,7 +129,7 @@ pub fn notes_at_desk(
 
     invariant every other: Text {
       if is_at_desk(db, checkpoint_id, runner_id, other) {
-        _rest.rows_left().has(other) or any entry in found { entry.0 == other }
+        _rest.rows_left().has(other) or any pair in found { pair.0 == other }
       }
     }
 
@@ -176,7 +176,7 @@ pub fn notes_in_pack(
   claim if succeeds {
     every id: Text {
       if is_in_pack(db, checkpoint_id, runner_id, id) {
-        any entry in result { entry.0 == id }
+        any pair in result { pair.0 == id }
       }
     }
   }
@@ -220,7 +220,7 @@ pub fn waiting_holds(db: State, caller: Caller, runner_id: Str) -> List<(Text, D
   claim if succeeds {
     every id: Text {
       if is_waiting(db, runner_id, id) {
-        any entry in result { entry.0 == id }
+        any pair in result { pair.0 == id }
       }
     }
   }
@@ -249,7 +249,7 @@ pub fn waiting_holds(db: State, caller: Caller, runner_id: Str) -> List<(Text, D
 
   prove every id: Text {
     if db.note(id)?.runner_id == runner_id {
-      any entry in holds { entry.0 == id }
+      any pair in holds { pair.0 == id }
     }
   }
 

@@ -457,8 +457,8 @@ fn describe(note: notes.OwnNote) -> Text {
 
 fn Model.compare_desk(self, live: Live, place: Int) {
   (office, place_id) = (live.people[0], live.place_ids[place])
-  entries = office.send(Server.roster.for_checkpoint(place_id)).entries
-  expect entries.size == 2
+  everyone = office.send(Server.roster.for_checkpoint(place_id)).runners
+  expect everyone.size == 2
   for runner, runner_id in live.runner_ids {
     at_desk = @notes.filter(note => note.runner == runner and @desk_of(note) == place)
     here = at_desk.filter(note => note.pack is none)
@@ -466,11 +466,12 @@ fn Model.compare_desk(self, live: Live, place: Int) {
     expect shown.map(it => (it.slip.id, it.receipt is none))
       == here.map(it => (it.id, it.read_at is none))
 
-    entry = entries.first_where(it => it.runner.id == runner_id) else panic("a runner is missing")
-    expect entry.presence == @presence(runner, place) and entry.stop.visit == @times[runner][place]
-    expect entry.unread == here.count(note => note.read_at is none)
-    expect entry.on_paper == office.send(Server.desk.on_paper(place_id, runner_id))
-    expect entry.on_paper.flat_map(it => List.filled(it.count, it.place)).sorted()
+    listed = everyone.first_where(it => it.runner.id == runner_id) else panic("a runner is missing")
+    expect listed.presence == @presence(runner, place)
+      and listed.stop.visit == @times[runner][place]
+    expect listed.unread == here.count(note => note.read_at is none)
+    expect listed.on_paper == office.send(Server.desk.on_paper(place_id, runner_id))
+    expect listed.on_paper.flat_map(it => List.filled(it.count, it.place)).sorted()
       == at_desk.filter_map(note => some(names[try note.pack])).sorted()
   }
 }
@@ -491,8 +492,8 @@ fn Model.compare_packs(self, live: Live) {
 }
 
 fn Model.compare_removals(self, live: Live) {
-  shown = live.people[0].send(Server.removals.list()).map(entry => {
-    removals.ListedRemoval { runner, checkpoint, remover, at, unread_again, .. } = entry
+  shown = live.people[0].send(Server.removals.list()).map(removal => {
+    removals.ListedRemoval { runner, checkpoint, remover, at, unread_again, .. } = removal
     PlainRemoval { runner, checkpoint, remover, minute: at.round_down(1m), unread_again }
   })
 

@@ -159,8 +159,8 @@ pub fn lists_only_own_notes(edit db: State, user: User, secret: Secret) -> Proof
   own = access.own_notes(db, access.asking(user))
   plant(edit db, secret)
   own_after = access.own_notes(db, access.asking(user))
-  prove every entry in own { entry.0 != secret.id and own_after.has(entry) }
-  prove every entry in own_after { entry.0 != secret.id and own.has(entry) }
+  prove every pair in own { pair.0 != secret.id and own_after.has(pair) }
+  prove every pair in own_after { pair.0 != secret.id and own.has(pair) }
   proof same_members_sorted(own, own_after, (a, b) => a.0 < b.0)
   after = outcome(() => notes.mine(user, db))
   proof_only(identical(before, after))

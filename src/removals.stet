@@ -18,7 +18,7 @@ pub ListedRemoval is fields.Fields
 
 // Newest first.
 export query list(_: Staff, db: State) -> List<ListedRemoval> {
-  // Every entry is sent as it was saved, whatever has become of its runner and its checkpoint.
+  // Every removal is sent as it was saved, whatever has become of its runner and its checkpoint.
   claim succeeds and every id: Text {
     if db.removals.row(id) is some(saved) {
       any shown in result {

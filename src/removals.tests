@@ -25,7 +25,7 @@ test "the organizer sees who removed an arrival, and when" with scenarios, test_
   })
 }
 
-test "an entry is only for organizers, and outlasts its runner, its checkpoint and a restart"
+test "a removal's record is only for organizers, and outlasts its runner, its checkpoint and a restart"
     with scenarios {
   play(() => {
     Staffed { organizer, nia, ann, finish, omar, .. } = staffed_race()
@@ -35,13 +35,13 @@ test "an entry is only for organizers, and outlasts its runner, its checkpoint a
       expect outsider.send(Server.removals.list()) fails e and e.kind is :forbidden
     }
 
-    entries = organizer.send(Server.removals.list())
-    expect entries.map(it => "{it.runner} at {it.checkpoint}") == ["Omar at Finish"]
+    listed = organizer.send(Server.removals.list())
+    expect listed.map(it => "{it.runner} at {it.checkpoint}") == ["Omar at Finish"]
     organizer.send(Server.runners.remove(omar, Seen.of(runners.Details { bib: 71, name: "Omar" })))
     details = checkpoints.Details { name: "Finish", distance: 40.0 }
     organizer.send(Server.checkpoints.remove(finish, Seen.of(details)))
     kill()
     start([])
-    expect organizer.send(Server.removals.list()) == entries
+    expect organizer.send(Server.removals.list()) == listed
   })
 }

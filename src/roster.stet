@@ -1,4 +1,5 @@
 // The runners, as one checkpoint's desk sees them.
+import json { Json }
 import server/backend { User }
 import ../share/course { Km }
 import ../share/journey { Journey, Stop }
@@ -13,7 +14,7 @@ pub type Presence = here | expected | gone
 
 // `stop` has their visit to this checkpoint, and `unread` counts their notes that are waiting at
 // it and aren't on paper.
-pub data RosterEntry {
+pub data RunnerAtDesk {
   runner: Entrant,
   presence: Presence,
   stop: Stop,
@@ -22,18 +23,26 @@ pub data RosterEntry {
   on_paper: List<Bundle>,
 }
 
-pub data Roster { checkpoint: Stop, entries: List<RosterEntry> }
+pub data Roster { checkpoint: Stop, runners: List<RunnerAtDesk> }
+
+// This is the name that pages which are already open know it by.
+pub Roster is Json { runners as "entries" }
 
 export query for_checkpoint(user: User, db: State, checkpoint_id: Text) -> Roster {
   caller = access.asking(user)
   access.check_desk(db, caller, checkpoint_id)
   checkpoint = db.checkpoint(checkpoint_id).stop(checkpoint_id, none)
   runner_ids = db.runners.all_by(it => it.bib).keys()
-  entries = runner_ids.map(id => entry_for(db, caller, checkpoint_id, id))
-  Roster { checkpoint, entries: entries.sorted_by(urgency) }
+  runners = runner_ids.map(id => runner_at_desk(db, caller, checkpoint_id, id))
+  Roster { checkpoint, runners: runners.sorted_by(urgency) }
 }
 
-fn entry_for(db: State, caller: access.Caller, checkpoint_id: Str, runner_id: Str) -> RosterEntry {
+fn runner_at_desk(
+  db: State,
+  caller: access.Caller,
+  checkpoint_id: Str,
+  runner_id: Str,
+) -> RunnerAtDesk {
   // The desk is told of a runner's unread notes whenever there are any, so none is overlooked.
   claim if succeeds {
     (result.unread > 0) == any id: Text {
@@ -59,7 +68,7 @@ fn entry_for(db: State, caller: access.Caller, checkpoint_id: Str, runner_id: St
 
   runner = entrant(runner_id, db.runner(runner_id))
   progress = progress_of(journey, db.race.start)
-  RosterEntry { runner, presence, stop, progress, unread, on_paper }
+  RunnerAtDesk { runner, presence, stop, progress, unread, on_paper }
 }
 
 fn presence_at(journey: Journey, stop: Stop) -> Presence {
@@ -67,8 +76,11 @@ fn presence_at(journey: Journey, stop: Stop) -> Presence {
 }
 
 // Those who are expected go in the order that they should come, and the rest by the latest arrival.
-fn urgency(entry: RosterEntry) -> (Km, Int) {
-  if entry.presence is not :expected { return (0.0, -(entry.stop.visit?.arrived.seconds() else 0)) }
-  forecast = entry.progress.forecast else panic("a runner who's expected has a next checkpoint")
-  (entry.stop.distance - forecast.next.distance, forecast.expected?.seconds() else Int.max_value())
+fn urgency(listed: RunnerAtDesk) -> (Km, Int) {
+  if listed.presence is not :expected {
+    return (0.0, -(listed.stop.visit?.arrived.seconds() else 0))
+  }
+
+  forecast = listed.progress.forecast else panic("a runner who's expected has a next checkpoint")
+  (listed.stop.distance - forecast.next.distance, forecast.expected?.seconds() else Int.max_value())
 }

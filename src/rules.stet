@@ -52,11 +52,11 @@ pub State is saved_state.Stored {
     kept_ids = tx.keeps_rule("an arrival keeps its id", change.keeps_arrival_ids())
     proved require kept_ids
 
-    kept_listed = tx.keeps_rule("no arrival is removed without an entry", change.lists_removals())
+    kept_listed = tx.keeps_rule("no arrival is removed without a record", change.lists_removals())
     proved require kept_listed
 
     kept_entries = tx.keeps_rule(
-      "nobody changes or erases a removal's entry",
+      "nobody changes or erases a removal's record",
       removals.all_old_rows(before.removals, _ => false),
     )
     proved require kept_entries
@@ -139,7 +139,7 @@ pub State is saved_state.Stored {
 
     kept_once = tx.keeps_rule(
       "a runner is entered once for each open pack, by someone who works its desk",
-      change.keeps_entries(),
+      change.enters_each_runner_once(),
     )
     proved require kept_once
 
@@ -251,17 +251,17 @@ fn Change.keeps_arrival_ids(self) -> Bool {
 
 fn Change.lists_removals(self) -> Bool {
   @after.visits.all_changes(@before.visits, ((runner_id, checkpoint_id), _, times) => {
-    times is not none or @adds_entry_for(runner_id, checkpoint_id)
+    times is not none or @adds_removal_for(runner_id, checkpoint_id)
   })
 }
 
-fn Change.adds_entry_for(self, runner_id: Str, checkpoint_id: Str) -> Bool {
+fn Change.adds_removal_for(self, runner_id: Str, checkpoint_id: Str) -> Bool {
   is_missing = @after.removals.all_changes(@before.removals, (_, _, row) => {
-    entry = row else return true
-    entry.runner_id != runner_id
-      or entry.checkpoint_id != checkpoint_id
-      or entry.remover_id != @user_id
-      or entry.at != @now
+    removal = row else return true
+    removal.runner_id != runner_id
+      or removal.checkpoint_id != checkpoint_id
+      or removal.remover_id != @user_id
+      or removal.at != @now
   })
 
   not is_missing
@@ -415,9 +415,9 @@ fn Change.enters(self, checkpoint_id: Str, runner_id: Str) -> Bool {
     and not @before.entered.has((checkpoint_id, runner_id))
 }
 
-fn Change.keeps_entries(self) -> Bool {
-  @after.entered.all_changes(@before.entered, ((checkpoint_id, _), _, entry) => {
-    if entry is none { return not @after.packs.has(checkpoint_id) }
+fn Change.enters_each_runner_once(self) -> Bool {
+  @after.entered.all_changes(@before.entered, ((checkpoint_id, _), _, entered) => {
+    if entered is none { return not @after.packs.has(checkpoint_id) }
     @before.packs.has(checkpoint_id)
       and @after.packs.has(checkpoint_id)
       and @works_desk(checkpoint_id)

@@ -195,7 +195,7 @@ pub fn State.course(self) -> List<(Text, Checkpoint)> {
   claim every (id, checkpoint) in result { @checkpoints.row(id) == checkpoint }
   claim every id: Text {
     if @checkpoints.row(id) is not none {
-      any entry in result { entry.0 == id }
+      any pair in result { pair.0 == id }
     }
   }
 

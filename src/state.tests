@@ -107,10 +107,10 @@ test "only those who work a desk record its times" {
   expect is_allowed("olga", :organizer, state => state.visits.put(("rosa", "finish"), times))
   expect not is_allowed("mo", :marshal, state => state.visits.put(("rosa", "finish"), times))
   expect not is_allowed("mo", :supporter, state => state.visits.put(("rosa", "ridge"), times))
-  expect not is_allowed("bo", :marshal, state => remove_arrival(edit state, entry_by("bo")))
+  expect not is_allowed("bo", :marshal, state => remove_arrival(edit state, removal_by("bo")))
 }
 
-fn entry_by(remover: Str) -> Removal {
+fn removal_by(remover: Str) -> Removal {
   Removal {
     runner_id: "rosa",
     runner: "Rosa",
@@ -124,32 +124,32 @@ fn entry_by(remover: Str) -> Removal {
   }
 }
 
-fn remove_arrival(edit state: State, entry: Removal) {
+fn remove_arrival(edit state: State, record: Removal) {
   state.visits.remove(("rosa", "well"))
-  state.removals.put("new", entry)
+  state.removals.put("new", record)
 }
 
-test "no arrival is removed without a true entry of its own" {
-  entry = entry_by("mo")
-  expect is_allowed("mo", :marshal, state => remove_arrival(edit state, entry))
+test "no arrival is removed without a true record of its own" {
+  record = removal_by("mo")
+  expect is_allowed("mo", :marshal, state => remove_arrival(edit state, record))
   untrue = each(
-    entry_by("pat"),
-    Removal { ..entry, runner_id: "kofi" },
-    Removal { ..entry, checkpoint_id: "ridge" },
-    Removal { ..entry, at: hour(4) },
+    removal_by("pat"),
+    Removal { ..record, runner_id: "kofi" },
+    Removal { ..record, checkpoint_id: "ridge" },
+    Removal { ..record, at: hour(4) },
   )
   expect not is_allowed("mo", :marshal, state => remove_arrival(edit state, untrue))
 
   var before = example_state()
-  before.removals.put("old", entry)
+  before.removals.put("old", record)
   expect not is_allowed_from(before, "mo", :marshal, state => state.visits.remove(("rosa", "well")))
 }
 
-test "not even an organizer can change or erase a removal's entry" {
+test "not even an organizer can change or erase a removal's record" {
   var before = example_state()
-  before.removals.put("old", entry_by("olga"))
+  before.removals.put("old", removal_by("olga"))
   expect not is_allowed_from(before, "olga", :organizer, state => state.removals.remove("old"))
-  blamed = entry_by("mo")
+  blamed = removal_by("mo")
   expect not is_allowed_from(before, "olga", :organizer, state => state.removals.put("old", blamed))
 }
 
@@ -330,7 +330,7 @@ test "a delivered note isn't delivered again, and doesn't change" {
 
 fn undo(edit state: State, removes_arrival: Bool = true, tells_writer: Bool = true) {
   state.deliveries.remove("read")
-  if removes_arrival { remove_arrival(edit state, entry_by("mo")) }
+  if removes_arrival { remove_arrival(edit state, removal_by("mo")) }
   if tells_writer { state.misreadings.put("read", Misreading {}) }
 }
 

@@ -29,7 +29,7 @@ def for_each(items, work):
 
 
 def waiting_at(checkpoint):
-    return sum(entry["unread"] for entry in timed("roster/for_checkpoint", checkpoint_id=checkpoint)["entries"])
+    return sum(runner["unread"] for runner in timed("roster/for_checkpoint", checkpoint_id=checkpoint)["entries"])
 
 
 def run_race():
@@ -98,7 +98,7 @@ def remove_everyones_arrival():
         call("visits/remove", **desk, seen=visit, answer=answer)
 
     for_each(call("runners/list"), misread_one_note)
-    assert [entry["unread_again"] for entry in timed("removals/list")] == [1] * RUNNERS
+    assert [removal["unread_again"] for removal in timed("removals/list")] == [1] * RUNNERS
     assert waiting_at(checkpoint) == 7 * RUNNERS
 
 

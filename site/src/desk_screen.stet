@@ -38,8 +38,8 @@ table heading(presence: Presence) -> Str {
 view DeskScreen(id: Text, edit show: Presence = :here) at "/desk/{id}" in Shell {
   live roster = await Server.roster.for_checkpoint(id)
   live pack = await Server.packs.at_desk(id)
-  live shown = @roster.entries.filter(entry => entry.presence == @show)
-  live unread = @roster.entries.sum(entry => entry.unread)
+  live shown = @roster.runners.filter(it => it.presence == @show)
+  live unread = @roster.runners.sum(it => it.unread)
 
   <title>"{@roster.checkpoint.name} desk"</title>
   <header>
@@ -59,11 +59,11 @@ view DeskScreen(id: Text, edit show: Presence = :here) at "/desk/{id}" in Shell 
     on.select={@show = value}
   >
     view label(presence) {
-      "{heading(presence)} {@roster.entries.count(entry => entry.presence == presence)}"
+      "{heading(presence)} {@roster.runners.count(it => it.presence == presence)}"
     }
   </tabs.Tabs>
   <tabs.Panel id="roster">
-    <RosterTable key={@show.name} entries={@shown} presence={@show}>
+    <RosterTable key={@show.name} runners={@shown} presence={@show}>
       if @show is :here and @shown.size > 1 {
         <button
           on.click={
@@ -80,8 +80,7 @@ view DeskScreen(id: Text, edit show: Presence = :here) at "/desk/{id}" in Shell 
 // The runner's name shows as their bib is typed, so that a slip is seen before it's saved.
 view ArrivalForm(roster: Roster, on.arrive) {
   var typed = ""
-  live runner =
-    roster.entries.first_where(entry => entry.runner.bib == @typed.trim().to_int())?.runner
+  live runner = roster.runners.first_where(it => it.runner.bib == @typed.trim().to_int())?.runner
 
   <form
     class="card arrival"

@@ -5,7 +5,7 @@ import ./clock { when }
 import ./layout { Office }
 
 view RemovalsScreen() at "/organize/removals" in Office {
-  live entries = await Server.removals.list()
+  live removed = await Server.removals.list()
   live columns = [
     data_table.column("runner", "Runner"),
     data_table.column("bib", "Bib", width: 80),
@@ -14,7 +14,7 @@ view RemovalsScreen() at "/organize/removals" in Office {
     data_table.column("at", "When", searchable: false),
     data_table.column("unread_again", "Notes unread again", searchable: false),
   ]
-  live table = data_table.table(@entries, entry => entry.id, @columns)
+  live table = data_table.table(@removed, removal => removal.id, @columns)
 
   <title>"Removed arrivals"</title>
   <hgroup>
@@ -22,11 +22,11 @@ view RemovalsScreen() at "/organize/removals" in Office {
     <p>"The newest is first. Nobody can change or erase an entry."</p>
   </hgroup>
   <DataTable table={@table} label="Removed arrivals" empty="No arrival has been removed.">
-    view cell(entry, field) {
+    view cell(removal, field) {
       match field {
-        "bib" => "{entry.bib}"
-        "at" => "{when(entry.at)}"
-        else => "{@table.cell_text(entry, field)}"
+        "bib" => "{removal.bib}"
+        "at" => "{when(removal.at)}"
+        else => "{@table.cell_text(removal, field)}"
       }
     }
   </DataTable>

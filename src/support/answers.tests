@@ -51,8 +51,8 @@ pub fn words_at(marshal: TestClient, checkpoint_id: Str, runner_id: Str) -> List
 
 // How many of a runner's notes a desk says are waiting there.
 pub fn unread_at(marshal: TestClient, checkpoint_id: Str, runner_id: Str) -> Int? {
-  entries = marshal.send(Server.roster.for_checkpoint(checkpoint_id)).entries
-  entries.first_where(it => it.runner.id == runner_id)?.unread
+  listed = marshal.send(Server.roster.for_checkpoint(checkpoint_id)).runners
+  listed.first_where(it => it.runner.id == runner_id)?.unread
 }
 
 // Returns none if the checkpoint has no open pack.
