@@ -1,5 +1,6 @@
 // The rules that every change has to follow, whichever mutation makes it. If one is broken, nothing
-// is saved. Those with `proved require` are also proved for every mutation.
+// is saved. Those with `proved require` are also proved for every mutation. That line never runs,
+// so the check that it names has to be a line of its own.
 part of state
 
 pub State is saved_state.Stored {
@@ -32,141 +33,148 @@ pub State is saved_state.Stored {
     only_own_name = names.all_changes(before.names, (member_id, _, _) => member_id == tx.user_id)
     tx.guard_rule("only an organizer can set someone else's name", only_own_name or is_organizer)
 
-    kept_race =
+    // ## The race and its times
+
+    race_set_up_by_organizer =
       tx.keeps_rule("only an organizer sets up the race", change.keeps_race() or is_organizer)
-    proved require kept_race
+    proved require race_set_up_by_organizer
 
-    kept_desks =
+    times_from_own_desk =
       tx.keeps_rule("only those who work a desk record its times", change.times_own_desk())
-    proved require kept_desks
+    proved require times_from_own_desk
 
-    kept_past = tx.keeps_rule("no time is recorded in the future", change.records_only_past())
-    proved require kept_past
+    no_future_times = tx.keeps_rule("no time is recorded in the future", change.records_only_past())
+    proved require no_future_times
 
-    kept_running = tx.keeps_rule(
+    withdrawn_only_entered = tx.keeps_rule(
       "a runner who has withdrawn can only arrive by a pack's entry",
       change.spares_withdrawn(),
     )
-    proved require kept_running
+    proved require withdrawn_only_entered
 
-    kept_ids = tx.keeps_rule("an arrival keeps its id", change.keeps_arrival_ids())
-    proved require kept_ids
+    arrival_ids_fixed = tx.keeps_rule("an arrival keeps its id", change.keeps_arrival_ids())
+    proved require arrival_ids_fixed
 
-    kept_listed = tx.keeps_rule("no arrival is removed without a record", change.lists_removals())
-    proved require kept_listed
+    removals_recorded =
+      tx.keeps_rule("no arrival is removed without a record", change.lists_removals())
+    proved require removals_recorded
 
-    kept_entries = tx.keeps_rule(
+    removal_records_fixed = tx.keeps_rule(
       "nobody changes or erases a removal's record",
       removals.all_old_rows(before.removals, _ => false),
     )
-    proved require kept_entries
+    proved require removal_records_fixed
 
-    is_entitled = change.touches_only_notes_it_may(tx.members)
-    kept_writers = tx.keeps_rule(
+    // ## Notes and their deliveries
+
+    notes_touched_by_writer = tx.keeps_rule(
       "only its writer can touch a note, unless an organizer deletes a disabled account's",
-      is_entitled,
+      change.touches_only_notes_it_may(tx.members),
     )
-    proved require kept_writers
+    proved require notes_touched_by_writer
 
-    kept_revisions =
+    revisions_raised =
       tx.keeps_rule("a note that's changed or moved gets a higher revision", change.revises_notes())
-    proved require kept_revisions
+    proved require revisions_raised
 
-    kept_room = tx.keeps_rule(
+    notes_within_allowance = tx.keeps_rule(
       "only an organizer can add notes without limit",
       change.stays_within_allowance() or is_organizer,
     )
-    proved require kept_room
+    proved require notes_within_allowance
 
-    kept_standing = tx.keeps_rule(
+    deliveries_stand = tx.keeps_rule(
       "a delivery stands, unless it goes with its arrival as read to the wrong runner",
       change.keeps_deliveries(),
     )
-    proved require kept_standing
+    proved require deliveries_stand
 
-    kept_final = tx.keeps_rule("a delivered note doesn't change", change.keeps_delivered_notes())
-    proved require kept_final
+    delivered_notes_fixed =
+      tx.keeps_rule("a delivered note doesn't change", change.keeps_delivered_notes())
+    proved require delivered_notes_fixed
 
-    kept_news = tx.keeps_rule(
+    misreadings_true = tx.keeps_rule(
       "a misreading comes from an undone delivery, and lasts as long as its note",
       change.keeps_misreadings(),
     )
-    proved require kept_news
+    proved require misreadings_true
 
-    kept_met = tx.keeps_rule(
+    delivered_in_person = tx.keeps_rule(
       "a note that isn't on paper is only delivered where it waits, to a runner who's there",
       change.delivers_in_person(),
     )
-    proved require kept_met
+    proved require delivered_in_person
 
-    kept_due = tx.keeps_rule("no note is delivered before its distance", change.delivers_when_due())
-    proved require kept_due
+    delivered_when_due =
+      tx.keeps_rule("no note is delivered before its distance", change.delivers_when_due())
+    proved require delivered_when_due
 
-    kept_signed = tx.keeps_rule(
+    deliveries_signed = tx.keeps_rule(
       "only those who work a desk deliver there, in their own name",
       change.signs_deliveries(),
     )
-    proved require kept_signed
+    proved require deliveries_signed
 
-    kept_packs = tx.keeps_rule(
+    // ## Paper
+
+    packs_from_own_desk = tx.keeps_rule(
       "only those who work a desk make or close its pack, which never changes",
       change.keeps_packs(),
     )
-    proved require kept_packs
+    proved require packs_from_own_desk
 
-    kept_sheets =
+    time_sheets_follow_packs =
       tx.keeps_rule("a time sheet comes and goes with its pack", change.keeps_time_sheets())
-    proved require kept_sheets
+    proved require time_sheets_follow_packs
 
-    kept_places = tx.keeps_rule(
+    packed_checkpoints_fixed = tx.keeps_rule(
       "a checkpoint with an open pack isn't moved or removed",
       change.keeps_packs_in_place(),
     )
-    proved require kept_places
+    proved require packed_checkpoints_fixed
 
-    kept_paper = tx.keeps_rule(
+    paper_follows_packs = tx.keeps_rule(
       "a note only goes on paper in a new pack where it waits, until it's entered, closed or deleted",
       change.keeps_notes_on_paper(),
     )
-    proved require kept_paper
+    proved require paper_follows_packs
 
-    is_unchanged = change.keeps_printed_words(tx.members)
-    kept_words = tx.keeps_rule(
+    printed_words_fixed = tx.keeps_rule(
       "a note on paper doesn't change, and only goes if its writer is disabled",
-      is_unchanged,
+      change.keeps_printed_words(tx.members),
     )
-    proved require kept_words
+    proved require printed_words_fixed
 
-    kept_once = tx.keeps_rule(
+    runners_entered_once = tx.keeps_rule(
       "a runner is entered once for each open pack, by someone who works its desk",
       change.enters_each_runner_once(),
     )
-    proved require kept_once
+    proved require runners_entered_once
 
-    kept_entered = tx.keeps_rule(
+    paper_delivered_by_entry = tx.keeps_rule(
       "a note on paper is only delivered by its pack's entry, at a time when its runner was there",
       change.delivers_paper_by_entry(),
     )
-    proved require kept_entered
+    proved require paper_delivered_by_entry
   }
 
   // These are in invariants.stet.
   fn invariants(before: State, after: State, edit checks: saved_state.Checks) {
-    kept_real =
+    new_rows_sound =
       checks.keeps_rule("a new row refers to rows that exist", adds_sound_rows(before, after))
-    proved require kept_real
+    proved require new_rows_sound
 
-    kept_needed = checks.keeps_rule(
+    removed_rows_spare = checks.keeps_rule(
       "nothing is removed while anything depends on it",
       removes_spare_rows(before, after),
     )
-    proved require kept_needed
+    proved require removed_rows_spare
 
-    kept_printable = checks.keeps_rule(
+    paper_sound = checks.keeps_rule(
       "a note on paper is undelivered, in an open pack whose checkpoint meets its distance",
       keeps_paper_sound(before, after),
     )
-    proved require kept_printable
+    proved require paper_sound
 
     is_ordered = keeps_times_in_order(before, after)
     checks.guard_rule(
