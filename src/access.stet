@@ -121,29 +121,10 @@ pub fn notes_at_desk(
 
   check_desk(db, caller, checkpoint_id)
   journey = db.journey(runner_id)
-  var found = List<(Text, Note)>()
-  for row in db.notes.all_with_key(it => it.runner, runner_id) {
-    invariant every (earlier_id, earlier) in found {
-      db.note(earlier_id) == earlier and is_at_desk(db, checkpoint_id, runner_id, earlier_id)
-    }
-
-    invariant every other: Text {
-      if is_at_desk(db, checkpoint_id, runner_id, other) {
-        _rest.rows_left().has(other) or any pair in found { pair.0 == other }
-      }
-    }
-
-    (id, stored) = (row.key(), row.value())
-    note = stored.read(private_rows.read_as(stored.owner)) else panic("its owner can read it")
-    is_here = match db.deliveries.get(id) {
-      some(delivery) => delivery.checkpoint_id == checkpoint_id
-      none => waiting_stop(journey, note.hold)?.id == checkpoint_id
-    }
-
-    if is_here { found.push((id, note)) }
-  }
-
-  found
+  notes_to(db, runner_id, (id, note) => match db.deliveries.get(id) {
+    some(delivery) => delivery.checkpoint_id == checkpoint_id
+    none => waiting_stop(journey, note.hold)?.id == checkpoint_id
+  })
 }
 
 // A note to this runner is saved under this id, and was delivered here or is waiting here.
@@ -182,23 +163,7 @@ pub fn notes_in_pack(
   }
 
   check_desk(db, caller, checkpoint_id)
-  rows = db.notes.all_with_key(it => it.runner, runner_id).to_list()
-  prove every (id, stored) in rows {
-    db.notes.row(id) == stored and db.note(id)?.runner_id == runner_id
-  }
-
-  prove every id: Text {
-    if db.note(id)?.runner_id == runner_id {
-      any row in rows { row.0 == id }
-    }
-  }
-
-  rows
-    .filter(((id, _)) => db.on_paper.get(id)?.checkpoint_id == checkpoint_id)
-    .map(((id, stored)) => {
-      note = stored.read(private_rows.read_as(stored.owner)) else panic("its owner can read it")
-      (id, note)
-    })
+  notes_to(db, runner_id, (id, _) => db.on_paper.get(id)?.checkpoint_id == checkpoint_id)
 }
 
 // A note to this runner is saved under this id, and is on paper in this checkpoint's pack.
@@ -227,35 +192,11 @@ pub fn waiting_holds(db: State, caller: Caller, runner_id: Str) -> List<(Text, D
 
   if caller.rank < Role.organizer.rank() { fail calls.refusal(:forbidden) }
   journey = db.journey(runner_id)
-  rows = db.notes.all_with_key(it => it.runner, runner_id).to_list()
-  prove every (id, stored) in rows {
-    db.notes.row(id) == stored and db.note(id)?.runner_id == runner_id
-  }
-
-  prove every id: Text {
-    if db.note(id)?.runner_id == runner_id {
-      any row in rows { row.0 == id }
-    }
-  }
-
-  holds = rows.map(((id, stored)) => {
-    note = stored.read(private_rows.read_as(stored.owner)) else panic("its owner can read it")
-    (id, note.hold)
+  waiting = notes_to(db, runner_id, (id, note) => {
+    not db.deliveries.has(id) and waiting_stop(journey, note.hold) is not none
   })
 
-  prove every (id, hold) in holds {
-    db.note(id) is some(note) and note.runner_id == runner_id and note.hold == hold
-  }
-
-  prove every id: Text {
-    if db.note(id)?.runner_id == runner_id {
-      any pair in holds { pair.0 == id }
-    }
-  }
-
-  holds.filter(
-    ((id, hold)) => not db.deliveries.has(id) and waiting_stop(journey, hold) is not none
-  )
+  waiting.map(((id, note)) => (id, note.hold))
 }
 
 // A note to this runner is saved under this id, and is waiting at some desk.
@@ -264,4 +205,37 @@ pub spec fn is_waiting(db: State, runner_id: Str, id: Str) -> Bool {
     and note.runner_id == runner_id
     and db.deliveries.row(id) is none
     and waiting_stop(db.journey(runner_id), note.hold) is not none
+}
+
+// ## Opening other people's notes
+
+// Returns those of a runner's notes that are wanted, with their ids, oldest first. This doesn't ask
+// who wants them, so main.stet lists the functions that may call it.
+inline fn notes_to(
+  db: State,
+  runner_id: Str,
+  is_wanted: fn(Str, Note) -> Bool,
+) -> List<(Text, Note)> {
+  var found = List<(Text, Note)>()
+  for row in db.notes.all_with_key(it => it.runner, runner_id) {
+    invariant every (earlier_id, earlier) in found {
+      db.note(earlier_id) == earlier
+        and earlier.runner_id == runner_id
+        and is_wanted(earlier_id, earlier)
+    }
+
+    invariant every other_id: Text {
+      if db.note(other_id) is some(other)
+          and other.runner_id == runner_id
+          and is_wanted(other_id, other) {
+        _rest.rows_left().has(other_id) or any pair in found { pair.0 == other_id }
+      }
+    }
+
+    (id, stored) = (row.key(), row.value())
+    note = stored.read(private_rows.read_as(stored.owner)) else panic("its owner can read it")
+    if is_wanted(id, note) { found.push((id, note)) }
+  }
+
+  found
 }

@@ -57,10 +57,10 @@ fn adds_sound_rows(before: State, after: State) -> Bool {
   })
     and notes.all_changes(before.notes, (_, old_row, row) => {
       stored = row else return true
-      note = stored.read(private_rows.read_as(stored.owner)) else return false
+      note = opened(stored) else return false
       if runners.has(note.runner_id) { return true }
       earlier = old_row else return false
-      earlier.read(private_rows.read_as(earlier.owner))?.runner_id == note.runner_id
+      opened(earlier)?.runner_id == note.runner_id
     })
     and deliveries.all_changes(before.deliveries, (id, _, row) => row is none or notes.has(id))
     and deliveries.all_new_values(
@@ -143,7 +143,7 @@ fn keeps_paper_sound(before: State, after: State) -> Bool {
 fn State.is_sound_if_on_paper(self, note_id: Str) -> Bool {
   paper = @on_paper.get(note_id) else return true
   stored = @notes.get(note_id) else return false
-  note = stored.read(private_rows.read_as(stored.owner)) else return false
+  note = opened(stored) else return false
   place = @checkpoints.get(paper.checkpoint_id) else return false
   @packs.has(paper.checkpoint_id)
     and not @deliveries.has(note_id)

@@ -222,6 +222,7 @@ export mutation move(edit db: State, edit tx: Tx, id: Text, seen: Seen<Int>, run
       and later.runner_id == runner_id
       and says(later, letter_of(earlier))
       and later.written == earlier.written
+      and later.revision > earlier.revision
       and later.sent_to == waiting_stop((old db).journey(runner_id), earlier.hold)?.id
       and db.misreadings.row(id) == (old db).misreadings.row(id)
       and db.notes.differs_only_at(old db.notes, id)

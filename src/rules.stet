@@ -219,6 +219,15 @@ fn Change.works_desk(self, checkpoint_id: Str) -> Bool {
   access.works_desk(@before, @user_id, @rank, checkpoint_id)
 }
 
+// The rules and the invariants open a note with this, whoever wrote it. They check the code, so
+// they don't share access.stet's way in, and `State.note` is apart from both, since it checks them.
+fn opened(stored: Private<Note>) -> read Note? {
+  from stored
+  claim result == stored.read(private_rows.read_as(stored.owner))
+
+  stored.read(private_rows.read_as(stored.owner))
+}
+
 // ## The race and its times
 
 fn Change.keeps_race(self) -> Bool {
@@ -290,8 +299,8 @@ fn Change.touches_only_notes_it_may(self, accounts: members.Members) -> Bool {
 fn Change.revises_notes(self) -> Bool {
   @after.notes.all_changes(@before.notes, (_, old_row, new_row) => {
     (some(old_note), some(new_note)) = (old_row, new_row) else return true
-    earlier = old_note.read(private_rows.read_as(old_note.owner)) else return false
-    later = new_note.read(private_rows.read_as(new_note.owner)) else return false
+    earlier = opened(old_note) else return false
+    later = opened(new_note) else return false
     later == earlier or later.revision > earlier.revision
   })
 }
@@ -310,7 +319,7 @@ fn Change.keeps_deliveries(self) -> Bool {
   @after.deliveries.all_changes(@before.deliveries, (id, old_delivery, new_delivery) => {
     delivery = old_delivery else return true
     stored = @before.notes.get(id) else return false
-    note = stored.read(private_rows.read_as(stored.owner)) else return false
+    note = opened(stored) else return false
     new_delivery is none
       and @before.visits.get((note.runner_id, delivery.checkpoint_id)) is some(times)
       and delivery.is_under(times.id)
@@ -363,7 +372,7 @@ fn Change.all_deliveries(self, is_right: fn(Str, Note, Delivery) -> Bool) -> Boo
   @after.deliveries.all_changes(@before.deliveries, (id, _, new_delivery) => {
     delivery = new_delivery else return true
     stored = @before.notes.get(id) else return false
-    note = stored.read(private_rows.read_as(stored.owner)) else return false
+    note = opened(stored) else return false
     is_right(id, note, delivery)
   })
 }
@@ -390,7 +399,7 @@ fn Change.keeps_notes_on_paper(self) -> Bool {
     is_closed = old_paper is some(paper) and not @after.packs.has(paper.checkpoint_id)
     if new_paper is none and (is_closed or not @after.notes.has(id)) { return true }
     stored = @before.notes.get(id) else return false
-    note = stored.read(private_rows.read_as(stored.owner)) else return false
+    note = opened(stored) else return false
     match (old_paper, new_paper) {
       (none, some(paper)) => not @before.packs.has(paper.checkpoint_id)
         and @after.packs.has(paper.checkpoint_id)

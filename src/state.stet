@@ -169,7 +169,8 @@ pub type State {
   pub posts: store.Table<(Text, Text), Post> = store.Table(),  // by checkpoint and marshal
   // By runner and checkpoint.
   pub visits: store.Table<(Text, Text), Times, store.InMemory, VisitIndexes> = store.Table(),
-  // Each is its writer's, and only access.stet can look inside one.
+  // Each is its writer's. Only access.stet, the store's rules and the index can look inside one,
+  // and main.stet lists the functions.
   pub notes: store.Table<Text, Private<Note>, store.InMemory, NoteIndexes> = store.Table(),
   // By note id, so a note has room for only one.
   pub deliveries: store.Table<Text, Delivery, store.InMemory, DeliveryIndexes> = store.Table(),
