@@ -18,8 +18,8 @@ import ./privacy
 import ./routes
 import ./state { database }
 
-// Only these can look inside a saved note, themselves or through a helper. The first four have claims
-// about whom they show it to, and the rules show it to nobody.
+// Only these can look inside a saved note, themselves or through a helper. The first four have
+// claims about whom they show it to, and the rules show it to nobody.
 claim never uses private_rows.read_as except [
   access.own_note,
   access.notes_at_desk,

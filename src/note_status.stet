@@ -72,7 +72,12 @@ pub fn status_of(journey: Journey, note: Note, receipt: Receipt?) -> Status {
 }
 
 // Returns the name of the checkpoint that the note was first sent to, if it has had to move on.
-pub fn missed_checkpoint(journey: Journey, note: Note, status: Status) -> Text? {
+pub fn missed_checkpoint(
+  journey: Journey,
+  note: Note,
+  status: Status,
+  paper: PaperNotice?,
+) -> Text? {
   // A waiting note is only said to have missed a checkpoint that its runner has left.
   claim if result is some(name)
       and status is :waiting(stop)
@@ -81,6 +86,9 @@ pub fn missed_checkpoint(journey: Journey, note: Note, status: Status) -> Text? 
   }
 
   first = try journey.stops.first_where(stop => stop.id == note.sent_to)
+
+  // It may well have been read from paper at the checkpoint that it seems to have missed.
+  if paper?.checkpoint_id == first.id { return none }
   distance = match status {
     :waiting(stop) => stop.distance
     :delivered(receipt) => receipt.distance

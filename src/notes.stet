@@ -9,8 +9,8 @@ import ../share/progress { Progress, progress_of }
 import ../share/routing { return_reason, waiting_stop }
 import ./access
 import ./note_status {
-  PaperNotice, Receipt, Status, is_notice_for, is_receipt_for, missed_checkpoint, notice_for,
-  receipt_for, status_of,
+  PaperNotice, Status, is_notice_for, is_receipt_for, missed_checkpoint, notice_for, receipt_for,
+  status_of,
 }
 import ./roles { Role }
 import ./state { Note, State }
@@ -62,70 +62,54 @@ export query mine(user: User, db: State) -> List<Thread> {
   own = access.own_notes(db, access.asking(user))
   gather(own.map(((id, note)) => {
     saved = db.runners.get(note.runner_id) else panic("a note keeps its runner")
-    runner = entrant(note.runner_id, saved)
-    receipt = receipt_for(db, id)
-    was_misread = receipt is none and db.misreadings.has(id)
-    (journey, paper) = (db.journey(note.runner_id), notice_for(db, id))
-    entry_for(id, note, runner, journey, db.race.start, receipt, was_misread, paper)
+    journey = db.journey(note.runner_id)
+    AddressedNote {
+      runner: entrant(note.runner_id, saved),
+      progress: progress_of(journey, db.race.start),
+      note: told_of(db, id, note, journey),
+    }
   }))
 }
 
-data Entry { runner: Entrant, progress: Progress, note: OwnNote }
+// What its writer is told of a note, given its runner's journey.
+fn told_of(db: State, id: Str, note: Note, journey: Journey) -> OwnNote {
+  claim if db.note(id) == note and db.journey(note.runner_id) == journey {
+    result.id == id and is_true_of(db, note.runner_id, result)
+  }
 
-fn entry_for(
-  id: Str,
-  note: Note,
-  runner: Entrant,
-  journey: Journey,
-  start: Moment?,
-  receipt: Receipt?,
-  was_misread: Bool,
-  paper: PaperNotice?,
-) -> Entry {
-  claim result.runner == runner
-    and result.note.id == id
-    and result.note.revision == note.revision
-    and says(note, result.note.letter)
-    and result.note.status == status_of(journey, note, receipt)
-    and result.note.was_misread == was_misread
-    and result.note.paper == paper
-
-  status = status_of(journey, note, receipt)
-
-  // It may well have been read from paper at the checkpoint that it seems to have missed.
-  is_in_doubt = paper is some(notice) and notice.checkpoint_id == note.sent_to
-  missed = if is_in_doubt { none } else { missed_checkpoint(journey, note, status) }
-  shown = OwnNote {
+  receipt = receipt_for(db, id)
+  (status, paper) = (status_of(journey, note, receipt), notice_for(db, id))
+  OwnNote {
     id,
     revision: note.revision,
     letter: letter_of(note),
     written: note.written,
     status,
-    missed,
-    was_misread,
+    missed: missed_checkpoint(journey, note, status, paper),
+    was_misread: receipt is none and db.misreadings.has(id),
     paper,
   }
-
-  Entry { runner, progress: progress_of(journey, start), note: shown }
 }
 
+data AddressedNote { runner: Entrant, progress: Progress, note: OwnNote }
+
 // This can't see the saved notes, which lets privacy.stet prove that nobody else's affect it.
-fn gather(oldest_first: [Entry]) -> List<Thread> {
+fn gather(oldest_first: [AddressedNote]) -> List<Thread> {
   claim every thread in result {
     every shown in thread.notes {
-      any entry in oldest_first { entry.note == shown and entry.runner.id == thread.runner.id }
+      any given in oldest_first { given.note == shown and given.runner.id == thread.runner.id }
     }
   }
 
-  claim every entry in oldest_first {
-    any thread in result { thread.notes.has(entry.note) }
+  claim every given in oldest_first {
+    any thread in result { thread.notes.has(given.note) }
   }
 
   var threads = Map<Text, Thread>()
-  for done, Entry { runner, progress, note } in reverse oldest_first {
+  for done, AddressedNote { runner, progress, note } in reverse oldest_first {
     invariant every runner_id, thread in threads {
       thread.runner.id == runner_id and every shown in thread.notes {
-        any entry in oldest_first { entry.note == shown and entry.runner.id == runner_id }
+        any given in oldest_first { given.note == shown and given.runner.id == runner_id }
       }
     }
 
