@@ -10,6 +10,7 @@ import ../../src/tracking { Entrant }
 import ./layout { Shell }
 import ./moment_fields { MomentFields, own_day_of }
 import ./pack_card { describe }
+import ./sent_entries { SentEntries }
 
 view EntryScreen(
   id: Text,
@@ -18,27 +19,21 @@ view EntryScreen(
 ) at "/desk/{id}/packs/{pack_id}" in Shell {
   live page = await Server.entries.find(id, pack_id, @bib.trim().to_int())
   var last_arrival: Moment? = none
-
-  // The runner who was last sent to be entered, until the marshal goes on to another bib.
-  var staying_with: Text? = none
-
-  // Why entries were refused, by runner. A form says so too, but may go before that has been read.
-  var warnings = Map<Text, Text>()
+  var sent = SentEntries()
 
   // This is the screen's job, since the runner's form may have gone by the time that it's saved.
-  fn enter(take runner: Entrant, take filled: FilledIn) {
-    @staying_with = if @bib.trim().to_int() == runner.bib { runner.id } else { none }
-    _ = @warnings.swap_remove(runner.id)
+  fn save(take runner: Entrant, take filled: FilledIn) {
+    @sent.add(runner.id, @bib.trim().to_int() == runner.bib)
     await Server.entries.enter(id, pack_id, runner.id, filled.ticks, filled.stay) catch refusal {
       outcome = if refusal.kind is :uncertain { "may not have been" } else { "wasn't" }
-      @warnings[runner.id] = "{runner.name}'s entry {outcome} saved. {refusal.message}"
-      if @staying_with == runner.id { fail refusal }
+      @sent.refuse(runner.id, "{runner.name}'s entry {outcome} saved. {refusal.message}")
+      if @sent.form_shows_refusal(runner.id) { fail refusal }
       return
     }
 
     toasts.show("{runner.name} has been entered.", kind: :success)
     if form_state.typed(filled.stay).arrived is some(arrived) { @last_arrival = arrived }
-    if @staying_with == runner.id {
+    if @sent.may_clear_bib(runner.id) {
       @bib = ""
       Window.focus("bib")
     }
@@ -55,14 +50,13 @@ view EntryScreen(
         inputmode="numeric"
         autocomplete="off"
         value={edit @bib}
-        on.input={@staying_with = none}
+        on.input={@sent.go_on()}
       />
     </label>
-    for runner_id, warning in @warnings key runner_id {
-      if runner_id == @staying_with { continue }
+    for (runner_id, warning) in @sent.warnings_under_bib() key runner_id {
       <div class="alert danger row" role="alert">
         <span>{warning}</span>
-        <button class="ghost small end" on.click={_ = @warnings.swap_remove(runner_id)}>
+        <button class="ghost small end" on.click={@sent.dismiss(runner_id)}>
           "Got it"
         </button>
       </div>
@@ -75,7 +69,7 @@ view EntryScreen(
           key={found.runner.id}
           entry={found}
           last_arrival={@last_arrival}
-          on.enter={await enter(found.runner, value)}
+          on.save={await save(found.runner, value)}
         />
       }
     } else if @bib.is_blank() {
@@ -88,7 +82,7 @@ view EntryScreen(
 
 data FilledIn { ticks: List<Tick>, stay: Edit<Stay> }
 
-view EntryForm(entry: RunnerEntry, last_arrival: Moment?, on.enter: FilledIn) {
+view EntryForm(entry: RunnerEntry, last_arrival: Moment?, on.save: FilledIn) {
   live runner = entry.runner
   var draft = Draft.of(entry.stay)
   var opened = Clock.now()
@@ -109,7 +103,7 @@ view EntryForm(entry: RunnerEntry, last_arrival: Moment?, on.enter: FilledIn) {
   }
 
   fn send(take given: List<Tick>, stay: Edit<Stay>) {
-    await on.enter(FilledIn { ticks: given, stay })
+    await on.save(FilledIn { ticks: given, stay })
   }
 
   <form class="card" edits={edit @draft} key={@runner.id} on.submit={await send(ticks(), form)}>
