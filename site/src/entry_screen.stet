@@ -8,7 +8,7 @@ import widgets/toasts
 import ../../src/entries { RunnerEntry, Stay, Tick }
 import ../../src/tracking { Entrant }
 import ./layout { Shell }
-import ./moment_fields { MomentFields, own_day_of }
+import ./moment_fields { MomentFields, chosen_date_of }
 import ./pack_card { describe }
 import ./sent_entries { SentEntries }
 
@@ -88,7 +88,7 @@ view EntryForm(entry: RunnerEntry, last_arrival: Moment?, on.save: FilledIn) {
   var opened = Clock.now()
 
   // This is live, since the form can appear just before the last runner's save has ended.
-  live first_day =
+  live default_date =
     locale.local_date(last_arrival else @opened) else panic("a device knows its own zone")
 
   // Whether each note was read, by its id. It starts empty, and nothing is put back after a reload.
@@ -108,11 +108,11 @@ view EntryForm(entry: RunnerEntry, last_arrival: Moment?, on.save: FilledIn) {
 
   <form class="card" edits={edit @draft} key={@runner.id} on.submit={await send(ticks(), form)}>
     <h2><span class="bib">"{@runner.bib}"</span> " {@runner.name}"</h2>
-    <MomentFields label="Arrived" part={edit @draft.arrived} usual_day="{@first_day}"/>
+    <MomentFields label="Arrived" part={edit @draft.arrived} default_date="{@default_date}"/>
     <MomentFields
       label="Left"
       part={edit @draft.left}
-      usual_day={own_day_of(@draft.arrived) else "{@first_day}"}
+      default_date={chosen_date_of(@draft.arrived) else "{@default_date}"}
     />
     if entry.notes.is_empty() {
       <p class="muted">"They have no notes in this pack."</p>

@@ -1,68 +1,64 @@
 // A date and a time of day in the device's time zone, which are typed apart and edit one moment.
 import editing { Draft }
+import json { Json }
 import locale
 import time
 import ./layout { Field }
 
-// If there's no moment, the date is `usual_day`, and follows that until the person changes it. Both
-// fields are kept in one part of the draft, so someone else's change replaces both or neither.
-pub view MomentFields(label: Str, edit part: Draft<Moment?>, usual_day: Text) {
-  live shown = texts_of(@part)
+// What the two fields hold. `chosen_date` is one that was recorded or typed, and is empty if it has
+// been cleared. Until there is one, the date field shows a default, and follows that.
+data Fields is Json { chosen_date: Text?, time_of_day: Text }
 
-  fn enter(own_day: Text?, of_day: Str) {
-    typed = "{own_day else no_own_day}|{of_day}"
-    if of_day.is_empty() {
-      editing.enter(edit @part, "", shown: typed)
-    } else if moment_of(own_day else usual_day, of_day) is some(moment) {
-      editing.enter(edit @part, "{moment}", shown: typed)
+pub view MomentFields(label: Str, edit part: Draft<Moment?>, default_date: Text) {
+  live shown = fields_of(@part)
+
+  // The draft keeps the fields beside the moment, so someone else's change replaces both or neither.
+  fn store(fields: Fields) {
+    kept = json.encode(fields)
+    if fields.time_of_day.is_empty() {
+      editing.enter(edit @part, "", shown: kept)
+    } else if moment_of(fields.chosen_date else default_date, fields.time_of_day) is some(moment) {
+      editing.enter(edit @part, "{moment}", shown: kept)
     } else {
-      editing.enter_invalid(edit @part, typed)
+      editing.enter_invalid(edit @part, kept)
     }
   }
 
   // A time of day that has been typed moves with its date.
   task follow {
-    restart on usual_day
+    restart on default_date
 
-    if @shown.own_day is none and not @shown.of_day.is_empty() { enter(none, @shown.of_day) }
+    if @shown.chosen_date is none and not @shown.time_of_day.is_empty() { store(copy @shown) }
   }
 
   <div class="field-pair">
     <Field
       label="{label} on"
       type="date"
-      value={@shown.own_day else usual_day}
-      on.input={enter(value, @shown.of_day)}
+      value={@shown.chosen_date else default_date}
+      on.input={store(Fields { ..@shown, chosen_date: value })}
     />
     <Field
       label="{label} at"
       type="time"
-      value={@shown.of_day}
+      value={@shown.time_of_day}
       form-part={edit @part}
-      on.input={enter(@shown.own_day, value)}
+      on.input={store(Fields { ..@shown, time_of_day: value })}
     />
   </div>
 }
 
-// The date that was recorded or typed, if any. It's empty if it has been cleared.
-pub fn own_day_of(part: Draft<Moment?>) -> Text? { texts_of(part).own_day }
+pub fn chosen_date_of(part: Draft<Moment?>) -> Text? { fields_of(part).chosen_date }
 
-data Texts { own_day: Text?, of_day: Text }
-
-const no_own_day = "usual"
-
-fn texts_of(part: Draft<Moment?>) -> Texts {
-  // Only what was typed here has a bar in it.
-  if part.text().cut('|') is (day, some(of_day)) {
-    return Texts { own_day: if day == no_own_day { none } else { day }, of_day }
-  }
-
-  moment = part.value() else return Texts { own_day: none, of_day: "" }
+// What was typed, or else the recorded moment.
+fn fields_of(part: Draft<Moment?>) -> Fields {
+  if json.try_decode<Fields>(part.text()) is some(typed) { return typed }
+  moment = part.value() else return Fields { chosen_date: none, time_of_day: "" }
   local = moment + (locale.utc_offset(moment) else panic("a device knows its own zone"))
   time.TimeOfDay { hour, minute, .. } = time.time_of_day(local)
-  Texts { own_day: "{time.date(local)}", of_day: "{hour.zero_pad(2)}:{minute.zero_pad(2)}" }
+  Fields { chosen_date: "{time.date(local)}", time_of_day: "{hour.zero_pad(2)}:{minute.zero_pad(2)}" }
 }
 
-fn moment_of(day: Str, of_day: Str) -> Moment? {
-  locale.moment_at(try time.Date.parse(day), try time.TimeOfDay.parse(of_day))
+fn moment_of(date: Str, time_of_day: Str) -> Moment? {
+  locale.moment_at(try time.Date.parse(date), try time.TimeOfDay.parse(time_of_day))
 }
