@@ -45,6 +45,8 @@ blockquote.note-paper { margin: 0; padding: 0; border: 0; color: inherit; overfl
 .field-pair { display: grid; grid-template-columns: repeat(auto-fit, minmax(10rem, 1fr)); gap: 1rem }
 
 .pasted-list { min-height: 10rem; max-height: 50dvh }
+/* A dialog that's opened from a row would take its cell's alignment. */
+td dialog { text-align: start }
 .row-buttons { display: flex; justify-content: end; gap: 0.25rem }
 
 .sign-in { width: 100%; max-width: 24rem; margin-inline: auto }
