@@ -1,13 +1,14 @@
 // Tests that cross every screen.
-import test_tabs { css, open_tab }
+import test_tabs { BrowserTab, css, open_tab }
 import server/scenarios
 import ../share/course { Distance }
-import ./account { join_by_form }
+import ./account { join_by_form, sign_in_by_form }
 import ./main { play }
 import ./packs
 import ./runners
 import ./support/actions { arrival_removal, deliver_next, set_start, write }
 import ./support/clock { today }
+import ./support/answers { news }
 import ./support/races { CampRace, camp_race }
 
 // The organizer can open every screen, so they write the notes too.
@@ -48,6 +49,56 @@ fn CampRace.addresses(self) -> List<Text> {
     "/desk/{@dunes}/packs/{pack.id}?bib=17",
     "/desk/{@dunes}/packs/{pack.id}/print",
   ]
+}
+
+test "the first note in README.md misses its runner, and is delivered at the next checkpoint"
+    with scenarios, test_tabs {
+  set_time_limit(2m)
+  play(() => {
+    tab = open_tab("/")
+    sign_in_by_form(tab, "admin", "a-password")
+    tab.click("Organize")
+    for (name, distance) in [("Well", "10"), ("Ridge", "25")] {
+      tab.type("Checkpoint name", name)
+      tab.type("Distance from the start (km)", distance)
+      tab.click("Add checkpoint")
+    }
+
+    tab.click("Start list")
+    tab.type("Bib number", "17")
+    tab.type("Runner's name", "Rosa")
+    tab.click("Add runner")
+
+    tab.click("Runners")
+    tab.click("Rosa")
+    tab.type("Your note", "Keep going!")
+    expect tab.texts(css(".destination")) == ["It will wait at Well, 10 km."]
+    tab.click("Send note")
+    expect news(tab)[0] == "Waiting at Well"
+
+    record_rosa_at(tab, "Well")
+    expect tab.is_visible("1 to read")
+    tab.click("Mark as left: Rosa")
+    expect tab.has_text(css("dialog"), "1 unread note will move on")
+    tab.click("Yes, they've left")
+    tab.click("My notes")
+    missed: Text = "Sent on after missing them at Well."
+    expect news(tab)[0] == "Waiting at Ridge" and news(tab).has(missed)
+
+    record_rosa_at(tab, "Ridge")
+    tab.click("1 to read")
+    expect tab.texts(css("blockquote")) == ["Keep going!"]
+    tab.click("Mark as delivered")
+    tab.click("My notes")
+    expect news(tab) == ["Delivered at Ridge", "Read out by Race Office, Mon 9:00 AM.", copy missed]
+  })
+}
+
+fn record_rosa_at(tab: BrowserTab, checkpoint: Str) {
+  tab.click("Desk")
+  tab.click(css(".desks b", text: checkpoint))
+  tab.type("Bib number", "17")
+  tab.click("Record arrival")
 }
 
 test "someone joins, finds their runner and writes to them" with scenarios, test_tabs {
