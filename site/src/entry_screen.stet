@@ -56,9 +56,7 @@ view EntryScreen(
     for (runner_id, warning) in @sent.warnings_under_bib() key runner_id {
       <div class="alert danger row" role="alert">
         <span>{warning}</span>
-        <button class="ghost small end" on.click={@sent.dismiss(runner_id)}>
-          "Got it"
-        </button>
+        <button class="ghost small end" on.click={@sent.dismiss(runner_id)}>"Got it"</button>
       </div>
     }
     if @page.found is some(found) {

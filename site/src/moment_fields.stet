@@ -12,7 +12,8 @@ data Fields is Json { chosen_date: Text?, time_of_day: Text }
 pub view MomentFields(label: Str, edit part: Draft<Moment?>, default_date: Text) {
   live shown = fields_of(@part)
 
-  // The draft keeps the fields beside the moment, so someone else's change replaces both or neither.
+  // The draft keeps the fields beside the moment, so someone else's change replaces both or
+  // neither.
   fn store(fields: Fields) {
     kept = json.encode(fields)
     if fields.time_of_day.is_empty() {
@@ -56,7 +57,10 @@ fn fields_of(part: Draft<Moment?>) -> Fields {
   moment = part.value() else return Fields { chosen_date: none, time_of_day: "" }
   local = moment + (locale.utc_offset(moment) else panic("a device knows its own zone"))
   time.TimeOfDay { hour, minute, .. } = time.time_of_day(local)
-  Fields { chosen_date: "{time.date(local)}", time_of_day: "{hour.zero_pad(2)}:{minute.zero_pad(2)}" }
+  Fields {
+    chosen_date: "{time.date(local)}",
+    time_of_day: "{hour.zero_pad(2)}:{minute.zero_pad(2)}",
+  }
 }
 
 fn moment_of(date: Str, time_of_day: Str) -> Moment? {
